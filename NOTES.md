@@ -1,0 +1,19 @@
+# Notes
+
+## Open questions about the spec
+- **What does a step cost?** The spec only says "whole-number". A straight step costs 70 and a
+  diagonal one 99, whose ratio is within 0.01% of √2. All open ground costs the same.
+- **What shape is a wider unit?** A square of `size` by `size` cells, whose position is its top left
+  cell.
+- **What counts as cutting a corner?** Touching it. A diagonal step needs room for both of the
+  straight steps that it replaces.
+
+## Rules that must always hold
+1. My route costs exactly what a plain shortest-path search would find, and I'm told that there's no
+   route only when there's none.
+2. If I walk the waypoints, I get from my start to my goal, for the cost that I was told.
+3. My unit never cuts a blocked corner, leaves the map or enters a gap narrower than itself.
+4. After every edit, the row and column maps agree, for every size of unit. So the next search sees
+   a door that I've just opened or shut.
+5. A search never allocates.
+6. One character's search never changes another's answer.
