@@ -1,0 +1,57 @@
+import random
+import ../tests/plain { PlainMap }
+
+// Compares both the rows and the columns with the plain map, along with the wall around them.
+fn expect_same(grid: Grid, plain: PlainMap) {
+  for y in -1..=grid.height {
+    for x in -1..=grid.width {
+      expect grid.cells.rows.is_blocked(x, y) == plain.is_blocked(x, y)
+      expect grid.cells.columns.is_blocked(y, x) == plain.is_blocked(x, y)
+      expect grid.is_blocked(Point { x, y }) == plain.is_blocked(x, y)
+    }
+  }
+}
+
+// Most areas are the size of a door, and some are as large as the map or have no cells at all.
+fn any_area(edit rng: random.Rng, grid: Grid) -> Area {
+  longest = if rng.chance(0.3) { 200 } else { 3 }
+  width = rng.below(min(longest, grid.width) + 1)
+  height = rng.below(min(longest, grid.height) + 1)
+  x = rng.below(grid.width - width + 1)
+  Area { x, y: rng.below(grid.height - height + 1), width, height }
+}
+
+test "rows and columns agree with a plain map after every edit" {
+  // These sides end just before, at and just after the end of a word.
+  (width, height) = each((1, 1), (9, 7), (63, 5), (64, 5), (6, 65), (5, 128), (130, 6), (66, 66))
+  var rng = random.new(width * height)
+  var grid = Grid.new(width, height), plain = PlainMap.new(width, height)
+  expect_same(grid, plain)
+  for _ in 0..40 {
+    area = any_area(edit rng, grid)
+    is_blocked = rng.chance(0.4)
+    if is_blocked { grid.block(area) } else { grid.open(area) }
+    plain.fill(area.x, area.y, area.width, area.height, is_blocked)
+    expect_same(grid, plain)
+  }
+}
+
+test "an edit that leaves the map is refused, and changes nothing" {
+  area = each(
+    Area { x: -1, y: 0, width: 2 },
+    Area { x: 0, y: -1, height: 2 },
+    Area { x: 3, y: 0, width: 2 },
+    Area { x: 0, y: 2, height: 2 },
+    Area { x: Int.max_value(), y: Int.min_value() },
+  )
+  var grid = Grid.new(4, 3)
+  expect grid.block(area) fails OutsideMap { .. }
+  expect grid.open(area) fails OutsideMap { .. }
+  expect_same(grid, PlainMap.new(4, 3))
+}
+
+test "a cell far outside the map is blocked" {
+  far = each(Int.min_value(), -2, 5, Int.max_value())
+  grid = Grid.new(4, 3)
+  expect grid.is_blocked(Point { x: far, y: 0 }) and grid.is_blocked(Point { x: 0, y: far })
+}

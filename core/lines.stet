@@ -1,0 +1,53 @@
+// A map's rows, with a bit for each cell that's set if the cell is blocked. A map's columns are
+// stored as the rows of its transpose, so here x always runs along a line, and y picks the line.
+//
+// The lines lie end to end in one list. Each is followed by at least one blocked bit, and there's a
+// blocked line above the first and below the last. So every cell has eight neighbors that can be
+// read, and a scan always meets a wall.
+import ./geometry { Area, Side }
+
+const all_blocked = u64.max_value()
+
+pub type Lines { length: Side, count: Side, words_per_line: Int, words: List<u64> }
+
+// Makes `count` lines of `length` open cells.
+pub fn Lines.new(length: Side, count: Side) -> Lines {
+  words_per_line = length / 64 + 1
+  words = List.filled(1 + (count + 2) * words_per_line, all_blocked)
+  var lines = Lines { length, count, words_per_line, words }
+  lines.fill(Area { x: 0, y: 0, width: length, height: count }, false)
+  lines
+}
+
+// Where a cell's bit is, counting through all the words. The list starts with a spare word, which
+// holds the corner (-1, -1).
+pub inline fn Lines.position(self, x: Int, y: Int) -> Int {
+  (1 + (y + 1) * @words_per_line) * 64 + x
+}
+
+pub inline fn Lines.is_blocked_at(self, position: Int) -> Bool {
+  (@words[position >> 6] >> (position & 63)) & 1 == 1
+}
+
+// The cell may be up to one step outside the map, where it's blocked.
+pub inline fn Lines.is_blocked(self, x: Int, y: Int) -> Bool { @is_blocked_at(@position(x, y)) }
+
+pub fn Lines.fill(edit self, area: Area, is_blocked: Bool) {
+  require 0 <= area.x <= @length - area.width, 0 <= area.y <= @count - area.height
+
+  for y in area.y..area.y + area.height {
+    start = @position(area.x, y)
+    end = start + area.width
+    for at in start >> 6..end.ceil_div(64) {
+      mask = bits_between(max(start - at * 64, 0), min(end - at * 64, 64))
+      @words[at] = if is_blocked { @words[at] | mask } else { @words[at] & ~mask }
+    }
+  }
+}
+
+fn bits_between(start: Int, end: Int) -> u64 {
+  require 0 <= start < 64, 0 < end <= 64
+  claim every k in 0..64 { has_bit(result, k) == (start <= k < end) }
+
+  (all_blocked <<% start) & (all_blocked >> (64 - end))
+}
