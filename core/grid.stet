@@ -1,8 +1,13 @@
-// The map that callers edit.
+// The map that callers edit, with a layer for each size of unit.
 import ./geometry { Area, Point, Side }
 import ./layer { Layer }
 
-pub type Grid { pub readonly width: Side, pub readonly height: Side, cells: Layer }
+pub type Grid {
+  pub readonly width: Side,
+  pub readonly height: Side,
+  pub readonly max_unit_size: Side,
+  layers: List<Layer>,  // The first is for units of size 1, so it's the map itself.
+}
 
 // An edit was refused, since some of its area isn't on the map.
 pub data OutsideMap { area: Area }
@@ -13,14 +18,23 @@ OutsideMap is Shown {
   }
 }
 
-// Makes a map whose cells are all open.
-pub fn Grid.new(width: Side, height: Side) -> Grid {
-  Grid { width, height, cells: Layer.new(width, height) }
+// Makes a map whose cells are all open, for square units that are 1 to `max_unit_size` cells wide.
+pub fn Grid.new(width: Side, height: Side, max_unit_size: Side = 1) -> Grid {
+  layers = List.filled(max_unit_size, Layer.new(width, height))
+  var grid = Grid { width, height, max_unit_size, layers }
+  grid.derive_wider_layers(Area { x: 0, y: 0, width, height })
+  grid
 }
 
 // Everything outside the map counts as blocked.
-pub fn Grid.is_blocked(self, cell: Point) -> Bool {
-  not @contains(Area { x: cell.x, y: cell.y }) or @cells.rows.is_blocked(cell.x, cell.y)
+pub fn Grid.is_blocked(self, cell: Point) -> Bool { not @fits(cell, 1) }
+
+// Whether a unit whose top left cell is at `position` would cover only open cells.
+pub fn Grid.fits(self, position: Point, unit_size: Side) -> Bool {
+  require unit_size <= @max_unit_size
+
+  @contains(Area { x: position.x, y: position.y })
+    and not @layers[unit_size - 1].rows.is_blocked(position.x, position.y)
 }
 
 // Blocks every cell of an area, as when a door shuts or a wall goes up.
@@ -36,7 +50,12 @@ fn Grid.fill(edit self, area: Area, is_blocked: Bool) fails OutsideMap {
   claim if fails { identical(self, old self) }
 
   if not @contains(area) { fail OutsideMap { area } }
-  @cells.fill(area, is_blocked)
+  @layers[0].fill(area, is_blocked)
+  @derive_wider_layers(area)
+}
+
+fn Grid.derive_wider_layers(edit self, changed: Area) {
+  for i in 1..@layers.size { @layers[i].derive(@layers[i - 1], changed.reached_by(i + 1)) }
 }
 
 fn Grid.contains(self, area: Area) -> Bool {

@@ -1,13 +1,18 @@
 import random
 import ../tests/plain { PlainMap }
 
-// Compares both the rows and the columns with the plain map, along with the wall around them.
+// Compares both the rows and the columns of each layer with the plain map, and the wall around
+// them.
 fn expect_same(grid: Grid, plain: PlainMap) {
   for y in -1..=grid.height {
     for x in -1..=grid.width {
-      expect grid.cells.rows.is_blocked(x, y) == plain.is_blocked(x, y)
-      expect grid.cells.columns.is_blocked(y, x) == plain.is_blocked(x, y)
       expect grid.is_blocked(Point { x, y }) == plain.is_blocked(x, y)
+      for size in 1..=grid.max_unit_size {
+        fits = plain.fits(x, y, size)
+        expect grid.layers[size - 1].rows.is_blocked(x, y) != fits
+        expect grid.layers[size - 1].columns.is_blocked(y, x) != fits
+        expect grid.fits(Point { x, y }, size) == fits
+      }
     }
   }
 }
@@ -25,7 +30,7 @@ test "rows and columns agree with a plain map after every edit" {
   // These sides end just before, at and just after the end of a word.
   (width, height) = each((1, 1), (9, 7), (63, 5), (64, 5), (6, 65), (5, 128), (130, 6), (66, 66))
   var rng = random.new(width * height)
-  var grid = Grid.new(width, height), plain = PlainMap.new(width, height)
+  var grid = Grid.new(width, height, 4), plain = PlainMap.new(width, height)
   expect_same(grid, plain)
   for _ in 0..40 {
     area = any_area(edit rng, grid)
@@ -44,7 +49,7 @@ test "an edit that leaves the map is refused, and changes nothing" {
     Area { x: 0, y: 2, height: 2 },
     Area { x: Int.max_value(), y: Int.min_value() },
   )
-  var grid = Grid.new(4, 3)
+  var grid = Grid.new(4, 3, 2)
   expect grid.block(area) fails OutsideMap { .. }
   expect grid.open(area) fails OutsideMap { .. }
   expect_same(grid, PlainMap.new(4, 3))
@@ -54,4 +59,14 @@ test "a cell far outside the map is blocked" {
   far = each(Int.min_value(), -2, 5, Int.max_value())
   grid = Grid.new(4, 3)
   expect grid.is_blocked(Point { x: far, y: 0 }) and grid.is_blocked(Point { x: 0, y: far })
+}
+
+test "a unit can be wider than a word, or than the map" {
+  var grid = Grid.new(140, 70, 71)
+  grid.block(Area { x: 69, y: 69 })
+  expect grid.fits(Point { x: 70, y: 0 }, 70) and grid.fits(Point { x: 5, y: 0 }, 69)
+  expect not grid.fits(Point { x: 0, y: 0 }, 70) and not grid.fits(Point { x: 71, y: 0 }, 70)
+
+  grid.open(Area { x: 69, y: 69 })
+  expect grid.fits(Point { x: 0, y: 0 }, 70) and not grid.fits(Point { x: 0, y: 0 }, 71)
 }

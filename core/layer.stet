@@ -1,4 +1,5 @@
-// A map that's stored twice, so that a scan reads whole words whether it runs across or down.
+// The map as one size of unit sees it: a cell is blocked if the unit can't stand with its top left
+// corner there. It's stored twice, so that a scan reads whole words whether it runs across or down.
 import ./geometry { Area, Side }
 import ./lines { Lines }
 
@@ -11,4 +12,10 @@ pub fn Layer.new(width: Side, height: Side) -> Layer {
 pub fn Layer.fill(edit self, area: Area, is_blocked: Bool) {
   @rows.fill(area, is_blocked)
   @columns.fill(area.transposed(), is_blocked)
+}
+
+// Brings an area up to date from the layer for units that are one cell narrower.
+pub fn Layer.derive(edit self, narrower: Layer, area: Area) {
+  @rows.derive(narrower.rows, area)
+  @columns.derive(narrower.columns, area.transposed())
 }

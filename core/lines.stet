@@ -13,14 +13,14 @@ pub type Lines { length: Side, count: Side, words_per_line: Int, words: List<u64
 // Makes `count` lines of `length` open cells.
 pub fn Lines.new(length: Side, count: Side) -> Lines {
   words_per_line = length / 64 + 1
-  words = List.filled(1 + (count + 2) * words_per_line, all_blocked)
+  words = List.filled(2 + (count + 2) * words_per_line, all_blocked)
   var lines = Lines { length, count, words_per_line, words }
   lines.fill(Area { x: 0, y: 0, width: length, height: count }, false)
   lines
 }
 
-// Where a cell's bit is, counting through all the words. The list starts with a spare word, which
-// holds the corner (-1, -1).
+// Where a cell's bit is, counting through all the words. The list has a spare word at each end, so
+// that every word of the map has one before and after it on the lines above and below.
 pub inline fn Lines.position(self, x: Int, y: Int) -> Int {
   (1 + (y + 1) * @words_per_line) * 64 + x
 }
@@ -43,6 +43,35 @@ pub fn Lines.fill(edit self, area: Area, is_blocked: Bool) {
       @words[at] = if is_blocked { @words[at] | mask } else { @words[at] & ~mask }
     }
   }
+}
+
+// Brings an area up to date, where these lines are for a unit that's one cell wider than
+// `narrower`'s. Such a unit covers the same ground as four of the narrower ones, which overlap.
+pub fn Lines.derive(edit self, narrower: Lines, area: Area) {
+  require narrower.length == @length, narrower.count == @count
+  require 0 <= area.x <= @length - area.width, 0 <= area.y <= @count - area.height
+
+  for y in area.y..area.y + area.height {
+    start = @position(area.x, y)
+    for at in start >> 6..(start + area.width).ceil_div(64) {
+      below = at + @words_per_line
+      @words[at] = spread_back(
+        narrower.words[at] | narrower.words[below],
+        narrower.words[at + 1] | narrower.words[below + 1],
+      )
+    }
+  }
+}
+
+// Also blocks each cell that comes just before a blocked one.
+fn spread_back(word: u64, next_word: u64) -> u64 {
+  claim every k in 0..63 {
+    has_bit(result, k) == (has_bit(word, k) or has_bit(word, k + 1))
+  }
+
+  claim has_bit(result, 63) == (has_bit(word, 63) or has_bit(next_word, 0))
+
+  word | (word >> 1) | (next_word <<% 63)
 }
 
 fn bits_between(start: Int, end: Int) -> u64 {

@@ -16,3 +16,13 @@ pub fn PlainMap.fill(edit self, x: Int, y: Int, width: Int, height: Int, is_bloc
     for column in x..x + width { @blocked[row * @width + column] = is_blocked }
   }
 }
+
+pub fn PlainMap.fits(self, x: Int, y: Int, size: Int) -> Bool {
+  for row in y..y + size {
+    for column in x..x + size {
+      if @is_blocked(column, row) { return false }
+    }
+  }
+
+  true
+}
