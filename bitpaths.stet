@@ -11,3 +11,4 @@ pub type Side = geometry.Side
 
 pub type Grid = grid.Grid
 pub type OutsideMap = grid.OutsideMap
+pub type BadDrawing = grid.BadDrawing

@@ -1,5 +1,5 @@
 // The map that callers edit, with a layer for each size of unit.
-import ./geometry { Area, Point, Side }
+import ./geometry { Area, Point, Side, max_side }
 import ./layer { Layer }
 
 pub type Grid {
@@ -24,6 +24,54 @@ pub fn Grid.new(width: Side, height: Side, max_unit_size: Side = 1) -> Grid {
   var grid = Grid { width, height, max_unit_size, layers }
   grid.derive_wider_layers(Area { x: 0, y: 0, width, height })
   grid
+}
+
+// Makes a map from a game's own, by asking once about each cell.
+pub fn Grid.filled_by(
+  width: Side,
+  height: Side,
+  is_blocked: fn(Point) -> Bool,
+  max_unit_size: Side = 1,
+) -> Grid {
+  var grid = Grid.new(width, height, max_unit_size)
+  for y in 0..height {
+    for x in 0..width {
+      if is_blocked(Point { x, y }) { grid.layers[0].fill(Area { x, y }, true) }
+    }
+  }
+
+  grid.derive_wider_layers(Area { x: 0, y: 0, width, height })
+  grid
+}
+
+// Why a drawing of a map was refused.
+pub type BadDrawing = bad_size | uneven_row(Int) | unknown_cell(Point)
+
+BadDrawing is Shown {
+  fn text(self) -> Text {
+    match self {
+      :bad_size => "a map needs 1 to {max_side} rows and columns"
+      :uneven_row(y) => "row {y} isn't as long as row 0"
+      :unknown_cell(cell) => "the cell at ({cell.x}, {cell.y}) isn't '.' or '#'"
+    }
+  }
+}
+
+// Reads a drawing that has a line for each row, with '#' for a blocked cell and '.' for an open
+// one.
+pub fn Grid.parse(drawing: Str, max_unit_size: Side = 1) -> Grid fails BadDrawing {
+  rows = drawing.lines()
+  height = Side.of(rows.size) else fail :bad_size
+  width = Side.of(rows[0].size) else fail :bad_size
+  for y, row in rows {
+    if row.bytes.find_where(c => c is not '.' | '#') is some(x) {
+      fail :unknown_cell(Point { x, y })
+    }
+
+    if row.size != width { fail :uneven_row(y) }
+  }
+
+  Grid.filled_by(width, height, cell => rows[cell.y][cell.x] == '#', max_unit_size)
 }
 
 // Everything outside the map counts as blocked.

@@ -70,3 +70,17 @@ test "a unit can be wider than a word, or than the map" {
   grid.open(Area { x: 69, y: 69 })
   expect grid.fits(Point { x: 0, y: 0 }, 70) and not grid.fits(Point { x: 0, y: 0 }, 71)
 }
+
+test "a drawing gives the map that it shows" {
+  var plain = PlainMap.new(4, 3)
+  plain.fill(3, 0, 1, 2, true)
+  plain.fill(0, 2, 1, 1, true)
+  drawing = each("...#\n...#\n#...", "...#\r\n...#\r\n#...\r\n")
+  expect_same(Grid.parse(drawing, 3), plain)
+}
+
+test "a bad drawing is refused" {
+  expect Grid.parse(each("", "\n", ".".repeat(65_536))) fails :bad_size
+  expect Grid.parse("..\n..\n.") fails :uneven_row(2)
+  expect Grid.parse("..\n.é") fails :unknown_cell(Point { x: 1, y: 1 })
+}
