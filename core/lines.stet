@@ -32,6 +32,72 @@ pub inline fn Lines.is_blocked_at(self, position: Int) -> Bool {
 // The cell may be up to one step outside the map, where it's blocked.
 pub inline fn Lines.is_blocked(self, x: Int, y: Int) -> Bool { @is_blocked_at(@position(x, y)) }
 
+// Where a scan ended: at a blocked cell, or else at a jump point.
+pub data Stop { distance: Int, is_wall: Bool }
+
+// Runs along a line from an open cell to the first cell that's blocked or is a jump point. That's a
+// cell where a wall beside the line has just ended, so that a route may need to turn around it.
+pub inline fn Lines.scan_forward(self, position: Int) -> Stop {
+  var at = position >> 6
+  var ahead = (all_blocked <<% 1) <<% (position & 63)
+  var last_above: u64 = 0, last_below: u64 = 0
+  loop {
+    word = @words[at]
+    above = @words[at - @words_per_line]
+    below = @words[at + @words_per_line]
+    stops =
+      (word | wall_ends_forward(above, last_above) | wall_ends_forward(below, last_below)) & ahead
+    if stops != 0 {
+      bit = stops.trailing_zeros()
+      return Stop { distance: at * 64 + bit - position, is_wall: (word >> bit) & 1 == 1 }
+    }
+
+    (at, ahead, last_above, last_below) = (at + 1, all_blocked, above, below)
+  }
+}
+
+// The same, toward the start of the line.
+pub inline fn Lines.scan_backward(self, position: Int) -> Stop {
+  var at = position >> 6
+  var ahead = ~(all_blocked <<% (position & 63))
+  var last_above: u64 = 0, last_below: u64 = 0
+  loop {
+    word = @words[at]
+    above = @words[at - @words_per_line]
+    below = @words[at + @words_per_line]
+    stops =
+      (word | wall_ends_backward(above, last_above) | wall_ends_backward(below, last_below)) & ahead
+    if stops != 0 {
+      bit = 63 - stops.leading_zeros()
+      return Stop { distance: position - at * 64 - bit, is_wall: (word >> bit) & 1 == 1 }
+    }
+
+    (at, ahead, last_above, last_below) = (at - 1, all_blocked, above, below)
+  }
+}
+
+// The open cells that come just after a blocked one.
+fn wall_ends_forward(word: u64, previous_word: u64) -> u64 {
+  claim every k in 1..64 {
+    has_bit(result, k) == (not has_bit(word, k) and has_bit(word, k - 1))
+  }
+
+  claim has_bit(result, 0) == (not has_bit(word, 0) and has_bit(previous_word, 63))
+
+  ~word & ((word <<% 1) | (previous_word >> 63))
+}
+
+// The open cells that come just before a blocked one.
+fn wall_ends_backward(word: u64, next_word: u64) -> u64 {
+  claim every k in 0..63 {
+    has_bit(result, k) == (not has_bit(word, k) and has_bit(word, k + 1))
+  }
+
+  claim has_bit(result, 63) == (not has_bit(word, 63) and has_bit(next_word, 0))
+
+  ~word & ((word >> 1) | (next_word <<% 63))
+}
+
 pub fn Lines.fill(edit self, area: Area, is_blocked: Bool) {
   require 0 <= area.x <= @length - area.width, 0 <= area.y <= @count - area.height
 

@@ -1,0 +1,54 @@
+import random
+import ../tests/plain { PlainMap }
+
+fn scan_by_cells(plain: PlainMap, start_x: Int, y: Int, step: Int) -> Stop {
+  var distance = 1
+  loop {
+    x = start_x + distance * step
+    if plain.is_blocked(x, y) { return Stop { distance, is_wall: true } }
+    for beside in [y - 1, y + 1] {
+      if plain.is_blocked(x - step, beside) and not plain.is_blocked(x, beside) {
+        return Stop { distance, is_wall: false }
+      }
+    }
+
+    distance += 1
+  }
+}
+
+fn expect_same_scans(lines: Lines, plain: PlainMap) {
+  for y in 0..plain.height {
+    for x in 0..plain.width {
+      if plain.is_blocked(x, y) { continue }
+      expect lines.scan_forward(lines.position(x, y)) == scan_by_cells(plain, x, y, 1)
+      expect lines.scan_backward(lines.position(x, y)) == scan_by_cells(plain, x, y, -1)
+    }
+  }
+}
+
+test "a scan stops where one that goes cell by cell does, as one block moves about" {
+  length = each(1, 63, 64, 65, 128, 130)
+  var lines = Lines.new(length, 3), plain = PlainMap.new(length, 3)
+  for y in 0..3 {
+    for x in [0, 1, 62, 63, 64, 65, 127, 128, 129].filter(column => column < length) {
+      for is_blocked in [true, false] {
+        lines.fill(Area { x, y }, is_blocked)
+        plain.fill(x, y, 1, 1, is_blocked)
+        expect_same_scans(lines, plain)
+      }
+    }
+  }
+}
+
+test "a scan stops where one that goes cell by cell does, among many walls" {
+  var rng = random.new(1)
+  var lines = Lines.new(200, 6), plain = PlainMap.new(200, 6)
+  for _ in 0..60 {
+    width = 1 + rng.below(if rng.chance(0.2) { 150 } else { 4 })
+    area = Area { x: rng.below(201 - width), y: rng.below(5), width, height: 1 + rng.below(2) }
+    is_blocked = rng.chance(0.6)
+    lines.fill(area, is_blocked)
+    plain.fill(area.x, area.y, area.width, area.height, is_blocked)
+    expect_same_scans(lines, plain)
+  }
+}
