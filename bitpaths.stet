@@ -2,6 +2,7 @@
 
 pub module
 
+import ./core/finder
 import ./core/geometry
 import ./core/grid
 
@@ -12,3 +13,9 @@ pub type Side = geometry.Side
 pub type Grid = grid.Grid
 pub type OutsideMap = grid.OutsideMap
 pub type BadDrawing = grid.BadDrawing
+
+pub type Finder = finder.Finder
+pub type NoRoute = finder.NoRoute
+
+pub const straight_cost = finder.straight_cost
+pub const diagonal_cost = finder.diagonal_cost

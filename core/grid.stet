@@ -82,8 +82,10 @@ pub fn Grid.fits(self, position: Point, unit_size: Side) -> Bool {
   require unit_size <= @max_unit_size
 
   @contains(Area { x: position.x, y: position.y })
-    and not @layers[unit_size - 1].rows.is_blocked(position.x, position.y)
+    and not @layer(unit_size).rows.is_blocked(position.x, position.y)
 }
+
+internal fn Grid.layer(self, unit_size: Side) -> read Layer { @layers[unit_size - 1] }
 
 // Blocks every cell of an area, as when a door shuts or a wall goes up.
 pub fn Grid.block(edit self, area: Area) fails OutsideMap { @fill(area, true) }

@@ -19,3 +19,8 @@ pub fn Layer.derive(edit self, narrower: Layer, area: Area) {
   @rows.derive(narrower.rows, area)
   @columns.derive(narrower.columns, area.transposed())
 }
+
+// A diagonal step needs both cells beside it as well, or the unit would cut a corner.
+pub inline fn Layer.can_step_diagonally(self, x: Int, y: Int, dx: Int, dy: Int) -> Bool {
+  not (@rows.is_blocked(x + dx, y) | @rows.is_blocked(x, y + dy) | @rows.is_blocked(x + dx, y + dy))
+}

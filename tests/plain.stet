@@ -17,12 +17,42 @@ pub fn PlainMap.fill(edit self, x: Int, y: Int, width: Int, height: Int, is_bloc
   }
 }
 
-pub fn PlainMap.fits(self, x: Int, y: Int, size: Int) -> Bool {
-  for row in y..y + size {
-    for column in x..x + size {
+pub fn PlainMap.fits(self, x: Int, y: Int, size: Int) -> Bool { @is_open(x, y, size, size) }
+
+fn PlainMap.is_open(self, x: Int, y: Int, width: Int, height: Int) -> Bool {
+  for row in y..y + height {
+    for column in x..x + width {
       if @is_blocked(column, row) { return false }
     }
   }
 
   true
+}
+
+// A step is allowed if the whole rectangle around the unit's two positions is open.
+pub fn PlainMap.can_step(self, x: Int, y: Int, dx: Int, dy: Int, size: Int) -> Bool {
+  @is_open(min(x, x + dx), min(y, y + dy), size + dx.abs(), size + dy.abs())
+}
+
+pub fn step_cost(dx: Int, dy: Int) -> Int {
+  if dx != 0 and dy != 0 { 99 } else { 70 }
+}
+
+// Dijkstra's search. Returns the cost of reaching each cell, row by row.
+pub fn PlainMap.costs_from(self, start_x: Int, start_y: Int, size: Int) -> List<Int?> {
+  var costs = List<Int?>.filled(@width * @height, none), queue = Heap<(Int, Int, Int)>()
+  if @fits(start_x, start_y, size) { queue.push((0, start_x, start_y), (a, b) => a.0 < b.0) }
+  while queue.pop((a, b) => a.0 < b.0) is some((cost, x, y)) {
+    if costs[y * @width + x] is not none { continue }
+    costs[y * @width + x] = cost
+    for dy in -1..=1 {
+      for dx in -1..=1 {
+        if @can_step(x, y, dx, dy, size) and costs[(y + dy) * @width + x + dx] is none {
+          queue.push((cost + step_cost(dx, dy), x + dx, y + dy), (a, b) => a.0 < b.0)
+        }
+      }
+    }
+  }
+
+  costs
 }

@@ -1,0 +1,195 @@
+// Jump point search, for units that may not cut corners.
+//
+// Among routes of equal cost, it only follows those that take their diagonal steps first. Such a
+// route can only turn away from its heading just past the end of a wall, so those jump points are
+// the nodes of an A* search. A node is reached from its parent by some diagonal steps and then some
+// straight ones, and the cell where they meet needs no node of its own.
+import ./geometry { Point, Side }
+import ./grid { Grid }
+import ./layer { Layer }
+import ./lines { Lines }
+import ./queue { Queue }
+
+// 99 / 70 is within 0.01% of the square root of 2. The search's pruning relies on a diagonal step
+// costing more than one straight step, and less than two.
+pub const straight_cost = 70
+pub const diagonal_cost = 99
+
+// Why a search found nothing. A start or a goal is blocked if the unit doesn't fit there.
+pub type NoRoute = start_blocked | goal_blocked | unreachable
+
+NoRoute is Shown {
+  fn text(self) -> Text {
+    match self {
+      :start_blocked => "the unit doesn't fit at its start"
+      :goal_blocked => "the unit doesn't fit at its goal"
+      :unreachable => "the unit can't get from its start to its goal"
+    }
+  }
+}
+
+// A cell that the search has reached, and the cheapest way there that it knows. dx and dy are that
+// way's last step. The start has no last step, and is its own parent.
+type Node { cost: Int, parent: u32, x: u16, y: u16, dx: i8, dy: i8 }
+
+// What stays the same throughout one search.
+type Query { layer: read Layer, goal: Point }
+
+// All the memory that a search needs. It has room for a node in every cell, so it can't run out.
+pub type Finder {
+  width: Side,
+  height: Side,
+  nodes: List<Node>,
+  node_count: u32 = 0,
+  // Each cell's node. This is never cleared, so an item only counts if it's below node_count and
+  // that node is at the same cell.
+  node_at: List<u32>,
+  queue: Queue,
+}
+
+// Makes a finder for this grid, which also works on any other that's no wider and no taller.
+pub fn Finder.new(grid: Grid) -> Finder {
+  cells = grid.width * grid.height
+  Finder {
+    width: grid.width,
+    height: grid.height,
+    nodes: List.filled(cells, Node { cost: 0, parent: 0, x: 0, y: 0, dx: 0, dy: 0 }),
+    node_at: List.filled(cells, u32(0)),
+    queue: Queue.new(cells),
+  }
+}
+
+// Finds the cost of a cheapest route for a unit's top left cell.
+pub fn Finder.find(edit self, grid: Grid, start: Point, goal: Point, unit_size: Side = 1) -> Int
+    fails NoRoute {
+  require grid.width <= @width, grid.height <= @height, unit_size <= grid.max_unit_size
+  claim never allocates
+  claim never frees
+
+  if not grid.fits(start, unit_size) { fail :start_blocked }
+  if not grid.fits(goal, unit_size) { fail :goal_blocked }
+  last = @search(Query { layer: grid.layer(unit_size), goal }, start) else fail :unreachable
+  @nodes[last].cost
+}
+
+// Returns the goal's node.
+fn Finder.search(edit self, query: Query, start: Point) -> u32? {
+  @node_count = 0
+  @queue.reset(query.estimate(start.x, start.y))
+  @offer(query, Node { cost: 0, parent: 0, x: u16(start.x), y: u16(start.y), dx: 0, dy: 0 })
+  loop {
+    id = try @queue.pop()
+    if query.is_goal(@nodes[id].x, @nodes[id].y) { return id }
+    @expand(query, id)
+  }
+}
+
+// Jumps from a node in each direction that a cheapest route through it could need.
+inline fn Finder.expand(edit self, query: Query, id: u32) {
+  node = @nodes[id]
+  here = Trail { parent: id, cost: node.cost, x: node.x, y: node.y }
+  dx = Int(node.dx)
+  dy = Int(node.dy)
+  if dx == 0 and dy == 0 {
+    for step in [-1, 1] {
+      @jump_across(query, here, step)
+      @jump_down(query, here, step)
+      @jump_diagonally(query, here, step, -1)
+      @jump_diagonally(query, here, step, 1)
+    }
+  } else if dy == 0 {
+    @jump_across(query, here, dx)
+    for side in [-1, 1] {
+      if wall_has_ended(query.layer.rows, here.x, here.y + side, dx) {
+        @jump_down(query, here, side)
+        @jump_diagonally(query, here, dx, side)
+      }
+    }
+  } else {
+    @jump_down(query, here, dy)
+    for side in [-1, 1] {
+      if wall_has_ended(query.layer.columns, here.y, here.x + side, dy) {
+        @jump_across(query, here, side)
+        @jump_diagonally(query, here, side, dy)
+      }
+    }
+  }
+}
+
+inline fn wall_has_ended(lines: Lines, x: Int, y: Int, step: Int) -> Bool {
+  lines.is_blocked(x - step, y) & (not lines.is_blocked(x, y))
+}
+
+// How far a jump has got from the node `parent`, and the whole cost of getting there.
+type Trail { parent: u32, cost: Int, x: Int, y: Int }
+
+inline fn Trail.moved(self, dx: Int, dy: Int, steps: Int) -> Trail {
+  step_cost = if dx == 0 or dy == 0 { straight_cost } else { diagonal_cost }
+  Trail { parent: @parent, cost: @cost + steps * step_cost, x: @x + dx * steps, y: @y + dy * steps }
+}
+
+inline fn Trail.node(self, dx: Int, dy: Int) -> Node {
+  Node { cost: @cost, parent: @parent, x: u16(@x), y: u16(@y), dx: i8(dx), dy: i8(dy) }
+}
+
+inline fn Finder.jump_across(edit self, query: Query, trail: Trail, dx: Int) {
+  steps = jump(query.layer.rows, trail.x, trail.y, dx, query.goal.x, query.goal.y) else return
+  @offer(query, trail.moved(dx, 0, steps).node(dx, 0))
+}
+
+inline fn Finder.jump_down(edit self, query: Query, trail: Trail, dy: Int) {
+  steps = jump(query.layer.columns, trail.y, trail.x, dy, query.goal.y, query.goal.x) else return
+  @offer(query, trail.moved(0, dy, steps).node(0, dy))
+}
+
+// The number of steps along a line to the goal or a jump point, or none if a wall comes first.
+inline fn jump(lines: Lines, x: Int, y: Int, step: Int, goal_x: Int, goal_y: Int) -> Int? {
+  position = lines.position(x, y)
+  stop = if step > 0 { lines.scan_forward(position) } else { lines.scan_backward(position) }
+  steps_to_goal = (goal_x - x) * step
+  if y == goal_y and 0 < steps_to_goal < stop.distance { return steps_to_goal }
+  if stop.is_wall { none } else { stop.distance }
+}
+
+// Walks a diagonal, and jumps along the row and the column of each cell on it.
+fn Finder.jump_diagonally(edit self, query: Query, start: Trail, dx: Int, dy: Int) {
+  var trail = start
+  while query.layer.can_step_diagonally(trail.x, trail.y, dx, dy) {
+    trail = trail.moved(dx, dy, 1)
+    if query.is_goal(trail.x, trail.y) {
+      @offer(query, trail.node(dx, dy))
+      return
+    }
+
+    @jump_across(query, trail, dx)
+    @jump_down(query, trail, dy)
+  }
+}
+
+// Queues a node, unless its cell has already been reached as cheaply.
+fn Finder.offer(edit self, query: Query, node: Node) {
+  cell = Int(node.y) * @width + node.x
+  var id = @node_at[cell]
+  if id < @node_count and @nodes[id].x == node.x and @nodes[id].y == node.y {
+    if @nodes[id].cost <= node.cost { return }
+
+    // It's still in the queue, since no node after it could lead to a cheaper way there.
+    @queue.remove(id)
+  } else {
+    id = @node_count
+    @node_count += 1
+    @node_at[cell] = id
+  }
+
+  @nodes[id] = node
+  @queue.push(id, node.cost + query.estimate(node.x, node.y))
+}
+
+inline fn Query.is_goal(self, x: Int, y: Int) -> Bool { (x == @goal.x) & (y == @goal.y) }
+
+// What the rest of a route would cost if nothing were in its way.
+inline fn Query.estimate(self, x: Int, y: Int) -> Int {
+  across = (@goal.x - x).abs()
+  down = (@goal.y - y).abs()
+  max(across, down) * straight_cost + min(across, down) * (diagonal_cost - straight_cost)
+}

@@ -1,0 +1,97 @@
+import bitpaths { Area, Finder, Grid, Point }
+import random
+import ./plain { PlainMap }
+
+fn plain_copy(grid: Grid) -> PlainMap {
+  var plain = PlainMap.new(grid.width, grid.height)
+  for y in 0..grid.height {
+    for x in 0..grid.width { plain.fill(x, y, 1, 1, grid.is_blocked(Point { x, y })) }
+  }
+
+  plain
+}
+
+// Compares the route to each goal with what the plain search finds.
+fn expect_plain_answers(
+  edit finder: Finder,
+  grid: Grid,
+  plain: PlainMap,
+  start: Point,
+  goals: [Point],
+  size: Int,
+) {
+  costs = plain.costs_from(start.x, start.y, size)
+  for goal in goals {
+    if not plain.fits(start.x, start.y, size) {
+      expect finder.find(grid, start, goal, size) fails :start_blocked
+    } else if not plain.fits(goal.x, goal.y, size) {
+      expect finder.find(grid, start, goal, size) fails :goal_blocked
+    } else if costs[goal.y * grid.width + goal.x] is some(cost) {
+      expect finder.find(grid, start, goal, size) == cost
+    } else {
+      expect finder.find(grid, start, goal, size) fails :unreachable
+    }
+  }
+}
+
+fn all_cells(grid: Grid) -> List<Point> {
+  List.filled_by(grid.width * grid.height, i => Point { x: i % grid.width, y: i / grid.width })
+}
+
+test "every route on every map of twelve cells" {
+  (width, height) = each((4, 3), (3, 4))
+  var finder = Finder.new(Grid.new(width, height))
+  for walls in 0..1 << 12 {
+    grid = Grid.filled_by(width, height, cell => (walls >> (cell.y * width + cell.x)) & 1 == 1)
+    plain = plain_copy(grid)
+    cells = all_cells(grid).filter(cell => not grid.is_blocked(cell))
+    for start in cells {
+      expect_plain_answers(edit finder, grid, plain, start, cells, 1)
+    }
+  }
+}
+
+fn any_cell(edit rng: random.Rng, grid: Grid) -> Point {
+  Point { x: rng.below(grid.width), y: rng.below(grid.height) }
+}
+
+// A pillar, or a wall that runs across or down.
+fn any_obstacle(edit rng: random.Rng, grid: Grid) -> Area {
+  corner = any_cell(edit rng, grid)
+  longest = if rng.chance(0.2) { 40 } else { 2 }
+  width = 1 + rng.below(min(longest, grid.width - corner.x))
+  height = 1 + rng.below(min(longest, grid.height - corner.y))
+  if rng.chance(0.5) {
+    Area { x: corner.x, y: corner.y, width }
+  } else {
+    Area { x: corner.x, y: corner.y, height }
+  }
+}
+
+test "one finder gives the plain answers for every size, as an open map fills up" {
+  (width, height) = each((24, 24), (64, 20), (20, 64), (140, 12), (12, 140), (70, 70))
+  var rng = random.new(width * 1_000 + height)
+  var grid = Grid.new(width, height, 3), plain = PlainMap.new(width, height)
+  var finder = Finder.new(grid)
+  for _ in 0..20 {
+    for _ in 0..width * height / 150 {
+      area = any_obstacle(edit rng, grid)
+      is_blocked = rng.chance(0.7)
+      if is_blocked { grid.block(area) } else { grid.open(area) }
+      plain.fill(area.x, area.y, area.width, area.height, is_blocked)
+    }
+
+    for size in 1..=3 {
+      goals = List.filled_by(60, _ => any_cell(edit rng, grid))
+      expect_plain_answers(edit finder, grid, plain, any_cell(edit rng, grid), goals, size)
+    }
+  }
+}
+
+test "a start or a goal that's off the map is blocked" {
+  grid = Grid.new(3, 3)
+  var finder = Finder.new(grid)
+  outside = Point { x: each(-1, 3, Int.max_value()), y: each(0, Int.min_value()) }
+  expect finder.find(grid, outside, Point { x: 0, y: 0 }) fails :start_blocked
+  expect finder.find(grid, Point { x: 0, y: 0 }, outside) fails :goal_blocked
+}
