@@ -5,6 +5,7 @@ pub module
 import ./core/finder
 import ./core/geometry
 import ./core/grid
+import ./core/route
 
 pub type Point = geometry.Point
 pub type Area = geometry.Area
@@ -15,6 +16,7 @@ pub type OutsideMap = grid.OutsideMap
 pub type BadDrawing = grid.BadDrawing
 
 pub type Finder = finder.Finder
+pub type Route = route.Route
 pub type NoRoute = finder.NoRoute
 
 pub const straight_cost = finder.straight_cost

@@ -9,6 +9,7 @@ import ./grid { Grid }
 import ./layer { Layer }
 import ./lines { Lines }
 import ./queue { Queue }
+import ./route { Route }
 
 // 99 / 70 is within 0.01% of the square root of 2. The search's pruning relies on a diagonal step
 // costing more than one straight step, and less than two.
@@ -35,7 +36,8 @@ type Node { cost: Int, parent: u32, x: u16, y: u16, dx: i8, dy: i8 }
 // What stays the same throughout one search.
 type Query { layer: read Layer, goal: Point }
 
-// All the memory that a search needs. It has room for a node in every cell, so it can't run out.
+// All the memory that a search needs. It has room for a node and a waypoint in every cell, so it
+// can't run out.
 pub type Finder {
   width: Side,
   height: Side,
@@ -45,6 +47,7 @@ pub type Finder {
   // that node is at the same cell.
   node_at: List<u32>,
   queue: Queue,
+  route: Route,
 }
 
 // Makes a finder for this grid, which also works on any other that's no wider and no taller.
@@ -56,20 +59,51 @@ pub fn Finder.new(grid: Grid) -> Finder {
     nodes: List.filled(cells, Node { cost: 0, parent: 0, x: 0, y: 0, dx: 0, dy: 0 }),
     node_at: List.filled(cells, u32(0)),
     queue: Queue.new(cells),
+    route: Route.new(cells),
   }
 }
 
-// Finds the cost of a cheapest route for a unit's top left cell.
-pub fn Finder.find(edit self, grid: Grid, start: Point, goal: Point, unit_size: Side = 1) -> Int
-    fails NoRoute {
+// Finds a cheapest route for a unit's top left cell. The route is lent until the next search.
+pub fn Finder.find(
+  edit self,
+  grid: Grid,
+  start: Point,
+  goal: Point,
+  unit_size: Side = 1,
+) -> edit Route fails NoRoute {
   require grid.width <= @width, grid.height <= @height, unit_size <= grid.max_unit_size
-  claim never allocates
-  claim never frees
 
   if not grid.fits(start, unit_size) { fail :start_blocked }
   if not grid.fits(goal, unit_size) { fail :goal_blocked }
   last = @search(Query { layer: grid.layer(unit_size), goal }, start) else fail :unreachable
-  @nodes[last].cost
+  @trace_route(last)
+  @route
+}
+
+// Follows the parents back from the goal's node.
+fn Finder.trace_route(edit self, last: u32) {
+  var id = last
+  @route.begin(@nodes[id].cell(), @nodes[id].cost)
+  while @nodes[id].parent != id {
+    end = @nodes[id].cell()
+    id = @nodes[id].parent
+    start = @nodes[id].cell()
+    @route.extend_to(bend_between(start, end))
+    @route.extend_to(start)
+  }
+
+  @route.reverse()
+}
+
+fn Node.cell(self) -> Point { Point { x: @x, y: @y } }
+
+// Where the diagonal steps from a node's parent end, and the straight ones begin.
+fn bend_between(start: Point, end: Point) -> Point {
+  steps = min((end.x - start.x).abs(), (end.y - start.y).abs())
+  Point {
+    x: start.x + (end.x - start.x).sign() * steps,
+    y: start.y + (end.y - start.y).sign() * steps,
+  }
 }
 
 // Returns the goal's node.

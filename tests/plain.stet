@@ -56,3 +56,23 @@ pub fn PlainMap.costs_from(self, start_x: Int, start_y: Int, size: Int) -> List<
 
   costs
 }
+
+// Walks from each waypoint to the next, a step at a time, and returns what that costs. Returns none
+// if a step isn't allowed, or if the unit would pass a waypoint without turning.
+pub fn PlainMap.walk(self, waypoints: [(Int, Int)], size: Int) -> Int? {
+  var cost = 0, last_step = (0, 0)
+  for i in 1..waypoints.size {
+    var x = waypoints[i - 1].0, y = waypoints[i - 1].1
+    (end_x, end_y) = waypoints[i]
+    (dx, dy) = ((end_x - x).sign(), (end_y - y).sign())
+    if (dx, dy) == (0, 0) or (dx, dy) == last_step { return none }
+    while x != end_x or y != end_y {
+      if not @can_step(x, y, dx, dy, size) { return none }
+      (x, y, cost) = (x + dx, y + dy, cost + step_cost(dx, dy))
+    }
+
+    last_step = (dx, dy)
+  }
+
+  cost
+}

@@ -11,7 +11,7 @@ fn plain_copy(grid: Grid) -> PlainMap {
   plain
 }
 
-// Compares the route to each goal with what the plain search finds.
+// Compares the route to each goal with what the plain search finds, and walks it.
 fn expect_plain_answers(
   edit finder: Finder,
   grid: Grid,
@@ -27,7 +27,10 @@ fn expect_plain_answers(
     } else if not plain.fits(goal.x, goal.y, size) {
       expect finder.find(grid, start, goal, size) fails :goal_blocked
     } else if costs[goal.y * grid.width + goal.x] is some(cost) {
-      expect finder.find(grid, start, goal, size) == cost
+      route = finder.find(grid, start, goal, size)
+      expect route.cost == cost
+      expect route.waypoints().first() == start and route.waypoints().last() == goal
+      expect plain.walk(route.waypoints().map(cell => (cell.x, cell.y)), size) == cost
     } else {
       expect finder.find(grid, start, goal, size) fails :unreachable
     }
@@ -94,4 +97,57 @@ test "a start or a goal that's off the map is blocked" {
   outside = Point { x: each(-1, 3, Int.max_value()), y: each(0, Int.min_value()) }
   expect finder.find(grid, outside, Point { x: 0, y: 0 }) fails :start_blocked
   expect finder.find(grid, Point { x: 0, y: 0 }, outside) fails :goal_blocked
+}
+
+fn at(x: Int, y: Int) -> Point { Point { x, y } }
+
+test "a route has a waypoint at each end and each turn" {
+  grid = Grid.new(200, 9)
+  var finder = Finder.new(grid)
+  route = finder.find(grid, at(0, 0), at(199, 3))
+  expect route.cost == 3 * 99 + 196 * 70 and route.waypoints() == [at(0, 0), at(3, 3), at(199, 3)]
+
+  staying = finder.find(grid, at(5, 5), at(5, 5))
+  expect staying.cost == 0 and staying.waypoints() == [at(5, 5)]
+}
+
+test "a unit goes round a corner, and can't slip between two" {
+  var grid = Grid.parse(".#\n..")
+  var finder = Finder.new(grid)
+  expect finder.find(grid, at(0, 0), at(1, 1)).waypoints() == [at(0, 0), at(0, 1), at(1, 1)]
+
+  grid.block(Area { x: 0, y: 1 })
+  expect finder.find(grid, at(0, 0), at(1, 1)) fails :unreachable
+}
+
+test "a wide unit waits until the door is as wide as it is" {
+  var grid = Grid.new(9, 5, 2)
+  var finder = Finder.new(grid)
+  grid.block(Area { x: 4, y: 0, height: 5 })
+  expect finder.find(grid, at(0, 1), at(7, 1)) fails :unreachable
+
+  grid.open(Area { x: 4, y: 1 })
+  expect finder.find(grid, at(0, 1), at(7, 1)).cost == 7 * 70
+  expect finder.find(grid, at(0, 1), at(7, 1), 2) fails :unreachable
+
+  grid.open(Area { x: 4, y: 2 })
+  expect finder.find(grid, at(0, 1), at(7, 1), 2).waypoints() == [at(0, 1), at(7, 1)]
+}
+
+test "a finder also works on a smaller map" {
+  var finder = Finder.new(Grid.new(9, 9))
+  grid = Grid.parse(each("...\n.#.\n...", ".#...\n...#."))
+  cells = all_cells(grid)
+  for start in cells {
+    expect_plain_answers(edit finder, grid, plain_copy(grid), start, cells, 1)
+  }
+}
+
+test "the plain walk refuses a cut corner, a narrow gap, a crooked leg and a needless waypoint" {
+  plain = plain_copy(Grid.parse("..#..\n.....\n..#.."))
+  expect plain.walk([(0, 1), (3, 1), (4, 0)], 1) == 3 * 70 + 99
+  expect plain.walk([(1, 0), (2, 1)], 1) is none
+  expect plain.walk([(0, 1), (3, 1)], 2) is none
+  expect plain.walk([(0, 0), (1, 2)], 1) is none
+  expect plain.walk([(0, 1), (1, 1), (2, 1)], 1) is none
 }

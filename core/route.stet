@@ -1,0 +1,34 @@
+// The answer to a search, in a buffer that each search reuses.
+import ./geometry { Point }
+
+// This is unique so that nobody copies the whole buffer by accident. To keep a route, copy its
+// waypoints.
+pub unique type Route { pub readonly cost: Int = 0, buffer: List<Point>, count: Size = 0 }
+
+// The start, each cell where the unit turns, and the goal. Each is in line with the one before it:
+// across, down or diagonally. If the start is the goal, there's only one.
+pub fn Route.waypoints(self) -> [Point] { @buffer[..@count] }
+
+internal fn Route.new(capacity: Size) -> Route {
+  Route { buffer: List.filled(capacity, Point { x: 0, y: 0 }) }
+}
+
+internal fn Route.begin(edit self, cell: Point, cost: Int) {
+  @buffer[0] = cell
+  @count = 1
+  @cost = cost
+}
+
+// Adds a straight leg. One that carries on from the last only moves the last waypoint.
+internal fn Route.extend_to(edit self, cell: Point) {
+  end = @buffer[@count - 1]
+  if cell == end { return }
+  if @count == 1 or heading(@buffer[@count - 2], end) != heading(end, cell) { @count += 1 }
+  @buffer[@count - 1] = cell
+}
+
+internal fn Route.reverse(edit self) { @buffer[..@count].reverse() }
+
+fn heading(start: Point, end: Point) -> (Int, Int) {
+  ((end.x - start.x).sign(), (end.y - start.y).sign())
+}
