@@ -1,0 +1,58 @@
+// Times a frame in which 500 characters each ask for a route, on one core.
+import bitpaths { Area, Finder, Grid }
+import random
+import ./worlds { Request, Terrain }
+
+const side = 1_024
+const characters = 500
+
+fn best_time<E>(work: fn() fails E) -> Duration fails E {
+  var best = 24h
+  for _ in 0..5 {
+    start = Clock.monotonic()
+    work()
+    best = min(best, Clock.monotonic() - start)
+  }
+
+  best
+}
+
+fn time_frame(name: Str, grid: Grid, requests: [Request]) {
+  var finder = Finder.new(grid), total_cost = 0, unreachable = 0
+  time = best_time(() => {
+    (total_cost, unreachable) = (0, 0)
+    for request in requests {
+      total_cost += finder.find(grid, request.start, request.goal, request.unit_size).cost catch _ {
+        unreachable += 1
+        0
+      }
+    }
+  })
+
+  Console.print(
+    "{name.pad_end(14)}{"{time}".pad_start(10)}   cost {total_cost}, {unreachable} unreachable"
+  )
+}
+
+fn time_doors() {
+  var grid = Grid.new(side, side, worlds.max_unit_size)
+  time = best_time(() => {
+    for i in 0..500 {
+      grid.block(Area { x: i, y: 2 * i, width: 4 })
+      grid.open(Area { x: i, y: 2 * i, width: 4 })
+    }
+  })
+
+  Console.print("1,000 door edits: {time}")
+}
+
+fn main() {
+  for terrain in Terrain.all {
+    var rng = random.new(1)
+    grid = worlds.build(terrain, side, edit rng)
+    time_frame("{terrain.name}, near", grid, worlds.requests(grid, characters, 64, edit rng))
+    time_frame("{terrain.name}, far", grid, worlds.requests(grid, characters, side, edit rng))
+  }
+
+  time_doors()
+}
