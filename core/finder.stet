@@ -43,8 +43,9 @@ pub type Finder {
   height: Side,
   nodes: List<Node>,
   node_count: u32 = 0,
-  // Each cell's node. This is never cleared, so an item only counts if it's below node_count and
-  // that node is at the same cell.
+  // A bit for each cell that has a node. It's small enough to stay in the cache, unlike node_at,
+  // which is only read where a bit is set and so never needs clearing.
+  reached: List<u64>,
   node_at: List<u32>,
   queue: Queue,
   route: Route,
@@ -57,6 +58,7 @@ pub fn Finder.new(grid: Grid) -> Finder {
     width: grid.width,
     height: grid.height,
     nodes: List.filled(cells, Node { cost: 0, parent: 0, x: 0, y: 0, dx: 0, dy: 0 }),
+    reached: List.filled(cells.ceil_div(64), u64(0)),
     node_at: List.filled(cells, u32(0)),
     queue: Queue.new(cells),
     route: Route.new(cells),
@@ -108,6 +110,7 @@ fn bend_between(start: Point, end: Point) -> Point {
 
 // Returns the goal's node.
 fn Finder.search(edit self, query: Query, start: Point) -> u32? {
+  for node in @nodes[..@node_count] { @reached[(Int(node.y) * @width + node.x) >> 6] = 0 }
   @node_count = 0
   @queue.reset(query.estimate(start.x, start.y))
   @offer(query, Node { cost: 0, parent: 0, x: u16(start.x), y: u16(start.y), dx: 0, dy: 0 })
@@ -203,15 +206,17 @@ fn Finder.jump_diagonally(edit self, query: Query, start: Trail, dx: Int, dy: In
 // Queues a node, unless its cell has already been reached as cheaply.
 fn Finder.offer(edit self, query: Query, node: Node) {
   cell = Int(node.y) * @width + node.x
-  var id = @node_at[cell]
-  if id < @node_count and @nodes[id].x == node.x and @nodes[id].y == node.y {
+  bit = u64(1) << (cell & 63)
+  var id = @node_count
+  if @reached[cell >> 6] & bit != 0 {
+    id = @node_at[cell]
     if @nodes[id].cost <= node.cost { return }
 
     // It's still in the queue, since no node after it could lead to a cheaper way there.
     @queue.remove(id)
   } else {
-    id = @node_count
     @node_count += 1
+    @reached[cell >> 6] |= bit
     @node_at[cell] = id
   }
 
