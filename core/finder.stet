@@ -16,6 +16,10 @@ import ./route { Route }
 pub const straight_cost = 70
 pub const diagonal_cost = 99
 
+// How much a diagonal may add to a route's estimate before it's put off. This only affects speed:
+// without it, every search on open ground would scan the whole map.
+const max_detour = 14 * straight_cost
+
 // Why a search found nothing. A start or a goal is blocked if the unit doesn't fit there.
 pub type NoRoute = start_blocked | goal_blocked | unreachable
 
@@ -142,7 +146,7 @@ inline fn Finder.expand(edit self, query: Query, id: u32) {
         @jump_diagonally(query, here, dx, side)
       }
     }
-  } else {
+  } else if dx == 0 {
     @jump_down(query, here, dy)
     for side in [-1, 1] {
       if wall_has_ended(query.layer.columns, here.y, here.x + side, dy) {
@@ -150,6 +154,10 @@ inline fn Finder.expand(edit self, query: Query, id: u32) {
         @jump_diagonally(query, here, side, dy)
       }
     }
+  } else {
+    @jump_across(query, here, dx)
+    @jump_down(query, here, dy)
+    @jump_diagonally(query, here, dx, dy)
   }
 }
 
@@ -188,12 +196,15 @@ inline fn jump(lines: Lines, x: Int, y: Int, step: Int, goal_x: Int, goal_y: Int
   if stop.is_wall { none } else { stop.distance }
 }
 
-// Walks a diagonal, and jumps along the row and the column of each cell on it.
+// Walks a diagonal, and jumps along the row and the column of each cell on it. If it strays far
+// from the goal, it leaves a node from which to carry on, should the search ever need to.
 fn Finder.jump_diagonally(edit self, query: Query, start: Trail, dx: Int, dy: Int) {
+  limit = start.cost + query.estimate(start.x, start.y) + max_detour
   var trail = start
   while query.layer.can_step_diagonally(trail.x, trail.y, dx, dy) {
     trail = trail.moved(dx, dy, 1)
-    if query.is_goal(trail.x, trail.y) {
+    rest = query.estimate(trail.x, trail.y)
+    if rest == 0 or trail.cost + rest > limit {
       @offer(query, trail.node(dx, dy))
       return
     }
