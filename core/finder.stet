@@ -189,8 +189,7 @@ inline fn Finder.jump_down(edit self, query: Query, trail: Trail, dy: Int) {
 
 // The number of steps along a line to the goal or a jump point, or none if a wall comes first.
 inline fn jump(lines: Lines, x: Int, y: Int, step: Int, goal_x: Int, goal_y: Int) -> Int? {
-  position = lines.position(x, y)
-  stop = if step > 0 { lines.scan_forward(position) } else { lines.scan_backward(position) }
+  stop = if step > 0 { lines.scan_forward(x, y) } else { lines.scan_backward(x, y) }
   steps_to_goal = (goal_x - x) * step
   if y == goal_y and 0 < steps_to_goal < stop.distance { return steps_to_goal }
   if stop.is_wall { none } else { stop.distance }
@@ -199,6 +198,16 @@ inline fn jump(lines: Lines, x: Int, y: Int, step: Int, goal_x: Int, goal_y: Int
 // Walks a diagonal, and jumps along the row and the column of each cell on it. If it strays far
 // from the goal, it leaves a node from which to carry on, should the search ever need to.
 fn Finder.jump_diagonally(edit self, query: Query, start: Trail, dx: Int, dy: Int) {
+  // Each direction gets its own copy of the loop, with dx and dy as constants.
+  match (dx > 0, dy > 0) {
+    (true, true) => @walk_diagonal(query, start, 1, 1)
+    (true, false) => @walk_diagonal(query, start, 1, -1)
+    (false, true) => @walk_diagonal(query, start, -1, 1)
+    (false, false) => @walk_diagonal(query, start, -1, -1)
+  }
+}
+
+inline fn Finder.walk_diagonal(edit self, query: Query, start: Trail, dx: Int, dy: Int) {
   limit = start.cost + query.estimate(start.x, start.y) + max_detour
   var trail = start
   while query.layer.can_step_diagonally(trail.x, trail.y, dx, dy) {

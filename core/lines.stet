@@ -1,78 +1,86 @@
 // A map's rows, with a bit for each cell that's set if the cell is blocked. A map's columns are
 // stored as the rows of its transpose, so here x always runs along a line, and y picks the line.
 //
-// The lines lie end to end in one list. Each is followed by at least one blocked bit, and there's a
-// blocked line above the first and below the last. So every cell has eight neighbors that can be
-// read, and a scan always meets a wall.
+// The words are stored in strips that are 64 cells wide, so a word's neighbors in memory are the
+// same cells of the lines above and below. A scan needs those too, and so does the next step of a
+// diagonal. There are blocked cells all round the map, so every cell has eight neighbors that can
+// be read, and a scan always meets a wall.
 import ./geometry { Area, Side }
 
 const all_blocked = u64.max_value()
 
-pub type Lines { length: Side, count: Side, words_per_line: Int, words: List<u64> }
+pub type Lines {
+  length: Side,
+  count: Side,
+  words: List<u64>,
+  // The cells at which a scan ends, laid out as `words` is. Every edit keeps these up to date, so
+  // that a scan reads one word for 64 cells and not three.
+  forward_stops: List<u64>,
+  backward_stops: List<u64>,
+}
 
 // Makes `count` lines of `length` open cells.
 pub fn Lines.new(length: Side, count: Side) -> Lines {
-  words_per_line = length / 64 + 1
-  words = List.filled(2 + (count + 2) * words_per_line, all_blocked)
-  var lines = Lines { length, count, words_per_line, words }
+  words = List.filled((length.ceil_div(64) + 2) * (count + 2), all_blocked)
+  var lines = Lines { length, count, words, forward_stops: words, backward_stops: words }
   lines.fill(Area { x: 0, y: 0, width: length, height: count }, false)
   lines
 }
 
-// Where a cell's bit is, counting through all the words. The list has a spare word at each end, so
-// that every word of the map has one before and after it on the lines above and below.
-pub inline fn Lines.position(self, x: Int, y: Int) -> Int {
-  (1 + (y + 1) * @words_per_line) * 64 + x
-}
+// Strip -1, the strip after the last, and lines -1 and `count` are all blocked.
+inline fn Lines.index(self, strip: Int, y: Int) -> Int { (strip + 1) * @strip_size() + y + 1 }
 
-pub inline fn Lines.is_blocked_at(self, position: Int) -> Bool {
-  (@words[position >> 6] >> (position & 63)) & 1 == 1
-}
+inline fn Lines.strip_size(self) -> Int { @count + 2 }
 
 // The cell may be up to one step outside the map, where it's blocked.
-pub inline fn Lines.is_blocked(self, x: Int, y: Int) -> Bool { @is_blocked_at(@position(x, y)) }
+pub inline fn Lines.is_blocked(self, x: Int, y: Int) -> Bool {
+  (@words[@index(x >> 6, y)] >> (x & 63)) & 1 == 1
+}
 
 // Where a scan ended: at a blocked cell, or else at a jump point.
 pub data Stop { distance: Int, is_wall: Bool }
 
 // Runs along a line from an open cell to the first cell that's blocked or is a jump point. That's a
 // cell where a wall beside the line has just ended, so that a route may need to turn around it.
-pub inline fn Lines.scan_forward(self, position: Int) -> Stop {
-  var at = position >> 6
-  var ahead = (all_blocked <<% 1) <<% (position & 63)
-  var last_above: u64 = 0, last_below: u64 = 0
-  loop {
-    word = @words[at]
-    above = @words[at - @words_per_line]
-    below = @words[at + @words_per_line]
-    stops =
-      (word | wall_ends_forward(above, last_above) | wall_ends_forward(below, last_below)) & ahead
-    if stops != 0 {
-      bit = stops.trailing_zeros()
-      return Stop { distance: at * 64 + bit - position, is_wall: (word >> bit) & 1 == 1 }
-    }
-
-    (at, ahead, last_above, last_below) = (at + 1, all_blocked, above, below)
+pub inline fn Lines.scan_forward(self, x: Int, y: Int) -> Stop {
+  var strip = x >> 6, at = @index(strip, y)
+  var stops = @forward_stops[at] & ((all_blocked <<% 1) <<% (x & 63))
+  while stops == 0 {
+    (strip, at) = (strip + 1, at + @strip_size())
+    stops = @forward_stops[at]
   }
+
+  bit = stops.trailing_zeros()
+  Stop { distance: strip * 64 + bit - x, is_wall: (@words[at] >> bit) & 1 == 1 }
 }
 
 // The same, toward the start of the line.
-pub inline fn Lines.scan_backward(self, position: Int) -> Stop {
-  var at = position >> 6
-  var ahead = ~(all_blocked <<% (position & 63))
-  var last_above: u64 = 0, last_below: u64 = 0
-  loop {
-    word = @words[at]
-    above = @words[at - @words_per_line]
-    below = @words[at + @words_per_line]
-    stops =
-      (word | wall_ends_backward(above, last_above) | wall_ends_backward(below, last_below)) & ahead
-    if stops != 0 {
-      bit = 63 - stops.leading_zeros()
-      return Stop { distance: position - at * 64 - bit, is_wall: (word >> bit) & 1 == 1 }
-    }
+pub inline fn Lines.scan_backward(self, x: Int, y: Int) -> Stop {
+  var strip = x >> 6, at = @index(strip, y)
+  var stops = @backward_stops[at] & ~(all_blocked <<% (x & 63))
+  while stops == 0 {
+    (strip, at) = (strip - 1, at - @strip_size())
+    stops = @backward_stops[at]
+  }
 
-    (at, ahead, last_above, last_below) = (at - 1, all_blocked, above, below)
+  bit = 63 - stops.leading_zeros()
+  Stop { distance: x - strip * 64 - bit, is_wall: (@words[at] >> bit) & 1 == 1 }
+}
+
+// A cell's stops depend on its eight neighbors, so this covers one more cell all round the area.
+fn Lines.update_stops(edit self, changed: Area) {
+  for strip in max(changed.x - 1, 0) >> 6..=min(changed.x + changed.width, @length - 1) >> 6 {
+    for y in max(changed.y - 1, 0)..=min(changed.y + changed.height, @count - 1) {
+      at = @index(strip, y)
+      var forward = @words[at], backward = @words[at]
+      for beside in [at - 1, at + 1] {
+        forward |= wall_ends_forward(@words[beside], @words[beside - @strip_size()])
+        backward |= wall_ends_backward(@words[beside], @words[beside + @strip_size()])
+      }
+
+      @forward_stops[at] = forward
+      @backward_stops[at] = backward
+    }
   }
 }
 
@@ -101,14 +109,16 @@ fn wall_ends_backward(word: u64, next_word: u64) -> u64 {
 pub fn Lines.fill(edit self, area: Area, is_blocked: Bool) {
   require 0 <= area.x <= @length - area.width, 0 <= area.y <= @count - area.height
 
-  for y in area.y..area.y + area.height {
-    start = @position(area.x, y)
-    end = start + area.width
-    for at in start >> 6..end.ceil_div(64) {
-      mask = bits_between(max(start - at * 64, 0), min(end - at * 64, 64))
+  end = area.x + area.width
+  for strip in area.x >> 6..end.ceil_div(64) {
+    mask = bits_between(max(area.x - strip * 64, 0), min(end - strip * 64, 64))
+    for y in area.y..area.y + area.height {
+      at = @index(strip, y)
       @words[at] = if is_blocked { @words[at] | mask } else { @words[at] & ~mask }
     }
   }
+
+  @update_stops(area)
 }
 
 // Brings an area up to date, where these lines are for a unit that's one cell wider than
@@ -117,16 +127,18 @@ pub fn Lines.derive(edit self, narrower: Lines, area: Area) {
   require narrower.length == @length, narrower.count == @count
   require 0 <= area.x <= @length - area.width, 0 <= area.y <= @count - area.height
 
-  for y in area.y..area.y + area.height {
-    start = @position(area.x, y)
-    for at in start >> 6..(start + area.width).ceil_div(64) {
-      below = at + @words_per_line
+  for strip in area.x >> 6..(area.x + area.width).ceil_div(64) {
+    for y in area.y..area.y + area.height {
+      at = @index(strip, y)
+      next = @index(strip + 1, y)
       @words[at] = spread_back(
-        narrower.words[at] | narrower.words[below],
-        narrower.words[at + 1] | narrower.words[below + 1],
+        narrower.words[at] | narrower.words[at + 1],
+        narrower.words[next] | narrower.words[next + 1],
       )
     }
   }
+
+  @update_stops(area)
 }
 
 // Also blocks each cell that comes just before a blocked one.

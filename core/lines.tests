@@ -20,8 +20,8 @@ fn expect_same_scans(lines: Lines, plain: PlainMap) {
   for y in 0..plain.height {
     for x in 0..plain.width {
       if plain.is_blocked(x, y) { continue }
-      expect lines.scan_forward(lines.position(x, y)) == scan_by_cells(plain, x, y, 1)
-      expect lines.scan_backward(lines.position(x, y)) == scan_by_cells(plain, x, y, -1)
+      expect lines.scan_forward(x, y) == scan_by_cells(plain, x, y, 1)
+      expect lines.scan_backward(x, y) == scan_by_cells(plain, x, y, -1)
     }
   }
 }
@@ -50,5 +50,23 @@ test "a scan stops where one that goes cell by cell does, among many walls" {
     lines.fill(area, is_blocked)
     plain.fill(area.x, area.y, area.width, area.height, is_blocked)
     expect_same_scans(lines, plain)
+  }
+}
+
+test "lines that are derived after an edit scan as a wider unit's map would" {
+  var narrow = Lines.new(130, 6), wide = Lines.new(130, 6), plain = PlainMap.new(130, 6)
+  wide.derive(narrow, Area { x: 0, y: 0, width: 130, height: 6 })
+  area = Area { x: each(0, 1, 62, 63, 64, 65, 66, 128, 129), y: each(0..6) }
+  for is_blocked in [true, false] {
+    narrow.fill(area, is_blocked)
+    plain.fill(area.x, area.y, 1, 1, is_blocked)
+    wide.derive(narrow, area.reached_by(2))
+
+    var plain_wide = PlainMap.new(130, 6)
+    for y in 0..6 {
+      for x in 0..130 { plain_wide.fill(x, y, 1, 1, not plain.fits(x, y, 2)) }
+    }
+
+    expect_same_scans(wide, plain_wide)
   }
 }
