@@ -6,6 +6,7 @@ import ./core/finder
 import ./core/geometry
 import ./core/grid
 import ./core/route
+import ./core/search
 
 pub type Point = geometry.Point
 pub type Area = geometry.Area
@@ -19,5 +20,5 @@ pub type Finder = finder.Finder
 pub type Route = route.Route
 pub type NoRoute = finder.NoRoute
 
-pub const straight_cost = finder.straight_cost
-pub const diagonal_cost = finder.diagonal_cost
+pub const straight_cost = search.straight_cost
+pub const diagonal_cost = search.diagonal_cost

@@ -1,5 +1,5 @@
 // Times a frame in which 500 characters each ask for a route, on one core.
-import bitpaths { Area, Finder, Grid }
+import bitpaths { Area, Finder, Grid, Point }
 import random
 import ./worlds { Request, Terrain }
 
@@ -34,6 +34,17 @@ fn time_frame(name: Str, grid: Grid, requests: [Request]) {
   )
 }
 
+// The worst that a door can do: everyone wants to get into a room that has just been sealed.
+fn time_sealed_room() {
+  var rng = random.new(1)
+  var grid = worlds.build(:rooms, side, edit rng)
+  grid.block(Area { x: 512, y: 512, width: 33, height: 33 })
+  grid.open(Area { x: 513, y: 513, width: 31, height: 31 })
+  requests = worlds.requests(grid, characters, side, edit rng)
+  goal = Point { x: 520, y: 520 }
+  time_frame("sealed room", grid, requests.map(request => Request { ..request, goal }))
+}
+
 fn time_doors() {
   var grid = Grid.new(side, side, worlds.max_unit_size)
   time = best_time(() => {
@@ -54,5 +65,6 @@ fn main() {
     time_frame("{terrain.name}, far", grid, worlds.requests(grid, characters, side, edit rng))
   }
 
+  time_sealed_room()
   time_doors()
 }

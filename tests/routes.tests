@@ -151,3 +151,21 @@ test "the plain walk refuses a cut corner, a narrow gap, a crooked leg and a nee
   expect plain.walk([(0, 0), (1, 2)], 1) is none
   expect plain.walk([(0, 1), (1, 1), (2, 1)], 1) is none
 }
+
+// Pillars make the search from the start long enough for the one from the goal to take its turns.
+test "a room in a forest of pillars can be reached exactly when its door is open" {
+  var grid = Grid.filled_by(90, 90, cell => cell.x % 3 == 1 and cell.y % 3 == 1)
+  var finder = Finder.new(grid)
+  grid.block(Area { x: 60, y: 60, width: 12, height: 12 })
+  grid.open(Area { x: 61, y: 61, width: 10, height: 10 })
+  grid.block(Area { x: 65, y: 65 })
+  door = Area { x: 71, y: 65 }
+  cells = [at(0, 0), at(62, 62), at(70, 61), at(59, 62), at(89, 89)]
+  for is_shut in [true, false, true] {
+    if is_shut { grid.block(door) } else { grid.open(door) }
+    plain = plain_copy(grid)
+    for start in cells {
+      expect_plain_answers(edit finder, grid, plain, start, cells, 1)
+    }
+  }
+}
