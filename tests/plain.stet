@@ -7,6 +7,11 @@ pub fn PlainMap.new(width: Int, height: Int) -> PlainMap {
   PlainMap { width, height, blocked: List.filled(width * height, false) }
 }
 
+pub fn PlainMap.filled_by(width: Int, height: Int, is_blocked: fn(Int, Int) -> Bool) -> PlainMap {
+  blocked = List.filled_by(width * height, i => is_blocked(i % width, i / width))
+  PlainMap { width, height, blocked }
+}
+
 pub fn PlainMap.is_blocked(self, x: Int, y: Int) -> Bool {
   x < 0 or y < 0 or x >= @width or y >= @height or @blocked[y * @width + x]
 }

@@ -1,14 +1,10 @@
 import bitpaths { Area, Finder, Grid, Point }
+import parallel
 import random
 import ./plain { PlainMap }
 
 fn plain_copy(grid: Grid) -> PlainMap {
-  var plain = PlainMap.new(grid.width, grid.height)
-  for y in 0..grid.height {
-    for x in 0..grid.width { plain.fill(x, y, 1, 1, grid.is_blocked(Point { x, y })) }
-  }
-
-  plain
+  PlainMap.filled_by(grid.width, grid.height, (x, y) => grid.is_blocked(Point { x, y }))
 }
 
 // Compares the route to each goal with what the plain search finds, and walks it.
@@ -167,5 +163,31 @@ test "a room in a forest of pillars can be reached exactly when its door is open
     for start in cells {
       expect_plain_answers(edit finder, grid, plain, start, cells, 1)
     }
+  }
+}
+
+fn waypoints_or_empty(edit finder: Finder, grid: Grid, start: Point, goal: Point) -> List<Point> {
+  route = finder.find(grid, start, goal) catch _ { return [] }
+  copy route.waypoints()
+}
+
+test "finders that share a grid on several threads answer as a new finder would" {
+  var rng = random.new(3)
+  var grid = Grid.new(70, 70)
+  for _ in 0..300 { grid.block(any_obstacle(edit rng, grid)) }
+  requests = List.filled_by(200, _ => (any_cell(edit rng, grid), any_cell(edit rng, grid)))
+
+  var finders = List.filled_by(4, _ => Finder.new(grid))
+  var routes = List.filled(200, List<Point>())
+  parallel.each_index(4, k => {
+    for i, (start, goal) in requests[k * 50..(k + 1) * 50] {
+      routes.chunk(k, 50)[i] = waypoints_or_empty(edit finders[k], grid, start, goal)
+    }
+  })
+
+  expect routes.count(route => route.size > 2) > 50
+  for i, (start, goal) in requests {
+    var fresh = Finder.new(grid)
+    expect routes[i] == waypoints_or_empty(edit fresh, grid, start, goal)
   }
 }
