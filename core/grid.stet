@@ -98,6 +98,7 @@ fn Grid.fill(edit self, area: Area, is_blocked: Bool) fails OutsideMap {
   claim fails
     == (area.x < 0 or area.y < 0 or area.x + area.width > @width or area.y + area.height > @height)
   claim if fails { identical(self, old self) }
+  tested claim every layer in @layers { layer.rows_and_columns_agree(@width, @height) }
 
   if not @contains(area) { fail OutsideMap { area } }
   @layers[0].fill(area, is_blocked)
