@@ -12,11 +12,11 @@ pub data Point { x: Int, y: Int }
 pub data Area { x: Int, y: Int, width: Size = 1, height: Size = 1 }
 
 // The same cells, as the map of columns sees them.
-pub fn Area.transposed(self) -> Area { Area { x: @y, y: @x, width: @height, height: @width } }
+internal fn Area.transposed(self) -> Area { Area { x: @y, y: @x, width: @height, height: @width } }
 
 // The positions at which a unit of this size would cover some of the area, apart from negative
 // ones.
-pub fn Area.reached_by(self, unit_size: Side) -> Area {
+internal fn Area.reached_by(self, unit_size: Side) -> Area {
   require @x >= 0, @y >= 0
 
   left = min(unit_size - 1, @x)

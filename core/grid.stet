@@ -98,7 +98,7 @@ fn Grid.fill(edit self, area: Area, is_blocked: Bool) fails OutsideMap {
   claim fails
     == (area.x < 0 or area.y < 0 or area.x + area.width > @width or area.y + area.height > @height)
   claim if fails { identical(self, old self) }
-  tested claim every layer in @layers { layer.rows_and_columns_agree(@width, @height) }
+  tested claim if (old self).rows_and_columns_agree() { @rows_and_columns_agree() }
 
   if not @contains(area) { fail OutsideMap { area } }
   @layers[0].fill(area, is_blocked)
@@ -111,4 +111,8 @@ fn Grid.derive_wider_layers(edit self, changed: Area) {
 
 fn Grid.contains(self, area: Area) -> Bool {
   0 <= area.x <= @width - area.width and 0 <= area.y <= @height - area.height
+}
+
+spec fn Grid.rows_and_columns_agree(self) -> Bool {
+  every layer in @layers { layer.rows_and_columns_agree(@width, @height) }
 }

@@ -26,7 +26,7 @@ pub inline fn Layer.can_step_diagonally(self, x: Int, y: Int, dx: Int, dy: Int) 
 }
 
 pub spec fn Layer.rows_and_columns_agree(self, width: Side, height: Side) -> Bool {
-  every y in 0..height {
+  @rows.has_shape(width, height) and @columns.has_shape(height, width) and every y in 0..height {
     every x in 0..width { @rows.is_blocked(x, y) == @columns.is_blocked(y, x) }
   }
 }

@@ -158,3 +158,7 @@ fn bits_between(start: Int, end: Int) -> u64 {
 
   (all_blocked <<% start) & (all_blocked >> (64 - end))
 }
+
+pub spec fn Lines.has_shape(self, length: Side, count: Side) -> Bool {
+  @length == length and @count == count and @words.size == (length.ceil_div(64) + 2) * (count + 2)
+}
