@@ -88,16 +88,24 @@ pub fn Grid.fits(self, position: Point, unit_size: Side) -> Bool {
 internal fn Grid.layer(self, unit_size: Side) -> read Layer { @layers[unit_size - 1] }
 
 // Blocks every cell of an area, as when a door shuts or a wall goes up.
-pub fn Grid.block(edit self, area: Area) fails OutsideMap { @fill(area, true) }
+pub fn Grid.block(edit self, area: Area) fails OutsideMap {
+  claim never allocates
+  claim fails == @is_overrun_by(area)
+  claim if fails { identical(self, old self) }
+
+  @fill(area, true)
+}
 
 // Opens every cell of an area, as when a door opens or a wall comes down.
-pub fn Grid.open(edit self, area: Area) fails OutsideMap { @fill(area, false) }
+pub fn Grid.open(edit self, area: Area) fails OutsideMap {
+  claim never allocates
+  claim fails == @is_overrun_by(area)
+  claim if fails { identical(self, old self) }
+
+  @fill(area, false)
+}
 
 fn Grid.fill(edit self, area: Area, is_blocked: Bool) fails OutsideMap {
-  claim never allocates
-  claim fails
-    == (area.x < 0 or area.y < 0 or area.x + area.width > @width or area.y + area.height > @height)
-  claim if fails { identical(self, old self) }
   tested claim if (old self).rows_and_columns_agree() { @rows_and_columns_agree() }
 
   if not @contains(area) { fail OutsideMap { area } }
@@ -111,6 +119,10 @@ fn Grid.derive_wider_layers(edit self, changed: Area) {
 
 fn Grid.contains(self, area: Area) -> Bool {
   0 <= area.x <= @width - area.width and 0 <= area.y <= @height - area.height
+}
+
+spec fn Grid.is_overrun_by(self, area: Area) -> Bool {
+  area.x < 0 or area.y < 0 or area.x + area.width > @width or area.y + area.height > @height
 }
 
 spec fn Grid.rows_and_columns_agree(self) -> Bool {
