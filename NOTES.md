@@ -17,3 +17,14 @@
    a door that I've just opened or shut.
 5. A search never allocates.
 6. One character's search never changes another's answer.
+
+## Other rules
+- If several routes tie, the same map, start, goal and size always give the same one. The way back
+  costs the same, but may go by other cells.
+- If the unit fits at neither end, the failure is `:start_blocked`. So a unit that a door has shut on
+  gets no route until it's moved clear.
+- A route from a cell to itself costs 0, and has one waypoint.
+- An edit doesn't touch routes that were found before it. Their owners have to ask again.
+- An edit whose area has no cells changes nothing, but its corner still has to be on the map or its
+  edge.
+- Units don't block each other.
