@@ -3,6 +3,7 @@ import bitpaths { Area, Finder, Grid, Point }
 import random
 import ../bench/worlds { Terrain }
 import ../tests/plain { PlainMap }
+import ../tests/plain_jumps
 
 // Returns how many of the goals have a route.
 fn compare(edit finder: Finder, grid: Grid, start: Point, goals: [Point], size: Int) -> Int {
@@ -23,8 +24,14 @@ fn compare(edit finder: Finder, grid: Grid, start: Point, goals: [Point], size: 
       panic("{request}: an end is wrong")
     }
 
-    if plain.walk(waypoints.map(cell => (cell.x, cell.y)), size) != expected {
+    cells = waypoints.map(cell => (cell.x, cell.y))
+    if plain.walk(cells, size) != expected {
       panic("{request}: the waypoints can't be walked for that cost")
+    }
+
+    // The plain jump point search takes a search for each goal, so it only gets the first few.
+    if found < 40 and cells != plain_jumps.waypoints(plain, cells[0], (goal.x, goal.y), size) {
+      panic("{request}: a tie was broken another way")
     }
 
     found += 1

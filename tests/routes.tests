@@ -2,6 +2,7 @@ import bitpaths { Area, Finder, Grid, Point }
 import parallel
 import random
 import ./plain { PlainMap }
+import ./plain_jumps
 
 fn plain_copy(grid: Grid) -> PlainMap {
   PlainMap.filled_by(grid.width, grid.height, (x, y) => grid.is_blocked(Point { x, y }))
@@ -87,6 +88,23 @@ test "one finder gives the plain answers for every size, as an open map fills up
   }
 }
 
+test "of the routes that tie, the one given is the plain jump point search's" (seed: u32) {
+  var rng = random.new(seed)
+  var grid = Grid.new(rng.between(1, 150), rng.between(1, 150), 2)
+  for _ in 0..grid.width * grid.height / (8 << rng.below(7)) {
+    grid.block(any_obstacle(edit rng, grid))
+  }
+
+  plain = plain_copy(grid)
+  var finder = Finder.new(grid)
+  for _ in 0..6 {
+    (start, goal, size) = (any_cell(edit rng, grid), any_cell(edit rng, grid), rng.between(1, 2))
+    if not grid.fits(start, size) or not grid.fits(goal, size) { continue }
+    found = waypoints_or_empty(edit finder, grid, start, goal, size).map(cell => (cell.x, cell.y))
+    expect found == plain_jumps.waypoints(plain, (start.x, start.y), (goal.x, goal.y), size)
+  }
+}
+
 test "a start or a goal that's off the map is blocked" {
   grid = Grid.new(3, 3)
   var finder = Finder.new(grid)
@@ -166,8 +184,14 @@ test "a room in a forest of pillars can be reached exactly when its door is open
   }
 }
 
-fn waypoints_or_empty(edit finder: Finder, grid: Grid, start: Point, goal: Point) -> List<Point> {
-  route = finder.find(grid, start, goal) catch _ { return [] }
+fn waypoints_or_empty(
+  edit finder: Finder,
+  grid: Grid,
+  start: Point,
+  goal: Point,
+  size: Int = 1,
+) -> List<Point> {
+  route = finder.find(grid, start, goal, size) catch _ { return [] }
   copy route.waypoints()
 }
 
