@@ -3,6 +3,7 @@ import ./geometry { Point, Side }
 import ./grid { Grid }
 import ./layer { Layer }
 import ./route { Route }
+import ./scout { Scout }
 import ./search { Query, Search }
 
 // Why a search found nothing. A start or a goal is blocked if the unit doesn't fit there.
@@ -19,15 +20,14 @@ NoRoute is Shown {
 }
 
 // It keeps nothing about a map from one search to the next, so edits never make it stale.
-pub type Finder { width: Side, height: Side, from_start: Search, from_goal: Search, route: Route }
+pub type Finder { width: Side, height: Side, search: Search, route: Route }
 
 // Makes a finder for this grid, which also works on any other that's no wider and no taller.
 pub fn Finder.new(grid: Grid) -> Finder {
   Finder {
     width: grid.width,
     height: grid.height,
-    from_start: Search.new(grid.width, grid.height),
-    from_goal: Search.new(grid.width, grid.height),
+    search: Search.new(grid.width, grid.height),
     route: Route.new(grid.width * grid.height),
   }
 }
@@ -44,37 +44,31 @@ pub fn Finder.find(
 
   if not grid.fits(start, unit_size) { fail :start_blocked }
   if not grid.fits(goal, unit_size) { fail :goal_blocked }
-  last = @search(grid.layer(unit_size), start, goal) else fail :unreachable
-  @from_start.trace(last, edit @route)
+  last = @run(grid.layer(unit_size), start, goal) else fail :unreachable
+  @search.trace(last, edit @route)
   @route
 }
 
-// These only affect speed. With them, the search from the goal adds about 3% to a long search.
-const start_nodes_per_turn = 128
-const goal_nodes_per_turn = 4
+// These only affect speed. Most searches end in their first turn, before the scout sets out.
+const nodes_per_turn = 32
+const corners_per_turn = 64
 
-// Returns the goal's node in from_start.
-//
-// If the goal is behind a shut door, a search from the start would cover the rest of the map before
-// it gave up. So a slower search from the goal takes turns with it, and soon runs out of room.
-fn Finder.search(edit self, layer: Layer, start: Point, goal: Point) -> u32? {
-  outward = Query { layer, goal }
-  homeward = Query { layer, goal: start }
-  @from_start.begin(outward, start)
-  @from_goal.begin(homeward, goal)
-  var is_reachable = false
+// Returns the goal's node. A scout takes turns with the search, in case there's no route.
+fn Finder.run(edit self, layer: Layer, start: Point, goal: Point) -> u32? {
+  query = Query { layer, goal }
+  @search.begin(query, start)
+  var scout: Scout? = none
   loop {
-    match @from_start.advance(outward, start_nodes_per_turn) {
+    match @search.advance(query, nodes_per_turn) {
       :found(last) => return last
       :exhausted => return none
       :unfinished => {}
     }
 
-    if is_reachable { continue }
-    match @from_goal.advance(homeward, goal_nodes_per_turn) {
-      :found(_) => is_reachable = true
-      :exhausted => return none
-      :unfinished => {}
+    if scout is none { scout = Scout.new(layer, goal, start) }
+    if edit scout is some(walker) {
+      walker.advance(layer, corners_per_turn)
+      if walker.verdict is :cut_off { return none }
     }
   }
 }

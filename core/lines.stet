@@ -67,6 +67,34 @@ pub inline fn Lines.scan_backward(self, x: Int, y: Int) -> Stop {
   Stop { distance: x - strip * 64 - bit, is_wall: (@words[at] >> bit) & 1 == 1 }
 }
 
+// The number of steps from an open cell to the first blocked one. `step` is 1 or -1.
+pub fn Lines.distance_to_wall(self, x: Int, y: Int, step: Int) -> Int {
+  @scan(x, y, step, at => @words[at]).distance
+}
+
+// Runs beside a wall in line `y + side`, to the first cell that's blocked or is past the wall's
+// end.
+pub inline fn Lines.follow_wall(self, x: Int, y: Int, step: Int, side: Int) -> Stop {
+  @scan(x, y, step, at => @words[at] | ~@words[at + side])
+}
+
+// Runs from an open cell to the next whose bit is set in `stops_at`, as every blocked one's has to
+// be.
+inline fn Lines.scan(self, x: Int, y: Int, step: Int, stops_at: fn(Int) -> u64) -> Stop {
+  var strip = x >> 6, at = @index(strip, y)
+  var stops = stops_at(at)
+    & (((all_blocked <<% 1) <<% (x & 63)) ^ u64.wrap(step >> 1))
+    & ~(u64(1) << (x & 63))
+  while stops == 0 {
+    (strip, at) = (strip + step, at + step * @strip_size())
+    stops = stops_at(at)
+  }
+
+  // Going forward, only the lowest bit is kept. A branch on `step` would often be mispredicted.
+  bit = 63 - (stops & ((0 -% stops) | u64.wrap(step >> 1))).leading_zeros()
+  Stop { distance: (strip * 64 + bit - x) * step, is_wall: (@words[at] >> bit) & 1 == 1 }
+}
+
 // A cell's stops depend on its eight neighbors, so this covers one more cell all round the area.
 fn Lines.update_stops(edit self, changed: Area) {
   for strip in max(changed.x - 1, 0) >> 6..=min(changed.x + changed.width, @length - 1) >> 6 {

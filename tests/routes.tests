@@ -166,7 +166,7 @@ test "the plain walk refuses a cut corner, a narrow gap, a crooked leg and a nee
   expect plain.walk([(0, 1), (1, 1), (2, 1)], 1) is none
 }
 
-// Pillars make the search from the start long enough for the one from the goal to take its turns.
+// Pillars make the search long enough for the scout to take its turns.
 test "a room in a forest of pillars can be reached exactly when its door is open" {
   var grid = Grid.filled_by(90, 90, cell => cell.x % 3 == 1 and cell.y % 3 == 1)
   var finder = Finder.new(grid)
