@@ -6,7 +6,6 @@ import ./core/finder
 import ./core/geometry
 import ./core/grid
 import ./core/route
-import ./core/search
 
 pub type Point = geometry.Point
 pub type Area = geometry.Area
@@ -20,5 +19,5 @@ pub type Finder = finder.Finder
 pub type Route = route.Route
 pub type NoRoute = finder.NoRoute
 
-pub const straight_cost = search.straight_cost
-pub const diagonal_cost = search.diagonal_cost
+pub const straight_cost = geometry.straight_cost
+pub const diagonal_cost = geometry.diagonal_cost

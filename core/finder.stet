@@ -55,8 +55,8 @@ const corners_per_turn = 64
 
 // Returns the goal's node. A scout takes turns with the search, in case there's no route.
 fn Finder.run(edit self, layer: Layer, start: Point, goal: Point) -> u32? {
-  query = Query { layer, goal }
-  @search.begin(query, start)
+  query = Query { layer, goal: goal.cell() }
+  @search.begin(query, start.cell())
   var scout: Scout? = none
   loop {
     match @search.advance(query, nodes_per_turn) {

@@ -8,6 +8,27 @@ pub type Side = Int where 1 <= it <= max_side
 
 pub data Point { x: Int, y: Int }
 
+internal type Coordinate = Int where 0 <= it <= max_side
+
+// A point on a map, with y in its high half and x in its low.
+internal type Cell = u32
+
+internal inline fn Point.cell(self) -> Cell { (u32(u16(@y)) << 16) | u16(@x) }
+internal inline fn x_of(cell: Cell) -> Coordinate { cell & 0xffff }
+internal inline fn y_of(cell: Cell) -> Coordinate { cell >> 16 }
+internal inline fn point_at(cell: Cell) -> Point { Point { x: x_of(cell), y: y_of(cell) } }
+
+// 99 / 70 is within 0.01% of the square root of 2. The search's pruning relies on a diagonal step
+// costing more than one straight step, and less than two.
+pub const straight_cost = 70
+pub const diagonal_cost = 99
+
+// What a route would cost if nothing were in its way.
+internal inline fn estimate(start: Cell, end: Cell) -> Int {
+  (across, down) = ((x_of(end) - x_of(start)).abs(), (y_of(end) - y_of(start)).abs())
+  max(across, down) * straight_cost + min(across, down) * (diagonal_cost - straight_cost)
+}
+
 // A rectangle whose top left cell is (x, y). It's a single cell unless its size is given.
 pub data Area { x: Int, y: Int, width: Size = 1, height: Size = 1 }
 

@@ -20,11 +20,6 @@ pub fn Layer.derive(edit self, narrower: Layer, area: Area) {
   @columns.derive(narrower.columns, area.transposed())
 }
 
-// A diagonal step needs both cells beside it as well, or the unit would cut a corner.
-pub inline fn Layer.can_step_diagonally(self, x: Int, y: Int, dx: Int, dy: Int) -> Bool {
-  not (@rows.is_blocked(x + dx, y) | @rows.is_blocked(x, y + dy) | @rows.is_blocked(x + dx, y + dy))
-}
-
 pub spec fn Layer.rows_and_columns_agree(self, width: Side, height: Side) -> Bool {
   @rows.has_shape(width, height) and @columns.has_shape(height, width) and every y in 0..height {
     every x in 0..width { @rows.is_blocked(x, y) == @columns.is_blocked(y, x) }

@@ -9,26 +9,23 @@ import ./geometry { Area, Side }
 
 const all_blocked = u64.max_value()
 
-pub type Lines {
-  length: Side,
-  count: Side,
-  words: List<u64>,
-  // The cells at which a scan ends, laid out as `words` is. Every edit keeps these up to date, so
-  // that a scan reads one word for 64 cells and not three.
-  forward_stops: List<u64>,
-  backward_stops: List<u64>,
-}
+// Spare words at each end, so that a run of lines can be read even where it leaves the map.
+const margin = 8
+
+pub type Lines { length: Side, count: Side, words: List<u64> }
 
 // Makes `count` lines of `length` open cells.
 pub fn Lines.new(length: Side, count: Side) -> Lines {
-  words = List.filled((length.ceil_div(64) + 2) * (count + 2), all_blocked)
-  var lines = Lines { length, count, words, forward_stops: words, backward_stops: words }
+  words = List.filled((length.ceil_div(64) + 2) * (count + 2) + 2 * margin, all_blocked)
+  var lines = Lines { length, count, words }
   lines.fill(Area { x: 0, y: 0, width: length, height: count }, false)
   lines
 }
 
 // Strip -1, the strip after the last, and lines -1 and `count` are all blocked.
-inline fn Lines.index(self, strip: Int, y: Int) -> Int { (strip + 1) * @strip_size() + y + 1 }
+inline fn Lines.index(self, strip: Int, y: Int) -> Int {
+  margin + (strip + 1) * @strip_size() + y + 1
+}
 
 inline fn Lines.strip_size(self) -> Int { @count + 2 }
 
@@ -37,35 +34,15 @@ pub inline fn Lines.is_blocked(self, x: Int, y: Int) -> Bool {
   (@words[@index(x >> 6, y)] >> (x & 63)) & 1 == 1
 }
 
-// Where a scan ended: at a blocked cell, or else at a jump point.
+// A strip's words for `count` lines from line y on. Those for lines beyond the map's wall mean
+// nothing.
+pub inline fn Lines.words_from(self, strip: Int, y: Int, count: Size) -> [u64] {
+  at = @index(strip, y)
+  @words[at..at + count]
+}
+
+// Where a scan ended, and whether that cell is blocked.
 pub data Stop { distance: Int, is_wall: Bool }
-
-// Runs along a line from an open cell to the first cell that's blocked or is a jump point. That's a
-// cell where a wall beside the line has just ended, so that a route may need to turn around it.
-pub inline fn Lines.scan_forward(self, x: Int, y: Int) -> Stop {
-  var strip = x >> 6, at = @index(strip, y)
-  var stops = @forward_stops[at] & ((all_blocked <<% 1) <<% (x & 63))
-  while stops == 0 {
-    (strip, at) = (strip + 1, at + @strip_size())
-    stops = @forward_stops[at]
-  }
-
-  bit = stops.trailing_zeros()
-  Stop { distance: strip * 64 + bit - x, is_wall: (@words[at] >> bit) & 1 == 1 }
-}
-
-// The same, toward the start of the line.
-pub inline fn Lines.scan_backward(self, x: Int, y: Int) -> Stop {
-  var strip = x >> 6, at = @index(strip, y)
-  var stops = @backward_stops[at] & ~(all_blocked <<% (x & 63))
-  while stops == 0 {
-    (strip, at) = (strip - 1, at - @strip_size())
-    stops = @backward_stops[at]
-  }
-
-  bit = 63 - stops.leading_zeros()
-  Stop { distance: x - strip * 64 - bit, is_wall: (@words[at] >> bit) & 1 == 1 }
-}
 
 // The number of steps from an open cell to the first blocked one. `step` is 1 or -1.
 pub fn Lines.distance_to_wall(self, x: Int, y: Int, step: Int) -> Int {
@@ -95,45 +72,6 @@ inline fn Lines.scan(self, x: Int, y: Int, step: Int, stops_at: fn(Int) -> u64) 
   Stop { distance: (strip * 64 + bit - x) * step, is_wall: (@words[at] >> bit) & 1 == 1 }
 }
 
-// A cell's stops depend on its eight neighbors, so this covers one more cell all round the area.
-fn Lines.update_stops(edit self, changed: Area) {
-  for strip in max(changed.x - 1, 0) >> 6..=min(changed.x + changed.width, @length - 1) >> 6 {
-    for y in max(changed.y - 1, 0)..=min(changed.y + changed.height, @count - 1) {
-      at = @index(strip, y)
-      var forward = @words[at], backward = @words[at]
-      for beside in [at - 1, at + 1] {
-        forward |= wall_ends_forward(@words[beside], @words[beside - @strip_size()])
-        backward |= wall_ends_backward(@words[beside], @words[beside + @strip_size()])
-      }
-
-      @forward_stops[at] = forward
-      @backward_stops[at] = backward
-    }
-  }
-}
-
-// The open cells that come just after a blocked one.
-fn wall_ends_forward(word: u64, previous_word: u64) -> u64 {
-  claim every k in 1..64 {
-    has_bit(result, k) == (not has_bit(word, k) and has_bit(word, k - 1))
-  }
-
-  claim has_bit(result, 0) == (not has_bit(word, 0) and has_bit(previous_word, 63))
-
-  ~word & ((word <<% 1) | (previous_word >> 63))
-}
-
-// The open cells that come just before a blocked one.
-fn wall_ends_backward(word: u64, next_word: u64) -> u64 {
-  claim every k in 0..63 {
-    has_bit(result, k) == (not has_bit(word, k) and has_bit(word, k + 1))
-  }
-
-  claim has_bit(result, 63) == (not has_bit(word, 63) and has_bit(next_word, 0))
-
-  ~word & ((word >> 1) | (next_word <<% 63))
-}
-
 pub fn Lines.fill(edit self, area: Area, is_blocked: Bool) {
   require 0 <= area.x <= @length - area.width, 0 <= area.y <= @count - area.height
 
@@ -145,8 +83,6 @@ pub fn Lines.fill(edit self, area: Area, is_blocked: Bool) {
       @words[at] = if is_blocked { @words[at] | mask } else { @words[at] & ~mask }
     }
   }
-
-  @update_stops(area)
 }
 
 // Brings an area up to date, where these lines are for a unit that's one cell wider than
@@ -165,8 +101,6 @@ pub fn Lines.derive(edit self, narrower: Lines, area: Area) {
       )
     }
   }
-
-  @update_stops(area)
 }
 
 // Also blocks each cell that comes just before a blocked one.
@@ -188,5 +122,7 @@ fn bits_between(start: Int, end: Int) -> u64 {
 }
 
 pub spec fn Lines.has_shape(self, length: Side, count: Side) -> Bool {
-  @length == length and @count == count and @words.size == (length.ceil_div(64) + 2) * (count + 2)
+  @length == length
+    and @count == count
+    and @words.size == (length.ceil_div(64) + 2) * (count + 2) + 2 * margin
 }

@@ -1,5 +1,7 @@
 import random
 import ../tests/plain { PlainMap }
+import ./geometry { Area }
+import ./lines { Stop }
 
 fn scan_by_cells(plain: PlainMap, start_x: Int, y: Int, step: Int) -> Stop {
   var distance = 1
@@ -20,9 +22,27 @@ fn expect_same_scans(lines: Lines, plain: PlainMap) {
   for y in 0..plain.height {
     for x in 0..plain.width {
       if plain.is_blocked(x, y) { continue }
-      expect lines.scan_forward(x, y) == scan_by_cells(plain, x, y, 1)
-      expect lines.scan_backward(x, y) == scan_by_cells(plain, x, y, -1)
+      for (dx, dy) in [(-1, -1), (-1, 1), (1, -1), (1, 1)] {
+        expect_same_fan(lines, plain, Ray { x, y, dx, dy })
+      }
     }
+  }
+}
+
+fn expect_same_fan(lines: Lines, plain: PlainMap, ray: Ray) {
+  Ray { x, y, dx, dy, .. } = ray
+  var clear = 0
+  while clear < lanes and plain.can_step(x + clear * dx, y + clear * dy, dx, dy, 1) { clear += 1 }
+  expect ray.clear_steps(lines) == clear
+
+  count = min(clear + 1, lanes)
+  stops = ray.scan(lines, count, x, y)
+  for k in 0..count {
+    expected = scan_by_cells(plain, x + k * dx, y + k * dy, dx)
+    expect Stop {
+      distance: Int(stops[k] >> turns_width) - k,
+      is_wall: turns_at(u32(stops[k])) == 0,
+    } == expected
   }
 }
 
@@ -42,10 +62,10 @@ test "a scan stops where one that goes cell by cell does, as one block moves abo
 
 test "a scan stops where one that goes cell by cell does, among many walls" {
   var rng = random.new(1)
-  var lines = Lines.new(200, 6), plain = PlainMap.new(200, 6)
+  var lines = Lines.new(200, 12), plain = PlainMap.new(200, 12)
   for _ in 0..60 {
     width = 1 + rng.below(if rng.chance(0.2) { 150 } else { 4 })
-    area = Area { x: rng.below(201 - width), y: rng.below(5), width, height: 1 + rng.below(2) }
+    area = Area { x: rng.below(201 - width), y: rng.below(11), width, height: 1 + rng.below(2) }
     is_blocked = rng.chance(0.6)
     lines.fill(area, is_blocked)
     plain.fill(area.x, area.y, area.width, area.height, is_blocked)
