@@ -41,6 +41,12 @@ pub inline fn Lines.words_from(self, strip: Int, y: Int, count: Size) -> [u64] {
   @words[at..at + count]
 }
 
+pub inline fn Lines.prefetch(self, x: Int, y: Int) {
+  at = @index(x >> 6, y)
+  @words.prefetch(at - 12)
+  @words.prefetch(at + 12)
+}
+
 // Where a scan ended, and whether that cell is blocked.
 pub data Stop { distance: Int, is_wall: Bool }
 

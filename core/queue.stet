@@ -7,11 +7,12 @@
 
 const ring_size = 64 * 64
 
-// Each bucket is a circular list, whose links are indexes of entries.
-type Entry { priority: Int, next: u32, previous: u32 }
+// Each bucket is a circular list, which is joined by indexes of links.
+type Link { next: u32, previous: u32 }
 
 pub type Queue {
-  entries: List<Entry>,  // The head of each bucket, and then an entry for each node.
+  links: List<Link>,  // The head of each bucket, and then a link for each node.
+  priorities: List<Int>,
   buckets_in_use: [u64; 64] = [0; 64],
   words_in_use: u64 = 0,  // Which words of buckets_in_use aren't zero.
   lowest: Int = 0,        // No node's priority is below this.
@@ -21,47 +22,51 @@ pub type Queue {
 pub fn Queue.new(capacity: Size) -> Queue {
   require ring_size + capacity <= 1 << 32
 
-  var entries = List.filled(ring_size + capacity, Entry { priority: 0, next: 0, previous: 0 })
-  for bucket in 0..ring_size { entries[bucket] = empty_head(bucket) }
-  Queue { entries }
+  var links = List.filled(ring_size + capacity, Link { next: 0, previous: 0 })
+  for bucket in 0..ring_size { links[bucket] = empty_head(bucket) }
+  Queue { links, priorities: List.filled(capacity, 0) }
 }
 
-fn empty_head(bucket: Int) -> Entry {
-  Entry { priority: 0, next: u32(bucket), previous: u32(bucket) }
-}
+fn empty_head(bucket: Int) -> Link { Link { next: u32(bucket), previous: u32(bucket) } }
 
 // Empties the queue, which then accepts priorities from `lowest` up.
 pub fn Queue.reset(edit self, lowest: Int) {
   while @words_in_use != 0 {
     bucket = @first_bucket_of(@words_in_use.trailing_zeros())
-    @entries[bucket] = empty_head(bucket)
-    @mark_empty(bucket)
+    @links[bucket] = empty_head(bucket)
+    @mark_empty_if(true, bucket)
   }
 
   @lowest = lowest
 }
+
+// The priority that a node was last added with, even if it has been taken out since.
+pub inline fn Queue.priority_of(self, node: u32) -> Int { @priorities[node] }
 
 // Adds a node that isn't in the queue.
 pub inline fn Queue.push(edit self, node: u32, priority: Int) {
   require priority >= @lowest
 
   // A priority that's beyond the ring waits in the last bucket, and pop moves it on from there.
-  bucket = min(priority, @lowest + ring_size - 1) & (ring_size - 1)
+  bucket = min(priority, @lowest + (ring_size - 1)) & (ring_size - 1)
   at = node + ring_size
-  first = @entries[bucket].next
-  @entries[at] = Entry { priority, next: first, previous: u32(bucket) }
-  @entries[first].previous = at
-  @entries[bucket].next = at
+  first = @links[bucket].next
+  @priorities[node] = priority
+  @links[at] = Link { next: first, previous: u32(bucket) }
+  @links[first].previous = at
+  @links[bucket].next = at
   @buckets_in_use[bucket >> 6] |= u64(1) << (bucket & 63)
   @words_in_use |= u64(1) << (bucket >> 6)
 }
 
 // Takes out a node that's in the queue.
 pub inline fn Queue.remove(edit self, node: u32) {
-  entry = @entries[node + ring_size]
-  @entries[entry.previous].next = entry.next
-  @entries[entry.next].previous = entry.previous
-  if entry.previous == entry.next { @mark_empty(entry.next) }
+  link = @links[Int(node) + ring_size]
+  @links[link.previous].next = link.next
+  @links[link.next].previous = link.previous
+
+  // If the node was alone, both of its neighbors are its bucket's head.
+  @mark_empty_if(link.previous == link.next, link.next & (ring_size - 1))
 }
 
 // Takes out a node whose priority is the lowest.
@@ -69,12 +74,15 @@ pub inline fn Queue.pop(edit self) -> u32? {
   while @words_in_use != 0 {
     bucket = @next_bucket()
     @lowest += (bucket - @lowest) & (ring_size - 1)
-    at = @entries[bucket].next
+    at = @links[bucket].next
+    next = @links[at].next
+    @links[bucket].next = next
+    @links[next].previous = u32(bucket)
+    @mark_empty_if(next == bucket, bucket)
+
     node = at - ring_size
-    priority = @entries[at].priority
-    @remove(node)
-    if priority == @lowest { return node }
-    @push(node, priority)
+    if @priorities[node] == @lowest { return node }
+    @push(node, @priorities[node])
   }
 
   none
@@ -94,8 +102,8 @@ inline fn Queue.first_bucket_of(self, word: Int) -> Int {
   word * 64 + @buckets_in_use[word].trailing_zeros()
 }
 
-inline fn Queue.mark_empty(edit self, bucket: Int) {
+inline fn Queue.mark_empty_if(edit self, is_empty: Bool, bucket: Int) {
   word = bucket >> 6
-  @buckets_in_use[word] &= ~(u64(1) << (bucket & 63))
+  @buckets_in_use[word] &= ~(u64(is_empty) << (bucket & 63))
   @words_in_use &= ~(u64(@buckets_in_use[word] == 0) << word)
 }

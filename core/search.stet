@@ -8,48 +8,53 @@ import cpu/simd512
 import ./fan { Ray, Turns, from_column, lanes }
 import ./geometry { Cell, Point, Side, diagonal_cost, estimate, point_at, x_of, y_of }
 import ./layer { Layer }
+import ./pages { Pages }
 import ./queue { Queue }
 import ./route { Route }
 import ./sweep { Jumps, Swept }
-
-// A cell that the search has reached, and the cheapest way there that it knows. The start is its
-// own parent.
-type Node { priority: Int, parent: u32, cell: Cell, turns: Turns }
 
 // What stays the same throughout one search.
 pub data Query { layer: read Layer, goal: Cell }
 
 // The memory for one search at a time. It has room for a node in every cell, so it can't run out.
+//
+// A node is a cell that the search has reached, and the cheapest way there that it knows. Its
+// priority is the cost of that way, plus an estimate of the rest.
 pub type Search {
-  width: Side,
-  nodes: List<Node>,
+  cells: List<Cell>,
+  parents: List<u32>,
+  turns: List<Turns>,
   node_count: u32 = 0,
-  // A bit for each cell that has a node. It's small enough to stay in the cache, unlike node_at,
-  // which is only read where a bit is set and so never needs clearing.
-  reached: List<u64>,
-  node_at: List<u32>,
+  node_at: Pages,
   queue: Queue,
   jumps: Jumps = Jumps {},
 }
 
+// Node 0 stands for every cell that hasn't been reached. Any way to a cell is better than that
+// one's.
+const unreached = 0
+const start_node = 1
+
 pub fn Search.new(width: Side, height: Side) -> Search {
-  cells = width * height
+  capacity = width * height + 1
+  var queue = Queue.new(capacity)
+  queue.push(unreached, Int.max_value())
   Search {
-    width,
-    nodes: List.filled(cells, Node { priority: 0, parent: 0, cell: 0, turns: 0 }),
-    reached: List.filled(cells.ceil_div(64), u64(0)),
-    node_at: List.filled(cells, u32(0)),
-    queue: Queue.new(cells),
+    cells: List.filled(capacity, u32(0)),
+    parents: List.filled(capacity, u32(0)),
+    turns: List.filled(capacity, u8(0)),
+    node_at: Pages.new(width, height),
+    queue,
   }
 }
 
 // Forgets the last search, and starts another. Both the start and the goal have to be open.
 pub fn Search.begin(edit self, query: Query, start: Cell) {
-  for node in @nodes[..@node_count] { @reached[@cell_number(node) >> 6] = 0 }
-  @node_count = 0
+  @node_at.clear(@cells[..@node_count])
+  @node_count = start_node
   priority = estimate(start, query.goal)
   @queue.reset(priority)
-  @offer(Node { priority, parent: 0, cell: start, turns: 0 })
+  @offer(query, start, priority, start_node, 0)
   if start == query.goal { return }
 
   // The start jumps in all eight directions. Their order decides between routes that tie.
@@ -61,15 +66,13 @@ pub fn Search.begin(edit self, query: Query, start: Cell) {
     (2, all_jumps),
     (3, all_jumps),
   ] {
-    @follow_diagonal(query, 0, diagonal, wanted)
+    @follow_diagonal(query, start_node, diagonal, wanted)
   }
 }
 
 // Which of a sweep's jumps to make. The first two go straight from the cell where it starts.
 const all_jumps: u32 = 0xffff
 const straight_jumps: u32 = 3
-
-inline fn Search.cell_number(self, node: Node) -> Int { y_of(node.cell) * @width + x_of(node.cell) }
 
 // `found` holds the goal's node.
 pub type Progress = found(u32) | exhausted | unfinished
@@ -78,9 +81,9 @@ pub type Progress = found(u32) | exhausted | unfinished
 pub fn Search.advance(edit self, query: Query, count: Size) -> Progress {
   for _ in 0..count {
     id = @queue.pop() else return :exhausted
-    if @nodes[id].cell == query.goal { return :found(id) }
+    if @cells[id] == query.goal { return :found(id) }
 
-    var diagonals = @nodes[id].turns & ~from_column
+    var diagonals = @turns[id] & ~from_column
     while diagonals != 0 {
       @follow_diagonal(query, id, diagonals.trailing_zeros(), all_jumps)
       diagonals &= diagonals - 1
@@ -93,11 +96,11 @@ pub fn Search.advance(edit self, query: Query, count: Size) -> Progress {
 // Follows the parents back from the goal's node.
 pub fn Search.trace(self, last: u32, edit route: Route) {
   var id = last
-  route.begin(point_at(@nodes[id].cell), @nodes[id].priority)
-  while @nodes[id].parent != id {
-    end = point_at(@nodes[id].cell)
-    id = @nodes[id].parent
-    start = point_at(@nodes[id].cell)
+  route.begin(point_at(@cells[id]), @queue.priority_of(id))
+  while @parents[id] != id {
+    end = point_at(@cells[id])
+    id = @parents[id]
+    start = point_at(@cells[id])
     route.extend_to(bend_between(start, end))
     route.extend_to(start)
   }
@@ -121,11 +124,11 @@ inline fn Search.follow_diagonal(
   diagonal: Int,
   first_jumps: u32,
 ) {
-  node = @nodes[parent]
-  var wanted = first_jumps, cell = node.cell, cost = i32(-estimate(node.cell, query.goal))
+  priority = @queue.priority_of(parent)
+  var wanted = first_jumps, cell = @cells[parent], cost = i32(-estimate(@cells[parent], query.goal))
 
   // A node that was reached along a column makes its jump along that first.
-  var swapped = if node.turns & from_column != 0 { straight_jumps } else { 0 }
+  var swapped = if @turns[parent] & from_column != 0 { straight_jumps } else { 0 }
   loop {
     swept = sweep_toward(edit @jumps, query.layer, query.goal, cell, diagonal, cost)
     var found = swept.found & wanted
@@ -135,12 +138,7 @@ inline fn Search.follow_diagonal(
       found &= found - 1
       j = next ^ Int((swapped >> next) & 1)
       turns = u8(fan.turns_at(@jumps.stops[j]))
-      @offer(Node {
-        priority: node.priority + @jumps.rises[j],
-        parent,
-        cell: @jumps.cells[j],
-        turns,
-      })
+      @offer(query, @jumps.cells[j], priority + @jumps.rises[j], parent, turns)
     }
 
     if not swept.goes_on or wanted == straight_jumps { return }
@@ -174,22 +172,28 @@ simd fn sweep_toward(
 }
 
 // Queues a node, unless its cell has already been reached as cheaply.
-inline fn Search.offer(edit self, node: Node) {
-  cell = @cell_number(node)
-  bit = u64(1) << (cell & 63)
-  var id = @node_count
-  if @reached[cell >> 6] & bit != 0 {
-    id = @node_at[cell]
-    if @nodes[id].priority <= node.priority { return }
-
+inline fn Search.offer(
+  edit self,
+  query: Query,
+  cell: Cell,
+  priority: Int,
+  parent: u32,
+  turns: Turns,
+) {
+  var id = @node_at.get(cell)
+  if @queue.priority_of(id) <= priority { return }
+  if id == unreached {
+    id = @node_count
+    @node_count += 1
+    @node_at.set(cell, id)
+    @cells[id] = cell
+    query.layer.prefetch(x_of(cell), y_of(cell))
+  } else {
     // It's still in the queue, since no node after it could lead to a cheaper way there.
     @queue.remove(id)
-  } else {
-    @node_count += 1
-    @reached[cell >> 6] |= bit
-    @node_at[cell] = id
   }
 
-  @nodes[id] = node
-  @queue.push(id, node.priority)
+  @parents[id] = parent
+  @turns[id] = turns
+  @queue.push(id, priority)
 }
