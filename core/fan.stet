@@ -30,12 +30,16 @@ pub inline fn Ray.turn(self) -> u64 {
   (u64(1) << (2 * Int(right) + Int(down))) | (u64(@is_transposed) * from_column)
 }
 
+// The first of the lines that a fan reads, which are its lanes and one more on each side.
+inline fn Ray.top_line(self) -> Int {
+  if @dy > 0 { @y - 1 } else { @y - lanes }
+}
+
 // 64 cells of each lane, or of the lines that are `aside` lanes on. The first is at the ray's x.
 // It's the lowest bit if the ray goes forward, and otherwise the highest.
 inline fn Ray.window(self, lines: Lines, aside: Int) -> [u64; lanes] {
-  top = if @dy > 0 { @y - 1 } else { @y - lanes }
-  near = lines.words_from(@x >> 6, top, lanes + 2)
-  far = lines.words_from((@x >> 6) + @dx, top, lanes + 2)
+  near = lines.words_from(@x >> 6, @top_line(), lanes + 2)
+  far = lines.words_from((@x >> 6) + @dx, @top_line(), lanes + 2)
   shift = @x & 63
   var cells = [u64(0); lanes]
   for k in 0..lanes {
@@ -86,7 +90,8 @@ pub inline fn Ray.clear_steps(self, lines: Lines) -> Int {
 }
 
 // Where each lane's scan ended: the distance from the ray's x, shifted left by turns_width, and the
-// turns that a route may need there. A wall has none.
+// turns that a route may need there. A wall has none, and the map's edge may have no distance
+// either.
 pub type Stops = [u64; lanes]
 
 pub inline fn turns_at(stop: u32) -> u32 { stop & ((1 << turns_width) - 1) }
@@ -103,6 +108,8 @@ pub inline fn Ray.scan(
   var stops = @stops_in_window(lines, 0), scanned = 0
   while first_unfinished(stops) < count {
     scanned += 63  // Windows overlap by a cell, so that each wall's end is inside one.
+    strip = lines.next_busy_strip((@x + scanned * @dx) >> 6, @dx, @top_line(), lanes + 2) else break
+    scanned = max(scanned, if @dx > 0 { strip * 64 - @x } else { @x - (strip * 64 + 63) })
     further = Ray { ..self, x: @x + scanned * @dx }.stops_in_window(lines, u64(scanned))
     for k in 0..lanes {
       stops[k] = if stops[k] == 0 { further[k] } else { stops[k] }
@@ -113,7 +120,11 @@ pub inline fn Ray.scan(
   if 0 <= lane < count and lane < distance {
     at_goal = (u64(distance) << turns_width) | @turn()
     for k in 0..lanes {
-      stops[k] = if k == lane { min(stops[k], at_goal) } else { stops[k] }
+      stops[k] = if (k == lane) & ((stops[k] == 0) | (stops[k] > at_goal)) {
+        at_goal
+      } else {
+        stops[k]
+      }
     }
   }
 

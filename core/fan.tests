@@ -39,10 +39,32 @@ fn expect_same_fan(lines: Lines, plain: PlainMap, ray: Ray) {
   stops = ray.scan(lines, count, x, y)
   for k in 0..count {
     expected = scan_by_cells(plain, x + k * dx, y + k * dy, dx)
-    expect Stop {
-      distance: Int(stops[k] >> turns_width) - k,
-      is_wall: turns_at(u32(stops[k])) == 0,
-    } == expected
+    if stops[k] == 0 {
+      // The scan has skipped to the end of its line, so all the rest of that has to be a wall.
+      wall = x + (k + expected.distance) * dx
+      expect expected.is_wall
+      expect every i in 0..plain.width { (i - wall) * dx < 0 or plain.is_blocked(i, y + k * dy) }
+    } else {
+      distance = Int(stops[k] >> turns_width) - k
+      expect Stop { distance, is_wall: turns_at(u32(stops[k])) == 0 } == expected
+    }
+  }
+}
+
+test "a long scan skips open ground, but no wall" {
+  length = each(4_096, 4_097, 8_300)
+  var lines = Lines.new(length, 2), plain = PlainMap.new(length, 2)
+  area = each(
+    Area { x: 0, y: 0, width: 64 },
+    Area { x: 4_032, y: 0, width: 64 },
+    Area { x: length - 64, y: 0, width: 64 },
+    Area { x: length - 3, y: 0, width: 3 },
+    Area { x: length - 3, y: 0 },
+  )
+  lines.fill(area, true)
+  plain.fill(area.x, 0, area.width, 1, true)
+  for x in [0, 65, 4_000, 4_095, length - 1] {
+    for dx in [-1, 1] { expect_same_fan(lines, plain, Ray { x, y: 1, dx, dy: -1 }) }
   }
 }
 

@@ -12,12 +12,20 @@ const all_blocked = u64.max_value()
 // Spare words at each end, so that a run of lines can be read even where it leaves the map.
 const margin = 8
 
-pub type Lines { length: Side, count: Side, words: List<u64> }
+pub type Lines {
+  length: Side,
+  count: Side,
+  words: List<u64>,
+  // A bit for each word that has a wall in it, so that a long scan can skip the rest. It's laid out
+  // as `words` is, with a strip's number in place of x.
+  summary: List<u64>,
+}
 
 // Makes `count` lines of `length` open cells.
 pub fn Lines.new(length: Side, count: Side) -> Lines {
   words = List.filled((length.ceil_div(64) + 2) * (count + 2) + 2 * margin, all_blocked)
-  var lines = Lines { length, count, words }
+  summary = List.filled((length.ceil_div(64 * 64) + 2) * (count + 2) + 2 * margin, u64(0))
+  var lines = Lines { length, count, words, summary }
   lines.fill(Area { x: 0, y: 0, width: length, height: count }, false)
   lines
 }
@@ -39,6 +47,30 @@ pub inline fn Lines.is_blocked(self, x: Int, y: Int) -> Bool {
 pub inline fn Lines.words_from(self, strip: Int, y: Int, count: Size) -> [u64] {
   at = @index(strip, y)
   @words[at..at + count]
+}
+
+// The first strip, from this one on, in which any of `count` lines from line y has a wall. `step`
+// is 1 or -1.
+pub inline fn Lines.next_busy_strip(self, strip: Int, step: Int, y: Int, count: Size) -> Int? {
+  var group = strip >> 6
+  var wanted = if step > 0 {
+    all_blocked <<% (strip & 63)
+  } else {
+    all_blocked >> (63 - (strip & 63))
+  }
+
+  while 0 <= group <= (@length - 1) >> 12 {
+    var busy: u64 = 0
+    for word in @summary[@index(group, y)..][..count] { busy |= word }
+    busy &= wanted
+    if busy != 0 {
+      return group * 64 + (if step > 0 { busy.trailing_zeros() } else { 63 - busy.leading_zeros() })
+    }
+
+    (group, wanted) = (group + step, all_blocked)
+  }
+
+  none
 }
 
 pub inline fn Lines.prefetch(self, x: Int, y: Int) {
@@ -78,6 +110,17 @@ inline fn Lines.scan(self, x: Int, y: Int, step: Int, stops_at: fn(Int) -> u64) 
   Stop { distance: (strip * 64 + bit - x) * step, is_wall: (@words[at] >> bit) & 1 == 1 }
 }
 
+inline fn Lines.store(edit self, strip: Int, y: Int, word: u64) {
+  @words[@index(strip, y)] = word
+
+  // A line's last word isn't busy if it's open up to a wall that runs to the map's edge. Such a
+  // wall has no jump point behind it, and a scan that comes from its side has to start in this
+  // word.
+  is_edge = strip == (@length - 1) >> 6 and word & 1 == 0 and word | (word -% 1) == all_blocked
+  edit bits = @summary[@index(strip >> 6, y)]
+  bits = (bits & ~(u64(1) << (strip & 63))) | (u64(word != 0 and not is_edge) << (strip & 63))
+}
+
 pub fn Lines.fill(edit self, area: Area, is_blocked: Bool) {
   require 0 <= area.x <= @length - area.width, 0 <= area.y <= @count - area.height
 
@@ -85,8 +128,8 @@ pub fn Lines.fill(edit self, area: Area, is_blocked: Bool) {
   for strip in area.x >> 6..end.ceil_div(64) {
     mask = bits_between(max(area.x - strip * 64, 0), min(end - strip * 64, 64))
     for y in area.y..area.y + area.height {
-      at = @index(strip, y)
-      @words[at] = if is_blocked { @words[at] | mask } else { @words[at] & ~mask }
+      word = @words[@index(strip, y)]
+      @store(strip, y, if is_blocked { word | mask } else { word & ~mask })
     }
   }
 }
@@ -101,10 +144,11 @@ pub fn Lines.derive(edit self, narrower: Lines, area: Area) {
     for y in area.y..area.y + area.height {
       at = @index(strip, y)
       next = @index(strip + 1, y)
-      @words[at] = spread_back(
+      word = spread_back(
         narrower.words[at] | narrower.words[at + 1],
         narrower.words[next] | narrower.words[next + 1],
       )
+      @store(strip, y, word)
     }
   }
 }
