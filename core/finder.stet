@@ -1,5 +1,6 @@
 // Answers one request for a route at a time, in memory that it has set aside beforehand.
-import ./geometry { Point, Side }
+import ./direct
+import ./geometry { Point, Side, bend_between, estimate }
 import ./grid { Grid }
 import ./layer { Layer }
 import ./route { Route }
@@ -44,8 +45,17 @@ pub fn Finder.find(
 
   if not grid.fits(start, unit_size) { fail :start_blocked }
   if not grid.fits(goal, unit_size) { fail :goal_blocked }
-  last = @run(grid.layer(unit_size), start, goal) else fail :unreachable
-  @search.trace(last, edit @route)
+
+  layer = grid.layer(unit_size)
+  if direct.is_chosen(layer, start, goal) {
+    @route.begin(start, estimate(start.cell(), goal.cell()))
+    @route.extend_to(bend_between(start, goal))
+    @route.extend_to(goal)
+  } else {
+    last = @run(layer, start, goal) else fail :unreachable
+    @search.trace(last, edit @route)
+  }
+
   @route
 }
 

@@ -29,6 +29,15 @@ internal inline fn estimate(start: Cell, end: Cell) -> Int {
   max(across, down) * straight_cost + min(across, down) * (diagonal_cost - straight_cost)
 }
 
+// Where the diagonal steps between two cells end, and the straight ones begin.
+internal fn bend_between(start: Point, end: Point) -> Point {
+  steps = min((end.x - start.x).abs(), (end.y - start.y).abs())
+  Point {
+    x: start.x + (end.x - start.x).sign() * steps,
+    y: start.y + (end.y - start.y).sign() * steps,
+  }
+}
+
 // A rectangle whose top left cell is (x, y). It's a single cell unless its size is given.
 pub data Area { x: Int, y: Int, width: Size = 1, height: Size = 1 }
 

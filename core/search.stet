@@ -6,7 +6,7 @@
 // straight ones, and the cell where they meet needs no node of its own.
 import cpu/simd512
 import ./fan { Ray, Turns, from_column, lanes }
-import ./geometry { Cell, Point, Side, diagonal_cost, estimate, point_at, x_of, y_of }
+import ./geometry { Cell, Side, bend_between, diagonal_cost, estimate, point_at, x_of, y_of }
 import ./layer { Layer }
 import ./pages { Pages }
 import ./queue { Queue }
@@ -106,15 +106,6 @@ pub fn Search.trace(self, last: u32, edit route: Route) {
   }
 
   route.reverse()
-}
-
-// Where the diagonal steps from a node's parent end, and the straight ones begin.
-fn bend_between(start: Point, end: Point) -> Point {
-  steps = min((end.x - start.x).abs(), (end.y - start.y).abs())
-  Point {
-    x: start.x + (end.x - start.x).sign() * steps,
-    y: start.y + (end.y - start.y).sign() * steps,
-  }
 }
 
 inline fn Search.follow_diagonal(
