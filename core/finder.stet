@@ -61,7 +61,7 @@ pub fn Finder.find(
 
 // These only affect speed. Most searches end in their first turn, before the scout sets out.
 const nodes_per_turn = 32
-const corners_per_turn = 16
+const corners_per_turn = 48
 
 // Returns the goal's node. A scout takes turns with the search, in case there's no route.
 fn Finder.run(edit self, layer: Layer, start: Point, goal: Point) -> u32? {

@@ -20,12 +20,6 @@ pub fn Layer.derive(edit self, narrower: Layer, area: Area) {
   @columns.derive(narrower.columns, area.transposed())
 }
 
-// Starts to load the words around a cell, which a search is about to need.
-pub inline fn Layer.prefetch(self, x: Int, y: Int) {
-  @rows.prefetch(x, y)
-  @columns.prefetch(y, x)
-}
-
 pub spec fn Layer.rows_and_columns_agree(self, width: Side, height: Side) -> Bool {
   @rows.has_shape(width, height) and @columns.has_shape(height, width) and every y in 0..height {
     every x in 0..width { @rows.is_blocked(x, y) == @columns.is_blocked(y, x) }

@@ -73,12 +73,6 @@ pub inline fn Lines.next_busy_strip(self, strip: Int, step: Int, y: Int, count: 
   none
 }
 
-pub inline fn Lines.prefetch(self, x: Int, y: Int) {
-  at = @index(x >> 6, y)
-  @words.prefetch(at - 12)
-  @words.prefetch(at + 12)
-}
-
 // Where a scan ended, and whether that cell is blocked.
 pub data Stop { distance: Int, is_wall: Bool }
 

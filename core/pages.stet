@@ -41,6 +41,11 @@ pub inline fn Pages.set(edit self, cell: Cell, number: u32) {
   page = @directory[block] | (is_new * @used)
   @directory[block] = page
   @pages[page][slot_of(cell)] = number
+
+  // A long search gets to pages that have left the cache, so this starts to load the next ones.
+  if @pages.get(Int(@used) + 4) is some(ahead) {
+    for line in 0..4 { ahead.prefetch(line * 16) }
+  }
 }
 
 // Sets every number to 0. `cells` has to have all that have been set.

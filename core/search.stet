@@ -48,14 +48,13 @@ pub fn Search.new(width: Side, height: Side) -> Search {
   }
 }
 
-// Forgets the last search, and starts another. Both the start and the goal have to be open.
-pub fn Search.begin(edit self, query: Query, start: Cell) {
+// Forgets the last search, and starts another. The start and the goal have to be open, and differ.
+pub simd fn Search.begin(edit self, query: Query, start: Cell) {
   @node_at.clear(@cells[..@node_count])
   @node_count = start_node
   priority = estimate(start, query.goal)
   @queue.reset(priority)
-  @offer(query, start, priority, start_node, 0)
-  if start == query.goal { return }
+  @offer(start, priority, start_node, 0)
 
   // The start jumps in all eight directions. Their order decides between routes that tie.
   _ = @queue.pop()
@@ -78,7 +77,7 @@ const straight_jumps: u32 = 3
 pub type Progress = found(u32) | exhausted | unfinished
 
 // Expands up to `count` more nodes.
-pub fn Search.advance(edit self, query: Query, count: Size) -> Progress {
+pub simd fn Search.advance(edit self, query: Query, count: Size) -> Progress {
   for _ in 0..count {
     id = @queue.pop() else return :exhausted
     if @cells[id] == query.goal { return :found(id) }
@@ -129,7 +128,7 @@ inline fn Search.follow_diagonal(
       found &= found - 1
       j = next ^ Int((swapped >> next) & 1)
       turns = u8(fan.turns_at(@jumps.stops[j]))
-      @offer(query, @jumps.cells[j], priority + @jumps.rises[j], parent, turns)
+      @offer(@jumps.cells[j], priority + @jumps.rises[j], parent, turns)
     }
 
     if not swept.goes_on or wanted == straight_jumps { return }
@@ -144,7 +143,7 @@ const strides = [stride(-1, -1), stride(-1, 1), stride(1, -1), stride(1, 1)]
 fn stride(dx: Int, dy: Int) -> u32 { u32.wrap(lanes * (dy * 65_536 + dx)) }
 
 // Each direction gets its own copy of the sweep, with dx and dy as constants.
-simd fn sweep_toward(
+inline fn sweep_toward(
   edit jumps: Jumps,
   layer: Layer,
   goal: Cell,
@@ -163,14 +162,7 @@ simd fn sweep_toward(
 }
 
 // Queues a node, unless its cell has already been reached as cheaply.
-inline fn Search.offer(
-  edit self,
-  query: Query,
-  cell: Cell,
-  priority: Int,
-  parent: u32,
-  turns: Turns,
-) {
+inline fn Search.offer(edit self, cell: Cell, priority: Int, parent: u32, turns: Turns) {
   var id = @node_at.get(cell)
   if @queue.priority_of(id) <= priority { return }
   if id == unreached {
@@ -178,7 +170,6 @@ inline fn Search.offer(
     @node_count += 1
     @node_at.set(cell, id)
     @cells[id] = cell
-    query.layer.prefetch(x_of(cell), y_of(cell))
   } else {
     // It's still in the queue, since no node after it could lead to a cheaper way there.
     @queue.remove(id)
