@@ -10,8 +10,10 @@ pub const lanes = 8
 
 const all_bits = u64.max_value()
 
+pub type Step = Int where -1 <= it <= 1
+
 // A cell, and a diagonal step from it.
-pub data Ray { x: Coordinate, y: Coordinate, dx: Int, dy: Int, is_transposed: Bool = false }
+pub data Ray { x: Coordinate, y: Coordinate, dx: Step, dy: Step, is_transposed: Bool = false }
 
 // The same ray, as the map of columns sees it.
 pub inline fn Ray.transposed(self) -> Ray {
@@ -21,7 +23,7 @@ pub inline fn Ray.transposed(self) -> Ray {
 // A set of diagonals that a route may turn into. The low four bits are for up and left, down and
 // left, up and right, and down and right. The next is set if the route arrives along a column.
 pub type Turns = u8
-pub const turns_width = 5
+pub const turns_width = 15
 pub const from_column = 16
 
 // The turn into this ray's direction.
@@ -92,7 +94,8 @@ pub inline fn Ray.clear_steps(self, lines: Lines) -> Int {
 // Where each lane's scan ended: the distance from the ray's x, shifted left by turns_width, and the
 // turns that a route may need there. A wall has none, and the map's edge may have no distance
 // either.
-pub type Stops = [u64; lanes]
+pub type Stops = [LaneStop; lanes]
+pub type LaneStop = u64 where it < 1 << 32
 
 pub inline fn turns_at(stop: u32) -> u32 { stop & ((1 << turns_width) - 1) }
 
@@ -110,7 +113,7 @@ pub inline fn Ray.scan(
     scanned += 63  // Windows overlap by a cell, so that each wall's end is inside one.
     strip = lines.next_busy_strip((@x + scanned * @dx) >> 6, @dx, @top_line(), lanes + 2) else break
     scanned = max(scanned, if @dx > 0 { strip * 64 - @x } else { @x - (strip * 64 + 63) })
-    further = Ray { ..self, x: @x + scanned * @dx }.stops_in_window(lines, u64(scanned))
+    further = Ray { ..self, x: @x + scanned * @dx }.stops_in_window(lines, scanned)
     for k in 0..lanes {
       stops[k] = if stops[k] == 0 { further[k] } else { stops[k] }
     }
@@ -132,11 +135,11 @@ pub inline fn Ray.scan(
 }
 
 // A lane that has no stop in these 64 cells gets 0.
-inline fn Ray.stops_in_window(self, lines: Lines, scanned: u64) -> Stops {
+inline fn Ray.stops_in_window(self, lines: Lines, scanned: Coordinate) -> Stops {
   (before, walls, after) = (@window(lines, -1), @window(lines, 0), @window(lines, 1))
   (turn_back, turn_on) = (Ray { ..self, dy: -@dy }.turn(), @turn())
   behind = if scanned == 0 { 0 } else { all_bits }
-  var candidates = [u64(0); lanes], zeros = [u64(0); lanes], stops = [u64(0); lanes]
+  var candidates = [u64(0); lanes], zeros = [u64(0); lanes], stops: Stops = [0; lanes]
   for k in 0..lanes {
     cells =
       (walls[k] | @wall_ends(before[k]) | @wall_ends(after[k])) & (@ahead(all_bits, k + 1) | behind)
@@ -148,9 +151,10 @@ inline fn Ray.stops_in_window(self, lines: Lines, scanned: u64) -> Stops {
   // AVX2 has to count a lane at a time, so this has a loop to itself.
   for k in 0..lanes { zeros[k] = u64(candidates[k].leading_zeros()) }
   for k in 0..lanes {
-    first = if @dx > 0 { candidates[k] } else { (u64(1) << 63) >> Int(zeros[k] & 63) }
+    from_top = zeros[k] & 63  // It's 64 if the lane has no stop, and then it isn't used.
+    first = if @dx > 0 { candidates[k] } else { (u64(1) << 63) >> Int(from_top) }
     open = first & ~walls[k]
-    var stop = (scanned +% (if @dx > 0 { 63 -% zeros[k] } else { zeros[k] })) <<% turns_width
+    var stop = (u64(scanned) + (if @dx > 0 { 63 - from_top } else { from_top })) << turns_width
     stop |= if open & @wall_ends(before[k]) != 0 { turn_back } else { 0 }
     stop |= if open & @wall_ends(after[k]) != 0 { turn_on } else { 0 }
     stops[k] = if candidates[k] == 0 { 0 } else { stop }

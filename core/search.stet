@@ -6,12 +6,14 @@
 // straight ones, and the cell where they meet needs no node of its own.
 import cpu/simd512
 import ./fan { Ray, Turns, from_column, lanes }
-import ./geometry { Cell, Side, bend_between, diagonal_cost, estimate, point_at, x_of, y_of }
+import ./geometry {
+  Cell, Coordinate, Point, Side, bend_between, diagonal_cost, estimate, point_at, x_of, y_of,
+}
 import ./layer { Layer }
 import ./pages { Pages }
 import ./queue { Queue }
 import ./route { Route }
-import ./sweep { Jumps, Swept }
+import ./sweep { Cost, Jumps, Swept }
 
 // What stays the same throughout one search.
 pub data Query { layer: read Layer, goal: Cell }
@@ -115,12 +117,13 @@ inline fn Search.follow_diagonal(
   first_jumps: u32,
 ) {
   priority = @queue.priority_of(parent)
-  var wanted = first_jumps, cell = @cells[parent], cost = i32(-estimate(@cells[parent], query.goal))
+  var wanted = first_jumps, cost = i32(-estimate(@cells[parent], query.goal))
+  var x = x_of(@cells[parent]), y = y_of(@cells[parent])
 
   // A node that was reached along a column makes its jump along that first.
   var swapped = if @turns[parent] & from_column != 0 { straight_jumps } else { 0 }
   loop {
-    swept = sweep_toward(edit @jumps, query.layer, query.goal, cell, diagonal, cost)
+    swept = sweep_toward(edit @jumps, query, x, y, diagonal, cost)
     var found = swept.found & wanted
     if found & straight_jumps != straight_jumps { swapped = 0 }
     while found != 0 {
@@ -128,31 +131,27 @@ inline fn Search.follow_diagonal(
       found &= found - 1
       j = next ^ Int((swapped >> next) & 1)
       turns = u8(fan.turns_at(@jumps.stops[j]))
-      @offer(@jumps.cells[j], priority + @jumps.rises[j], parent, turns)
+      cell = Point { x: @jumps.xs[j], y: @jumps.ys[j] }.cell()
+      @offer(cell, priority + @jumps.rises[j], parent, turns)
     }
 
     if not swept.goes_on or wanted == straight_jumps { return }
-    cell +%= strides[diagonal]
+    (x, y) = (x + lanes * ((diagonal & 2) - 1), y + lanes * ((diagonal & 1) * 2 - 1))
     (cost, wanted, swapped) = (cost + lanes * diagonal_cost, all_jumps, 0)
   }
 }
 
-// What a whole sweep adds to a cell, for each diagonal.
-const strides = [stride(-1, -1), stride(-1, 1), stride(1, -1), stride(1, 1)]
-
-fn stride(dx: Int, dy: Int) -> u32 { u32.wrap(lanes * (dy * 65_536 + dx)) }
-
 // Each direction gets its own copy of the sweep, with dx and dy as constants.
 inline fn sweep_toward(
   edit jumps: Jumps,
-  layer: Layer,
-  goal: Cell,
-  cell: Cell,
+  query: Query,
+  x: Coordinate,
+  y: Coordinate,
   diagonal: Int,
-  cost: i32,
+  cost: Cost,
 ) -> Swept {
   simd512.enable()
-  (x, y) = (x_of(cell), y_of(cell))
+  Query { layer, goal } = query
   match diagonal {
     0 => jumps.sweep(layer, goal, Ray { x, y, dx: -1, dy: -1 }, cost)
     1 => jumps.sweep(layer, goal, Ray { x, y, dx: -1, dy: 1 }, cost)
