@@ -16,15 +16,15 @@ pub type Lines {
   length: Side,
   count: Side,
   words: List<u64>,
-  // A bit for each word that has a wall in it, so that a long scan can skip the rest. It's laid out
-  // as `words` is, with a strip's number in place of x.
+  // A bit for each word that has a wall in it, so that a long scan can skip the rest. Each group of
+  // 64 strips has a word for each line, and its own margins of zeros.
   summary: List<u64>,
 }
 
 // Makes `count` lines of `length` open cells.
 pub fn Lines.new(length: Side, count: Side) -> Lines {
   words = List.filled((length.ceil_div(64) + 2) * (count + 2) + 2 * margin, all_blocked)
-  summary = List.filled((length.ceil_div(64 * 64) + 2) * (count + 2) + 2 * margin, u64(0))
+  summary = List.filled(length.ceil_div(64 * 64) * (count + 2 * margin), u64(0))
   var lines = Lines { length, count, words, summary }
   lines.fill(Area { x: 0, y: 0, width: length, height: count }, false)
   lines
@@ -36,6 +36,10 @@ inline fn Lines.index(self, strip: Int, y: Int) -> Int {
 }
 
 inline fn Lines.strip_size(self) -> Int { @count + 2 }
+
+inline fn Lines.summary_index(self, group: Int, y: Int) -> Int {
+  group * (@count + 2 * margin) + margin + y
+}
 
 // The cell may be up to one step outside the map, where it's blocked.
 pub inline fn Lines.is_blocked(self, x: Int, y: Int) -> Bool {
@@ -61,7 +65,7 @@ pub inline fn Lines.next_busy_strip(self, strip: Int, step: Int, y: Int, count: 
 
   while 0 <= group <= (@length - 1) >> 12 {
     var busy: u64 = 0
-    for word in @summary[@index(group, y)..][..count] { busy |= word }
+    for word in @summary[@summary_index(group, y)..][..count] { busy |= word }
     busy &= wanted
     if busy != 0 {
       return group * 64 + (if step > 0 { busy.trailing_zeros() } else { 63 - busy.leading_zeros() })
@@ -111,7 +115,7 @@ inline fn Lines.store(edit self, strip: Int, y: Int, word: u64) {
   // wall has no jump point behind it, and a scan that comes from its side has to start in this
   // word.
   is_edge = strip == (@length - 1) >> 6 and word & 1 == 0 and word | (word -% 1) == all_blocked
-  edit bits = @summary[@index(strip >> 6, y)]
+  edit bits = @summary[@summary_index(strip >> 6, y)]
   bits = (bits & ~(u64(1) << (strip & 63))) | (u64(word != 0 and not is_edge) << (strip & 63))
 }
 

@@ -125,6 +125,15 @@ test "a route has a waypoint at each end and each turn" {
   expect staying.cost == 0 and staying.waypoints() == [at(5, 5)]
 }
 
+// A scan once took one part of this map's summary for the next, and ran off the end.
+test "a route along a map that's thinner than a sweep, and longer than a word of its summary" {
+  var grid = Grid.new(4_300, 2)
+  grid.block(Area { x: 2_000, y: 1 })
+  grid.block(Area { x: 4_100, y: 0 })
+  var finder = Finder.new(grid)
+  expect_plain_answers(edit finder, grid, plain_copy(grid), at(4_110, 0), [at(0, 1)], 1)
+}
+
 test "a unit goes round a corner, and can't slip between two" {
   var grid = Grid.parse(".#\n..")
   var finder = Finder.new(grid)
