@@ -40,7 +40,7 @@ fn play(terrain: Terrain, frames: Int) {
 
 fn main() {
   args = Env.args()
-  frames = args.get(0)?.to_int() else 400
+  frames = args.get(0)?.to_int() else 80
   for terrain in Terrain.all {
     if args.size < 2 or args[1] == terrain.name { play(terrain, frames) }
   }

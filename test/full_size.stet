@@ -1,6 +1,7 @@
 // Compares the package with the plain search on maps of a game's size, and on the longest allowed.
 import bitpaths { Area, Finder, Grid, Point }
 import random
+import ../bench/game { Game }
 import ../bench/worlds { Terrain }
 import ../tests/plain { PlainMap }
 import ../tests/plain_jumps
@@ -63,6 +64,22 @@ fn compare_frames(terrain: Terrain) {
   if found < 1_000 { panic("too few goals had a route for this to test much") }
 }
 
+// Checks a frame in which the district's gate is open, and the next, in which it's shut again.
+fn compare_game(terrain: Terrain) {
+  var world = Game.new(terrain, 1_024, 2)
+  var finder = Finder.new(world.grid)
+  for frame in 1..=8 {
+    for change in world.next_edits() {
+      if change.is_shut { world.grid.block(change.door) } else { world.grid.open(change.door) }
+    }
+
+    if frame < 7 { continue }
+    requests = world.requests()
+    goals = List.filled_by(20, i => requests[25 * i].goal)
+    _ = compare(edit finder, world.grid, requests[frame].start, goals, requests[frame].unit_size)
+  }
+}
+
 // The slalom has a wall in every other cell of its length, so its route turns 65,000 times.
 fn compare_longest(width: Int, height: Int) {
   open = Grid.new(width, height)
@@ -81,7 +98,11 @@ fn compare_longest(width: Int, height: Int) {
 }
 
 fn main() {
-  for terrain in Terrain.all { compare_frames(terrain) }
+  for terrain in Terrain.all {
+    compare_frames(terrain)
+    compare_game(terrain)
+  }
+
   compare_longest(65_535, 4)
   compare_longest(4, 65_535)
 }

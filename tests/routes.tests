@@ -88,12 +88,9 @@ test "one finder gives the plain answers for every size, as an open map fills up
   }
 }
 
-test "of the routes that tie, the one given is the plain jump point search's" (seed: u32) {
-  var rng = random.new(seed)
-  var grid = Grid.new(rng.between(1, 150), rng.between(1, 150), 2)
-  for _ in 0..grid.width * grid.height / (8 << rng.below(7)) {
-    grid.block(any_obstacle(edit rng, grid))
-  }
+fn expect_plain_waypoints(edit rng: random.Rng, width: Int, height: Int, obstacles: Int) {
+  var grid = Grid.new(width, height, 2)
+  for _ in 0..obstacles { grid.block(any_obstacle(edit rng, grid)) }
 
   plain = plain_copy(grid)
   var finder = Finder.new(grid)
@@ -103,6 +100,31 @@ test "of the routes that tie, the one given is the plain jump point search's" (s
     found = waypoints_or_empty(edit finder, grid, start, goal, size).map(cell => (cell.x, cell.y))
     expect found == plain_jumps.waypoints(plain, (start.x, start.y), (goal.x, goal.y), size)
   }
+}
+
+test "of the routes that tie, the one given is the plain jump point search's" (seed: u32) {
+  var rng = random.new(seed)
+  (width, height) = (rng.between(1, 150), rng.between(1, 150))
+  obstacles = width * height / (8 << rng.below(7))
+  expect_plain_waypoints(edit rng, width, height, obstacles)
+}
+
+test "the same goes for long, thin maps that are mostly open" (seed: u32, is_tall: Bool) {
+  var rng = random.new(seed)
+  (long, thin, obstacles) = (rng.between(4_000, 9_000), rng.between(1, 12), rng.below(12))
+  (width, height) = if is_tall { (thin, long) } else { (long, thin) }
+  expect_plain_waypoints(edit rng, width, height, obstacles)
+}
+
+test "a clear way down and left loses its tie to a jump point below the start" {
+  var grid = Grid.new(5, 9)
+  var finder = Finder.new(grid)
+  expect finder.find(grid, at(2, 0), at(0, 8)).waypoints() == [at(2, 0), at(0, 2), at(0, 8)]
+
+  grid.block(Area { x: 1, y: 3 })
+  found = finder.find(grid, at(2, 0), at(0, 8)).waypoints().map(cell => (cell.x, cell.y))
+  expect found == [(2, 0), (2, 4), (0, 6), (0, 8)]
+  expect found == plain_jumps.waypoints(plain_copy(grid), (2, 0), (0, 8), 1)
 }
 
 test "a start or a goal that's off the map is blocked" {
