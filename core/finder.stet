@@ -29,7 +29,9 @@ pub fn Finder.new(grid: Grid) -> Finder {
     width: grid.width,
     height: grid.height,
     search: Search.new(grid.width, grid.height),
-    route: Route.new(grid.width * grid.height),
+    // A cheapest route never takes all four cells of a square, as one step would join any two of
+    // them.
+    route: Route.new(grid.width * grid.height - (grid.width / 2) * (grid.height / 2)),
   }
 }
 
