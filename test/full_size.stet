@@ -1,45 +1,8 @@
 // Compares the package with the plain search on maps of a game's size, and on the longest allowed.
 import bitpaths { Area, Finder, Grid, Point }
 import random
-import ../bench/game { Game }
 import ../bench/worlds { Terrain }
-import ../tests/plain { PlainMap }
-import ../tests/plain_jumps
-
-// Returns how many of the goals have a route.
-fn compare(edit finder: Finder, grid: Grid, start: Point, goals: [Point], size: Int) -> Int {
-  plain = PlainMap.filled_by(grid.width, grid.height, (x, y) => grid.is_blocked(Point { x, y }))
-  costs = plain.costs_from(start.x, start.y, size)
-  var found = 0
-  for goal in goals {
-    expected = costs[goal.y * grid.width + goal.x]
-    request = "size {size} from {start} to {goal}"
-    route = finder.find(grid, start, goal, size) catch e {
-      if expected is not none { panic("{request}: {e}") }
-      continue
-    }
-
-    waypoints = route.waypoints()
-    if route.cost != expected { panic("{request}: the cost is wrong") }
-    if waypoints.first() != start or waypoints.last() != goal {
-      panic("{request}: an end is wrong")
-    }
-
-    cells = waypoints.map(cell => (cell.x, cell.y))
-    if plain.walk(cells, size) != expected {
-      panic("{request}: the waypoints can't be walked for that cost")
-    }
-
-    // The plain jump point search takes a search for each goal, so it only gets the first few.
-    if found < 40 and cells != plain_jumps.waypoints(plain, cells[0], (goal.x, goal.y), size) {
-      panic("{request}: a tie was broken another way")
-    }
-
-    found += 1
-  }
-
-  found
-}
+import ../tests/answers { compare }
 
 // Each size of unit gets a frame of 500 routes, and the map changes between frames.
 fn compare_frames(terrain: Terrain) {
@@ -64,22 +27,6 @@ fn compare_frames(terrain: Terrain) {
   if found < 1_000 { panic("too few goals had a route for this to test much") }
 }
 
-// Checks a frame in which the district's gate is open, and the next, in which it's shut again.
-fn compare_game(terrain: Terrain) {
-  var world = Game.new(terrain, 1_024, 2)
-  var finder = Finder.new(world.grid)
-  for frame in 1..=8 {
-    for change in world.next_edits() {
-      if change.is_shut { world.grid.block(change.door) } else { world.grid.open(change.door) }
-    }
-
-    if frame < 7 { continue }
-    requests = world.requests()
-    goals = List.filled_by(20, i => requests[25 * i].goal)
-    _ = compare(edit finder, world.grid, requests[frame].start, goals, requests[frame].unit_size)
-  }
-}
-
 // The slalom has a wall in every other cell of its length, so its route turns 65,000 times.
 fn compare_longest(width: Int, height: Int) {
   open = Grid.new(width, height)
@@ -98,11 +45,7 @@ fn compare_longest(width: Int, height: Int) {
 }
 
 fn main() {
-  for terrain in Terrain.all {
-    compare_frames(terrain)
-    compare_game(terrain)
-  }
-
+  for terrain in Terrain.all { compare_frames(terrain) }
   compare_longest(65_535, 4)
   compare_longest(4, 65_535)
 }
