@@ -94,17 +94,17 @@ pub inline fn Lines.follow_wall(self, x: Int, y: Int, step: Int, side: Int) -> S
 // Runs from an open cell to the next whose bit is set in `stops_at`, as every blocked one's has to
 // be.
 inline fn Lines.scan(self, x: Int, y: Int, step: Int, stops_at: fn(Int) -> u64) -> Stop {
-  var strip = x >> 6, at = @index(strip, y)
-  var stops = stops_at(at)
-    & (((all_blocked <<% 1) <<% (x & 63)) ^ u64.wrap(step >> 1))
-    & ~(u64(1) << (x & 63))
+  // These masks stand in for a branch on `step`, which would often be mispredicted.
+  if_backward = u64(step < 0) * all_blocked
+  ahead = ((all_blocked <<% (x & 63)) ^ if_backward) & ~(u64(1) << (x & 63))
+  var strip = x >> 6, at = @index(strip, y), stops = stops_at(at) & ahead
   while stops == 0 {
     (strip, at) = (strip + step, at + step * @strip_size())
     stops = stops_at(at)
   }
 
-  // Going forward, only the lowest bit is kept. A branch on `step` would often be mispredicted.
-  bit = 63 - (stops & ((0 -% stops) | u64.wrap(step >> 1))).leading_zeros()
+  // Going forward, only the lowest bit is kept.
+  bit = 63 - (stops & ((0 -% stops) | if_backward)).leading_zeros()
   Stop { distance: (strip * 64 + bit - x) * step, is_wall: (@words[at] >> bit) & 1 == 1 }
 }
 

@@ -36,7 +36,7 @@ pub inline fn Pages.get(self, cell: Cell) -> u32 {
 
 pub inline fn Pages.set(edit self, cell: Cell, number: u32) {
   block = @block_of(cell)
-  is_new = u32(@directory[block] == 0)
+  is_new = u32(@directory[block] == 0)  // A branch on this would often be mispredicted.
   @used += is_new
   page = @directory[block] | (is_new * @used)
   @directory[block] = page

@@ -5,6 +5,7 @@
 // the first bucket that's in use. Within a bucket the newest node comes first, which tends to be
 // the one nearest the goal.
 
+// Changing this changes how some ties between routes are broken.
 const ring_size = 64 * 64
 
 // Each bucket is a circular list, which is joined by indexes of links.

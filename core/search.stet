@@ -109,6 +109,8 @@ pub fn Search.trace(self, last: u32, edit route: Route) {
   route.reverse()
 }
 
+// Offers all that a node can jump to from one of its diagonals, which are numbered as the bits of
+// Turns are.
 inline fn Search.follow_diagonal(
   edit self,
   query: Query,
