@@ -7,6 +7,8 @@
   cell.
 - **What counts as cutting a corner?** Touching it. A diagonal step needs room for both of the
   straight steps that it replaces.
+- **May a new version choose another of several routes that tie?** The spec only fixes the cost. For
+  now it may not, in case a game replays its requests.
 
 ## Rules that must always hold
 1. My route costs exactly what a plain shortest-path search would find, and I'm told that there's no

@@ -46,32 +46,40 @@ demo/main.stet draws some routes, and shows how a character follows one. Build i
   that's wider or taller than the one it was made for.
 
 ## Speed and memory
-These are times for a whole frame of 500 routes, for units of sizes 1 to 3, on a map of 1,024 by
-1,024 cells and one core of a Xeon server. bench/main.stet measures them.
+bench/frames.stet times a game's frames on a map of 1,024 by 1,024 cells. Each frame moves 20 doors
+and asks for 500 routes, for units of sizes 1 to 3. Four goals in five are within 64 cells, and one
+in 50 is behind a shut door. These are means, on one core of a shared 2 GHz Xeon server.
 
-| Map | Goals within 64 cells | Goals anywhere |
-|-|-:|-:|
-| Empty | 1.5 ms | 4.5 ms |
-| Scattered buildings | 1.1 ms | 12 ms |
-| 1,024 rooms with doors | 1.8 ms | 66 ms |
-| A maze | 32 ms | 170 ms |
-| One cell in 20 blocked at random | 5.1 ms | 490 ms |
+| Map | A frame | Without AVX-512 | The program's memory |
+|-|-:|-:|-:|
+| Open ground | 1.4 ms | 2.1 ms | 2 MB |
+| Scattered buildings | 4.9 ms | 6.6 ms | 2 MB |
+| 1,024 rooms with doors | 12 ms | 18 ms | 3 MB |
+| A maze | 34 ms | 48 ms | 5 MB |
+| One cell in 20 blocked at random | 63 ms | 84 ms | 8 MB |
 
-Time goes with the number of corners that a search meets, so scattered single cells are the worst
-case. Opening or shutting a door takes about 0.2 µs. A grid takes 6 bits a cell for each size of
-unit. A finder reserves about 100 bytes a cell so that it can't run out, but only touches the part
-that its searches reach. The largest square map that's been tried is 16,384 cells on a side.
+Nearly all of that goes on long routes, and bench/main.stet times near and far goals apart. Time
+goes with the number of corners that a search meets, so the worst case is a long detour through
+scattered single cells. A frame in rubble takes 250 ms if a dozen routes go round by a distant gate.
+A goal that's cut off is usually found out early, by following the wall around it.
+
+Opening or shutting a door takes about 0.1 µs. A grid takes a little over 2 bits a cell for each
+size of unit. A finder reserves about 41 bytes a cell so that it can't run out, but only touches the
+part that its searches reach. One that's made after another was dropped may touch it all, so keep
+your finder from level to level. The largest square map that's been tried is 16,384 cells on a side.
 
 ## What's proved and what's tested
 **Proved:**
 - A search never allocates, and nor does an edit. This isn't checked for a JavaScript build.
 - An edit is refused exactly when its area leaves the map, and then it changes nothing.
-- The tricks on single words are right for every word: the mask for a run of cells, finding where
-  walls end, and widening walls by a cell. The loops that apply them to a map are only tested.
+- Three tricks on single words are right for every word: the mask for a run of cells, finding where
+  walls end within a word, and widening walls by a cell. The loops that apply them to a map are only
+  tested, and so are the other masks and shifts.
 
 **Only tested,** against a plain map and Dijkstra's search (tests/plain.stet):
 - A route has the lowest cost, and is found whenever there is one.
 - Its waypoints can be walked for that cost, with no cut corner and no gap that's too narrow.
+- Where routes tie, the one given is that of a plain jump point search (tests/plain_jumps.stet).
 - The row and column maps agree after every edit, for every size of unit.
 - One search doesn't change another's answer, on the same finder or on another thread.
 
