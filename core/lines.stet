@@ -7,27 +7,74 @@
 // be read, and a scan always meets a wall.
 import ./geometry { Area, Side }
 
+part proofs/lines
+
 const all_blocked = u64.max_value()
 
 // Spare words at each end, so that a run of lines can be read even where it leaves the map.
 const margin = 8
 
 pub type Lines {
-  length: Side,
-  count: Side,
+  pub readonly length: Side,
+  pub readonly count: Side,
   words: List<u64>,
   // A bit for each word that has a wall in it, so that a long scan can skip the rest. Each group of
   // 64 strips has a word for each line, and its own margins of zeros.
   summary: List<u64>,
 }
+  where words.size == (((length - 1) >> 6) + 3) * (count + 2) + 2 * margin,
+    summary.size == (((length - 1) >> 12) + 1) * (count + 2 * margin)
+  claim @is_walled_in()
+  // The summary is never stale, so a scan can't skip a wall.
+  claim @is_summarized()
+
+// Whether a cell is blocked. It may be anywhere, on the map or off it.
+pub spec fn Lines.has_wall(self, x: Int, y: Int) -> Bool {
+  opaque
+  not (0 <= x < @length and 0 <= y < @count) or has_bit(@word(x >> 6, y), x & 63)
+}
+
+// Whether any of the four cells that have this one at their top left is blocked.
+pub spec fn Lines.has_wall_in_square(self, x: Int, y: Int) -> Bool {
+  @has_wall(x, y) or @has_wall(x + 1, y) or @has_wall(x, y + 1) or @has_wall(x + 1, y + 1)
+}
 
 // Makes `count` lines of `length` open cells.
 pub fn Lines.new(length: Side, count: Side) -> Lines {
-  words = List.filled((length.ceil_div(64) + 2) * (count + 2) + 2 * margin, all_blocked)
-  summary = List.filled(length.ceil_div(64 * 64) * (count + 2 * margin), u64(0))
-  var lines = Lines { length, count, words, summary }
-  lines.fill(Area { x: 0, y: 0, width: length, height: count }, false)
-  lines
+  claim result.length == length and result.count == count
+  claim every x in 0..length {
+    every y in 0..count { not result.has_wall(x, y) }
+  }
+
+  last = (length - 1) >> 6
+  var words = List.filled((last + 3) * (count + 2) + 2 * margin, all_blocked)
+  for strip in 0..last + 1 {
+    invariant words.size == (last + 3) * (count + 2) + 2 * margin
+    invariant is_opened_up_to(words, length, count, strip, 0)
+
+    beyond_end = ~bits_between(0, min(length - strip * 64, 64))
+    prove every k in 0..64 { has_bit(beyond_end, k) == (strip * 64 + k >= length) }
+    for y in 0..count {
+      invariant words.size == (last + 3) * (count + 2) + 2 * margin
+      invariant is_opened_up_to(words, length, count, strip, y)
+
+      spec before = words
+      words[margin + (strip + 1) * (count + 2) + y + 1] = beyond_end
+      proof writes_one_word(before, count, strip, y, beyond_end)
+    }
+  }
+
+  prove every strip in 0..=last {
+    every y in 0..count {
+      word_in(words, count, strip, y) == 0
+        or strip == last and is_edge_word(word_in(words, count, strip, y))
+    }
+  } by {
+    open_word_is_quiet(word_in(words, count, strip, y), length - strip * 64)
+  }
+
+  summary = List.filled(((last >> 6) + 1) * (count + 2 * margin), u64(0))
+  Lines { length, count, words, summary }
 }
 
 // Strip -1, the strip after the last, and lines -1 and `count` are all blocked.
@@ -43,6 +90,14 @@ inline fn Lines.summary_index(self, group: Int, y: Int) -> Int {
 
 // The cell may be up to one step outside the map, where it's blocked.
 pub inline fn Lines.is_blocked(self, x: Int, y: Int) -> Bool {
+  claim if -1 <= x <= @length and -1 <= y <= @count { result == @has_wall(x, y) }
+
+  proof if -1 <= x <= @length and -1 <= y <= @count {
+    word_has_cells(self, x >> 6, y)
+    prove @words[@index(x >> 6, y)] == @word(x >> 6, y)
+    prove has_bit(@word(x >> 6, y), x & 63) == @has_wall(x, y)
+  }
+
   (@words[@index(x >> 6, y)] >> (x & 63)) & 1 == 1
 }
 
@@ -109,25 +164,55 @@ inline fn Lines.scan(self, x: Int, y: Int, step: Int, stops_at: fn(Int) -> u64) 
 }
 
 inline fn Lines.store(edit self, strip: Int, y: Int, word: u64) {
-  @words[@index(strip, y)] = word
+  proved require 0 <= strip <= @last_strip() and 0 <= y < @count
+  proved require every k in 0..64 {
+    if strip * 64 + k >= @length { has_bit(word, k) }
+  }
+
+  claim @length == old @length and @count == old @count
+  claim every x in 0..@length {
+    every line in 0..@count {
+      @has_wall(x, line)
+        == if x >> 6 == strip and line == y {
+          has_bit(word, x & 63)
+        } else {
+          (old self).has_wall(x, line)
+        }
+    }
+  }
+
+  (at, summary_at) = (@index(strip, y), @summary_index(strip >> 6, y))
+  @words[at] = word
 
   // A line's last word isn't busy if it's open up to a wall that runs to the map's edge. Such a
   // wall has no jump point behind it, and a scan that comes from its side has to start in this
   // word.
   is_edge = strip == (@length - 1) >> 6 and word & 1 == 0 and word | (word -% 1) == all_blocked
-  edit bits = @summary[@summary_index(strip >> 6, y)]
+  edit bits = @summary[summary_at]
   bits = (bits & ~(u64(1) << (strip & 63))) | (u64(word != 0 and not is_edge) << (strip & 63))
 }
 
 pub fn Lines.fill(edit self, area: Area, is_blocked: Bool) {
   require 0 <= area.x <= @length - area.width, 0 <= area.y <= @count - area.height
+  claim @length == old @length and @count == old @count
+  claim every x in 0..@length {
+    every y in 0..@count {
+      @has_wall(x, y) == if area.has(x, y) { is_blocked } else { (old self).has_wall(x, y) }
+    }
+  }
 
   end = area.x + area.width
   for strip in area.x >> 6..end.ceil_div(64) {
+    invariant @is_filled_up_to(old self, area, is_blocked, strip, area.y)
+
     mask = bits_between(max(area.x - strip * 64, 0), min(end - strip * 64, 64))
     for y in area.y..area.y + area.height {
+      invariant @is_filled_up_to(old self, area, is_blocked, strip, y)
+
       word = @words[@index(strip, y)]
-      @store(strip, y, if is_blocked { word | mask } else { word & ~mask })
+      prove word == @word(strip, y)
+      proof word_has_cells(self, strip, y)
+      @store(strip, y, with_bits(word, mask, is_blocked))
     }
   }
 }
@@ -137,18 +222,52 @@ pub fn Lines.fill(edit self, area: Area, is_blocked: Bool) {
 pub fn Lines.derive(edit self, narrower: Lines, area: Area) {
   require narrower.length == @length, narrower.count == @count
   require 0 <= area.x <= @length - area.width, 0 <= area.y <= @count - area.height
+  claim @length == old @length and @count == old @count
 
-  for strip in area.x >> 6..(area.x + area.width).ceil_div(64) {
-    for y in area.y..area.y + area.height {
-      at = @index(strip, y)
-      next = @index(strip + 1, y)
-      word = spread_back(
-        narrower.words[at] | narrower.words[at + 1],
-        narrower.words[next] | narrower.words[next + 1],
-      )
-      @store(strip, y, word)
+  // It works on whole words, so it may bring other cells up to date too.
+  claim every x in 0..@length {
+    every y in 0..@count {
+      @has_wall(x, y) == narrower.has_wall_in_square(x, y)
+        or not area.has(x, y) and @has_wall(x, y) == (old self).has_wall(x, y)
     }
   }
+
+  for strip in area.x >> 6..(area.x + area.width).ceil_div(64) {
+    invariant @is_derived_up_to(old self, narrower, area, strip, area.y)
+
+    for y in area.y..area.y + area.height {
+      invariant @is_derived_up_to(old self, narrower, area, strip, y)
+
+      @store(strip, y, narrower.widened_word(strip, y))
+    }
+  }
+}
+
+inline fn Lines.widened_word(self, strip: Int, y: Int) -> u64 {
+  proved require 0 <= strip <= @last_strip() and 0 <= y < @count
+  claim every k in 0..64 { has_bit(result, k) == @has_wall_in_square(strip * 64 + k, y) }
+
+  (at, next) = (@index(strip, y), @index(strip + 1, y))
+  proof {
+    prove @words[at] == @word(strip, y) and @words[at + 1] == @word(strip, y + 1)
+    prove @words[next] == @word(strip + 1, y) and @words[next + 1] == @word(strip + 1, y + 1)
+    word_has_cells(self, strip, y)
+    word_has_cells(self, strip, y + 1)
+    word_has_cells(self, strip + 1, y)
+    word_has_cells(self, strip + 1, y + 1)
+    or_has_bits(@words[at], @words[at + 1])
+    or_has_bits(@words[next], @words[next + 1])
+  }
+
+  spread_back(@words[at] | @words[at + 1], @words[next] | @words[next + 1])
+}
+
+inline fn with_bits(word: u64, mask: u64, is_set: Bool) -> u64 {
+  claim every k in 0..64 {
+    has_bit(result, k) == if has_bit(mask, k) { is_set } else { has_bit(word, k) }
+  }
+
+  if is_set { word | mask } else { word & ~mask }
 }
 
 // Also blocks each cell that comes just before a blocked one.
