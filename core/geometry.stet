@@ -41,6 +41,8 @@ internal fn bend_between(start: Point, end: Point) -> Point {
 // A rectangle whose top left cell is (x, y). It's a single cell unless its size is given.
 pub data Area { x: Int, y: Int, width: Size = 1, height: Size = 1 }
 
+internal const no_cells = Area { x: 0, y: 0, width: 0, height: 0 }
+
 internal spec fn Area.has(self, x: Int, y: Int) -> Bool {
   @x <= x < @x + @width and @y <= y < @y + @height
 }

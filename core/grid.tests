@@ -62,7 +62,6 @@ test "a cell far outside the map is blocked" {
 }
 
 test "a unit can be wider than a word, or than the map" {
-  set_max_claim_steps(100_000_000)
   var grid = Grid.new(140, 70, 71)
   grid.block(Area { x: 69, y: 69 })
   expect grid.fits(Point { x: 70, y: 0 }, 70) and grid.fits(Point { x: 5, y: 0 }, 69)

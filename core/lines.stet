@@ -39,6 +39,13 @@ pub spec fn Lines.has_wall_in_square(self, x: Int, y: Int) -> Bool {
   @has_wall(x, y) or @has_wall(x + 1, y) or @has_wall(x, y + 1) or @has_wall(x + 1, y + 1)
 }
 
+pub spec fn Lines.is_transpose_of(self, other: Lines) -> Bool {
+  opaque
+  every x in 0..@length {
+    every y in 0..@count { @has_wall(x, y) == other.has_wall(y, x) }
+  }
+}
+
 // Makes `count` lines of `length` open cells.
 pub fn Lines.new(length: Side, count: Side) -> Lines {
   claim result.length == length and result.count == count
@@ -286,10 +293,4 @@ fn bits_between(start: Int, end: Int) -> u64 {
   claim every k in 0..64 { has_bit(result, k) == (start <= k < end) }
 
   (all_blocked <<% start) & (all_blocked >> (64 - end))
-}
-
-pub spec fn Lines.has_shape(self, length: Side, count: Side) -> Bool {
-  @length == length
-    and @count == count
-    and @words.size == (length.ceil_div(64) + 2) * (count + 2) + 2 * margin
 }
