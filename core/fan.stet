@@ -3,14 +3,12 @@
 // Lane k is the line `y + k * dy`, and its scan starts at `x + k * dx`. Each loop over the lanes
 // becomes a vector instruction or two, as long as the caller is a `simd fn` that passes constants
 // for dx and dy.
-import ./geometry { Coordinate }
+import ./geometry { Coordinate, Step }
 import ./lines { Lines }
 
 pub const lanes = 8
 
 const all_bits = u64.max_value()
-
-pub type Step = Int where -1 <= it <= 1
 
 // A cell, and a diagonal step from it.
 pub data Ray { x: Coordinate, y: Coordinate, dx: Step, dy: Step, is_transposed: Bool = false }

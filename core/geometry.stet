@@ -10,6 +10,19 @@ pub data Point { x: Int, y: Int }
 
 internal type Coordinate = Int where 0 <= it <= max_side
 
+// Which way to go along a row or a column.
+internal type Step = Int where -1 <= it <= 1, it != 0
+
+// Where `count` steps lead from `start`. Proofs find this easier than a product.
+internal spec fn moved(start: Int, step: Int, count: Int) -> Int {
+  if step > 0 { start + count } else if step < 0 { start - count } else { start }
+}
+
+// Whether `place` comes after `other`, going by `step`.
+internal spec fn is_past(place: Int, other: Int, step: Int) -> Bool {
+  if step > 0 { place > other } else { place < other }
+}
+
 // A point on a map, with y in its high half and x in its low.
 internal type Cell = u32
 

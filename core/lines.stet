@@ -5,7 +5,7 @@
 // same cells of the lines above and below. A scan needs those too, and so does the next step of a
 // diagonal. There are blocked cells all round the map, so every cell has eight neighbors that can
 // be read, and a scan always meets a wall.
-import ./geometry { Area, Side }
+import ./geometry { Area, Side, Step, is_past, moved }
 
 part proofs/lines
 
@@ -115,9 +115,8 @@ pub inline fn Lines.words_from(self, strip: Int, y: Int, count: Size) -> [u64] {
   @words[at..at + count]
 }
 
-// The first strip, from this one on, in which any of `count` lines from line y has a wall. `step`
-// is 1 or -1.
-pub inline fn Lines.next_busy_strip(self, strip: Int, step: Int, y: Int, count: Size) -> Int? {
+// The first strip, from this one on, in which any of `count` lines from line y has a wall.
+pub inline fn Lines.next_busy_strip(self, strip: Int, step: Step, y: Int, count: Size) -> Int? {
   var group = strip >> 6
   var wanted = if step > 0 {
     all_blocked <<% (strip & 63)
@@ -142,32 +141,100 @@ pub inline fn Lines.next_busy_strip(self, strip: Int, step: Int, y: Int, count: 
 // Where a scan ended, and whether that cell is blocked.
 pub data Stop { distance: Int, is_wall: Bool }
 
-// The number of steps from an open cell to the first blocked one. `step` is 1 or -1.
-pub fn Lines.distance_to_wall(self, x: Int, y: Int, step: Int) -> Int {
-  @scan(x, y, step, at => @words[at]).distance
+// The number of steps from a cell to the first blocked one.
+pub fn Lines.distance_to_wall(self, x: Int, y: Int, step: Step) -> Int {
+  require 0 <= x < @length, 0 <= y < @count
+  claim result > 0 and @has_wall(moved(x, step, result), y)
+  claim every cell in min(x, moved(x, step, result)) + 1..max(x, moved(x, step, result)) {
+    not @has_wall(cell, y)
+  }
+
+  @scan(x, y, step, none).distance
 }
 
 // Runs beside a wall in line `y + side`, to the first cell that's blocked or is past the wall's
 // end.
-pub inline fn Lines.follow_wall(self, x: Int, y: Int, step: Int, side: Int) -> Stop {
-  @scan(x, y, step, at => @words[at] | ~@words[at + side])
+pub inline fn Lines.follow_wall(self, x: Int, y: Int, step: Step, side: Step) -> Stop {
+  require 0 <= x < @length, 0 <= y < @count
+  spec end = moved(x, step, result.distance)
+  claim result.distance > 0 and result.is_wall == @has_wall(end, y)
+  claim result.is_wall or not @has_wall(end, y + side)
+  claim every cell in min(x, end) + 1..max(x, end) {
+    not @has_wall(cell, y) and @has_wall(cell, y + side)
+  }
+
+  @scan(x, y, step, side)
 }
 
-// Runs from an open cell to the next whose bit is set in `stops_at`, as every blocked one's has to
-// be.
-inline fn Lines.scan(self, x: Int, y: Int, step: Int, stops_at: fn(Int) -> u64) -> Stop {
+inline fn Lines.scan(self, x: Int, y: Int, step: Step, side: Step?) -> Stop {
+  proved require 0 <= x < @length and 0 <= y < @count
+  spec end = moved(x, step, result.distance)
+  claim result.distance > 0 and @stops_scan(end, y, side) and result.is_wall == @has_wall(end, y)
+  claim every cell in min(x, end) + 1..max(x, end) { not @stops_scan(cell, y, side) }
+
   // These masks stand in for a branch on `step`, which would often be mispredicted.
   if_backward = u64(step < 0) * all_blocked
-  ahead = ((all_blocked <<% (x & 63)) ^ if_backward) & ~(u64(1) << (x & 63))
-  var strip = x >> 6, at = @index(strip, y), stops = stops_at(at) & ahead
+  var strip = x >> 6, at = @index(strip, y)
+  var stops = bits_past(@stops_at(at, side), x & 63, if_backward)
+  proof word_has_stops(self, strip, y, side)
   while stops == 0 {
+    invariant -1 <= strip <= @last_strip() + 1 and at == @index(strip, y)
+    invariant is_past(strip, x >> 6, step) or strip == x >> 6
+    invariant every k in 0..64 {
+      has_bit(stops, k)
+        == (is_past(strip * 64 + k, x, step) and @stops_scan(strip * 64 + k, y, side))
+    }
+
+    invariant every cell: Int {
+      if is_past(cell, x, step) and is_past(strip, cell >> 6, step) {
+        not @stops_scan(cell, y, side)
+      }
+    }
+
+    decreases if step > 0 { @last_strip() + 1 - strip } else { strip + 1 }
+
+    prove not has_bit(stops, 0) and not has_bit(stops, 63)
+    prove every cell in strip * 64..strip * 64 + 64 { not has_bit(stops, cell - strip * 64) }
     (strip, at) = (strip + step, at + step * @strip_size())
-    stops = stops_at(at)
+    stops = @stops_at(at, side)
+    proof word_has_stops(self, strip, y, side)
+  }
+
+  bit = first_bit(stops, if_backward)
+  proof word_has_stops(self, strip, y, none)
+  prove has_bit(@words[at], bit) == @has_wall(strip * 64 + bit, y)
+  prove every cell in strip * 64..strip * 64 + 64 {
+    if is_past(strip * 64 + bit, cell, step) { not has_bit(stops, cell - strip * 64) }
+  }
+
+  Stop { distance: (strip * 64 + bit - x) * step, is_wall: (@words[at] >> bit) & 1 == 1 }
+}
+
+inline fn Lines.stops_at(self, at: Int, side: Step?) -> u64 {
+  if side is some(beside) { @words[at] | ~@words[at + beside] } else { @words[at] }
+}
+
+inline fn bits_past(word: u64, start: Int, if_backward: u64) -> u64 {
+  proved require 0 <= start < 64 and (if_backward == 0 or if_backward == all_blocked)
+  claim every k in 0..64 {
+    has_bit(result, k)
+      == (has_bit(word, k) and if if_backward == 0 { k > start } else { k < start })
+  }
+
+  word & ((all_blocked <<% start) ^ if_backward) & ~(u64(1) << start)
+}
+
+inline fn first_bit(word: u64, if_backward: u64) -> Int {
+  proved require word != 0 and (if_backward == 0 or if_backward == all_blocked)
+  claim has_bit(word, result)
+  claim every k in 0..64 {
+    if has_bit(word, k) {
+      if if_backward == 0 { result <= k } else { result >= k }
+    }
   }
 
   // Going forward, only the lowest bit is kept.
-  bit = 63 - (stops & ((0 -% stops) | if_backward)).leading_zeros()
-  Stop { distance: (strip * 64 + bit - x) * step, is_wall: (@words[at] >> bit) & 1 == 1 }
+  63 - (word & ((0 -% word) | if_backward)).leading_zeros()
 }
 
 inline fn Lines.store(edit self, strip: Int, y: Int, word: u64) {

@@ -129,3 +129,26 @@ spec fn Lines.is_derived_up_to(
     }
   }
 }
+
+spec fn Lines.stops_scan(self, x: Int, y: Int, side: Step?) -> Bool {
+  @has_wall(x, y) or side is some(beside) and not @has_wall(x, y + beside)
+}
+
+proof fn word_has_stops(lines: Lines, strip: Int, y: Int, side: Step?) {
+  require -1 <= strip <= lines.last_strip() + 1, 0 <= y < lines.count
+  claim every k in 0..64 {
+    has_bit(lines.stops_at(lines.index(strip, y), side), k)
+      == lines.stops_scan(strip * 64 + k, y, side)
+  }
+
+  word_has_cells(lines, strip, y)
+  prove lines.words[lines.index(strip, y)] == lines.word(strip, y)
+  if side is some(beside) {
+    word_has_cells(lines, strip, y + beside)
+    prove lines.words[lines.index(strip, y) + beside] == lines.word(strip, y + beside)
+    (walls, next) = (lines.word(strip, y), lines.word(strip, y + beside))
+    prove every k in 0..64 {
+      has_bit(walls | ~next, k) == (has_bit(walls, k) or not has_bit(next, k))
+    }
+  }
+}
