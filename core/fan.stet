@@ -3,8 +3,10 @@
 // Lane k is the line `y + k * dy`, and its scan starts at `x + k * dx`. Each loop over the lanes
 // becomes a vector instruction or two, as long as the caller is a `simd fn` that passes constants
 // for dx and dy.
-import ./geometry { Coordinate, Step }
+import ./geometry { Coordinate, Step, moved }
 import ./lines { Lines }
+
+part proofs/fan
 
 pub const lanes = 8
 
@@ -38,20 +40,31 @@ inline fn Ray.top_line(self) -> Int {
 // 64 cells of each lane, or of the lines that are `aside` lanes on. The first is at the ray's x.
 // It's the lowest bit if the ray goes forward, and otherwise the highest.
 inline fn Ray.window(self, lines: Lines, aside: Int) -> [u64; lanes] {
+  proved require @is_on(lines) and -1 <= aside <= 1
+  claim every k in 0..lanes { @is_window(lines, k + aside, result[k]) }
+
   near = lines.words_from(@x >> 6, @top_line(), lanes + 2)
   far = lines.words_from((@x >> 6) + @dx, @top_line(), lanes + 2)
-  shift = @x & 63
   var cells = [u64(0); lanes]
   for k in 0..lanes {
+    invariant every done in 0..k { @is_window(lines, done + aside, cells[done]) }
+
     at = if @dy > 0 { 1 + aside + k } else { lanes - aside - k }
-    cells[k] = if @dx > 0 {
-      (near[at] >> shift) | ((far[at] <<% 1) <<% (63 - shift))
-    } else {
-      (near[at] <<% (63 - shift)) | ((far[at] >> 1) >> shift)
-    }
+    cells[k] = @joined(near[at], far[at])
+    proof joins_to_window(self, lines, k + aside, near[at], far[at])
   }
 
   cells
+}
+
+// The 64 cells from the ray's x on, given the word that has x and the next one along.
+inline fn Ray.joined(self, near: u64, far: u64) -> u64 {
+  shift = @x & 63
+  if @dx > 0 {
+    (near >> shift) | ((far <<% 1) <<% (63 - shift))
+  } else {
+    (near <<% (63 - shift)) | ((far >> 1) >> shift)
+  }
 }
 
 // Moves a window's bits `count` cells along the ray.
@@ -79,13 +92,33 @@ inline fn Ray.wall_ends(self, walls: u64) -> u64 {
 // How many steps a unit can take along the ray from its open cell, up to `lanes`. Each needs both
 // cells beside it as well, or the unit would cut a corner.
 pub inline fn Ray.clear_steps(self, lines: Lines) -> Int {
+  require @x < lines.length, @y < lines.count
+  claim 0 <= result <= lanes
+  claim every k in 0..result { @can_step(lines, k) }
+  claim result == lanes or not @can_step(lines, result)
+
   (walls, next_walls) = (@window(lines, 0), @window(lines, 1))
   two_cells: u64 = if @dx > 0 { 3 } else { 3 << 62 }
   var blocked: u8 = 0
   for k in 0..lanes {
-    blocked |= if (walls[k] | next_walls[k]) & @ahead(two_cells, k) != 0 { u8(1) << k } else { 0 }
+    invariant every j in 0..lanes {
+      has_bit(blocked, j) == (j < k and @is_step_blocked(walls[j], next_walls[j], j))
+    }
+
+    is_blocked = (walls[k] | next_walls[k]) & @ahead(two_cells, k) != 0
+    proof masks_two_cells(self, walls[k], next_walls[k], k)
+    proof sets_lane_if(blocked, k, is_blocked)
+    blocked |= if is_blocked { u8(1) << k } else { 0 }
   }
 
+  proof finds_first_lane(blocked)
+  prove every k in 0..lanes {
+    if 0 <= @line(k) < lines.count { has_bit(blocked, k) != @can_step(lines, k) }
+  } by {
+    windows_show_step(self, lines, walls[k], next_walls[k], k)
+  }
+
+  prove every k in 0..min(blocked.trailing_zeros() + 1, lanes) { 0 <= @line(k) < lines.count }
   blocked.trailing_zeros()
 }
 
@@ -134,6 +167,8 @@ pub inline fn Ray.scan(
 
 // A lane that has no stop in these 64 cells gets 0.
 inline fn Ray.stops_in_window(self, lines: Lines, scanned: Coordinate) -> Stops {
+  require @x < lines.length, @y < lines.count
+
   (before, walls, after) = (@window(lines, -1), @window(lines, 0), @window(lines, 1))
   (turn_back, turn_on) = (Ray { ..self, dy: -@dy }.turn(), @turn())
   behind = if scanned == 0 { 0 } else { all_bits }

@@ -39,6 +39,13 @@ pub spec fn Lines.has_wall_in_square(self, x: Int, y: Int) -> Bool {
   @has_wall(x, y) or @has_wall(x + 1, y) or @has_wall(x, y + 1) or @has_wall(x + 1, y + 1)
 }
 
+// Whether a word has the cells of this strip and line. Any will do for a line beyond the map's
+// wall.
+pub spec fn Lines.is_word(self, strip: Int, y: Int, word: u64) -> Bool {
+  opaque
+  not (-1 <= y <= @count) or every k in 0..64 { has_bit(word, k) == @has_wall(strip * 64 + k, y) }
+}
+
 pub spec fn Lines.is_transpose_of(self, other: Lines) -> Bool {
   opaque
   every x in 0..@length {
@@ -111,12 +118,34 @@ pub inline fn Lines.is_blocked(self, x: Int, y: Int) -> Bool {
 // A strip's words for `count` lines from line y on. Those for lines beyond the map's wall mean
 // nothing.
 pub inline fn Lines.words_from(self, strip: Int, y: Int, count: Size) -> [u64] {
+  proved require -1 <= strip <= @last_strip() + 1 and -margin <= y <= @count + margin - count
+  claim result.size == count
+  claim every i in 0..count { @is_word(strip, y + i, result[i]) }
+
   at = @index(strip, y)
+  prove every i in 0..count { @is_word(strip, y + i, @words[at + i]) } by {
+    prove @words[at + i] == @word(strip, y + i)
+    if -1 <= y + i <= @count { word_has_cells(self, strip, y + i) }
+  }
+
   @words[at..at + count]
 }
 
 // The first strip, from this one on, in which any of `count` lines from line y has a wall.
 pub inline fn Lines.next_busy_strip(self, strip: Int, step: Step, y: Int, count: Size) -> Int? {
+  require if step > 0 { strip >= 0 } else { strip <= (@length - 1) >> 6 }
+  require -margin <= y <= @count + margin - count
+  claim if result is some(found) {
+    0 <= found <= @last_strip() and not is_past(strip, found, step)
+  }
+
+  claim every skipped: Int {
+    if not is_past(strip, skipped, step)
+        and (result is none or result is some(found) and is_past(found, skipped, step)) {
+      @is_quiet(skipped, y, y + count)
+    }
+  }
+
   var group = strip >> 6
   var wanted = if step > 0 {
     all_blocked <<% (strip & 63)
@@ -124,11 +153,28 @@ pub inline fn Lines.next_busy_strip(self, strip: Int, step: Step, y: Int, count:
     all_blocked >> (63 - (strip & 63))
   }
 
+  proof masks_from(strip & 63)
   while 0 <= group <= (@length - 1) >> 12 {
-    var busy: u64 = 0
-    for word in @summary[@summary_index(group, y)..][..count] { busy |= word }
-    busy &= wanted
+    invariant not is_past(strip >> 6, group, step)
+    invariant every k in 0..64 { has_bit(wanted, k) != is_past(strip, group * 64 + k, step) }
+    invariant every skipped: Int {
+      if not is_past(strip, skipped, step) and is_past(group, skipped >> 6, step) {
+        @is_quiet(skipped, y, y + count)
+      }
+    }
+
+    decreases if step > 0 { 16 - group } else { group }
+
+    all_busy = @busy_strips(group, y, count)
+    busy = all_busy & wanted
+    proof and_has_bits(all_busy, wanted)
+    prove every skipped in group * 64..group * 64 + 64 {
+      has_bit(busy, skipped - group * 64)
+        == not (is_past(strip, skipped, step) or @is_quiet(skipped, y, y + count))
+    }
+
     if busy != 0 {
+      proof finds_end_bits(busy)
       return group * 64 + (if step > 0 { busy.trailing_zeros() } else { 63 - busy.leading_zeros() })
     }
 
@@ -136,6 +182,25 @@ pub inline fn Lines.next_busy_strip(self, strip: Int, step: Step, y: Int, count:
   }
 
   none
+}
+
+inline fn Lines.busy_strips(self, group: Int, y: Int, count: Size) -> u64 {
+  proved require 0 <= group <= @last_strip() >> 6 and -margin <= y <= @count + margin - count
+  claim every k in 0..64 {
+    has_bit(result, k) != @is_quiet(group * 64 + k, y, y + count)
+  }
+
+  var busy: u64 = 0
+  for i, word in @summary[@summary_index(group, y)..][..count] {
+    invariant every k in 0..64 { has_bit(busy, k) != @is_quiet(group * 64 + k, y, y + i) }
+
+    prove word == @summary_word(group, y + i)
+    prove every k in 0..64 { has_bit(word, k) == @is_busy(group * 64 + k, y + i) }
+    proof or_has_bits(busy, word)
+    busy |= word
+  }
+
+  busy
 }
 
 // Where a scan ended, and whether that cell is blocked.

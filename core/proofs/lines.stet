@@ -1,7 +1,7 @@
 // How the words and the summary stand for a map's cells.
 part of lines
 
-spec fn Lines.last_strip(self) -> Int { (@length - 1) >> 6 }
+pub spec fn Lines.last_strip(self) -> Int { (@length - 1) >> 6 }
 
 spec fn word_in(words: [u64], count: Int, strip: Int, y: Int) -> u64 {
   opaque
@@ -36,6 +36,10 @@ spec fn Lines.is_busy(self, strip: Int, y: Int) -> Bool {
     and not (strip == @last_strip() and is_edge_word(@word(strip, y)))
 }
 
+pub spec fn Lines.is_quiet(self, strip: Int, top: Int, end: Int) -> Bool {
+  every y in top..end { not @is_busy(strip, y) }
+}
+
 spec fn Lines.is_summarized(self) -> Bool {
   opaque
   every group in 0..=@last_strip() >> 6 {
@@ -56,6 +60,24 @@ proof fn word_has_cells(lines: Lines, strip: Int, y: Int) {
 
 proof fn or_has_bits(a: u64, b: u64) {
   claim every k in 0..64 { has_bit(a | b, k) == (has_bit(a, k) or has_bit(b, k)) }
+}
+
+proof fn and_has_bits(a: u64, b: u64) {
+  claim every k in 0..64 { has_bit(a & b, k) == (has_bit(a, k) and has_bit(b, k)) }
+}
+
+proof fn masks_from(start: Int) {
+  require 0 <= start < 64
+  claim every k in 0..64 { has_bit(all_blocked <<% start, k) == (k >= start) }
+  claim every k in 0..64 { has_bit(all_blocked >> (63 - start), k) == (k <= start) }
+}
+
+proof fn finds_end_bits(word: u64) {
+  require word != 0
+  claim has_bit(word, word.trailing_zeros()) and has_bit(word, 63 - word.leading_zeros())
+  claim every k in 0..64 {
+    if has_bit(word, k) { word.trailing_zeros() <= k <= 63 - word.leading_zeros() }
+  }
 }
 
 proof fn open_word_is_quiet(word: u64, open_cells: Int) {
