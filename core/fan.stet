@@ -3,8 +3,8 @@
 // Lane k is the line `y + k * dy`, and its scan starts at `x + k * dx`. Each loop over the lanes
 // becomes a vector instruction or two, as long as the caller is a `simd fn` that passes constants
 // for dx and dy.
-import ./geometry { Coordinate, Step, moved }
-import ./lines { Lines }
+import ./geometry { Coordinate, Step, is_past, moved }
+import ./lines { Lines, quiet_wall_is_edge }
 
 part proofs/fan
 
@@ -130,8 +130,48 @@ pub type LaneStop = u64 where it < 1 << 32
 
 pub inline fn turns_at(stop: u32) -> u32 { stop & ((1 << turns_width) - 1) }
 
-// Scans the first `count` lanes, whose cells on the ray have to be open. Each stops at a wall, at
-// the goal, or at a jump point, where a wall beside it has just ended.
+// Where a jump along a line ends, if it goes a cell at a time: at a wall, at the goal, or at a jump
+// point, where a wall beside it has just ended.
+pub spec fn jump_end(lines: Lines, x: Int, y: Int, step: Step, goal_x: Int, goal_y: Int) -> Int {
+  opaque
+
+  claim is_past(result, x, step) and is_plain_between(lines, x, result, y, step)
+  claim stops_jump(lines, result, y, step) or result == goal_x and y == goal_y
+  claim not (y == goal_y and is_past(goal_x, x, step) and is_past(result, goal_x, step))
+  decreases max(if step > 0 { lines.length - x } else { x }, 0)
+
+  next = x + step
+  if stops_jump(lines, next, y, step) or next == goal_x and y == goal_y { return next }
+  jump_end(lines, next, y, step, goal_x, goal_y)
+}
+
+pub spec fn stops_jump(lines: Lines, x: Int, y: Int, step: Int) -> Bool {
+  lines.has_wall(x, y)
+    or lines.has_wall_ended(x, y - 1, step)
+    or lines.has_wall_ended(x, y + 1, step)
+}
+
+// A route that reaches this cell along a lane may have to turn toward each wall that has just
+// ended.
+pub spec fn Ray.turns_needed(self, lines: Lines, x: Int, y: Int) -> u64 {
+  @turns_if(
+    lines.has_wall(x, y),
+    lines.has_wall_ended(x, y - @dy, @dx),
+    lines.has_wall_ended(x, y + @dy, @dx),
+  )
+}
+
+// Whether `stop` is right for a jump from the ray's kth cell.
+pub spec fn Ray.is_jump(self, lines: Lines, k: Int, stop: u64, goal_x: Int, goal_y: Int) -> Bool {
+  opaque
+  (end, y) = (jump_end(lines, @along(k), @line(k), @dx, goal_x, goal_y), @line(k))
+  if lines.has_wall(end, y) { return turns_of(stop) == 0 }
+  @along(distance_of(stop)) == end
+    and 0 < turns_of(stop) < 32
+    and (end == goal_x and y == goal_y or turns_of(stop) == @turns_needed(lines, end, y))
+}
+
+// Scans the first `count` lanes, whose cells on the ray have to be open.
 pub inline fn Ray.scan(
   self,
   lines: Lines,
@@ -139,21 +179,26 @@ pub inline fn Ray.scan(
   goal_x: Coordinate,
   goal_y: Coordinate,
 ) -> Stops {
-  var stops = @stops_in_window(lines, 0), scanned = 0
-  while first_unfinished(stops) < count {
-    scanned += 63  // Windows overlap by a cell, so that each wall's end is inside one.
-    strip = lines.next_busy_strip((@x + scanned * @dx) >> 6, @dx, @top_line(), lanes + 2) else break
-    scanned = max(scanned, if @dx > 0 { strip * 64 - @x } else { @x - (strip * 64 + 63) })
-    further = Ray { ..self, x: @x + scanned * @dx }.stops_in_window(lines, scanned)
-    for k in 0..lanes {
-      stops[k] = if stops[k] == 0 { further[k] } else { stops[k] }
+  require @x < lines.length, @y < lines.count, count <= lanes
+  require count <= 0 or 0 <= @y + (count - 1) * @dy < lines.count
+  claim every k in 0..count {
+    if not lines.has_wall(@along(k), @line(k)) and not lines.has_wall(goal_x, goal_y) {
+      @is_jump(lines, k, result[k], goal_x, goal_y)
     }
   }
 
+  var stops = @scan_for_walls(lines, count)
+  spec without_goal = stops
   (distance, lane) = ((goal_x - @x) * @dx, (goal_y - @y) * @dy)
+  prove @along(distance) == goal_x and @line(lane) == goal_y
   if 0 <= lane < count and lane < distance {
     at_goal = (u64(distance) << turns_width) | @turn()
     for k in 0..lanes {
+      invariant every j in 0..lanes {
+        stops[j]
+          == if j == lane and j < k { nearer(without_goal[j], at_goal) } else { without_goal[j] }
+      }
+
       stops[k] = if (k == lane) & ((stops[k] == 0) | (stops[k] > at_goal)) {
         at_goal
       } else {
@@ -162,45 +207,165 @@ pub inline fn Ray.scan(
     }
   }
 
+  prove every k in 0..count {
+    if not lines.has_wall(@along(k), @line(k)) and not lines.has_wall(goal_x, goal_y) {
+      @is_jump(lines, k, stops[k], goal_x, goal_y)
+    }
+  } by {
+    if k == lane and lane < distance {
+      goal_may_come_first(self, lines, k, without_goal[k], distance)
+    } else {
+      stop_is_jump(self, lines, k, without_goal[k], goal_x, goal_y)
+    }
+  }
+
+  stops
+}
+
+// A lane gets 0 if all that's ahead of it is the map's edge.
+inline fn Ray.scan_for_walls(self, lines: Lines, count: Int) -> Stops {
+  proved require @is_on(lines) and count <= lanes
+  proved require every k in 0..count { 0 <= @line(k) < lines.count }
+  claim every k in 0..count { @is_first_stop(lines, k, result[k]) }
+
+  var stops = @stops_in_window(lines, 0), scanned = 0
+  prove every k in 0..lanes { @is_scanned(lines, k, stops[k], 64) } by {
+    first_window_starts_scan(self, lines, k, stops[k])
+  }
+
+  while first_unfinished(stops) < count {
+    invariant 0 <= scanned and 0 <= @along(scanned) < lines.length
+    invariant every k in 0..lanes { @is_scanned(lines, k, stops[k], scanned + 64) }
+    decreases lines.length - scanned
+
+    proof unfinished_lane_is_on_map(self, lines, first_unfinished(stops), scanned + 63)
+    scanned += 63  // Windows overlap by a cell, so that each wall's end is inside one.
+    spec overlap = scanned
+    prove @x + scanned * @dx == @along(scanned)
+    strip = lines.next_busy_strip((@x + scanned * @dx) >> 6, @dx, @top_line(), lanes + 2) else {
+      prove every k in 0..count { @is_first_stop(lines, k, stops[k]) } by {
+        only_edge_is_left(self, lines, k, stops[k], overlap)
+      }
+
+      return stops
+    }
+
+    scanned = max(scanned, if @dx > 0 { strip * 64 - @x } else { @x - (strip * 64 + 63) })
+    prove @x + scanned * @dx == @along(scanned) and 0 <= @along(scanned) < lines.length
+    proof skipped_cells_are_open(self, lines, overlap, scanned, strip)
+    shifted = Ray { ..self, x: @x + scanned * @dx }
+    further = shifted.stops_in_window(lines, scanned)
+    spec earlier = stops
+    for k in 0..lanes {
+      invariant every j in 0..lanes {
+        stops[j] == if j < k and earlier[j] == 0 { further[j] } else { earlier[j] }
+      }
+
+      stops[k] = if stops[k] == 0 { further[k] } else { stops[k] }
+    }
+
+    prove every k in 0..lanes { @is_scanned(lines, k, stops[k], scanned + 64) } by {
+      next_window_extends_scan(self, shifted, lines, k, earlier[k], further[k], overlap, scanned)
+    }
+  }
+
+  prove every k in 0..count { @is_first_stop(lines, k, stops[k]) } by {
+    prove stops[k] != 0 and @is_scanned(lines, k, stops[k], scanned + 64)
+  }
+
   stops
 }
 
 // A lane that has no stop in these 64 cells gets 0.
 inline fn Ray.stops_in_window(self, lines: Lines, scanned: Coordinate) -> Stops {
-  require @x < lines.length, @y < lines.count
+  proved require @is_on(lines)
+  claim every k in 0..lanes { @is_window_stop(lines, k, result[k], scanned) }
 
   (before, walls, after) = (@window(lines, -1), @window(lines, 0), @window(lines, 1))
-  (turn_back, turn_on) = (Ray { ..self, dy: -@dy }.turn(), @turn())
-  behind = if scanned == 0 { 0 } else { all_bits }
   var candidates = [u64(0); lanes], zeros = [u64(0); lanes], stops: Stops = [0; lanes]
   for k in 0..lanes {
-    cells =
-      (walls[k] | @wall_ends(before[k]) | @wall_ends(after[k])) & (@ahead(all_bits, k + 1) | behind)
+    invariant every j in 0..k {
+      candidates[j] == @candidates(before[j], walls[j], after[j], j, scanned)
+    }
 
-    // Vectors can only count zeros from the top, so going forward, only the lowest bit is kept.
-    candidates[k] = if @dx > 0 { cells & (0 -% cells) } else { cells }
+    candidates[k] = @candidates(before[k], walls[k], after[k], k, scanned)
   }
 
   // AVX2 has to count a lane at a time, so this has a loop to itself.
-  for k in 0..lanes { zeros[k] = u64(candidates[k].leading_zeros()) }
   for k in 0..lanes {
-    from_top = zeros[k] & 63  // It's 64 if the lane has no stop, and then it isn't used.
-    first = if @dx > 0 { candidates[k] } else { (u64(1) << 63) >> Int(from_top) }
-    open = first & ~walls[k]
-    var stop = (u64(scanned) + (if @dx > 0 { 63 - from_top } else { from_top })) << turns_width
-    stop |= if open & @wall_ends(before[k]) != 0 { turn_back } else { 0 }
-    stop |= if open & @wall_ends(after[k]) != 0 { turn_on } else { 0 }
-    stops[k] = if candidates[k] == 0 { 0 } else { stop }
+    invariant every j in 0..k { zeros[j] == candidates[j].leading_zeros() }
+
+    zeros[k] = u64(candidates[k].leading_zeros())
+  }
+
+  for k in 0..lanes {
+    invariant every j in 0..k { @is_window_stop(lines, j, stops[j], scanned) }
+
+    stops[k] = @lane_stop(before[k], walls[k], after[k], candidates[k], zeros[k], scanned)
+    proof lane_stop_is_first(self, lines, k, before[k], walls[k], after[k], scanned)
   }
 
   stops
 }
 
+// The cells of lane k's window that stop it. The first of them has the highest bit of the result.
+inline fn Ray.candidates(
+  self,
+  before: u64,
+  walls: u64,
+  after: u64,
+  k: Int,
+  scanned: Coordinate,
+) -> u64 {
+  cells = @stopping_cells(before, walls, after, k, scanned)
+
+  // Vectors can only count zeros from the top, so going forward, only the lowest bit is kept.
+  if @dx > 0 { cells & (0 -% cells) } else { cells }
+}
+
+inline fn Ray.stopping_cells(
+  self,
+  before: u64,
+  walls: u64,
+  after: u64,
+  k: Int,
+  scanned: Coordinate,
+) -> u64 {
+  behind = if scanned == 0 { 0 } else { all_bits }
+  (walls | @wall_ends(before) | @wall_ends(after)) & (@ahead(all_bits, k + 1) | behind)
+}
+
+inline fn Ray.lane_stop(
+  self,
+  before: u64,
+  walls: u64,
+  after: u64,
+  candidates: u64,
+  zeros: u64,
+  scanned: Coordinate,
+) -> LaneStop {
+  from_top = zeros & 63  // It's 64 if the lane has no stop, and then it isn't used.
+  first = if @dx > 0 { candidates } else { (u64(1) << 63) >> Int(from_top) }
+  open = first & ~walls
+  var stop = (u64(scanned) + (if @dx > 0 { 63 - from_top } else { from_top })) << turns_width
+  stop |= if open & @wall_ends(before) != 0 { Ray { ..self, dy: -@dy }.turn() } else { 0 }
+  stop |= if open & @wall_ends(after) != 0 { @turn() } else { 0 }
+  if candidates == 0 { 0 } else { stop }
+}
+
 inline fn first_unfinished(stops: Stops) -> Int {
+  claim 0 <= result <= lanes and every k in 0..result { stops[k] != 0 }
+  claim result == lanes or stops[result] == 0
+
   var unfinished: u8 = 0
   for k in 0..lanes {
+    invariant every j in 0..k { has_bit(unfinished, j) == (stops[j] == 0) }
+    invariant every j in k..lanes { not has_bit(unfinished, j) }
+
+    proof sets_lane_if(unfinished, k, stops[k] == 0)
     unfinished |= if stops[k] == 0 { u8(1) << k } else { 0 }
   }
 
+  proof finds_first_lane(unfinished)
   unfinished.trailing_zeros()
 }

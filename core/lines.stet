@@ -46,6 +46,11 @@ pub spec fn Lines.is_word(self, strip: Int, y: Int, word: u64) -> Bool {
   not (-1 <= y <= @count) or every k in 0..64 { has_bit(word, k) == @has_wall(strip * 64 + k, y) }
 }
 
+// Whether this is the first open cell after a wall, going by `step`.
+pub spec fn Lines.has_wall_ended(self, x: Int, y: Int, step: Int) -> Bool {
+  @has_wall(x - step, y) and not @has_wall(x, y)
+}
+
 pub spec fn Lines.is_transpose_of(self, other: Lines) -> Bool {
   opaque
   every x in 0..@length {
@@ -133,8 +138,8 @@ pub inline fn Lines.words_from(self, strip: Int, y: Int, count: Size) -> [u64] {
 
 // The first strip, from this one on, in which any of `count` lines from line y has a wall.
 pub inline fn Lines.next_busy_strip(self, strip: Int, step: Step, y: Int, count: Size) -> Int? {
-  require if step > 0 { strip >= 0 } else { strip <= (@length - 1) >> 6 }
-  require -margin <= y <= @count + margin - count
+  proved require if step > 0 { strip >= 0 } else { strip <= @last_strip() }
+  proved require -margin <= y <= @count + margin - count
   claim if result is some(found) {
     0 <= found <= @last_strip() and not is_past(strip, found, step)
   }

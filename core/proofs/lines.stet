@@ -29,7 +29,7 @@ spec fn Lines.is_walled_in(self) -> Bool {
 
 spec fn is_edge_word(word: u64) -> Bool { word & 1 == 0 and word | (word -% 1) == all_blocked }
 
-spec fn Lines.is_busy(self, strip: Int, y: Int) -> Bool {
+pub spec fn Lines.is_busy(self, strip: Int, y: Int) -> Bool {
   0 <= strip <= @last_strip()
     and 0 <= y < @count
     and @word(strip, y) != 0
@@ -56,6 +56,23 @@ proof fn word_has_cells(lines: Lines, strip: Int, y: Int) {
   claim every k in 0..64 {
     has_bit(lines.word(strip, y), k) == lines.has_wall(strip * 64 + k, y)
   }
+}
+
+// The only wall that the summary leaves out starts within a line's last word, and runs to its end.
+pub proof fn quiet_wall_is_edge(lines: Lines, x: Int, y: Int, later: Int) {
+  require 0 <= x < lines.length, 0 <= y < lines.count, later >= x
+  require lines.has_wall(x, y), not lines.is_busy(x >> 6, y)
+  claim x > lines.last_strip() * 64 and lines.has_wall(later, y)
+
+  word = lines.word(x >> 6, y)
+  prove has_bit(word, x & 63) and is_edge_word(word)
+  edge_word_is_one_wall(word, x & 63)
+  if later < lines.length { prove has_bit(word, later & 63) }
+}
+
+proof fn edge_word_is_one_wall(word: u64, wall: Int) {
+  require is_edge_word(word), has_bit(word, wall)
+  claim wall > 0 and every k in 0..64 { k < wall or has_bit(word, k) }
 }
 
 proof fn or_has_bits(a: u64, b: u64) {
