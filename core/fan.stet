@@ -3,8 +3,10 @@
 // Lane k is the line `y + k * dy`, and its scan starts at `x + k * dx`. Each loop over the lanes
 // becomes a vector instruction or two, as long as the caller is a `simd fn` that passes constants
 // for dx and dy.
-import ./geometry { Coordinate, Step, is_past, moved }
+import ./geometry { Coordinate, Place, Step, is_past, moved }
+import ./layer { Layer }
 import ./lines { Lines, quiet_wall_is_edge }
+import ./paths { can_go, can_step }
 
 part proofs/fan
 

@@ -26,7 +26,12 @@ internal spec fn is_past(place: Int, other: Int, step: Int) -> Bool {
 // A point on a map, with y in its high half and x in its low.
 internal type Cell = u32
 
-internal inline fn Point.cell(self) -> Cell { (u32(u16(@y)) << 16) | u16(@x) }
+internal inline fn Point.cell(self) -> Cell {
+  claim place_of(result) == @place()
+
+  (u32(u16(@y)) << 16) | u16(@x)
+}
+
 internal inline fn x_of(cell: Cell) -> Coordinate { cell & 0xffff }
 internal inline fn y_of(cell: Cell) -> Coordinate { cell >> 16 }
 internal inline fn point_at(cell: Cell) -> Point { Point { x: x_of(cell), y: y_of(cell) } }
@@ -38,12 +43,16 @@ pub const diagonal_cost = 99
 
 // What a route would cost if nothing were in its way.
 internal inline fn estimate(start: Cell, end: Cell) -> Int {
+  claim result == open_cost(place_of(start), place_of(end))
+
   (across, down) = ((x_of(end) - x_of(start)).abs(), (y_of(end) - y_of(start)).abs())
   max(across, down) * straight_cost + min(across, down) * (diagonal_cost - straight_cost)
 }
 
 // Where the diagonal steps between two cells end, and the straight ones begin.
 internal fn bend_between(start: Point, end: Point) -> Point {
+  claim result.place() == start.place().bend_to(end.place())
+
   steps = min((end.x - start.x).abs(), (end.y - start.y).abs())
   Point {
     x: start.x + (end.x - start.x).sign() * steps,
@@ -71,4 +80,33 @@ internal fn Area.reached_by(self, unit_size: Side) -> Area {
   left = min(unit_size - 1, @x)
   up = min(unit_size - 1, @y)
   Area { x: @x - left, y: @y - up, width: @width + left, height: @height + up }
+}
+
+// A point as proofs see it, with no limit on its numbers.
+internal spec data Place { x: Int, y: Int }
+
+internal spec fn Point.place(self) -> Place { Place { x: @x, y: @y } }
+internal spec fn place_of(cell: Cell) -> Place { Place { x: cell % 65_536, y: cell / 65_536 } }
+
+internal spec fn Place.moved(self, dx: Int, dy: Int, count: Int) -> Place {
+  Place { x: moved(@x, dx, count), y: moved(@y, dy, count) }
+}
+
+spec fn sign_of(n: Int) -> Int {
+  if n > 0 { 1 } else if n < 0 { -1 } else { 0 }
+}
+
+spec fn gap(a: Int, b: Int) -> Int { max(a - b, b - a) }
+
+internal spec fn Place.dx_to(self, end: Place) -> Int { sign_of(end.x - @x) }
+internal spec fn Place.dy_to(self, end: Place) -> Int { sign_of(end.y - @y) }
+internal spec fn Place.steps_to(self, end: Place) -> Int { max(gap(@x, end.x), gap(@y, end.y)) }
+
+internal spec fn Place.bend_to(self, end: Place) -> Place {
+  @moved(@dx_to(end), @dy_to(end), min(gap(@x, end.x), gap(@y, end.y)))
+}
+
+internal spec fn open_cost(start: Place, end: Place) -> Int {
+  (across, down) = (gap(start.x, end.x), gap(start.y, end.y))
+  max(across, down) * 70 + min(across, down) * 29
 }

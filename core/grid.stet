@@ -137,6 +137,7 @@ pub fn Grid.is_blocked(self, cell: Point) -> Bool {
 pub fn Grid.fits(self, position: Point, unit_size: Side) -> Bool {
   require unit_size <= @max_unit_size
   claim result == @has_room(position.x, position.y, unit_size, unit_size)
+  claim result != @layer(unit_size).has_wall(position.x, position.y)
 
   proof layer_has_room(self, unit_size, position.x, position.y)
   @contains(Area { x: position.x, y: position.y })

@@ -24,6 +24,12 @@ pub spec fn Layer.follows(self, narrower: Layer, stale: Area) -> Bool {
   }
 }
 
+pub proof fn columns_have_the_same_walls(layer: Layer) {
+  claim every x: Int {
+    every y: Int { layer.columns.has_wall(y, x) == layer.has_wall(x, y) }
+  }
+}
+
 pub fn Layer.new(width: Side, height: Side) -> Layer {
   claim result.has_size(width, height)
   claim every x in 0..width {

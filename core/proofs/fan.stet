@@ -3,6 +3,8 @@ part of fan
 
 pub spec fn Ray.is_on(self, lines: Lines) -> Bool { @x < lines.length and @y < lines.count }
 
+pub spec fn Ray.place(self) -> Place { Place { x: @x, y: @y } }
+
 // The x that's this many cells along the ray.
 pub spec fn Ray.along(self, distance: Int) -> Int { moved(@x, @dx, distance) }
 
@@ -14,6 +16,17 @@ pub spec fn Ray.can_step(self, lines: Lines, k: Int) -> Bool {
     and not lines.has_wall(@along(k + 1), @line(k))
     and not lines.has_wall(@along(k), @line(k + 1))
     and not lines.has_wall(@along(k + 1), @line(k + 1))
+}
+
+pub proof fn ray_steps_go(layer: Layer, ray: Ray, steps: Int) {
+  require every k in 0..steps { ray.can_step(layer.rows, k) }
+  claim can_go(layer, ray.place(), ray.dx, ray.dy, steps)
+
+  prove every k in 0..steps {
+    can_step(layer, ray.place().moved(ray.dx, ray.dy, k), ray.dx, ray.dy)
+  } by {
+    prove ray.can_step(layer.rows, k)
+  }
 }
 
 // A window's bit for the cell that's this far along the ray.
