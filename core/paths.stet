@@ -1,5 +1,5 @@
 // What it means to get from one cell of a layer to another. This is only for proofs.
-import ./geometry { Place, open_cost }
+import ./geometry { Place, Point, open_cost }
 import ./layer { Layer }
 
 pub spec fn is_open(layer: Layer, place: Place) -> Bool { not layer.has_wall(place.x, place.y) }
@@ -35,6 +35,19 @@ pub spec fn is_leg(layer: Layer, start: Place, end: Place) -> Bool {
 // Whether it can get there by some diagonal steps and then some straight ones.
 pub spec fn is_way(layer: Layer, start: Place, end: Place) -> Bool {
   is_leg(layer, start, start.bend_to(end)) and is_leg(layer, start.bend_to(end), end)
+}
+
+pub spec fn is_path(layer: Layer, points: [Point]) -> Bool {
+  opaque
+  every i in 1..points.size {
+    points[i - 1] != points[i] and is_leg(layer, points[i - 1].place(), points[i].place())
+  }
+}
+
+pub spec fn path_cost(points: [Point]) -> Int {
+  last = points.size - 1
+  if last < 1 { return 0 }
+  path_cost(points[..last]) + open_cost(points[last - 1].place(), points[last].place())
 }
 
 // Whether any steps at all lead from `start` to `end`, for no more than `budget`.

@@ -1,9 +1,16 @@
 // The answer to a search, in a buffer that each search reuses.
-import ./geometry { Point }
+import ./geometry { Place, Point, open_cost }
+import ./layer { Layer }
+import ./paths {
+  can_go, going_goes_on, going_is_a_leg, is_leg, is_path, leg_goes_both_ways, path_cost,
+}
+
+part proofs/route
 
 // This is unique so that nobody copies the whole buffer by accident. To keep a route, copy its
 // waypoints.
 pub unique type Route { pub readonly cost: Int = 0, buffer: List<Point>, count: Size = 0 }
+  where count <= buffer.size
 
 // The start, each cell where the unit turns, and the goal. Each is in line with the one before it:
 // across, down or diagonally. If the start is the goal, there's only one.
@@ -14,6 +21,8 @@ internal fn Route.new(capacity: Size) -> Route {
 }
 
 internal fn Route.begin(edit self, cell: Point, cost: Int) {
+  claim @waypoints() == [cell] and @cost == cost
+
   @buffer[0] = cell
   @count = 1
   @cost = cost
@@ -21,13 +30,19 @@ internal fn Route.begin(edit self, cell: Point, cost: Int) {
 
 // Adds a straight leg. One that carries on from the last only moves the last waypoint.
 internal fn Route.extend_to(edit self, cell: Point) {
+  claim @waypoints() == extended((old self).waypoints(), cell) and @cost == old @cost
+
   end = @buffer[@count - 1]
   if cell == end { return }
   if @count == 1 or heading(@buffer[@count - 2], end) != heading(end, cell) { @count += 1 }
   @buffer[@count - 1] = cell
 }
 
-internal fn Route.reverse(edit self) { @buffer[..@count].reverse() }
+internal fn Route.reverse(edit self) {
+  claim @waypoints() == (old self).waypoints().reversed() and @cost == old @cost
+
+  @buffer[..@count].reverse()
+}
 
 fn heading(start: Point, end: Point) -> (Int, Int) {
   ((end.x - start.x).sign(), (end.y - start.y).sign())
