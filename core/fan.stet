@@ -94,7 +94,7 @@ inline fn Ray.wall_ends(self, walls: u64) -> u64 {
 // How many steps a unit can take along the ray from its open cell, up to `lanes`. Each needs both
 // cells beside it as well, or the unit would cut a corner.
 pub inline fn Ray.clear_steps(self, lines: Lines) -> Int {
-  require @x < lines.length, @y < lines.count
+  proved require @is_on(lines)
   claim 0 <= result <= lanes
   claim every k in 0..result { @can_step(lines, k) }
   claim result == lanes or not @can_step(lines, result)
@@ -173,7 +173,7 @@ pub spec fn Ray.is_jump(self, lines: Lines, k: Int, stop: u64, goal_x: Int, goal
     and (end == goal_x and y == goal_y or turns_of(stop) == @turns_needed(lines, end, y))
 }
 
-// Scans the first `count` lanes, whose cells on the ray have to be open.
+// Scans the first `count` lanes.
 pub inline fn Ray.scan(
   self,
   lines: Lines,
@@ -181,13 +181,9 @@ pub inline fn Ray.scan(
   goal_x: Coordinate,
   goal_y: Coordinate,
 ) -> Stops {
-  require @x < lines.length, @y < lines.count, count <= lanes
-  require count <= 0 or 0 <= @y + (count - 1) * @dy < lines.count
-  claim every k in 0..count {
-    if not lines.has_wall(@along(k), @line(k)) and not lines.has_wall(goal_x, goal_y) {
-      @is_jump(lines, k, result[k], goal_x, goal_y)
-    }
-  }
+  proved require @is_on(lines) and count <= lanes and not lines.has_wall(goal_x, goal_y)
+  proved require every k in 0..count { 0 <= @line(k) < lines.count }
+  claim every k in 0..count { @is_jump(lines, k, result[k], goal_x, goal_y) }
 
   var stops = @scan_for_walls(lines, count)
   spec without_goal = stops
@@ -209,11 +205,7 @@ pub inline fn Ray.scan(
     }
   }
 
-  prove every k in 0..count {
-    if not lines.has_wall(@along(k), @line(k)) and not lines.has_wall(goal_x, goal_y) {
-      @is_jump(lines, k, stops[k], goal_x, goal_y)
-    }
-  } by {
+  prove every k in 0..count { @is_jump(lines, k, stops[k], goal_x, goal_y) } by {
     if k == lane and lane < distance {
       goal_may_come_first(self, lines, k, without_goal[k], distance)
     } else {

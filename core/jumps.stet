@@ -1,0 +1,75 @@
+// The rules of jump point search, a cell at a time. This is only for proofs.
+import ./fan { jump_end, stops_jump }
+import ./geometry { Place }
+import ./layer { Layer, columns_have_the_same_walls }
+import ./paths { can_go, can_step, is_direction, is_open }
+
+pub spec fn is_straight(dx: Int, dy: Int) -> Bool { is_direction(dx, dy) and (dx == 0 or dy == 0) }
+pub spec fn is_diagonal(dx: Int, dy: Int) -> Bool { is_direction(dx, dy) and dx != 0 and dy != 0 }
+
+// Where a straight jump ends, along a row or a column. That may be in a wall.
+pub spec fn run_end(layer: Layer, goal: Place, from: Place, dx: Int, dy: Int) -> Place {
+  opaque
+  if dx != 0 {
+    Place {
+      x: jump_end(layer.rows, from.x, from.y, if dx > 0 { 1 } else { -1 }, goal.x, goal.y),
+      y: from.y,
+    }
+  } else {
+    Place {
+      x: from.x,
+      y: jump_end(layer.columns, from.y, from.x, if dy > 0 { 1 } else { -1 }, goal.y, goal.x),
+    }
+  }
+}
+
+// Whether a wall on this side has just ended, for a unit that arrives by a straight step.
+pub spec fn has_wall_ended(layer: Layer, at: Place, dx: Int, dy: Int, side: Int) -> Bool {
+  beside = if dx != 0 {
+    Place { x: at.x, y: at.y + side }
+  } else {
+    Place { x: at.x + side, y: at.y }
+  }
+
+  is_open(layer, beside) and not is_open(layer, beside.moved(dx, dy, -1))
+}
+
+pub spec fn has_turn(turns: u64, dx: Int, dy: Int) -> Bool {
+  has_bit(turns, (if dx > 0 { 2 } else { 0 }) + (if dy > 0 { 1 } else { 0 }))
+}
+
+// Whether a node's turns let it go on as it arrived, and round the end of each wall.
+pub spec fn are_enough(layer: Layer, turns: u64, at: Place, dx: Int, dy: Int) -> Bool {
+  if dx != 0 and dy != 0 { return has_turn(turns, dx, dy) }
+  low = has_turn(turns, if dx != 0 { dx } else { -1 }, if dy != 0 { dy } else { -1 })
+  high = has_turn(turns, if dx != 0 { dx } else { 1 }, if dy != 0 { dy } else { 1 })
+  (low or high)
+    and (low or not has_wall_ended(layer, at, dx, dy, -1))
+    and (high or not has_wall_ended(layer, at, dx, dy, 1))
+}
+
+pub proof fn run_is_clear(layer: Layer, goal: Place, from: Place, dx: Int, dy: Int) {
+  spec end = run_end(layer, goal, from, dx, dy)
+
+  require is_straight(dx, dy), is_open(layer, from)
+
+  claim from.steps_to(end) > 0 and from.moved(dx, dy, from.steps_to(end)) == end
+  claim if is_open(layer, end) { can_go(layer, from, dx, dy, from.steps_to(end)) }
+
+  unfold run_end(layer, goal, from, dx, dy)
+  columns_have_the_same_walls(layer)
+  prove every k in 1..from.steps_to(end) { is_open(layer, from.moved(dx, dy, k)) } by {
+    cell = from.moved(dx, dy, k)
+    if dx != 0 {
+      prove not stops_jump(layer.rows, cell.x, cell.y, dx)
+    } else {
+      prove not stops_jump(layer.columns, cell.y, cell.x, dy)
+    }
+  }
+
+  if is_open(layer, end) {
+    prove every k in 0..from.steps_to(end) { can_step(layer, from.moved(dx, dy, k), dx, dy) } by {
+      prove is_open(layer, from.moved(dx, dy, k)) and is_open(layer, from.moved(dx, dy, k + 1))
+    }
+  }
+}

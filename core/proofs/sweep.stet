@@ -1,0 +1,246 @@
+// What a sweep's jumps have to be, in terms of single steps.
+part of sweep
+
+pub spec fn Jumps.place(self, j: Int) -> Place {
+  require 0 <= j < max_jumps
+
+  Place { x: @xs[j], y: @ys[j] }
+}
+
+// Whether the diagonal has met the goal by its kth cell, or has strayed so far that it's put off.
+pub spec fn ends_at(goal: Place, ray: Ray, cost: Int, k: Int) -> Bool {
+  opaque
+  at = ray.place().moved(ray.dx, ray.dy, k)
+  at == goal or cost + k * diagonal_cost + geometry.open_cost(at, goal) > max_detour
+}
+
+// Even jumps go along a row, and odd ones along a column.
+pub spec fn jump_dx(ray: Ray, j: Int) -> Int {
+  if j % 2 == 0 { ray.dx } else { 0 }
+}
+
+pub spec fn jump_dy(ray: Ray, j: Int) -> Int {
+  if j % 2 == 0 { 0 } else { ray.dy }
+}
+
+pub spec fn Jumps.is_straight_jump(
+  self,
+  layer: Layer,
+  goal: Place,
+  ray: Ray,
+  cost: Int,
+  j: Int,
+  is_found: Bool,
+) -> Bool {
+  opaque
+  if not (0 <= j < max_jumps) { return false }
+  (from, dx, dy) = (ray.place().moved(ray.dx, ray.dy, j / 2), jump_dx(ray, j), jump_dy(ray, j))
+  end = run_end(layer, goal, from, dx, dy)
+  if not is_open(layer, end) { return not is_found }
+  is_found
+    and @place(j) == end
+    and turns_of(@stops[j]) < 32
+    and @rises[j]
+      == cost
+        + j / 2 * diagonal_cost
+        + from.steps_to(end) * straight_cost
+        + geometry.open_cost(end, goal)
+    and (end == goal or are_enough(layer, u64(turns_of(@stops[j])), end, dx, dy))
+}
+
+pub spec fn Jumps.is_diagonal_jump(
+  self,
+  layer: Layer,
+  goal: Place,
+  ray: Ray,
+  cost: Int,
+  k: Int,
+) -> Bool {
+  opaque
+  if not (0 <= k < lanes) { return false }
+  end = ray.place().moved(ray.dx, ray.dy, k)
+  @place(2 * k) == end
+    and turns_of(@stops[2 * k]) < 32
+    and @rises[2 * k] == cost + k * diagonal_cost + geometry.open_cost(end, goal)
+    and are_enough(layer, u64(turns_of(@stops[2 * k])), end, ray.dx, ray.dy)
+}
+
+// After its straight jumps, a sweep goes on, or ends in a jump of its own, or is blocked.
+pub spec fn Swept.tells_of(
+  self,
+  jumps: Jumps,
+  layer: Layer,
+  goal: Place,
+  ray: Ray,
+  cost: Int,
+) -> Bool {
+  (start, length) = (ray.place(), @length)
+  0 <= length <= lanes
+    and (every j in 2 * length + 1..64 { not has_bit(@found, j) })
+    and (every k in 0..length { not ends_at(goal, ray, cost, k) })
+    and (every j in 0..2 * length {
+      jumps.is_straight_jump(layer, goal, ray, cost, j, has_bit(@found, j))
+    })
+    and if @goes_on {
+      length == lanes
+        and not has_bit(@found, 2 * length)
+        and can_go(layer, start, ray.dx, ray.dy, length)
+    } else if has_bit(@found, 2 * length) {
+      length < lanes
+        and can_go(layer, start, ray.dx, ray.dy, length)
+        and ends_at(goal, ray, cost, length)
+        and jumps.is_diagonal_jump(layer, goal, ray, cost, length)
+    } else {
+      length > 0
+        and can_go(layer, start, ray.dx, ray.dy, length - 1)
+        and not can_step(layer, start.moved(ray.dx, ray.dy, length - 1), ray.dx, ray.dy)
+    }
+}
+
+spec fn scanned_stop(rows: Stops, columns: Stops, j: Int) -> Int {
+  require 0 <= j < max_jumps
+
+  if j % 2 == 0 { rows[j / 2] } else { columns[j / 2] }
+}
+
+spec fn is_described(
+  ray: Ray,
+  goal: Place,
+  cost: Int,
+  j: Int,
+  stop: Int,
+  place: Place,
+  rise: Int,
+) -> Bool {
+  opaque
+  (k, distance) = (j / 2, distance_of(stop))
+  place.x == ray.along(if j % 2 == 0 { distance } else { k })
+    and place.y == ray.line(if j % 2 == 0 { k } else { distance })
+    and rise == cost + k * 29 + distance * 70 + geometry.open_cost(place, goal)
+}
+
+proof fn rest_is_the_estimate(
+  ray: Ray,
+  goal: Place,
+  goal_across: Reach,
+  goal_down: Reach,
+  across: i32,
+  down: i32,
+) {
+  require 0 <= across < 1 << 17, 0 <= down < 1 << 17
+  require ray.along(goal_across) == goal.x, ray.line(goal_down) == goal.y
+  claim open_cost(goal_across - across, goal_down - down)
+    == geometry.open_cost(Place { x: ray.along(across), y: ray.line(down) }, goal)
+}
+
+proof fn first_end_is_even(goal: Place, ray: Ray, cost: Int, ends: u16) {
+  spec first = ends.trailing_zeros()
+
+  require every j in 0..max_jumps { has_bit(ends, j) == ends_at(goal, ray, cost, j >> 1) }
+
+  claim first % 2 == 0 and 0 <= first <= max_jumps and (ends == 0) == (first == max_jumps)
+  claim every k in 0..first / 2 { not ends_at(goal, ray, cost, k) }
+  claim ends == 0 or ends_at(goal, ray, cost, first / 2)
+
+  prove every j in 0..16 {
+    if has_bit(ends, j) { first <= j }
+  }
+
+  prove ends == 0 or has_bit(ends, first)
+  prove ends == 0 or has_bit(ends, first / 2 * 2)
+  prove every k in 0..first / 2 { not ends_at(goal, ray, cost, k) } by {
+    prove not has_bit(ends, 2 * k)
+  }
+}
+
+proof fn clear_cells_are_on_map(layer: Layer, ray: Ray, clear: Int) {
+  require is_open(layer, ray.place()), every k in 0..clear { ray.can_step(layer.rows, k) }
+  claim every k in 0..clear + 1 {
+    0 <= ray.line(k) < layer.rows.count and 0 <= ray.along(k) < layer.rows.length
+  }
+
+  prove every k in 0..clear + 1 {
+    0 <= ray.line(k) < layer.rows.count and 0 <= ray.along(k) < layer.rows.length
+  } by {
+    if k > 0 { prove ray.can_step(layer.rows, k - 1) }
+    open_place_is_on_map(layer, ray.place().moved(ray.dx, ray.dy, k))
+  }
+}
+
+proof fn keeps_first_jumps(found: u16, last: Int) {
+  require 0 <= last <= max_jumps
+  claim every j in 0..64 {
+    has_bit(found & ((u32(2) << last) - 1), j) == (j <= last and j < 16 and has_bit(found, j))
+  }
+}
+
+proof fn scan_is_a_jump(jumps: Jumps, layer: Layer, goal: Place, ray: Ray, cost: Int, j: Int) {
+  require 0 <= j < max_jumps, not ray.is_transposed
+  require is_described(ray, goal, cost, j, jumps.stops[j], jumps.place(j), jumps.rises[j])
+  require j % 2 == 1 or ray.is_jump(layer.rows, j / 2, jumps.stops[j], goal.x, goal.y)
+  require j % 2 == 0
+    or ray.transposed().is_jump(layer.columns, j / 2, jumps.stops[j], goal.y, goal.x)
+  claim jumps.is_straight_jump(layer, goal, ray, cost, j, turns_of(jumps.stops[j]) != 0)
+
+  (from, dx, dy) = (ray.place().moved(ray.dx, ray.dy, j / 2), jump_dx(ray, j), jump_dy(ray, j))
+  (end, turns) = (run_end(layer, goal, from, dx, dy), u64(turns_of(jumps.stops[j])))
+  columns_have_the_same_walls(layer)
+  unfold run_end(layer, goal, from, dx, dy)
+  prove is_open(layer, end) == (turns != 0)
+  if turns == 0 { return }
+  prove jumps.place(j) == end
+    and turns < 32
+    and from.steps_to(end) == distance_of(jumps.stops[j]) - j / 2
+  if end == goal { return }
+  if j % 2 == 0 {
+    prove turns == ray.turns_needed(layer.rows, end.x, end.y)
+    row_turns_are_enough(layer, ray, end)
+  } else {
+    prove turns == ray.transposed().turns_needed(layer.columns, end.y, end.x)
+    column_turns_are_enough(layer, ray, end)
+  }
+}
+
+proof fn row_turns_are_enough(layer: Layer, ray: Ray, at: Place) {
+  spec turns = ray.turns_needed(layer.rows, at.x, at.y)
+
+  require not ray.is_transposed, turns != 0
+
+  claim are_enough(layer, turns, at, ray.dx, 0)
+
+  cases ray.dx > 0, ray.dy > 0
+}
+
+proof fn column_turns_are_enough(layer: Layer, ray: Ray, at: Place) {
+  spec turns = ray.transposed().turns_needed(layer.columns, at.y, at.x)
+
+  require turns != 0
+
+  claim are_enough(layer, turns, at, 0, ray.dy)
+
+  columns_have_the_same_walls(layer)
+  cases ray.dx > 0, ray.dy > 0
+}
+
+proof fn end_is_a_jump(jumps: Jumps, layer: Layer, goal: Place, ray: Ray, cost: Int, k: Lane) {
+  require not ray.is_transposed, jumps.stops[2 * k] == diagonal_stop(ray, k)
+  require is_described(
+    ray,
+    goal,
+    cost,
+    2 * k,
+    jumps.stops[2 * k],
+    jumps.place(2 * k),
+    jumps.rises[2 * k],
+  )
+  claim jumps.is_diagonal_jump(layer, goal, ray, cost, k) and turns_of(jumps.stops[2 * k]) != 0
+
+  prove distance_of(diagonal_stop(ray, k)) == k
+      and turns_of(diagonal_stop(ray, k)) == ray.turn() by {
+    cases ray.dx > 0, ray.dy > 0
+  }
+
+  prove are_enough(layer, ray.turn(), jumps.place(2 * k), ray.dx, ray.dy) by {
+    cases ray.dx > 0, ray.dy > 0
+  }
+}
