@@ -73,3 +73,26 @@ pub proof fn run_is_clear(layer: Layer, goal: Place, from: Place, dx: Int, dy: I
     }
   }
 }
+
+// A run either ends at the next cell, or ends where a run from that cell does.
+pub proof fn run_goes_on(layer: Layer, goal: Place, from: Place, dx: Int, dy: Int) {
+  spec (next, end) = (from.moved(dx, dy, 1), run_end(layer, goal, from, dx, dy))
+
+  require is_straight(dx, dy), can_step(layer, from, dx, dy)
+
+  claim end == next
+    or end == run_end(layer, goal, next, dx, dy)
+      and next != goal
+      and from.steps_to(end) == next.steps_to(end) + 1
+      and not has_wall_ended(layer, next, dx, dy, -1)
+      and not has_wall_ended(layer, next, dx, dy, 1)
+
+  columns_have_the_same_walls(layer)
+  unfold run_end(layer, goal, from, dx, dy)
+  unfold run_end(layer, goal, next, dx, dy)
+  if dx != 0 {
+    unfold jump_end(layer.rows, from.x, from.y, if dx > 0 { 1 } else { -1 }, goal.x, goal.y)
+  } else {
+    unfold jump_end(layer.columns, from.y, from.x, if dy > 0 { 1 } else { -1 }, goal.y, goal.x)
+  }
+}

@@ -122,3 +122,81 @@ pub proof fn estimate_is_a_lower_bound(layer: Layer, start: Place, end: Place, b
     estimate_is_consistent(start, end.moved(dx, dy, -1), end)
   }
 }
+
+pub proof fn more_budget_reaches(layer: Layer, start: Place, end: Place, budget: Int, more: Int) {
+  require can_reach(layer, start, end, budget), more >= budget
+  claim can_reach(layer, start, end, more)
+  decreases max(budget + 1, 0)
+
+  unfold can_reach(layer, start, end, budget)
+  unfold can_reach(layer, start, end, more)
+  prove every dx in -1..2 {
+    every dy in -1..2 {
+      if can_reach(layer, start, end.moved(dx, dy, -1), budget - step_cost(dx, dy)) {
+        can_reach(layer, start, end.moved(dx, dy, -1), more - step_cost(dx, dy))
+      }
+    }
+  } by {
+    more_budget_reaches(
+      layer,
+      start,
+      end.moved(dx, dy, -1),
+      budget - step_cost(dx, dy),
+      more - step_cost(dx, dy),
+    )
+  }
+}
+
+pub proof fn step_reaches(
+  layer: Layer,
+  start: Place,
+  from: Place,
+  cost: Int,
+  dx: Int,
+  dy: Int,
+  budget: Int,
+) {
+  require can_reach(layer, start, from, cost), is_direction(dx, dy), can_step(layer, from, dx, dy)
+  require budget >= cost + step_cost(dx, dy)
+  claim can_reach(layer, start, from.moved(dx, dy, 1), budget)
+
+  prove cost >= 0
+
+  more_budget_reaches(layer, start, from, cost, budget - step_cost(dx, dy))
+  prove from.moved(dx, dy, 1).moved(dx, dy, -1) == from
+  unfold can_reach(layer, start, from.moved(dx, dy, 1), budget)
+}
+
+pub spec fn cost_of_steps(dx: Int, dy: Int, steps: Int) -> Int {
+  if dx != 0 and dy != 0 { 99 * steps } else { 70 * steps }
+}
+
+pub proof fn going_reaches(
+  layer: Layer,
+  start: Place,
+  from: Place,
+  cost: Int,
+  dx: Int,
+  dy: Int,
+  steps: Int,
+) {
+  require can_reach(layer, start, from, cost),
+    is_direction(dx, dy),
+    steps >= 0,
+    can_go(layer, from, dx, dy, steps)
+  claim can_reach(layer, start, from.moved(dx, dy, steps), cost + cost_of_steps(dx, dy, steps))
+  decreases steps
+
+  if steps == 0 { return }
+  going_reaches(layer, start, from, cost, dx, dy, steps - 1)
+  before = cost + cost_of_steps(dx, dy, steps - 1)
+  step_reaches(
+    layer,
+    start,
+    from.moved(dx, dy, steps - 1),
+    before,
+    dx,
+    dy,
+    before + step_cost(dx, dy),
+  )
+}
