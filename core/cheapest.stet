@@ -19,6 +19,14 @@ pub spec fn Trip.reaches(self, place: Place, cost: Int) -> Bool {
   can_reach(@layer, @start, place, cost)
 }
 
+// A cost that has no limit, as an Int in an `every` has.
+pub spec data Budget { cost: Int }
+
+pub spec fn Trip.is_hopeless(self) -> Bool {
+  opaque
+  every budget: Budget { not @reaches(@goal, budget.cost) }
+}
+
 // Whether some way to this place, for this cost, ends with this step.
 pub spec fn Trip.arrives(self, at: Place, dx: Int, dy: Int, cost: Int) -> Bool {
   from = at.moved(dx, dy, -1)
@@ -220,6 +228,11 @@ pub proof fn enough_turns_miss_none(
       other_steps_may_be_skipped(trip, at, last_dx, last_dy, dx, dy, cost)
     }
   }
+}
+
+pub proof fn costs_match_themselves(costs: Costs) {
+  about have_fallen(costs, costs)
+  claim have_fallen(costs, costs)
 }
 
 pub proof fn falls_add_up(first: Costs, second: Costs, third: Costs) {

@@ -16,6 +16,7 @@ import ./paths {
 pub simd fn is_chosen(layer: Layer, start: Point, goal: Point) -> Bool {
   proved require is_open(layer, start.place()) and is_open(layer, goal.place())
   claim if result { is_way(layer, start.place(), goal.place()) }
+  claim result or start != goal
 
   proof open_place_is_on_map(layer, start.place())
   proof open_place_is_on_map(layer, goal.place())
@@ -51,7 +52,7 @@ pub simd fn is_chosen(layer: Layer, start: Point, goal: Point) -> Bool {
 // It doesn't look at the cell at `start`.
 fn is_line_clear(lines: Lines, start: Int, end: Int, line: Int) -> Bool {
   proved require 0 <= start < lines.length and 0 <= line < lines.count and 0 <= end < lines.length
-  claim if result { has_no_wall_after(lines, start, end, line) }
+  claim if result { has_no_wall_after(lines, start, end, line) } else { start != end }
 
   start == end or lines.distance_to_wall(start, line, (end - start).sign()) > (end - start).abs()
 }
@@ -60,7 +61,7 @@ inline fn is_diagonal_clear(layer: Layer, top: Point, dx: Step, steps: Int) -> B
   spec bottom = top.place().moved(dx, 1, steps)
   proved require steps >= 0 and 0 <= top.y and bottom.y < layer.rows.count
   proved require 0 <= top.x < layer.rows.length and 0 <= bottom.x < layer.rows.length
-  claim if result { is_leg(layer, top.place(), bottom) }
+  claim if result { is_leg(layer, top.place(), bottom) } else { steps > 0 }
 
   var done = 0
   while done < steps {

@@ -1,9 +1,11 @@
 // Answers one request for a route at a time, in memory that it has set aside beforehand.
+import ./cheapest { Trip }
 import ./direct
-import ./geometry { Point, Side, bend_between, estimate }
+import ./geometry { Point, Side, bend_between, estimate, open_cost }
 import ./grid { Grid }
 import ./layer { Layer }
-import ./route { Route }
+import ./paths { estimate_is_a_lower_bound, is_open, is_way }
+import ./route { Route, leads, leg_extends_path }
 import ./scout { Scout }
 import ./search { Query, Search }
 
@@ -21,13 +23,11 @@ NoRoute is Shown {
 }
 
 // It keeps nothing about a map from one search to the next, so edits never make it stale.
-pub type Finder { width: Side, height: Side, search: Search, route: Route }
+pub type Finder { search: Search, route: Route }
 
 // Makes a finder for this grid, which also works on any other that's no wider and no taller.
 pub fn Finder.new(grid: Grid) -> Finder {
   Finder {
-    width: grid.width,
-    height: grid.height,
     search: Search.new(grid.width, grid.height),
     // A cheapest route never takes all four cells of a square, as one step would join any two of
     // them.
@@ -43,22 +43,58 @@ pub fn Finder.find(
   goal: Point,
   unit_size: Side = 1,
 ) -> edit Route fails NoRoute {
-  require grid.width <= @width, grid.height <= @height, unit_size <= grid.max_unit_size
+  require grid.width <= @search.nodes.width, grid.height <= @search.nodes.height
+  require unit_size <= grid.max_unit_size
 
   if not grid.fits(start, unit_size) { fail :start_blocked }
   if not grid.fits(goal, unit_size) { fail :goal_blocked }
+  if not @join(grid.layer(unit_size), start, goal) { fail :unreachable }
+  @route
+}
 
-  layer = grid.layer(unit_size)
-  if direct.is_chosen(layer, start, goal) {
-    @route.begin(start, estimate(start.cell(), goal.cell()))
-    @route.extend_to(bend_between(start, goal))
-    @route.extend_to(goal)
-  } else {
-    last = @run(layer, start, goal) else fail :unreachable
-    @search.trace(last, edit @route)
+// Returns whether it found a route.
+fn Finder.join(edit self, layer: Layer, start: Point, goal: Point) -> Bool {
+  spec trip = Trip { layer, start: start.place(), goal: goal.place() }
+  proved require layer.rows.length <= @search.nodes.width
+    and layer.rows.count <= @search.nodes.height
+  proved require is_open(layer, trip.start) and is_open(layer, trip.goal)
+  claim if result {
+    leads(layer, @route.waypoints(), trip.start, trip.goal, @route.cost)
+      and not trip.reaches(trip.goal, @route.cost - 1)
   }
 
-  @route
+  if direct.is_chosen(layer, start, goal) {
+    go_directly(edit @route, layer, start, goal)
+  } else {
+    last = run(edit @search, layer, start, goal) else return false
+    @search.nodes.trace(layer, last, edit @route)
+  }
+
+  true
+}
+
+inline fn go_directly(edit route: Route, _layer: Layer, start: Point, goal: Point) {
+  spec trip = Trip { layer: _layer, start: start.place(), goal: goal.place() }
+  proved require is_way(_layer, trip.start, trip.goal)
+  claim leads(_layer, route.waypoints(), trip.start, trip.goal, route.cost)
+  claim not trip.reaches(trip.goal, route.cost - 1)
+
+  bend = bend_between(start, goal)
+  route.begin(start, estimate(start.cell(), goal.cell()))
+  proof leg_extends_path(_layer, route.waypoints(), trip.start, trip.start, 0, bend)
+  route.extend_to(bend)
+  proof leg_extends_path(
+    _layer,
+    route.waypoints(),
+    trip.start,
+    bend.place(),
+    open_cost(trip.start, bend.place()),
+    goal,
+  )
+  route.extend_to(goal)
+  proof if trip.reaches(trip.goal, route.cost - 1) {
+    estimate_is_a_lower_bound(_layer, trip.start, trip.goal, route.cost - 1)
+  }
 }
 
 // These only affect speed. Most searches end in their first turn, before the scout sets out.
@@ -66,12 +102,24 @@ const nodes_per_turn = 32
 const corners_per_turn = 48
 
 // Returns the goal's node. A scout takes turns with the search, in case there's no route.
-fn Finder.run(edit self, layer: Layer, start: Point, goal: Point) -> u32? {
+fn run(edit search: Search, layer: Layer, start: Point, goal: Point) -> u32? {
+  proved require layer.rows.length <= search.nodes.width and layer.rows.count <= search.nodes.height
+  proved require is_open(layer, start.place()) and is_open(layer, goal.place()) and start != goal
+  claim search.nodes.log.start == start.place() and search.nodes.log.goal == goal.place()
+  claim if result is some(id) {
+    search.nodes.is_expanding(layer)
+      and id == search.nodes.log.id
+      and search.nodes.log.from == goal.place()
+  }
+
   query = Query { layer, goal: goal.cell() }
-  @search.begin(query, start.cell())
+  search.begin(query, start.cell())
   var scout: Scout? = none
   loop {
-    match @search.advance(query, nodes_per_turn) {
+    invariant search.is_under_way(query) and search.nodes.log.start == start.place()
+    decreases search.nodes.log.unexpanded()
+
+    match search.advance(query, nodes_per_turn) {
       :found(last) => return last
       :exhausted => return none
       :unfinished => {}

@@ -144,7 +144,12 @@ pub fn Grid.fits(self, position: Point, unit_size: Side) -> Bool {
     and not @layer(unit_size).rows.is_blocked(position.x, position.y)
 }
 
-internal fn Grid.layer(self, unit_size: Side) -> read Layer { @layers[unit_size - 1] }
+internal fn Grid.layer(self, unit_size: Side) -> read Layer {
+  require unit_size <= @max_unit_size
+  claim result.has_size(@width, @height)
+
+  @layers[unit_size - 1]
+}
 
 // Blocks every cell of an area, as when a door shuts or a wall goes up.
 pub fn Grid.block(edit self, area: Area) fails OutsideMap {

@@ -5,71 +5,85 @@
 // the nodes of an A* search. A node is reached from its parent by some diagonal steps and then some
 // straight ones, and the cell where they meet needs no node of its own.
 import cpu/simd512
-import ./fan { Ray, Turns, from_column, lanes }
-import ./geometry {
-  Cell, Coordinate, Point, Side, bend_between, diagonal_cost, estimate, point_at, x_of, y_of,
+import ./cheapest {
+  Costs, Trip, enough_turns_miss_none, falls_add_up, followed_stays, has_cost, have_fallen,
+  leads_to, swept_stays,
 }
+import ./fan { Ray, from_column, lanes, turns_of }
+import ./geometry {
+  Cell, Coordinate, Place, Point, Side, diagonal_cost, estimate, open_cost, place_of, x_of, y_of,
+}
+import ./jumps { are_enough, is_diagonal, run_end, run_is_clear }
 import ./layer { Layer }
-import ./pages { Pages }
-import ./queue { Queue }
-import ./route { Route }
-import ./sweep { Cost, Jumps, Swept }
+import ./nodes { Nodes, expanded_node_is_known, is_offer, start_node }
+import ./paths {
+  can_go, can_step, going_goes_on, going_is_a_leg, going_reaches, is_open, is_way,
+  open_place_is_on_map,
+}
+import ./sweep { Cost, Jumps, Swept, ends_at, jump_dx, jump_dy }
+
+part proofs/search
 
 // What stays the same throughout one search.
 pub data Query { layer: read Layer, goal: Cell }
 
-// The memory for one search at a time. It has room for a node in every cell, so it can't run out.
-//
-// A node is a cell that the search has reached, and the cheapest way there that it knows. Its
-// priority is the cost of that way, plus an estimate of the rest.
-pub type Search {
-  cells: List<Cell>,
-  parents: List<u32>,
-  turns: List<Turns>,
-  node_count: u32 = 0,
-  node_at: Pages,
-  queue: Queue,
-  jumps: Jumps = Jumps {},
-}
-
-// Node 0 stands for every cell that hasn't been reached. Any way to a cell is better than that
-// one's.
-const unreached = 0
-const start_node = 1
+// The memory for one search at a time.
+pub type Search { pub readonly nodes: Nodes, jumps: Jumps = Jumps {} }
 
 pub fn Search.new(width: Side, height: Side) -> Search {
-  capacity = width * height + 1
-  var queue = Queue.new(capacity)
-  queue.push(unreached, Int.max_value())
-  Search {
-    cells: List.filled(capacity, u32(0)),
-    parents: List.filled(capacity, u32(0)),
-    turns: List.filled(capacity, u8(0)),
-    node_at: Pages.new(width, height),
-    queue,
-  }
+  claim result.nodes.width == width and result.nodes.height == height
+
+  Search { nodes: Nodes.new(width, height) }
 }
 
-// Forgets the last search, and starts another. The start and the goal have to be open, and differ.
+// Whether it's ready for its next node.
+pub spec fn Search.is_under_way(self, query: Query) -> Bool {
+  log = @nodes.log
+  is_busy(@nodes, query) and @nodes.trip(query.layer).is_expanded(log.costs, log.from, log.cost)
+}
+
+// Forgets the last search, and starts another.
 pub simd fn Search.begin(edit self, query: Query, start: Cell) {
-  @node_at.clear(@cells[..@node_count])
-  @node_count = start_node
-  priority = estimate(start, query.goal)
-  @queue.reset(priority)
-  @offer(start, priority, start_node, 0)
+  proved require query.layer.rows.length <= @nodes.width and query.layer.rows.count <= @nodes.height
+  proved require is_open(query.layer, place_of(start))
+    and is_open(query.layer, place_of(query.goal))
+    and start != query.goal
+  claim @nodes.width == old @nodes.width and @nodes.height == old @nodes.height
+  claim @is_under_way(query) and @nodes.log.start == place_of(start)
+
+  @nodes.restart(query.layer, start, query.goal)
+  spec first = @nodes
 
   // The start jumps in all eight directions. Their order decides between routes that tie.
-  _ = @queue.pop()
-  for (diagonal, wanted) in [
-    (0, all_jumps),
-    (1, ~straight_jumps),
-    (3, straight_jumps),
-    (2, all_jumps),
-    (3, all_jumps),
-  ] {
+  for i, (diagonal, wanted) in first_sweeps {
+    invariant is_busy(@nodes, query) and @nodes.has_same_task(first) and @nodes.log.id == start_node
+    invariant @nodes.log.from == first.log.from and @nodes.log.cost == 0
+    invariant every done in 0..i {
+      has_fanned(@nodes, query.layer, first_sweeps[done].0, first_sweeps[done].1)
+    }
+
+    spec was = @nodes
     @follow_diagonal(query, start_node, diagonal, wanted)
+    prove every done in 0..i {
+      has_fanned(@nodes, query.layer, first_sweeps[done].0, first_sweeps[done].1)
+    } by {
+      fanned_stays(was, @nodes, query.layer, first_sweeps[done].0, first_sweeps[done].1)
+    }
   }
+
+  proof start_is_expanded(@nodes, query.layer)
 }
+
+const first_sweeps: [(Diagonal, u32); 5] = [
+  (0, all_jumps),
+  (1, ~straight_jumps),
+  (3, straight_jumps),
+  (2, all_jumps),
+  (3, all_jumps),
+]
+
+// Diagonals are numbered as the bits of Turns are.
+type Diagonal = Int where 0 <= it <= 3
 
 // Which of a sweep's jumps to make. The first two go straight from the cell where it starts.
 const all_jumps: u32 = 0xffff
@@ -80,66 +94,179 @@ pub type Progress = found(u32) | exhausted | unfinished
 
 // Expands up to `count` more nodes.
 pub simd fn Search.advance(edit self, query: Query, count: Size) -> Progress {
-  for _ in 0..count {
-    id = @queue.pop() else return :exhausted
-    if @cells[id] == query.goal { return :found(id) }
+  proved require @is_under_way(query)
+  claim @nodes.has_same_task(old @nodes)
+  claim match result {
+    :found(id) => @nodes.is_expanding(query.layer)
+      and id == @nodes.log.id
+      and @nodes.log.from == @nodes.log.goal
+    :exhausted => @nodes.trip(query.layer).is_hopeless()
+    :unfinished =>
+      @is_under_way(query) and @nodes.log.unexpanded() <= old @nodes.log.unexpanded() - count
+  }
 
-    var diagonals = @turns[id] & ~from_column
-    while diagonals != 0 {
-      @follow_diagonal(query, id, diagonals.trailing_zeros(), all_jumps)
-      diagonals &= diagonals - 1
-    }
+  for i in 0..count {
+    invariant @is_under_way(query) and @nodes.has_same_task(old @nodes)
+    invariant @nodes.log.unexpanded() <= old @nodes.log.unexpanded() - i
+
+    id = @nodes.pop(query.layer) else return :exhausted
+    proof expanded_node_is_known(@nodes, query.layer)
+    if @nodes.cell_of(id) == query.goal { return :found(id) }
+    @expand(query, id)
   }
 
   :unfinished
 }
 
-// Follows the parents back from the goal's node.
-pub fn Search.trace(self, last: u32, edit route: Route) {
-  var id = last
-  route.begin(point_at(@cells[id]), @queue.priority_of(id))
-  while @parents[id] != id {
-    end = point_at(@cells[id])
-    id = @parents[id]
-    start = point_at(@cells[id])
-    route.extend_to(bend_between(start, end))
-    route.extend_to(start)
+inline fn Search.expand(edit self, query: Query, id: u32) {
+  spec log = old @nodes.log
+  spec turns = (old @nodes).turns_of(id)
+  proved require is_busy(@nodes, query) and id == log.id and @nodes.has(id)
+  proved require turns < 32 and @nodes.trip(query.layer).misses_no_turn(turns, log.from, log.cost)
+  claim @is_under_way(query) and @nodes.follows(old @nodes)
+
+  var diagonals = @nodes.turns_of(id) & ~from_column
+  proof column_bit_is_no_turn(turns)
+  while diagonals != 0 {
+    invariant diagonals < 16 and is_busy(@nodes, query) and @nodes.follows(old @nodes)
+    invariant every diagonal in 0..4 {
+      not has_bit(turns, diagonal)
+        or has_bit(diagonals, diagonal)
+        or has_fanned(@nodes, query.layer, diagonal, all_jumps)
+    }
+
+    decreases diagonals
+
+    spec was = @nodes
+    proof takes_lowest_bit(diagonals)
+    @follow_diagonal(query, id, diagonals.trailing_zeros(), all_jumps)
+    proof falls_add_up(log.costs, was.log.costs, @nodes.log.costs)
+    prove every diagonal in 0..4 {
+      if has_fanned(was, query.layer, diagonal, all_jumps) {
+        has_fanned(@nodes, query.layer, diagonal, all_jumps)
+      }
+    } by {
+      fanned_stays(was, @nodes, query.layer, diagonal, all_jumps)
+    }
+
+    diagonals &= diagonals - 1
   }
 
-  route.reverse()
+  proof node_is_expanded(@nodes, query.layer, turns)
 }
 
-// Offers all that a node can jump to from one of its diagonals, which are numbered as the bits of
-// Turns are.
+// Offers all that a node can jump to from one of its diagonals.
 inline fn Search.follow_diagonal(
   edit self,
   query: Query,
   parent: u32,
-  diagonal: Int,
+  diagonal: Diagonal,
   first_jumps: u32,
 ) {
-  priority = @queue.priority_of(parent)
-  var wanted = first_jumps, cost = i32(-estimate(@cells[parent], query.goal))
-  var x = x_of(@cells[parent]), y = y_of(@cells[parent])
+  proved require is_busy(@nodes, query) and parent == @nodes.log.id and is_choice(first_jumps)
+  claim is_busy(@nodes, query) and @nodes.follows(old @nodes)
+  claim has_fanned(@nodes, query.layer, diagonal, first_jumps)
+
+  proof expanded_node_is_known(@nodes, query.layer)
+  priority = @nodes.priority_of(parent)
+  origin = @nodes.cell_of(parent)
+  var wanted = first_jumps, cost = i32(-estimate(origin, query.goal))
+  var x = x_of(origin), y = y_of(origin)
 
   // A node that was reached along a column makes its jump along that first.
-  var swapped = if @turns[parent] & from_column != 0 { straight_jumps } else { 0 }
+  var is_swapped = @nodes.turns_of(parent) & from_column != 0
+  spec var walk = Walk.new(@nodes, query.layer, diagonal, first_jumps)
+  proof walk_starts(walk, @nodes.log.costs)
   loop {
+    invariant is_busy(@nodes, query) and @nodes.follows(old @nodes)
+    invariant identical(walk, Walk {
+      ..Walk.new(old @nodes, query.layer, diagonal, first_jumps),
+      steps: walk.steps,
+    })
+
+    invariant walk.is_at(x, y, cost)
+      and wanted == walk.wanted()
+      and walk.has_swept(@nodes.log.costs, walk.steps)
+    decreases geometry.max_side - walk.steps
+
+    proof walk_is_on_map(walk, x, y, cost)
     swept = sweep_toward(edit @jumps, query, x, y, diagonal, cost)
-    var found = swept.found & wanted
-    if found & straight_jumps != straight_jumps { swapped = 0 }
-    while found != 0 {
-      next = found.trailing_zeros()
-      found &= found - 1
-      j = next ^ Int((swapped >> next) & 1)
-      turns = u8(fan.turns_at(@jumps.stops[j]))
-      cell = Point { x: @jumps.xs[j], y: @jumps.ys[j] }.cell()
-      @offer(cell, priority + @jumps.rises[j], parent, turns)
+    spec (was, ray) = (@nodes, ray_toward(x, y, diagonal))
+    proof sweep_makes_offers(walk, ray, cost, swept, @jumps)
+    offer_jumps(
+      edit @nodes,
+      query.layer,
+      @jumps,
+      swept.found & wanted,
+      is_swapped,
+      parent,
+      priority,
+    )
+    proof falls_add_up(old @nodes.log.costs, was.log.costs, @nodes.log.costs)
+    proof sweep_moves_walk_on(walk, ray, cost, swept, @jumps, was.log.costs, @nodes.log.costs)
+    if not swept.goes_on or wanted == straight_jumps { return }
+    spec walk = Walk { ..walk, steps: walk.steps + lanes }
+    (x, y) = (x + lanes * ((diagonal & 2) - 1), y + lanes * ((diagonal & 1) * 2 - 1))
+    (cost, wanted, is_swapped) = (cost + lanes * diagonal_cost, all_jumps, false)
+  }
+}
+
+// Offers the jumps whose bits are set, in order, unless the first two are swapped.
+inline fn offer_jumps(
+  edit nodes: Nodes,
+  layer: Layer,
+  jumps: Jumps,
+  chosen: u32,
+  is_swapped: Bool,
+  parent: u32,
+  priority: Int,
+) {
+  spec log = old nodes.log
+  spec trip = (old nodes).trip(layer)
+  proved require nodes.is_expanding(layer)
+    and parent == log.id
+    and chosen < 1 << 16
+    and 0 <= priority <= 1 << 57
+  proved require every j in 0..16 {
+    if has_bit(chosen, j) {
+      is_jump_an_offer(trip, log.from, log.cost, jumps, j, priority)
+    }
+  }
+
+  claim nodes.is_expanding(layer) and nodes.follows(old nodes)
+  claim every j in 0..16 {
+    if has_bit(chosen, j) { is_jump_known(nodes.log.costs, log.goal, jumps, j, priority) }
+  }
+
+  swapped = if is_swapped and chosen & straight_jumps == straight_jumps {
+    straight_jumps
+  } else {
+    0
+  }
+
+  var found = chosen
+  while found != 0 {
+    invariant nodes.is_expanding(layer) and nodes.follows(old nodes)
+    invariant found & chosen == found
+    invariant every j in 0..16 {
+      not has_bit(chosen, j)
+        or has_bit(found, in_turn(j, swapped))
+        or is_jump_known(nodes.log.costs, log.goal, jumps, j, priority)
     }
 
-    if not swept.goes_on or wanted == straight_jumps { return }
-    (x, y) = (x + lanes * ((diagonal & 2) - 1), y + lanes * ((diagonal & 1) * 2 - 1))
-    (cost, wanted, swapped) = (cost + lanes * diagonal_cost, all_jumps, 0)
+    decreases found
+
+    next = found.trailing_zeros()
+    proof takes_next_jump(chosen, found, swapped)
+    found &= found - 1
+    j = next ^ Int((swapped >> next) & 1)
+    spec was = nodes.log.costs
+    proof offered_jump_fits(trip, log.from, log.cost, jumps, j, priority)
+    turns = u8(fan.turns_at(jumps.stops[j]))
+    cell = Point { x: jumps.xs[j], y: jumps.ys[j] }.cell()
+    nodes.offer(layer, cell, priority + jumps.rises[j], parent, turns)
+    proof falls_add_up(log.costs, was, nodes.log.costs)
+    proof known_jumps_stay(was, nodes.log.costs, log.goal, jumps, priority)
   }
 }
 
@@ -149,9 +276,12 @@ inline fn sweep_toward(
   query: Query,
   x: Coordinate,
   y: Coordinate,
-  diagonal: Int,
+  diagonal: Diagonal,
   cost: Cost,
 ) -> Swept {
+  proved require is_open(query.layer, Place { x, y }) and is_open(query.layer, place_of(query.goal))
+  claim result.tells_of(jumps, query.layer, place_of(query.goal), ray_toward(x, y, diagonal), cost)
+
   simd512.enable()
   Query { layer, goal } = query
   match diagonal {
@@ -160,23 +290,4 @@ inline fn sweep_toward(
     2 => jumps.sweep(layer, goal, Ray { x, y, dx: 1, dy: -1 }, cost)
     else => jumps.sweep(layer, goal, Ray { x, y, dx: 1, dy: 1 }, cost)
   }
-}
-
-// Queues a node, unless its cell has already been reached as cheaply.
-inline fn Search.offer(edit self, cell: Cell, priority: Int, parent: u32, turns: Turns) {
-  var id = @node_at.get(cell)
-  if @queue.priority_of(id) <= priority { return }
-  if id == unreached {
-    id = @node_count
-    @node_count += 1
-    @node_at.set(cell, id)
-    @cells[id] = cell
-  } else {
-    // It's still in the queue, since no node after it could lead to a cheaper way there.
-    @queue.remove(id)
-  }
-
-  @parents[id] = parent
-  @turns[id] = turns
-  @queue.push(id, priority)
 }

@@ -14,6 +14,16 @@ pub spec fn ends_at(goal: Place, ray: Ray, cost: Int, k: Int) -> Bool {
   at == goal or cost + k * diagonal_cost + geometry.open_cost(at, goal) > max_detour
 }
 
+pub proof fn ends_at_goal_but_not_at_once(goal: Place, ray: Ray, cost: Int) {
+  claim every k in 0..lanes {
+    ends_at(goal, ray, cost, k) or ray.place().moved(ray.dx, ray.dy, k) != goal
+  }
+
+  claim if ray.place() != goal and cost == -geometry.open_cost(ray.place(), goal) {
+    not ends_at(goal, ray, cost, 0)
+  }
+}
+
 // Even jumps go along a row, and odd ones along a column.
 pub spec fn jump_dx(ray: Ray, j: Int) -> Int {
   if j % 2 == 0 { ray.dx } else { 0 }
