@@ -1,6 +1,36 @@
 // This file is only here for its proofs, and the package's users can't import it. Finder.find lends
 // its route, so it can't have claims of its own. They're made here, of a caller.
-import ./bitpaths { Finder, Grid, Point, Side }
+import ./bitpaths { Finder, Grid, NoRoute, Point, Side }
+import ./core/rules { is_walk, walk_cost }
+
+pub data Answer { cost: Int, waypoints: List<Point> }
+
+// These hold whatever the finder was used for before, and however the grid has been edited.
+pub fn find_route(edit finder: Finder, grid: Grid, start: Point, goal: Point, size: Side) -> Answer
+    fails NoRoute {
+  require size <= grid.max_unit_size
+
+  // The unit can walk from its start to its goal, for the cost that it's told.
+  claim if succeeds {
+    is_walk(grid, size, result.waypoints, start, goal)
+      and walk_cost(result.waypoints) == result.cost
+  }
+
+  // No walk is cheaper.
+  claim if succeeds {
+    every other: List<Point> {
+      if is_walk(grid, size, other, start, goal) { walk_cost(other) >= result.cost }
+    }
+  }
+
+  claim (fails :start_blocked) == not grid.has_room(start.x, start.y, size, size)
+  claim (fails :goal_blocked)
+    == (grid.has_room(start.x, start.y, size, size)
+      and not grid.has_room(goal.x, goal.y, size, size))
+
+  route = finder.find(grid, start, goal, size)
+  Answer { cost: route.cost, waypoints: copy route.waypoints() }
+}
 
 pub fn count_waypoints(
   edit finder: Finder,

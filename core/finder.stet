@@ -4,8 +4,9 @@ import ./direct
 import ./geometry { Point, Side, bend_between, estimate, open_cost }
 import ./grid { Grid }
 import ./layer { Layer }
-import ./paths { estimate_is_a_lower_bound, is_open, is_way }
+import ./paths { estimate_is_a_lower_bound, is_open, is_way, more_budget_reaches }
 import ./route { Route, leads, leg_extends_path }
+import ./rules { is_walk, path_is_a_walk, walk_cost, walk_reaches }
 import ./scout { Scout }
 import ./search { Query, Search }
 
@@ -43,13 +44,38 @@ pub fn Finder.find(
   goal: Point,
   unit_size: Side = 1,
 ) -> edit Route fails NoRoute {
-  require grid.width <= @search.nodes.width, grid.height <= @search.nodes.height
-  require unit_size <= grid.max_unit_size
-
-  if not grid.fits(start, unit_size) { fail :start_blocked }
-  if not grid.fits(goal, unit_size) { fail :goal_blocked }
-  if not @join(grid.layer(unit_size), start, goal) { fail :unreachable }
+  @answer(grid, start, goal, unit_size)
   @route
+}
+
+// A function that lends a place can't have claims, so find's are here.
+fn Finder.answer(edit self, grid: Grid, start: Point, goal: Point, size: Side) fails NoRoute {
+  require grid.width <= @search.nodes.width, grid.height <= @search.nodes.height
+  require size <= grid.max_unit_size
+  claim (fails :start_blocked) == not grid.fits(start, size)
+  claim (fails :goal_blocked) == (grid.fits(start, size) and not grid.fits(goal, size))
+  claim if succeeds {
+    is_walk(grid, size, @route.waypoints(), start, goal)
+      and walk_cost(@route.waypoints()) == @route.cost
+  }
+
+  claim if succeeds {
+    every other: List<Point> {
+      if is_walk(grid, size, other, start, goal) { walk_cost(other) >= @route.cost }
+    }
+  }
+
+  if not grid.fits(start, size) { fail :start_blocked }
+  if not grid.fits(goal, size) { fail :goal_blocked }
+  layer = grid.layer(size)
+  if not @join(layer, start, goal) { fail :unreachable }
+  proof path_is_a_walk(grid, size, @route.waypoints())
+  prove every other: List<Point> {
+    if is_walk(grid, size, other, start, goal) { walk_cost(other) >= @route.cost }
+  } by {
+    walk_reaches(grid, size, other, start, goal)
+    more_budget_reaches(layer, start.place(), goal.place(), walk_cost(other), @route.cost - 1)
+  }
 }
 
 // Returns whether it found a route.

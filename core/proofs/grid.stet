@@ -39,3 +39,10 @@ proof fn layer_has_room(grid: Grid, size: Int, x: Int, y: Int) {
       == grid.layers[size - 2].rows.has_wall_in_square(x, y)
   }
 }
+
+internal proof fn layer_shows_room(grid: Grid, size: Side, x: Int, y: Int) {
+  require size <= grid.max_unit_size
+  claim grid.layer(size).has_wall(x, y) != grid.has_room(x, y, size, size)
+
+  layer_has_room(grid, size, x, y)
+}

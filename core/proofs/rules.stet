@@ -1,0 +1,85 @@
+// Why a path on a unit's layer is a walk on the map, and the other way round.
+part of rules
+
+proof fn step_is_the_same(grid: Grid, size: Side, from: Place, dx: Int, dy: Int) {
+  require size <= grid.max_unit_size, -1 <= dx <= 1, -1 <= dy <= 1
+  claim can_step(grid.layer(size), from, dx, dy)
+    == is_step_clear(grid, size, from.x, from.y, from.x + dx, from.y + dy)
+
+  layer_shows_room(grid, size, from.x, from.y)
+  layer_shows_room(grid, size, from.x + dx, from.y)
+  layer_shows_room(grid, size, from.x, from.y + dy)
+  layer_shows_room(grid, size, from.x + dx, from.y + dy)
+}
+
+proof fn leg_is_the_same(grid: Grid, size: Side, start: Point, end: Point) {
+  spec layer = grid.layer(size)
+
+  require size <= grid.max_unit_size
+
+  claim is_leg(layer, start.place(), end.place()) == is_clear(grid, size, start, end)
+  claim if is_clear(grid, size, start, end) {
+    start.x == end.x or start.y == end.y or span(start.x, end.x) == span(start.y, end.y)
+  }
+
+  (from, to) = (start.place(), end.place())
+  (dx, dy) = (from.dx_to(to), from.dy_to(to))
+  prove every k in 0..from.steps_to(to) {
+    can_step(layer, from.moved(dx, dy, k), dx, dy) == is_step_clear(
+      grid,
+      size,
+      toward(start.x, end.x, k),
+      toward(start.y, end.y, k),
+      toward(start.x, end.x, k + 1),
+      toward(start.y, end.y, k + 1),
+    )
+  } by {
+    step_is_the_same(grid, size, from.moved(dx, dy, k), dx, dy)
+  }
+
+  unfold is_leg(layer, from, to)
+  unfold can_go(layer, from, dx, dy, from.steps_to(to))
+  unfold is_clear(grid, size, start, end)
+}
+
+pub proof fn path_is_a_walk(grid: Grid, size: Side, points: [Point]) {
+  require size <= grid.max_unit_size, is_path(grid.layer(size), points)
+  claim every i in 1..points.size { is_clear(grid, size, points[i - 1], points[i]) }
+  claim walk_cost(points) == path_cost(points)
+  decreases points.size
+
+  last = points.size - 1
+  if last < 1 { return }
+  path_is_a_walk(grid, size, points[..last])
+  leg_is_the_same(grid, size, points[last - 1], points[last])
+  prove every i in 1..last { is_clear(grid, size, points[i - 1], points[i]) } by {
+    prove is_clear(grid, size, points[..last][i - 1], points[..last][i])
+  }
+}
+
+pub proof fn walk_reaches(grid: Grid, size: Side, points: [Point], start: Point, goal: Point) {
+  spec layer = grid.layer(size)
+
+  require size <= grid.max_unit_size, is_walk(grid, size, points, start, goal)
+
+  claim can_reach(layer, start.place(), goal.place(), walk_cost(points))
+
+  decreases points.size
+
+  last = points.size - 1
+  if last < 1 { return }
+  walk_reaches(grid, size, points[..last], start, points[last - 1])
+  leg_is_the_same(grid, size, points[last - 1], goal)
+  (from, to) = (points[last - 1].place(), goal.place())
+  prove is_leg(layer, from, to)
+  if from == to { return }
+  going_reaches(
+    layer,
+    start.place(),
+    from,
+    walk_cost(points[..last]),
+    from.dx_to(to),
+    from.dy_to(to),
+    from.steps_to(to),
+  )
+}

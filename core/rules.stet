@@ -1,0 +1,55 @@
+// The rules for a route, in terms of the map that callers edit. proved.stet claims them of a
+// search.
+//
+// They're written from the spec's words, and mustn't use any of the code that finds a route.
+import ./geometry { Place, Point, Side }
+import ./grid { Grid, layer_shows_room }
+import ./paths { can_go, can_reach, can_step, going_reaches, is_leg, is_path, path_cost }
+
+part proofs/rules
+
+// Whether a unit can go from each waypoint to the next, by the same step each time. The waypoints
+// may be a step apart, so any way across the map is a walk.
+pub spec fn is_walk(grid: Grid, size: Int, waypoints: [Point], start: Point, goal: Point) -> Bool {
+  waypoints.size > 0
+    and waypoints[0] == start
+    and waypoints[waypoints.size - 1] == goal
+    and grid.has_room(start.x, start.y, size, size)
+    and every i in 1..waypoints.size { is_clear(grid, size, waypoints[i - 1], waypoints[i]) }
+}
+
+spec fn is_clear(grid: Grid, size: Int, start: Point, end: Point) -> Bool {
+  opaque
+  (across, down) = (span(start.x, end.x), span(start.y, end.y))
+  (across == 0 or down == 0 or across == down) and every k in 0..max(across, down) {
+    is_step_clear(
+      grid,
+      size,
+      toward(start.x, end.x, k),
+      toward(start.y, end.y, k),
+      toward(start.x, end.x, k + 1),
+      toward(start.y, end.y, k + 1),
+    )
+  }
+}
+
+// The whole rectangle around the unit's two positions has to be open. So it touches no blocked
+// corner, stays on the map, and enters no gap that's narrower than itself.
+spec fn is_step_clear(grid: Grid, size: Int, x: Int, y: Int, next_x: Int, next_y: Int) -> Bool {
+  grid.has_room(min(x, next_x), min(y, next_y), size + span(x, next_x), size + span(y, next_y))
+}
+
+// A straight step costs 70, and a diagonal one 99.
+pub spec fn walk_cost(waypoints: [Point]) -> Int {
+  last = waypoints.size - 1
+  if last < 1 { return 0 }
+  across = span(waypoints[last - 1].x, waypoints[last].x)
+  down = span(waypoints[last - 1].y, waypoints[last].y)
+  walk_cost(waypoints[..last]) + if across == down { 99 * across } else { 70 * (across + down) }
+}
+
+spec fn span(a: Int, b: Int) -> Int { max(a, b) - min(a, b) }
+
+spec fn toward(start: Int, end: Int, steps: Int) -> Int {
+  if end > start { start + steps } else if end < start { start - steps } else { start }
+}
