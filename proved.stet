@@ -23,6 +23,11 @@ pub fn find_route(edit finder: Finder, grid: Grid, start: Point, goal: Point, si
     }
   }
 
+  // It only fails if there's no walk at all.
+  claim if fails {
+    every other: List<Point> { not is_walk(grid, size, other, start, goal) }
+  }
+
   claim (fails :start_blocked) == not grid.has_room(start.x, start.y, size, size)
   claim (fails :goal_blocked)
     == (grid.has_room(start.x, start.y, size, size)

@@ -27,6 +27,13 @@ pub spec fn Trip.is_hopeless(self) -> Bool {
   every budget: Budget { not @reaches(@goal, budget.cost) }
 }
 
+pub proof fn hopeless_trip_fails(trip: Trip, cost: Int) {
+  require trip.is_hopeless()
+  claim not trip.reaches(trip.goal, cost)
+
+  prove not trip.reaches(trip.goal, Budget { cost }.cost)
+}
+
 // Whether some way to this place, for this cost, ends with this step.
 pub spec fn Trip.arrives(self, at: Place, dx: Int, dy: Int, cost: Int) -> Bool {
   from = at.moved(dx, dy, -1)

@@ -1,5 +1,5 @@
 // Answers one request for a route at a time, in memory that it has set aside beforehand.
-import ./cheapest { Trip }
+import ./cheapest { Trip, hopeless_trip_fails }
 import ./direct
 import ./geometry { Point, Side, bend_between, estimate, open_cost }
 import ./grid { Grid }
@@ -65,10 +65,32 @@ fn Finder.answer(edit self, grid: Grid, start: Point, goal: Point, size: Side) f
     }
   }
 
+  claim if fails {
+    every other: List<Point> { not is_walk(grid, size, other, start, goal) }
+  }
+
   if not grid.fits(start, size) { fail :start_blocked }
-  if not grid.fits(goal, size) { fail :goal_blocked }
+  if not grid.fits(goal, size) {
+    prove every other: List<Point> { not is_walk(grid, size, other, start, goal) } by {
+      rules.walk_ends_in_the_open(grid, size, other, start, goal)
+    }
+
+    fail :goal_blocked
+  }
+
   layer = grid.layer(size)
-  if not @join(layer, start, goal) { fail :unreachable }
+  if not @join(layer, start, goal) {
+    prove every other: List<Point> { not is_walk(grid, size, other, start, goal) } by {
+      walk_reaches(grid, size, other, start, goal)
+      hopeless_trip_fails(
+        Trip { layer, start: start.place(), goal: goal.place() },
+        walk_cost(other),
+      )
+    }
+
+    fail :unreachable
+  }
+
   proof path_is_a_walk(grid, size, @route.waypoints())
   prove every other: List<Point> {
     if is_walk(grid, size, other, start, goal) { walk_cost(other) >= @route.cost }
@@ -88,6 +110,8 @@ fn Finder.join(edit self, layer: Layer, start: Point, goal: Point) -> Bool {
     leads(layer, @route.waypoints(), trip.start, trip.goal, @route.cost)
       and not trip.reaches(trip.goal, @route.cost - 1)
   }
+
+  claim result or trip.is_hopeless()
 
   if direct.is_chosen(layer, start, goal) {
     go_directly(edit @route, layer, start, goal)
@@ -138,11 +162,14 @@ fn run(edit search: Search, layer: Layer, start: Point, goal: Point) -> u32? {
       and search.nodes.log.from == goal.place()
   }
 
+  claim result is not none or search.nodes.trip(layer).is_hopeless()
+
   query = Query { layer, goal: goal.cell() }
   search.begin(query, start.cell())
   var scout: Scout? = none
   loop {
     invariant search.is_under_way(query) and search.nodes.log.start == start.place()
+    invariant if scout is some(walker) { walker.is_between(layer, goal.place(), start.place()) }
     decreases search.nodes.log.unexpanded()
 
     match search.advance(query, nodes_per_turn) {

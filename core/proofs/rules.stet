@@ -83,3 +83,18 @@ pub proof fn walk_reaches(grid: Grid, size: Side, points: [Point], start: Point,
     from.steps_to(to),
   )
 }
+
+pub proof fn walk_ends_in_the_open(
+  grid: Grid,
+  size: Side,
+  points: [Point],
+  start: Point,
+  goal: Point,
+) {
+  require size <= grid.max_unit_size, is_walk(grid, size, points, start, goal)
+  claim grid.has_room(goal.x, goal.y, size, size)
+
+  walk_reaches(grid, size, points, start, goal)
+  unfold can_reach(grid.layer(size), start.place(), goal.place(), walk_cost(points))
+  layer_shows_room(grid, size, goal.x, goal.y)
+}

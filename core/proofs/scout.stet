@@ -1,0 +1,439 @@
+// Why a whole lap of a wall, with no cell that's nearer, shows that the target is cut off.
+//
+// The lap gives each cell a level, which counts the times that it goes round that cell. Two
+// neighbors have different levels only if the lap passes between them, so a unit never changes
+// level. But the level does change between the cell where the scout met the wall and the wall
+// itself, and the lap never comes between that and the target.
+part of scout
+
+spec fn gap(a: Place, b: Place) -> Int { max(a.x - b.x, b.x - a.x) + max(a.y - b.y, b.y - a.y) }
+
+spec fn Stance.place(self, along: Int, line: Int) -> Place {
+  if @is_on_column { Place { x: line, y: along } } else { Place { x: along, y: line } }
+}
+
+spec fn Stance.cell(self, k: Int) -> Place { @place(moved(@along, @step, k), @line) }
+spec fn Stance.wall(self, k: Int) -> Place { @place(moved(@along, @step, k), @line + @side) }
+
+// The point where the kth cell starts to touch the wall. It's named by the cell whose top left it
+// is.
+spec fn Stance.vertex(self, k: Int) -> Place {
+  @place(
+    moved(@along, @step, k) + (if @step < 0 { 1 } else { 0 }),
+    @line + (if @side > 0 { 1 } else { 0 }),
+  )
+}
+
+// Which hand the scout keeps on the wall.
+spec fn Stance.hand(self) -> Bool { (@step == @side) == @is_on_column }
+
+spec fn Stance.is_aimed(self) -> Bool {
+  (@step == 1 or @step == -1) and (@side == 1 or @side == -1)
+}
+
+spec fn Stance.is_beside_wall(self, layer: Layer) -> Bool {
+  @is_aimed() and is_open(layer, @cell(0)) and not is_open(layer, @wall(0))
+}
+
+// The last cell and wall that the scout passed before it turned into this stance.
+spec fn Stance.last_cell(self, layer: Layer) -> Place {
+  if is_open(layer, @cell(-1)) { @wall(-1) } else { @cell(0) }
+}
+
+spec fn Stance.last_wall(self, layer: Layer) -> Place {
+  if is_open(layer, @cell(-1)) { @wall(0) } else { @cell(-1) }
+}
+
+spec data Run { start: Stance, length: Int }
+
+spec fn Run.is_along_wall(self, layer: Layer) -> Bool {
+  @start.is_aimed() and @length > 0 and every k in 0..@length {
+    is_open(layer, @start.cell(k)) and not is_open(layer, @start.wall(k))
+  }
+}
+
+spec fn Run.leads_to(self, layer: Layer, next: Stance, is_wall: Bool) -> Bool {
+  next.is_beside_wall(layer)
+    and next.vertex(0) == @start.vertex(@length)
+    and next.hand() == @start.hand()
+    and next.last_cell(layer) == @start.cell(@length - 1)
+    and next.last_wall(layer) == @start.wall(@length - 1)
+    and is_wall != is_open(layer, @start.cell(@length))
+    and next.cell(0) == if is_wall { @start.cell(@length - 1) } else { @start.wall(@length) }
+}
+
+// `hit` is the run from where the scout met this wall to its first corner, and `runs` are those
+// since.
+spec data Trail { origin: Place, spent: Int, hit: Run, hit_cost: Int, runs: List<Run> }
+
+spec fn Trail.new(origin: Place) -> Trail {
+  start = Stance { is_on_column: false, along: 0, line: 0, step: 0, side: 0 }
+  Trail { origin, spent: 0, hit: Run { start, length: 0 }, hit_cost: 0, runs: [] }
+}
+
+spec fn Trail.after(self, run: Run, is_wall: Bool, is_first: Bool) -> Trail {
+  spent = @spent + 70 * (run.length + if is_wall { -1 } else { 1 })
+  if is_first {
+    Trail { ..self, spent, hit: run }
+  } else {
+    Trail { ..self, spent, runs: @runs + [run] }
+  }
+}
+
+spec fn Run.passes(self, cell: Place, wall: Place) -> Bool {
+  k = gap(@start.cell(0), cell)
+  k < @length and cell == @start.cell(k) and wall == @start.wall(k)
+}
+
+// A run down a column changes the level of every cell to its right.
+spec fn Run.lift(self, cell: Place) -> Int {
+  (first, last) = (@start.vertex(0), @start.vertex(@length))
+  if cell.x >= first.x and min(first.y, last.y) <= cell.y < max(first.y, last.y) {
+    @start.side
+  } else {
+    0
+  }
+}
+
+spec fn level(runs: [Run], cell: Place) -> Int { runs.sum(run => run.lift(cell)) }
+
+// Until a lap is closed, the level also changes along a seam to the right of each of its ends.
+spec fn seam(end: Place, hand: Bool, a: Place, b: Place) -> Int {
+  if a.x != b.x or end.x > a.x or end.y != max(a.y, b.y) {
+    0
+  } else if hand {
+    b.y - a.y
+  } else {
+    a.y - b.y
+  }
+}
+
+spec fn rise(runs: [Run], first: Stance, last: Stance, a: Place, b: Place) -> Int {
+  opaque
+  level(runs, b)
+    - level(runs, a)
+    - seam(first.vertex(0), first.hand(), a, b)
+    + seam(last.vertex(0), first.hand(), a, b)
+}
+
+spec fn may_be_passed(layer: Layer, target: Place, nearest: Int, cell: Place, wall: Place) -> Bool {
+  is_open(layer, cell) and not is_open(layer, wall) and gap(cell, target) >= nearest
+}
+
+spec fn Scout.rise_is_right(self, layer: Layer, first: Stance, a: Place, b: Place) -> Bool {
+  opaque
+  change = rise(@trail.runs, first, @stance, a, b)
+  gap(a, b) != 1
+    or (change <= 0 or may_be_passed(layer, @target.place(), @nearest, a, b))
+      and (change >= 0 or may_be_passed(layer, @target.place(), @nearest, b, a))
+}
+
+spec fn Scout.is_on_track(self, layer: Layer) -> Bool {
+  opaque
+  hit = @trail.hit
+  @stance.is_beside_wall(layer)
+    and can_reach(layer, @trail.origin, @stance.cell(0), @trail.spent)
+    and can_reach(layer, @trail.origin, hit.start.cell(0), @trail.hit_cost)
+    and gap(hit.start.wall(0), @target.place()) < @nearest
+    and if @first_corner is some(first) {
+      hit.is_along_wall(layer)
+        and first.hand() == @stance.hand()
+        and first.last_cell(layer) == hit.start.cell(hit.length - 1)
+        and first.last_wall(layer) == hit.start.wall(hit.length - 1)
+        and (@trail.runs.size == 0
+          or rise(@trail.runs, first, @stance, @stance.last_cell(layer), @stance.last_wall(layer))
+            > 0)
+        and every a: Place {
+          every b: Place { @rise_is_right(layer, first, a, b) }
+        }
+    } else {
+      hit.start == @stance and @trail.runs.size == 0
+    }
+}
+
+proof fn stance_sees_the_layer(layer: Layer, stance: Stance) {
+  spec lines = stance.lines(layer)
+
+  require is_open(layer, stance.cell(0))
+
+  claim 0 <= stance.along < lines.length and 0 <= stance.line < lines.count
+  claim every k in 0..1 << 17 {
+    is_open(layer, stance.cell(k))
+        != lines.has_wall(moved(stance.along, stance.step, k), stance.line)
+      and (not stance.is_aimed()
+        or is_open(layer, stance.wall(k))
+          != lines.has_wall(moved(stance.along, stance.step, k), stance.line + stance.side))
+  }
+
+  claim every x: Int {
+    every y: Int { lines.has_wall(x, y) or 0 <= x < 65_535 }
+  }
+
+  columns_have_the_same_walls(layer)
+  open_place_is_on_map(layer, stance.cell(0))
+}
+
+proof fn turn_keeps_to_the_wall(layer: Layer, run: Run, distance: Int, is_wall: Bool) {
+  spec here = run.start
+
+  require run.is_along_wall(layer),
+    distance == run.length,
+    is_wall != is_open(layer, here.cell(distance))
+  require is_wall or is_open(layer, here.wall(distance))
+
+  claim run.leads_to(layer, here.turned(distance, is_wall), is_wall)
+
+  prove is_open(layer, here.cell(distance - 1)) and not is_open(layer, here.wall(distance - 1))
+  next = here.turned(distance, is_wall)
+  if is_wall {
+    prove next.cell(0) == here.cell(distance - 1)
+      and next.wall(0) == here.cell(distance)
+      and next.cell(-1) == here.wall(distance - 1)
+  } else {
+    prove next.cell(0) == here.wall(distance) and next.wall(0) == here.wall(distance - 1)
+    prove next.cell(-1) == here.cell(distance) and next.wall(-1) == here.cell(distance - 1)
+  }
+
+  prove next.is_aimed() and next.vertex(0) == here.vertex(distance) and next.hand() == here.hand()
+}
+
+proof fn open_cells_are_reached(
+  layer: Layer,
+  origin: Place,
+  cost: Int,
+  stance: Stance,
+  steps: Int,
+) {
+  require stance.is_aimed(), steps >= 0, can_reach(layer, origin, stance.cell(0), cost)
+  require every k in 0..steps + 1 { is_open(layer, stance.cell(k)) }
+  claim can_reach(layer, origin, stance.cell(steps), cost + 70 * steps)
+  decreases steps
+
+  if steps == 0 { return }
+  open_cells_are_reached(layer, origin, cost, stance, steps - 1)
+  neighbor_is_reached(
+    layer,
+    origin,
+    cost + 70 * (steps - 1),
+    stance.cell(steps - 1),
+    stance.cell(steps),
+  )
+}
+
+proof fn neighbor_is_reached(layer: Layer, origin: Place, cost: Int, a: Place, b: Place) {
+  require gap(a, b) == 1, is_open(layer, a), is_open(layer, b), can_reach(layer, origin, a, cost)
+  claim can_reach(layer, origin, b, cost + 70)
+
+  step_reaches(layer, origin, a, cost, b.x - a.x, b.y - a.y, cost + 70)
+}
+
+proof fn run_lifts_its_wall(run: Run, a: Place, b: Place) {
+  spec hand = run.start.hand()
+
+  require run.start.is_aimed(), run.length > 0, gap(a, b) == 1
+
+  claim run.lift(b)
+      - run.lift(a)
+      - seam(run.start.vertex(0), hand, a, b)
+      + seam(run.start.vertex(run.length), hand, a, b)
+    == (if run.passes(a, b) { 1 } else { 0 }) - (if run.passes(b, a) { 1 } else { 0 })
+
+  cases run.start.is_on_column, run.start.step > 0, run.start.side > 0, a.x == b.x
+}
+
+proof fn run_adds_to_rise(runs: [Run], first: Stance, run: Run, next: Stance, a: Place, b: Place) {
+  require run.start.is_aimed(), run.length > 0, gap(a, b) == 1
+  require first.hand() == run.start.hand(), next.vertex(0) == run.start.vertex(run.length)
+  claim rise(runs + [run], first, next, a, b)
+    == rise(runs, first, run.start, a, b)
+      + (if run.passes(a, b) { 1 } else { 0 })
+      - (if run.passes(b, a) { 1 } else { 0 })
+
+  run_lifts_its_wall(run, a, b)
+  prove level(runs + [run], a) == level(runs, a) + run.lift(a)
+    and level(runs + [run], b) == level(runs, b) + run.lift(b)
+}
+
+proof fn corner_keeps_track(was: Scout, now: Scout, layer: Layer, run: Run, is_wall: Bool) {
+  require was.is_on_track(layer),
+    run.start == was.stance,
+    run.is_along_wall(layer),
+    run.leads_to(layer, now.stance, is_wall)
+  require every k in 0..run.length { gap(run.start.cell(k), was.target.place()) >= was.nearest }
+  require now.target == was.target,
+    now.nearest == was.nearest,
+    now.trail == was.trail.after(run, is_wall, was.first_corner is none)
+  require now.first_corner == (was.first_corner else now.stance)
+  claim now.is_on_track(layer)
+
+  unfold was.is_on_track(layer)
+  unfold now.is_on_track(layer)
+  open_cells_are_reached(
+    layer,
+    was.trail.origin,
+    was.trail.spent,
+    run.start,
+    run.length - (if is_wall { 1 } else { 0 }),
+  )
+  if not is_wall {
+    neighbor_is_reached(
+      layer,
+      was.trail.origin,
+      was.trail.spent + 70 * run.length,
+      run.start.cell(run.length),
+      run.start.wall(run.length),
+    )
+  }
+
+  prove can_reach(layer, now.trail.origin, now.stance.cell(0), now.trail.spent)
+  if was.first_corner is some(first) {
+    prove every a: Place {
+      every b: Place { now.rise_is_right(layer, first, a, b) }
+    } by {
+      prove was.rise_is_right(layer, first, a, b)
+      run_keeps_rise_right(was, now, layer, first, run, a, b)
+    }
+
+    (cell, wall) = (run.start.cell(run.length - 1), run.start.wall(run.length - 1))
+    prove was.rise_is_right(layer, first, cell, wall)
+      and is_open(layer, cell)
+      and gap(cell, wall) == 1
+    prove rise(was.trail.runs, first, was.stance, cell, wall) >= 0
+    prove run.passes(cell, wall) and not run.passes(wall, cell)
+    run_adds_to_rise(was.trail.runs, first, run, now.stance, cell, wall)
+  } else {
+    prove every a: Place {
+      every b: Place { now.rise_is_right(layer, now.stance, a, b) }
+    } by {
+      prove rise(now.trail.runs, now.stance, now.stance, a, b) == 0
+    }
+  }
+}
+
+proof fn run_keeps_rise_right(
+  was: Scout,
+  now: Scout,
+  layer: Layer,
+  first: Stance,
+  run: Run,
+  a: Place,
+  b: Place,
+) {
+  require was.rise_is_right(layer, first, a, b), run.start == was.stance, run.is_along_wall(layer)
+  require first.hand() == run.start.hand(), now.stance.vertex(0) == run.start.vertex(run.length)
+  require every k in 0..run.length { gap(run.start.cell(k), was.target.place()) >= was.nearest }
+  require now.target == was.target,
+    now.nearest == was.nearest,
+    now.trail.runs == was.trail.runs + [run]
+  claim now.rise_is_right(layer, first, a, b)
+
+  unfold was.rise_is_right(layer, first, a, b)
+  unfold now.rise_is_right(layer, first, a, b)
+  if gap(a, b) != 1 { return }
+  run_adds_to_rise(was.trail.runs, first, run, now.stance, a, b)
+  prove if run.passes(a, b) { may_be_passed(layer, was.target.place(), was.nearest, a, b) }
+  prove if run.passes(b, a) { may_be_passed(layer, was.target.place(), was.nearest, b, a) }
+}
+
+spec fn Scout.has_lapped(self, layer: Layer) -> Bool {
+  opaque
+  every a: Place {
+    every b: Place { @rise_is_right(layer, @stance, a, b) }
+  }
+}
+
+proof fn neighbors_are_level(scout: Scout, layer: Layer, a: Place, b: Place) {
+  spec target = scout.target.place()
+
+  require scout.has_lapped(layer), gap(a, b) <= 1
+  require is_open(layer, a) == is_open(layer, b)
+    or max(gap(a, target), gap(b, target)) < scout.nearest
+
+  claim level(scout.trail.runs, a) == level(scout.trail.runs, b)
+
+  if a == b { return }
+  prove scout.rise_is_right(layer, scout.stance, a, b)
+  prove rise(scout.trail.runs, scout.stance, scout.stance, a, b) == 0
+}
+
+proof fn unit_stays_level(scout: Scout, layer: Layer, start: Place, end: Place, budget: Int) {
+  spec runs = scout.trail.runs
+
+  require scout.has_lapped(layer), can_reach(layer, start, end, budget)
+
+  claim level(runs, start) == level(runs, end)
+
+  decreases max(budget + 1, 0)
+
+  unfold can_reach(layer, start, end, budget)
+  prove every dx in -1..2 {
+    every dy in -1..2 {
+      if is_direction(dx, dy)
+          and can_step(layer, end.moved(dx, dy, -1), dx, dy)
+          and can_reach(layer, start, end.moved(dx, dy, -1), budget - step_cost(dx, dy)) {
+        level(runs, start) == level(runs, end)
+      }
+    }
+  } by {
+    from = end.moved(dx, dy, -1)
+    unit_stays_level(scout, layer, start, from, budget - step_cost(dx, dy))
+    neighbors_are_level(scout, layer, from, Place { x: end.x, y: from.y })
+    neighbors_are_level(scout, layer, Place { x: end.x, y: from.y }, end)
+  }
+}
+
+proof fn near_cells_are_level(scout: Scout, layer: Layer, cell: Place) {
+  spec target = scout.target.place()
+
+  require scout.has_lapped(layer), gap(cell, target) < scout.nearest
+
+  claim level(scout.trail.runs, cell) == level(scout.trail.runs, target)
+
+  decreases gap(cell, target)
+
+  if cell == target { return }
+  next = if cell.x != target.x {
+    cell.moved(cell.dx_to(target), 0, 1)
+  } else {
+    cell.moved(0, cell.dy_to(target), 1)
+  }
+
+  near_cells_are_level(scout, layer, next)
+  neighbors_are_level(scout, layer, cell, next)
+}
+
+proof fn run_is_level(scout: Scout, layer: Layer, run: Run, k: Int) {
+  spec runs = scout.trail.runs
+
+  require scout.has_lapped(layer), run.is_along_wall(layer), 0 <= k < run.length
+
+  claim level(runs, run.start.cell(k)) == level(runs, run.start.cell(0))
+    and level(runs, run.start.wall(k)) == level(runs, run.start.wall(0))
+
+  decreases k
+
+  if k == 0 { return }
+  run_is_level(scout, layer, run, k - 1)
+  neighbors_are_level(scout, layer, run.start.cell(k - 1), run.start.cell(k))
+  neighbors_are_level(scout, layer, run.start.wall(k - 1), run.start.wall(k))
+}
+
+proof fn lap_cuts_off(scout: Scout, layer: Layer) {
+  spec (trail, target) = (scout.trail, scout.target.place())
+
+  require scout.is_on_track(layer), scout.first_corner == scout.stance, trail.runs.size > 0
+
+  claim Trip { layer, start: target, goal: trail.origin }.is_hopeless()
+
+  unfold scout.is_on_track(layer)
+  prove scout.has_lapped(layer)
+  prove level(trail.runs, scout.stance.last_wall(layer))
+    > level(trail.runs, scout.stance.last_cell(layer))
+  run_is_level(scout, layer, trail.hit, trail.hit.length - 1)
+  near_cells_are_level(scout, layer, trail.hit.start.wall(0))
+  unit_stays_level(scout, layer, trail.origin, trail.hit.start.cell(0), trail.hit_cost)
+  prove level(trail.runs, target) > level(trail.runs, trail.origin)
+  prove every budget: Budget { not can_reach(layer, target, trail.origin, budget.cost) } by {
+    unit_stays_level(scout, layer, target, trail.origin, budget.cost)
+  }
+}
