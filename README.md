@@ -69,19 +69,31 @@ part that its searches reach. One that's made after another was dropped may touc
 your finder from level to level. The largest square map that's been tried is 16,384 cells on a side.
 
 ## What's proved and what's tested
-**Proved:**
+**Proved,** for every map, size of unit and request, and whatever the finder did before:
+- A route's waypoints can be walked from the start to the goal, for the cost that it gives. No step
+  touches a blocked corner, leaves the map or enters a gap that's narrower than the unit.
+- No other way is cheaper, and `find` only fails if there's no way at all. It blames the start or the
+  goal exactly when the unit doesn't fit there. That covers the answers that need no search, too.
+- An edit changes the cells of its area and no others. It's refused exactly when its area leaves the
+  map, and then it changes nothing.
+- `fits` is true exactly when all the cells under the unit are open.
+- The row and column maps always agree, for every size of unit, and so do the summaries that let a
+  long scan skip open ground.
+- `Grid.new` makes an open map, and a drawing that `Grid.parse` accepts gives the map that it shows.
 - A search never allocates, and nor does an edit. This isn't checked for a JavaScript build.
-- An edit is refused exactly when its area leaves the map, and then it changes nothing.
-- Three tricks on single words are right for every word: the mask for a run of cells, finding where
-  walls end within a word, and widening walls by a cell. The loops that apply them to a map are only
-  tested, and so are the other masks and shifts.
 
-**Only tested,** against a plain map and Dijkstra's search (tests/plain.stet):
-- A route has the lowest cost, and is found whenever there is one.
-- Its waypoints can be walked for that cost, with no cut corner and no gap that's too narrow.
-- Where routes tie, the one given is that of a plain jump point search (tests/plain_jumps.stet).
-- The row and column maps agree after every edit, for every size of unit.
-- One search doesn't change another's answer, on the same finder or on another thread.
+proved.stet has the claims about `find`, and core/rules.stet says what they mean by a walk and its
+cost. The claims about the map are in core/grid.stet.
 
-The tests try every route on every map of 4 by 3 cells, random maps as they're edited, and the
-benchmark's five maps at full size. Indexes and sums that aren't proved safe are checked at run time.
+**Where the proofs stop:** they're about calls that return. Indexes and sums that aren't proved safe
+are checked at run time.
+
+**Only tested:**
+- Where routes tie, the one given is that of a plain jump point search (tests/plain_jumps.stet), on a
+  used finder as on a new one, and on any thread.
+- A route has no waypoint where it doesn't turn.
+- Which drawings `Grid.parse` refuses, and `Grid.filled_by` with your own function.
+
+The tests also compare costs with Dijkstra's search on a plain map (tests/plain.stet). They try every
+route on every map of 4 by 3 cells, random maps as they're edited, and the benchmark's five maps at
+full size.
