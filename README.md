@@ -85,8 +85,12 @@ your finder from level to level. The largest square map that's been tried is 16,
 proved.stet has the claims about `find`, and core/rules.stet says what they mean by a walk and its
 cost. The claims about the map are in core/grid.stet.
 
-**Where the proofs stop:** they're about calls that return. Indexes and sums that aren't proved safe
-are checked at run time.
+**Where the proofs stop:**
+- Every call ends, and no index or sum can go wrong. An edit never panics. A search can only panic
+  for the two misuses that are listed above, or if its route has more waypoints than the finder has
+  room for. That can't happen to a cheapest route, but the reason is only a comment in `Finder.new`,
+  so it's checked at run time.
+- They say nothing about time, or about running out of memory for a new grid or finder.
 
 **Only tested:**
 - Where routes tie, the one given is that of a plain jump point search (tests/plain_jumps.stet), on a

@@ -2,6 +2,9 @@
 
 pub module
 
+must only panic explicitly
+must terminate
+
 import ./core/finder
 import ./core/geometry
 import ./core/grid

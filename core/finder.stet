@@ -4,8 +4,10 @@ import ./direct
 import ./geometry { Point, Side, bend_between, estimate, open_cost }
 import ./grid { Grid }
 import ./layer { Layer }
-import ./paths { estimate_is_a_lower_bound, is_open, is_way, more_budget_reaches }
-import ./route { Route, leads, leg_extends_path }
+import ./paths {
+  estimate_is_a_lower_bound, open_place_is_on_map, is_open, is_way, more_budget_reaches,
+}
+import ./route { Route, leads, leg_extends_path, out_of_room }
 import ./rules { is_walk, path_is_a_walk, walk_cost, walk_reaches }
 import ./scout { Scout }
 import ./search { Query, Search }
@@ -50,8 +52,9 @@ pub fn Finder.find(
 
 // A function that lends a place can't have claims, so find's are here.
 fn Finder.answer(edit self, grid: Grid, start: Point, goal: Point, size: Side) fails NoRoute {
-  require grid.width <= @search.nodes.width, grid.height <= @search.nodes.height
-  require size <= grid.max_unit_size
+  claim terminates
+  claim never panics except [misused, out_of_room]
+  claim size <= grid.max_unit_size
   claim (fails :start_blocked) == not grid.fits(start, size)
   claim (fails :goal_blocked) == (grid.fits(start, size) and not grid.fits(goal, size))
   claim if succeeds {
@@ -67,6 +70,11 @@ fn Finder.answer(edit self, grid: Grid, start: Point, goal: Point, size: Side) f
 
   claim if fails {
     every other: List<Point> { not is_walk(grid, size, other, start, goal) }
+  }
+
+  if size > grid.max_unit_size { misused("the unit is wider than the grid's max_unit_size") }
+  if grid.width > @search.nodes.width or grid.height > @search.nodes.height {
+    misused("the grid is larger than the one that this finder was made for")
   }
 
   if not grid.fits(start, size) { fail :start_blocked }
@@ -100,6 +108,8 @@ fn Finder.answer(edit self, grid: Grid, start: Point, goal: Point, size: Side) f
   }
 }
 
+fn misused(reason: Str) -> never { panic("{reason}") }
+
 // Returns whether it found a route.
 fn Finder.join(edit self, layer: Layer, start: Point, goal: Point) -> Bool {
   spec trip = Trip { layer, start: start.place(), goal: goal.place() }
@@ -113,6 +123,8 @@ fn Finder.join(edit self, layer: Layer, start: Point, goal: Point) -> Bool {
 
   claim result or trip.is_hopeless()
 
+  proof open_place_is_on_map(layer, trip.start)
+  proof open_place_is_on_map(layer, trip.goal)
   if direct.is_chosen(layer, start, goal) {
     go_directly(edit @route, layer, start, goal)
   } else {
@@ -126,6 +138,8 @@ fn Finder.join(edit self, layer: Layer, start: Point, goal: Point) -> Bool {
 inline fn go_directly(edit route: Route, _layer: Layer, start: Point, goal: Point) {
   spec trip = Trip { layer: _layer, start: start.place(), goal: goal.place() }
   proved require is_way(_layer, trip.start, trip.goal)
+    and start.is_in_range()
+    and goal.is_in_range()
   claim leads(_layer, route.waypoints(), trip.start, trip.goal, route.cost)
   claim not trip.reaches(trip.goal, route.cost - 1)
 
@@ -164,6 +178,8 @@ fn run(edit search: Search, layer: Layer, start: Point, goal: Point) -> u32? {
 
   claim result is not none or search.nodes.trip(layer).is_hopeless()
 
+  proof open_place_is_on_map(layer, start.place())
+  proof open_place_is_on_map(layer, goal.place())
   query = Query { layer, goal: goal.cell() }
   search.begin(query, start.cell())
   var scout: Scout? = none

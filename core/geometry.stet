@@ -8,6 +8,8 @@ pub type Side = Int where 1 <= it <= max_side
 
 pub data Point { x: Int, y: Int }
 
+internal spec fn Point.is_in_range(self) -> Bool { 0 <= @x <= max_side and 0 <= @y <= max_side }
+
 internal type Coordinate = Int where 0 <= it <= max_side
 
 // Which way to go along a row or a column.
@@ -27,6 +29,7 @@ internal spec fn is_past(place: Int, other: Int, step: Int) -> Bool {
 internal type Cell = u32
 
 internal inline fn Point.cell(self) -> Cell {
+  proved require @is_in_range()
   claim place_of(result) == @place()
 
   (u32(u16(@y)) << 16) | u16(@x)
@@ -51,6 +54,7 @@ internal inline fn estimate(start: Cell, end: Cell) -> Int {
 
 // Where the diagonal steps between two cells end, and the straight ones begin.
 internal fn bend_between(start: Point, end: Point) -> Point {
+  proved require start.is_in_range() and end.is_in_range()
   claim result.place() == start.place().bend_to(end.place())
 
   steps = min((end.x - start.x).abs(), (end.y - start.y).abs())
@@ -75,7 +79,7 @@ internal fn Area.transposed(self) -> Area { Area { x: @y, y: @x, width: @height,
 // The positions at which a unit of this size would cover some of the area, apart from negative
 // ones.
 internal fn Area.reached_by(self, unit_size: Side) -> Area {
-  require @x >= 0, @y >= 0
+  require @x >= 0, @y >= 0, @width <= max_side, @height <= max_side
 
   left = min(unit_size - 1, @x)
   up = min(unit_size - 1, @y)

@@ -154,6 +154,7 @@ internal fn Grid.layer(self, unit_size: Side) -> read Layer {
 // Blocks every cell of an area, as when a door shuts or a wall goes up.
 pub fn Grid.block(edit self, area: Area) fails OutsideMap {
   claim never allocates
+  claim never panics
   claim fails == @is_overrun_by(area)
   claim if fails { identical(self, old self) }
   claim if succeeds {
@@ -170,6 +171,7 @@ pub fn Grid.block(edit self, area: Area) fails OutsideMap {
 // Opens every cell of an area, as when a door opens or a wall comes down.
 pub fn Grid.open(edit self, area: Area) fails OutsideMap {
   claim never allocates
+  claim never panics
   claim fails == @is_overrun_by(area)
   claim if fails { identical(self, old self) }
   claim if succeeds {

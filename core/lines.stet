@@ -109,14 +109,12 @@ inline fn Lines.summary_index(self, group: Int, y: Int) -> Int {
 
 // The cell may be up to one step outside the map, where it's blocked.
 pub inline fn Lines.is_blocked(self, x: Int, y: Int) -> Bool {
-  claim if -1 <= x <= @length and -1 <= y <= @count { result == @has_wall(x, y) }
+  proved require -1 <= x <= @length and -1 <= y <= @count
+  claim result == @has_wall(x, y)
 
-  proof if -1 <= x <= @length and -1 <= y <= @count {
-    word_has_cells(self, x >> 6, y)
-    prove @words[@index(x >> 6, y)] == @word(x >> 6, y)
-    prove has_bit(@word(x >> 6, y), x & 63) == @has_wall(x, y)
-  }
-
+  proof word_has_cells(self, x >> 6, y)
+  prove @words[@index(x >> 6, y)] == @word(x >> 6, y)
+  prove has_bit(@word(x >> 6, y), x & 63) == @has_wall(x, y)
   (@words[@index(x >> 6, y)] >> (x & 63)) & 1 == 1
 }
 

@@ -10,13 +10,15 @@ part proofs/route
 // This is unique so that nobody copies the whole buffer by accident. To keep a route, copy its
 // waypoints.
 pub unique type Route { pub readonly cost: Int = 0, buffer: List<Point>, count: Size = 0 }
-  where count <= buffer.size
+  where count <= buffer.size, buffer.size > 0
 
 // The start, each cell where the unit turns, and the goal. Each is in line with the one before it:
 // across, down or diagonally. If the start is the goal, there's only one.
 pub fn Route.waypoints(self) -> [Point] { @buffer[..@count] }
 
 internal fn Route.new(capacity: Size) -> Route {
+  require capacity > 0
+
   Route { buffer: List.filled(capacity, Point { x: 0, y: 0 }) }
 }
 
@@ -30,11 +32,16 @@ internal fn Route.begin(edit self, cell: Point, cost: Int) {
 
 // Adds a straight leg. One that carries on from the last only moves the last waypoint.
 internal fn Route.extend_to(edit self, cell: Point) {
+  proved require @waypoints().size > 0
   claim @waypoints() == extended((old self).waypoints(), cell) and @cost == old @cost
 
   end = @buffer[@count - 1]
   if cell == end { return }
-  if @count == 1 or heading(@buffer[@count - 2], end) != heading(end, cell) { @count += 1 }
+  if @count == 1 or heading(@buffer[@count - 2], end) != heading(end, cell) {
+    if @count == @buffer.size { out_of_room() }
+    @count += 1
+  }
+
   @buffer[@count - 1] = cell
 }
 
@@ -44,6 +51,11 @@ internal fn Route.reverse(edit self) {
   @buffer[..@count].reverse()
 }
 
+// Finder.new says why a cheapest route always fits, which isn't proved.
+internal fn out_of_room() -> never {
+  panic("a route has more waypoints than its finder has room for")
+}
+
 fn heading(start: Point, end: Point) -> (Int, Int) {
-  ((end.x - start.x).sign(), (end.y - start.y).sign())
+  (Int(end.x > start.x) - Int(end.x < start.x), Int(end.y > start.y) - Int(end.y < start.y))
 }
