@@ -37,6 +37,25 @@ pub fn find_route(edit finder: Finder, grid: Grid, start: Point, goal: Point, si
   Answer { cost: route.cost, waypoints: copy route.waypoints() }
 }
 
+// A check on the rules themselves, which are neither too strict nor too loose. One step is a walk
+// exactly when the unit fits at both of its ends and on both sides, and it has the published cost.
+pub proof fn one_step_is_a_walk(grid: Grid, size: Side, start: Point, end: Point) {
+  require size <= grid.max_unit_size, max((end.x - start.x).abs(), (end.y - start.y).abs()) == 1
+  claim is_walk(grid, size, [start, end], start, end)
+    == (grid.fits(start, size)
+      and grid.fits(end, size)
+      and grid.fits(Point { x: start.x, y: end.y }, size)
+      and grid.fits(Point { x: end.x, y: start.y }, size))
+  claim walk_cost([start, end])
+    == if start.x != end.x and start.y != end.y {
+      bitpaths.diagonal_cost
+    } else {
+      bitpaths.straight_cost
+    }
+
+  rules.one_step_is_clear(grid, size, start, end)
+}
+
 pub fn count_waypoints(
   edit finder: Finder,
   grid: Grid,

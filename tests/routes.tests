@@ -1,6 +1,8 @@
 import bitpaths { Area, Finder, Grid, Point }
 import parallel
 import random
+import sim
+import tasks
 import ./plain { PlainMap }
 import ./plain_jumps
 
@@ -186,6 +188,15 @@ test "a finder also works on a smaller map" {
   for start in cells {
     expect_plain_answers(edit finder, grid, plain_copy(grid), start, cells, 1)
   }
+}
+
+test "it's a panic to use a finder on a larger map, or to ask about too wide a unit" {
+  sim.allow_panics(1)
+  (width, height, size) = each((5, 4, 1), (4, 5, 1), (4, 4, 3))
+  expect tasks.isolated(() => {
+    var finder = Finder.new(Grid.new(4, 4, 2))
+    waypoints_or_empty(edit finder, Grid.new(width, height, 2), at(0, 0), at(1, 1), size).size
+  }) fails tasks.StopReport { .. }
 }
 
 test "the plain walk refuses a cut corner, a narrow gap, a crooked leg and a needless waypoint" {

@@ -98,3 +98,18 @@ pub proof fn walk_ends_in_the_open(
   unfold can_reach(grid.layer(size), start.place(), goal.place(), walk_cost(points))
   layer_shows_room(grid, size, goal.x, goal.y)
 }
+
+pub proof fn one_step_is_clear(grid: Grid, size: Side, start: Point, end: Point) {
+  require max(span(start.x, end.x), span(start.y, end.y)) == 1
+  claim is_clear(grid, size, start, end)
+    == (grid.has_room(start.x, start.y, size, size)
+      and grid.has_room(end.x, end.y, size, size)
+      and grid.has_room(start.x, end.y, size, size)
+      and grid.has_room(end.x, start.y, size, size))
+
+  prove toward(start.x, end.x, 1) == end.x and toward(start.y, end.y, 1) == end.y
+  prove is_clear(grid, size, start, end)
+      == is_step_clear(grid, size, start.x, start.y, end.x, end.y) by {
+    unfold is_clear(grid, size, start, end)
+  }
+}
