@@ -31,12 +31,7 @@ pub fn Buckets.new(capacity: Size) -> Buckets {
   claim every bucket in 0..ring_size { result.is_empty(bucket) }
 
   var links = List.filled(ring_size + capacity, Link { next: 0, previous: 0 })
-  for bucket in 0..ring_size {
-    invariant links.size == ring_size + capacity
-    invariant every done in 0..bucket { links[done] == empty_head(done) }
-
-    links[bucket] = empty_head(bucket)
-  }
+  for bucket in 0..ring_size { links[bucket] = empty_head(bucket) }
 
   spots: ProofOnly<List<Spot>> = proof_only(
     range_list(0, links.size)
@@ -54,7 +49,6 @@ pub inline fn Buckets.clear(edit self, bucket: Bucket) {
       == if (old self).bucket_of(node) == bucket { -1 } else { (old self).bucket_of(node) }
   }
 
-  proof clearing_keeps_joins(@links, @spots, bucket)
   @links[bucket] = empty_head(bucket)
   @spots = proof_only(without_bucket(@spots, bucket))
 }
@@ -65,14 +59,11 @@ pub inline fn Buckets.push(edit self, node: u32, bucket: Bucket) {
   claim @has_moved(old self, node, bucket)
 
   at = node + ring_size
-  proof link_is_joined(@links, @spots, bucket)
-  proof pushing_keeps_joins(@links, @spots, at, bucket)
   first = @links[bucket].next
   @links[at] = Link { next: first, previous: u32(bucket) }
   @links[first].previous = at
   @links[bucket].next = at
   @spots = proof_only(@spots.with_item_at(at, Spot { bucket, height: @spots[first].height + 1 }))
-  prove @links == pushed(old @links, at, bucket)
 }
 
 // The bucket that a node was taken from, if it's now empty. Otherwise `bucket` means nothing.
@@ -106,13 +97,9 @@ pub inline fn Buckets.pop(edit self, bucket: Bucket) -> (u32, Bool) {
   claim @is_like(old self, bucket) and @has_moved(old self, result.0, -1)
 
   at = @links[bucket].next
-  proof link_is_joined(@links, @spots, bucket)
-  proof link_is_joined(@links, @spots, at)
-  proof removing_keeps_joins(@links, @spots, at)
   next = @links[at].next
   @links[bucket].next = next
   @links[next].previous = u32(bucket)
   @spots = proof_only(@spots.with_item_at(at, Spot { bucket: -1, height: 0 }))
-  prove @links == removed(old @links, at)
   (at - ring_size, next == bucket)
 }

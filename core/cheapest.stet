@@ -30,8 +30,6 @@ pub spec fn Trip.is_hopeless(self) -> Bool {
 pub proof fn hopeless_trip_fails(trip: Trip, cost: Int) {
   require trip.is_hopeless()
   claim not trip.reaches(trip.goal, cost)
-
-  prove not trip.reaches(trip.goal, Budget { cost }.cost)
 }
 
 // Whether some way to this place, for this cost, ends with this step.
@@ -185,7 +183,6 @@ proof fn other_steps_may_be_skipped(
   require not is_wanted(trip.layer, at, last_dx, last_dy, dx, dy)
   claim trip.may_skip(at, dx, dy, cost)
 
-  unfold trip.may_skip(at, dx, dy, cost)
   if not can_step(trip.layer, at, dx, dy) { return }
   (from, before) = (at.moved(last_dx, last_dy, -1), cost - step_cost(last_dx, last_dy))
   (across, down, less) = (last_dx + dx, last_dy + dy, cost + step_cost(dx, dy) - 1)
@@ -210,7 +207,6 @@ proof fn other_steps_may_be_skipped(
   } else {
     // The diagonal step could come first.
     step_reaches(trip.layer, trip.start, from, before, dx, dy, before + 99)
-    prove trip.arrives(at.moved(dx, dy, 1), last_dx, last_dy, cost + 99)
   }
 }
 
@@ -263,8 +259,6 @@ pub proof fn swept_stays(
 
   prove every k in first..end {
     trip.has_passed(now, from.moved(dx, dy, k), dx, dy, cost + 99 * k)
-  } by {
-    prove trip.has_passed(was, from.moved(dx, dy, k), dx, dy, cost + 99 * k)
   }
 }
 
@@ -280,8 +274,6 @@ pub proof fn followed_stays(
   require have_fallen(was, now)
   claim if trip.has_followed(was, from, dx, dy, cost) { trip.has_followed(now, from, dx, dy, cost) }
 
-  unfold trip.has_followed(was, from, dx, dy, cost)
-  unfold trip.has_followed(now, from, dx, dy, cost)
   prove every length in 1..1 << 17 {
     if trip.has_ended(was, from, dx, dy, cost, length) {
       trip.has_ended(now, from, dx, dy, cost, length)
@@ -330,8 +322,6 @@ proof fn following_goes_on(
     trip.has_followed(costs, at, dx, dy, cost)
   }
 
-  unfold trip.has_followed(costs, from, last_dx, last_dy, before)
-  unfold trip.has_followed(costs, at, dx, dy, cost)
   if is_straight(last_dx, last_dy) {
     run_goes_on(trip.layer, trip.goal, from, last_dx, last_dy)
     return
@@ -346,8 +336,6 @@ proof fn following_goes_on(
   } by {
     rest_of_diagonal(trip, costs, from, last_dx, last_dy, before, length)
   }
-
-  prove trip.has_passed(costs, at, last_dx, last_dy, cost)
 }
 
 proof fn rest_of_diagonal(
@@ -366,16 +354,6 @@ proof fn rest_of_diagonal(
 
   claim length > 1 and trip.has_passed(costs, next, dx, dy, cost + 99)
   claim trip.has_ended(costs, next, dx, dy, cost + 99, length - 1)
-
-  prove length > 1 and trip.has_swept(costs, from, dx, dy, cost, 1, length)
-  prove every k in 0..length - 1 {
-    trip.has_passed(costs, next.moved(dx, dy, k), dx, dy, cost + 99 + 99 * k)
-  } by {
-    prove trip.has_passed(costs, from.moved(dx, dy, k + 1), dx, dy, cost + 99 * (k + 1))
-  }
-
-  prove trip.has_passed(costs, next.moved(dx, dy, 0), dx, dy, cost + 99 + 99 * 0)
-  prove trip.has_swept(costs, next, dx, dy, cost + 99, 1, length - 1)
 }
 
 // The last step of a way to this place, which is straight if any such way's is.
@@ -396,15 +374,6 @@ proof fn has_a_last_step(trip: Trip, at: Place, cost: Int) {
 
   claim cost >= 0 and (at == trip.start or trip.arrives(at, dx, dy, cost))
   claim dx == 0 or dy == 0 or not trip.arrives_straight(at, cost)
-
-  unfold can_reach(trip.layer, trip.start, at, cost)
-  prove every x in -1..2 {
-    every y in -1..2 {
-      if trip.arrives(at, x, y, cost) { trip.arrives(at, dx, dy, cost) }
-    }
-  } by {
-    cases x, y
-  }
 }
 
 // Any cell that's within the limit has been dealt with at its lowest cost, whether it's a node or
@@ -431,7 +400,6 @@ proof fn near_cell_is_passed(
       more_budget_reaches(trip.layer, trip.start, at, known, cost - 1)
     }
 
-    prove trip.is_expanded(costs, at, cost)
     return
   }
 
@@ -439,14 +407,8 @@ proof fn near_cell_is_passed(
   (last_dx, last_dy) = trip.last_step(at, cost)
   prove trip.arrives(at, last_dx, last_dy, cost)
   (from, before) = (at.moved(last_dx, last_dy, -1), cost - step_cost(last_dx, last_dy))
-  prove from.moved(last_dx, last_dy, 1) == at
-  if trip.reaches(from, before - 1) {
-    step_reaches(trip.layer, trip.start, from, before - 1, last_dx, last_dy, cost - 1)
-  }
 
-  estimate_is_consistent(from, at, trip.goal)
   near_cell_is_passed(trip, costs, limit, from, before, last_dx, last_dy)
-  prove not trip.may_skip(from, last_dx, last_dy, before)
   following_goes_on(trip, costs, from, last_dx, last_dy, before, dx, dy)
   if not is_wanted(trip.layer, at, last_dx, last_dy, dx, dy) {
     other_steps_may_be_skipped(trip, at, last_dx, last_dy, dx, dy, cost)
@@ -459,7 +421,6 @@ pub proof fn goal_is_beyond_the_limit(trip: Trip, costs: Costs, limit: Int, cost
   decreases max(cost + 1, 0)
 
   if not trip.reaches(trip.goal, cost) { return }
-  has_a_last_step(trip, trip.goal, cost)
   goal_is_beyond_the_limit(trip, costs, limit, cost - 1)
   near_cell_is_passed(trip, costs, limit, trip.goal, cost, 1, 0)
 }

@@ -19,7 +19,6 @@ pub simd fn is_chosen(layer: Layer, start: Point, goal: Point) -> Bool {
   claim result or start != goal
 
   proof open_place_is_on_map(layer, start.place())
-  proof open_place_is_on_map(layer, goal.place())
   bend = bend_between(start, goal)
   if not is_line_clear(layer.rows, goal.x, bend.x, goal.y) { return false }
   if not is_line_clear(layer.columns, goal.y, bend.y, goal.x) { return false }
@@ -41,10 +40,7 @@ pub simd fn is_chosen(layer: Layer, start: Point, goal: Point) -> Bool {
     is_diagonal_clear(layer, top, -1, bottom.y - top.y)
   }
 
-  proof if is_clear {
-    prove is_leg(layer, top.place(), bottom.place())
-    leg_goes_both_ways(layer, top.place(), bottom.place())
-  }
+  proof if is_clear { leg_goes_both_ways(layer, top.place(), bottom.place()) }
 
   is_clear
 }
@@ -68,14 +64,12 @@ inline fn is_diagonal_clear(layer: Layer, top: Point, dx: Step, steps: Int) -> B
     invariant 0 <= done and can_go(layer, top.place(), dx, 1, min(done, steps))
 
     ray = Ray { x: top.x + done * dx, y: top.y + done, dx, dy: 1 }
-    prove ray.place() == top.place().moved(dx, 1, done)
     if ray.clear_steps(layer.rows) < min(steps - done, lanes) { return false }
     proof ray_steps_go(layer, ray, min(steps - done, lanes))
     proof going_goes_on(layer, top.place(), dx, 1, done, min(steps - done, lanes))
     done += lanes
   }
 
-  proof going_is_a_leg(layer, top.place(), dx, 1, steps)
   true
 }
 

@@ -49,8 +49,6 @@ inline fn Ray.window(self, lines: Lines, aside: Int) -> [u64; lanes] {
   far = lines.words_from((@x >> 6) + @dx, @top_line(), lanes + 2)
   var cells = [u64(0); lanes]
   for k in 0..lanes {
-    invariant every done in 0..k { @is_window(lines, done + aside, cells[done]) }
-
     at = if @dy > 0 { 1 + aside + k } else { lanes - aside - k }
     cells[k] = @joined(near[at], far[at])
     proof joins_to_window(self, lines, k + aside, near[at], far[at])
@@ -109,7 +107,6 @@ pub inline fn Ray.clear_steps(self, lines: Lines) -> Int {
 
     is_blocked = (walls[k] | next_walls[k]) & @ahead(two_cells, k) != 0
     proof masks_two_cells(self, walls[k], next_walls[k], k)
-    proof sets_lane_if(blocked, k, is_blocked)
     blocked |= if is_blocked { u8(1) << k } else { 0 }
   }
 
@@ -208,8 +205,6 @@ pub inline fn Ray.scan(
   prove every k in 0..count { @is_jump(lines, k, stops[k], goal_x, goal_y) } by {
     if k == lane and lane < distance {
       goal_may_come_first(self, lines, k, without_goal[k], distance)
-    } else {
-      stop_is_jump(self, lines, k, without_goal[k], goal_x, goal_y)
     }
   }
 
@@ -223,19 +218,14 @@ inline fn Ray.scan_for_walls(self, lines: Lines, count: Int) -> Stops {
   claim every k in 0..count { @is_first_stop(lines, k, result[k]) }
 
   var stops = @stops_in_window(lines, 0), scanned = 0
-  prove every k in 0..lanes { @is_scanned(lines, k, stops[k], 64) } by {
-    first_window_starts_scan(self, lines, k, stops[k])
-  }
 
   while first_unfinished(stops) < count {
-    invariant 0 <= scanned and 0 <= @along(scanned) < lines.length
     invariant every k in 0..lanes { @is_scanned(lines, k, stops[k], scanned + 64) }
     decreases lines.length - scanned
 
     proof unfinished_lane_is_on_map(self, lines, first_unfinished(stops), scanned + 63)
     scanned += 63  // Windows overlap by a cell, so that each wall's end is inside one.
     spec overlap = scanned
-    prove @x + scanned * @dx == @along(scanned)
     strip = lines.next_busy_strip((@x + scanned * @dx) >> 6, @dx, @top_line(), lanes + 2) else {
       prove every k in 0..count { @is_first_stop(lines, k, stops[k]) } by {
         only_edge_is_left(self, lines, k, stops[k], overlap)
@@ -251,10 +241,6 @@ inline fn Ray.scan_for_walls(self, lines: Lines, count: Int) -> Stops {
     further = shifted.stops_in_window(lines, scanned)
     spec earlier = stops
     for k in 0..lanes {
-      invariant every j in 0..lanes {
-        stops[j] == if j < k and earlier[j] == 0 { further[j] } else { earlier[j] }
-      }
-
       stops[k] = if stops[k] == 0 { further[k] } else { stops[k] }
     }
 
@@ -278,10 +264,6 @@ inline fn Ray.stops_in_window(self, lines: Lines, scanned: Coordinate) -> Stops 
   (before, walls, after) = (@window(lines, -1), @window(lines, 0), @window(lines, 1))
   var candidates = [u64(0); lanes], zeros = [u64(0); lanes], stops: Stops = [0; lanes]
   for k in 0..lanes {
-    invariant every j in 0..k {
-      candidates[j] == @candidates(before[j], walls[j], after[j], j, scanned)
-    }
-
     candidates[k] = @candidates(before[k], walls[k], after[k], k, scanned)
   }
 
@@ -293,8 +275,6 @@ inline fn Ray.stops_in_window(self, lines: Lines, scanned: Coordinate) -> Stops 
   }
 
   for k in 0..lanes {
-    invariant every j in 0..k { @is_window_stop(lines, j, stops[j], scanned) }
-
     stops[k] = @lane_stop(before[k], walls[k], after[k], candidates[k], zeros[k], scanned)
     proof lane_stop_is_first(self, lines, k, before[k], walls[k], after[k], scanned)
   }
@@ -353,13 +333,8 @@ inline fn first_unfinished(stops: Stops) -> Int {
 
   var unfinished: u8 = 0
   for k in 0..lanes {
-    invariant every j in 0..k { has_bit(unfinished, j) == (stops[j] == 0) }
-    invariant every j in k..lanes { not has_bit(unfinished, j) }
-
-    proof sets_lane_if(unfinished, k, stops[k] == 0)
     unfinished |= if stops[k] == 0 { u8(1) << k } else { 0 }
   }
 
-  proof finds_first_lane(unfinished)
   unfinished.trailing_zeros()
 }

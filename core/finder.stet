@@ -90,10 +90,6 @@ fn Finder.answer(edit self, grid: Grid, start: Point, goal: Point, size: Side) f
   if not @join(layer, start, goal) {
     prove every other: List<Point> { not is_walk(grid, size, other, start, goal) } by {
       walk_reaches(grid, size, other, start, goal)
-      hopeless_trip_fails(
-        Trip { layer, start: start.place(), goal: goal.place() },
-        walk_cost(other),
-      )
     }
 
     fail :unreachable
@@ -123,8 +119,6 @@ fn Finder.join(edit self, layer: Layer, start: Point, goal: Point) -> Bool {
 
   claim result or trip.is_hopeless()
 
-  proof open_place_is_on_map(layer, trip.start)
-  proof open_place_is_on_map(layer, trip.goal)
   if direct.is_chosen(layer, start, goal) {
     go_directly(edit @route, layer, start, goal)
   } else {
@@ -178,8 +172,6 @@ fn run(edit search: Search, layer: Layer, start: Point, goal: Point) -> u32? {
 
   claim result is not none or search.nodes.trip(layer).is_hopeless()
 
-  proof open_place_is_on_map(layer, start.place())
-  proof open_place_is_on_map(layer, goal.place())
   query = Query { layer, goal: goal.cell() }
   search.begin(query, start.cell())
   var scout: Scout? = none

@@ -216,7 +216,6 @@ fn derive_wider_layers(edit layers: List<Layer>, changed: Area) {
   claim are_up_to_date(layers)
 
   for i in 1..layers.size {
-    invariant layers.size == old layers.size and identical(layers[0], first)
     invariant every layer in layers { layer.has_size(first.rows.length, first.rows.count) }
     invariant every j in 1..i { layers[j].follows(layers[j - 1], no_cells) }
     invariant every j in i..layers.size {

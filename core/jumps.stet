@@ -56,21 +56,10 @@ pub proof fn run_is_clear(layer: Layer, goal: Place, from: Place, dx: Int, dy: I
   claim from.steps_to(end) > 0 and from.moved(dx, dy, from.steps_to(end)) == end
   claim if is_open(layer, end) { can_go(layer, from, dx, dy, from.steps_to(end)) }
 
-  unfold run_end(layer, goal, from, dx, dy)
   columns_have_the_same_walls(layer)
   prove every k in 1..from.steps_to(end) { is_open(layer, from.moved(dx, dy, k)) } by {
     cell = from.moved(dx, dy, k)
-    if dx != 0 {
-      prove not stops_jump(layer.rows, cell.x, cell.y, dx)
-    } else {
-      prove not stops_jump(layer.columns, cell.y, cell.x, dy)
-    }
-  }
-
-  if is_open(layer, end) {
-    prove every k in 0..from.steps_to(end) { can_step(layer, from.moved(dx, dy, k), dx, dy) } by {
-      prove is_open(layer, from.moved(dx, dy, k)) and is_open(layer, from.moved(dx, dy, k + 1))
-    }
+    if dx == 0 { prove not stops_jump(layer.columns, cell.y, cell.x, dy) }
   }
 }
 
@@ -86,13 +75,4 @@ pub proof fn run_goes_on(layer: Layer, goal: Place, from: Place, dx: Int, dy: In
       and from.steps_to(end) == next.steps_to(end) + 1
       and not has_wall_ended(layer, next, dx, dy, -1)
       and not has_wall_ended(layer, next, dx, dy, 1)
-
-  columns_have_the_same_walls(layer)
-  unfold run_end(layer, goal, from, dx, dy)
-  unfold run_end(layer, goal, next, dx, dy)
-  if dx != 0 {
-    unfold jump_end(layer.rows, from.x, from.y, if dx > 0 { 1 } else { -1 }, goal.x, goal.y)
-  } else {
-    unfold jump_end(layer.columns, from.y, from.x, if dy > 0 { 1 } else { -1 }, goal.y, goal.x)
-  }
 }

@@ -68,13 +68,10 @@ pub fn Lines.new(length: Side, count: Side) -> Lines {
   last = (length - 1) >> 6
   var words = List.filled((last + 3) * (count + 2) + 2 * margin, all_blocked)
   for strip in 0..last + 1 {
-    invariant words.size == (last + 3) * (count + 2) + 2 * margin
     invariant is_opened_up_to(words, length, count, strip, 0)
 
     beyond_end = ~bits_between(0, min(length - strip * 64, 64))
-    prove every k in 0..64 { has_bit(beyond_end, k) == (strip * 64 + k >= length) }
     for y in 0..count {
-      invariant words.size == (last + 3) * (count + 2) + 2 * margin
       invariant is_opened_up_to(words, length, count, strip, y)
 
       spec before = words
@@ -113,8 +110,6 @@ pub inline fn Lines.is_blocked(self, x: Int, y: Int) -> Bool {
   claim result == @has_wall(x, y)
 
   proof word_has_cells(self, x >> 6, y)
-  prove @words[@index(x >> 6, y)] == @word(x >> 6, y)
-  prove has_bit(@word(x >> 6, y), x & 63) == @has_wall(x, y)
   (@words[@index(x >> 6, y)] >> (x & 63)) & 1 == 1
 }
 
@@ -126,10 +121,6 @@ pub inline fn Lines.words_from(self, strip: Int, y: Int, count: Size) -> [u64] {
   claim every i in 0..count { @is_word(strip, y + i, result[i]) }
 
   at = @index(strip, y)
-  prove every i in 0..count { @is_word(strip, y + i, @words[at + i]) } by {
-    prove @words[at + i] == @word(strip, y + i)
-    if -1 <= y + i <= @count { word_has_cells(self, strip, y + i) }
-  }
 
   @words[at..at + count]
 }
@@ -156,7 +147,6 @@ pub inline fn Lines.next_busy_strip(self, strip: Int, step: Step, y: Int, count:
     all_blocked >> (63 - (strip & 63))
   }
 
-  proof masks_from(strip & 63)
   while 0 <= group <= (@length - 1) >> 12 {
     invariant not is_past(strip >> 6, group, step)
     invariant every k in 0..64 { has_bit(wanted, k) != is_past(strip, group * 64 + k, step) }
@@ -170,7 +160,6 @@ pub inline fn Lines.next_busy_strip(self, strip: Int, step: Step, y: Int, count:
 
     all_busy = @busy_strips(group, y, count)
     busy = all_busy & wanted
-    proof and_has_bits(all_busy, wanted)
     prove every skipped in group * 64..group * 64 + 64 {
       has_bit(busy, skipped - group * 64)
         == not (is_past(strip, skipped, step) or @is_quiet(skipped, y, y + count))
@@ -198,8 +187,6 @@ inline fn Lines.busy_strips(self, group: Int, y: Int, count: Size) -> u64 {
     invariant every k in 0..64 { has_bit(busy, k) != @is_quiet(group * 64 + k, y, y + i) }
 
     prove word == @summary_word(group, y + i)
-    prove every k in 0..64 { has_bit(word, k) == @is_busy(group * 64 + k, y + i) }
-    proof or_has_bits(busy, word)
     busy |= word
   }
 
@@ -262,7 +249,6 @@ inline fn Lines.scan(self, x: Int, y: Int, step: Step, side: Step?) -> Stop {
     decreases if step > 0 { @last_strip() + 1 - strip } else { strip + 1 }
 
     prove not has_bit(stops, 0) and not has_bit(stops, 63)
-    prove every cell in strip * 64..strip * 64 + 64 { not has_bit(stops, cell - strip * 64) }
     (strip, at) = (strip + step, at + step * @strip_size())
     stops = @stops_at(at, side)
     proof word_has_stops(self, strip, y, side)
@@ -270,10 +256,6 @@ inline fn Lines.scan(self, x: Int, y: Int, step: Step, side: Step?) -> Stop {
 
   bit = first_bit(stops, if_backward)
   proof word_has_stops(self, strip, y, none)
-  prove has_bit(@words[at], bit) == @has_wall(strip * 64 + bit, y)
-  prove every cell in strip * 64..strip * 64 + 64 {
-    if is_past(strip * 64 + bit, cell, step) { not has_bit(stops, cell - strip * 64) }
-  }
 
   Stop { distance: (strip * 64 + bit - x) * step, is_wall: (@words[at] >> bit) & 1 == 1 }
 }
@@ -345,8 +327,6 @@ pub fn Lines.fill(edit self, area: Area, is_blocked: Bool) {
 
   end = area.x + area.width
   for strip in area.x >> 6..end.ceil_div(64) {
-    invariant @is_filled_up_to(old self, area, is_blocked, strip, area.y)
-
     mask = bits_between(max(area.x - strip * 64, 0), min(end - strip * 64, 64))
     for y in area.y..area.y + area.height {
       invariant @is_filled_up_to(old self, area, is_blocked, strip, y)
@@ -375,8 +355,6 @@ pub fn Lines.derive(edit self, narrower: Lines, area: Area) {
   }
 
   for strip in area.x >> 6..(area.x + area.width).ceil_div(64) {
-    invariant @is_derived_up_to(old self, narrower, area, strip, area.y)
-
     for y in area.y..area.y + area.height {
       invariant @is_derived_up_to(old self, narrower, area, strip, y)
 
@@ -394,11 +372,7 @@ inline fn Lines.widened_word(self, strip: Int, y: Int) -> u64 {
     prove @words[at] == @word(strip, y) and @words[at + 1] == @word(strip, y + 1)
     prove @words[next] == @word(strip + 1, y) and @words[next + 1] == @word(strip + 1, y + 1)
     word_has_cells(self, strip, y)
-    word_has_cells(self, strip, y + 1)
     word_has_cells(self, strip + 1, y)
-    word_has_cells(self, strip + 1, y + 1)
-    or_has_bits(@words[at], @words[at + 1])
-    or_has_bits(@words[next], @words[next + 1])
   }
 
   spread_back(@words[at] | @words[at + 1], @words[next] | @words[next + 1])

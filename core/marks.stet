@@ -37,8 +37,6 @@ pub inline fn Marks.is_empty(self) -> Bool {
 pub inline fn Marks.add(edit self, bucket: Bucket) {
   claim every other in 0..ring_size { @has(other) == (other == bucket or (old self).has(other)) }
 
-  proof sets_bit(@words[bucket >> 6], bucket & 63)
-  proof sets_bit(@words_in_use, bucket >> 6)
   @words[bucket >> 6] |= u64(1) << (bucket & 63)
   @words_in_use |= u64(1) << (bucket >> 6)
 }
@@ -51,9 +49,7 @@ pub inline fn Marks.remove_if(edit self, is_empty: Bool, bucket: Bucket) {
   claim if is_empty and (old self).has(bucket) { @weight() < (old self).weight() }
 
   word = bucket >> 6
-  proof clears_bit_if(@words[word], bucket & 63, is_empty)
   @words[word] &= ~(u64(is_empty) << (bucket & 63))
-  proof clears_bit_if(@words_in_use, word, @words[word] == 0)
   @words_in_use &= ~(u64(@words[word] == 0) << word)
 }
 
@@ -61,7 +57,6 @@ pub inline fn Marks.first(self) -> Bucket {
   proved require not @is_empty()
   claim @has(result)
 
-  proof finds_lowest_bit(@words_in_use)
   @first_of(@words_in_use.trailing_zeros())
 }
 
@@ -74,16 +69,8 @@ pub inline fn Marks.first_from(self, start: Bucket) -> Bucket {
   }
 
   rest_of_word = @words[start >> 6] >> (start & 63)
-  proof shifts_bits(@words[start >> 6], start & 63)
-  prove every other in start..(start >> 6) * 64 + 64 {
-    @has(other) == has_bit(rest_of_word, other - start)
-  }
 
-  if rest_of_word != 0 {
-    proof finds_lowest_bit(rest_of_word)
-    prove (start & 63) + rest_of_word.trailing_zeros() < 64
-    return start + rest_of_word.trailing_zeros()
-  }
+  if rest_of_word != 0 { return start + rest_of_word.trailing_zeros() }
 
   next_word = ((start >> 6) + 1) & 63
   rotated = @words_in_use.rotate_right(next_word)
@@ -107,7 +94,6 @@ inline fn Marks.first_of(self, word: Int) -> Bucket {
   claim @has(result) and result / 64 == word
   claim every other in word * 64..result { not @has(other) }
 
-  proof finds_lowest_bit(@words[word])
   word * 64 + @words[word].trailing_zeros()
 }
 
@@ -116,35 +102,11 @@ pub spec fn turn_between(start: Int, end: Int) -> Int {
   if end >= start { end - start } else { end - start + ring_size }
 }
 
-proof fn sets_bit(word: u64, bit: Int) {
-  require 0 <= bit < 64
-  claim every k in 0..64 {
-    has_bit(word | (u64(1) << bit), k) == (k == bit or has_bit(word, k))
-  }
-}
-
-proof fn clears_bit_if(word: u64, bit: Int, is_cleared: Bool) {
-  spec cleared = word & ~(u64(is_cleared) << bit)
-
-  require 0 <= bit < 64
-
-  claim every k in 0..64 {
-    has_bit(cleared, k) == (has_bit(word, k) and not (is_cleared and k == bit))
-  }
-
-  claim cleared <= word and (cleared < word or not (is_cleared and has_bit(word, bit)))
-}
-
 proof fn finds_lowest_bit(word: u64) {
   require word != 0
   claim has_bit(word, word.trailing_zeros()) and every k in 0..64 {
     if has_bit(word, k) { word.trailing_zeros() <= k }
   }
-}
-
-proof fn shifts_bits(word: u64, count: Int) {
-  require 0 <= count < 64
-  claim every k in 0..64 { has_bit(word >> count, k) == has_bit(word, k + count) }
 }
 
 proof fn rotates_bits(word: u64, count: Int) {

@@ -179,7 +179,6 @@ pub fn Nodes.trace(self, _layer: Layer, last: u32, edit route: Route) {
   var id = last
   route.begin(point_at(@cells[id]), @queue.priority_of(id))
   while @parents[id] != id {
-    invariant @has(id) and route.cost == @log.cost and @is_sound(_layer, id)
     invariant leads(_layer, route.waypoints(), @log.goal, @place(id), @log.cost - @cost(id))
     decreases @cost(id)
 
@@ -202,7 +201,6 @@ pub fn Nodes.trace(self, _layer: Layer, last: u32, edit route: Route) {
     route.extend_to(start)
   }
 
-  prove id == start_node and @place(id) == @log.start and @cost(id) == 0
   proof path_goes_both_ways(_layer, route.waypoints(), @log.goal, @log.start, route.cost)
   route.reverse()
 }

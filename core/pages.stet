@@ -94,7 +94,6 @@ pub fn Pages.clear(edit self, cells: [Cell]) {
 
   spec was = old self
   for i, cell in cells {
-    invariant @pages.size == was.pages.size
     invariant every page in 0..@pages.size {
       every slot in 0..64 {
         @pages[page][slot] == 0 or @pages[page][slot] == was.pages[page][slot]
@@ -115,7 +114,6 @@ pub fn Pages.clear(edit self, cells: [Cell]) {
   }
 
   for i, cell in cells {
-    invariant @directory.size == was.directory.size
     invariant every block in 0..@directory.size {
       @directory[block] == 0 or was.directory[block] != 0
     }

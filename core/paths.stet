@@ -91,12 +91,9 @@ pub proof fn leg_goes_both_ways(layer: Layer, start: Place, end: Place) {
   claim is_leg(layer, end, start)
 
   (dx, dy, steps) = (start.dx_to(end), start.dy_to(end), start.steps_to(end))
-  prove start.moved(dx, dy, steps) == end and can_go(layer, start, dx, dy, steps)
   prove every k in 0..steps { can_step(layer, end.moved(-dx, -dy, k), -dx, -dy) } by {
     prove can_step(layer, start.moved(dx, dy, steps - 1 - k), dx, dy)
   }
-
-  prove can_go(layer, end, -dx, -dy, steps)
 }
 
 pub proof fn estimate_is_consistent(a: Place, b: Place, c: Place) {
@@ -109,7 +106,6 @@ pub proof fn estimate_is_a_lower_bound(layer: Layer, start: Place, end: Place, b
   claim open_cost(start, end) <= budget
   decreases max(budget + 1, 0)
 
-  unfold can_reach(layer, start, end, budget)
   prove every dx in -1..2 {
     every dy in -1..2 {
       if is_direction(dx, dy)
@@ -119,7 +115,6 @@ pub proof fn estimate_is_a_lower_bound(layer: Layer, start: Place, end: Place, b
     }
   } by {
     estimate_is_a_lower_bound(layer, start, end.moved(dx, dy, -1), budget - step_cost(dx, dy))
-    estimate_is_consistent(start, end.moved(dx, dy, -1), end)
   }
 }
 
@@ -128,8 +123,6 @@ pub proof fn more_budget_reaches(layer: Layer, start: Place, end: Place, budget:
   claim can_reach(layer, start, end, more)
   decreases max(budget + 1, 0)
 
-  unfold can_reach(layer, start, end, budget)
-  unfold can_reach(layer, start, end, more)
   prove every dx in -1..2 {
     every dy in -1..2 {
       if can_reach(layer, start, end.moved(dx, dy, -1), budget - step_cost(dx, dy)) {
@@ -160,11 +153,7 @@ pub proof fn step_reaches(
   require budget >= cost + step_cost(dx, dy)
   claim can_reach(layer, start, from.moved(dx, dy, 1), budget)
 
-  prove cost >= 0
-
   more_budget_reaches(layer, start, from, cost, budget - step_cost(dx, dy))
-  prove from.moved(dx, dy, 1).moved(dx, dy, -1) == from
-  unfold can_reach(layer, start, from.moved(dx, dy, 1), budget)
 }
 
 pub spec fn cost_of_steps(dx: Int, dy: Int, steps: Int) -> Int {
@@ -189,14 +178,4 @@ pub proof fn going_reaches(
 
   if steps == 0 { return }
   going_reaches(layer, start, from, cost, dx, dy, steps - 1)
-  before = cost + cost_of_steps(dx, dy, steps - 1)
-  step_reaches(
-    layer,
-    start,
-    from.moved(dx, dy, steps - 1),
-    before,
-    dx,
-    dy,
-    before + step_cost(dx, dy),
-  )
 }

@@ -138,13 +138,11 @@ inline fn Queue.take_first(edit self) -> u32 {
 
   bucket = @in_use.first_from(@lowest & (ring_size - 1))
   rise = (bucket - (@lowest & (ring_size - 1))) & (ring_size - 1)
-  prove rise == turn_between(@lowest % ring_size, bucket)
   prove every other in 0..@capacity() {
     if @has(other) { @priorities[other] - @delays[other] >= @lowest + rise }
   } by {
     node_fills_its_bucket(@buckets, other)
     prove @in_use.has(@buckets.bucket_of(other))
-    turn_is_the_rise(@lowest, @priorities[other] - @delays[other])
   }
 
   (node, is_empty) = @buckets.pop(bucket)

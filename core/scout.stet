@@ -72,7 +72,6 @@ pub fn Scout.new(layer: Layer, start: Point, target: Point) -> Scout {
   claim result.is_between(layer, start.place(), target.place())
 
   var scout = Scout { target, trail: proof_only(Trail.new(start.place())) }
-  prove can_reach(layer, start.place(), start.place(), 0)
   scout.head_for_target(layer, start)
   scout
 }
@@ -85,8 +84,6 @@ fn Scout.head_for_target(edit self, layer: Layer, start: Point) {
   proved require can_reach(layer, @trail.origin, start.place(), @trail.spent)
   claim @is_between(layer, old @trail.origin, old @target.place())
 
-  proof open_place_is_on_map(layer, start.place())
-  proof open_place_is_on_map(layer, @target.place())
   (across, down) = (@target.x - start.x, @target.y - start.y)
   @nearest = across.abs() + down.abs()
   row = Stance { is_on_column: false, along: start.x, line: start.y, step: across.sign(), side: 1 }
@@ -138,8 +135,6 @@ inline fn Scout.goes_all_along(edit self, layer: Layer, leg: Stance, length: Int
   @trail = proof_only(
     Trail { ..@trail, hit: Run { start: @stance, length: 0 }, hit_cost: @trail.spent, runs: [] }
   )
-  prove @stance.cell(0) == leg.cell(steps) and @stance.wall(0) == leg.cell(distance)
-  prove @stance.is_beside_wall(layer) and gap(@stance.wall(0), target) < @nearest
   false
 }
 
@@ -151,8 +146,6 @@ pub fn Scout.advance(edit self, layer: Layer, count: Size) {
   claim @is_between(layer, start, target)
 
   for _ in 0..count {
-    invariant @is_between(layer, start, target)
-
     if @verdict is not :unknown { return }
     @turn_corner(layer)
   }
@@ -166,13 +159,10 @@ inline fn Scout.turn_corner(edit self, layer: Layer) {
   here = @stance
   prove here.is_beside_wall(layer) and can_reach(layer, @trail.origin, here.cell(0), @trail.spent)
   proof stance_sees_the_layer(layer, here)
-  proof open_place_is_on_map(layer, @target.place())
   corner = here.lines(layer).follow_wall(here.along, here.line, here.step, here.side)
   @stance = here.turned(corner.distance, corner.is_wall)
   spec run = Run { start: here, length: corner.distance }
   prove run.is_along_wall(layer)
-  prove corner.is_wall != is_open(layer, here.cell(run.length))
-    and (corner.is_wall or is_open(layer, here.wall(run.length)))
   proof turn_keeps_to_the_wall(layer, run, corner.distance, corner.is_wall)
 
   target = here.view(@target)
@@ -181,13 +171,10 @@ inline fn Scout.turn_corner(edit self, layer: Layer) {
     spec steps = (closest - here.along).abs()
     proof open_cells_are_reached(layer, @trail.origin, @trail.spent, here, steps)
     @trail = proof_only(Trail { ..@trail, spent: @trail.spent + 70 * steps })
-    prove here.view(Point { x: closest, y: here.line }).place() == here.cell(steps)
-      and is_open(layer, here.cell(steps))
     @head_for_target(layer, here.view(Point { x: closest, y: here.line }))
     return
   }
 
-  prove every k in 0..run.length { gap(here.cell(k), @target.place()) >= @nearest }
   @trail = proof_only(@trail.after(run, corner.is_wall, @first_corner is none))
   if @first_corner is none {
     @first_corner = @stance

@@ -52,16 +52,9 @@ pub simd fn Search.begin(edit self, query: Query, start: Cell) {
   claim @is_under_way(query) and @nodes.log.start == place_of(start)
 
   @nodes.restart(query.layer, start, query.goal)
-  spec first = @nodes
 
   // The start jumps in all eight directions. Their order decides between routes that tie.
   for i, (diagonal, wanted) in first_sweeps {
-    invariant is_busy(@nodes, query) and @nodes.has_same_task(first) and @nodes.log.id == start_node
-    invariant @nodes.log.from == first.log.from and @nodes.log.cost == 0
-    invariant every done in 0..i {
-      has_fanned(@nodes, query.layer, first_sweeps[done].0, first_sweeps[done].1)
-    }
-
     spec was = @nodes
     @follow_diagonal(query, start_node, diagonal, wanted)
     prove every done in 0..i {
@@ -126,7 +119,6 @@ inline fn Search.expand(edit self, query: Query, id: u32) {
   claim @is_under_way(query) and @nodes.follows(old @nodes)
 
   var diagonals = @nodes.turns_of(id) & ~from_column
-  proof column_bit_is_no_turn(turns)
   while diagonals != 0 {
     invariant diagonals < 16 and is_busy(@nodes, query) and @nodes.follows(old @nodes)
     invariant every diagonal in 0..4 {
@@ -176,7 +168,6 @@ inline fn Search.follow_diagonal(
   // A node that was reached along a column makes its jump along that first.
   var is_swapped = @nodes.turns_of(parent) & from_column != 0
   spec var walk = Walk.new(@nodes, query.layer, diagonal, first_jumps)
-  proof walk_starts(walk, @nodes.log.costs)
   loop {
     invariant is_busy(@nodes, query) and @nodes.follows(old @nodes)
     invariant identical(walk, Walk {
@@ -247,7 +238,6 @@ inline fn offer_jumps(
   var found = chosen
   while found != 0 {
     invariant nodes.is_expanding(layer) and nodes.follows(old nodes)
-    invariant found & chosen == found
     invariant every j in 0..16 {
       not has_bit(chosen, j)
         or has_bit(found, in_turn(j, swapped))

@@ -50,7 +50,6 @@ pub inline fn Jumps.sweep(edit self, layer: Layer, goal: Cell, ray: Ray, cost: C
   proof columns_have_the_same_walls(layer)
   goal_across = i32((x_of(goal) - ray.x) * ray.dx)
   goal_down = i32((y_of(goal) - ray.y) * ray.dy)
-  prove ray.along(goal_across) == place_of(goal).x and ray.line(goal_down) == place_of(goal).y
   var detours = [i32(0); max_jumps]
   for j in 0..max_jumps {
     invariant every i in 0..j {
@@ -64,9 +63,6 @@ pub inline fn Jumps.sweep(edit self, layer: Layer, goal: Cell, ray: Ray, cost: C
   }
 
   ends = masks.bitmask_x16(j => detours[j] > max_detour)
-  prove every j in 0..max_jumps {
-    has_bit(ends, j) == ends_at(place_of(goal), ray, cost, j >> 1)
-  }
 
   proof first_end_is_even(place_of(goal), ray, cost, ends)
   clear = ray.clear_steps(layer.rows)
@@ -83,15 +79,6 @@ pub inline fn Jumps.sweep(edit self, layer: Layer, goal: Cell, ray: Ray, cost: C
   }
 
   for j in 0..max_jumps {
-    invariant every i in 0..max_jumps {
-      stops[i]
-        == if i < j and detours[i] > max_detour {
-          diagonal_stop(ray, i >> 1)
-        } else {
-          scanned_stop(rows, columns, i)
-        }
-    }
-
     stops[j] = if detours[j] > max_detour { diagonal_stop(ray, j >> 1) } else { stops[j] }
   }
 
@@ -139,10 +126,6 @@ inline fn Jumps.describe(
   }
 
   for j in 0..max_jumps {
-    invariant every i in 0..j {
-      @stops[i] == stops[i] and is_described(ray, goal, cost, i, stops[i], @place(i), @rises[i])
-    }
-
     (k, distance) = (i32(j >> 1), i32(stops[j] >> turns_width))
     across = if j & 1 == 0 { distance } else { k }
     down = if j & 1 == 0 { k } else { distance }
@@ -153,9 +136,6 @@ inline fn Jumps.describe(
       + distance * straight_cost
       + open_cost(goal_across - across, goal_down - down)
     @stops[j] = stops[j]
-    proof rest_is_the_estimate(ray, goal, goal_across, goal_down, across, down)
-    prove @xs[j] == ray.along(across) and @ys[j] == ray.line(down)
-    prove is_described(ray, goal, cost, j, stops[j], @place(j), @rises[j])
   }
 }
 

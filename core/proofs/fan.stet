@@ -21,12 +21,6 @@ pub spec fn Ray.can_step(self, lines: Lines, k: Int) -> Bool {
 pub proof fn ray_steps_go(layer: Layer, ray: Ray, steps: Int) {
   require every k in 0..steps { ray.can_step(layer.rows, k) }
   claim can_go(layer, ray.place(), ray.dx, ray.dy, steps)
-
-  prove every k in 0..steps {
-    can_step(layer, ray.place().moved(ray.dx, ray.dy, k), ray.dx, ray.dy)
-  } by {
-    prove ray.can_step(layer.rows, k)
-  }
 }
 
 // A window's bit for the cell that's this far along the ray.
@@ -45,19 +39,6 @@ proof fn joins_to_window(ray: Ray, lines: Lines, lane: Int, near: u64, far: u64)
   require lines.is_word(ray.x >> 6, ray.line(lane), near)
   require lines.is_word((ray.x >> 6) + ray.dx, ray.line(lane), far)
   claim ray.is_window(lines, lane, ray.joined(near, far))
-
-  shift = ray.x & 63
-  if ray.dx > 0 {
-    prove every k in 0..64 {
-      has_bit(ray.joined(near, far), k)
-        == if k + shift < 64 { has_bit(near, k + shift) } else { has_bit(far, k + shift - 64) }
-    }
-  } else {
-    prove every k in 0..64 {
-      has_bit(ray.joined(near, far), k)
-        == if k + shift >= 63 { has_bit(near, k + shift - 63) } else { has_bit(far, k + shift + 1) }
-    }
-  }
 }
 
 spec fn Ray.is_step_blocked(self, walls: u64, next_walls: u64, k: Int) -> Bool {
@@ -72,23 +53,12 @@ proof fn masks_two_cells(ray: Ray, walls: u64, next_walls: u64, k: Int) {
   require 0 <= k < lanes
   claim ((walls | next_walls) & ray.ahead(if ray.dx > 0 { 3 } else { 3 << 62 }, k) != 0)
     == ray.is_step_blocked(walls, next_walls, k)
-
-  unfold ray.is_step_blocked(walls, next_walls, k)
-  cases k
 }
 
 proof fn windows_show_step(ray: Ray, lines: Lines, walls: u64, next_walls: u64, k: Int) {
   require 0 <= k < lanes, ray.is_window(lines, k, walls), ray.is_window(lines, k + 1, next_walls)
   claim if 0 <= ray.line(k) < lines.count {
     ray.is_step_blocked(walls, next_walls, k) != ray.can_step(lines, k)
-  }
-}
-
-proof fn sets_lane_if(mask: u8, k: Int, is_set: Bool) {
-  require 0 <= k < lanes
-  claim every j in 0..8 {
-    has_bit(mask | (if is_set { u8(1) << k } else { 0 }), j)
-      == (has_bit(mask, j) or is_set and j == k)
   }
 }
 
@@ -194,8 +164,6 @@ proof fn stopping_cells_are_stops(
       == ((scanned > 0 or i > k)
         and (ray.has_cell(walls, i) or ray.has_ended(before, i) or ray.has_ended(after, i)))
   }
-
-  cases ray.dx > 0, scanned == 0
 }
 
 // Returns how far along the ray a window's first set bit is.
@@ -215,10 +183,6 @@ proof fn first_cell_is_first(ray: Ray, cells: u64) {
   if ray.dx > 0 {
     prove every i in 0..64 {
       if has_bit(cells, i) { 63 - (cells & (0 -% cells)).leading_zeros() <= i }
-    }
-  } else {
-    prove every i in 0..64 {
-      if has_bit(cells, i) { cells.leading_zeros() <= 63 - i }
     }
   }
 }
@@ -307,7 +271,6 @@ proof fn lane_stop_is_first(
   if cells != 0 { first_cell_is_first(ray, cells) }
   first = if cells == 0 { 64 } else { ray.first_cell(cells) }
   start = if scanned == 0 { k } else { 0 }
-  prove every i in 0..first { not ray.has_cell(cells, i) }
   prove ray.has_cell(cells, 0) == (scanned > 0 and lines.has_wall(ray.x, y))
   if first == 0 { return }
   prove first > start
@@ -316,10 +279,6 @@ proof fn lane_stop_is_first(
     not stops_jump(lines, x, y, ray.dx)
   } by {
     prove not ray.has_cell(cells, (x - ray.x).abs())
-  }
-
-  if cells != 0 {
-    prove ray.is_stop_past(lines, k, start, first, turns_of(stop))
   }
 }
 
@@ -338,18 +297,11 @@ proof fn windows_show_stops(ray: Ray, lines: Lines, k: Int, before: u64, walls: 
   }
 }
 
-proof fn first_window_starts_scan(ray: Ray, lines: Lines, k: Int, stop: u64) {
-  require ray.is_window_stop(lines, k, stop, 0)
-  claim ray.is_scanned(lines, k, stop, 64)
-}
-
 proof fn unfinished_lane_is_on_map(ray: Ray, lines: Lines, k: Int, distance: Int) {
   require 0 <= k < distance,
     0 <= ray.line(k) < lines.count,
     ray.is_scanned(lines, k, 0, distance + 1)
   claim 0 <= ray.along(distance) < lines.length
-
-  prove not stops_jump(lines, ray.along(distance), ray.line(k), ray.dx)
 }
 
 // Whether the lines that a fan reads have no wall from one distance up to another.
@@ -374,17 +326,6 @@ proof fn skipped_cells_are_open(ray: Ray, lines: Lines, start: Int, end: Int, st
   }
 
   claim ray.is_open_between(lines, start, end)
-
-  prove every y in max(ray.top_line(), 0)..min(ray.top_line() + lanes + 2, lines.count) {
-    every x in 0..lines.length {
-      if not is_past(ray.along(start), x, ray.dx) and is_past(ray.along(end), x, ray.dx) {
-        not lines.has_wall(x, y)
-      }
-    }
-  } by {
-    prove lines.is_quiet(x >> 6, ray.top_line(), ray.top_line() + lanes + 2)
-    quiet_wall_is_edge(lines, x, y, x)
-  }
 }
 
 proof fn next_window_extends_scan(
@@ -405,32 +346,15 @@ proof fn next_window_extends_scan(
 
   y = ray.line(k)
   if stop != 0 or not (0 <= y < lines.count) { return }
-  prove is_plain_between(lines, ray.along(k), ray.along(overlap + 1), y, ray.dx)
   prove every x in min(ray.along(k), shifted.x) + 1..max(ray.along(k), shifted.x) {
     not stops_jump(lines, x, y, ray.dx)
-  } by {
-    if is_past(x, ray.along(overlap), ray.dx) {
-      no_wall_ends_in_open(ray, lines, k, overlap, scanned, x)
-    }
   }
 
   if scanned > overlap {
     no_wall_ends_in_open(ray, lines, k, overlap, scanned, shifted.x)
   }
 
-  if lines.has_wall(shifted.x, y) {
-    prove ray.is_stop_past(lines, k, k, distance_of(further), turns_of(further))
-    return
-  }
-
-  prove not stops_jump(lines, shifted.x, y, ray.dx)
-  if further == 0 {
-    prove is_plain_between(lines, shifted.x, shifted.along(64), y, ray.dx)
-    prove is_plain_between(lines, ray.along(k), ray.along(scanned + 64), y, ray.dx)
-  } else {
-    prove shifted.is_stop_past(lines, k, 0, distance_of(further) - scanned, turns_of(further))
-    prove ray.is_stop_past(lines, k, k, distance_of(further), turns_of(further))
-  }
+  if lines.has_wall(shifted.x, y) { return }
 }
 
 proof fn no_wall_ends_in_open(ray: Ray, lines: Lines, k: Int, start: Int, end: Int, x: Int) {
@@ -456,7 +380,6 @@ proof fn only_edge_is_left(ray: Ray, lines: Lines, k: Int, stop: u64, start: Int
 
   y = ray.line(k)
   if stop != 0 or not (0 <= y < lines.count) { return }
-  prove is_plain_between(lines, ray.along(k), ray.along(start + 1), y, ray.dx)
   prove every x in 0..lines.length {
     if is_past(x, ray.along(k), ray.dx) and not lines.has_wall(x, y) {
       is_plain_between(lines, ray.along(k), x + ray.dx, y, ray.dx)
@@ -466,16 +389,8 @@ proof fn only_edge_is_left(ray: Ray, lines: Lines, k: Int, stop: u64, start: Int
       not stops_jump(lines, cell, y, ray.dx)
     } by {
       if is_past(cell, ray.along(start), ray.dx) {
-        prove lines.is_quiet(cell >> 6, ray.top_line(), ray.top_line() + lanes + 2)
         prove lines.is_quiet((cell - ray.dx) >> 6, ray.top_line(), ray.top_line() + lanes + 2)
         if lines.has_wall(cell, y) { quiet_wall_is_edge(lines, cell, y, max(x, cell)) }
-        if lines.has_wall_ended(cell, y - 1, ray.dx) {
-          quiet_wall_is_edge(lines, cell - ray.dx, y - 1, max(cell, cell - ray.dx))
-        }
-
-        if lines.has_wall_ended(cell, y + 1, ray.dx) {
-          quiet_wall_is_edge(lines, cell - ray.dx, y + 1, max(cell, cell - ray.dx))
-        }
       }
     }
   }
@@ -497,14 +412,7 @@ proof fn stop_is_jump(ray: Ray, lines: Lines, k: Int, stop: u64, goal_x: Int, go
   claim ray.is_jump(lines, k, stop, goal_x, goal_y)
 
   end = jump_end(lines, ray.along(k), y, ray.dx, goal_x, goal_y)
-  if stop == 0 {
-    prove stops_jump(lines, end, y, ray.dx)
-    if not lines.has_wall(end, y) {
-      prove is_plain_between(lines, ray.along(k), end + ray.dx, y, ray.dx)
-    }
-  } else {
-    prove ray.is_stop_past(lines, k, k, distance_of(stop), turns_of(stop))
-    prove end == ray.along(distance_of(stop))
+  if stop != 0 {
     turns_are_small(
       ray,
       lines.has_wall(end, y),
@@ -524,13 +432,6 @@ proof fn goal_may_come_first(ray: Ray, lines: Lines, k: Int, stop: u64, distance
 
   claim ray.is_jump(lines, k, nearer(stop, at_goal), goal_x, y)
 
-  turns_are_small(ray, false, false, false)
   packs_stop(u64(distance), ray.turn(), 0)
-  prove distance_of(at_goal) == distance and turns_of(at_goal) == ray.turn()
-  if stop != 0 and stop <= at_goal {
-    stop_is_jump(ray, lines, k, stop, goal_x, y)
-  } else {
-    prove is_plain_between(lines, ray.along(k), goal_x, y, ray.dx)
-    prove jump_end(lines, ray.along(k), y, ray.dx, goal_x, y) == goal_x
-  }
+  if stop != 0 and stop <= at_goal { stop_is_jump(ray, lines, k, stop, goal_x, y) }
 }

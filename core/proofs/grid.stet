@@ -35,8 +35,6 @@ proof fn layer_has_room(grid: Grid, size: Int, x: Int, y: Int) {
     layer_has_room(grid, size - 1, x + 1, y)
     layer_has_room(grid, size - 1, x, y + 1)
     layer_has_room(grid, size - 1, x + 1, y + 1)
-    prove grid.layers[size - 1].has_wall(x, y)
-      == grid.layers[size - 2].rows.has_wall_in_square(x, y)
   }
 }
 

@@ -65,7 +65,6 @@ pub proof fn quiet_wall_is_edge(lines: Lines, x: Int, y: Int, later: Int) {
   claim x > lines.last_strip() * 64 and lines.has_wall(later, y)
 
   word = lines.word(x >> 6, y)
-  prove has_bit(word, x & 63) and is_edge_word(word)
   edge_word_is_one_wall(word, x & 63)
   if later < lines.length { prove has_bit(word, later & 63) }
 }
@@ -73,20 +72,6 @@ pub proof fn quiet_wall_is_edge(lines: Lines, x: Int, y: Int, later: Int) {
 proof fn edge_word_is_one_wall(word: u64, wall: Int) {
   require is_edge_word(word), has_bit(word, wall)
   claim wall > 0 and every k in 0..64 { k < wall or has_bit(word, k) }
-}
-
-proof fn or_has_bits(a: u64, b: u64) {
-  claim every k in 0..64 { has_bit(a | b, k) == (has_bit(a, k) or has_bit(b, k)) }
-}
-
-proof fn and_has_bits(a: u64, b: u64) {
-  claim every k in 0..64 { has_bit(a & b, k) == (has_bit(a, k) and has_bit(b, k)) }
-}
-
-proof fn masks_from(start: Int) {
-  require 0 <= start < 64
-  claim every k in 0..64 { has_bit(all_blocked <<% start, k) == (k >= start) }
-  claim every k in 0..64 { has_bit(all_blocked >> (63 - start), k) == (k <= start) }
 }
 
 proof fn finds_end_bits(word: u64) {
@@ -181,13 +166,5 @@ proof fn word_has_stops(lines: Lines, strip: Int, y: Int, side: Step?) {
   }
 
   word_has_cells(lines, strip, y)
-  prove lines.words[lines.index(strip, y)] == lines.word(strip, y)
-  if side is some(beside) {
-    word_has_cells(lines, strip, y + beside)
-    prove lines.words[lines.index(strip, y) + beside] == lines.word(strip, y + beside)
-    (walls, next) = (lines.word(strip, y), lines.word(strip, y + beside))
-    prove every k in 0..64 {
-      has_bit(walls | ~next, k) == (has_bit(walls, k) or not has_bit(next, k))
-    }
-  }
+  if side is some(beside) { word_has_cells(lines, strip, y + beside) }
 }

@@ -184,12 +184,6 @@ proof fn numbered_cells_are_listed(
   claim every cell: Cell {
     if node_at.has(cell) and node_at.number(cell) != 0 { cells[..count].has(cell) }
   }
-
-  prove every cell: Cell {
-    if node_at.has(cell) and node_at.number(cell) != 0 { cells[..count].has(cell) }
-  } by {
-    prove cells[..count][node_at.number(cell)] == cell
-  }
 }
 
 proof fn popping_keeps_order(was: Nodes, now: Nodes, layer: Layer, id: Int) {
@@ -220,14 +214,6 @@ proof fn popping_keeps_order(was: Nodes, now: Nodes, layer: Layer, id: Int) {
   prove was.is_thorough(layer, id, was.log.id)
   prove every other in start_node..now.count { now.is_sound(layer, other) } by {
     prove was.is_sound(layer, other)
-    unfold was.is_sound(layer, other)
-    unfold now.is_sound(layer, other)
-  }
-
-  prove every other in start_node..now.count { now.is_thorough(layer, other, id) } by {
-    prove was.is_thorough(layer, other, was.log.id)
-    unfold was.is_thorough(layer, other, was.log.id)
-    unfold now.is_thorough(layer, other, id)
   }
 }
 
@@ -252,12 +238,9 @@ proof fn nodes_are_settled(nodes: Nodes, layer: Layer, limit: Int) {
     prove nodes.is_sound(layer, id) and nodes.is_thorough(layer, id, log.id)
   }
 
-  prove has_cost(log.costs, log.start, 0)
   prove every place, _ in log.costs {
     any id in start_node..nodes.count { nodes.place(id) == place }
   }
-
-  unfold trip.is_settled(log.costs, limit)
 }
 
 proof fn empty_queue_means_no_route(nodes: Nodes, layer: Layer) {
@@ -285,7 +268,6 @@ proof fn first_way_to_goal_is_cheapest(nodes: Nodes, layer: Layer) {
     and nodes.place(log.id) == log.goal
     and nodes.queue.priority(log.id) == log.cost
 
-  none_is_below_lowest(nodes.queue)
   nodes_are_settled(nodes, layer, log.cost)
   goal_is_beyond_the_limit(nodes.trip(layer), log.costs, log.cost, log.cost - 1)
 }
@@ -305,16 +287,7 @@ proof fn way_back_to_parent(nodes: Nodes, layer: Layer, id: Int) {
 
   prove nodes.is_sound(layer, id)
   unfold nodes.is_sound(layer, id)
-  prove nodes.is_sound(layer, parent) and nodes.cost(parent) >= 0
   leg_goes_both_ways(layer, start, bend)
-  leg_goes_both_ways(layer, bend, end)
-  bend_splits_the_cost(start, end)
-}
-
-proof fn bend_splits_the_cost(start: Place, end: Place) {
-  claim open_cost(start, end)
-    == open_cost(end, start.bend_to(end)) + open_cost(start.bend_to(end), start)
-  claim start == end or open_cost(start, end) > 0
 }
 
 // Each node has a cell of its own, so there's room for one more while any cell has none.
@@ -325,11 +298,6 @@ proof fn new_node_has_room(nodes: Nodes, cell: Cell) {
   claim nodes.count < nodes.cells.size
 
   cells = nodes.cells[..nodes.count].with_item_at(0, cell)
-  prove every i in 0..cells.size {
-    x_of(cells[i]) < nodes.width
-      and y_of(cells[i]) < nodes.height
-      and nodes.node_at.number(cells[i]) == i
-  }
 
   cells_fit_the_map(cells, nodes.width, nodes.height)
 }
@@ -369,15 +337,9 @@ proof fn offer_finds_its_node(nodes: Nodes, layer: Layer, cell: Cell, priority: 
 
   claim have_fallen(log.costs, log.costs)
 
-  unfold is_offer(nodes.trip(layer), log.from, log.cost, place, priority, turns)
   prove nodes.is_logged() and nodes.is_sound(layer, log.id) and is_open(layer, log.from)
   open_place_is_on_map(layer, place)
   open_place_is_on_map(layer, log.from)
-  estimate_is_consistent(log.from, place, log.goal)
-  estimate_is_consistent(place, log.from, log.goal)
-  prove open_cost(log.from, place) == open_cost(place, log.from)
-    and open_cost(log.from, place) < max_rise / 2
-  prove nodes.node_at.has(cell) and id < nodes.count
   if id == unreached {
     new_node_has_room(nodes, cell)
     prove every other in start_node..nodes.count { nodes.place(other) != place }

@@ -37,9 +37,6 @@ proof fn cells_have_their_own_slots(pages_across: u16, blocks: Int, cell: Cell) 
 proof fn count_is_short(directory: [u32], block: Int) {
   require 0 <= block < directory.size, directory[block] == 0
   claim directory.count(page => page != 0) < directory.size
-
-  prove directory.with_item_at(block, 1).count(page => page != 0)
-    == directory.count(page => page != 0) + 1
 }
 
 proof fn set_slot_is_listed(pages: Pages, cells: [Cell], page: Int, slot: Int) {
@@ -53,14 +50,9 @@ proof fn set_slot_is_listed(pages: Pages, cells: [Cell], page: Int, slot: Int) {
   }
 
   if pages.pages[page][slot] == 0 { return }
-  prove 0 < page <= pages.owners.size
   owner = pages.owners[page - 1]
   cell = u32(((y_of(owner) >> 3) * 8 + slot / 8) * 65_536 + (x_of(owner) >> 3) * 8 + slot % 8)
-  prove x_of(cell) >> 3 == x_of(owner) >> 3
-    and y_of(cell) >> 3 == y_of(owner) >> 3
-    and slot_of(cell) == slot
   prove pages.has(cell) and pages.directory[block_at(pages.pages_across, cell)] == page
-  prove pages.number(cell) != 0
 }
 
 proof fn used_block_is_listed(pages: Pages, cells: [Cell], block: Int) {
@@ -73,8 +65,4 @@ proof fn used_block_is_listed(pages: Pages, cells: [Cell], block: Int) {
     or any cell in cells { block_at(pages.pages_across, cell) == block }
 
   if pages.directory[block] == 0 { return }
-  owner = pages.owners[pages.directory[block] - 1]
-  prove pages.has(owner)
-    and block_at(pages.pages_across, owner) == block
-    and pages.number(owner) != 0
 }

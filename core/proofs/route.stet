@@ -30,9 +30,7 @@ proof fn legs_in_line_join(layer: Layer, a: Place, b: Place, c: Place) {
   claim is_leg(layer, a, c) and a != c and open_cost(a, c) == open_cost(a, b) + open_cost(b, c)
 
   (dx, dy) = (a.dx_to(b), a.dy_to(b))
-  prove a.moved(dx, dy, a.steps_to(b)) == b and b.moved(dx, dy, b.steps_to(c)) == c
   going_goes_on(layer, a, dx, dy, a.steps_to(b), b.steps_to(c))
-  going_is_a_leg(layer, a, dx, dy, a.steps_to(b) + b.steps_to(c))
 }
 
 internal proof fn leg_extends_path(
@@ -53,13 +51,9 @@ internal proof fn leg_extends_path(
   )
 
   last = points.size - 1
-  unfold extended(points, cell)
   if points[last] == cell { return }
   if last > 0 and is_in_line(points[last - 1].place(), end, cell.place()) {
     legs_in_line_join(layer, points[last - 1].place(), end, cell.place())
-    prove (points[..last] + [cell])[..last] == points[..last]
-  } else {
-    prove (points + [cell])[..last + 1] == points
   }
 }
 
@@ -78,7 +72,6 @@ internal proof fn path_goes_both_ways(
     back[i - 1] != back[i] and is_leg(layer, back[i - 1].place(), back[i].place())
   } by {
     j = points.size - i
-    prove points[j - 1] != points[j] and is_leg(layer, points[j - 1].place(), points[j].place())
     leg_goes_both_ways(layer, points[j - 1].place(), points[j].place())
   }
 
@@ -93,7 +86,4 @@ proof fn way_back_costs_the_same(points: [Point], count: Int) {
 
   if count == 1 { return }
   way_back_costs_the_same(points, count - 1)
-  rest = points.size - count + 1
-  prove points.reversed()[..count][..count - 1] == points.reversed()[..count - 1]
-  prove points[..rest + 1][..rest] == points[..rest]
 }

@@ -7,9 +7,6 @@ proof fn step_is_the_same(grid: Grid, size: Side, from: Place, dx: Int, dy: Int)
     == is_step_clear(grid, size, from.x, from.y, from.x + dx, from.y + dy)
 
   layer_shows_room(grid, size, from.x, from.y)
-  layer_shows_room(grid, size, from.x + dx, from.y)
-  layer_shows_room(grid, size, from.x, from.y + dy)
-  layer_shows_room(grid, size, from.x + dx, from.y + dy)
 }
 
 proof fn leg_is_the_same(grid: Grid, size: Side, start: Point, end: Point) {
@@ -36,10 +33,6 @@ proof fn leg_is_the_same(grid: Grid, size: Side, start: Point, end: Point) {
   } by {
     step_is_the_same(grid, size, from.moved(dx, dy, k), dx, dy)
   }
-
-  unfold is_leg(layer, from, to)
-  unfold can_go(layer, from, dx, dy, from.steps_to(to))
-  unfold is_clear(grid, size, start, end)
 }
 
 pub proof fn path_is_a_walk(grid: Grid, size: Side, points: [Point]) {
@@ -52,9 +45,6 @@ pub proof fn path_is_a_walk(grid: Grid, size: Side, points: [Point]) {
   if last < 1 { return }
   path_is_a_walk(grid, size, points[..last])
   leg_is_the_same(grid, size, points[last - 1], points[last])
-  prove every i in 1..last { is_clear(grid, size, points[i - 1], points[i]) } by {
-    prove is_clear(grid, size, points[..last][i - 1], points[..last][i])
-  }
 }
 
 pub proof fn walk_reaches(grid: Grid, size: Side, points: [Point], start: Point, goal: Point) {
@@ -71,7 +61,6 @@ pub proof fn walk_reaches(grid: Grid, size: Side, points: [Point], start: Point,
   walk_reaches(grid, size, points[..last], start, points[last - 1])
   leg_is_the_same(grid, size, points[last - 1], goal)
   (from, to) = (points[last - 1].place(), goal.place())
-  prove is_leg(layer, from, to)
   if from == to { return }
   going_reaches(
     layer,
@@ -95,7 +84,6 @@ pub proof fn walk_ends_in_the_open(
   claim grid.has_room(goal.x, goal.y, size, size)
 
   walk_reaches(grid, size, points, start, goal)
-  unfold can_reach(grid.layer(size), start.place(), goal.place(), walk_cost(points))
   layer_shows_room(grid, size, goal.x, goal.y)
 }
 

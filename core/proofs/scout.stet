@@ -168,9 +168,6 @@ proof fn stance_sees_the_layer(layer: Layer, stance: Stance) {
   claim every x: Int {
     every y: Int { lines.has_wall(x, y) or 0 <= x < 65_535 }
   }
-
-  columns_have_the_same_walls(layer)
-  open_place_is_on_map(layer, stance.cell(0))
 }
 
 proof fn turn_keeps_to_the_wall(layer: Layer, run: Run, distance: Int, is_wall: Bool) {
@@ -184,17 +181,6 @@ proof fn turn_keeps_to_the_wall(layer: Layer, run: Run, distance: Int, is_wall: 
   claim run.leads_to(layer, here.turned(distance, is_wall), is_wall)
 
   prove is_open(layer, here.cell(distance - 1)) and not is_open(layer, here.wall(distance - 1))
-  next = here.turned(distance, is_wall)
-  if is_wall {
-    prove next.cell(0) == here.cell(distance - 1)
-      and next.wall(0) == here.cell(distance)
-      and next.cell(-1) == here.wall(distance - 1)
-  } else {
-    prove next.cell(0) == here.wall(distance) and next.wall(0) == here.wall(distance - 1)
-    prove next.cell(-1) == here.cell(distance) and next.wall(-1) == here.cell(distance - 1)
-  }
-
-  prove next.is_aimed() and next.vertex(0) == here.vertex(distance) and next.hand() == here.hand()
 }
 
 proof fn open_cells_are_reached(
@@ -211,20 +197,11 @@ proof fn open_cells_are_reached(
 
   if steps == 0 { return }
   open_cells_are_reached(layer, origin, cost, stance, steps - 1)
-  neighbor_is_reached(
-    layer,
-    origin,
-    cost + 70 * (steps - 1),
-    stance.cell(steps - 1),
-    stance.cell(steps),
-  )
 }
 
 proof fn neighbor_is_reached(layer: Layer, origin: Place, cost: Int, a: Place, b: Place) {
   require gap(a, b) == 1, is_open(layer, a), is_open(layer, b), can_reach(layer, origin, a, cost)
   claim can_reach(layer, origin, b, cost + 70)
-
-  step_reaches(layer, origin, a, cost, b.x - a.x, b.y - a.y, cost + 70)
 }
 
 proof fn run_lifts_its_wall(run: Run, a: Place, b: Place) {
@@ -237,8 +214,6 @@ proof fn run_lifts_its_wall(run: Run, a: Place, b: Place) {
       - seam(run.start.vertex(0), hand, a, b)
       + seam(run.start.vertex(run.length), hand, a, b)
     == (if run.passes(a, b) { 1 } else { 0 }) - (if run.passes(b, a) { 1 } else { 0 })
-
-  cases run.start.is_on_column, run.start.step > 0, run.start.side > 0, a.x == b.x
 }
 
 proof fn run_adds_to_rise(runs: [Run], first: Stance, run: Run, next: Stance, a: Place, b: Place) {
@@ -250,8 +225,6 @@ proof fn run_adds_to_rise(runs: [Run], first: Stance, run: Run, next: Stance, a:
       - (if run.passes(b, a) { 1 } else { 0 })
 
   run_lifts_its_wall(run, a, b)
-  prove level(runs + [run], a) == level(runs, a) + run.lift(a)
-    and level(runs + [run], b) == level(runs, b) + run.lift(b)
 }
 
 proof fn corner_keeps_track(was: Scout, now: Scout, layer: Layer, run: Run, is_wall: Bool) {
@@ -266,8 +239,6 @@ proof fn corner_keeps_track(was: Scout, now: Scout, layer: Layer, run: Run, is_w
   require now.first_corner == (was.first_corner else now.stance)
   claim now.is_on_track(layer)
 
-  unfold was.is_on_track(layer)
-  unfold now.is_on_track(layer)
   open_cells_are_reached(
     layer,
     was.trail.origin,
@@ -285,12 +256,10 @@ proof fn corner_keeps_track(was: Scout, now: Scout, layer: Layer, run: Run, is_w
     )
   }
 
-  prove can_reach(layer, now.trail.origin, now.stance.cell(0), now.trail.spent)
   if was.first_corner is some(first) {
     prove every a: Place {
       every b: Place { now.rise_is_right(layer, first, a, b) }
     } by {
-      prove was.rise_is_right(layer, first, a, b)
       run_keeps_rise_right(was, now, layer, first, run, a, b)
     }
 
@@ -304,8 +273,6 @@ proof fn corner_keeps_track(was: Scout, now: Scout, layer: Layer, run: Run, is_w
   } else {
     prove every a: Place {
       every b: Place { now.rise_is_right(layer, now.stance, a, b) }
-    } by {
-      prove rise(now.trail.runs, now.stance, now.stance, a, b) == 0
     }
   }
 }
@@ -327,12 +294,8 @@ proof fn run_keeps_rise_right(
     now.trail.runs == was.trail.runs + [run]
   claim now.rise_is_right(layer, first, a, b)
 
-  unfold was.rise_is_right(layer, first, a, b)
-  unfold now.rise_is_right(layer, first, a, b)
   if gap(a, b) != 1 { return }
   run_adds_to_rise(was.trail.runs, first, run, now.stance, a, b)
-  prove if run.passes(a, b) { may_be_passed(layer, was.target.place(), was.nearest, a, b) }
-  prove if run.passes(b, a) { may_be_passed(layer, was.target.place(), was.nearest, b, a) }
 }
 
 spec fn Scout.has_lapped(self, layer: Layer) -> Bool {
@@ -352,8 +315,6 @@ proof fn neighbors_are_level(scout: Scout, layer: Layer, a: Place, b: Place) {
   claim level(scout.trail.runs, a) == level(scout.trail.runs, b)
 
   if a == b { return }
-  prove scout.rise_is_right(layer, scout.stance, a, b)
-  prove rise(scout.trail.runs, scout.stance, scout.stance, a, b) == 0
 }
 
 proof fn unit_stays_level(scout: Scout, layer: Layer, start: Place, end: Place, budget: Int) {
@@ -365,7 +326,6 @@ proof fn unit_stays_level(scout: Scout, layer: Layer, start: Place, end: Place, 
 
   decreases max(budget + 1, 0)
 
-  unfold can_reach(layer, start, end, budget)
   prove every dx in -1..2 {
     every dy in -1..2 {
       if is_direction(dx, dy)
@@ -399,7 +359,6 @@ proof fn near_cells_are_level(scout: Scout, layer: Layer, cell: Place) {
   }
 
   near_cells_are_level(scout, layer, next)
-  neighbors_are_level(scout, layer, cell, next)
 }
 
 proof fn run_is_level(scout: Scout, layer: Layer, run: Run, k: Int) {
@@ -425,13 +384,11 @@ proof fn lap_cuts_off(scout: Scout, layer: Layer) {
 
   claim Trip { layer, start: target, goal: trail.origin }.is_hopeless()
 
-  unfold scout.is_on_track(layer)
-  prove scout.has_lapped(layer)
-  prove level(trail.runs, scout.stance.last_wall(layer))
-    > level(trail.runs, scout.stance.last_cell(layer))
   run_is_level(scout, layer, trail.hit, trail.hit.length - 1)
   near_cells_are_level(scout, layer, trail.hit.start.wall(0))
   unit_stays_level(scout, layer, trail.origin, trail.hit.start.cell(0), trail.hit_cost)
+
+  // The lap parts the two ends, so no unit can get from one to the other.
   prove level(trail.runs, target) > level(trail.runs, trail.origin)
   prove every budget: Budget { not can_reach(layer, target, trail.origin, budget.cost) } by {
     unit_stays_level(scout, layer, target, trail.origin, budget.cost)

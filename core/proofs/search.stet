@@ -122,13 +122,6 @@ proof fn start_is_expanded(nodes: Nodes, layer: Layer) {
     and has_fanned(nodes, layer, first_sweeps[1].0, first_sweeps[1].1)
   prove has_fanned(nodes, layer, first_sweeps[3].0, first_sweeps[3].1)
     and has_fanned(nodes, layer, first_sweeps[4].0, first_sweeps[4].1)
-  prove every dx in -1..2 {
-    every dy in -1..2 {
-      dx == 0 and dy == 0 or trip.has_followed(log.costs, log.from, dx, dy, log.cost)
-    }
-  } by {
-    cases dx, dy
-  }
 }
 
 proof fn node_is_expanded(nodes: Nodes, layer: Layer, turns: u8) {
@@ -147,15 +140,7 @@ proof fn node_is_expanded(nodes: Nodes, layer: Layer, turns: u8) {
         or not leads_to(turns, dx, dy)
         or trip.has_followed(log.costs, log.from, dx, dy, log.cost)
     }
-  } by {
-    cases dx, dy
   }
-}
-
-proof fn column_bit_is_no_turn(turns: u8) {
-  require turns < 32
-  claim turns & ~from_column < 16
-    and every k in 0..4 { has_bit(turns & ~from_column, k) == has_bit(turns, k) }
 }
 
 proof fn takes_lowest_bit(bits: u8) {
@@ -220,8 +205,6 @@ proof fn offered_jump_fits(
   require is_jump_an_offer(trip, from, cost, jumps, j, priority)
   claim 0 <= jumps.xs[j] < 65_535 and 0 <= jumps.ys[j] < 65_535
   claim fan.turns_at(jumps.stops[j]) == turns_of(jumps.stops[j]) and turns_of(jumps.stops[j]) < 32
-
-  open_place_is_on_map(trip.layer, jumps.place(j))
 }
 
 proof fn known_jumps_stay(was: Costs, now: Costs, goal: Place, jumps: Jumps, priority: Int) {
@@ -229,15 +212,6 @@ proof fn known_jumps_stay(was: Costs, now: Costs, goal: Place, jumps: Jumps, pri
   claim every j in 0..16 {
     if is_jump_known(was, goal, jumps, j, priority) { is_jump_known(now, goal, jumps, j, priority) }
   }
-}
-
-proof fn walk_starts(walk: Walk, costs: Costs) {
-  require walk.steps == 0,
-    is_diagonal(walk.dx, walk.dy),
-    is_choice(walk.first_jumps),
-    walk.from != walk.trip.goal
-  require is_open(walk.trip.layer, walk.from), walk.trip.reaches(walk.from, walk.cost)
-  claim walk.is_valid() and walk.has_swept(costs, 0) and have_fallen(costs, costs)
 }
 
 proof fn going_stays_on_map(layer: Layer, from: Place, dx: Int, dy: Int, steps: Int) {
@@ -249,8 +223,6 @@ proof fn going_stays_on_map(layer: Layer, from: Place, dx: Int, dy: Int, steps: 
   claim 0 <= from.x < 65_535 and 0 <= from.y < 65_535
 
   if steps > 0 { prove can_step(layer, from.moved(dx, dy, steps - 1), dx, dy) }
-  open_place_is_on_map(layer, from)
-  open_place_is_on_map(layer, end)
 }
 
 proof fn walk_is_on_map(walk: Walk, x: Int, y: Int, cost: Int) {
@@ -290,19 +262,13 @@ proof fn way_is_an_offer(
 
   prove from.bend_to(end) == bend and open_cost(from, end) == 99 * steps + 70 * run and end != from
   going_is_a_leg(trip.layer, from, dx, dy, steps)
-  going_is_a_leg(trip.layer, bend, run_dx, run_dy, run)
-  prove is_way(trip.layer, from, end)
   going_reaches(trip.layer, trip.start, from, cost, dx, dy, steps)
-  going_reaches(trip.layer, trip.start, bend, cost + 99 * steps, run_dx, run_dy, run)
   if run > 0 {
     going_arrives(trip, bend, cost + 99 * steps, run_dx, run_dy, run)
   } else {
     going_arrives(trip, from, cost, dx, dy, steps)
   }
 
-  prove trip.arrives(end, last_dx, last_dy, total)
-    and is_open(trip.layer, end)
-    and trip.reaches(end, total)
   if end != trip.goal {
     enough_turns_miss_none(trip, turns, end, last_dx, last_dy, total)
   }
@@ -316,8 +282,6 @@ proof fn going_arrives(trip: Trip, from: Place, cost: Int, dx: Int, dy: Int, ste
   claim trip.arrives(from.moved(dx, dy, steps), dx, dy, cost + paths.cost_of_steps(dx, dy, steps))
 
   going_reaches(trip.layer, trip.start, from, cost, dx, dy, steps - 1)
-  prove can_step(trip.layer, from.moved(dx, dy, steps - 1), dx, dy)
-  prove from.moved(dx, dy, steps).moved(dx, dy, -1) == from.moved(dx, dy, steps - 1)
 }
 
 spec fn Walk.has_sweep(self, ray: Ray, cost: Int, swept: Swept, jumps: Jumps) -> Bool {
@@ -361,9 +325,6 @@ proof fn straight_jump_is_an_offer(
   walk_goes_on(walk, j / 2, most)
   bend = walk.place(steps)
   prove bend == ray.place().moved(ray.dx, ray.dy, j / 2)
-  unfold jumps.is_straight_jump(walk.trip.layer, walk.trip.goal, ray, cost, j, true)
-  prove jumps.place(j) == run_end(walk.trip.layer, walk.trip.goal, bend, dx, dy)
-    and is_open(walk.trip.layer, jumps.place(j))
   run_is_clear(walk.trip.layer, walk.trip.goal, bend, dx, dy)
   way_is_an_offer(
     walk.trip,
@@ -390,8 +351,6 @@ proof fn diagonal_jump_is_an_offer(walk: Walk, ray: Ray, cost: Int, jumps: Jumps
   claim is_jump_an_offer(walk.trip, walk.from, walk.cost, jumps, 2 * k, walk.priority())
 
   walk_goes_on(walk, k, k)
-  unfold jumps.is_diagonal_jump(walk.trip.layer, walk.trip.goal, ray, cost, k)
-  prove jumps.place(2 * k) == walk.place(walk.steps + k)
   way_is_an_offer(
     walk.trip,
     walk.from,
@@ -428,7 +387,6 @@ proof fn sweep_makes_offers(walk: Walk, ray: Ray, cost: Int, swept: Swept, jumps
   }
 
   choice_has_jumps(swept.found, walk.wanted())
-  sweep.ends_at_goal_but_not_at_once(walk.trip.goal, ray, cost)
   prove every j in 0..16 {
     if has_bit(swept.found, j) {
       is_jump_an_offer(walk.trip, walk.from, walk.cost, jumps, j, walk.priority())
@@ -443,7 +401,6 @@ proof fn sweep_makes_offers(walk: Walk, ray: Ray, cost: Int, swept: Swept, jumps
 
       straight_jump_is_an_offer(walk, ray, cost, jumps, j, most)
     } else {
-      prove j == 2 * swept.length
       diagonal_jump_is_an_offer(walk, ray, cost, jumps, swept.length)
     }
   }
@@ -471,9 +428,6 @@ proof fn known_jump_has_run(
     jump_dy(ray, j),
     walk.cost + 99 * steps,
   )
-
-  prove walk.place(steps) == ray.place().moved(ray.dx, ray.dy, j / 2)
-  unfold jumps.is_straight_jump(walk.trip.layer, walk.trip.goal, ray, cost, j, is_found)
 }
 
 proof fn sweep_moves_walk_on(
@@ -503,7 +457,6 @@ proof fn sweep_moves_walk_on(
   }
 
   (trip, length) = (walk.trip, swept.length)
-  unfold walk.is_valid()
   choice_has_jumps(swept.found, walk.wanted())
   sweep.ends_at_goal_but_not_at_once(trip.goal, ray, cost)
   prove walk.steps + length > 0
@@ -513,7 +466,6 @@ proof fn sweep_moves_walk_on(
     trip.has_passed(costs, walk.place(k), walk.dx, walk.dy, walk.cost + 99 * k)
   } by {
     j = 2 * (k - walk.steps)
-    prove not ends_at(trip.goal, ray, cost, k - walk.steps) and walk.place(k) != trip.goal
     known_jump_has_run(walk, ray, cost, jumps, costs, j, has_bit(swept.found, j))
     known_jump_has_run(walk, ray, cost, jumps, costs, j + 1, has_bit(swept.found, j + 1))
   }
@@ -529,19 +481,9 @@ proof fn sweep_moves_walk_on(
     return
   }
 
-  if has_bit(swept.found, 2 * length) {
-    walk_goes_on(walk, length, length)
-    unfold jumps.is_diagonal_jump(trip.layer, trip.goal, ray, cost, length)
-    prove is_jump_known(costs, trip.goal, jumps, 2 * length, walk.priority())
-    prove has_cost(costs, walk.place(end), walk.cost + 99 * end)
-  } else {
-    walk_goes_on(walk, length - 1, length - 1)
-    prove not can_step(trip.layer, walk.place(end - 1), walk.dx, walk.dy)
-  }
+  if not has_bit(swept.found, 2 * length) { walk_goes_on(walk, length - 1, length - 1) }
 
-  prove trip.has_swept(costs, walk.from, walk.dx, walk.dy, walk.cost, 1, end)
   prove trip.has_ended(costs, walk.from, walk.dx, walk.dy, walk.cost, end)
-  prove trip.has_followed(costs, walk.from, walk.dx, walk.dy, walk.cost)
 }
 
 proof fn swept_has_first_runs(
@@ -555,6 +497,4 @@ proof fn swept_has_first_runs(
 ) {
   require end > 0, trip.has_swept(costs, from, dx, dy, cost, 0, end)
   claim trip.has_followed(costs, from, dx, 0, cost) and trip.has_followed(costs, from, 0, dy, cost)
-
-  prove trip.has_passed(costs, from.moved(dx, dy, 0), dx, dy, cost + 99 * 0)
 }

@@ -151,29 +151,12 @@ proof fn first_end_is_even(goal: Place, ray: Ray, cost: Int, ends: u16) {
   claim first % 2 == 0 and 0 <= first <= max_jumps and (ends == 0) == (first == max_jumps)
   claim every k in 0..first / 2 { not ends_at(goal, ray, cost, k) }
   claim ends == 0 or ends_at(goal, ray, cost, first / 2)
-
-  prove every j in 0..16 {
-    if has_bit(ends, j) { first <= j }
-  }
-
-  prove ends == 0 or has_bit(ends, first)
-  prove ends == 0 or has_bit(ends, first / 2 * 2)
-  prove every k in 0..first / 2 { not ends_at(goal, ray, cost, k) } by {
-    prove not has_bit(ends, 2 * k)
-  }
 }
 
 proof fn clear_cells_are_on_map(layer: Layer, ray: Ray, clear: Int) {
   require is_open(layer, ray.place()), every k in 0..clear { ray.can_step(layer.rows, k) }
   claim every k in 0..clear + 1 {
     0 <= ray.line(k) < layer.rows.count and 0 <= ray.along(k) < layer.rows.length
-  }
-
-  prove every k in 0..clear + 1 {
-    0 <= ray.line(k) < layer.rows.count and 0 <= ray.along(k) < layer.rows.length
-  } by {
-    if k > 0 { prove ray.can_step(layer.rows, k - 1) }
-    open_place_is_on_map(layer, ray.place().moved(ray.dx, ray.dy, k))
   }
 }
 
@@ -194,8 +177,6 @@ proof fn scan_is_a_jump(jumps: Jumps, layer: Layer, goal: Place, ray: Ray, cost:
 
   (from, dx, dy) = (ray.place().moved(ray.dx, ray.dy, j / 2), jump_dx(ray, j), jump_dy(ray, j))
   (end, turns) = (run_end(layer, goal, from, dx, dy), u64(turns_of(jumps.stops[j])))
-  columns_have_the_same_walls(layer)
-  unfold run_end(layer, goal, from, dx, dy)
   prove is_open(layer, end) == (turns != 0)
   if turns == 0 { return }
   prove jumps.place(j) == end
@@ -204,21 +185,9 @@ proof fn scan_is_a_jump(jumps: Jumps, layer: Layer, goal: Place, ray: Ray, cost:
   if end == goal { return }
   if j % 2 == 0 {
     prove turns == ray.turns_needed(layer.rows, end.x, end.y)
-    row_turns_are_enough(layer, ray, end)
   } else {
-    prove turns == ray.transposed().turns_needed(layer.columns, end.y, end.x)
     column_turns_are_enough(layer, ray, end)
   }
-}
-
-proof fn row_turns_are_enough(layer: Layer, ray: Ray, at: Place) {
-  spec turns = ray.turns_needed(layer.rows, at.x, at.y)
-
-  require not ray.is_transposed, turns != 0
-
-  claim are_enough(layer, turns, at, ray.dx, 0)
-
-  cases ray.dx > 0, ray.dy > 0
 }
 
 proof fn column_turns_are_enough(layer: Layer, ray: Ray, at: Place) {
@@ -227,9 +196,6 @@ proof fn column_turns_are_enough(layer: Layer, ray: Ray, at: Place) {
   require turns != 0
 
   claim are_enough(layer, turns, at, 0, ray.dy)
-
-  columns_have_the_same_walls(layer)
-  cases ray.dx > 0, ray.dy > 0
 }
 
 proof fn end_is_a_jump(jumps: Jumps, layer: Layer, goal: Place, ray: Ray, cost: Int, k: Lane) {
@@ -244,13 +210,4 @@ proof fn end_is_a_jump(jumps: Jumps, layer: Layer, goal: Place, ray: Ray, cost: 
     jumps.rises[2 * k],
   )
   claim jumps.is_diagonal_jump(layer, goal, ray, cost, k) and turns_of(jumps.stops[2 * k]) != 0
-
-  prove distance_of(diagonal_stop(ray, k)) == k
-      and turns_of(diagonal_stop(ray, k)) == ray.turn() by {
-    cases ray.dx > 0, ray.dy > 0
-  }
-
-  prove are_enough(layer, ray.turn(), jumps.place(2 * k), ray.dx, ray.dy) by {
-    cases ray.dx > 0, ray.dy > 0
-  }
 }
