@@ -1,6 +1,7 @@
 import bitpaths { Area, Finder, Grid, Point }
 import parallel
 import random
+import runtime
 import sim
 import tasks
 import ./plain { PlainMap }
@@ -197,6 +198,32 @@ test "it's a panic to use a finder on a larger map, or to ask about too wide a u
     var finder = Finder.new(Grid.new(4, 4, 2))
     waypoints_or_empty(edit finder, Grid.new(width, height, 2), at(0, 0), at(1, 1), size).size
   }) fails tasks.StopReport { .. }
+}
+
+fn swap_routes(edit first: Finder, edit second: Finder) {
+  (grid, corner) = (Grid.new(1, 1), at(0, 0))
+  swap(edit first.find(grid, corner, corner), edit second.find(grid, corner, corner))
+}
+
+const zigzag = ".#...\n.#.#.\n...#."
+
+test "a finder refuses a route that has less room than its own, so no later search runs out" {
+  sim.allow_panics(1)
+  grid = Grid.parse(zigzag)
+  expect tasks.isolated(() => {
+    var finder = Finder.new(grid), smaller = Finder.new(Grid.new(2, 2))
+    swap_routes(edit finder, edit smaller)
+    waypoints_or_empty(edit finder, grid, at(0, 0), at(4, 2)).size
+  }) fails tasks.StopReport { .. }
+
+  expect (try runtime.last_stop()).message.contains("swap routes")
+}
+
+test "finders of one size can swap routes" {
+  grid = Grid.parse(zigzag)
+  var finder = Finder.new(grid), twin = Finder.new(grid)
+  swap_routes(edit finder, edit twin)
+  expect_plain_answers(edit finder, grid, plain_copy(grid), at(0, 0), all_cells(grid), 1)
 }
 
 test "the plain walk refuses a cut corner, a narrow gap, a crooked leg and a needless waypoint" {
