@@ -7,7 +7,8 @@ import ./layer { Layer }
 import ./paths {
   estimate_is_a_lower_bound, open_place_is_on_map, is_open, is_way, more_budget_reaches,
 }
-import ./route { Route, leads, leg_extends_path, out_of_room }
+import ./room { direct_way_fits, direct_waypoints, room_for }
+import ./route { Route, leads, leg_extends_path }
 import ./rules { is_walk, path_is_a_walk, walk_cost, walk_reaches }
 import ./scout { Scout }
 import ./search { Query, Search }
@@ -32,9 +33,7 @@ pub type Finder { search: Search, route: Route }
 pub fn Finder.new(grid: Grid) -> Finder {
   Finder {
     search: Search.new(grid.width, grid.height),
-    // A cheapest route never takes all four cells of a square, as one step would join any two of
-    // them.
-    route: Route.new(grid.width * grid.height - (grid.width / 2) * (grid.height / 2)),
+    route: Route.new(room_for(grid.width, grid.height)),
   }
 }
 
@@ -53,7 +52,7 @@ pub fn Finder.find(
 // A function that lends a place can't have claims, so find's are here.
 fn Finder.answer(edit self, grid: Grid, start: Point, goal: Point, size: Side) fails NoRoute {
   claim terminates
-  claim never panics except [misused, out_of_room]
+  claim never panics except [misused]
   claim size <= grid.max_unit_size
   claim (fails :start_blocked) == not grid.fits(start, size)
   claim (fails :goal_blocked) == (grid.fits(start, size) and not grid.fits(goal, size))
@@ -112,6 +111,7 @@ fn Finder.join(edit self, layer: Layer, start: Point, goal: Point) -> Bool {
   proved require layer.rows.length <= @search.nodes.width
     and layer.rows.count <= @search.nodes.height
   proved require is_open(layer, trip.start) and is_open(layer, trip.goal)
+  proved require @route.capacity() == room_for(@search.nodes.width, @search.nodes.height)
   claim if result {
     leads(layer, @route.waypoints(), trip.start, trip.goal, @route.cost)
       and not trip.reaches(trip.goal, @route.cost - 1)
@@ -120,6 +120,7 @@ fn Finder.join(edit self, layer: Layer, start: Point, goal: Point) -> Bool {
   claim result or trip.is_hopeless()
 
   if direct.is_chosen(layer, start, goal) {
+    proof direct_way_fits(layer, start, goal, @search.nodes.width, @search.nodes.height)
     go_directly(edit @route, layer, start, goal)
   } else {
     last = run(edit @search, layer, start, goal) else return false
@@ -134,6 +135,8 @@ inline fn go_directly(edit route: Route, _layer: Layer, start: Point, goal: Poin
   proved require is_way(_layer, trip.start, trip.goal)
     and start.is_in_range()
     and goal.is_in_range()
+  proved require direct_waypoints(trip.start, trip.goal) <= route.capacity()
+  claim route.capacity() == (old route).capacity()
   claim leads(_layer, route.waypoints(), trip.start, trip.goal, route.cost)
   claim not trip.reaches(trip.goal, route.cost - 1)
 
@@ -163,6 +166,8 @@ const corners_per_turn = 48
 fn run(edit search: Search, layer: Layer, start: Point, goal: Point) -> u32? {
   proved require layer.rows.length <= search.nodes.width and layer.rows.count <= search.nodes.height
   proved require is_open(layer, start.place()) and is_open(layer, goal.place()) and start != goal
+  claim search.nodes.width == old search.nodes.width
+    and search.nodes.height == old search.nodes.height
   claim search.nodes.log.start == start.place() and search.nodes.log.goal == goal.place()
   claim if result is some(id) {
     search.nodes.is_expanding(layer)
@@ -176,6 +181,8 @@ fn run(edit search: Search, layer: Layer, start: Point, goal: Point) -> u32? {
   search.begin(query, start.cell())
   var scout: Scout? = none
   loop {
+    invariant search.nodes.width == old search.nodes.width
+      and search.nodes.height == old search.nodes.height
     invariant search.is_under_way(query) and search.nodes.log.start == start.place()
     invariant if scout is some(walker) { walker.is_between(layer, goal.place(), start.place()) }
     decreases search.nodes.log.unexpanded()

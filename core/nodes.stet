@@ -13,7 +13,8 @@ import ./paths {
   can_reach, estimate_is_consistent, is_open, is_way, leg_goes_both_ways, open_place_is_on_map,
 }
 import ./queue { Queue, none_is_below_lowest }
-import ./route { Route, leads, leg_extends_path, path_goes_both_ways }
+import ./room { room_for, way_back_fits }
+import ./route { Route, extended, leads, leg_extends_path, path_goes_both_ways }
 
 part proofs/nodes
 
@@ -172,6 +173,8 @@ pub inline fn Nodes.offer(
 // Follows the parents back from the node that was last chosen.
 pub fn Nodes.trace(self, _layer: Layer, last: u32, edit route: Route) {
   proved require @is_expanding(_layer) and last == @log.id and @log.from == @log.goal
+  proved require route.capacity() == room_for(@width, @height)
+  claim route.capacity() == (old route).capacity()
   claim leads(_layer, route.waypoints(), @log.start, @log.goal, route.cost)
   claim not @trip(_layer).reaches(@log.goal, route.cost - 1)
 
@@ -180,6 +183,7 @@ pub fn Nodes.trace(self, _layer: Layer, last: u32, edit route: Route) {
   route.begin(point_at(@cells[id]), @queue.priority_of(id))
   while @parents[id] != id {
     invariant leads(_layer, route.waypoints(), @log.goal, @place(id), @log.cost - @cost(id))
+    invariant route.capacity() == (old route).capacity()
     decreases @cost(id)
 
     proof way_back_to_parent(self, _layer, id)
@@ -189,6 +193,7 @@ pub fn Nodes.trace(self, _layer: Layer, last: u32, edit route: Route) {
     start = point_at(@cells[id])
     bend = bend_between(start, end)
     proof leg_extends_path(_layer, route.waypoints(), @log.goal, end.place(), so_far, bend)
+    proof way_to_goal_fits(self, _layer, extended(route.waypoints(), bend))
     route.extend_to(bend)
     proof leg_extends_path(
       _layer,
@@ -198,6 +203,7 @@ pub fn Nodes.trace(self, _layer: Layer, last: u32, edit route: Route) {
       so_far + open_cost(end.place(), bend.place()),
       start,
     )
+    proof way_to_goal_fits(self, _layer, extended(route.waypoints(), start))
     route.extend_to(start)
   }
 

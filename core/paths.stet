@@ -179,3 +179,11 @@ pub proof fn going_reaches(
   if steps == 0 { return }
   going_reaches(layer, start, from, cost, dx, dy, steps - 1)
 }
+
+pub proof fn leg_reaches(layer: Layer, start: Place, from: Place, cost: Int, end: Place) {
+  require can_reach(layer, start, from, cost), is_leg(layer, from, end)
+  claim can_reach(layer, start, end, cost + open_cost(from, end))
+
+  if from == end { return }
+  going_reaches(layer, start, from, cost, from.dx_to(end), from.dy_to(end), from.steps_to(end))
+}

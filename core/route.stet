@@ -16,14 +16,17 @@ pub unique type Route { pub readonly cost: Int = 0, buffer: List<Point>, count: 
 // across, down or diagonally. If the start is the goal, there's only one.
 pub fn Route.waypoints(self) -> [Point] { @buffer[..@count] }
 
+internal fn Route.capacity(self) -> Size { @buffer.size }
+
 internal fn Route.new(capacity: Size) -> Route {
   require capacity > 0
+  claim result.capacity() == capacity
 
   Route { buffer: List.filled(capacity, Point { x: 0, y: 0 }) }
 }
 
 internal fn Route.begin(edit self, cell: Point, cost: Int) {
-  claim @waypoints() == [cell] and @cost == cost
+  claim @waypoints() == [cell] and @cost == cost and @capacity() == (old self).capacity()
 
   @buffer[0] = cell
   @count = 1
@@ -32,28 +35,22 @@ internal fn Route.begin(edit self, cell: Point, cost: Int) {
 
 // Adds a straight leg. One that carries on from the last only moves the last waypoint.
 internal fn Route.extend_to(edit self, cell: Point) {
-  proved require @waypoints().size > 0
+  proved require @waypoints().size > 0 and extended(@waypoints(), cell).size <= @capacity()
   claim @waypoints() == extended((old self).waypoints(), cell) and @cost == old @cost
+  claim @capacity() == (old self).capacity()
 
   end = @buffer[@count - 1]
   if cell == end { return }
-  if @count == 1 or heading(@buffer[@count - 2], end) != heading(end, cell) {
-    if @count == @buffer.size { out_of_room() }
-    @count += 1
-  }
+  if @count == 1 or heading(@buffer[@count - 2], end) != heading(end, cell) { @count += 1 }
 
   @buffer[@count - 1] = cell
 }
 
 internal fn Route.reverse(edit self) {
   claim @waypoints() == (old self).waypoints().reversed() and @cost == old @cost
+  claim @capacity() == (old self).capacity()
 
   @buffer[..@count].reverse()
-}
-
-// Finder.new says why a cheapest route always fits, which isn't proved.
-internal fn out_of_room() -> never {
-  panic("a route has more waypoints than its finder has room for")
 }
 
 fn heading(start: Point, end: Point) -> (Int, Int) {

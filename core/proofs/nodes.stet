@@ -284,10 +284,26 @@ proof fn way_back_to_parent(nodes: Nodes, layer: Layer, id: Int) {
     and 0 <= nodes.cost(parent) < nodes.cost(id)
   claim paths.is_leg(layer, end, bend) and paths.is_leg(layer, bend, start)
   claim nodes.cost(id) == nodes.cost(parent) + open_cost(end, bend) + open_cost(bend, start)
+  claim nodes.trip(layer).reaches(start, nodes.cost(parent))
+    and nodes.trip(layer).reaches(bend, nodes.cost(parent) + open_cost(bend, start))
 
   prove nodes.is_sound(layer, id)
   unfold nodes.is_sound(layer, id)
   leg_goes_both_ways(layer, start, bend)
+  prove nodes.is_thorough(layer, parent, nodes.log.id)
+  paths.leg_reaches(layer, nodes.log.start, start, nodes.cost(parent), bend)
+}
+
+proof fn way_to_goal_fits(nodes: Nodes, layer: Layer, points: [geometry.Point]) {
+  spec log = nodes.log
+
+  require nodes.is_expanding(layer), room.is_way_back(layer, log.start, points, log.cost)
+  require points[0].place() == log.from
+
+  claim points.size <= room_for(nodes.width, nodes.height)
+
+  expanded_node_is_known(nodes, layer)
+  way_back_fits(layer, log.start, points, log.cost, nodes.width, nodes.height)
 }
 
 // Each node has a cell of its own, so there's room for one more while any cell has none.
