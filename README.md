@@ -40,7 +40,8 @@ demo/main.stet draws some routes, and shows how a character follows one. Build i
 - A unit is a square, and its position is its top left cell. Both kinds of size default to 1.
 - A straight step costs 70 (`straight_cost`), and a diagonal one 99 (`diagonal_cost`). A diagonal
   step needs room on both sides, so a unit never touches a blocked corner.
-- The finder's next search reuses the route. To keep one, store `copy route.waypoints()`.
+- The finder's next search reuses the route. To keep one, store `copy route.waypoints()`. Don't
+  swap two finders' routes: unless they have the same room, the compiler warns and the swap panics.
 - A search only reads the grid, so threads can share one if each has its own finder.
 - It's a panic to ask about a unit that's wider than `max_unit_size`, or to use a finder on a grid
   that's wider or taller than the one it was made for.
@@ -80,6 +81,7 @@ your finder from level to level. The largest square map that's been tried is 16,
 - The row and column maps always agree, for every size of unit, and so do the summaries that let a
   long scan skip open ground.
 - `Grid.new` makes an open map, and a drawing that `Grid.parse` accepts gives the map that it shows.
+- A route always fits the room that its finder set aside.
 - A search never allocates, and nor does an edit. This isn't checked for a JavaScript build.
 
 proved.stet has the claims about `find`, and core/rules.stet says what they mean by a walk and its
@@ -87,9 +89,7 @@ cost. The claims about the map are in core/grid.stet.
 
 **Where the proofs stop:**
 - Every call ends, and no index or sum can go wrong. An edit never panics. A search can only panic
-  for the two misuses that are listed above, or if its route has more waypoints than the finder has
-  room for. That can't happen to a cheapest route, but the reason is only a comment in `Finder.new`,
-  so it's checked at run time.
+  for the two misuses that are listed above.
 - They say nothing about time, or about running out of memory for a new grid or finder.
 
 **Only tested:**

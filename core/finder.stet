@@ -28,6 +28,8 @@ NoRoute is Shown {
 
 // It keeps nothing about a map from one search to the next, so edits never make it stale.
 pub type Finder { search: Search, route: Route }
+  // find can only lend its route as a place, which a caller could swap for another finder's.
+  where route.capacity() == room_for(search.nodes.width, search.nodes.height)
 
 // Makes a finder for this grid, which also works on any other that's no wider and no taller.
 pub fn Finder.new(grid: Grid) -> Finder {
@@ -111,7 +113,6 @@ fn Finder.join(edit self, layer: Layer, start: Point, goal: Point) -> Bool {
   proved require layer.rows.length <= @search.nodes.width
     and layer.rows.count <= @search.nodes.height
   proved require is_open(layer, trip.start) and is_open(layer, trip.goal)
-  proved require @route.capacity() == room_for(@search.nodes.width, @search.nodes.height)
   claim if result {
     leads(layer, @route.waypoints(), trip.start, trip.goal, @route.cost)
       and not trip.reaches(trip.goal, @route.cost - 1)

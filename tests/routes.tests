@@ -216,7 +216,8 @@ test "a finder refuses a route that has less room than its own, so no later sear
     waypoints_or_empty(edit finder, grid, at(0, 0), at(4, 2)).size
   }) fails tasks.StopReport { .. }
 
-  expect (try runtime.last_stop()).message.contains("swap routes")
+  stop = try runtime.last_stop()
+  expect stop.kind == "Where" and stop.file.ends_with("routes.tests")  // At the swap itself.
 }
 
 test "finders of one size can swap routes" {
