@@ -37,6 +37,20 @@ pub fn find_route(edit finder: Finder, grid: Grid, start: Point, goal: Point, si
   Answer { cost: route.cost, waypoints: copy route.waypoints() }
 }
 
+// A search only panics if it's misused, and leaves its finder fit for all the maps that it was.
+pub fn find_cost(edit finder: Finder, grid: Grid, start: Point, goal: Point, size: Side) -> Int
+    fails NoRoute {
+  proved require size <= grid.max_unit_size and finder.covers(grid.width, grid.height)
+  claim never panics
+  claim every width: Side {
+    every height: Side {
+      if (old finder).covers(width, height) { finder.covers(width, height) }
+    }
+  }
+
+  finder.find(grid, start, goal, size).cost
+}
+
 // A check on the rules themselves, which are neither too strict nor too loose. One step is a walk
 // exactly when the unit fits at both of its ends and on both sides, and it has the published cost.
 pub proof fn one_step_is_a_walk(grid: Grid, size: Side, start: Point, end: Point) {

@@ -31,8 +31,15 @@ pub type Finder { search: Search, route: Route }
   // find can only lend its route as a place, which a caller could swap for another finder's.
   where route.capacity() == room_for(search.nodes.width, search.nodes.height)
 
+// Whether it can search a map of this size.
+pub spec fn Finder.covers(self, width: Int, height: Int) -> Bool {
+  width <= @search.nodes.width and height <= @search.nodes.height
+}
+
 // Makes a finder for this grid, which also works on any other that's no wider and no taller.
 pub fn Finder.new(grid: Grid) -> Finder {
+  claim result.covers(grid.width, grid.height)
+
   Finder {
     search: Search.new(grid.width, grid.height),
     route: Route.new(room_for(grid.width, grid.height)),
@@ -55,6 +62,7 @@ pub fn Finder.find(
 fn Finder.answer(edit self, grid: Grid, start: Point, goal: Point, size: Side) fails NoRoute {
   claim terminates
   claim never panics except [misused]
+  claim @covers(old @search.nodes.width, old @search.nodes.height)
   claim size <= grid.max_unit_size
   claim (fails :start_blocked) == not grid.fits(start, size)
   claim (fails :goal_blocked) == (grid.fits(start, size) and not grid.fits(goal, size))
