@@ -80,7 +80,8 @@ your finder from level to level. The largest square map that's been tried is 16,
 - `fits` is true exactly when all the cells under the unit are open.
 - The row and column maps always agree, for every size of unit, and so do the summaries that let a
   long scan skip open ground.
-- `Grid.new` makes an open map, and a drawing that `Grid.parse` accepts gives the map that it shows.
+- `Grid.new` makes an open map. `Grid.parse` accepts just the rectangles of `.` and `#` that are of
+  an allowed size, and gives the map that's drawn.
 - A route always fits the room that its finder set aside.
 - A search never allocates, and nor does an edit. This isn't checked for a JavaScript build.
 
@@ -96,7 +97,7 @@ cost. The claims about the map are in core/grid.stet.
 - Where routes tie, the one given is that of a plain jump point search (tests/plain_jumps.stet), on a
   used finder as on a new one, and on any thread.
 - A route has no waypoint where it doesn't turn.
-- Which drawings `Grid.parse` refuses, and `Grid.filled_by` with your own function.
+- Which reason `Grid.parse` gives for refusing a drawing, and `Grid.filled_by` with your own function.
 
 The tests also compare costs with Dijkstra's search on a plain map (tests/plain.stet). They try every
 route on every map of 4 by 3 cells, random maps as they're edited, and the benchmark's five maps at

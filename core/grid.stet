@@ -104,6 +104,7 @@ BadDrawing is Shown {
 // Reads a drawing that has a line for each row, with '#' for a blocked cell and '.' for an open
 // one.
 pub fn Grid.parse(drawing: Str, max_unit_size: Side = 1) -> Grid fails BadDrawing {
+  claim succeeds == is_drawing(drawing.lines())
   claim if succeeds {
     result.has_sizes(drawing.lines()[0].size, drawing.lines().size, max_unit_size)
       and every y, row in drawing.lines() {
@@ -124,6 +125,12 @@ pub fn Grid.parse(drawing: Str, max_unit_size: Side = 1) -> Grid fails BadDrawin
   }
 
   Grid.filled_by(width, height, cell => rows[cell.y][cell.x] == '#', max_unit_size)
+}
+
+spec fn is_drawing(rows: [Str]) -> Bool {
+  1 <= rows.size <= max_side and 1 <= rows[0].size <= max_side and every row in rows {
+    row.size == rows[0].size and every x in 0..row.size { row[x] is '.' | '#' }
+  }
 }
 
 // Everything outside the map counts as blocked.
