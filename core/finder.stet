@@ -190,8 +190,6 @@ fn run(edit search: Search, layer: Layer, start: Point, goal: Point) -> u32? {
   search.begin(query, start.cell())
   var scout: Scout? = none
   loop {
-    invariant search.nodes.width == old search.nodes.width
-      and search.nodes.height == old search.nodes.height
     invariant search.is_under_way(query) and search.nodes.log.start == start.place()
     invariant if scout is some(walker) { walker.is_between(layer, goal.place(), start.place()) }
     decreases search.nodes.log.unexpanded()

@@ -183,7 +183,6 @@ pub fn Nodes.trace(self, _layer: Layer, last: u32, edit route: Route) {
   route.begin(point_at(@cells[id]), @queue.priority_of(id))
   while @parents[id] != id {
     invariant leads(_layer, route.waypoints(), @log.goal, @place(id), @log.cost - @cost(id))
-    invariant route.capacity() == (old route).capacity()
     decreases @cost(id)
 
     proof way_back_to_parent(self, _layer, id)

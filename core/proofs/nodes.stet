@@ -302,7 +302,6 @@ proof fn way_to_goal_fits(nodes: Nodes, layer: Layer, points: [geometry.Point]) 
 
   claim points.size <= room_for(nodes.width, nodes.height)
 
-  expanded_node_is_known(nodes, layer)
   way_back_fits(layer, log.start, points, log.cost, nodes.width, nodes.height)
 }
 

@@ -12,8 +12,6 @@ pub proof fn direct_way_fits(layer: Layer, start: Point, goal: Point, width: Sid
   require is_open(layer, start.place()), is_open(layer, goal.place())
   claim direct_waypoints(start.place(), goal.place()) <= room_for(width, height)
 
-  open_place_is_on_map(layer, start.place())
-  open_place_is_on_map(layer, goal.place())
   prove room_for(width, height) >= max(width, height)
 }
 
@@ -44,8 +42,6 @@ pub proof fn way_back_fits(
     if i > 0 {
       leg_ends_in_the_open(layer, points[i - 1].place(), points[i].place())
     }
-
-    open_place_is_on_map(layer, points[i].place())
   }
 
   prove every j in 0..points.size {
@@ -56,9 +52,8 @@ pub proof fn way_back_fits(
     way_back_has_no_shortcut(layer, start, points, cost, i, j)
   }
 
-  prove every point in points { not ends_a_square(points, point) } by {
-    square_has_a_shortcut(layer, points, point)
-  }
+  // Of four waypoints in one square, the first and the last would be a step apart.
+  prove every point in points { not ends_a_square(points, point) }
 
   sparse_points_fit(points, width, height)
 }
@@ -66,14 +61,6 @@ pub proof fn way_back_fits(
 proof fn leg_ends_in_the_open(layer: Layer, from: Place, end: Place) {
   require is_leg(layer, from, end), from != end
   claim is_open(layer, end)
-
-  leg_goes_both_ways(layer, from, end)
-  prove paths.can_step(
-    layer,
-    end.moved(end.dx_to(from), end.dy_to(from), 0),
-    end.dx_to(from),
-    end.dy_to(from),
-  )
 }
 
 // Waypoints are different cells, and if one step joins two of them, they're one leg apart.
@@ -95,7 +82,6 @@ proof fn way_back_has_no_shortcut(
   (a, b) = (points[i].place(), points[j].place())
   if is_no_shortcut(layer, a, b, j - i) { return }
   (to_a, to_b) = (path_cost(points[..i + 1]), path_cost(points[..j + 1]))
-  prove points[..points.size] == points
   legs_lead_back(layer, start, points, j, points.size - 1, cost - path_cost(points))
   legs_lead_back(layer, start, points, i, j, cost - to_b)
   if a == b {
@@ -121,19 +107,7 @@ proof fn legs_lead_back(layer: Layer, start: Place, points: [Point], i: Int, j: 
   (from, end) = (points[j].place(), points[j - 1].place())
   leg_goes_both_ways(layer, end, from)
   leg_reaches(layer, start, from, budget, end)
-  prove path_cost(points[..j + 1]) == path_cost(points[..j]) + open_cost(from, end)
   legs_lead_back(layer, start, points, i, j - 1, budget + open_cost(from, end))
-}
-
-proof fn square_has_a_shortcut(layer: Layer, points: [Point], corner: Point) {
-  require points.has(corner), every point in points { is_open(layer, point.place()) }
-  require every j in 0..points.size {
-    every i in 0..j {
-      is_no_shortcut(layer, points[i].place(), points[j].place(), j - i)
-    }
-  }
-
-  claim not ends_a_square(points, corner)
 }
 
 spec fn is_on_map(point: Point, width: Int, height: Int) -> Bool {
@@ -195,13 +169,6 @@ pub proof fn sparse_points_fit(points: [Point], width: Side, height: Side) {
 
   seats = points.map(point => seat_of(points, point))
   prove every seat in seats { is_seat(seat, width, height) }
-  prove every j in 0..seats.size {
-    every i in 0..j { seats[i] != seats[j] }
-  }
-
-  prove every seat in seats { 0 <= number_of(seat, width) < room_for(width, height) } by {
-    seats_are_numbered(seat, seat, width, height)
-  }
 
   prove every j in 0..seats.size {
     every i in 0..j { number_of(seats[i], width) != number_of(seats[j], width) }
