@@ -9,6 +9,10 @@
   straight steps that it replaces.
 - **May a new version choose another of several routes that tie?** The spec only fixes the cost. For
   now it may not, in case a game replays its requests.
+- **Should a search be able to give up?** The spec wants the cheapest route every time, so a search
+  runs to its end. On a very large map, one long detour can hold up a game for seconds.
+- **Should a finder that's too large for the machine be a failure that a caller can catch?** For now
+  it ends the program. A finder reserves enough for the worst search, so that none has to allocate.
 
 ## Rules that must always hold
 1. My route costs exactly what a plain shortest-path search would find, and I'm told that there's no

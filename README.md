@@ -40,11 +40,12 @@ demo/main.stet draws some routes, and shows how a character follows one. Build i
 - A unit is a square, and its position is its top left cell. Both kinds of size default to 1.
 - A straight step costs 70 (`straight_cost`), and a diagonal one 99 (`diagonal_cost`). A diagonal
   step needs room on both sides, so a unit never touches a blocked corner.
-- The finder's next search reuses the route. To keep one, store `copy route.waypoints()`. Don't
-  swap two finders' routes: unless they have the same room, the compiler warns and the swap panics.
+- The finder's next search reuses the route. To keep one, store `copy route.waypoints()`.
 - A search only reads the grid, so threads can share one if each has its own finder.
 - It's a panic to ask about a unit that's wider than `max_unit_size`, or to use a finder on a grid
   that's wider or taller than the one it was made for.
+- Your own code panics if it passes a size below 1, makes an area whose width or height is negative,
+  or swaps the routes of two finders that reserved different amounts of room.
 
 ## Speed and memory
 bench/frames.stet times a game's frames on a map of 1,024 by 1,024 cells. Each frame moves 20 doors
@@ -62,12 +63,14 @@ in 50 is behind a shut door. These are means, on one core of a shared 2 GHz Xeon
 Nearly all of that goes on long routes, and bench/main.stet times near and far goals apart. Time
 goes with the number of corners that a search meets, so the worst case is a long detour through
 scattered single cells. A frame in rubble takes 250 ms if a dozen routes go round by a distant gate.
+On a map of 4,096 cells on a side, one such route can take a second, and at 16,384 nearly a minute.
 A goal that's cut off is usually found out early, by following the wall around it.
 
 Opening or shutting a door takes about 0.1 µs. A grid takes a little over 2 bits a cell for each
 size of unit. A finder reserves about 41 bytes a cell so that it can't run out, but only touches the
 part that its searches reach. One that's made after another was dropped may touch it all, so keep
-your finder from level to level. The largest square map that's been tried is 16,384 cells on a side.
+your finder from level to level. If the system won't reserve that much, `Finder.new` ends the
+program. With 24 GB of memory, it works for a map of 32,768 cells on a side, but not for 65,535.
 
 ## What's proved and what's tested
 **Proved,** for every map, size of unit and request, and whatever the finder did before:
@@ -82,16 +85,14 @@ your finder from level to level. The largest square map that's been tried is 16,
   long scan skip open ground.
 - `Grid.new` makes an open map. `Grid.parse` accepts just the rectangles of `.` and `#` that are of
   an allowed size, and gives the map that's drawn.
-- A route always fits the room that its finder set aside.
+- Every search and edit ends. An edit never panics, and a search only does if its unit is too wide
+  for the grid, or the grid is too large for its finder. A finder never runs out of room.
 - A search never allocates, and nor does an edit. This isn't checked for a JavaScript build.
 
 proved.stet has the claims about `find`, and core/rules.stet says what they mean by a walk and its
 cost. The claims about the map are in core/grid.stet.
 
-**Where the proofs stop:**
-- Every call ends, and no index or sum can go wrong. An edit never panics. A search can only panic
-  for the two misuses that are listed above.
-- They say nothing about time, or about running out of memory for a new grid or finder.
+The proofs say nothing about time, or about running out of memory for a new grid or finder.
 
 **Only tested:**
 - Where routes tie, the one given is that of a plain jump point search (tests/plain_jumps.stet), on a
