@@ -1,4 +1,5 @@
 // Answers one request for a route at a time, in memory that it has set aside beforehand.
+import ./bounds { Bounds }
 import ./cheapest { Trip, hopeless_trip_fails }
 import ./direct
 import ./geometry { Point, Side, bend_between, estimate, open_cost }
@@ -191,7 +192,7 @@ fn run(edit search: Search, layer: Layer, start: Point, goal: Point) -> u32? {
   var scout: Scout? = none
   loop {
     invariant search.is_under_way(query) and search.nodes.log.start == start.place()
-    invariant if scout is some(walker) { walker.is_between(layer, goal.place(), start.place()) }
+    invariant if scout is some(walker) { walker.is_between(layer, goal.place(), Bounds.of(start)) }
     decreases search.nodes.log.unexpanded()
 
     match search.advance(query, nodes_per_turn) {
@@ -200,7 +201,7 @@ fn run(edit search: Search, layer: Layer, start: Point, goal: Point) -> u32? {
       :unfinished => {}
     }
 
-    if scout is none { scout = Scout.new(layer, goal, start) }
+    if scout is none { scout = Scout.new(layer, goal, Bounds.of(start)) }
     if edit scout is some(walker) {
       walker.advance(layer, corners_per_turn)
       if walker.verdict is :cut_off { return none }

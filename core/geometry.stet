@@ -48,7 +48,11 @@ pub const diagonal_cost = 99
 internal inline fn estimate(start: Cell, end: Cell) -> Int {
   claim result == open_cost(place_of(start), place_of(end))
 
-  (across, down) = ((x_of(end) - x_of(start)).abs(), (y_of(end) - y_of(start)).abs())
+  cost_across((x_of(end) - x_of(start)).abs(), (y_of(end) - y_of(start)).abs())
+}
+
+// What it costs to go this many columns and rows, on open ground.
+internal inline fn cost_across(across: Coordinate, down: Coordinate) -> Int {
   max(across, down) * straight_cost + min(across, down) * (diagonal_cost - straight_cost)
 }
 

@@ -1,13 +1,15 @@
-// Finds out whether two cells are joined at all, by following walls.
+// Finds out how near a unit can get to a rectangle, by following walls. If that's one cell, it
+// tells whether the two are joined at all.
 //
 // A search that's cut off from its goal covers all the ground that it can reach before it gives up.
 // A scout only goes round the edge of that ground, and needs no memory. It heads straight for its
 // target, and when it meets a wall, it follows that until it's nearer than it has been yet. If
 // there's any way past, the wall's edge crosses the straight line again farther on. So a whole lap
-// with no nearer cell shows that there's none.
+// with no nearer cell shows that there's none, and that the unit can get no nearer.
 //
 // It only takes straight steps, since a diagonal step needs room for those too.
-import ./cheapest { Budget, Trip }
+import ./bounds { Bounds }
+import ./cheapest { Budget }
 import ./geometry { Place, Point, moved }
 import ./layer { Layer, columns_have_the_same_walls }
 import ./lines { Lines }
@@ -48,28 +50,42 @@ inline fn Stance.turned(self, distance: Int, is_wall: Bool) -> Stance {
 
 pub type Scout {
   pub readonly verdict: Verdict = :unknown,
-  target: Point,
+  target: Bounds,
   stance: Stance = Stance { is_on_column: false, along: 0, line: 0, step: 0, side: 0 },
-  first_corner: Stance? = none,  // A lap of this wall ends here.
-  nearest: Int = 0,  // How many straight steps from the target it was when it met this wall.
+  first_corner: Stance? = none,   // A lap of this wall ends here.
+  pub readonly nearest: Int = 0,  // The least distance from the target that it has been at.
   trail: ProofOnly<Trail>,
 }
 
-// Whether it has been true to this layer, on its way between these cells.
-pub spec fn Scout.is_between(self, layer: Layer, start: Place, target: Place) -> Bool {
+// Whether it has been true to this layer, on its way from this cell.
+pub spec fn Scout.is_between(self, layer: Layer, start: Place, target: Bounds) -> Bool {
   @trail.origin == start
-    and @target.place() == target
-    and is_open(layer, target)
+    and @target == target
+    and target.has_cells()
+    and can_reach(layer, start, @trail.best, @trail.best_cost)
+    and target.distance(@trail.best) == @nearest
     and match @verdict {
-      :joined => true
-      :cut_off => Trip { layer, start: target, goal: start }.is_hopeless()
+      :joined => @nearest == 0
+      :cut_off => @nearest > 0 and is_parted(layer, start, target, @nearest)
       :unknown => @is_on_track(layer)
     }
 }
 
-pub fn Scout.new(layer: Layer, start: Point, target: Point) -> Scout {
-  proved require is_open(layer, start.place()) and is_open(layer, target.place())
-  claim result.is_between(layer, start.place(), target.place())
+// Whether there's no way to or from any cell that's nearer to the target than this.
+pub spec fn is_parted(layer: Layer, start: Place, target: Bounds, distance: Int) -> Bool {
+  opaque
+  every place: Place {
+    every budget: Budget {
+      target.distance(place) >= distance
+        or not can_reach(layer, start, place, budget.cost)
+          and not can_reach(layer, place, start, budget.cost)
+    }
+  }
+}
+
+pub fn Scout.new(layer: Layer, start: Point, target: Bounds) -> Scout {
+  proved require is_open(layer, start.place()) and target.has_cells()
+  claim result.is_between(layer, start.place(), target)
 
   var scout = Scout { target, trail: proof_only(Trail.new(start.place())) }
   scout.head_for_target(layer, start)
@@ -78,45 +94,40 @@ pub fn Scout.new(layer: Layer, start: Point, target: Point) -> Scout {
 
 // Goes along a row and then a column, as far as the first wall.
 fn Scout.head_for_target(edit self, layer: Layer, start: Point) {
-  proved require is_open(layer, start.place())
-    and is_open(layer, @target.place())
-    and @verdict is :unknown
+  proved require is_open(layer, start.place()) and @target.has_cells() and @verdict is :unknown
   proved require can_reach(layer, @trail.origin, start.place(), @trail.spent)
-  claim @is_between(layer, old @trail.origin, old @target.place())
+  claim @is_between(layer, old @trail.origin, old @target)
+  claim @nearest <= @target.distance(start.place())
 
-  (across, down) = (@target.x - start.x, @target.y - start.y)
-  @nearest = across.abs() + down.abs()
+  proof open_place_is_on_map(layer, start.place())
+  end = @target.nearest_to(start)
+  (across, down) = (end.x - start.x, end.y - start.y)
   row = Stance { is_on_column: false, along: start.x, line: start.y, step: across.sign(), side: 1 }
-  column = Stance {
-    is_on_column: true,
-    along: start.y,
-    line: @target.x,
-    step: down.sign(),
-    side: 1,
-  }
+  column = Stance { is_on_column: true, along: start.y, line: end.x, step: down.sign(), side: 1 }
 
   if @goes_all_along(layer, row, across.abs()) and @goes_all_along(layer, column, down.abs()) {
-    @verdict = :joined
+    (@verdict, @nearest) = (:joined, 0)
+    @trail = proof_only(Trail { ..@trail, best: end.place(), best_cost: @trail.spent })
   }
 }
 
 // Returns false if it meets a wall, which it then starts to follow.
 inline fn Scout.goes_all_along(edit self, layer: Layer, leg: Stance, length: Int) -> Bool {
-  spec target = old @target.place()
   proved require is_open(layer, leg.cell(0))
     and can_reach(layer, @trail.origin, leg.cell(0), @trail.spent)
   proved require leg.side == 1
     and length >= 0
     and (if length == 0 { leg.step == 0 } else { leg.step.abs() == 1 })
-  proved require @nearest == gap(leg.cell(0), target)
-    and gap(leg.cell(length), target) == @nearest - length
+  proved require @target.has_cells() and leg.heads_for(@target, length)
   claim @target == old @target and @trail.origin == old @trail.origin and @verdict == old @verdict
   claim if result {
     is_open(layer, leg.cell(length))
       and can_reach(layer, @trail.origin, leg.cell(length), @trail.spent)
-      and @nearest == old @nearest - length
   } else {
     @is_on_track(layer)
+      and can_reach(layer, @trail.origin, @trail.best, @trail.best_cost)
+      and @target.distance(@trail.best) == @nearest
+      and @nearest <= @target.distance(leg.cell(0))
   }
 
   if leg.step == 0 { return true }
@@ -126,14 +137,22 @@ inline fn Scout.goes_all_along(edit self, layer: Layer, leg: Stance, length: Int
   prove every k in 0..distance { is_open(layer, leg.cell(k)) }
   prove not is_open(layer, leg.cell(distance))
   proof open_cells_are_reached(layer, @trail.origin, @trail.spent, leg, steps)
-  @nearest -= steps
   @trail = proof_only(Trail { ..@trail, spent: @trail.spent + 70 * steps })
   if distance > length { return true }
 
   @stance = leg.turned(distance, true)
+  cell = leg.view(Point { x: @stance.line, y: leg.line })
+  proof open_place_is_on_map(layer, cell.place())
+  @nearest = @target.distance_from(cell.x, cell.y)
   @first_corner = none
   @trail = proof_only(
-    Trail { ..@trail, hit: Run { start: @stance, length: 0 }, hit_cost: @trail.spent, runs: [] }
+    Trail {
+      ..@trail,
+      best: cell.place(),
+      best_cost: @trail.spent,
+      hit: Run { start: @stance, length: 0 },
+      runs: [],
+    }
   )
   false
 }
@@ -141,7 +160,7 @@ inline fn Scout.goes_all_along(edit self, layer: Layer, leg: Stance, length: Int
 // Turns up to `count` more corners.
 pub fn Scout.advance(edit self, layer: Layer, count: Size) {
   spec start = old @trail.origin
-  spec target = old @target.place()
+  spec target = old @target
   proved require @is_between(layer, start, target)
   claim @is_between(layer, start, target)
 
@@ -152,8 +171,8 @@ pub fn Scout.advance(edit self, layer: Layer, count: Size) {
 }
 
 inline fn Scout.turn_corner(edit self, layer: Layer) {
-  proved require @verdict is :unknown and @is_on_track(layer) and is_open(layer, @target.place())
-  claim @is_between(layer, old @trail.origin, old @target.place())
+  proved require @verdict is :unknown and @is_between(layer, @trail.origin, @target)
+  claim @is_between(layer, old @trail.origin, old @target)
 
   spec was = old self
   here = @stance
@@ -165,9 +184,9 @@ inline fn Scout.turn_corner(edit self, layer: Layer) {
   prove run.is_along_wall(layer)
   proof turn_keeps_to_the_wall(layer, run, corner.distance, corner.is_wall)
 
-  target = here.view(@target)
-  closest = target.x.clamp(min(here.along, @stance.line), max(here.along, @stance.line))
-  if (target.x - closest).abs() + (target.y - here.line).abs() < @nearest {
+  target = if here.is_on_column { @target.transposed() } else { @target }
+  closest = target.right.clamp(min(here.along, @stance.line), max(here.along, @stance.line))
+  if target.distance_from(closest, here.line) < @nearest {
     spec steps = (closest - here.along).abs()
     proof open_cells_are_reached(layer, @trail.origin, @trail.spent, here, steps)
     @trail = proof_only(Trail { ..@trail, spent: @trail.spent + 70 * steps })

@@ -1,4 +1,4 @@
-// Why a whole lap of a wall, with no cell that's nearer, shows that the target is cut off.
+// Why a whole lap of a wall, with no cell that's nearer, shows that no nearer one can be reached.
 //
 // The lap gives each cell a level, which counts the times that it goes round that cell. Two
 // neighbors have different levels only if the lap passes between them, so a unit never changes
@@ -22,6 +22,17 @@ spec fn Stance.vertex(self, k: Int) -> Place {
     moved(@along, @step, k) + (if @step < 0 { 1 } else { 0 }),
     @line + (if @side > 0 { 1 } else { 0 }),
   )
+}
+
+// Whether each of its next steps brings it nearer.
+spec fn Stance.heads_for(self, target: Bounds, length: Int) -> Bool {
+  (low, high) = if @is_on_column {
+    (target.top, target.bottom)
+  } else {
+    (target.left, target.right)
+  }
+
+  moved(@along, @step, length) == min(max(@along, low), high)
 }
 
 // Which hand the scout keeps on the wall.
@@ -62,13 +73,20 @@ spec fn Run.leads_to(self, layer: Layer, next: Stance, is_wall: Bool) -> Bool {
     and next.cell(0) == if is_wall { @start.cell(@length - 1) } else { @start.wall(@length) }
 }
 
-// `hit` is the run from where the scout met this wall to its first corner, and `runs` are those
-// since.
-spec data Trail { origin: Place, spent: Int, hit: Run, hit_cost: Int, runs: List<Run> }
+// `best` is where the scout met this wall, `hit` is the run from there to its first corner, and
+// `runs` are those since.
+spec data Trail {
+  origin: Place,
+  spent: Int,
+  best: Place,
+  best_cost: Int,
+  hit: Run,
+  runs: List<Run>,
+}
 
 spec fn Trail.new(origin: Place) -> Trail {
   start = Stance { is_on_column: false, along: 0, line: 0, step: 0, side: 0 }
-  Trail { origin, spent: 0, hit: Run { start, length: 0 }, hit_cost: 0, runs: [] }
+  Trail { origin, spent: 0, best: origin, best_cost: 0, hit: Run { start, length: 0 }, runs: [] }
 }
 
 spec fn Trail.after(self, run: Run, is_wall: Bool, is_first: Bool) -> Trail {
@@ -116,16 +134,22 @@ spec fn rise(runs: [Run], first: Stance, last: Stance, a: Place, b: Place) -> In
     + seam(last.vertex(0), first.hand(), a, b)
 }
 
-spec fn may_be_passed(layer: Layer, target: Place, nearest: Int, cell: Place, wall: Place) -> Bool {
-  is_open(layer, cell) and not is_open(layer, wall) and gap(cell, target) >= nearest
+spec fn may_be_passed(
+  layer: Layer,
+  target: Bounds,
+  nearest: Int,
+  cell: Place,
+  wall: Place,
+) -> Bool {
+  is_open(layer, cell) and not is_open(layer, wall) and target.distance(cell) >= nearest
 }
 
 spec fn Scout.rise_is_right(self, layer: Layer, first: Stance, a: Place, b: Place) -> Bool {
   opaque
   change = rise(@trail.runs, first, @stance, a, b)
   gap(a, b) != 1
-    or (change <= 0 or may_be_passed(layer, @target.place(), @nearest, a, b))
-      and (change >= 0 or may_be_passed(layer, @target.place(), @nearest, b, a))
+    or (change <= 0 or may_be_passed(layer, @target, @nearest, a, b))
+      and (change >= 0 or may_be_passed(layer, @target, @nearest, b, a))
 }
 
 spec fn Scout.is_on_track(self, layer: Layer) -> Bool {
@@ -133,8 +157,8 @@ spec fn Scout.is_on_track(self, layer: Layer) -> Bool {
   hit = @trail.hit
   @stance.is_beside_wall(layer)
     and can_reach(layer, @trail.origin, @stance.cell(0), @trail.spent)
-    and can_reach(layer, @trail.origin, hit.start.cell(0), @trail.hit_cost)
-    and gap(hit.start.wall(0), @target.place()) < @nearest
+    and hit.start.cell(0) == @trail.best
+    and @target.distance(hit.start.wall(0)) < @nearest
     and if @first_corner is some(first) {
       hit.is_along_wall(layer)
         and first.hand() == @stance.hand()
@@ -232,7 +256,7 @@ proof fn corner_keeps_track(was: Scout, now: Scout, layer: Layer, run: Run, is_w
     run.start == was.stance,
     run.is_along_wall(layer),
     run.leads_to(layer, now.stance, is_wall)
-  require every k in 0..run.length { gap(run.start.cell(k), was.target.place()) >= was.nearest }
+  require every k in 0..run.length { was.target.distance(run.start.cell(k)) >= was.nearest }
   require now.target == was.target,
     now.nearest == was.nearest,
     now.trail == was.trail.after(run, is_wall, was.first_corner is none)
@@ -288,7 +312,7 @@ proof fn run_keeps_rise_right(
 ) {
   require was.rise_is_right(layer, first, a, b), run.start == was.stance, run.is_along_wall(layer)
   require first.hand() == run.start.hand(), now.stance.vertex(0) == run.start.vertex(run.length)
-  require every k in 0..run.length { gap(run.start.cell(k), was.target.place()) >= was.nearest }
+  require every k in 0..run.length { was.target.distance(run.start.cell(k)) >= was.nearest }
   require now.target == was.target,
     now.nearest == was.nearest,
     now.trail.runs == was.trail.runs + [run]
@@ -306,11 +330,11 @@ spec fn Scout.has_lapped(self, layer: Layer) -> Bool {
 }
 
 proof fn neighbors_are_level(scout: Scout, layer: Layer, a: Place, b: Place) {
-  spec target = scout.target.place()
+  spec target = scout.target
 
   require scout.has_lapped(layer), gap(a, b) <= 1
   require is_open(layer, a) == is_open(layer, b)
-    or max(gap(a, target), gap(b, target)) < scout.nearest
+    or max(target.distance(a), target.distance(b)) < scout.nearest
 
   claim level(scout.trail.runs, a) == level(scout.trail.runs, b)
 
@@ -342,23 +366,29 @@ proof fn unit_stays_level(scout: Scout, layer: Layer, start: Place, end: Place, 
   }
 }
 
+// From any cell, straight steps lead to the target's bottom right cell without getting farther from
+// the target.
 proof fn near_cells_are_level(scout: Scout, layer: Layer, cell: Place) {
-  spec target = scout.target.place()
+  spec corner = Place { x: scout.target.right, y: scout.target.bottom }
 
-  require scout.has_lapped(layer), gap(cell, target) < scout.nearest
+  require scout.has_lapped(layer),
+    scout.target.has_cells(),
+    scout.target.distance(cell) < scout.nearest
 
-  claim level(scout.trail.runs, cell) == level(scout.trail.runs, target)
+  claim level(scout.trail.runs, cell) == level(scout.trail.runs, corner)
 
-  decreases gap(cell, target)
+  decreases gap(cell, corner)
 
-  if cell == target { return }
-  next = if cell.x != target.x {
-    cell.moved(cell.dx_to(target), 0, 1)
+  if cell == corner { return }
+  next = if cell.x != corner.x {
+    cell.moved(cell.dx_to(corner), 0, 1)
   } else {
-    cell.moved(0, cell.dy_to(target), 1)
+    cell.moved(0, cell.dy_to(corner), 1)
   }
 
+  prove scout.target.distance(next) <= scout.target.distance(cell)
   near_cells_are_level(scout, layer, next)
+  neighbors_are_level(scout, layer, cell, next)
 }
 
 proof fn run_is_level(scout: Scout, layer: Layer, run: Run, k: Int) {
@@ -378,19 +408,36 @@ proof fn run_is_level(scout: Scout, layer: Layer, run: Run, k: Int) {
 }
 
 proof fn lap_cuts_off(scout: Scout, layer: Layer) {
-  spec (trail, target) = (scout.trail, scout.target.place())
+  spec (trail, target) = (scout.trail, scout.target)
+
+  spec corner = Place { x: target.right, y: target.bottom }
 
   require scout.is_on_track(layer), scout.first_corner == scout.stance, trail.runs.size > 0
+  require target.has_cells(), can_reach(layer, trail.origin, trail.best, trail.best_cost)
 
-  claim Trip { layer, start: target, goal: trail.origin }.is_hopeless()
+  claim is_parted(layer, trail.origin, target, scout.nearest) and scout.nearest > 0
 
   run_is_level(scout, layer, trail.hit, trail.hit.length - 1)
   near_cells_are_level(scout, layer, trail.hit.start.wall(0))
-  unit_stays_level(scout, layer, trail.origin, trail.hit.start.cell(0), trail.hit_cost)
+  unit_stays_level(scout, layer, trail.origin, trail.best, trail.best_cost)
 
-  // The lap parts the two ends, so no unit can get from one to the other.
-  prove level(trail.runs, target) > level(trail.runs, trail.origin)
-  prove every budget: Budget { not can_reach(layer, target, trail.origin, budget.cost) } by {
-    unit_stays_level(scout, layer, target, trail.origin, budget.cost)
+  // The lap parts the origin from all the nearer cells, so no unit can get from one to the other.
+  prove level(trail.runs, corner) > level(trail.runs, trail.origin)
+  prove every place: Place {
+    every budget: Budget {
+      if target.distance(place) < scout.nearest {
+        not can_reach(layer, trail.origin, place, budget.cost)
+          and not can_reach(layer, place, trail.origin, budget.cost)
+      }
+    }
+  } by {
+    near_cells_are_level(scout, layer, place)
+    if can_reach(layer, trail.origin, place, budget.cost) {
+      unit_stays_level(scout, layer, trail.origin, place, budget.cost)
+    }
+
+    if can_reach(layer, place, trail.origin, budget.cost) {
+      unit_stays_level(scout, layer, place, trail.origin, budget.cost)
+    }
   }
 }

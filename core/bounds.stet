@@ -1,0 +1,44 @@
+// A rectangle that a unit heads for, and how far away it is if nothing is in the way.
+import ./geometry { Coordinate, Place, Point, cost_across, max_side }
+
+// A wide unit may overlap a target from a position that's above the map, or left of it.
+type Edge = Int where -max_side <= it <= max_side
+
+pub type Distance = Int where 0 <= it <= max_side * geometry.diagonal_cost
+
+// It includes all four of its edges.
+pub data Bounds { left: Edge, top: Edge, right: Coordinate, bottom: Coordinate }
+
+pub inline fn Bounds.of(cell: Point) -> Bounds {
+  Bounds { left: cell.x, top: cell.y, right: cell.x, bottom: cell.y }
+}
+
+pub spec fn Bounds.has_cells(self) -> Bool { @left <= @right and @top <= @bottom }
+
+// The same cells, as the map of columns sees them.
+pub inline fn Bounds.transposed(self) -> Bounds {
+  Bounds { left: @top, top: @left, right: @bottom, bottom: @right }
+}
+
+pub inline fn Bounds.nearest_to(self, cell: Point) -> Point {
+  Point { x: min(max(cell.x, @left), @right), y: min(max(cell.y, @top), @bottom) }
+}
+
+pub inline fn Bounds.distance_from(self, x: Coordinate, y: Coordinate) -> Distance {
+  claim result == @distance(Place { x, y })
+
+  cost_across(max(max(@left - x, x - @right), 0), max(max(@top - y, y - @bottom), 0))
+}
+
+pub spec fn Bounds.across(self, place: Place) -> Int {
+  max(max(@left - place.x, place.x - @right), 0)
+}
+
+pub spec fn Bounds.down(self, place: Place) -> Int {
+  max(max(@top - place.y, place.y - @bottom), 0)
+}
+
+pub spec fn Bounds.distance(self, place: Place) -> Int {
+  (across, down) = (@across(place), @down(place))
+  max(across, down) * 70 + min(across, down) * 29
+}
