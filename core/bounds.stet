@@ -1,10 +1,13 @@
 // A rectangle that a unit heads for, and how far away it is if nothing is in the way.
-import ./geometry { Coordinate, Place, Point, cost_across, max_side }
+import ./geometry { Coordinate, Place, Point, cost_across, diagonal_cost, max_side }
 
 // A wide unit may overlap a target from a position that's above the map, or left of it.
 type Edge = Int where -max_side <= it <= max_side
 
-pub type Distance = Int where 0 <= it <= max_side * geometry.diagonal_cost
+// Any two cells of a map are nearer than this.
+pub const max_distance = max_side * diagonal_cost
+
+pub type Distance = Int where 0 <= it <= max_distance
 
 // It includes all four of its edges.
 pub data Bounds { left: Edge, top: Edge, right: Coordinate, bottom: Coordinate }

@@ -3,17 +3,17 @@
 // A search skips a step if some other way to that cell is cheaper, or is as cheap and ends in a
 // straight step. So for each cell there's a cheapest way, with its diagonal steps first, of which
 // no step is skipped.
-import ./geometry { Place, open_cost }
+import ./geometry { Place }
+import ./goal { Zone, estimate_is_consistent }
 import ./jumps {
   are_enough, has_turn, has_wall_ended, is_diagonal, is_straight, run_end, run_goes_on,
 }
 import ./layer { Layer }
 import ./paths {
-  can_reach, can_step, estimate_is_consistent, is_direction, is_open, more_budget_reaches,
-  step_cost, step_reaches,
+  can_reach, can_step, is_direction, is_open, more_budget_reaches, step_cost, step_reaches,
 }
 
-pub spec data Trip { layer: Layer, start: Place, goal: Place }
+pub spec data Trip { layer: Layer, start: Place, goal: Zone }
 
 pub spec fn Trip.reaches(self, place: Place, cost: Int) -> Bool {
   can_reach(@layer, @start, place, cost)
@@ -24,12 +24,20 @@ pub spec data Budget { cost: Int }
 
 pub spec fn Trip.is_hopeless(self) -> Bool {
   opaque
-  every budget: Budget { not @reaches(@goal, budget.cost) }
+  every end: Place {
+    every budget: Budget { not (@goal.has(end) and @reaches(end, budget.cost)) }
+  }
 }
 
-pub proof fn hopeless_trip_fails(trip: Trip, cost: Int) {
-  require trip.is_hopeless()
-  claim not trip.reaches(trip.goal, cost)
+pub proof fn hopeless_trip_fails(trip: Trip, end: Place, cost: Int) {
+  require trip.is_hopeless(), trip.goal.has(end)
+  claim not trip.reaches(end, cost)
+}
+
+// Whether no way to the goal costs less than this.
+pub spec fn Trip.needs(self, cost: Int) -> Bool {
+  opaque
+  every end: Place { not (@goal.has(end) and @reaches(end, cost - 1)) }
 }
 
 // Whether some way to this place, for this cost, ends with this step.
@@ -75,7 +83,7 @@ pub spec fn Trip.has_run(self, costs: Costs, from: Place, dx: Int, dy: Int, cost
 
 pub spec fn Trip.has_passed(self, costs: Costs, at: Place, dx: Int, dy: Int, cost: Int) -> Bool {
   opaque
-  at != @goal and @has_run(costs, at, dx, 0, cost) and @has_run(costs, at, 0, dy, cost)
+  not @goal.has(at) and @has_run(costs, at, dx, 0, cost) and @has_run(costs, at, 0, dy, cost)
 }
 
 // Whether both straight jumps have been made from each of a diagonal's cells, from `first` up to
@@ -127,7 +135,7 @@ pub spec fn Trip.has_followed(
 
 pub spec fn Trip.is_expanded(self, costs: Costs, at: Place, cost: Int) -> Bool {
   opaque
-  at != @goal and every dx in -1..2 {
+  not @goal.has(at) and every dx in -1..2 {
     every dy in -1..2 {
       not is_direction(dx, dy)
         or @has_followed(costs, at, dx, dy, cost)
@@ -141,7 +149,7 @@ pub spec fn Trip.is_settled(self, costs: Costs, limit: Int) -> Bool {
   opaque
   has_cost(costs, @start, 0) and every place, cost in costs {
     @reaches(place, cost)
-      and (cost + open_cost(place, @goal) >= limit or @is_expanded(costs, place, cost))
+      and (cost + @goal.estimate(place) >= limit or @is_expanded(costs, place, cost))
   }
 }
 
@@ -317,7 +325,7 @@ proof fn following_goes_on(
     can_step(trip.layer, from, last_dx, last_dy)
   require trip.has_followed(costs, from, last_dx, last_dy, before), not has_cost(costs, at, cost)
 
-  claim at != trip.goal
+  claim not trip.goal.has(at)
   claim if is_wanted(trip.layer, at, last_dx, last_dy, dx, dy) {
     trip.has_followed(costs, at, dx, dy, cost)
   }
@@ -387,11 +395,9 @@ proof fn near_cell_is_passed(
   dx: Int,
   dy: Int,
 ) {
-  require trip.is_settled(costs, limit),
-    cost + open_cost(at, trip.goal) < limit,
-    is_direction(dx, dy)
+  require trip.is_settled(costs, limit), cost + trip.goal.estimate(at) < limit, is_direction(dx, dy)
   require trip.reaches(at, cost), not trip.reaches(at, cost - 1)
-  claim at != trip.goal
+  claim not trip.goal.has(at)
     and (trip.has_followed(costs, at, dx, dy, cost) or trip.may_skip(at, dx, dy, cost))
   decreases max(cost + 1, 0)
 
@@ -408,6 +414,7 @@ proof fn near_cell_is_passed(
   prove trip.arrives(at, last_dx, last_dy, cost)
   (from, before) = (at.moved(last_dx, last_dy, -1), cost - step_cost(last_dx, last_dy))
 
+  estimate_is_consistent(trip.goal, from, at)
   near_cell_is_passed(trip, costs, limit, from, before, last_dx, last_dy)
   following_goes_on(trip, costs, from, last_dx, last_dy, before, dx, dy)
   if not is_wanted(trip.layer, at, last_dx, last_dy, dx, dy) {
@@ -415,12 +422,12 @@ proof fn near_cell_is_passed(
   }
 }
 
-pub proof fn goal_is_beyond_the_limit(trip: Trip, costs: Costs, limit: Int, cost: Int) {
-  require trip.is_settled(costs, limit), cost < limit
-  claim not trip.reaches(trip.goal, cost)
+pub proof fn goal_is_beyond_the_limit(trip: Trip, costs: Costs, limit: Int, end: Place, cost: Int) {
+  require trip.is_settled(costs, limit), cost < limit, trip.goal.has(end)
+  claim not trip.reaches(end, cost)
   decreases max(cost + 1, 0)
 
-  if not trip.reaches(trip.goal, cost) { return }
-  goal_is_beyond_the_limit(trip, costs, limit, cost - 1)
-  near_cell_is_passed(trip, costs, limit, trip.goal, cost, 1, 0)
+  if not trip.reaches(end, cost) { return }
+  goal_is_beyond_the_limit(trip, costs, limit, end, cost - 1)
+  near_cell_is_passed(trip, costs, limit, end, cost, 1, 0)
 }

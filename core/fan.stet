@@ -211,6 +211,34 @@ pub inline fn Ray.scan(
   stops
 }
 
+// For each lane, the distance from the ray's x to a goal of its own. It may be blocked, or off the
+// map.
+pub type Entries = [Entry; lanes]
+type Entry = Int where 0 <= it <= no_entry
+pub const no_entry = 1 << 16
+
+// Scans the first `count` lanes, each as far as its entry.
+pub inline fn Ray.scan_to(self, lines: Lines, count: Int, entries: Entries) -> Stops {
+  proved require @is_on(lines) and count <= lanes
+  proved require every k in 0..count { 0 <= @line(k) < lines.count and k < entries[k] }
+  claim every k in 0..count { @is_jump(lines, k, result[k], @along(entries[k]), @line(k)) }
+
+  var stops = @scan_for_walls(lines, count)
+  for k in 0..count {
+    invariant every j in 0..k { @is_jump(lines, j, stops[j], @along(entries[j]), @line(j)) }
+    invariant every j in k..count { @is_first_stop(lines, j, stops[j]) }
+
+    x = @x + entries[k] * @dx
+    if 0 <= x < lines.length and not lines.is_blocked(x, @y + k * @dy) {
+      proof goal_may_come_first(self, lines, k, stops[k], entries[k])
+      at_goal = (u64(entries[k]) << turns_width) | @turn()
+      if stops[k] == 0 or stops[k] > at_goal { stops[k] = at_goal }
+    }
+  }
+
+  stops
+}
+
 // A lane gets 0 if all that's ahead of it is the map's edge.
 inline fn Ray.scan_for_walls(self, lines: Lines, count: Int) -> Stops {
   proved require @is_on(lines) and count <= lanes

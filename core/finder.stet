@@ -118,13 +118,13 @@ fn misused(reason: Str) -> never { panic("{reason}") }
 
 // Returns whether it found a route.
 fn Finder.join(edit self, layer: Layer, start: Point, goal: Point) -> Bool {
-  spec trip = Trip { layer, start: start.place(), goal: goal.place() }
+  spec trip = Trip { layer, start: start.place(), goal: :at(goal.place()) }
   proved require layer.rows.length <= @search.nodes.width
     and layer.rows.count <= @search.nodes.height
-  proved require is_open(layer, trip.start) and is_open(layer, trip.goal)
+  proved require is_open(layer, trip.start) and is_open(layer, goal.place())
   claim if result {
-    leads(layer, @route.waypoints(), trip.start, trip.goal, @route.cost)
-      and not trip.reaches(trip.goal, @route.cost - 1)
+    leads(layer, @route.waypoints(), trip.start, goal.place(), @route.cost)
+      and trip.needs(@route.cost)
   }
 
   claim result or trip.is_hopeless()
@@ -141,14 +141,14 @@ fn Finder.join(edit self, layer: Layer, start: Point, goal: Point) -> Bool {
 }
 
 inline fn go_directly(edit route: Route, _layer: Layer, start: Point, goal: Point) {
-  spec trip = Trip { layer: _layer, start: start.place(), goal: goal.place() }
-  proved require is_way(_layer, trip.start, trip.goal)
+  spec trip = Trip { layer: _layer, start: start.place(), goal: :at(goal.place()) }
+  proved require is_way(_layer, trip.start, goal.place())
     and start.is_in_range()
     and goal.is_in_range()
-  proved require direct_waypoints(trip.start, trip.goal) <= route.capacity()
+  proved require direct_waypoints(trip.start, goal.place()) <= route.capacity()
   claim route.capacity() == (old route).capacity()
-  claim leads(_layer, route.waypoints(), trip.start, trip.goal, route.cost)
-  claim not trip.reaches(trip.goal, route.cost - 1)
+  claim leads(_layer, route.waypoints(), trip.start, goal.place(), route.cost)
+  claim trip.needs(route.cost)
 
   bend = bend_between(start, goal)
   route.begin(start, estimate(start.cell(), goal.cell()))
@@ -163,8 +163,8 @@ inline fn go_directly(edit route: Route, _layer: Layer, start: Point, goal: Poin
     goal,
   )
   route.extend_to(goal)
-  proof if trip.reaches(trip.goal, route.cost - 1) {
-    estimate_is_a_lower_bound(_layer, trip.start, trip.goal, route.cost - 1)
+  proof if trip.reaches(goal.place(), route.cost - 1) {
+    estimate_is_a_lower_bound(_layer, trip.start, goal.place(), route.cost - 1)
   }
 }
 
@@ -178,7 +178,7 @@ fn run(edit search: Search, layer: Layer, start: Point, goal: Point) -> u32? {
   proved require is_open(layer, start.place()) and is_open(layer, goal.place()) and start != goal
   claim search.nodes.width == old search.nodes.width
     and search.nodes.height == old search.nodes.height
-  claim search.nodes.log.start == start.place() and search.nodes.log.goal == goal.place()
+  claim search.nodes.log.start == start.place() and search.nodes.log.goal == :at(goal.place())
   claim if result is some(id) {
     search.nodes.is_expanding(layer)
       and id == search.nodes.log.id
@@ -187,7 +187,7 @@ fn run(edit search: Search, layer: Layer, start: Point, goal: Point) -> u32? {
 
   claim result is not none or search.nodes.trip(layer).is_hopeless()
 
-  query = Query { layer, goal: goal.cell() }
+  query = Query { layer, goal: :at(goal.cell()) }
   search.begin(query, start.cell())
   var scout: Scout? = none
   loop {

@@ -1,25 +1,35 @@
 // The rules of jump point search, a cell at a time. This is only for proofs.
-import ./fan { jump_end, stops_jump }
 import ./geometry { Place }
-import ./layer { Layer, columns_have_the_same_walls }
+import ./goal { Zone }
+import ./layer { Layer }
 import ./paths { can_go, can_step, is_direction, is_open }
 
 pub spec fn is_straight(dx: Int, dy: Int) -> Bool { is_direction(dx, dy) and (dx == 0 or dy == 0) }
 pub spec fn is_diagonal(dx: Int, dy: Int) -> Bool { is_direction(dx, dy) and dx != 0 and dy != 0 }
 
 // Where a straight jump ends, along a row or a column. That may be in a wall.
-pub spec fn run_end(layer: Layer, goal: Place, from: Place, dx: Int, dy: Int) -> Place {
+pub spec fn run_end(layer: Layer, goal: Zone, from: Place, dx: Int, dy: Int) -> Place {
   opaque
+
+  decreases cells_ahead(layer, from, dx, dy)
+
+  next = from.moved(dx, dy, 1)
+  if not is_straight(dx, dy) or stops_run(layer, goal, next, dx, dy) { return next }
+  run_end(layer, goal, next, dx, dy)
+}
+
+pub spec fn stops_run(layer: Layer, goal: Zone, at: Place, dx: Int, dy: Int) -> Bool {
+  not is_open(layer, at)
+    or goal.has(at)
+    or has_wall_ended(layer, at, dx, dy, -1)
+    or has_wall_ended(layer, at, dx, dy, 1)
+}
+
+spec fn cells_ahead(layer: Layer, from: Place, dx: Int, dy: Int) -> Int {
   if dx != 0 {
-    Place {
-      x: jump_end(layer.rows, from.x, from.y, if dx > 0 { 1 } else { -1 }, goal.x, goal.y),
-      y: from.y,
-    }
+    max(if dx > 0 { layer.rows.length - from.x } else { from.x }, 0)
   } else {
-    Place {
-      x: from.x,
-      y: jump_end(layer.columns, from.y, from.x, if dy > 0 { 1 } else { -1 }, goal.y, goal.x),
-    }
+    max(if dy > 0 { layer.rows.count - from.y } else { from.y }, 0)
   }
 }
 
@@ -48,7 +58,7 @@ pub spec fn are_enough(layer: Layer, turns: u64, at: Place, dx: Int, dy: Int) ->
     and (high or not has_wall_ended(layer, at, dx, dy, 1))
 }
 
-pub proof fn run_is_clear(layer: Layer, goal: Place, from: Place, dx: Int, dy: Int) {
+pub proof fn run_is_clear(layer: Layer, goal: Zone, from: Place, dx: Int, dy: Int) {
   spec end = run_end(layer, goal, from, dx, dy)
 
   require is_straight(dx, dy), is_open(layer, from)
@@ -56,23 +66,50 @@ pub proof fn run_is_clear(layer: Layer, goal: Place, from: Place, dx: Int, dy: I
   claim from.steps_to(end) > 0 and from.moved(dx, dy, from.steps_to(end)) == end
   claim if is_open(layer, end) { can_go(layer, from, dx, dy, from.steps_to(end)) }
 
-  columns_have_the_same_walls(layer)
-  prove every k in 1..from.steps_to(end) { is_open(layer, from.moved(dx, dy, k)) } by {
-    cell = from.moved(dx, dy, k)
-    if dx == 0 { prove not stops_jump(layer.columns, cell.y, cell.x, dy) }
+  decreases cells_ahead(layer, from, dx, dy)
+
+  next = from.moved(dx, dy, 1)
+  if stops_run(layer, goal, next, dx, dy) { return }
+  run_is_clear(layer, goal, next, dx, dy)
+  if is_open(layer, end) {
+    paths.going_goes_on(layer, from, dx, dy, 1, next.steps_to(end))
   }
 }
 
+pub proof fn run_ends_at_first_stop(
+  layer: Layer,
+  goal: Zone,
+  from: Place,
+  dx: Int,
+  dy: Int,
+  steps: Int,
+) {
+  require is_straight(dx, dy), steps > 0, stops_run(layer, goal, from.moved(dx, dy, steps), dx, dy)
+  require every k in 1..steps { not stops_run(layer, goal, from.moved(dx, dy, k), dx, dy) }
+  claim run_end(layer, goal, from, dx, dy) == from.moved(dx, dy, steps)
+  decreases steps
+
+  if steps == 1 { return }
+  next = from.moved(dx, dy, 1)
+  prove every k in 1..steps - 1 { not stops_run(layer, goal, next.moved(dx, dy, k), dx, dy) } by {
+    prove next.moved(dx, dy, k) == from.moved(dx, dy, k + 1)
+  }
+
+  run_ends_at_first_stop(layer, goal, next, dx, dy, steps - 1)
+}
+
 // A run either ends at the next cell, or ends where a run from that cell does.
-pub proof fn run_goes_on(layer: Layer, goal: Place, from: Place, dx: Int, dy: Int) {
+pub proof fn run_goes_on(layer: Layer, goal: Zone, from: Place, dx: Int, dy: Int) {
   spec (next, end) = (from.moved(dx, dy, 1), run_end(layer, goal, from, dx, dy))
 
   require is_straight(dx, dy), can_step(layer, from, dx, dy)
 
   claim end == next
     or end == run_end(layer, goal, next, dx, dy)
-      and next != goal
+      and not goal.has(next)
       and from.steps_to(end) == next.steps_to(end) + 1
       and not has_wall_ended(layer, next, dx, dy, -1)
       and not has_wall_ended(layer, next, dx, dy, 1)
+
+  run_is_clear(layer, goal, next, dx, dy)
 }

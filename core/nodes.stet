@@ -4,14 +4,11 @@
 // parent by some diagonal steps and then some straight ones.
 import ./cheapest { Costs, Trip, expanded_stays, goal_is_beyond_the_limit, has_cost, have_fallen }
 import ./fan { Turns }
-import ./geometry {
-  Cell, Place, Side, bend_between, estimate, open_cost, place_of, point_at, x_of, y_of,
-}
+import ./geometry { Cell, Place, Side, bend_between, open_cost, place_of, point_at, x_of, y_of }
+import ./goal { Goal, Zone, estimate_is_consistent }
 import ./layer { Layer }
 import ./pages { Pages }
-import ./paths {
-  can_reach, estimate_is_consistent, is_open, is_way, leg_goes_both_ways, open_place_is_on_map,
-}
+import ./paths { can_reach, is_open, is_way, leg_goes_both_ways, open_place_is_on_map }
 import ./queue { Queue, none_is_below_lowest }
 import ./room { room_for, way_back_fits }
 import ./route { Route, extended, leads, leg_extends_path, path_goes_both_ways }
@@ -56,17 +53,18 @@ pub fn Nodes.new(width: Side, height: Side) -> Nodes {
     turns: List.filled(capacity, u8(0)),
     node_at: Pages.new(width, height),
     queue,
-    log: proof_only(Log.new(place_of(0), place_of(0), capacity)),
+    log: proof_only(Log.new(place_of(0), :at(place_of(0)), capacity)),
   }
 }
 
 // Forgets the last search. The start is then the only node, and is the one to expand.
-pub inline fn Nodes.restart(edit self, _layer: Layer, start: Cell, goal: Cell) {
+pub inline fn Nodes.restart(edit self, _layer: Layer, start: Cell, goal: Goal) {
   proved require _layer.rows.length <= @width
     and _layer.rows.count <= @height
     and is_open(_layer, place_of(start))
+    and goal.suits(_layer)
   claim @width == old @width and @height == old @height and @is_expanding(_layer)
-  claim @log.start == place_of(start) and @log.goal == place_of(goal)
+  claim @log.start == place_of(start) and @log.goal == goal.zone()
   claim @log.id == start_node and @log.from == place_of(start) and @log.cost == 0
 
   proof open_place_is_on_map(_layer, place_of(start))
@@ -75,11 +73,11 @@ pub inline fn Nodes.restart(edit self, _layer: Layer, start: Cell, goal: Cell) {
   @node_at.set(start, start_node)
   @count = start_node + 1
   (@cells[start_node], @parents[start_node], @turns[start_node]) = (start, start_node, 0)
-  priority = estimate(start, goal)
+  priority = goal.estimate(start)
   @queue.reset(priority)
   @queue.push(start_node, priority)
   _ = @queue.pop()
-  @log = proof_only(Log.new(place_of(start), place_of(goal), @cells.size))
+  @log = proof_only(Log.new(place_of(start), goal.zone(), @cells.size))
   prove are_indexed(@cells, @count, @node_at, @width, @height)
   prove every id in 0..@cells.size { not @queue.has(id) }
   prove can_reach(_layer, @log.start, @log.start, 0)
@@ -114,7 +112,7 @@ pub inline fn Nodes.pop(edit self, _layer: Layer) -> u32? {
       and @log.id == id
       and @log.unexpanded() < old @log.unexpanded()
       and @turns_of(id) < 32
-      and (@log.from == @log.goal
+      and (@log.goal.has(@log.from)
         or @trip(_layer).misses_no_turn(@turns_of(id), @log.from, @log.cost))
   }
 
@@ -144,7 +142,7 @@ pub inline fn Nodes.offer(
   proved require @is_expanding(_layer) and parent == @log.id
   proved require is_offer(@trip(_layer), @log.from, @log.cost, place_of(cell), priority, turns)
   claim @is_expanding(_layer) and @follows(old self)
-  claim has_cost(@log.costs, place_of(cell), priority - open_cost(place_of(cell), @log.goal))
+  claim has_cost(@log.costs, place_of(cell), priority - @log.goal.estimate(place_of(cell)))
 
   spec was = old self
   proof offer_finds_its_node(self, _layer, cell, priority, turns)
@@ -163,26 +161,25 @@ pub inline fn Nodes.offer(
   @parents[id] = parent
   @turns[id] = turns
   @queue.push(id, priority)
-  @log = proof_only(
-    was.log.with_cost(place_of(cell), priority - open_cost(place_of(cell), was.log.goal))
-  )
+  @log =
+    proof_only(was.log.with_cost(place_of(cell), priority - was.log.goal.estimate(place_of(cell))))
   prove are_indexed(@cells, @count, @node_at, @width, @height)
   proof offering_keeps_order(was, self, _layer, id, cell, priority, turns)
 }
 
 // Follows the parents back from the node that was last chosen.
 pub fn Nodes.trace(self, _layer: Layer, last: u32, edit route: Route) {
-  proved require @is_expanding(_layer) and last == @log.id and @log.from == @log.goal
+  proved require @is_expanding(_layer) and last == @log.id and @log.goal.has(@log.from)
   proved require route.capacity() == room_for(@width, @height)
   claim route.capacity() == (old route).capacity()
-  claim leads(_layer, route.waypoints(), @log.start, @log.goal, route.cost)
-  claim not @trip(_layer).reaches(@log.goal, route.cost - 1)
+  claim leads(_layer, route.waypoints(), @log.start, @log.from, route.cost)
+  claim @trip(_layer).needs(route.cost)
 
   proof first_way_to_goal_is_cheapest(self, _layer)
   var id = last
   route.begin(point_at(@cells[id]), @queue.priority_of(id))
   while @parents[id] != id {
-    invariant leads(_layer, route.waypoints(), @log.goal, @place(id), @log.cost - @cost(id))
+    invariant leads(_layer, route.waypoints(), @log.from, @place(id), @log.cost - @cost(id))
     decreases @cost(id)
 
     proof way_back_to_parent(self, _layer, id)
@@ -191,13 +188,13 @@ pub fn Nodes.trace(self, _layer: Layer, last: u32, edit route: Route) {
     id = @parents[id]
     start = point_at(@cells[id])
     bend = bend_between(start, end)
-    proof leg_extends_path(_layer, route.waypoints(), @log.goal, end.place(), so_far, bend)
+    proof leg_extends_path(_layer, route.waypoints(), @log.from, end.place(), so_far, bend)
     proof way_to_goal_fits(self, _layer, extended(route.waypoints(), bend))
     route.extend_to(bend)
     proof leg_extends_path(
       _layer,
       route.waypoints(),
-      @log.goal,
+      @log.from,
       bend.place(),
       so_far + open_cost(end.place(), bend.place()),
       start,
@@ -206,6 +203,6 @@ pub fn Nodes.trace(self, _layer: Layer, last: u32, edit route: Route) {
     route.extend_to(start)
   }
 
-  proof path_goes_both_ways(_layer, route.waypoints(), @log.goal, @log.start, route.cost)
+  proof path_goes_both_ways(_layer, route.waypoints(), @log.from, @log.start, route.cost)
   route.reverse()
 }

@@ -96,10 +96,6 @@ pub proof fn leg_goes_both_ways(layer: Layer, start: Place, end: Place) {
   }
 }
 
-pub proof fn estimate_is_consistent(a: Place, b: Place, c: Place) {
-  claim open_cost(a, c) <= open_cost(a, b) + open_cost(b, c)
-}
-
 // Nothing is cheaper than the direct way.
 pub proof fn estimate_is_a_lower_bound(layer: Layer, start: Place, end: Place, budget: Int) {
   require can_reach(layer, start, end, budget)

@@ -11,8 +11,9 @@ import ./cheapest {
 }
 import ./fan { Ray, from_column, lanes, turns_of }
 import ./geometry {
-  Cell, Coordinate, Place, Point, Side, diagonal_cost, estimate, open_cost, place_of, x_of, y_of,
+  Cell, Coordinate, Place, Point, Side, diagonal_cost, open_cost, place_of, x_of, y_of,
 }
+import ./goal { Goal, Zone }
 import ./jumps { are_enough, is_diagonal, run_end, run_is_clear }
 import ./layer { Layer }
 import ./nodes { Nodes, expanded_node_is_known, is_offer, start_node }
@@ -25,7 +26,7 @@ import ./sweep { Cost, Jumps, Swept, ends_at, jump_dx, jump_dy }
 part proofs/search
 
 // What stays the same throughout one search.
-pub data Query { layer: read Layer, goal: Cell }
+pub data Query { layer: read Layer, goal: Goal }
 
 // The memory for one search at a time.
 pub type Search { pub readonly nodes: Nodes, jumps: Jumps = Jumps {} }
@@ -46,8 +47,8 @@ pub spec fn Search.is_under_way(self, query: Query) -> Bool {
 pub simd fn Search.begin(edit self, query: Query, start: Cell) {
   proved require query.layer.rows.length <= @nodes.width and query.layer.rows.count <= @nodes.height
   proved require is_open(query.layer, place_of(start))
-    and is_open(query.layer, place_of(query.goal))
-    and start != query.goal
+    and query.goal.suits(query.layer)
+    and not query.goal.zone().has(place_of(start))
   claim @nodes.width == old @nodes.width and @nodes.height == old @nodes.height
   claim @is_under_way(query) and @nodes.log.start == place_of(start)
 
@@ -82,7 +83,7 @@ type Diagonal = Int where 0 <= it <= 3
 const all_jumps: u32 = 0xffff
 const straight_jumps: u32 = 3
 
-// `found` holds the goal's node.
+// `found` holds the node where a cheapest route ends.
 pub type Progress = found(u32) | exhausted | unfinished
 
 // Expands up to `count` more nodes.
@@ -92,7 +93,7 @@ pub simd fn Search.advance(edit self, query: Query, count: Size) -> Progress {
   claim match result {
     :found(id) => @nodes.is_expanding(query.layer)
       and id == @nodes.log.id
-      and @nodes.log.from == @nodes.log.goal
+      and @nodes.log.goal.has(@nodes.log.from)
     :exhausted => @nodes.trip(query.layer).is_hopeless()
     :unfinished =>
       @is_under_way(query) and @nodes.log.unexpanded() <= old @nodes.log.unexpanded() - count
@@ -104,7 +105,7 @@ pub simd fn Search.advance(edit self, query: Query, count: Size) -> Progress {
 
     id = @nodes.pop(query.layer) else return :exhausted
     proof expanded_node_is_known(@nodes, query.layer)
-    if @nodes.cell_of(id) == query.goal { return :found(id) }
+    if query.goal.has(@nodes.cell_of(id)) { return :found(id) }
     @expand(query, id)
   }
 
@@ -162,7 +163,7 @@ inline fn Search.follow_diagonal(
   proof expanded_node_is_known(@nodes, query.layer)
   priority = @nodes.priority_of(parent)
   origin = @nodes.cell_of(parent)
-  var wanted = first_jumps, cost = i32(-estimate(origin, query.goal))
+  var wanted = first_jumps, cost = i32(-query.goal.estimate(origin))
   var x = x_of(origin), y = y_of(origin)
 
   // A node that was reached along a column makes its jump along that first.
@@ -269,8 +270,8 @@ inline fn sweep_toward(
   diagonal: Diagonal,
   cost: Cost,
 ) -> Swept {
-  proved require is_open(query.layer, Place { x, y }) and is_open(query.layer, place_of(query.goal))
-  claim result.tells_of(jumps, query.layer, place_of(query.goal), ray_toward(x, y, diagonal), cost)
+  proved require is_open(query.layer, Place { x, y }) and query.goal.suits(query.layer)
+  claim result.tells_of(jumps, query.layer, query.goal.zone(), ray_toward(x, y, diagonal), cost)
 
   simd512.enable()
   Query { layer, goal } = query

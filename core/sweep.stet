@@ -7,9 +7,11 @@ import masks
 import ./fan {
   Ray, Stops, distance_of, jump_end, lanes, ray_steps_go, turns_at, turns_of, turns_width,
 }
-import ./geometry { Cell, Place, diagonal_cost, max_side, place_of, straight_cost, x_of, y_of }
-import ./jumps { are_enough, run_end }
+import ./geometry { Place, diagonal_cost, max_side, place_of, straight_cost, x_of, y_of }
+import ./goal { Goal, Spot, Zone }
+import ./jumps { are_enough, run_end, run_ends_at_first_stop, stops_run }
 import ./layer { Layer, columns_have_the_same_walls }
+import ./lines { Lines }
 import ./paths { can_go, can_step, is_open, open_place_is_on_map }
 
 part proofs/sweep
@@ -21,8 +23,6 @@ const max_detour = 14 * straight_cost
 const max_jumps = 2 * lanes
 
 type Lane = Int where 0 <= it < lanes
-type Reach = i32 where -max_side <= it <= max_side
-type Offset = i32 where -4 * max_side <= it <= 4 * max_side
 pub type Cost = i32 where -max_side * diagonal_cost <= it <= max_side * diagonal_cost
 
 // The cells that a sweep reached. Those at 2k and 2k + 1 are on the row and the column of its kth
@@ -40,36 +40,40 @@ pub data Swept { found: u32, goes_on: Bool, length: ProofOnly<Int> }
 
 // `cost` is what the diagonal has cost up to the ray's cell, less the estimate from where it began.
 // If the diagonal meets the goal or strays far from it, that cell is the last jump.
-pub inline fn Jumps.sweep(edit self, layer: Layer, goal: Cell, ray: Ray, cost: Cost) -> Swept {
-  proved require is_open(layer, ray.place())
-    and is_open(layer, place_of(goal))
-    and not ray.is_transposed
-  claim result.tells_of(self, layer, place_of(goal), ray, cost)
+pub inline fn Jumps.sweep(edit self, layer: Layer, goal: Goal, ray: Ray, cost: Cost) -> Swept {
+  proved require is_open(layer, ray.place()) and goal.suits(layer) and not ray.is_transposed
+  claim result.tells_of(self, layer, goal.zone(), ray, cost)
 
   proof open_place_is_on_map(layer, ray.place())
   proof columns_have_the_same_walls(layer)
-  goal_across = i32((x_of(goal) - ray.x) * ray.dx)
-  goal_down = i32((y_of(goal) - ray.y) * ray.dy)
+  var xs: [Spot; max_jumps] = [0; max_jumps], ys: [Spot; max_jumps] = [0; max_jumps]
+  for j in 0..max_jumps {
+    xs[j] = i32(ray.x) + i32(j >> 1) * i32(ray.dx)
+    ys[j] = i32(ray.y) + i32(j >> 1) * i32(ray.dy)
+  }
+
+  rests = goal.estimates(xs, ys)
   var detours = [i32(0); max_jumps]
   for j in 0..max_jumps {
     invariant every i in 0..j {
-      (detours[i] > max_detour) == ends_at(place_of(goal), ray, cost, i >> 1)
+      (detours[i] > max_detour) == ends_at(goal.zone(), ray, cost, i >> 1)
     }
 
-    k = i32(j >> 1)
-    rest = open_cost(goal_across - k, goal_down - k)
-    proof rest_is_the_estimate(ray, place_of(goal), goal_across, goal_down, k, k)
-    detours[j] = if rest == 0 { i32.max_value() } else { cost + k * diagonal_cost + rest }
+    detours[j] = if rests[j] == 0 {
+      i32.max_value()
+    } else {
+      cost + i32(j >> 1) * diagonal_cost + rests[j]
+    }
   }
 
   ends = masks.bitmask_x16(j => detours[j] > max_detour)
 
-  proof first_end_is_even(place_of(goal), ray, cost, ends)
+  proof first_end_is_even(goal.zone(), ray, cost, ends)
   clear = ray.clear_steps(layer.rows)
   count = min(clear + 1, ends.trailing_zeros() >> 1)
   proof clear_cells_are_on_map(layer, ray, clear)
-  rows = ray.scan(layer.rows, count, x_of(goal), y_of(goal))
-  columns = ray.transposed().scan(layer.columns, count, y_of(goal), x_of(goal))
+  rows = scan_lines(layer, goal, ray, count)
+  columns = scan_lines(layer, goal, ray.transposed(), count)
 
   var stops = [u32(0); max_jumps]
   for k in 0..lanes {
@@ -82,7 +86,7 @@ pub inline fn Jumps.sweep(edit self, layer: Layer, goal: Cell, ray: Ray, cost: C
     stops[j] = if detours[j] > max_detour { diagonal_stop(ray, j >> 1) } else { stops[j] }
   }
 
-  @describe(stops, ray, goal_across, goal_down, cost)
+  @describe(stops, ray, goal, cost)
   found = masks.bitmask_x16(j => turns_at(stops[j]) != 0)
   last = min(2 * clear + 1, ends.trailing_zeros())
   swept = Swept {
@@ -94,53 +98,70 @@ pub inline fn Jumps.sweep(edit self, layer: Layer, goal: Cell, ray: Ray, cost: C
   proof keeps_first_jumps(found, last)
   prove every j in 0..max_jumps { has_bit(found, j) == (turns_of(stops[j]) != 0) }
   prove every j in 0..2 * count {
-    @is_straight_jump(layer, place_of(goal), ray, cost, j, has_bit(swept.found, j))
+    @is_straight_jump(layer, goal.zone(), ray, cost, j, has_bit(swept.found, j))
   } by {
     prove stops[j] == scanned_stop(rows, columns, j)
-    scan_is_a_jump(self, layer, place_of(goal), ray, cost, j)
+    scan_is_a_jump(self, layer, goal.zone(), ray, cost, j)
   }
 
   proof if count <= clear and count < lanes {
     prove stops[2 * count] == diagonal_stop(ray, count)
-    end_is_a_jump(self, layer, place_of(goal), ray, cost, count)
+    end_is_a_jump(self, layer, goal.zone(), ray, cost, count)
   }
 
   proof ray_steps_go(layer, ray, min(count, clear))
   swept
 }
 
+// Jumps from each of the ray's first `count` cells along its row, or its column if it's transposed.
+inline fn scan_lines(layer: Layer, goal: Goal, ray: Ray, count: Int) -> Stops {
+  proved require goal.suits(layer) and ray.is_on(lines_of(layer, ray)) and count <= lanes
+  proved require every k in 0..count {
+    0 <= ray.line(k) < lines_of(layer, ray).count and not goal.zone().has(ray.on_map(k, k))
+  }
+
+  claim every k in 0..count { is_lane_jump(layer, goal.zone(), ray, k, result[k]) }
+
+  proof columns_have_the_same_walls(layer)
+  lines = lines_of(layer, ray)
+  match goal {
+    :at(cell) => {
+      (x, y) = if ray.is_transposed { (y_of(cell), x_of(cell)) } else { (x_of(cell), y_of(cell)) }
+      ray.scan(lines, count, x, y)
+    }
+    :near(targets) => ray.scan_to(lines, count, targets.entries(ray, count))
+  }
+}
+
+inline fn lines_of(layer: Layer, ray: Ray) -> read Lines {
+  from layer
+
+  if ray.is_transposed { layer.columns } else { layer.rows }
+}
+
 inline fn diagonal_stop(ray: Ray, k: Lane) -> u32 { (u32(k) << turns_width) | u32(ray.turn()) }
 
 // Works out where each stop is, and what going there adds to a route's estimate.
-inline fn Jumps.describe(
-  edit self,
-  stops: [u32; max_jumps],
-  ray: Ray,
-  goal_across: Reach,
-  goal_down: Reach,
-  cost: Cost,
-) {
-  spec goal = Place { x: ray.along(goal_across), y: ray.line(goal_down) }
+inline fn Jumps.describe(edit self, stops: [u32; max_jumps], ray: Ray, goal: Goal, cost: Cost) {
+  proved require if goal is :near(targets) { targets.are_valid() }
   claim every j in 0..max_jumps {
-    @stops[j] == stops[j] and is_described(ray, goal, cost, j, stops[j], @place(j), @rises[j])
+    @stops[j] == stops[j]
+      and is_described(ray, goal.zone(), cost, j, stops[j], @place(j), @rises[j])
   }
 
+  var xs: [Spot; max_jumps] = [0; max_jumps], ys: [Spot; max_jumps] = [0; max_jumps]
   for j in 0..max_jumps {
     (k, distance) = (i32(j >> 1), i32(stops[j] >> turns_width))
     across = if j & 1 == 0 { distance } else { k }
     down = if j & 1 == 0 { k } else { distance }
-    @xs[j] = i32(ray.x) + across * i32(ray.dx)
-    @ys[j] = i32(ray.y) + down * i32(ray.dy)
-    @rises[j] = cost
-      + k * (diagonal_cost - straight_cost)
-      + distance * straight_cost
-      + open_cost(goal_across - across, goal_down - down)
-    @stops[j] = stops[j]
+    xs[j] = i32(ray.x) + across * i32(ray.dx)
+    ys[j] = i32(ray.y) + down * i32(ray.dy)
   }
-}
 
-// This is geometry.estimate, for a vector's lanes.
-inline fn open_cost(dx: Offset, dy: Offset) -> i32 {
-  (across, down) = (max(dx, -dx), max(dy, -dy))
-  max(across, down) * straight_cost + min(across, down) * (diagonal_cost - straight_cost)
+  rests = goal.estimates(xs, ys)
+  for j in 0..max_jumps {
+    (k, distance) = (i32(j >> 1), i32(stops[j] >> turns_width))
+    (@xs[j], @ys[j], @stops[j]) = (xs[j], ys[j], stops[j])
+    @rises[j] = cost + k * (diagonal_cost - straight_cost) + distance * straight_cost + rests[j]
+  }
 }

@@ -10,6 +10,15 @@ pub spec fn Ray.along(self, distance: Int) -> Int { moved(@x, @dx, distance) }
 
 pub spec fn Ray.line(self, lane: Int) -> Int { moved(@y, @dy, lane) }
 
+// A cell of a lane, as the map of rows sees it.
+pub spec fn Ray.on_map(self, distance: Int, lane: Int) -> Place {
+  if @is_transposed {
+    Place { x: @line(lane), y: @along(distance) }
+  } else {
+    Place { x: @along(distance), y: @line(lane) }
+  }
+}
+
 // Whether the step from the ray's kth cell is allowed.
 pub spec fn Ray.can_step(self, lines: Lines, k: Int) -> Bool {
   not lines.has_wall(@along(k), @line(k))

@@ -4,7 +4,7 @@ part of nodes
 // A search as proofs see it. It's expanding node `id`, which is at `from` and has this cost.
 pub spec data Log {
   start: Place,
-  goal: Place,
+  goal: Zone,
   id: Int,
   from: Place,
   cost: Int,
@@ -12,7 +12,7 @@ pub spec data Log {
   is_taken: List<Bool>,
 }
 
-spec fn Log.new(start: Place, goal: Place, capacity: Int) -> Log {
+spec fn Log.new(start: Place, goal: Zone, capacity: Int) -> Log {
   costs = SpecMap<Place, Int>().with_entry(start, 0)
   is_taken = range_list(0, capacity).map(id => id == start_node)
   Log { start, goal, id: start_node, from: start, cost: 0, costs, is_taken }
@@ -40,7 +40,7 @@ pub spec fn Nodes.trip(self, layer: Layer) -> Trip {
 
 pub spec fn Nodes.has(self, id: Int) -> Bool { start_node <= id < @count }
 spec fn Nodes.place(self, id: Int) -> Place { place_of(@cells.get(id) else 0) }
-spec fn Nodes.cost(self, id: Int) -> Int { @queue.priority(id) - open_cost(@place(id), @log.goal) }
+spec fn Nodes.cost(self, id: Int) -> Int { @queue.priority(id) - @log.goal.estimate(@place(id)) }
 
 spec fn are_indexed(cells: [Cell], count: Int, node_at: Pages, width: Int, height: Int) -> Bool {
   opaque
@@ -89,7 +89,7 @@ spec fn Nodes.is_thorough(self, layer: Layer, id: Int, busy: Int) -> Bool {
   (trip, place, turns) = (@trip(layer), @place(id), @turns.get(id) else 0)
   trip.reaches(place, @cost(id))
     and if @queue.has(id) {
-      turns < 32 and (place == @log.goal or trip.misses_no_turn(turns, place, @cost(id)))
+      turns < 32 and (@log.goal.has(place) or trip.misses_no_turn(turns, place, @cost(id)))
     } else {
       id == busy or trip.is_expanded(@log.costs, place, @cost(id))
     }
@@ -150,10 +150,10 @@ pub spec fn is_offer(
   is_open(trip.layer, place)
     and place != from
     and is_way(trip.layer, from, place)
-    and priority == cost + open_cost(place, trip.goal)
+    and priority == cost + trip.goal.estimate(place)
     and trip.reaches(place, cost)
     and turns < 32
-    and (place == trip.goal or trip.misses_no_turn(turns, place, cost))
+    and (trip.goal.has(place) or trip.misses_no_turn(turns, place, cost))
 }
 
 pub proof fn expanded_node_is_known(nodes: Nodes, layer: Layer) {
@@ -165,7 +165,7 @@ pub proof fn expanded_node_is_known(nodes: Nodes, layer: Layer) {
     and id < 1 << 32
     and place_of(nodes.cell_of(u32(id))) == log.from
     and is_open(layer, log.from)
-  claim nodes.priority_of(u32(id)) == log.cost + open_cost(log.from, log.goal)
+  claim nodes.priority_of(u32(id)) == log.cost + log.goal.estimate(log.from)
     and 0 <= log.cost <= 1 << 56
   claim nodes.trip(layer).reaches(log.from, log.cost)
 
@@ -202,7 +202,7 @@ proof fn popping_keeps_order(was: Nodes, now: Nodes, layer: Layer, id: Int) {
 
   claim now.is_expanding(layer) and now.log.unexpanded() < was.log.unexpanded() and now.has(id)
   claim now.turns[id] < 32
-    and (now.log.from == now.log.goal
+    and (now.log.goal.has(now.log.from)
       or now.trip(layer).misses_no_turn(now.turns[id], now.log.from, now.log.cost))
 
   prove was.is_logged() and was.has(id) and not was.log.is_taken[id]
@@ -251,25 +251,33 @@ proof fn empty_queue_means_no_route(nodes: Nodes, layer: Layer) {
 
   claim trip.is_hopeless()
 
-  prove every budget: cheapest.Budget { not trip.reaches(log.goal, budget.cost) } by {
+  prove every end: Place {
+    every budget: cheapest.Budget {
+      if log.goal.has(end) { not trip.reaches(end, budget.cost) }
+    }
+  } by {
     nodes_are_settled(nodes, layer, budget.cost + 1)
-    goal_is_beyond_the_limit(trip, log.costs, budget.cost + 1, budget.cost)
+    goal_is_beyond_the_limit(trip, log.costs, budget.cost + 1, end, budget.cost)
   }
 }
 
 proof fn first_way_to_goal_is_cheapest(nodes: Nodes, layer: Layer) {
   spec log = nodes.log
 
-  require nodes.is_expanding(layer), log.from == log.goal
+  require nodes.is_expanding(layer), log.goal.has(log.from)
 
-  claim not nodes.trip(layer).reaches(log.goal, log.cost - 1)
+  claim nodes.trip(layer).needs(log.cost) and not nodes.trip(layer).reaches(log.from, log.cost - 1)
   claim nodes.has(log.id)
     and nodes.is_sound(layer, log.id)
-    and nodes.place(log.id) == log.goal
+    and nodes.place(log.id) == log.from
     and nodes.queue.priority(log.id) == log.cost
 
   nodes_are_settled(nodes, layer, log.cost)
-  goal_is_beyond_the_limit(nodes.trip(layer), log.costs, log.cost, log.cost - 1)
+  prove every end: Place {
+    if log.goal.has(end) { not nodes.trip(layer).reaches(end, log.cost - 1) }
+  } by {
+    goal_is_beyond_the_limit(nodes.trip(layer), log.costs, log.cost, end, log.cost - 1)
+  }
 }
 
 proof fn way_back_to_parent(nodes: Nodes, layer: Layer, id: Int) {
@@ -355,6 +363,8 @@ proof fn offer_finds_its_node(nodes: Nodes, layer: Layer, cell: Cell, priority: 
   prove nodes.is_logged() and nodes.is_sound(layer, log.id) and is_open(layer, log.from)
   open_place_is_on_map(layer, place)
   open_place_is_on_map(layer, log.from)
+  estimate_is_consistent(log.goal, log.from, place)
+  estimate_is_consistent(log.goal, place, log.from)
   if id == unreached {
     new_node_has_room(nodes, cell)
     prove every other in start_node..nodes.count { nodes.place(other) != place }
@@ -373,7 +383,7 @@ proof fn offering_keeps_order(
   turns: Turns,
 ) {
   spec (log, place) = (was.log, place_of(cell))
-  spec cost = priority - open_cost(place, log.goal)
+  spec cost = priority - log.goal.estimate(place)
 
   require was.is_expanding(layer),
     is_offer(was.trip(layer), log.from, log.cost, place, priority, turns)

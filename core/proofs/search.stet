@@ -3,9 +3,9 @@ part of search
 
 spec fn is_busy(nodes: Nodes, query: Query) -> Bool {
   nodes.is_expanding(query.layer)
-    and nodes.log.goal == place_of(query.goal)
-    and is_open(query.layer, nodes.log.goal)
-    and nodes.log.from != nodes.log.goal
+    and nodes.log.goal == query.goal.zone()
+    and query.goal.suits(query.layer)
+    and not nodes.log.goal.has(nodes.log.from)
 }
 
 spec fn dx_of(diagonal: Int) -> Int {
@@ -48,7 +48,7 @@ spec fn Walk.new(nodes: Nodes, layer: Layer, diagonal: Int, first_jumps: u32) ->
 }
 
 spec fn Walk.place(self, steps: Int) -> Place { @from.moved(@dx, @dy, steps) }
-spec fn Walk.priority(self) -> Int { @cost + open_cost(@from, @trip.goal) }
+spec fn Walk.priority(self) -> Int { @cost + @trip.goal.estimate(@from) }
 
 spec fn Walk.wanted(self) -> u32 {
   if @steps == 0 { @first_jumps } else { all_jumps }
@@ -63,7 +63,7 @@ spec fn Walk.is_valid(self) -> Bool {
   is_diagonal(@dx, @dy)
     and is_choice(@first_jumps)
     and (@steps == 0 or @steps > 0 and @first_jumps != straight_jumps)
-    and @from != @trip.goal
+    and not @trip.goal.has(@from)
     and is_open(@trip.layer, @from)
     and @trip.reaches(@from, @cost)
     and can_go(@trip.layer, @from, @dx, @dy, @steps)
@@ -72,7 +72,7 @@ spec fn Walk.is_valid(self) -> Bool {
 spec fn Walk.is_at(self, x: Int, y: Int, cost: Int) -> Bool {
   @is_valid()
     and @place(@steps) == Place { x, y }
-    and cost == 99 * @steps - open_cost(@from, @trip.goal)
+    and cost == 99 * @steps - @trip.goal.estimate(@from)
 }
 
 spec fn Walk.has_swept(self, costs: Costs, steps: Int) -> Bool {
@@ -111,7 +111,7 @@ proof fn fanned_stays(was: Nodes, now: Nodes, layer: Layer, diagonal: Int, first
 proof fn start_is_expanded(nodes: Nodes, layer: Layer) {
   spec (trip, log) = (nodes.trip(layer), nodes.log)
 
-  require log.from != log.goal,
+  require not log.goal.has(log.from),
     every i in 0..5 {
       has_fanned(nodes, layer, first_sweeps[i].0, first_sweeps[i].1)
     }
@@ -127,7 +127,7 @@ proof fn start_is_expanded(nodes: Nodes, layer: Layer) {
 proof fn node_is_expanded(nodes: Nodes, layer: Layer, turns: u8) {
   spec (trip, log) = (nodes.trip(layer), nodes.log)
 
-  require log.from != log.goal, trip.misses_no_turn(turns, log.from, log.cost)
+  require not log.goal.has(log.from), trip.misses_no_turn(turns, log.from, log.cost)
   require every diagonal in 0..4 {
     not has_bit(turns, diagonal) or has_fanned(nodes, layer, diagonal, all_jumps)
   }
@@ -189,9 +189,9 @@ spec fn is_jump_an_offer(
     )
 }
 
-spec fn is_jump_known(costs: Costs, goal: Place, jumps: Jumps, j: Int, priority: Int) -> Bool {
+spec fn is_jump_known(costs: Costs, goal: Zone, jumps: Jumps, j: Int, priority: Int) -> Bool {
   0 <= j < 16
-    and has_cost(costs, jumps.place(j), priority + jumps.rises[j] - open_cost(jumps.place(j), goal))
+    and has_cost(costs, jumps.place(j), priority + jumps.rises[j] - goal.estimate(jumps.place(j)))
 }
 
 proof fn offered_jump_fits(
@@ -207,7 +207,7 @@ proof fn offered_jump_fits(
   claim fan.turns_at(jumps.stops[j]) == turns_of(jumps.stops[j]) and turns_of(jumps.stops[j]) < 32
 }
 
-proof fn known_jumps_stay(was: Costs, now: Costs, goal: Place, jumps: Jumps, priority: Int) {
+proof fn known_jumps_stay(was: Costs, now: Costs, goal: Zone, jumps: Jumps, priority: Int) {
   require have_fallen(was, now)
   claim every j in 0..16 {
     if is_jump_known(was, goal, jumps, j, priority) { is_jump_known(now, goal, jumps, j, priority) }
@@ -256,9 +256,9 @@ proof fn way_is_an_offer(
   require is_diagonal(dx, dy), run_dx == dx and run_dy == 0 or run_dx == 0 and run_dy == dy
   require steps >= 0, run >= 0, steps + run > 0, turns < 32, trip.reaches(from, cost)
   require can_go(trip.layer, from, dx, dy, steps), can_go(trip.layer, bend, run_dx, run_dy, run)
-  require end == trip.goal or are_enough(trip.layer, turns, end, last_dx, last_dy)
+  require trip.goal.has(end) or are_enough(trip.layer, turns, end, last_dx, last_dy)
 
-  claim is_offer(trip, from, cost, end, total + open_cost(end, trip.goal), turns)
+  claim is_offer(trip, from, cost, end, total + trip.goal.estimate(end), turns)
 
   prove from.bend_to(end) == bend and open_cost(from, end) == 99 * steps + 70 * run and end != from
   going_is_a_leg(trip.layer, from, dx, dy, steps)
@@ -269,7 +269,7 @@ proof fn way_is_an_offer(
     going_arrives(trip, from, cost, dx, dy, steps)
   }
 
-  if end != trip.goal {
+  if not trip.goal.has(end) {
     enough_turns_miss_none(trip, turns, end, last_dx, last_dy, total)
   }
 }

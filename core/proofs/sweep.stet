@@ -8,18 +8,18 @@ pub spec fn Jumps.place(self, j: Int) -> Place {
 }
 
 // Whether the diagonal has met the goal by its kth cell, or has strayed so far that it's put off.
-pub spec fn ends_at(goal: Place, ray: Ray, cost: Int, k: Int) -> Bool {
+pub spec fn ends_at(goal: Zone, ray: Ray, cost: Int, k: Int) -> Bool {
   opaque
   at = ray.place().moved(ray.dx, ray.dy, k)
-  at == goal or cost + k * diagonal_cost + geometry.open_cost(at, goal) > max_detour
+  goal.has(at) or cost + k * diagonal_cost + goal.estimate(at) > max_detour
 }
 
-pub proof fn ends_at_goal_but_not_at_once(goal: Place, ray: Ray, cost: Int) {
+pub proof fn ends_at_goal_but_not_at_once(goal: Zone, ray: Ray, cost: Int) {
   claim every k in 0..lanes {
-    ends_at(goal, ray, cost, k) or ray.place().moved(ray.dx, ray.dy, k) != goal
+    ends_at(goal, ray, cost, k) or not goal.has(ray.place().moved(ray.dx, ray.dy, k))
   }
 
-  claim if ray.place() != goal and cost == -geometry.open_cost(ray.place(), goal) {
+  claim if not goal.has(ray.place()) and cost == -goal.estimate(ray.place()) {
     not ends_at(goal, ray, cost, 0)
   }
 }
@@ -36,7 +36,7 @@ pub spec fn jump_dy(ray: Ray, j: Int) -> Int {
 pub spec fn Jumps.is_straight_jump(
   self,
   layer: Layer,
-  goal: Place,
+  goal: Zone,
   ray: Ray,
   cost: Int,
   j: Int,
@@ -51,17 +51,14 @@ pub spec fn Jumps.is_straight_jump(
     and @place(j) == end
     and turns_of(@stops[j]) < 32
     and @rises[j]
-      == cost
-        + j / 2 * diagonal_cost
-        + from.steps_to(end) * straight_cost
-        + geometry.open_cost(end, goal)
-    and (end == goal or are_enough(layer, u64(turns_of(@stops[j])), end, dx, dy))
+      == cost + j / 2 * diagonal_cost + from.steps_to(end) * straight_cost + goal.estimate(end)
+    and (goal.has(end) or are_enough(layer, u64(turns_of(@stops[j])), end, dx, dy))
 }
 
 pub spec fn Jumps.is_diagonal_jump(
   self,
   layer: Layer,
-  goal: Place,
+  goal: Zone,
   ray: Ray,
   cost: Int,
   k: Int,
@@ -71,7 +68,7 @@ pub spec fn Jumps.is_diagonal_jump(
   end = ray.place().moved(ray.dx, ray.dy, k)
   @place(2 * k) == end
     and turns_of(@stops[2 * k]) < 32
-    and @rises[2 * k] == cost + k * diagonal_cost + geometry.open_cost(end, goal)
+    and @rises[2 * k] == cost + k * diagonal_cost + goal.estimate(end)
     and are_enough(layer, u64(turns_of(@stops[2 * k])), end, ray.dx, ray.dy)
 }
 
@@ -80,7 +77,7 @@ pub spec fn Swept.tells_of(
   self,
   jumps: Jumps,
   layer: Layer,
-  goal: Place,
+  goal: Zone,
   ray: Ray,
   cost: Int,
 ) -> Bool {
@@ -115,7 +112,7 @@ spec fn scanned_stop(rows: Stops, columns: Stops, j: Int) -> Int {
 
 spec fn is_described(
   ray: Ray,
-  goal: Place,
+  goal: Zone,
   cost: Int,
   j: Int,
   stop: Int,
@@ -126,24 +123,10 @@ spec fn is_described(
   (k, distance) = (j / 2, distance_of(stop))
   place.x == ray.along(if j % 2 == 0 { distance } else { k })
     and place.y == ray.line(if j % 2 == 0 { k } else { distance })
-    and rise == cost + k * 29 + distance * 70 + geometry.open_cost(place, goal)
+    and rise == cost + k * 29 + distance * 70 + goal.estimate(place)
 }
 
-proof fn rest_is_the_estimate(
-  ray: Ray,
-  goal: Place,
-  goal_across: Reach,
-  goal_down: Reach,
-  across: i32,
-  down: i32,
-) {
-  require 0 <= across < 1 << 17, 0 <= down < 1 << 17
-  require ray.along(goal_across) == goal.x, ray.line(goal_down) == goal.y
-  claim open_cost(goal_across - across, goal_down - down)
-    == geometry.open_cost(Place { x: ray.along(across), y: ray.line(down) }, goal)
-}
-
-proof fn first_end_is_even(goal: Place, ray: Ray, cost: Int, ends: u16) {
+proof fn first_end_is_even(goal: Zone, ray: Ray, cost: Int, ends: u16) {
   spec first = ends.trailing_zeros()
 
   require every j in 0..max_jumps { has_bit(ends, j) == ends_at(goal, ray, cost, j >> 1) }
@@ -167,27 +150,24 @@ proof fn keeps_first_jumps(found: u16, last: Int) {
   }
 }
 
-proof fn scan_is_a_jump(jumps: Jumps, layer: Layer, goal: Place, ray: Ray, cost: Int, j: Int) {
+// Whether `stop` is right for a jump from the ray's kth cell, along its lane.
+spec fn is_lane_jump(layer: Layer, goal: Zone, ray: Ray, k: Int, stop: u64) -> Bool {
+  opaque
+  (dx, dy) = if ray.is_transposed { (0, Int(ray.dx)) } else { (Int(ray.dx), 0) }
+  end = run_end(layer, goal, ray.on_map(k, k), dx, dy)
+  if not is_open(layer, end) { return turns_of(stop) == 0 }
+  distance_of(stop) > k
+    and ray.on_map(distance_of(stop), k) == end
+    and 0 < turns_of(stop) < 32
+    and (goal.has(end) or are_enough(layer, u64(turns_of(stop)), end, dx, dy))
+}
+
+proof fn scan_is_a_jump(jumps: Jumps, layer: Layer, goal: Zone, ray: Ray, cost: Int, j: Int) {
   require 0 <= j < max_jumps, not ray.is_transposed
   require is_described(ray, goal, cost, j, jumps.stops[j], jumps.place(j), jumps.rises[j])
-  require j % 2 == 1 or ray.is_jump(layer.rows, j / 2, jumps.stops[j], goal.x, goal.y)
-  require j % 2 == 0
-    or ray.transposed().is_jump(layer.columns, j / 2, jumps.stops[j], goal.y, goal.x)
+  require j % 2 == 1 or is_lane_jump(layer, goal, ray, j / 2, jumps.stops[j])
+  require j % 2 == 0 or is_lane_jump(layer, goal, ray.transposed(), j / 2, jumps.stops[j])
   claim jumps.is_straight_jump(layer, goal, ray, cost, j, turns_of(jumps.stops[j]) != 0)
-
-  (from, dx, dy) = (ray.place().moved(ray.dx, ray.dy, j / 2), jump_dx(ray, j), jump_dy(ray, j))
-  (end, turns) = (run_end(layer, goal, from, dx, dy), u64(turns_of(jumps.stops[j])))
-  prove is_open(layer, end) == (turns != 0)
-  if turns == 0 { return }
-  prove jumps.place(j) == end
-    and turns < 32
-    and from.steps_to(end) == distance_of(jumps.stops[j]) - j / 2
-  if end == goal { return }
-  if j % 2 == 0 {
-    prove turns == ray.turns_needed(layer.rows, end.x, end.y)
-  } else {
-    column_turns_are_enough(layer, ray, end)
-  }
 }
 
 proof fn column_turns_are_enough(layer: Layer, ray: Ray, at: Place) {
@@ -198,7 +178,7 @@ proof fn column_turns_are_enough(layer: Layer, ray: Ray, at: Place) {
   claim are_enough(layer, turns, at, 0, ray.dy)
 }
 
-proof fn end_is_a_jump(jumps: Jumps, layer: Layer, goal: Place, ray: Ray, cost: Int, k: Lane) {
+proof fn end_is_a_jump(jumps: Jumps, layer: Layer, goal: Zone, ray: Ray, cost: Int, k: Lane) {
   require not ray.is_transposed, jumps.stops[2 * k] == diagonal_stop(ray, k)
   require is_described(
     ray,
