@@ -22,5 +22,9 @@ pub type Finder = finder.Finder
 pub type Route = route.Route
 pub type NoRoute = finder.NoRoute
 
+pub type Approach = finder.Approach
+pub type Reach = finder.Reach
+pub type BadTargets = finder.BadTargets
+
 pub const straight_cost = geometry.straight_cost
 pub const diagonal_cost = geometry.diagonal_cost

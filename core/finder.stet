@@ -1,8 +1,8 @@
 // Answers one request for a route at a time, in memory that it has set aside beforehand.
-import ./bounds { Bounds }
+import ./bounds { Bounds, max_distance }
 import ./cheapest { Trip, hopeless_trip_fails }
 import ./direct
-import ./geometry { Point, Side, bend_between, estimate, open_cost }
+import ./geometry { Area, Point, Side, bend_between, estimate, open_cost }
 import ./grid { Grid }
 import ./layer { Layer }
 import ./paths {
@@ -13,6 +13,10 @@ import ./route { Route, leads, leg_extends_path }
 import ./rules { is_walk, path_is_a_walk, walk_cost, walk_reaches }
 import ./scout { Scout }
 import ./search { Query, Search }
+import ./survey { Survey }
+import ./targets { Targets }
+
+part near
 
 // Why a search found nothing. A start or a goal is blocked if the unit doesn't fit there.
 pub type NoRoute = start_blocked | goal_blocked | unreachable
@@ -28,9 +32,9 @@ NoRoute is Shown {
 }
 
 // It keeps nothing about a map from one search to the next, so edits never make it stale.
-pub type Finder { search: Search, route: Route }
+pub type Finder { search: Search, approach: Approach }
   // find can only lend its route as a place, which a caller could swap for another finder's.
-  where route.capacity() == room_for(search.nodes.width, search.nodes.height)
+  where approach.route.capacity() == room_for(search.nodes.width, search.nodes.height)
 
 // Whether it can search a map of this size.
 pub spec fn Finder.covers(self, width: Int, height: Int) -> Bool {
@@ -43,7 +47,7 @@ pub fn Finder.new(grid: Grid) -> Finder {
 
   Finder {
     search: Search.new(grid.width, grid.height),
-    route: Route.new(room_for(grid.width, grid.height)),
+    approach: Approach { route: Route.new(room_for(grid.width, grid.height)) },
   }
 }
 
@@ -56,7 +60,7 @@ pub fn Finder.find(
   unit_size: Side = 1,
 ) -> edit Route fails NoRoute {
   @answer(grid, start, goal, unit_size)
-  @route
+  @approach.route
 }
 
 // A function that lends a place can't have claims, so find's are here.
@@ -68,13 +72,13 @@ fn Finder.answer(edit self, grid: Grid, start: Point, goal: Point, size: Side) f
   claim (fails :start_blocked) == not grid.fits(start, size)
   claim (fails :goal_blocked) == (grid.fits(start, size) and not grid.fits(goal, size))
   claim if succeeds {
-    is_walk(grid, size, @route.waypoints(), start, goal)
-      and walk_cost(@route.waypoints()) == @route.cost
+    is_walk(grid, size, @approach.route.waypoints(), start, goal)
+      and walk_cost(@approach.route.waypoints()) == @approach.route.cost
   }
 
   claim if succeeds {
     every other: List<Point> {
-      if is_walk(grid, size, other, start, goal) { walk_cost(other) >= @route.cost }
+      if is_walk(grid, size, other, start, goal) { walk_cost(other) >= @approach.route.cost }
     }
   }
 
@@ -82,11 +86,7 @@ fn Finder.answer(edit self, grid: Grid, start: Point, goal: Point, size: Side) f
     every other: List<Point> { not is_walk(grid, size, other, start, goal) }
   }
 
-  if size > grid.max_unit_size { misused("the unit is wider than the grid's max_unit_size") }
-  if grid.width > @search.nodes.width or grid.height > @search.nodes.height {
-    misused("the grid is larger than the one that this finder was made for")
-  }
-
+  @check_use(grid, size)
   if not grid.fits(start, size) { fail :start_blocked }
   if not grid.fits(goal, size) {
     prove every other: List<Point> { not is_walk(grid, size, other, start, goal) } by {
@@ -105,12 +105,27 @@ fn Finder.answer(edit self, grid: Grid, start: Point, goal: Point, size: Side) f
     fail :unreachable
   }
 
-  proof path_is_a_walk(grid, size, @route.waypoints())
+  proof path_is_a_walk(grid, size, @approach.route.waypoints())
   prove every other: List<Point> {
-    if is_walk(grid, size, other, start, goal) { walk_cost(other) >= @route.cost }
+    if is_walk(grid, size, other, start, goal) { walk_cost(other) >= @approach.route.cost }
   } by {
     walk_reaches(grid, size, other, start, goal)
-    more_budget_reaches(layer, start.place(), goal.place(), walk_cost(other), @route.cost - 1)
+    more_budget_reaches(
+      layer,
+      start.place(),
+      goal.place(),
+      walk_cost(other),
+      @approach.route.cost - 1,
+    )
+  }
+}
+
+inline fn Finder.check_use(self, grid: Grid, size: Side) {
+  claim size <= grid.max_unit_size and @covers(grid.width, grid.height)
+
+  if size > grid.max_unit_size { misused("the unit is wider than the grid's max_unit_size") }
+  if grid.width > @search.nodes.width or grid.height > @search.nodes.height {
+    misused("the grid is larger than the one that this finder was made for")
   }
 }
 
@@ -123,18 +138,18 @@ fn Finder.join(edit self, layer: Layer, start: Point, goal: Point) -> Bool {
     and layer.rows.count <= @search.nodes.height
   proved require is_open(layer, trip.start) and is_open(layer, goal.place())
   claim if result {
-    leads(layer, @route.waypoints(), trip.start, goal.place(), @route.cost)
-      and trip.needs(@route.cost)
+    leads(layer, @approach.route.waypoints(), trip.start, goal.place(), @approach.route.cost)
+      and trip.needs(@approach.route.cost)
   }
 
   claim result or trip.is_hopeless()
 
   if direct.is_chosen(layer, start, goal) {
     proof direct_way_fits(layer, start, goal, @search.nodes.width, @search.nodes.height)
-    go_directly(edit @route, layer, start, goal)
+    go_directly(edit @approach.route, layer, start, goal)
   } else {
     last = run(edit @search, layer, start, goal) else return false
-    @search.nodes.trace(layer, last, edit @route)
+    @search.nodes.trace(layer, last, edit @approach.route)
   }
 
   true

@@ -243,7 +243,7 @@ fn derive_wider_layers(edit layers: List<Layer>, changed: Area) {
   }
 }
 
-fn Grid.contains(self, area: Area) -> Bool {
+internal fn Grid.contains(self, area: Area) -> Bool {
   0 <= area.x <= @width - area.width and 0 <= area.y <= @height - area.height
 }
 

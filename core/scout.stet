@@ -64,12 +64,18 @@ pub spec fn Scout.is_between(self, layer: Layer, start: Place, target: Bounds) -
     and target.has_cells()
     and can_reach(layer, start, @trail.best, @trail.best_cost)
     and target.distance(@trail.best) == @nearest
+    and @nearest <= target.distance(start)
     and match @verdict {
       :joined => @nearest == 0
       :cut_off => @nearest > 0 and is_parted(layer, start, target, @nearest)
-      :unknown => @is_on_track(layer)
+      :unknown => @is_on_track(layer) and @has_not_lapped(layer) and @nearest > 0
     }
 }
+
+// A place that a unit can get to, and a budget that's enough.
+pub spec data Visit { place: Place, cost: Int }
+
+pub spec fn Scout.best(self) -> Visit { Visit { place: @trail.best, cost: @trail.best_cost } }
 
 // Whether there's no way to or from any cell that's nearer to the target than this.
 pub spec fn is_parted(layer: Layer, start: Place, target: Bounds, distance: Int) -> Bool {
@@ -96,6 +102,7 @@ pub fn Scout.new(layer: Layer, start: Point, target: Bounds) -> Scout {
 fn Scout.head_for_target(edit self, layer: Layer, start: Point) {
   proved require is_open(layer, start.place()) and @target.has_cells() and @verdict is :unknown
   proved require can_reach(layer, @trail.origin, start.place(), @trail.spent)
+  proved require @target.distance(start.place()) <= @target.distance(@trail.origin)
   claim @is_between(layer, old @trail.origin, old @target)
   claim @nearest <= @target.distance(start.place())
 
@@ -125,6 +132,8 @@ inline fn Scout.goes_all_along(edit self, layer: Layer, leg: Stance, length: Int
       and can_reach(layer, @trail.origin, leg.cell(length), @trail.spent)
   } else {
     @is_on_track(layer)
+      and @has_not_lapped(layer)
+      and @nearest > 0
       and can_reach(layer, @trail.origin, @trail.best, @trail.best_cost)
       and @target.distance(@trail.best) == @nearest
       and @nearest <= @target.distance(leg.cell(0))
@@ -163,8 +172,16 @@ pub fn Scout.advance(edit self, layer: Layer, count: Size) {
   spec target = old @target
   proved require @is_between(layer, start, target)
   claim @is_between(layer, start, target)
+  claim if count > 0 and old @verdict is :unknown { @fuel() < (old self).fuel() }
 
-  for _ in 0..count {
+  for i in 0..count {
+    invariant @is_between(layer, start, target)
+    invariant if i == 0 {
+      @verdict == old @verdict and @fuel() == (old self).fuel()
+    } else {
+      @fuel() < (old self).fuel()
+    }
+
     if @verdict is not :unknown { return }
     @turn_corner(layer)
   }
@@ -172,7 +189,7 @@ pub fn Scout.advance(edit self, layer: Layer, count: Size) {
 
 inline fn Scout.turn_corner(edit self, layer: Layer) {
   proved require @verdict is :unknown and @is_between(layer, @trail.origin, @target)
-  claim @is_between(layer, old @trail.origin, old @target)
+  claim @is_between(layer, old @trail.origin, old @target) and @fuel() < (old self).fuel()
 
   spec was = old self
   here = @stance
@@ -203,6 +220,13 @@ inline fn Scout.turn_corner(edit self, layer: Layer) {
     if @first_corner == @stance {
       proof lap_cuts_off(self, layer)
       @verdict = :cut_off
+    }
+
+    proof if was.first_corner is some(first) {
+      chain_is_short(layer, was.trail.runs, first, here)
+      if first != @stance {
+        chain_grows(layer, was.trail.runs, first, run, @stance, corner.is_wall)
+      }
     }
   }
 }

@@ -2,7 +2,7 @@
 import ./bounds { Bounds, Distance, max_distance }
 import ./fan { Entries, Ray, lanes, no_entry }
 import ./geometry {
-  Area, Coordinate, Place, Side, diagonal_cost, max_side, open_cost, straight_cost,
+  Area, Coordinate, Place, Point, Side, diagonal_cost, max_side, open_cost, straight_cost,
 }
 
 part proofs/targets
@@ -39,6 +39,19 @@ pub inline fn Targets.distance_from(self, x: Coordinate, y: Coordinate) -> Dista
   }
 
   least
+}
+
+// The index of the first target that's nearest to a position, and its distance.
+pub fn Targets.nearest_to(self, position: Point) -> (Size, Distance) {
+  proved require @are_valid() and @areas.size > 0 and position.is_in_range()
+
+  var nearest: Size = 0, least: Distance = max_distance
+  for i, area in @areas {
+    distance = @bounds_of(area).distance_from(position.x, position.y)
+    if distance < least { (nearest, least) = (i, distance) }
+  }
+
+  (nearest, least)
 }
 
 // How far along the ray each of its first `count` lanes comes into reach, if no wall stops it.

@@ -1,7 +1,8 @@
-// Checks the package's answers against the plain searches, for the scripts in test/.
-import bitpaths { Finder, Grid, Point }
+// Checks the package's answers against the plain searches.
+import bitpaths { Area, Finder, Grid, Point }
 import ./plain { PlainMap }
 import ./plain_jumps
+import ./plain_near { Target }
 
 // Returns how many of the goals have a route.
 pub fn compare(edit finder: Finder, grid: Grid, start: Point, goals: [Point], size: Int) -> Int {
@@ -36,4 +37,51 @@ pub fn compare(edit finder: Finder, grid: Grid, start: Point, goals: [Point], si
   }
 
   found
+}
+
+pub data Order { targets: List<Area>, reach: Int }
+
+// Returns how many of the orders end with the unit in reach. The unit has to fit at its start.
+pub fn compare_near(
+  edit finder: Finder,
+  grid: Grid,
+  start: Point,
+  orders: [Order],
+  size: Int,
+) -> Int {
+  plain = PlainMap.filled_by(grid.width, grid.height, (x, y) => grid.is_blocked(Point { x, y }))
+  costs = plain.costs_from(start.x, start.y, size)
+  var arrivals = 0
+  for order in orders {
+    targets = order.targets.map(area => Target {
+      x: area.x,
+      y: area.y,
+      width: area.width,
+      height: area.height,
+    })
+
+    best = plain_near.best(plain, costs, size, targets, order.reach)
+    answer = finder.find_near(grid, start, order.targets, size, order.reach)
+    cells = answer.route.waypoints().map(cell => (cell.x, cell.y))
+    end = cells[cells.size - 1]
+    problem = if answer.has_arrived != best.has_arrived {
+      "it's wrong about arriving"
+    } else if answer.route.cost != best.cost {
+      "the cost is wrong"
+    } else if cells[0] != (start.x, start.y) or not best.ends.has(end) {
+      "an end is wrong"
+    } else if plain.walk(cells, size) != best.cost {
+      "the waypoints can't be walked for that cost"
+    } else if (Int(answer.target), answer.distance)
+        != plain_near.nearest(end.0, end.1, size, targets) {
+      "the nearest target or its distance is wrong"
+    } else {
+      arrivals += Int(answer.has_arrived)
+      continue
+    }
+
+    panic("size {size} from {start} to {order}: {problem}")
+  }
+
+  arrivals
 }

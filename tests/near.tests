@@ -1,3 +1,9 @@
+import bitpaths { Area, BadTargets, Finder, Grid, NoRoute, Point }
+import parallel
+import random
+import sim
+import tasks
+import ./answers { Order, compare_near }
 import ./plain { PlainMap }
 import ./plain_near { Best, Target }
 
@@ -8,4 +14,215 @@ test "the plain version stops in reach, or else as near as it can get" {
     == Best { cost: 70, has_arrived: true, ends: [(1, 0)] }
   expect plain_near.best(plain, costs, 1, targets, 209)
     == Best { cost: 140, has_arrived: false, ends: [(2, 0)] }
+}
+
+const village = """
+  ......#.....
+  ......#.....
+  ..##..#..##.
+  ..##.....##.
+  ......#.....
+  ......#.....
+  ......#.....
+  """
+
+const west = Area { x: 2, y: 2, width: 2, height: 2 }
+const east = Area { x: 9, y: 2, width: 2, height: 2 }
+const door = Area { x: 6, y: 3 }
+
+fn at(x: Int, y: Int) -> Point { Point { x, y } }
+
+// Where the route ends, its cost, whether it has arrived, the nearest target and its distance.
+type Outcome = (Point, Int, Bool, Int, Int)
+
+fn outcome(
+  edit finder: Finder,
+  grid: Grid,
+  start: Point,
+  targets: [Area],
+  size: Int = 1,
+  reach: Int = 0,
+) -> Outcome {
+  answer = finder.find_near(grid, start, targets, size, reach)
+  end = answer.route.waypoints().last() else panic("a route has no waypoints")
+  (end, answer.route.cost, answer.has_arrived, answer.target, answer.distance)
+}
+
+test "a unit stops beside a building, and has arrived if that's in reach" {
+  grid = Grid.parse(village, 2)
+  var finder = Finder.new(grid)
+  expect outcome(edit finder, grid, at(0, 6), [west], reach: 70) == (at(2, 4), 198, true, 0, 70)
+  expect outcome(edit finder, grid, at(0, 6), [west]) == (at(2, 4), 198, false, 0, 70)
+}
+
+test "a longer reach stops it sooner, or at its start" {
+  grid = Grid.parse(village, 2)
+  var finder = Finder.new(grid)
+  expect outcome(edit finder, grid, at(0, 6), [west], reach: 99) == (at(1, 4), 169, true, 0, 99)
+  expect outcome(edit finder, grid, at(0, 6), [west], reach: 210) == (at(0, 5), 70, true, 0, 198)
+
+  reach = each(268, 1_000, Int.max_value())
+  expect outcome(edit finder, grid, at(0, 6), [west], reach: reach) == (at(0, 6), 0, true, 0, 268)
+  expect finder.find_near(grid, at(0, 6), [west], reach: reach).route.waypoints() == [at(0, 6)]
+}
+
+test "a unit waits at a shut door, and goes through once it's open" {
+  var grid = Grid.parse(village, 2)
+  var finder = Finder.new(grid)
+  expect outcome(edit finder, grid, at(0, 6), [east], reach: 70) == (at(8, 3), 647, true, 0, 70)
+
+  grid.block(door)
+  expect outcome(edit finder, grid, at(0, 6), [east], reach: 70) == (at(5, 3), 437, false, 0, 280)
+  expect outcome(edit finder, grid, at(0, 6), [east], reach: 280) == (at(5, 3), 437, true, 0, 280)
+
+  grid.open(door)
+  expect outcome(edit finder, grid, at(0, 6), [east], reach: 70) == (at(8, 3), 647, true, 0, 70)
+}
+
+test "a wide unit stops at a narrow door, and is measured from its nearest cell" {
+  grid = Grid.parse(village, 2)
+  var finder = Finder.new(grid)
+  expect outcome(edit finder, grid, at(0, 5), [east], 2, 70) == (at(4, 3), 379, false, 0, 280)
+  expect outcome(edit finder, grid, at(0, 0), [Area { x: 5, y: 0 }]) == (at(5, 0), 350, true, 0, 0)
+  expect outcome(edit finder, grid, at(0, 0), [Area { x: 5, y: 0 }], 2)
+    == (at(4, 0), 280, true, 0, 0)
+}
+
+test "the shortest walk wins, and the first of the targets that tie is named" {
+  var grid = Grid.parse(village, 2)
+  var finder = Finder.new(grid)
+  beyond = Area { x: 7, y: 0 }
+  expect outcome(edit finder, grid, at(5, 0), [beyond, Area { x: 0, y: 0 }])
+    == (at(0, 0), 350, true, 1, 0)
+
+  tied = [beyond, Area { x: 1, y: 0 }, Area { x: 0, y: 0, width: 2 }]
+  expect outcome(edit finder, grid, at(5, 0), tied) == (at(1, 0), 280, true, 1, 0)
+
+  grid.block(door)
+  expect outcome(edit finder, grid, at(5, 0), [beyond, Area { x: 0, y: 6 }])
+    == (at(0, 6), 647, true, 1, 0)
+}
+
+test "bad targets are refused, and then a blocked start" {
+  grid = Grid.parse(village, 2)
+  var finder = Finder.new(grid)
+  expect finder.find_near(grid, at(2, 2), []) fails BadTargets.no_targets
+  expect finder.find_near(grid, at(2, 2), [west]) fails NoRoute.start_blocked
+  expect finder.find_near(grid, at(-1, Int.max_value()), [west]) fails NoRoute.start_blocked
+
+  start = each(at(0, 0), at(2, 2))
+  expect finder.find_near(grid, start, [
+    west,
+    Area { x: 11, y: 0, width: 2 },
+  ]) fails BadTargets.outside_map(1)
+  expect finder.find_near(grid, start, [
+    west,
+    Area { x: 4, y: 4, width: 0 },
+  ]) fails BadTargets.no_cells(1)
+  expect finder.find_near(grid, start, [Area { x: 40, y: 4, height: 0 }]) fails BadTargets.no_cells(
+    0
+  )
+
+  far = each(-1, 12, Int.min_value(), Int.max_value())
+  expect finder.find_near(grid, start, [
+    Area { x: far, y: 0 },
+    Area { x: 0, y: 0, width: 0 },
+  ]) fails BadTargets.outside_map(0)
+  expect finder.find_near(grid, start, [
+    Area { x: 0, y: far, height: 1 << 56 },
+  ]) fails BadTargets.outside_map(0)
+}
+
+test "misuse panics, even if the targets are bad too" {
+  sim.allow_panics(1)
+  (width, height, size) = each((5, 4, 1), (4, 5, 1), (4, 4, 3))
+  expect tasks.isolated(() => {
+    var finder = Finder.new(Grid.new(4, 4, 2))
+    finder.find_near(Grid.new(width, height, 2), at(0, 0), [], size).distance catch _ { 0 }
+  }) fails tasks.StopReport { .. }
+}
+
+test "every start and one-cell target on every map of nine cells" {
+  var finder = Finder.new(Grid.new(3, 3))
+  cells = List.filled_by(9, i => at(i % 3, i / 3))
+  reach = each(0, 70, 99, 140)
+  orders = cells.map(cell => Order { targets: [Area { x: cell.x, y: cell.y }], reach })
+  var arrivals = 0
+  for walls in 0..1 << 9 {
+    grid = Grid.filled_by(3, 3, cell => (walls >> (cell.y * 3 + cell.x)) & 1 == 1)
+    for start in cells {
+      if grid.fits(start, 1) {
+        arrivals += compare_near(edit finder, grid, start, orders, 1)
+      }
+    }
+  }
+
+  expect 0 < arrivals < 9 * 9 * 256  // Some arrive, and some don't.
+}
+
+fn any_area(edit rng: random.Rng, grid: Grid, longest: Int) -> Area {
+  (x, y) = (rng.below(grid.width), rng.below(grid.height))
+  width = rng.between(1, min(longest, grid.width - x))
+  Area { x, y, width, height: rng.between(1, min(longest, grid.height - y)) }
+}
+
+// It has pillars, buildings and long walls, and is often in several pieces.
+fn any_map(edit rng: random.Rng, width: Int, height: Int) -> Grid {
+  var grid = Grid.new(width, height, 3)
+  for _ in 0..width * height / (4 << rng.below(7)) { grid.block(any_area(edit rng, grid, 1)) }
+  for _ in 0..rng.below(6) { grid.block(any_area(edit rng, grid, 8)) }
+  for _ in 0..rng.below(8) {
+    wall = any_area(edit rng, grid, 200)
+    grid.block(if rng.chance(0.5) { Area { ..wall, width: 1 } } else { Area { ..wall, height: 1 } })
+  }
+
+  grid
+}
+
+fn any_order(edit rng: random.Rng, grid: Grid) -> Order {
+  count = if rng.chance(0.1) { rng.between(5, 14) } else { rng.between(1, 3) }
+  targets = List.filled_by(count, _ => any_area(edit rng, grid, rng.between(1, 5)))
+  Order { targets, reach: [0, 0, 70, 99, rng.below(300), rng.below(2_000)][rng.below(6)] }
+}
+
+test "one finder gives the plain answers on random maps, between edits and other searches" (
+  seed: u32,
+) {
+  var rng = random.new(seed)
+  (width, height) = [(30, 30), (90, 10), (10, 90), (7, 7)][rng.below(4)]
+  var grid = any_map(edit rng, width, height), finder = Finder.new(Grid.new(90, 90))
+  for size in 1..=3 {
+    start = at(rng.below(width - 2), rng.below(height - 2))
+    grid.open(Area { x: start.x, y: start.y, width: size, height: size })
+    orders = List.filled_by(3, _ => any_order(edit rng, grid))
+    _ = compare_near(edit finder, grid, start, orders, size)
+    _ = answers.compare(edit finder, grid, start, [at(rng.below(width), rng.below(height))], size)
+  }
+}
+
+fn whole_answer(edit finder: Finder, grid: Grid, start: Point, order: Order) -> Text {
+  answer = finder.find_near(grid, start, order.targets, 1, order.reach) catch e { return "{e}" }
+  "{answer.route.waypoints()} {answer.has_arrived} {answer.target} {answer.distance}"
+}
+
+test "used finders on several threads break ties as a new one does" {
+  var rng = random.new(5)
+  grid = Grid.filled_by(50, 50, cell => cell.x == 30 or (cell.x * 7 + cell.y * cell.y) % 13 == 0)
+  requests = List.filled_by(200, _ => (at(rng.below(50), rng.below(50)), any_order(edit rng, grid)))
+
+  var finders = List.filled_by(4, _ => Finder.new(grid))
+  var found = List.filled(200, Text())
+  parallel.each_index(4, k => {
+    for i, (start, order) in requests[k * 50..(k + 1) * 50] {
+      _ = finders[k].find(grid, start, at(i, 1)).cost catch _ { 0 }
+      found.chunk(k, 50)[i] = whole_answer(edit finders[k], grid, start, order)
+    }
+  })
+
+  expect found.count(answer => answer.contains("true")) > 40
+  expect found.count(answer => answer.contains("false")) > 10
+  for i, (start, order) in requests {
+    var fresh = Finder.new(grid)
+    expect found[i] == whole_answer(edit fresh, grid, start, order)
+  }
 }

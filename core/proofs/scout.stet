@@ -203,6 +203,7 @@ proof fn turn_keeps_to_the_wall(layer: Layer, run: Run, distance: Int, is_wall: 
   require is_wall or is_open(layer, here.wall(distance))
 
   claim run.leads_to(layer, here.turned(distance, is_wall), is_wall)
+  claim here.turned(distance, is_wall).is_corner(layer)
 
   prove is_open(layer, here.cell(distance - 1)) and not is_open(layer, here.wall(distance - 1))
 }
@@ -440,4 +441,132 @@ proof fn lap_cuts_off(scout: Scout, layer: Layer) {
       unit_stays_level(scout, layer, place, trail.origin, budget.cost)
     }
   }
+}
+
+// Why a scout always comes to a verdict. Each corner leads to one other and comes from one other,
+// so the first that it comes back to is the first that it turned.
+
+// A map has fewer stances than this.
+const max_stances = 1 << 35
+
+// This falls at every corner.
+pub spec fn Scout.fuel(self) -> Int {
+  opaque
+
+  claim result >= 0
+
+  if @verdict is not :unknown { return 0 }
+  corners = @trail.runs.size + if @first_corner is none { 0 } else { 1 }
+  max(@nearest, 0) * 2 * max_stances + max(max_stances + 2 - corners, 1)
+}
+
+// Whether a run could only have begun here, and not a cell earlier.
+spec fn Stance.is_corner(self, layer: Layer) -> Bool {
+  @is_beside_wall(layer) and (not is_open(layer, @cell(-1)) or is_open(layer, @wall(-1)))
+}
+
+spec fn Run.comes_before(self, layer: Layer, next: Stance) -> Bool {
+  opaque
+  @is_along_wall(layer)
+    and @start.is_corner(layer)
+    and next.hand() == @start.hand()
+    and next.last_cell(layer) == @start.cell(@length - 1)
+    and next.last_wall(layer) == @start.wall(@length - 1)
+}
+
+spec fn corner_at(runs: [Run], last: Stance, i: Int) -> Stance {
+  if 0 <= i < runs.size { runs[i].start } else { last }
+}
+
+// Whether these runs lead from `first` to `last`, by corners that are all different.
+spec fn is_chain(layer: Layer, runs: [Run], first: Stance, last: Stance) -> Bool {
+  opaque
+  corner_at(runs, last, 0) == first
+    and last.is_corner(layer)
+    and (every i in 0..runs.size { runs[i].comes_before(layer, corner_at(runs, last, i + 1)) })
+    and (every i in 0..runs.size { runs[i].start != last })
+    and every j in 0..runs.size {
+      every i in 0..j { runs[i].start != runs[j].start }
+    }
+}
+
+spec fn Scout.has_not_lapped(self, layer: Layer) -> Bool {
+  if @first_corner is some(first) {
+    is_chain(layer, @trail.runs, first, @stance)
+  } else {
+    @trail.runs.size == 0
+  }
+}
+
+proof fn corner_has_one_source(layer: Layer, a: Run, b: Run, next: Stance) {
+  require a.comes_before(layer, next), b.comes_before(layer, next)
+  claim a.start == b.start
+
+  prove a.start.is_on_column == b.start.is_on_column and a.start.side == b.start.side
+  prove a.start.step == b.start.step and a.start.line == b.start.line
+
+  if a.length < b.length {
+    prove b.start.cell(b.length - a.length - 1) == a.start.cell(-1)
+      and b.start.wall(b.length - a.length - 1) == a.start.wall(-1)
+  } else if b.length < a.length {
+    prove a.start.cell(a.length - b.length - 1) == b.start.cell(-1)
+      and a.start.wall(a.length - b.length - 1) == b.start.wall(-1)
+  }
+}
+
+proof fn chain_grows(
+  layer: Layer,
+  runs: [Run],
+  first: Stance,
+  run: Run,
+  next: Stance,
+  is_wall: Bool,
+) {
+  require is_chain(layer, runs, first, run.start), run.is_along_wall(layer)
+  require run.leads_to(layer, next, is_wall), next.is_corner(layer), next != first
+  claim is_chain(layer, runs + [run], first, next)
+
+  prove run.comes_before(layer, next)
+  prove every i in 0..runs.size { corner_at(runs, run.start, i + 1) != next } by {
+    prove runs[i].comes_before(layer, corner_at(runs, run.start, i + 1))
+    if corner_at(runs, run.start, i + 1) == next {
+      corner_has_one_source(layer, runs[i], run, next)
+    }
+  }
+
+  longer = runs + [run]
+  prove every i in 0..longer.size { longer[i].start != next } by {
+    if i > 0 { prove corner_at(runs, run.start, i - 1 + 1) != next }
+  }
+
+  prove every i in 0..longer.size {
+    longer[i].comes_before(layer, corner_at(longer, next, i + 1))
+  } by {
+    if i < runs.size {
+      prove corner_at(longer, next, i + 1) == corner_at(runs, run.start, i + 1)
+    }
+  }
+}
+
+spec fn Stance.number(self) -> Int {
+  (@line * 65_536 + @along) * 8
+    + (if @is_on_column { 4 } else { 0 })
+    + (if @step > 0 { 2 } else { 0 })
+    + (if @side > 0 { 1 } else { 0 })
+}
+
+proof fn chain_is_short(layer: Layer, runs: [Run], first: Stance, last: Stance) {
+  require is_chain(layer, runs, first, last)
+  claim runs.size <= max_stances
+
+  prove every i in 0..runs.size {
+    runs[i].start.is_aimed()
+      and 0 <= runs[i].start.along < 65_536
+      and 0 <= runs[i].start.line < 65_536
+  } by {
+    prove runs[i].comes_before(layer, corner_at(runs, last, i + 1))
+    open_place_is_on_map(layer, runs[i].start.cell(0))
+  }
+
+  pigeonhole_in_range(runs, run => run.start.number(), 0, max_stances)
 }
