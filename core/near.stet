@@ -84,9 +84,9 @@ fn go_in_reach(
   start: Point,
   targets: Targets,
 ) -> Bool {
-  query = Query { layer, goal: :near(targets) }
-  if query.goal.has(start.cell()) {
-    route.begin(start, 0)
+  end = targets.cheapest_end(start)
+  if not layer.rows.is_blocked(end.x, end.y) and direct.is_chosen(layer, start, end) {
+    go_directly(edit route, layer, start, end)
     return true
   }
 
@@ -95,6 +95,7 @@ fn go_in_reach(
   survey.advance(layer, targets, steps_per_turn)
   if survey.rules_out(targets) { return false }
 
+  query = Query { layer, goal: :near(targets) }
   search.begin(query, start.cell())
   loop {
     match search.advance(query, nodes_per_turn) {

@@ -2,7 +2,8 @@
 import ./bounds { Bounds, Distance, max_distance }
 import ./fan { Entries, Ray, lanes, no_entry }
 import ./geometry {
-  Area, Coordinate, Place, Point, Side, diagonal_cost, max_side, open_cost, straight_cost,
+  Area, Coordinate, Place, Point, Side, cost_across, diagonal_cost, max_side, open_cost,
+  straight_cost,
 }
 
 part proofs/targets
@@ -52,6 +53,34 @@ pub fn Targets.nearest_to(self, position: Point) -> (Size, Distance) {
   }
 
   (nearest, least)
+}
+
+// The position in reach that would be cheapest to get to, if nothing were blocked.
+pub fn Targets.cheapest_end(self, start: Point) -> Point {
+  proved require @are_valid() and @areas.size > 0 and start.is_in_range()
+
+  var end = start, least = Int.max_value()
+  for area in @areas {
+    bounds = @bounds_of(area)
+    if bounds.distance_from(start.x, start.y) - @reach >= least { continue }
+
+    // It tries each row that's in reach, and stops as far short in that row as it may.
+    edge = bounds.nearest_to(start)
+    (across, down) = ((start.x - edge.x).abs(), (start.y - edge.y).abs())
+    for aside in 0..min(down, @reach / straight_cost) + 1 {
+      short = min(across, @steps_in_reach(aside))
+      cost = cost_across(across - short, down - aside)
+      if cost < least {
+        least = cost
+        end = Point {
+          x: if start.x < edge.x { edge.x - short } else { edge.x + short },
+          y: if start.y < edge.y { edge.y - aside } else { edge.y + aside },
+        }
+      }
+    }
+  }
+
+  end
 }
 
 // How far along the ray each of its first `count` lanes comes into reach, if no wall stops it.

@@ -103,6 +103,15 @@ test "the shortest walk wins, and the first of the targets that tie is named" {
     == (at(0, 6), 647, true, 1, 0)
 }
 
+test "on open ground, every reach gets the cheapest way into it" {
+  grid = Grid.new(14, 14, 2)
+  var finder = Finder.new(grid)
+  targets = [Area { x: 12, y: 10, width: 2 }, Area { x: 9, y: 13 }]
+  orders = List.filled_by(130, i => Order { targets, reach: 7 * i })
+  start = each(at(0, 0), at(2, 0), at(12, 0), at(0, 7))
+  expect compare_near(edit finder, grid, start, orders, each(1, 2)) == orders.size
+}
+
 test "bad targets are refused, and then a blocked start" {
   grid = Grid.parse(village, 2)
   var finder = Finder.new(grid)
