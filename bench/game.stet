@@ -137,15 +137,20 @@ fn Game.any_cell(edit self) -> Point {
   Point { x: @rng.below(@grid.width), y: @rng.below(@grid.height) }
 }
 
-fn Game.is_in_district(self, cell: Point) -> Bool { min(cell.x, cell.y) >= @grid.width / 2 }
+pub fn Game.is_in_district(self, cell: Point) -> Bool { min(cell.x, cell.y) >= @grid.width / 2 }
+
+pub fn Game.huts(self) -> List<Area> {
+  doors = @hut_doors.open + @hut_doors.shut
+  doors.map(door => Area { x: door.x - 1, y: door.y, width: hut_side, height: hut_side })
+}
 
 // The top left cell of the hut that covers this cell.
-fn Game.hut_at(self, cell: Point) -> Point? {
+pub fn Game.hut_at(self, cell: Point) -> Point? {
   (across, down) = ((cell.x - 40).floor_mod(hut_spacing), (cell.y - 40).floor_mod(hut_spacing))
   if max(across, down) < hut_side { Point { x: cell.x - across, y: cell.y - down } } else { none }
 }
 
-fn Game.is_in_shut_hut(self, cell: Point) -> Bool {
+pub fn Game.is_in_shut_hut(self, cell: Point) -> Bool {
   hut = @hut_at(cell) else return false
   @grid.is_blocked(Point { x: hut.x + 1, y: hut.y })
 }

@@ -1,21 +1,11 @@
 // Times a frame in which 500 characters each ask for a route, on one core.
 import bitpaths { Area, Finder, Grid, Point }
 import random
+import ./timing { best_time }
 import ./worlds { Request, Terrain }
 
 const side = 1_024
 const characters = 500
-
-fn best_time<E>(work: fn() fails E) -> Duration fails E {
-  var best = 24h
-  for _ in 0..5 {
-    start = Clock.monotonic()
-    work()
-    best = min(best, Clock.monotonic() - start)
-  }
-
-  best
-}
 
 fn time_frame(name: Str, grid: Grid, requests: [Request]) {
   var finder = Finder.new(grid), total_cost = 0, unreachable = 0
