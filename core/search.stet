@@ -52,6 +52,20 @@ pub simd fn Search.begin(edit self, query: Query, start: Cell) {
   claim @nodes.width == old @nodes.width and @nodes.height == old @nodes.height
   claim @is_under_way(query) and @nodes.log.start == place_of(start)
 
+  match query.goal {
+    :at(cell) => @expand_start(Query { ..query, goal: :at(cell) }, start)
+    :near(targets) => @expand_start(Query { ..query, goal: :near(targets) }, start)
+  }
+}
+
+inline fn Search.expand_start(edit self, query: Query, start: Cell) {
+  proved require query.layer.rows.length <= @nodes.width and query.layer.rows.count <= @nodes.height
+  proved require is_open(query.layer, place_of(start))
+    and query.goal.suits(query.layer)
+    and not query.goal.zone().has(place_of(start))
+  claim @nodes.width == old @nodes.width and @nodes.height == old @nodes.height
+  claim @is_under_way(query) and @nodes.log.start == place_of(start)
+
   @nodes.restart(query.layer, start, query.goal)
 
   // The start jumps in all eight directions. Their order decides between routes that tie.
@@ -88,6 +102,25 @@ pub type Progress = found(u32) | exhausted | unfinished
 
 // Expands up to `count` more nodes.
 pub simd fn Search.advance(edit self, query: Query, count: Size) -> Progress {
+  proved require @is_under_way(query)
+  claim @nodes.has_same_task(old @nodes)
+  claim match result {
+    :found(id) => @nodes.is_expanding(query.layer)
+      and id == @nodes.log.id
+      and @nodes.log.goal.has(@nodes.log.from)
+    :exhausted => @nodes.trip(query.layer).is_hopeless()
+    :unfinished =>
+      @is_under_way(query) and @nodes.log.unexpanded() <= old @nodes.log.unexpanded() - count
+  }
+
+  // Each kind of goal gets its own copy of the search, so that neither slows the other down.
+  match query.goal {
+    :at(cell) => @expand_nodes(Query { ..query, goal: :at(cell) }, count)
+    :near(targets) => @expand_nodes(Query { ..query, goal: :near(targets) }, count)
+  }
+}
+
+inline fn Search.expand_nodes(edit self, query: Query, count: Size) -> Progress {
   proved require @is_under_way(query)
   claim @nodes.has_same_task(old @nodes)
   claim match result {
