@@ -1,7 +1,7 @@
 // Times a frame in which 500 characters each ask to go near some targets, on one core. It prints
 // what was answered, which every build has to agree on, and logs the times.
 //
-// Usage: near [TERRAIN]
+// Usage: near [TERRAIN [ERRAND]]
 import bitpaths { Area, Finder, Grid, Point, Side, straight_cost }
 import random
 import ./game { Game }
@@ -83,10 +83,10 @@ fn time_trips(name: Str, edit finder: Finder, grid: Grid, trips: [Request]) {
   Log.line("{name}, by find to the same positions: {time}")
 }
 
-fn time_terrain(terrain: Terrain) {
+fn time_terrain(terrain: Terrain, errands: [Errand]) {
   world = Game.new(terrain, 1_024, 1)
   var finder = Finder.new(world.grid), rng = random.new(1)
-  for errand in Errand.all {
+  for errand in errands {
     for range in [64, 1_024] {
       if errand is :nearest_of_50 and range == 64 { continue }
       name = "{terrain.name}, {errand.name}, within {range}"
@@ -98,7 +98,8 @@ fn time_terrain(terrain: Terrain) {
 
 fn main() {
   args = Env.args()
+  errands = Errand.all.filter(errand => args.size < 2 or args[1] == errand.name)
   for terrain in Terrain.all {
-    if args.is_empty() or args[0] == terrain.name { time_terrain(terrain) }
+    if args.is_empty() or args[0] == terrain.name { time_terrain(terrain, errands) }
   }
 }

@@ -224,6 +224,13 @@ pub inline fn Ray.scan_to(self, lines: Lines, count: Int, entries: Entries) -> S
   claim every k in 0..count { @is_jump(lines, k, result[k], @along(entries[k]), @line(k)) }
 
   var stops = @scan_for_walls(lines, count)
+  var has_entry: u8 = 0
+  for k in 0..lanes {
+    has_entry |= if entries[k] != no_entry { u8(1) << k } else { 0 }
+  }
+
+  if has_entry == 0 { return stops }
+
   for k in 0..count {
     invariant every j in 0..k { @is_jump(lines, j, stops[j], @along(entries[j]), @line(j)) }
     invariant every j in k..count { @is_first_stop(lines, j, stops[j]) }

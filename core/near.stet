@@ -67,16 +67,27 @@ fn check_targets(grid: Grid, areas: [Area]) fails BadTargets {
 
 // If the unit can't get in reach, the survey says how near it can get, and that becomes its reach.
 fn go_near(edit search: Search, edit route: Route, layer: Layer, start: Point, targets: Targets) {
+  if try_directly(edit route, layer, start, targets) { return }
+
   var survey = Survey.new(layer, start, targets)
-  if go_in_reach(edit search, edit route, edit survey, layer, start, targets) { return }
+  if search_near(edit search, edit route, edit survey, layer, start, targets) { return }
 
   survey.finish(layer, targets)
   widened = Targets { ..targets, reach: survey.least }
-  _ = go_in_reach(edit search, edit route, edit survey, layer, start, widened)
+  if try_directly(edit route, layer, start, widened) { return }
+  _ = search_near(edit search, edit route, edit survey, layer, start, widened)
+}
+
+// Returns whether the way was clear.
+fn try_directly(edit route: Route, layer: Layer, start: Point, targets: Targets) -> Bool {
+  end = targets.cheapest_end(start)
+  if layer.rows.is_blocked(end.x, end.y) or not direct.is_chosen(layer, start, end) { return false }
+  go_directly(edit route, layer, start, end)
+  true
 }
 
 // Returns whether it found a route. The survey takes turns with the search, in case there's none.
-fn go_in_reach(
+fn search_near(
   edit search: Search,
   edit route: Route,
   edit survey: Survey,
@@ -84,15 +95,8 @@ fn go_in_reach(
   start: Point,
   targets: Targets,
 ) -> Bool {
-  end = targets.cheapest_end(start)
-  if not layer.rows.is_blocked(end.x, end.y) and direct.is_chosen(layer, start, end) {
-    go_directly(edit route, layer, start, end)
-    return true
-  }
-
-  // A search slows down with each target that it has to look at, so the survey gets longer turns.
-  steps_per_turn = 128 + 16 * targets.areas.size
-  survey.advance(layer, targets, steps_per_turn)
+  // The survey goes first, since one turn is often enough for a wall or a shut door.
+  survey.advance(layer, targets, steps_per_turn(targets))
   if survey.rules_out(targets) { return false }
 
   query = Query { layer, goal: :near(targets) }
@@ -107,7 +111,11 @@ fn go_in_reach(
       :unfinished => {}
     }
 
-    survey.advance(layer, targets, steps_per_turn)
+    survey.advance(layer, targets, steps_per_turn(targets))
     if survey.rules_out(targets) { return false }
   }
 }
+
+// This only affects speed. A search slows down with each target that it has to look at, so the
+// survey gets longer turns.
+fn steps_per_turn(searched: Targets) -> Size { corners_per_turn + 16 * searched.areas.size }
