@@ -13,6 +13,7 @@ import ./route { Route, leads, leg_extends_path }
 import ./rules { is_walk, path_is_a_walk, walk_cost, walk_reaches }
 import ./scout { Scout }
 import ./search { Query, Search }
+import ./shortlist { Shortlist, shortlist_size }
 import ./survey { Survey }
 import ./targets { Targets }
 

@@ -86,7 +86,7 @@ fn try_directly(edit route: Route, layer: Layer, start: Point, targets: Targets)
   true
 }
 
-// Returns whether it found a route. The survey takes turns with the search, in case there's none.
+// Returns whether it found a route.
 fn search_near(
   edit search: Search,
   edit route: Route,
@@ -96,26 +96,46 @@ fn search_near(
   targets: Targets,
 ) -> Bool {
   // The survey goes first, since one turn is often enough for a wall or a shut door.
-  survey.advance(layer, targets, steps_per_turn(targets))
-  if survey.rules_out(targets) { return false }
+  survey.advance(layer, targets, corners_per_turn)
+  if targets.areas.size > shortlist_size {
+    shortlist = Shortlist.new(targets, start)
+    few = Targets { ..targets, areas: shortlist.areas }
+    if run_near(edit search, edit survey, layer, start, targets, few, shortlist.horizon)
+        is some(last) {
+      search.nodes.trace(layer, last, edit route)
+      return true
+    }
+  }
 
-  query = Query { layer, goal: :near(targets) }
+  last = run_near(edit search, edit survey, layer, start, targets, targets, Int.max_value())
+    else return false
+  search.nodes.trace(layer, last, edit route)
+  true
+}
+
+// Returns the last node of a cheapest route to the `chosen` targets, if it costs no more than
+// `limit`. The survey of them all takes turns with the search, in case there's no route.
+fn run_near(
+  edit search: Search,
+  edit survey: Survey,
+  layer: Layer,
+  start: Point,
+  targets: Targets,
+  chosen: Targets,
+  limit: Int,
+) -> u32? {
+  if survey.rules_out(targets) { return none }
+  query = Query { layer, goal: :near(chosen) }
   search.begin(query, start.cell())
   loop {
     match search.advance(query, nodes_per_turn) {
-      :found(last) => {
-        search.nodes.trace(layer, last, edit route)
-        return true
-      }
-      :exhausted => return false
-      :unfinished => {}
+      :found(last) => return if search.nodes.lowest() <= limit { last } else { none }
+      :exhausted => return none
+      :unfinished => if search.nodes.lowest() > limit { return none }
     }
 
-    survey.advance(layer, targets, steps_per_turn(targets))
-    if survey.rules_out(targets) { return false }
+    // A search slows down with each target that it has to look at, so the survey gets longer turns.
+    survey.advance(layer, targets, corners_per_turn + 16 * chosen.areas.size)
+    if survey.rules_out(targets) { return none }
   }
 }
-
-// This only affects speed. A search slows down with each target that it has to look at, so the
-// survey gets longer turns.
-fn steps_per_turn(searched: Targets) -> Size { corners_per_turn + 16 * searched.areas.size }

@@ -102,6 +102,9 @@ pub inline fn Nodes.priority_of(self, id: u32) -> Int {
   @queue.priority_of(id)
 }
 
+// No route that it has yet to find costs less.
+pub inline fn Nodes.lowest(self) -> Int { @queue.lowest }
+
 // Chooses the next node to expand.
 pub inline fn Nodes.pop(edit self, _layer: Layer) -> u32? {
   proved require @is_expanding(_layer)

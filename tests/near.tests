@@ -112,6 +112,20 @@ test "on open ground, every reach gets the cheapest way into it" {
   expect compare_near(edit finder, grid, start, orders, each(1, 2)) == orders.size
 }
 
+test "a target that looks far away is found, behind a crowd that looks nearer" {
+  var grid = Grid.new(40, 30)
+  grid.block(Area { x: 20, y: 0, height: each(8, 29, 30) })
+  var finder = Finder.new(grid)
+  crowd = List.filled_by(each(5, 6, 7, 300), i => Area { x: 22 + i % 3, y: i / 3 % 4 })
+  orders = List.filled_by(19, x => {
+    var targets = copy crowd
+    targets.insert(x % 6, Area { x, y: x })
+    Order { targets, reach: x % 2 * 100 }
+  })
+
+  expect compare_near(edit finder, grid, at(19, 0), orders, 1) == orders.size
+}
+
 test "bad targets are refused, and then a blocked start" {
   grid = Grid.parse(village, 2)
   var finder = Finder.new(grid)
@@ -189,7 +203,7 @@ fn any_map(edit rng: random.Rng, width: Int, height: Int) -> Grid {
 }
 
 fn any_order(edit rng: random.Rng, grid: Grid) -> Order {
-  count = if rng.chance(0.1) { rng.between(5, 14) } else { rng.between(1, 3) }
+  count = if rng.chance(0.3) { rng.between(5, 14) } else { rng.between(1, 3) }
   targets = List.filled_by(count, _ => any_area(edit rng, grid, rng.between(1, 5)))
   Order { targets, reach: [0, 0, 70, 99, rng.below(300), rng.below(2_000)][rng.below(6)] }
 }
