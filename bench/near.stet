@@ -10,7 +10,9 @@ import ./worlds { Request, Terrain }
 
 const characters = 500
 
-type Errand = one_building | nearest_of_50 | shut_door | click_on_a_wall
+type Errand = one_building | nearest_of_50 | shut_door | click_on_a_wall | one_of_50_walls
+
+fn Errand.has_50_targets(self) -> Bool { self is :nearest_of_50 | :one_of_50_walls }
 
 data Order { start: Point, targets: List<Area>, unit_size: Side, reach: Int }
 
@@ -25,7 +27,7 @@ fn orders_for(world: Game, errand: Errand, range: Int, edit rng: random.Rng) -> 
 
     hut = huts[rng.below(huts.size)]
     inside = Point { x: hut.x + rng.between(1, 10), y: hut.y + rng.between(1, 10) }
-    if errand is not :nearest_of_50 {
+    if not errand.has_50_targets() {
       if max((inside.x - start.x).abs(), (inside.y - start.y).abs()) > range { continue }
       if world.is_in_district(inside) != world.is_in_district(start) { continue }
       if errand is :shut_door and not world.is_in_shut_hut(inside) { continue }
@@ -35,6 +37,7 @@ fn orders_for(world: Game, errand: Errand, range: Int, edit rng: random.Rng) -> 
     targets: List<Area> = match errand {
       :one_building => [hut]
       :nearest_of_50 => copy huts[..50]
+      :one_of_50_walls => huts[..50].map(each => Area { ..each, width: 1 })
       :shut_door => [Area { x: inside.x, y: inside.y }]
       :click_on_a_wall => [Area { x: hut.x, y: inside.y }]
     }
@@ -88,7 +91,7 @@ fn time_terrain(terrain: Terrain, errands: [Errand]) {
   var finder = Finder.new(world.grid), rng = random.new(1)
   for errand in errands {
     for range in [64, 1_024] {
-      if errand is :nearest_of_50 and range == 64 { continue }
+      if errand.has_50_targets() and range == 64 { continue }
       name = "{terrain.name}, {errand.name}, within {range}"
       trips = time_orders(name, edit finder, world.grid, orders_for(world, errand, range, edit rng))
       time_trips(name, edit finder, world.grid, trips)

@@ -316,6 +316,37 @@ inline fn Lines.store(edit self, strip: Int, y: Int, word: u64) {
   bits = (bits & ~(u64(1) << (strip & 63))) | (u64(word != 0 and not is_edge) << (strip & 63))
 }
 
+// Whether every cell of an area is blocked.
+pub fn Lines.is_solid(self, area: Area) -> Bool {
+  require 0 <= area.x <= @length - area.width, 0 <= area.y <= @count - area.height
+  claim if result {
+    every x: Int {
+      every y: Int { not area.has(x, y) or @has_wall(x, y) }
+    }
+  }
+
+  end = area.x + area.width
+  for strip in area.x >> 6..end.ceil_div(64) {
+    mask = bits_between(max(area.x - strip * 64, 0), min(end - strip * 64, 64))
+    for y in area.y..area.y + area.height {
+      invariant every x: Int {
+        every line: Int {
+          if area.has(x, line) and (x >> 6 < strip or x >> 6 == strip and line < y) {
+            @has_wall(x, line)
+          }
+        }
+      }
+
+      word = @words[@index(strip, y)]
+      prove word == @word(strip, y)
+      proof word_has_cells(self, strip, y)
+      if with_bits(word, mask, true) != word { return false }
+    }
+  }
+
+  true
+}
+
 pub fn Lines.fill(edit self, area: Area, is_blocked: Bool) {
   require 0 <= area.x <= @length - area.width, 0 <= area.y <= @count - area.height
   claim @length == old @length and @count == old @count

@@ -67,27 +67,16 @@ fn check_targets(grid: Grid, areas: [Area]) fails BadTargets {
 
 // If the unit can't get in reach, the survey says how near it can get, and that becomes its reach.
 fn go_near(edit search: Search, edit route: Route, layer: Layer, start: Point, targets: Targets) {
-  if try_directly(edit route, layer, start, targets) { return }
-
   var survey = Survey.new(layer, start, targets)
-  if search_near(edit search, edit route, edit survey, layer, start, targets) { return }
+  if go_in_reach(edit search, edit route, edit survey, layer, start, targets) { return }
 
   survey.finish(layer, targets)
   widened = Targets { ..targets, reach: survey.least }
-  if try_directly(edit route, layer, start, widened) { return }
-  _ = search_near(edit search, edit route, edit survey, layer, start, widened)
-}
-
-// Returns whether the way was clear.
-fn try_directly(edit route: Route, layer: Layer, start: Point, targets: Targets) -> Bool {
-  end = targets.cheapest_end(start)
-  if layer.rows.is_blocked(end.x, end.y) or not direct.is_chosen(layer, start, end) { return false }
-  go_directly(edit route, layer, start, end)
-  true
+  _ = go_in_reach(edit search, edit route, edit survey, layer, start, widened)
 }
 
 // Returns whether it found a route.
-fn search_near(
+fn go_in_reach(
   edit search: Search,
   edit route: Route,
   edit survey: Survey,
@@ -95,8 +84,14 @@ fn search_near(
   start: Point,
   targets: Targets,
 ) -> Bool {
+  end = targets.cheapest_end(start)
+  if not layer.rows.is_blocked(end.x, end.y) and direct.is_chosen(layer, start, end) {
+    go_directly(edit route, layer, start, end)
+    return true
+  }
+
   // The survey goes first, since one turn is often enough for a wall or a shut door.
-  survey.advance(layer, targets, corners_per_turn)
+  survey.advance(layer, targets, corners_per_turn + targets.areas.size)
   if targets.areas.size > shortlist_size {
     shortlist = Shortlist.new(targets, start)
     few = Targets { ..targets, areas: shortlist.areas }

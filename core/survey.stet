@@ -1,7 +1,7 @@
 // Finds out how near a unit can get to any of its targets, by sending a scout to each in turn.
 import ./bounds { max_distance }
 import ./cheapest { Budget }
-import ./geometry { Area, Place, Point }
+import ./geometry { Area, Place, Point, straight_cost }
 import ./layer { Layer }
 import ./paths { can_reach, is_open }
 import ./scout { Scout, Visit, is_parted }
@@ -11,19 +11,19 @@ part proofs/survey
 
 pub type Survey {
   start: Point,
-  scout: Scout,
-  finished: Size = 0,  // The scout is on its way to the target after these.
+  first: Size = 0,  // The target that looks nearest swaps places with the first in the list.
+  finished: Size = 0,
+  scout: Scout? = none,  // It's on its way to the target after those.
   // The least distance from a target that any scout has come back with.
   pub readonly least: Int = max_distance,
   pub readonly best: ProofOnly<Visit>,
 }
 
-pub fn Survey.new(layer: Layer, start: Point, targets: Targets) -> Survey {
-  proved require is_open(layer, start.place()) and targets.are_valid() and targets.areas.size > 0
-  claim result.is_true_to(layer, start.place(), targets)
+pub fn Survey.new(_layer: Layer, start: Point, _targets: Targets) -> Survey {
+  proved require is_open(_layer, start.place()) and _targets.suit(_layer)
+  claim result.is_true_to(_layer, start.place(), _targets)
 
-  scout = Scout.new(layer, start, targets.bounds_of(targets.areas[0]))
-  Survey { start, scout, best: proof_only(Visit { place: start.place(), cost: 0 }) }
+  Survey { start, best: proof_only(Visit { place: start.place(), cost: 0 }) }
 }
 
 // It stops early if a scout comes into reach.
@@ -57,7 +57,7 @@ pub fn Survey.finish(edit self, layer: Layer, targets: Targets) {
 
   while not @is_over(targets) {
     invariant @is_true_to(layer, start, targets)
-    decreases (targets.areas.size - @finished, @scout.fuel())
+    decreases (targets.areas.size - @finished, @fuel())
 
     @step(layer, targets)
   }
@@ -68,18 +68,31 @@ fn Survey.step(edit self, layer: Layer, targets: Targets) {
   spec start = old @start.place()
   proved require @is_true_to(layer, start, targets) and not @is_over(targets)
   claim @is_true_to(layer, start, targets) and @least <= old @least
-  claim @finished > old @finished
-    or @finished == old @finished and @scout.fuel() < (old @scout).fuel()
+  claim @finished > old @finished or @finished == old @finished and @fuel() < (old self).fuel()
 
-  if @scout.verdict is :unknown and @scout.nearest > targets.reach {
-    @scout.advance(layer, 1)
+  if edit @scout is some(scout) {
+    if scout.verdict is :unknown and scout.nearest > targets.reach {
+      scout.advance(layer, 1)
+      return
+    }
+
+    @best = proof_only(if scout.nearest < @least { scout.best() } else { @best })
+    @least = min(@least, scout.nearest)
+    (@scout, @finished) = (none, @finished + 1)
     return
   }
 
-  @best = proof_only(if @scout.nearest < @least { @scout.best() } else { @best })
-  @least = min(@least, @scout.nearest)
-  @finished += 1
-  if not @is_over(targets) {
-    @scout = Scout.new(layer, @start, targets.bounds_of(targets.areas[@finished]))
+  if @finished == 0 { @first = targets.nearest_to(@start).0 }
+  area = targets.areas[in_turn(@first, @finished)]
+
+  // Once the unit can get beside one target, a solid building needs no visit.
+  if @least <= straight_cost and layer.rows.is_solid(area.reached_by(targets.unit_size)) {
+    @finished += 1
+  } else {
+    @scout = Scout.new(layer, @start, targets.bounds_of(area))
   }
+}
+
+fn in_turn(first: Size, turn: Size) -> Size {
+  if turn == 0 { first } else if turn == first { 0 } else { turn }
 }

@@ -5,6 +5,7 @@ import ./geometry {
   Area, Coordinate, Place, Point, Side, cost_across, diagonal_cost, max_side, open_cost,
   straight_cost,
 }
+import ./layer { Layer }
 
 part proofs/targets
 

@@ -126,6 +126,24 @@ test "a target that looks far away is found, behind a crowd that looks nearer" {
   expect compare_near(edit finder, grid, at(19, 0), orders, 1) == orders.size
 }
 
+test "a unit overlaps the last of several buildings, if one position in it is open" {
+  var grid = Grid.new(200, 9, 2), finder = Finder.new(grid)
+  buildings = [Area { x: 3, y: 2, width: 4, height: 4 }, Area { x: 60, y: 2, width: 70, height: 4 }]
+  for building in buildings { grid.block(building) }
+  size = each(1, 2)
+  expect outcome(edit finder, grid, at(0, 0), buildings, size).2 == false
+
+  grid.open(Area {
+    x: each(61, 63, 64, 128, 130) - size,
+    y: each(3 - size, 5),
+    width: size,
+    height: size,
+  })
+
+  expect compare_near(edit finder, grid, at(0, 0), [Order { targets: buildings, reach: 0 }], size)
+    == 1
+}
+
 test "bad targets are refused, and then a blocked start" {
   grid = Grid.parse(village, 2)
   var finder = Finder.new(grid)

@@ -24,8 +24,7 @@ pub spec fn Survey.is_true_to(self, layer: Layer, start: Place, targets: Targets
   (areas, size) = (targets.areas, targets.unit_size)
   @start.place() == start
     and is_open(layer, start)
-    and targets.are_valid()
-    and areas.size > 0
+    and targets.suit(layer)
     and @finished <= areas.size
     and 0 <= @least <= max_distance
     and (@finished == 0) == (@least == max_distance)
@@ -33,6 +32,12 @@ pub spec fn Survey.is_true_to(self, layer: Layer, start: Place, targets: Targets
     and least_distance(areas, size, @best.place) <= @least
     and (@least <= targets.reach
       or is_nearest(layer, start, areas[..@finished], size, @least)
-        and (@finished == areas.size
-          or @scout.is_between(layer, start, targets.bounds_of(areas[@finished]))))
+        and if @scout is some(scout) {
+          @finished < areas.size
+            and scout.is_between(layer, start, targets.bounds_of(areas[@finished]))
+        })
+}
+
+spec fn Survey.fuel(self) -> Int {
+  if @scout is some(scout) { scout.fuel() } else { 1 << 64 }
 }

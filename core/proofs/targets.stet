@@ -9,6 +9,13 @@ pub spec fn Targets.are_valid(self) -> Bool {
   @reach < max_distance and every area in @areas { is_target(area) }
 }
 
+// Whether there are some, and they're all on this layer's map.
+pub spec fn Targets.suit(self, layer: Layer) -> Bool {
+  @are_valid() and @areas.size > 0 and every area in @areas {
+    area.x + area.width <= layer.rows.length and area.y + area.height <= layer.rows.count
+  }
+}
+
 pub spec fn distance_to(area: Area, size: Int, place: Place) -> Int {
   across = max(max(area.x - size + 1 - place.x, place.x - (area.x + area.width - 1)), 0)
   down = max(max(area.y - size + 1 - place.y, place.y - (area.y + area.height - 1)), 0)
