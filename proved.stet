@@ -1,7 +1,8 @@
-// This file is only here for its proofs, and the package's users can't import it. Finder.find lends
-// its route, so it can't have claims of its own. They're made here, of a caller.
-import ./bitpaths { Finder, Grid, NoRoute, Point, Side }
-import ./core/rules { is_walk, walk_cost }
+// This file is only here for its proofs, and the package's users can't import it. A finder lends
+// its answers, so find and find_near can't have claims of their own. They're made here, of a
+// caller.
+import ./bitpaths { Area, BadTargets, Finder, Grid, NoRoute, Point, Reach, Side }
+import ./core/rules { are_good_targets, distance, is_first_nearest, is_walk, walk_cost }
 
 pub data Answer { cost: Int, waypoints: List<Point> }
 
@@ -82,4 +83,142 @@ pub fn count_waypoints(
 
   route = finder.find(grid, start, goal, size)
   route.waypoints().size
+}
+
+pub data NearAnswer {
+  cost: Int,
+  waypoints: List<Point>,
+  end: Point,
+  has_arrived: Bool,
+  target: Int,
+  distance: Int,
+}
+
+// These too hold whatever the finder was used for before, and however the grid has been edited.
+pub fn find_approach(
+  edit finder: Finder,
+  grid: Grid,
+  start: Point,
+  targets: [Area],
+  size: Side,
+  reach: Reach,
+) -> NearAnswer fails BadTargets | NoRoute {
+  require size <= grid.max_unit_size
+
+  // The unit can walk its waypoints, for the cost that it's told.
+  claim if succeeds {
+    is_walk(grid, size, result.waypoints, start, result.end)
+      and walk_cost(result.waypoints) == result.cost
+  }
+
+  // It's told the truth about where they end.
+  claim if succeeds {
+    is_first_nearest(size, result.end, targets, result.target)
+      and result.distance == distance(size, result.end, targets[result.target])
+      and result.has_arrived == (result.distance <= reach)
+  }
+
+  // If it hasn't arrived, no walk ends in reach, or any nearer to a target.
+  claim if succeeds and not result.has_arrived {
+    every other: List<Point> {
+      every end: Point {
+        if is_walk(grid, size, other, start, end) {
+          every target in targets { distance(size, end, target) >= result.distance > reach }
+        }
+      }
+    }
+  }
+
+  // No cheaper walk ends in reach, or as near to a target.
+  claim if succeeds {
+    every other: List<Point> {
+      every end: Point {
+        if is_walk(grid, size, other, start, end) and walk_cost(other) < result.cost {
+          every target in targets { distance(size, end, target) > max(reach, result.distance) }
+        }
+      }
+    }
+  }
+
+  // It only fails for bad targets, or else for a blocked start.
+  claim succeeds
+    == (are_good_targets(grid, targets) and grid.has_room(start.x, start.y, size, size))
+  claim (fails BadTargets) == not are_good_targets(grid, targets)
+  claim fails BadTargets or fails NoRoute.start_blocked or succeeds
+
+  answer = finder.find_near(grid, start, targets, size, reach)
+  waypoints = answer.route.waypoints()
+  NearAnswer {
+    cost: answer.route.cost,
+    waypoints: copy waypoints,
+    end: waypoints[waypoints.size - 1],
+    has_arrived: answer.has_arrived,
+    target: answer.target,
+    distance: answer.distance,
+  }
+}
+
+// It only panics if it's misused, and leaves its finder fit for all the maps that it was.
+pub fn find_distance(
+  edit finder: Finder,
+  grid: Grid,
+  start: Point,
+  targets: [Area],
+  size: Side,
+  reach: Reach,
+) -> Int fails BadTargets | NoRoute {
+  proved require size <= grid.max_unit_size and finder.covers(grid.width, grid.height)
+  claim never panics
+  claim never allocates
+  claim every width: Side {
+    every height: Side {
+      if (old finder).covers(width, height) { finder.covers(width, height) }
+    }
+  }
+
+  finder.find_near(grid, start, targets, size, reach).distance
+}
+
+// A check on the rule for distances: it's the least cost between a cell under the unit and one of
+// the target's, at 70 and 99 a step.
+pub proof fn distance_is_between_nearest_cells(size: Side, position: Point, target: Area) {
+  spec least = distance(size, position, target)
+
+  require target.width > 0, target.height > 0
+
+  claim every cells: CellPair {
+    if cells.joins(size, position, target) { cells.cost() >= least }
+  }
+
+  claim any cells: CellPair {
+    cells.joins(size, position, target) and cells.cost() == least
+  }
+
+  (x, y) = (
+    min(max(target.x, position.x), position.x + size - 1),
+    min(max(target.y, position.y), position.y + size - 1),
+  )
+  nearest = CellPair {
+    x,
+    y,
+    target_x: min(max(x, target.x), target.x + target.width - 1),
+    target_y: min(max(y, target.y), target.y + target.height - 1),
+  }
+
+  prove nearest.joins(size, position, target) and nearest.cost() == least
+}
+
+spec data CellPair { x: Int, y: Int, target_x: Int, target_y: Int }
+
+spec fn CellPair.joins(self, size: Int, position: Point, target: Area) -> Bool {
+  position.x <= @x < position.x + size
+    and position.y <= @y < position.y + size
+    and target.x <= @target_x < target.x + target.width
+    and target.y <= @target_y < target.y + target.height
+}
+
+spec fn CellPair.cost(self) -> Int {
+  (across, down) = (max(@x - @target_x, @target_x - @x), max(@y - @target_y, @target_y - @y))
+  diagonal_steps = min(across, down)
+  99 * diagonal_steps + 70 * (across + down - 2 * diagonal_steps)
 }

@@ -13,6 +13,8 @@ pub type Distance = Int where 0 <= it <= max_distance
 pub data Bounds { left: Edge, top: Edge, right: Coordinate, bottom: Coordinate }
 
 pub inline fn Bounds.of(cell: Point) -> Bounds {
+  proved require cell.is_in_range()
+
   Bounds { left: cell.x, top: cell.y, right: cell.x, bottom: cell.y }
 }
 

@@ -224,8 +224,18 @@ pub inline fn Ray.scan_to(self, lines: Lines, count: Int, entries: Entries) -> S
   claim every k in 0..count { @is_jump(lines, k, result[k], @along(entries[k]), @line(k)) }
 
   var stops = @scan_for_walls(lines, count)
+  prove every k in 0..count {
+    if lines.has_wall(@along(entries[k]), @line(k)) {
+      @is_jump(lines, k, stops[k], @along(entries[k]), @line(k))
+    }
+  } by {
+    blocked_goal_changes_nothing(self, lines, k, stops[k], @along(entries[k]))
+  }
+
   var has_entry: u8 = 0
   for k in 0..lanes {
+    invariant has_entry != 0 or every j in 0..k { entries[j] == no_entry }
+
     has_entry |= if entries[k] != no_entry { u8(1) << k } else { 0 }
   }
 
@@ -240,6 +250,8 @@ pub inline fn Ray.scan_to(self, lines: Lines, count: Int, entries: Entries) -> S
       proof goal_may_come_first(self, lines, k, stops[k], entries[k])
       at_goal = (u64(entries[k]) << turns_width) | @turn()
       if stops[k] == 0 or stops[k] > at_goal { stops[k] = at_goal }
+    } else {
+      proof blocked_goal_changes_nothing(self, lines, k, stops[k], x)
     }
   }
 

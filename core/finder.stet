@@ -1,23 +1,27 @@
 // Answers one request for a route at a time, in memory that it has set aside beforehand.
-import ./bounds { Bounds, max_distance }
-import ./cheapest { Trip, hopeless_trip_fails }
+import ./bounds { Bounds, Distance, max_distance }
+import ./cheapest { Budget, Trip, hopeless_trip_fails }
 import ./direct
-import ./geometry { Area, Point, Side, bend_between, estimate, open_cost }
-import ./grid { Grid }
+import ./geometry { Area, Place, Point, Side, bend_between, estimate, open_cost }
+import ./goal { Zone }
+import ./grid { Grid, layer_shows_room }
 import ./layer { Layer }
+import ./nodes { expanded_node_is_known }
 import ./paths {
-  estimate_is_a_lower_bound, open_place_is_on_map, is_open, is_way, more_budget_reaches,
+  can_reach, estimate_is_a_lower_bound, open_place_is_on_map, is_open, is_way, more_budget_reaches,
 }
 import ./room { direct_way_fits, direct_waypoints, room_for }
 import ./route { Route, leads, leg_extends_path }
-import ./rules { is_walk, path_is_a_walk, walk_cost, walk_reaches }
+import ./rules {
+  are_good_targets, is_first_nearest, is_walk, path_is_a_walk, walk_cost, walk_reaches,
+}
 import ./scout { Scout }
 import ./search { Query, Search }
 import ./shortlist { Shortlist, shortlist_size }
-import ./survey { Survey }
-import ./targets { Targets }
+import ./survey { Survey, is_nearest, survey_is_complete }
+import ./targets { Targets, distance_to }
 
-part near
+part near, proofs/near
 
 // Why a search found nothing. A start or a goal is blocked if the unit doesn't fit there.
 pub type NoRoute = start_blocked | goal_blocked | unreachable
@@ -101,12 +105,19 @@ fn Finder.answer(edit self, grid: Grid, start: Point, goal: Point, size: Side) f
   if not @join(layer, start, goal) {
     prove every other: List<Point> { not is_walk(grid, size, other, start, goal) } by {
       walk_reaches(grid, size, other, start, goal)
+      hopeless_trip_fails(
+        Trip { layer, start: start.place(), goal: :at(goal.place()) },
+        goal.place(),
+        walk_cost(other),
+      )
     }
 
     fail :unreachable
   }
 
   proof path_is_a_walk(grid, size, @approach.route.waypoints())
+  prove Zone.at(goal.place()).has(goal.place())
+  prove not can_reach(layer, start.place(), goal.place(), @approach.route.cost - 1)
   prove every other: List<Point> {
     if is_walk(grid, size, other, start, goal) { walk_cost(other) >= @approach.route.cost }
   } by {
@@ -122,8 +133,6 @@ fn Finder.answer(edit self, grid: Grid, start: Point, goal: Point, size: Side) f
 }
 
 inline fn Finder.check_use(self, grid: Grid, size: Side) {
-  claim size <= grid.max_unit_size and @covers(grid.width, grid.height)
-
   if size > grid.max_unit_size { misused("the unit is wider than the grid's max_unit_size") }
   if grid.width > @search.nodes.width or grid.height > @search.nodes.height {
     misused("the grid is larger than the one that this finder was made for")
@@ -164,7 +173,7 @@ inline fn go_directly(edit route: Route, _layer: Layer, start: Point, goal: Poin
   proved require direct_waypoints(trip.start, goal.place()) <= route.capacity()
   claim route.capacity() == (old route).capacity()
   claim leads(_layer, route.waypoints(), trip.start, goal.place(), route.cost)
-  claim trip.needs(route.cost)
+  claim route.cost == open_cost(trip.start, goal.place()) and trip.needs(route.cost)
 
   bend = bend_between(start, goal)
   route.begin(start, estimate(start.cell(), goal.cell()))

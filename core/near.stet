@@ -43,21 +43,75 @@ pub fn Finder.find_near(
 
 fn Finder.answer_near(edit self, grid: Grid, start: Point, areas: [Area], size: Side, reach: Reach)
     fails BadTargets | NoRoute {
+  claim terminates
+  claim never panics except [misused]
+  claim @covers(old @search.nodes.width, old @search.nodes.height)
+  claim size <= grid.max_unit_size
+  claim (fails BadTargets) == not are_good_targets(grid, areas)
+  claim (fails NoRoute.start_blocked)
+    == (are_good_targets(grid, areas) and not grid.fits(start, size))
+  claim succeeds == (are_good_targets(grid, areas) and grid.fits(start, size))
+  claim if succeeds {
+    is_walk(grid, size, @approach.route.waypoints(), start, end_of(@approach.route.waypoints()))
+      and walk_cost(@approach.route.waypoints()) == @approach.route.cost
+      and is_first_nearest(size, end_of(@approach.route.waypoints()), areas, @approach.target)
+      and @approach.distance
+        == rules.distance(size, end_of(@approach.route.waypoints()), areas[@approach.target])
+      and @approach.has_arrived == (@approach.distance <= reach)
+  }
+
+  claim if succeeds {
+    every other: List<Point> {
+      every other_end: Point {
+        if is_walk(grid, size, other, start, other_end) {
+          every area in areas {
+            @approach.is_as_good_as(walk_cost(other), rules.distance(size, other_end, area), reach)
+          }
+        }
+      }
+    }
+  }
+
   @check_use(grid, size)
   check_targets(grid, areas)
   if not grid.fits(start, size) { fail NoRoute.start_blocked }
 
   // A longer reach would take in no more, since this one covers any map.
   targets = Targets { areas, unit_size: size, reach: min(reach, max_distance - 1) }
-  go_near(edit @search, edit @approach.route, grid.layer(size), start, targets)
+  layer = grid.layer(size)
+  used = go_near(edit @search, edit @approach.route, layer, start, targets)
 
   waypoints = @approach.route.waypoints()
-  (target, distance) = targets.nearest_to(waypoints[waypoints.size - 1])
+  end = waypoints[waypoints.size - 1]
+  proof open_place_is_on_map(layer, end.place())
+  (target, distance) = targets.nearest_to(end)
+  spec widened = Targets { ..targets, reach: used }
+  proof path_is_a_walk(grid, size, waypoints)
+  prove is_walk(grid, size, waypoints, start, end)
+  prove every area in areas {
+    rules.distance(size, end, area) == distance_to(area, size, end.place())
+  }
+
+  proof no_walk_does_better(grid, start, widened, @approach.route.cost, waypoints, end)
+  prove distance <= used and (used == targets.reach or distance == used)
   (@approach.has_arrived, @approach.target, @approach.distance) =
     (distance <= reach, target, distance)
+  prove every other: List<Point> {
+    every other_end: Point {
+      if is_walk(grid, size, other, start, other_end) {
+        every area in areas {
+          @approach.is_as_good_as(walk_cost(other), rules.distance(size, other_end, area), reach)
+        }
+      }
+    }
+  } by {
+    no_walk_does_better(grid, start, widened, @approach.route.cost, other, other_end)
+  }
 }
 
 fn check_targets(grid: Grid, areas: [Area]) fails BadTargets {
+  claim succeeds == are_good_targets(grid, areas)
+
   if areas.is_empty() { fail :no_targets }
   for i, area in areas {
     if area.width == 0 or area.height == 0 { fail :no_cells(i) }
@@ -66,13 +120,47 @@ fn check_targets(grid: Grid, areas: [Area]) fails BadTargets {
 }
 
 // If the unit can't get in reach, the survey says how near it can get, and that becomes its reach.
-fn go_near(edit search: Search, edit route: Route, layer: Layer, start: Point, targets: Targets) {
+fn go_near(
+  edit search: Search,
+  edit route: Route,
+  layer: Layer,
+  start: Point,
+  targets: Targets,
+) -> ProofOnly<Distance> {
+  proved require has_room(search, route, layer)
+    and is_open(layer, start.place())
+    and targets.suit(layer)
+  claim search.nodes.width == old search.nodes.width
+    and search.nodes.height == old search.nodes.height
+  claim has_room(search, route, layer) and result < max_distance
+  claim is_best(
+    trip_near(layer, start, Targets { ..targets, reach: result }),
+    route.waypoints(),
+    route.cost,
+  )
+  claim result == targets.reach
+    or result > targets.reach
+      and is_nearest(layer, start.place(), targets.areas, targets.unit_size, result)
+
   var survey = Survey.new(layer, start, targets)
-  if go_in_reach(edit search, edit route, edit survey, layer, start, targets) { return }
+  if go_in_reach(edit search, edit route, edit survey, layer, start, targets) {
+    return proof_only(targets.reach)
+  }
 
   survey.finish(layer, targets)
+  spec best = survey.best
+  proof if survey.least <= targets.reach {
+    hopeless_trip_fails(trip_near(layer, start, targets), best.place, best.cost)
+  }
+
+  proof survey_is_complete(survey, layer, start.place(), targets)
   widened = Targets { ..targets, reach: survey.least }
   _ = go_in_reach(edit search, edit route, edit survey, layer, start, widened)
+  proof if trip_near(layer, start, widened).is_hopeless() {
+    hopeless_trip_fails(trip_near(layer, start, widened), best.place, best.cost)
+  }
+
+  proof_only(widened.reach)
 }
 
 // Returns whether it found a route.
@@ -84,11 +172,23 @@ fn go_in_reach(
   start: Point,
   targets: Targets,
 ) -> Bool {
-  end = targets.cheapest_end(start)
+  spec trip = trip_near(layer, start, targets)
+  proved require has_room(search, route, layer) and survey.is_true_to(layer, trip.start, targets)
+  claim search.nodes.width == old search.nodes.width
+    and search.nodes.height == old search.nodes.height
+  claim has_room(search, route, layer) and survey.is_true_to(layer, trip.start, targets)
+  claim if result { is_best(trip, route.waypoints(), route.cost) } else { trip.is_hopeless() }
+
+  proof open_place_is_on_map(layer, trip.start)
+  end = targets.cheapest_end(layer, start)
   if not layer.rows.is_blocked(end.x, end.y) and direct.is_chosen(layer, start, end) {
+    proof direct_way_fits(layer, start, end, search.nodes.width, search.nodes.height)
     go_directly(edit route, layer, start, end)
+    proof direct_end_is_best(trip, route.cost)
     return true
   }
+
+  prove end != start and not trip.goal.has(trip.start)
 
   // The survey goes first, since one turn is often enough for a wall or a shut door.
   survey.advance(layer, targets, corners_per_turn + targets.areas.size)
@@ -98,12 +198,20 @@ fn go_in_reach(
     if run_near(edit search, edit survey, layer, start, targets, few, shortlist.horizon)
         is some(last) {
       search.nodes.trace(layer, last, edit route)
+      proof shortlist_is_enough(layer, start, targets, few, route.waypoints(), route.cost)
       return true
     }
   }
 
-  last = run_near(edit search, edit survey, layer, start, targets, targets, Int.max_value())
-    else return false
+  last = run_near(edit search, edit survey, layer, start, targets, targets, Int.max_value()) else {
+    proof if survey.rules_out(targets) {
+      survey_is_complete(survey, layer, trip.start, targets)
+      nothing_is_in_reach(layer, start, targets, survey.least)
+    }
+
+    return false
+  }
+
   search.nodes.trace(layer, last, edit route)
   true
 }
@@ -119,12 +227,39 @@ fn run_near(
   chosen: Targets,
   limit: Int,
 ) -> u32? {
+  proved require layer.rows.length <= search.nodes.width and layer.rows.count <= search.nodes.height
+  proved require survey.is_true_to(layer, start.place(), targets) and chosen.are_valid()
+  proved require not trip_near(layer, start, chosen).goal.has(start.place())
+  claim search.nodes.width == old search.nodes.width
+    and search.nodes.height == old search.nodes.height
+  claim survey.is_true_to(layer, start.place(), targets)
+  claim if result is some(id) {
+    search.nodes.is_expanding(layer)
+      and identical(search.nodes.trip(layer), trip_near(layer, start, chosen))
+      and id == search.nodes.log.id
+      and search.nodes.log.goal.has(search.nodes.log.from)
+      and is_open(layer, search.nodes.log.from)
+      and search.nodes.lowest() <= limit
+  } else {
+    limit < Int.max_value()
+      or survey.rules_out(targets)
+      or trip_near(layer, start, chosen).is_hopeless()
+  }
+
+  proof open_place_is_on_map(layer, start.place())
   if survey.rules_out(targets) { return none }
   query = Query { layer, goal: :near(chosen) }
   search.begin(query, start.cell())
   loop {
+    invariant search.is_under_way(query) and search.nodes.log.start == start.place()
+    invariant survey.is_true_to(layer, start.place(), targets)
+    decreases search.nodes.log.unexpanded()
+
     match search.advance(query, nodes_per_turn) {
-      :found(last) => return if search.nodes.lowest() <= limit { last } else { none }
+      :found(last) => {
+        proof expanded_node_is_known(search.nodes, layer)
+        return if search.nodes.lowest() <= limit { last } else { none }
+      }
       :exhausted => return none
       :unfinished => if search.nodes.lowest() > limit { return none }
     }

@@ -176,7 +176,7 @@ pub fn Nodes.trace(self, _layer: Layer, last: u32, edit route: Route) {
   proved require route.capacity() == room_for(@width, @height)
   claim route.capacity() == (old route).capacity()
   claim leads(_layer, route.waypoints(), @log.start, @log.from, route.cost)
-  claim @trip(_layer).needs(route.cost)
+  claim @trip(_layer).needs(route.cost) and route.cost == @lowest()
 
   proof first_way_to_goal_is_cheapest(self, _layer)
   var id = last

@@ -2,7 +2,7 @@
 // search.
 //
 // They're written from the spec's words, and mustn't use any of the code that finds a route.
-import ./geometry { Place, Point, Side }
+import ./geometry { Area, Place, Point, Side }
 import ./grid { Grid, layer_shows_room }
 import ./paths { can_go, can_reach, can_step, going_reaches, is_leg, is_path, path_cost }
 
@@ -46,6 +46,30 @@ pub spec fn walk_cost(waypoints: [Point]) -> Int {
   across = span(waypoints[last - 1].x, waypoints[last].x)
   down = span(waypoints[last - 1].y, waypoints[last].y)
   walk_cost(waypoints[..last]) + if across == down { 99 * across } else { 70 * (across + down) }
+}
+
+// The least cost from any cell under a unit to any cell of a target, as if nothing were blocked.
+pub spec fn distance(size: Int, position: Point, target: Area) -> Int {
+  across =
+    max(max(target.x - (position.x + size - 1), position.x - (target.x + target.width - 1)), 0)
+  down =
+    max(max(target.y - (position.y + size - 1), position.y - (target.y + target.height - 1)), 0)
+  99 * min(across, down) + 70 * span(across, down)
+}
+
+// Whether this target is the first of those that are nearest.
+pub spec fn is_first_nearest(size: Int, position: Point, targets: [Area], index: Int) -> Bool {
+  0 <= index < targets.size and every i in 0..targets.size {
+    distance(size, position, targets[i])
+      >= distance(size, position, targets[index]) + if i < index { 1 } else { 0 }
+  }
+}
+
+pub spec fn are_good_targets(grid: Grid, targets: [Area]) -> Bool {
+  targets.size > 0 and every target in targets {
+    0 <= target.x < target.x + target.width <= grid.width
+      and 0 <= target.y < target.y + target.height <= grid.height
+  }
 }
 
 spec fn span(a: Int, b: Int) -> Int { max(a, b) - min(a, b) }

@@ -12,15 +12,36 @@ pub data Shortlist { areas: [Area; shortlist_size], horizon: Int }
 
 pub fn Shortlist.new(targets: Targets, start: Point) -> Shortlist {
   proved require targets.are_valid() and targets.areas.size > shortlist_size and start.is_in_range()
+  claim every area in result.areas { targets.areas.has(area) }
+  claim every area in targets.areas {
+    result.areas.has(area)
+      or distance_to(area, targets.unit_size, start.place()) - targets.reach >= result.horizon
+  }
 
   var areas = [targets.areas[0]; shortlist_size], distances = [0; shortlist_size]
   for slot in 0..shortlist_size {
+    invariant every j in 0..slot {
+      areas[j] == targets.areas[j]
+        and distances[j] == distance_to(areas[j], targets.unit_size, start.place())
+    }
+
     areas[slot] = targets.areas[slot]
     distances[slot] = targets.bounds_of(areas[slot]).distance_from(start.x, start.y)
   }
 
   var left_out = max_distance  // The least distance of any that isn't on the list.
   for i in shortlist_size..targets.areas.size {
+    invariant 0 <= left_out <= max_distance
+    invariant every j in 0..shortlist_size {
+      targets.areas.has(areas[j])
+        and distances[j] == distance_to(areas[j], targets.unit_size, start.place())
+    }
+
+    invariant every j in 0..i {
+      areas.has(targets.areas[j])
+        or distance_to(targets.areas[j], targets.unit_size, start.place()) >= left_out
+    }
+
     distance = targets.bounds_of(targets.areas[i]).distance_from(start.x, start.y)
     if distance >= left_out { continue }
 

@@ -1,9 +1,9 @@
 // Finds out how near a unit can get to any of its targets, by sending a scout to each in turn.
 import ./bounds { max_distance }
 import ./cheapest { Budget }
-import ./geometry { Area, Place, Point, straight_cost }
+import ./geometry { Area, Place, Point, Side, straight_cost }
 import ./layer { Layer }
-import ./paths { can_reach, is_open }
+import ./paths { can_reach, is_open, open_place_is_on_map }
 import ./scout { Scout, Visit, is_parted }
 import ./targets { Targets, distance_to, least_distance }
 
@@ -53,7 +53,7 @@ pub fn Survey.advance(edit self, layer: Layer, targets: Targets, count: Size) {
 pub fn Survey.finish(edit self, layer: Layer, targets: Targets) {
   spec start = old @start.place()
   proved require @is_true_to(layer, start, targets)
-  claim @is_true_to(layer, start, targets) and @is_over(targets)
+  claim @is_true_to(layer, start, targets) and (@least <= targets.reach or @rules_out(targets))
 
   while not @is_over(targets) {
     invariant @is_true_to(layer, start, targets)
@@ -76,17 +76,28 @@ fn Survey.step(edit self, layer: Layer, targets: Targets) {
       return
     }
 
+    proof if scout.nearest > targets.reach {
+      one_more_is_scouted(
+        layer, start, targets.areas, targets.unit_size, @first, @finished, @least, scout.nearest,
+      )
+    }
+
     @best = proof_only(if scout.nearest < @least { scout.best() } else { @best })
     @least = min(@least, scout.nearest)
     (@scout, @finished) = (none, @finished + 1)
     return
   }
 
+  proof open_place_is_on_map(layer, start)
   if @finished == 0 { @first = targets.nearest_to(@start).0 }
   area = targets.areas[in_turn(@first, @finished)]
 
   // Once the unit can get beside one target, a solid building needs no visit.
   if @least <= straight_cost and layer.rows.is_solid(area.reached_by(targets.unit_size)) {
+    proof solid_area_is_beyond(layer, start, area, targets.unit_size)
+    proof one_more_is_scouted(
+      layer, start, targets.areas, targets.unit_size, @first, @finished, @least, straight_cost,
+    )
     @finished += 1
   } else {
     @scout = Scout.new(layer, @start, targets.bounds_of(area))

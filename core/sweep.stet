@@ -13,6 +13,7 @@ import ./jumps { are_enough, run_end, run_ends_at_first_stop, stops_run }
 import ./layer { Layer, columns_have_the_same_walls }
 import ./lines { Lines }
 import ./paths { can_go, can_step, is_open, open_place_is_on_map }
+import ./targets { Vicinity, is_entry }
 
 part proofs/sweep
 
@@ -115,7 +116,7 @@ pub inline fn Jumps.sweep(edit self, layer: Layer, goal: Goal, ray: Ray, cost: C
 
 // Jumps from each of the ray's first `count` cells along its row, or its column if it's transposed.
 inline fn scan_lines(layer: Layer, goal: Goal, ray: Ray, count: Int) -> Stops {
-  proved require goal.suits(layer) and ray.is_on(lines_of(layer, ray)) and count <= lanes
+  proved require goal.suits(layer) and ray.is_on(lines_of(layer, ray)) and 0 <= count <= lanes
   proved require every k in 0..count {
     0 <= ray.line(k) < lines_of(layer, ray).count and not goal.zone().has(ray.on_map(k, k))
   }
@@ -127,9 +128,22 @@ inline fn scan_lines(layer: Layer, goal: Goal, ray: Ray, count: Int) -> Stops {
   match goal {
     :at(cell) => {
       (x, y) = if ray.is_transposed { (y_of(cell), x_of(cell)) } else { (x_of(cell), y_of(cell)) }
-      ray.scan(lines, count, x, y)
+      stops = ray.scan(lines, count, x, y)
+      prove every k in 0..count { is_lane_jump(layer, goal.zone(), ray, k, stops[k]) } by {
+        jump_to_cell_is_right(layer, goal.zone(), ray, k, stops[k], x, y)
+      }
+
+      stops
     }
-    :near(targets) => ray.scan_to(lines, count, targets.entries(ray, count))
+    :near(targets) => {
+      entries = targets.entries(ray, count)
+      stops = ray.scan_to(lines, count, entries)
+      prove every k in 0..count { is_lane_jump(layer, goal.zone(), ray, k, stops[k]) } by {
+        jump_to_entry_is_right(layer, targets.vicinity(), ray, k, stops[k], entries[k])
+      }
+
+      stops
+    }
   }
 }
 

@@ -45,10 +45,28 @@ pub inline fn Targets.distance_from(self, x: Coordinate, y: Coordinate) -> Dista
 
 // The index of the first target that's nearest to a position, and its distance.
 pub fn Targets.nearest_to(self, position: Point) -> (Size, Distance) {
-  proved require @are_valid() and @areas.size > 0 and position.is_in_range()
+  spec place = position.place()
+  proved require @are_valid()
+    and @areas.size > 0
+    and 0 <= place.x < max_side
+    and 0 <= place.y < max_side
+  claim result.0 < @areas.size and result.1 == distance_to(@areas[result.0], @unit_size, place)
+  claim every i in 0..@areas.size {
+    distance_to(@areas[i], @unit_size, place) >= result.1 + if i < result.0 { 1 } else { 0 }
+  }
 
   var nearest: Size = 0, least: Distance = max_distance
   for i, area in @areas {
+    invariant if i == 0 {
+      nearest == 0 and least == max_distance
+    } else {
+      nearest < i and least == distance_to(@areas[nearest], @unit_size, place)
+    }
+
+    invariant every j in 0..i {
+      distance_to(@areas[j], @unit_size, place) >= least + if j < nearest { 1 } else { 0 }
+    }
+
     distance = @bounds_of(area).distance_from(position.x, position.y)
     if distance < least { (nearest, least) = (i, distance) }
   }
@@ -57,36 +75,89 @@ pub fn Targets.nearest_to(self, position: Point) -> (Size, Distance) {
 }
 
 // The position in reach that would be cheapest to get to, if nothing were blocked.
-pub fn Targets.cheapest_end(self, start: Point) -> Point {
-  proved require @are_valid() and @areas.size > 0 and start.is_in_range()
+pub fn Targets.cheapest_end(self, layer: Layer, start: Point) -> Point {
+  proved require @suit(layer) and is_on_map(layer, start)
+  claim is_on_map(layer, result) and @vicinity().distance(result.place()) <= @reach
+  claim every place: Place {
+    @vicinity().distance(place) > @reach
+      or open_cost(start.place(), place) >= open_cost(start.place(), result.place())
+  }
 
   var end = start, least = Int.max_value()
-  for area in @areas {
-    bounds = @bounds_of(area)
-    if bounds.distance_from(start.x, start.y) - @reach >= least { continue }
-
-    // It tries each row that's in reach, and stops as far short in that row as it may.
-    edge = bounds.nearest_to(start)
-    (across, down) = ((start.x - edge.x).abs(), (start.y - edge.y).abs())
-    for aside in 0..min(down, @reach / straight_cost) + 1 {
-      short = min(across, @steps_in_reach(aside))
-      cost = cost_across(across - short, down - aside)
-      if cost < least {
-        least = cost
-        end = Point {
-          x: if start.x < edge.x { edge.x - short } else { edge.x + short },
-          y: if start.y < edge.y { edge.y - aside } else { edge.y + aside },
-        }
-      }
+  for i, area in @areas {
+    invariant if i == 0 {
+      least == Int.max_value()
+    } else {
+      is_on_map(layer, end)
+        and @vicinity().distance(end.place()) <= @reach
+        and least == open_cost(start.place(), end.place())
     }
+
+    invariant every j in 0..i {
+      costs_at_least(@areas[j], @unit_size, @reach, start.place(), least)
+    }
+
+    spec was = least
+    bounds = @bounds_of(area)
+    if bounds.distance_from(start.x, start.y) - @reach < least {
+      (position, cost) = @cheapest_end_near(layer, area, start)
+      if cost < least { (end, least) = (position, cost) }
+    }
+
+    prove costs_at_least(area, @unit_size, @reach, start.place(), least)
   }
 
   end
 }
 
+// It tries each row that's in reach of one target, and stops as far short in that row as it may.
+inline fn Targets.cheapest_end_near(self, _layer: Layer, area: Area, start: Point) -> (Point, Int) {
+  proved require is_target(area) and is_on_map(_layer, start)
+  proved require area.x + area.width <= _layer.rows.length
+    and area.y + area.height <= _layer.rows.count
+  claim is_on_map(_layer, result.0) and distance_to(area, @unit_size, result.0.place()) <= @reach
+  claim result.1 == open_cost(start.place(), result.0.place())
+  claim costs_at_least(area, @unit_size, @reach, start.place(), result.1)
+
+  bounds = @bounds_of(area)
+  edge = bounds.nearest_to(start)
+  (across, down) = ((start.x - edge.x).abs(), (start.y - edge.y).abs())
+  var end = edge, least = Int.max_value()
+  for aside in 0..min(down, @reach / straight_cost) + 1 {
+    invariant is_on_map(_layer, end) and bounds.distance(end.place()) <= @reach
+    invariant least
+      == if aside == 0 { Int.max_value() } else { open_cost(start.place(), end.place()) }
+    invariant every place: Place {
+      bounds.distance(place) > @reach
+        or min(bounds.down(place), down) >= aside
+        or open_cost(start.place(), place) >= least
+    }
+
+    short = min(across, @steps_in_reach(aside))
+    cost = cost_across(across - short, down - aside)
+    prove every place: Place {
+      if bounds.distance(place) <= @reach and min(bounds.down(place), down) == aside {
+        open_cost(start.place(), place) >= cost
+      }
+    } by {
+      prove min(bounds.across(place), across) <= short
+    }
+
+    if cost < least {
+      least = cost
+      end = Point {
+        x: if start.x < edge.x { edge.x - short } else { edge.x + short },
+        y: if start.y < edge.y { edge.y - aside } else { edge.y + aside },
+      }
+    }
+  }
+
+  (end, least)
+}
+
 // How far along the ray each of its first `count` lanes comes into reach, if no wall stops it.
 pub inline fn Targets.entries(self, ray: Ray, count: Int) -> Entries {
-  proved require @are_valid() and count <= lanes
+  proved require @are_valid() and 0 <= count <= lanes
   claim every k in 0..count { is_entry(@areas, @unit_size, @reach, ray, k, result[k]) }
 
   var entries: Entries = [no_entry; lanes]
@@ -100,8 +171,36 @@ pub inline fn Targets.entries(self, ray: Ray, count: Int) -> Entries {
     first = if ray.dy > 0 { bounds.top - ray.y } else { ray.y - bounds.bottom }
     last = first + bounds.bottom - bounds.top
     margin = @reach / straight_cost
+    prove every k in 0..count {
+      if k < first - margin or k > last + margin {
+        is_entry(@areas[..i + 1], @unit_size, @reach, ray, k, entries[k])
+      }
+    } by {
+      lane_misses_target(@areas[..i + 1], @unit_size, @reach, ray, k, entries[k])
+    }
+
     for k in max(first - margin, 0)..min(last + margin + 1, count) {
+      invariant every j in 0..count {
+        is_entry(
+          @areas[..if j < k or j < first - margin or j > last + margin { i + 1 } else { i }],
+          @unit_size,
+          @reach,
+          ray,
+          j,
+          entries[j],
+        )
+      }
+
       entry = front - @steps_in_reach(max(max(first - k, k - last), 0))
+      proof lane_meets_target(
+        @areas[..i + 1],
+        @unit_size,
+        @reach,
+        ray,
+        k,
+        entries[k],
+        front - entry,
+      )
       if entry > k { entries[k] = min(entries[k], entry) }
     }
   }
@@ -110,11 +209,9 @@ pub inline fn Targets.entries(self, ray: Ray, count: Int) -> Entries {
 }
 
 // How far from a target's edge a unit is still in reach, along a line that passes this far from it.
-pub inline fn Targets.steps_in_reach(self, aside: Coordinate) -> Int {
+pub inline fn Targets.steps_in_reach(self, aside: Distance) -> Int {
   proved require aside * straight_cost <= @reach
-  claim result >= 0 and every steps: Int {
-    steps < 0 or (steps <= result) == (max(steps, aside) * 70 + min(steps, aside) * 29 <= @reach)
-  }
+  claim result >= 0 and octile(result, aside) <= @reach < octile(result + 1, aside)
 
   extra = diagonal_cost - straight_cost
   min((@reach - aside * extra) / straight_cost, (@reach - aside * straight_cost) / extra)

@@ -444,3 +444,16 @@ proof fn goal_may_come_first(ray: Ray, lines: Lines, k: Int, stop: u64, distance
   packs_stop(u64(distance), ray.turn(), 0)
   if stop != 0 and stop <= at_goal { stop_is_jump(ray, lines, k, stop, goal_x, y) }
 }
+
+proof fn blocked_goal_changes_nothing(ray: Ray, lines: Lines, k: Int, stop: u64, goal_x: Int) {
+  require ray.is_on(lines), 0 <= k < lanes, 0 <= ray.line(k) < lines.count
+  require ray.is_first_stop(lines, k, stop), lines.has_wall(goal_x, ray.line(k))
+  claim ray.is_jump(lines, k, stop, goal_x, ray.line(k))
+
+  (start, y) = (ray.along(k), ray.line(k))
+  stop_is_jump(ray, lines, k, stop, start, y)
+  (end, plain_end) =
+    (jump_end(lines, start, y, ray.dx, goal_x, y), jump_end(lines, start, y, ray.dx, start, y))
+  prove stops_jump(lines, end, y, ray.dx) and stops_jump(lines, plain_end, y, ray.dx)
+  prove end == plain_end
+}

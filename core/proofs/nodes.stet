@@ -167,7 +167,7 @@ pub proof fn expanded_node_is_known(nodes: Nodes, layer: Layer) {
     and is_open(layer, log.from)
   claim nodes.priority_of(u32(id)) == log.cost + log.goal.estimate(log.from)
     and 0 <= log.cost <= 1 << 56
-  claim nodes.trip(layer).reaches(log.from, log.cost)
+  claim nodes.trip(layer).reaches(log.from, log.cost) and nodes.lowest() <= 1 << 56
 
   prove nodes.is_sound(layer, id) and nodes.is_thorough(layer, id, id)
 }

@@ -453,11 +453,11 @@ const max_stances = 1 << 35
 pub spec fn Scout.fuel(self) -> Int {
   opaque
 
-  claim result >= 0
+  claim 0 <= result and (@nearest > 1 << 24 or result < 1 << 64)
 
   if @verdict is not :unknown { return 0 }
   corners = @trail.runs.size + if @first_corner is none { 0 } else { 1 }
-  max(@nearest, 0) * 2 * max_stances + max(max_stances + 2 - corners, 1)
+  max(@nearest, 0) * 2 * max_stances + max(max_stances + 3 - corners, 1)
 }
 
 // Whether a run could only have begun here, and not a cell earlier.

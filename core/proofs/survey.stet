@@ -1,7 +1,7 @@
 // What a survey has found out so far.
 part of survey
 
-// Whether no place that the unit can get to is nearer to any of these targets.
+// Whether no place that the unit can get to is nearer than this to any of the targets.
 pub spec fn is_nearest(
   layer: Layer,
   start: Place,
@@ -10,34 +10,103 @@ pub spec fn is_nearest(
   distance: Int,
 ) -> Bool {
   opaque
+  every area in areas { is_beyond(layer, start, area, size, distance) }
+}
+
+pub spec fn is_beyond(layer: Layer, start: Place, area: Area, size: Int, distance: Int) -> Bool {
+  opaque
   every place: Place {
     every budget: Budget {
-      not can_reach(layer, start, place, budget.cost)
-        or least_distance(areas, size, place) >= distance
+      not can_reach(layer, start, place, budget.cost) or distance_to(area, size, place) >= distance
     }
   }
 }
 
-// A reach of `least` is enough, and unless that's within the targets' own, no less would do for the
-// ones that have been scouted.
+// A reach of `least` is enough. Unless the unit's own is too, no less would do for the targets that
+// have been scouted.
 pub spec fn Survey.is_true_to(self, layer: Layer, start: Place, targets: Targets) -> Bool {
   (areas, size) = (targets.areas, targets.unit_size)
   @start.place() == start
     and is_open(layer, start)
     and targets.suit(layer)
+    and @first < areas.size
     and @finished <= areas.size
     and 0 <= @least <= max_distance
     and (@finished == 0) == (@least == max_distance)
     and can_reach(layer, start, @best.place, @best.cost)
     and least_distance(areas, size, @best.place) <= @least
     and (@least <= targets.reach
-      or is_nearest(layer, start, areas[..@finished], size, @least)
+      or have_been_scouted(layer, start, areas, size, @first, @finished, @least)
         and if @scout is some(scout) {
           @finished < areas.size
-            and scout.is_between(layer, start, targets.bounds_of(areas[@finished]))
+            and scout.is_between(layer, start, targets.bounds_of(areas[in_turn(@first, @finished)]))
         })
+}
+
+spec fn have_been_scouted(
+  layer: Layer,
+  start: Place,
+  areas: [Area],
+  size: Int,
+  first: Size,
+  count: Size,
+  least: Int,
+) -> Bool {
+  opaque
+  every i in 0..areas.size {
+    (if i == 0 { first } else if i == first { 0 } else { i }) >= count
+      or is_beyond(layer, start, areas[i], size, least)
+  }
 }
 
 spec fn Survey.fuel(self) -> Int {
   if @scout is some(scout) { scout.fuel() } else { 1 << 64 }
+}
+
+proof fn one_more_is_scouted(
+  layer: Layer,
+  start: Place,
+  areas: [Area],
+  size: Int,
+  first: Size,
+  count: Size,
+  least: Int,
+  distance: Int,
+) {
+  require first < areas.size,
+    count < areas.size,
+    have_been_scouted(layer, start, areas, size, first, count, least)
+  require is_beyond(layer, start, areas[in_turn(first, count)], size, distance)
+  claim have_been_scouted(layer, start, areas, size, first, count + 1, min(least, distance))
+
+  prove every area in areas {
+    if is_beyond(layer, start, area, size, least) or is_beyond(layer, start, area, size, distance) {
+      is_beyond(layer, start, area, size, min(least, distance))
+    }
+  }
+}
+
+proof fn solid_area_is_beyond(layer: Layer, start: Place, area: Area, size: Side) {
+  require is_open(layer, start), targets.is_target(area)
+  require every x: Int {
+    every y: Int { not area.reached_by(size).has(x, y) or layer.has_wall(x, y) }
+  }
+
+  claim is_beyond(layer, start, area, size, straight_cost)
+
+  prove every place: Place {
+    every budget: Budget {
+      if can_reach(layer, start, place, budget.cost) {
+        distance_to(area, size, place) >= straight_cost
+      }
+    }
+  } by {
+    prove is_open(layer, place)
+    open_place_is_on_map(layer, place)
+  }
+}
+
+pub proof fn survey_is_complete(survey: Survey, layer: Layer, start: Place, targets: Targets) {
+  require survey.is_true_to(layer, start, targets), survey.rules_out(targets)
+  claim is_nearest(layer, start, targets.areas, targets.unit_size, survey.least)
 }

@@ -162,6 +162,94 @@ spec fn is_lane_jump(layer: Layer, goal: Zone, ray: Ray, k: Int, stop: u64) -> B
     and (goal.has(end) or are_enough(layer, u64(turns_of(stop)), end, dx, dy))
 }
 
+// A scan that stops at the lane's first cell of the goal makes the same jump as one that knows them
+// all.
+proof fn lane_jump_is_right(
+  layer: Layer,
+  goal: Zone,
+  ray: Ray,
+  k: Int,
+  stop: u64,
+  goal_x: Int,
+  goal_y: Int,
+) {
+  spec (lines, y) = (lines_of(layer, ray), ray.line(k))
+  spec last = jump_end(lines, ray.along(k), y, ray.dx, goal_x, goal_y)
+  spec steps = max(last - ray.along(k), ray.along(k) - last)
+
+  require ray.is_jump(lines, k, stop, goal_x, goal_y)
+  require every n in k + 1..k + steps { not goal.has(ray.on_map(n, k)) }
+  require last != goal_x
+    or y != goal_y
+    or lines.has_wall(last, y)
+    or goal.has(ray.on_map(k + steps, k))
+
+  claim is_lane_jump(layer, goal, ray, k, stop)
+
+  columns_have_the_same_walls(layer)
+  (dx, dy) = if ray.is_transposed { (0, Int(ray.dx)) } else { (Int(ray.dx), 0) }
+  (from, end) = (ray.on_map(k, k), ray.on_map(k + steps, k))
+  prove steps > 0 and ray.along(k + steps) == last and from.moved(dx, dy, steps) == end
+  prove every n in 1..steps { not stops_run(layer, goal, from.moved(dx, dy, n), dx, dy) } by {
+    prove from.moved(dx, dy, n) == ray.on_map(k + n, k)
+    prove not fan.stops_jump(lines, ray.along(k + n), y, ray.dx)
+  }
+
+  prove is_open(layer, end) != lines.has_wall(last, y)
+  prove stops_run(layer, goal, end, dx, dy)
+  run_ends_at_first_stop(layer, goal, from, dx, dy, steps)
+  if not is_open(layer, end) or goal.has(end) { return }
+  prove turns_of(stop) == ray.turns_needed(lines, last, y) and turns_of(stop) != 0
+  if ray.is_transposed {
+    column_turns_are_enough(layer, Ray { x: ray.y, y: ray.x, dx: ray.dy, dy: ray.dx }, end)
+  }
+
+  prove are_enough(layer, u64(turns_of(stop)), end, dx, dy)
+}
+
+proof fn jump_to_cell_is_right(
+  layer: Layer,
+  goal: Zone,
+  ray: Ray,
+  k: Int,
+  stop: u64,
+  x: Int,
+  y: Int,
+) {
+  require goal == :at(if ray.is_transposed { Place { x: y, y: x } } else { Place { x, y } })
+  require ray.is_jump(lines_of(layer, ray), k, stop, x, y)
+  claim is_lane_jump(layer, goal, ray, k, stop)
+
+  prove every place: Place {
+    goal.has(place)
+      == (place == if ray.is_transposed { Place { x: y, y: x } } else { Place { x, y } })
+  }
+
+  lane_jump_is_right(layer, goal, ray, k, stop, x, y)
+}
+
+proof fn jump_to_entry_is_right(
+  layer: Layer,
+  near: Vicinity,
+  ray: Ray,
+  k: Int,
+  stop: u64,
+  entry: Int,
+) {
+  spec goal = Zone.near(near)
+
+  require ray.is_on(lines_of(layer, ray)), not goal.has(ray.on_map(k, k))
+  require is_entry(near.areas, near.unit_size, near.reach, ray, k, entry)
+  require ray.is_jump(lines_of(layer, ray), k, stop, ray.along(entry), ray.line(k))
+
+  claim is_lane_jump(layer, goal, ray, k, stop)
+
+  prove k < entry and every n in k..entry { not goal.has(ray.on_map(n, k)) }
+  prove goal.has(ray.on_map(entry, k))
+    or lines_of(layer, ray).has_wall(ray.along(entry), ray.line(k))
+  lane_jump_is_right(layer, goal, ray, k, stop, ray.along(entry), ray.line(k))
+}
+
 proof fn scan_is_a_jump(jumps: Jumps, layer: Layer, goal: Zone, ray: Ray, cost: Int, j: Int) {
   require 0 <= j < max_jumps, not ray.is_transposed
   require is_described(ray, goal, cost, j, jumps.stops[j], jumps.place(j), jumps.rises[j])

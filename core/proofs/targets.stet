@@ -16,6 +16,12 @@ pub spec fn Targets.suit(self, layer: Layer) -> Bool {
   }
 }
 
+spec fn is_on_map(layer: Layer, point: Point) -> Bool {
+  0 <= point.x < layer.rows.length and 0 <= point.y < layer.rows.count
+}
+
+spec fn octile(across: Int, down: Int) -> Int { max(across, down) * 70 + min(across, down) * 29 }
+
 pub spec fn distance_to(area: Area, size: Int, place: Place) -> Int {
   across = max(max(area.x - size + 1 - place.x, place.x - (area.x + area.width - 1)), 0)
   down = max(max(area.y - size + 1 - place.y, place.y - (area.y + area.height - 1)), 0)
@@ -60,4 +66,91 @@ pub spec fn is_entry(areas: [Area], size: Int, reach: Int, ray: Ray, k: Int, ent
     and (entry == no_entry or least_distance(areas, size, ray.on_map(entry, k)) <= reach)
     and (least_distance(areas, size, ray.on_map(k, k)) <= reach
       or every n in k..entry { least_distance(areas, size, ray.on_map(n, k)) > reach })
+}
+
+// Whether nowhere in reach of this target costs less, even on open ground.
+spec fn costs_at_least(area: Area, size: Int, reach: Int, start: Place, cost: Int) -> Bool {
+  every place: Place {
+    distance_to(area, size, place) > reach or open_cost(start, place) >= cost
+  }
+}
+
+// How far along the ray a target begins, and how many lines it is from the kth lane.
+spec fn front_of(area: Area, size: Int, ray: Ray) -> Int {
+  (low, high) = if ray.is_transposed {
+    (area.y, area.y + area.height)
+  } else {
+    (area.x, area.x + area.width)
+  }
+
+  if ray.dx > 0 { low - size + 1 - ray.x } else { ray.x - (high - 1) }
+}
+
+spec fn aside_of(area: Area, size: Int, ray: Ray, k: Int) -> Int {
+  (low, high) = if ray.is_transposed {
+    (area.x, area.x + area.width)
+  } else {
+    (area.y, area.y + area.height)
+  }
+
+  max(max(low - size + 1 - ray.line(k), ray.line(k) - (high - 1)), 0)
+}
+
+proof fn last_target_counts(areas: [Area], size: Int, place: Place) {
+  require areas.size > 0
+  claim least_distance(areas, size, place) == min(
+    least_distance(areas[..areas.size - 1], size, place),
+    distance_to(areas[areas.size - 1], size, place),
+  )
+}
+
+proof fn lane_misses_target(areas: [Area], size: Int, reach: Int, ray: Ray, k: Int, entry: Int) {
+  require areas.size > 0, is_entry(areas[..areas.size - 1], size, reach, ray, k, entry)
+  require aside_of(areas[areas.size - 1], size, ray, k) * 70 > reach
+  claim is_entry(areas, size, reach, ray, k, entry)
+
+  prove every n in k..entry + 1 {
+    (least_distance(areas, size, ray.on_map(n, k)) <= reach)
+      == (least_distance(areas[..areas.size - 1], size, ray.on_map(n, k)) <= reach)
+  } by {
+    last_target_counts(areas, size, ray.on_map(n, k))
+  }
+}
+
+proof fn lane_meets_target(
+  areas: [Area],
+  size: Int,
+  reach: Int,
+  ray: Ray,
+  k: Int,
+  entry: Int,
+  steps: Int,
+) {
+  spec area = areas[areas.size - 1]
+  spec (aside, first) = (aside_of(area, size, ray, k), front_of(area, size, ray) - steps)
+
+  require areas.size > 0,
+    size > 0,
+    is_target(area),
+    is_entry(areas[..areas.size - 1], size, reach, ray, k, entry)
+  require steps >= 0, octile(steps, aside) <= reach < octile(steps + 1, aside)
+
+  claim is_entry(areas, size, reach, ray, k, if first > k { min(entry, first) } else { entry })
+
+  prove distance_to(area, size, ray.on_map(first, k)) <= reach
+  prove every n in k..first { distance_to(area, size, ray.on_map(n, k)) > reach }
+  prove every n in k..entry {
+    if first <= k and distance_to(area, size, ray.on_map(k, k)) > reach {
+      distance_to(area, size, ray.on_map(n, k)) > reach
+    }
+  }
+
+  prove every n in k..entry + 1 {
+    least_distance(areas, size, ray.on_map(n, k)) == min(
+      least_distance(areas[..areas.size - 1], size, ray.on_map(n, k)),
+      distance_to(area, size, ray.on_map(n, k)),
+    )
+  } by {
+    last_target_counts(areas, size, ray.on_map(n, k))
+  }
 }
