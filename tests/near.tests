@@ -1,6 +1,7 @@
 import bitpaths { Area, BadTargets, Finder, Grid, NoRoute, Point }
 import parallel
 import random
+import runtime
 import sim
 import tasks
 import ./answers { Order, compare_near }
@@ -243,7 +244,8 @@ test "one finder gives the plain answers on random maps, between edits and other
 
 fn whole_answer(edit finder: Finder, grid: Grid, start: Point, order: Order) -> Text {
   answer = finder.find_near(grid, start, order.targets, 1, order.reach) catch e { return "{e}" }
-  "{answer.route.waypoints()} {answer.has_arrived} {answer.target} {answer.distance}"
+  cells = answer.route.waypoints().map(cell => "{cell.x},{cell.y}").join(" ")
+  "{cells} {answer.has_arrived} {answer.target} {answer.distance}"
 }
 
 test "used finders on several threads break ties as a new one does" {
@@ -266,4 +268,35 @@ test "used finders on several threads break ties as a new one does" {
     var fresh = Finder.new(grid)
     expect found[i] == whole_answer(edit fresh, grid, start, order)
   }
+}
+
+// A game may replay its requests, so a new version has to break ties as this one does.
+test "ties are broken as they always have been" {
+  var rng = random.new(6), checksum = 0
+  for _ in 0..60 {
+    grid = any_map(edit rng, 60, 60)
+    var finder = Finder.new(grid)
+    for _ in 0..20 {
+      answer =
+        whole_answer(edit finder, grid, at(rng.below(60), rng.below(60)), any_order(edit rng, grid))
+      for byte in answer.bytes { checksum = checksum *% 31 +% Int(byte) }
+    }
+  }
+
+  expect checksum == 3_885_863_088_746_313_213
+}
+
+test "a finder refuses an answer that has less room than its own" {
+  sim.allow_panics(1)
+  expect tasks.isolated(() => {
+    (grid, targets) = (Grid.new(2, 2), [Area { x: 1, y: 1 }])
+    var finder = Finder.new(Grid.new(9, 9)), smaller = Finder.new(grid)
+    swap(
+      edit finder.find_near(grid, at(0, 0), targets),
+      edit smaller.find_near(grid, at(0, 0), targets),
+    )
+  }) fails tasks.StopReport { .. }
+
+  stop = try runtime.last_stop()
+  expect stop.kind == "Where" and stop.file.ends_with("near.tests")  // At the swap itself.
 }
