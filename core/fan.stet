@@ -228,8 +228,6 @@ pub inline fn Ray.scan_to(self, lines: Lines, count: Int, entries: Entries) -> S
     if lines.has_wall(@along(entries[k]), @line(k)) {
       @is_jump(lines, k, stops[k], @along(entries[k]), @line(k))
     }
-  } by {
-    blocked_goal_changes_nothing(self, lines, k, stops[k], @along(entries[k]))
   }
 
   var has_entry: u8 = 0
@@ -243,7 +241,6 @@ pub inline fn Ray.scan_to(self, lines: Lines, count: Int, entries: Entries) -> S
 
   for k in 0..count {
     invariant every j in 0..k { @is_jump(lines, j, stops[j], @along(entries[j]), @line(j)) }
-    invariant every j in k..count { @is_first_stop(lines, j, stops[j]) }
 
     x = @x + entries[k] * @dx
     if 0 <= x < lines.length and not lines.is_blocked(x, @y + k * @dy) {

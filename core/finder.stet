@@ -18,7 +18,7 @@ import ./rules {
 import ./scout { Scout }
 import ./search { Query, Search }
 import ./shortlist { Shortlist, shortlist_size }
-import ./survey { Survey, is_nearest, survey_is_complete }
+import ./survey { Survey, is_nearest }
 import ./targets { Targets, distance_to }
 
 part near, proofs/near
@@ -117,7 +117,6 @@ fn Finder.answer(edit self, grid: Grid, start: Point, goal: Point, size: Side) f
 
   proof path_is_a_walk(grid, size, @approach.route.waypoints())
   prove Zone.at(goal.place()).has(goal.place())
-  prove not can_reach(layer, start.place(), goal.place(), @approach.route.cost - 1)
   prove every other: List<Point> {
     if is_walk(grid, size, other, start, goal) { walk_cost(other) >= @approach.route.cost }
   } by {
@@ -229,7 +228,16 @@ fn run(edit search: Search, layer: Layer, start: Point, goal: Point) -> u32? {
     if scout is none { scout = Scout.new(layer, goal, Bounds.of(start)) }
     if edit scout is some(walker) {
       walker.advance(layer, corners_per_turn)
-      if walker.verdict is :cut_off { return none }
+      if walker.verdict is :cut_off {
+        // The goal is parted from all that's near the start, and so from the start itself.
+        prove Bounds.of(start).distance(start.place()) == 0
+        prove every budget: Budget {
+          not can_reach(layer, start.place(), goal.place(), budget.cost)
+        }
+
+        prove every place: Place { query.goal.zone().has(place) == (place == goal.place()) }
+        return none
+      }
     }
   }
 }

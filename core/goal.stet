@@ -5,7 +5,7 @@ import ./geometry {
 }
 import ./layer { Layer }
 import ./paths { is_open }
-import ./targets { Targets, Vicinity, distance_is_consistent, least_distance }
+import ./targets { Targets, Vicinity, least_distance }
 
 pub type Goal = at(Cell) | near(Targets)
 
@@ -43,10 +43,6 @@ pub spec fn Zone.has(self, place: Place) -> Bool { @estimate(place) == 0 }
 // No way from one place to another takes more off the estimate than it costs.
 pub proof fn estimate_is_consistent(zone: Zone, a: Place, b: Place) {
   claim zone.estimate(a) <= open_cost(a, b) + zone.estimate(b)
-
-  if zone is :near(vicinity) {
-    distance_is_consistent(vicinity.areas, vicinity.unit_size, a, b)
-  }
 }
 
 // No route from this cell costs less.

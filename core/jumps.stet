@@ -110,6 +110,4 @@ pub proof fn run_goes_on(layer: Layer, goal: Zone, from: Place, dx: Int, dy: Int
       and from.steps_to(end) == next.steps_to(end) + 1
       and not has_wall_ended(layer, next, dx, dy, -1)
       and not has_wall_ended(layer, next, dx, dy, 1)
-
-  run_is_clear(layer, goal, next, dx, dy)
 }

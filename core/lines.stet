@@ -338,8 +338,6 @@ pub fn Lines.is_solid(self, area: Area) -> Bool {
       }
 
       word = @words[@index(strip, y)]
-      prove word == @word(strip, y)
-      proof word_has_cells(self, strip, y)
       if with_bits(word, mask, true) != word { return false }
     }
   }

@@ -87,7 +87,6 @@ fn Finder.answer_near(edit self, grid: Grid, start: Point, areas: [Area], size: 
   (target, distance) = targets.nearest_to(end)
   spec widened = Targets { ..targets, reach: used }
   proof path_is_a_walk(grid, size, waypoints)
-  prove is_walk(grid, size, waypoints, start, end)
   prove every area in areas {
     rules.distance(size, end, area) == distance_to(area, size, end.place())
   }
@@ -153,7 +152,6 @@ fn go_near(
     hopeless_trip_fails(trip_near(layer, start, targets), best.place, best.cost)
   }
 
-  proof survey_is_complete(survey, layer, start.place(), targets)
   widened = Targets { ..targets, reach: survey.least }
   _ = go_in_reach(edit search, edit route, edit survey, layer, start, widened)
   proof if trip_near(layer, start, widened).is_hopeless() {
@@ -204,10 +202,7 @@ fn go_in_reach(
   }
 
   last = run_near(edit search, edit survey, layer, start, targets, targets, Int.max_value()) else {
-    proof if survey.rules_out(targets) {
-      survey_is_complete(survey, layer, trip.start, targets)
-      nothing_is_in_reach(layer, start, targets, survey.least)
-    }
+    proof if survey.rules_out(targets) { nothing_is_in_reach(layer, start, targets, survey.least) }
 
     return false
   }
@@ -251,8 +246,6 @@ fn run_near(
   query = Query { layer, goal: :near(chosen) }
   search.begin(query, start.cell())
   loop {
-    invariant search.is_under_way(query) and search.nodes.log.start == start.place()
-    invariant survey.is_true_to(layer, start.place(), targets)
     decreases search.nodes.log.unexpanded()
 
     match search.advance(query, nodes_per_turn) {

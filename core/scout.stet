@@ -14,8 +14,7 @@ import ./geometry { Place, Point, moved }
 import ./layer { Layer, columns_have_the_same_walls }
 import ./lines { Lines }
 import ./paths {
-  can_go, can_reach, can_step, going_reaches, is_direction, is_open, open_place_is_on_map,
-  step_cost, step_reaches,
+  can_go, can_reach, can_step, going_reaches, is_direction, is_open, step_cost, step_reaches,
 }
 
 part proofs/scout
@@ -106,7 +105,6 @@ fn Scout.head_for_target(edit self, layer: Layer, start: Point) {
   claim @is_between(layer, old @trail.origin, old @target)
   claim @nearest <= @target.distance(start.place())
 
-  proof open_place_is_on_map(layer, start.place())
   end = @target.nearest_to(start)
   (across, down) = (end.x - start.x, end.y - start.y)
   row = Stance { is_on_column: false, along: start.x, line: start.y, step: across.sign(), side: 1 }
@@ -151,7 +149,6 @@ inline fn Scout.goes_all_along(edit self, layer: Layer, leg: Stance, length: Int
 
   @stance = leg.turned(distance, true)
   cell = leg.view(Point { x: @stance.line, y: leg.line })
-  proof open_place_is_on_map(layer, cell.place())
   @nearest = @target.distance_from(cell.x, cell.y)
   @first_corner = none
   @trail = proof_only(
@@ -175,7 +172,6 @@ pub fn Scout.advance(edit self, layer: Layer, count: Size) {
   claim if count > 0 and old @verdict is :unknown { @fuel() < (old self).fuel() }
 
   for i in 0..count {
-    invariant @is_between(layer, start, target)
     invariant if i == 0 {
       @verdict == old @verdict and @fuel() == (old self).fuel()
     } else {

@@ -37,6 +37,7 @@ pub fn Shortlist.new(targets: Targets, start: Point) -> Shortlist {
         and distances[j] == distance_to(areas[j], targets.unit_size, start.place())
     }
 
+    // Each target so far is on the list, or counts toward the horizon.
     invariant every j in 0..i {
       areas.has(targets.areas[j])
         or distance_to(targets.areas[j], targets.unit_size, start.place()) >= left_out

@@ -1,10 +1,10 @@
 // Finds out how near a unit can get to any of its targets, by sending a scout to each in turn.
 import ./bounds { max_distance }
 import ./cheapest { Budget }
-import ./geometry { Area, Place, Point, Side, straight_cost }
+import ./geometry { Area, Place, Point, straight_cost }
 import ./layer { Layer }
 import ./paths { can_reach, is_open, open_place_is_on_map }
-import ./scout { Scout, Visit, is_parted }
+import ./scout { Scout, Visit }
 import ./targets { Targets, distance_to, least_distance }
 
 part proofs/survey
@@ -43,8 +43,6 @@ pub fn Survey.advance(edit self, layer: Layer, targets: Targets, count: Size) {
   claim @is_true_to(layer, start, targets) and @least <= old @least
 
   for _ in 0..count {
-    invariant @is_true_to(layer, start, targets) and @least <= old @least
-
     if @is_over(targets) { return }
     @step(layer, targets)
   }
@@ -56,7 +54,6 @@ pub fn Survey.finish(edit self, layer: Layer, targets: Targets) {
   claim @is_true_to(layer, start, targets) and (@least <= targets.reach or @rules_out(targets))
 
   while not @is_over(targets) {
-    invariant @is_true_to(layer, start, targets)
     decreases (targets.areas.size - @finished, @fuel())
 
     @step(layer, targets)
@@ -94,7 +91,6 @@ fn Survey.step(edit self, layer: Layer, targets: Targets) {
 
   // Once the unit can get beside one target, a solid building needs no visit.
   if @least <= straight_cost and layer.rows.is_solid(area.reached_by(targets.unit_size)) {
-    proof solid_area_is_beyond(layer, start, area, targets.unit_size)
     proof one_more_is_scouted(
       layer, start, targets.areas, targets.unit_size, @first, @finished, @least, straight_cost,
     )

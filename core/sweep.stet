@@ -7,7 +7,7 @@ import masks
 import ./fan {
   Ray, Stops, distance_of, jump_end, lanes, ray_steps_go, turns_at, turns_of, turns_width,
 }
-import ./geometry { Place, diagonal_cost, max_side, place_of, straight_cost, x_of, y_of }
+import ./geometry { Place, diagonal_cost, max_side, straight_cost, x_of, y_of }
 import ./goal { Goal, Spot, Zone }
 import ./jumps { are_enough, run_end, run_ends_at_first_stop, stops_run }
 import ./layer { Layer, columns_have_the_same_walls }
@@ -46,7 +46,6 @@ pub inline fn Jumps.sweep(edit self, layer: Layer, goal: Goal, ray: Ray, cost: C
   claim result.tells_of(self, layer, goal.zone(), ray, cost)
 
   proof open_place_is_on_map(layer, ray.place())
-  proof columns_have_the_same_walls(layer)
   var xs: [Spot; max_jumps] = [0; max_jumps], ys: [Spot; max_jumps] = [0; max_jumps]
   for j in 0..max_jumps {
     xs[j] = i32(ray.x) + i32(j >> 1) * i32(ray.dx)
@@ -123,7 +122,6 @@ inline fn scan_lines(layer: Layer, goal: Goal, ray: Ray, count: Int) -> Stops {
 
   claim every k in 0..count { is_lane_jump(layer, goal.zone(), ray, k, result[k]) }
 
-  proof columns_have_the_same_walls(layer)
   lines = lines_of(layer, ray)
   match goal {
     :at(cell) => {

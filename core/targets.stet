@@ -34,11 +34,7 @@ pub inline fn Targets.distance_from(self, x: Coordinate, y: Coordinate) -> Dista
   claim result == @vicinity().distance(Place { x, y })
 
   var least: Distance = max_distance
-  for i, area in @areas {
-    invariant least == least_distance(@areas[..i], @unit_size, Place { x, y })
-
-    least = min(least, @bounds_of(area).distance_from(x, y))
-  }
+  for area in @areas { least = min(least, @bounds_of(area).distance_from(x, y)) }
 
   least
 }
@@ -61,10 +57,6 @@ pub fn Targets.nearest_to(self, position: Point) -> (Size, Distance) {
       nearest == 0 and least == max_distance
     } else {
       nearest < i and least == distance_to(@areas[nearest], @unit_size, place)
-    }
-
-    invariant every j in 0..i {
-      distance_to(@areas[j], @unit_size, place) >= least + if j < nearest { 1 } else { 0 }
     }
 
     distance = @bounds_of(area).distance_from(position.x, position.y)
@@ -93,11 +85,11 @@ pub fn Targets.cheapest_end(self, layer: Layer, start: Point) -> Point {
         and least == open_cost(start.place(), end.place())
     }
 
+    // None of the targets so far has a cheaper position in reach.
     invariant every j in 0..i {
       costs_at_least(@areas[j], @unit_size, @reach, start.place(), least)
     }
 
-    spec was = least
     bounds = @bounds_of(area)
     if bounds.distance_from(start.x, start.y) - @reach < least {
       (position, cost) = @cheapest_end_near(layer, area, start)
@@ -125,8 +117,6 @@ inline fn Targets.cheapest_end_near(self, _layer: Layer, area: Area, start: Poin
   var end = edge, least = Int.max_value()
   for aside in 0..min(down, @reach / straight_cost) + 1 {
     invariant is_on_map(_layer, end) and bounds.distance(end.place()) <= @reach
-    invariant least
-      == if aside == 0 { Int.max_value() } else { open_cost(start.place(), end.place()) }
     invariant every place: Place {
       bounds.distance(place) > @reach
         or min(bounds.down(place), down) >= aside
@@ -171,13 +161,6 @@ pub inline fn Targets.entries(self, ray: Ray, count: Int) -> Entries {
     first = if ray.dy > 0 { bounds.top - ray.y } else { ray.y - bounds.bottom }
     last = first + bounds.bottom - bounds.top
     margin = @reach / straight_cost
-    prove every k in 0..count {
-      if k < first - margin or k > last + margin {
-        is_entry(@areas[..i + 1], @unit_size, @reach, ray, k, entries[k])
-      }
-    } by {
-      lane_misses_target(@areas[..i + 1], @unit_size, @reach, ray, k, entries[k])
-    }
 
     for k in max(first - margin, 0)..min(last + margin + 1, count) {
       invariant every j in 0..count {

@@ -48,10 +48,10 @@ fn compare_longest(is_tall: Bool) {
 fn compare_crowd(count: Int) {
   var grid = Grid.new(24, 24), finder = Finder.new(grid), rng = random.new(4)
   targets = List.filled_by(count, _ => Area { x: rng.between(14, 23), y: rng.below(12) })
+  orders = [Order { targets, reach: 70 }]
   for (length, arrivals) in [(23, 1), (24, 0)] {
     grid.block(Area { x: 12, y: 0, height: length })
-    if compare_near(edit finder, grid, Point { x: 0, y: 0 }, [Order { targets, reach: 70 }], 1)
-        != arrivals {
+    if compare_near(edit finder, grid, Point { x: 0, y: 0 }, orders, 1) != arrivals {
       panic("the wrong number arrived")
     }
   }

@@ -452,8 +452,4 @@ proof fn blocked_goal_changes_nothing(ray: Ray, lines: Lines, k: Int, stop: u64,
 
   (start, y) = (ray.along(k), ray.line(k))
   stop_is_jump(ray, lines, k, stop, start, y)
-  (end, plain_end) =
-    (jump_end(lines, start, y, ray.dx, goal_x, y), jump_end(lines, start, y, ray.dx, start, y))
-  prove stops_jump(lines, end, y, ray.dx) and stops_jump(lines, plain_end, y, ray.dx)
-  prove end == plain_end
 }

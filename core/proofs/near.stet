@@ -81,10 +81,7 @@ proof fn shortlist_is_enough(
   } by {
     estimate_is_a_lower_bound(layer, start.place(), place, cost - 1)
     prove not trip_near(layer, start, few).goal.has(place)
-    prove every area in targets.areas { distance_to(area, size, place) > targets.reach } by {
-      prove distance_to(area, size, start.place())
-        <= open_cost(start.place(), place) + distance_to(area, size, place)
-    }
+    prove every area in targets.areas { distance_to(area, size, place) > targets.reach }
   }
 }
 
@@ -112,10 +109,7 @@ proof fn no_walk_does_better(
   }
 
   walk_reaches(grid, size, other, start, end)
-  rules.walk_ends_in_the_open(grid, size, other, start, end)
   layer_shows_room(grid, size, end.x, end.y)
-  prove is_open(layer, end.place())
-  open_place_is_on_map(layer, end.place())
   prove every area in targets.areas {
     rules.distance(size, end, area) == distance_to(area, size, end.place())
   }
@@ -124,7 +118,4 @@ proof fn no_walk_does_better(
     more_budget_reaches(layer, start.place(), end.place(), walk_cost(other), cost - 1)
     prove not trip_near(layer, start, targets).goal.has(end.place())
   }
-
-  budget = Budget { cost: walk_cost(other) }
-  prove can_reach(layer, start.place(), end.place(), budget.cost)
 }

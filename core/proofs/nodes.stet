@@ -364,7 +364,6 @@ proof fn offer_finds_its_node(nodes: Nodes, layer: Layer, cell: Cell, priority: 
   open_place_is_on_map(layer, place)
   open_place_is_on_map(layer, log.from)
   estimate_is_consistent(log.goal, log.from, place)
-  estimate_is_consistent(log.goal, place, log.from)
   if id == unreached {
     new_node_has_room(nodes, cell)
     prove every other in start_node..nodes.count { nodes.place(other) != place }

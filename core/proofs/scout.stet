@@ -387,9 +387,7 @@ proof fn near_cells_are_level(scout: Scout, layer: Layer, cell: Place) {
     cell.moved(0, cell.dy_to(corner), 1)
   }
 
-  prove scout.target.distance(next) <= scout.target.distance(cell)
   near_cells_are_level(scout, layer, next)
-  neighbors_are_level(scout, layer, cell, next)
 }
 
 proof fn run_is_level(scout: Scout, layer: Layer, run: Run, k: Int) {
@@ -502,9 +500,6 @@ proof fn corner_has_one_source(layer: Layer, a: Run, b: Run, next: Stance) {
   require a.comes_before(layer, next), b.comes_before(layer, next)
   claim a.start == b.start
 
-  prove a.start.is_on_column == b.start.is_on_column and a.start.side == b.start.side
-  prove a.start.step == b.start.step and a.start.line == b.start.line
-
   if a.length < b.length {
     prove b.start.cell(b.length - a.length - 1) == a.start.cell(-1)
       and b.start.wall(b.length - a.length - 1) == a.start.wall(-1)
@@ -526,24 +521,9 @@ proof fn chain_grows(
   require run.leads_to(layer, next, is_wall), next.is_corner(layer), next != first
   claim is_chain(layer, runs + [run], first, next)
 
-  prove run.comes_before(layer, next)
   prove every i in 0..runs.size { corner_at(runs, run.start, i + 1) != next } by {
-    prove runs[i].comes_before(layer, corner_at(runs, run.start, i + 1))
     if corner_at(runs, run.start, i + 1) == next {
       corner_has_one_source(layer, runs[i], run, next)
-    }
-  }
-
-  longer = runs + [run]
-  prove every i in 0..longer.size { longer[i].start != next } by {
-    if i > 0 { prove corner_at(runs, run.start, i - 1 + 1) != next }
-  }
-
-  prove every i in 0..longer.size {
-    longer[i].comes_before(layer, corner_at(longer, next, i + 1))
-  } by {
-    if i < runs.size {
-      prove corner_at(longer, next, i + 1) == corner_at(runs, run.start, i + 1)
     }
   }
 }
@@ -565,7 +545,6 @@ proof fn chain_is_short(layer: Layer, runs: [Run], first: Stance, last: Stance) 
       and 0 <= runs[i].start.line < 65_536
   } by {
     prove runs[i].comes_before(layer, corner_at(runs, last, i + 1))
-    open_place_is_on_map(layer, runs[i].start.cell(0))
   }
 
   pigeonhole_in_range(runs, run => run.start.number(), 0, max_stances)

@@ -78,35 +78,4 @@ proof fn one_more_is_scouted(
     have_been_scouted(layer, start, areas, size, first, count, least)
   require is_beyond(layer, start, areas[in_turn(first, count)], size, distance)
   claim have_been_scouted(layer, start, areas, size, first, count + 1, min(least, distance))
-
-  prove every area in areas {
-    if is_beyond(layer, start, area, size, least) or is_beyond(layer, start, area, size, distance) {
-      is_beyond(layer, start, area, size, min(least, distance))
-    }
-  }
-}
-
-proof fn solid_area_is_beyond(layer: Layer, start: Place, area: Area, size: Side) {
-  require is_open(layer, start), targets.is_target(area)
-  require every x: Int {
-    every y: Int { not area.reached_by(size).has(x, y) or layer.has_wall(x, y) }
-  }
-
-  claim is_beyond(layer, start, area, size, straight_cost)
-
-  prove every place: Place {
-    every budget: Budget {
-      if can_reach(layer, start, place, budget.cost) {
-        distance_to(area, size, place) >= straight_cost
-      }
-    }
-  } by {
-    prove is_open(layer, place)
-    open_place_is_on_map(layer, place)
-  }
-}
-
-pub proof fn survey_is_complete(survey: Survey, layer: Layer, start: Place, targets: Targets) {
-  require survey.is_true_to(layer, start, targets), survey.rules_out(targets)
-  claim is_nearest(layer, start, targets.areas, targets.unit_size, survey.least)
 }

@@ -191,7 +191,6 @@ proof fn lane_jump_is_right(
   (from, end) = (ray.on_map(k, k), ray.on_map(k + steps, k))
   prove steps > 0 and ray.along(k + steps) == last and from.moved(dx, dy, steps) == end
   prove every n in 1..steps { not stops_run(layer, goal, from.moved(dx, dy, n), dx, dy) } by {
-    prove from.moved(dx, dy, n) == ray.on_map(k + n, k)
     prove not fan.stops_jump(lines, ray.along(k + n), y, ray.dx)
   }
 
@@ -220,11 +219,6 @@ proof fn jump_to_cell_is_right(
   require ray.is_jump(lines_of(layer, ray), k, stop, x, y)
   claim is_lane_jump(layer, goal, ray, k, stop)
 
-  prove every place: Place {
-    goal.has(place)
-      == (place == if ray.is_transposed { Place { x: y, y: x } } else { Place { x, y } })
-  }
-
   lane_jump_is_right(layer, goal, ray, k, stop, x, y)
 }
 
@@ -244,9 +238,6 @@ proof fn jump_to_entry_is_right(
 
   claim is_lane_jump(layer, goal, ray, k, stop)
 
-  prove k < entry and every n in k..entry { not goal.has(ray.on_map(n, k)) }
-  prove goal.has(ray.on_map(entry, k))
-    or lines_of(layer, ray).has_wall(ray.along(entry), ray.line(k))
   lane_jump_is_right(layer, goal, ray, k, stop, ray.along(entry), ray.line(k))
 }
 

@@ -51,14 +51,6 @@ pub spec fn Vicinity.distance(self, place: Place) -> Int {
   least_distance(@areas, @unit_size, place)
 }
 
-pub proof fn distance_is_consistent(areas: [Area], size: Int, a: Place, b: Place) {
-  claim least_distance(areas, size, a) <= open_cost(a, b) + least_distance(areas, size, b)
-
-  prove every area in areas {
-    distance_to(area, size, a) <= open_cost(a, b) + distance_to(area, size, b)
-  }
-}
-
 // Whether a lane that starts out of reach first comes into reach this far along the ray.
 pub spec fn is_entry(areas: [Area], size: Int, reach: Int, ray: Ray, k: Int, entry: Int) -> Bool {
   opaque
@@ -96,27 +88,6 @@ spec fn aside_of(area: Area, size: Int, ray: Ray, k: Int) -> Int {
   max(max(low - size + 1 - ray.line(k), ray.line(k) - (high - 1)), 0)
 }
 
-proof fn last_target_counts(areas: [Area], size: Int, place: Place) {
-  require areas.size > 0
-  claim least_distance(areas, size, place) == min(
-    least_distance(areas[..areas.size - 1], size, place),
-    distance_to(areas[areas.size - 1], size, place),
-  )
-}
-
-proof fn lane_misses_target(areas: [Area], size: Int, reach: Int, ray: Ray, k: Int, entry: Int) {
-  require areas.size > 0, is_entry(areas[..areas.size - 1], size, reach, ray, k, entry)
-  require aside_of(areas[areas.size - 1], size, ray, k) * 70 > reach
-  claim is_entry(areas, size, reach, ray, k, entry)
-
-  prove every n in k..entry + 1 {
-    (least_distance(areas, size, ray.on_map(n, k)) <= reach)
-      == (least_distance(areas[..areas.size - 1], size, ray.on_map(n, k)) <= reach)
-  } by {
-    last_target_counts(areas, size, ray.on_map(n, k))
-  }
-}
-
 proof fn lane_meets_target(
   areas: [Area],
   size: Int,
@@ -143,14 +114,5 @@ proof fn lane_meets_target(
     if first <= k and distance_to(area, size, ray.on_map(k, k)) > reach {
       distance_to(area, size, ray.on_map(n, k)) > reach
     }
-  }
-
-  prove every n in k..entry + 1 {
-    least_distance(areas, size, ray.on_map(n, k)) == min(
-      least_distance(areas[..areas.size - 1], size, ray.on_map(n, k)),
-      distance_to(area, size, ray.on_map(n, k)),
-    )
-  } by {
-    last_target_counts(areas, size, ray.on_map(n, k))
   }
 }
