@@ -2,7 +2,8 @@
 Shortest routes on a grid that keeps changing, for square units of several sizes. Blocked cells are
 stored as bits, by row and by column, and a jump point search crosses them 64 cells at a time.
 
-Add it to a program with `stet add DIR games/bitpaths`, where DIR is this folder.
+Add it to a program with `stet add DIR games/bitpaths`, where DIR is this folder. **That takes over a
+minute,** and lists some unproved guards and loops, which are [explained below](#what-stet-add-lists).
 
 ```stet
 import games/bitpaths { Area, Finder, Grid, Point }
@@ -36,16 +37,51 @@ demo/main.stet draws some routes, and shows how a character follows one. Build i
 | `Finder.new(grid)` | Sets aside all the memory that searches will need. |
 | `finder.find(grid, start, goal, unit_size)` | Lends a cheapest route, or fails with `:start_blocked`, `:goal_blocked` or `:unreachable`. |
 | `route.cost`, `route.waypoints()` | Its cost, and its start, turns and goal. |
+| `finder.find_near(grid, start, targets, unit_size, reach)` | Lends an `Approach` to one of several areas, or fails with `BadTargets` or `:start_blocked`. |
 
 - A unit is a square, and its position is its top left cell. Both kinds of size default to 1.
 - A straight step costs 70 (`straight_cost`), and a diagonal one 99 (`diagonal_cost`). A diagonal
   step needs room on both sides, so a unit never touches a blocked corner.
-- The finder's next search reuses the route. To keep one, store `copy route.waypoints()`.
+- The finder's next search, of either kind, reuses the route. To keep one, store `copy route.waypoints()`.
 - A search only reads the grid, so threads can share one if each has its own finder.
 - It's a panic to ask about a unit that's wider than `max_unit_size`, or to use a finder on a grid
   that's wider or taller than the one it was made for.
-- Your own code panics if it passes a size below 1, makes an area whose width or height is negative,
-  or swaps the routes of two finders that reserved different amounts of room.
+- Your own code panics if it passes a size below 1 or a reach below 0, makes an area whose width or
+  height is negative, or swaps the answers of two finders that reserved different amounts of room.
+
+## Going near a target
+`find_near` is for orders that name no exact open position: the nearest depot, an enemy's range, or a
+click on a wall. A target is any `Area` on the map, open or blocked, and they may overlap or repeat.
+
+```stet
+var grid = Grid.new(100, 60)
+depots = [Area { x: 20, y: 40, width: 6, height: 4 }, Area { x: 70, y: 10, width: 6, height: 4 }]
+for depot in depots { grid.block(depot) }
+
+var finder = Finder.new(grid)
+approach = finder.find_near(grid, Point { x: 5, y: 5 }, depots, reach: 70) catch e {
+  Console.print("No route: {e}")
+  return
+}
+
+if approach.has_arrived { Console.print("At depot {approach.target}") }  // At depot 0
+Console.print("Cost {approach.route.cost}, distance {approach.distance}")  // Cost 2815, distance 70
+```
+
+The distance to a target is the least cost from any cell under the unit to any of the target's, as if
+nothing were blocked. So overlapping is 0, side by side is 70, and corner to corner is 99. A position
+is in reach if its distance to some target is at most `reach`, which defaults to 0. A unit can't
+overlap a solid building, so give it a reach of 70 or 99 to arrive at one.
+
+| Field | What it holds |
+|-|-|
+| `approach.route` | A cheapest route into reach. If there's none, the cheapest to a position that's as near to a target as the unit can get. That may be its start. |
+| `approach.has_arrived` | Whether the route ends in reach. |
+| `approach.target` | The index of the target that's nearest to the route's end, or of the first if several tie. |
+| `approach.distance` | The distance from there to that target. |
+
+`BadTargets` is `:no_targets`, `:no_cells(index)` or `:outside_map(index)`, and comes before
+`:start_blocked`. Nothing else fails.
 
 ## Speed and memory
 bench/frames.stet times a game's frames on a map of 1,024 by 1,024 cells. Each frame moves 20 doors
@@ -66,6 +102,23 @@ scattered single cells. A frame in rubble takes 250 ms if a dozen routes go roun
 On a map of 4,096 cells on a side, one such route can take a second, and at 16,384 nearly a minute.
 A goal that's cut off is usually found out early, by following the wall around it.
 
+bench/near.stet times 500 calls of `find_near` on the same maps, for units of sizes 1 to 3. The
+buildings are huts of 12 by 12 cells, and the reach is 70, or 0 behind a door. A pair of times is for
+targets within 64 cells, and then anywhere. The 50 huts are all over the map. These are the best of
+several runs, with AVX-512.
+
+| Map | One building | `find` to the same spot | Nearest of 50 | Behind a shut door |
+|-|-:|-:|-:|-:|
+| Open ground | 0.04 / 3.6 ms | 0.02 / 2.1 ms | 0.6 ms | 0.9 / 6.7 ms |
+| Scattered buildings | 0.5 / 12 ms | 0.3 / 9.5 ms | 2.0 ms | 1.3 / 20 ms |
+| 1,024 rooms with doors | 1.6 / 36 ms | 0.8 / 28 ms | 4.6 ms | 2.7 / 48 ms |
+| A maze | 8.2 / 100 ms | 6.4 / 79 ms | 30 ms | 15 / 141 ms |
+| One cell in 20 blocked at random | 2.4 / 156 ms | 1.4 / 131 ms | 11 ms | 8.9 / 339 ms |
+
+A click on a wall costs about as much as a shut door. At worst, time goes with the number of targets,
+and the worst case is a long list that's all cut off. One request for 50 targets inside a walled
+district took 1.4 ms among scattered buildings, and 19 ms in the maze. For 20,000, it took 0.4 and 8 s.
+
 Opening or shutting a door takes about 0.1 µs. A grid takes a little over 2 bits a cell for each
 size of unit. A finder reserves about 41 bytes a cell so that it can't run out, but only touches the
 part that its searches reach. One that's made after another was dropped may touch it all, so keep
@@ -78,6 +131,12 @@ program. With 24 GB of memory, it works for a map of 32,768 cells on a side, but
   touches a blocked corner, leaves the map or enters a gap that's narrower than the unit.
 - No other way is cheaper, and `find` only fails if there's no way at all. It blames the start or the
   goal exactly when the unit doesn't fit there. That covers the answers that need no search, too.
+- The waypoints from `find_near` can be walked in the same way, for the cost that it gives. No cheaper
+  walk ends in reach, or as near to a target.
+- It only says that a unit hasn't arrived if no walk ends in reach, and then no walk ends nearer. The
+  target, distance and arrival that it reports are right for the route's end.
+- It fails with `BadTargets` exactly when the list is empty, or a target has no cells or leaves the
+  map. Otherwise it fails exactly when the unit doesn't fit at its start.
 - An edit changes the cells of its area and no others. It's refused exactly when its area leaves the
   map, and then it changes nothing.
 - `fits` is true exactly when all the cells under the unit are open.
@@ -85,21 +144,39 @@ program. With 24 GB of memory, it works for a map of 32,768 cells on a side, but
   long scan skip open ground.
 - `Grid.new` makes an open map. `Grid.parse` accepts just the rectangles of `.` and `#` that are of
   an allowed size, and gives the map that's drawn.
-- Every search and edit ends. An edit never panics, and a search only does if its unit is too wide
-  for the grid, or the grid is too large for its finder. A finder never runs out of room.
-- A search never allocates, and nor does an edit. This isn't checked for a JavaScript build.
+- Every search, of either kind, and every edit ends. An edit never panics, and a search only does if
+  its unit is too wide for the grid, or the grid is too large for its finder. A finder never runs out
+  of room.
+- A search never allocates, however many targets it has, and nor does an edit. This isn't checked for
+  a JavaScript build.
 
-proved.stet has the claims about `find`, and core/rules.stet says what they mean by a walk and its
-cost. The claims about the map are in core/grid.stet.
+proved.stet has the claims about `find` and `find_near`, and core/rules.stet says what they mean by a
+walk, its cost and a distance. The claims about the map are in core/grid.stet.
 
 The proofs say nothing about time, or about running out of memory for a new grid or finder.
 
 **Only tested:**
-- Where routes tie, the one given is that of a plain jump point search (tests/plain_jumps.stet), on a
-  used finder as on a new one, and on any thread.
+- Where routes tie, `find` gives that of a plain jump point search (tests/plain_jumps.stet), and
+  `find_near` the one that its first version gave. Both do so on a used finder as on a new one, and on
+  any thread.
 - A route has no waypoint where it doesn't turn.
+- Which case of `BadTargets` is given, and its index.
 - Which reason `Grid.parse` gives for refusing a drawing, and `Grid.filled_by` with your own function.
 
 The tests also compare costs with Dijkstra's search on a plain map (tests/plain.stet). They try every
 route on every map of 4 by 3 cells, random maps as they're edited, and the benchmark's five maps at
 full size.
+`find_near` is compared with trying every position (tests/plain_near.stet), on every map of 3 by 3
+cells, on random and full-size maps, and with 200,000 targets.
+
+## What `stet add` lists
+It says that the package has 1 call of `panic`, 14 unproved guards and 7 loops that may not terminate.
+It only makes a quick check, which leaves the package's claims unproved, and those rule out all but
+the `panic`.
+- The `panic` is the one for misuse: a unit that's too wide, or a grid that's too large.
+- A guard is a test at run time, on an index, a sum or a range. These ones rest on facts that only the
+  claims know, such as that a scan always meets the wall round the map. They're proved never to fail.
+- The loops are those of the two searches, their queue, a scan, the walk back along a route, and the
+  survey that finds how near a unit can get. Each is proved to end.
+
+To check the claims for yourself, run `stet prove deps`, which takes a few minutes.
