@@ -1,13 +1,17 @@
 # Notes
 
 ## Open questions about the spec
-None.
+- Should a check on a kept route stop at a blocked corner? Its ticket only says that the unit stops
+  short of a position where it doesn't fit. But a new wall can touch a diagonal step and leave both
+  of its ends open, and a game walks the answer without asking again. So rule 3 wins: the unit stops
+  before that step, and the route isn't clear.
 
 ## Rules that must always hold
 1. My route costs exactly what a plain shortest-path search would find, and I'm told that there's no
    route only when there's none.
 2. If I walk the waypoints, I get from my start to my goal, for the cost that I was told.
-3. My unit never cuts a blocked corner, leaves the map or enters a gap narrower than itself.
+3. My unit never cuts a blocked corner, leaves the map or enters a gap narrower than itself. That goes
+   for the part of a kept route that a check tells me to walk, too.
 4. After every edit, the row and column maps agree, for every size of unit. So the next search sees
    a door that I've just opened or shut.
 5. A search never allocates, however many targets it has.
@@ -16,6 +20,10 @@ None.
    position in reach, and then no position that I can walk to is nearer.
 8. The waypoints that take me near them can be walked for the cost that I'm told, and no cheaper
    route would have done as well.
+9. A route that I've just been given, by either kind of request, is clear for my unit, at the cost
+   that I was told.
+10. My unit fits at the position where a check tells me that it stops.
+11. A check never allocates, and changes nothing.
 
 ## Other rules
 - A straight step costs 70, and a diagonal one 99. All open ground costs the same.
@@ -31,7 +39,8 @@ None.
 - If the unit fits at neither end, the failure is `:start_blocked`. So a unit that a door has shut on
   gets no route until it's moved clear.
 - A route from a cell to itself costs 0, and has one waypoint.
-- An edit doesn't touch routes that were found before it. Their owners have to ask again.
+- An edit doesn't touch routes that were found before it. Their owners can check how far they still
+  go. A clear one may no longer be the cheapest.
 - An edit whose area has no cells changes nothing, but its corner still has to be on the map or its
   edge.
 - Units don't block each other.
@@ -39,3 +48,6 @@ None.
 - A request with targets is checked for misuse, then for bad targets, and then for a blocked start.
   The first bad target in the list is the one that's blamed. If it has no cells, that's the reason
   given, even if it's off the map too.
+- A kept route is checked for misuse, then for bad waypoints, and then for a blocked start. The first
+  waypoint that's out of line is the one that's blamed, even if it's beyond a wall or off the map.
+- A route that's cut short isn't clear, even if the unit stops where the route would have ended.
