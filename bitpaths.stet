@@ -5,6 +5,7 @@ pub module
 must only panic explicitly
 must terminate
 
+import ./core/check
 import ./core/finder
 import ./core/geometry
 import ./core/grid
@@ -26,5 +27,15 @@ pub type Approach = finder.Approach
 pub type Reach = finder.Reach
 pub type BadTargets = finder.BadTargets
 
+pub type Progress = check.Progress
+pub type BadWaypoints = check.BadWaypoints
+
 pub const straight_cost = geometry.straight_cost
 pub const diagonal_cost = geometry.diagonal_cost
+
+// Follows a kept route on the map as it is now, from the first waypoint, where the unit stands. It
+// stops before any step that a search wouldn't take. Its only NoRoute is :start_blocked.
+pub fn check_route(grid: Grid, waypoints: [Point], unit_size: Side = 1) -> Progress
+    fails BadWaypoints | NoRoute {
+  check.progress_along(grid, waypoints, unit_size)
+}

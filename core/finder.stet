@@ -132,10 +132,14 @@ fn Finder.answer(edit self, grid: Grid, start: Point, goal: Point, size: Side) f
 }
 
 inline fn Finder.check_use(self, grid: Grid, size: Side) {
-  if size > grid.max_unit_size { misused("the unit is wider than the grid's max_unit_size") }
+  check_unit_size(grid, size)
   if grid.width > @search.nodes.width or grid.height > @search.nodes.height {
     misused("the grid is larger than the one that this finder was made for")
   }
+}
+
+internal inline fn check_unit_size(grid: Grid, size: Side) {
+  if size > grid.max_unit_size { misused("the unit is wider than the grid's max_unit_size") }
 }
 
 fn misused(reason: Str) -> never { panic("{reason}") }

@@ -1,0 +1,129 @@
+import bitpaths { Area, BadWaypoints, Grid, NoRoute, Point, Progress, check_route }
+import runtime
+import sim
+import tasks
+
+const village = """
+  ......#.....
+  ......#.....
+  ..##..#..##.
+  ..##.....##.
+  ......#.....
+  ......#.....
+  ......#.....
+  """
+
+const door = Area { x: 6, y: 3 }
+const route_a: List<Point> = [at(0, 6), at(2, 4), at(4, 4), at(5, 3), at(8, 3)]
+
+fn at(x: Int, y: Int) -> Point { Point { x, y } }
+
+fn clear_to(x: Int, y: Int, cost: Int) -> Progress {
+  Progress { is_clear: true, end: at(x, y), cost }
+}
+
+fn stops_at(x: Int, y: Int, cost: Int) -> Progress {
+  Progress { is_clear: false, end: at(x, y), cost }
+}
+
+test "a route stays clear after an edit somewhere else" {
+  var grid = Grid.parse(village, 2)
+  expect check_route(grid, route_a) == clear_to(8, 3, 647)
+
+  grid.block(Area { x: 0, y: 0 })
+  expect check_route(grid, route_a) == clear_to(8, 3, 647)
+}
+
+test "a unit stops short of a shut door or a blocked goal" {
+  var grid = Grid.parse(village, 2)
+  grid.block(door)
+  expect check_route(grid, route_a) == stops_at(5, 3, 437)
+
+  grid.open(door)
+  expect check_route(grid, route_a) == clear_to(8, 3, 647)
+
+  grid.block(Area { x: 8, y: 3 })
+  expect check_route(grid, route_a) == stops_at(7, 3, 577)
+}
+
+test "it stops at the first thing in its way, which may leave it at its start" {
+  var grid = Grid.parse(village, 2)
+  grid.block(Area { x: 2, y: 4 })
+  grid.block(door)
+  expect check_route(grid, route_a) == stops_at(1, 5, 99)
+
+  grid.block(Area { x: 1, y: 5 })
+  expect check_route(grid, route_a) == stops_at(0, 6, 0)
+}
+
+test "it stops before a step that would touch a blocked corner, on either side" {
+  var grid = Grid.parse(village, 2)
+  grid.block(each(Area { x: 1, y: 4 }, Area { x: 2, y: 5 }))
+  expect grid.fits(at(2, 4), 1)
+  expect check_route(grid, route_a) == stops_at(1, 5, 99)
+}
+
+test "a wide unit is stopped by what a narrow one passes" {
+  var grid = Grid.parse(village, 2)
+  route = [at(0, 5), at(4, 5)]
+  expect check_route(grid, route, 2) == clear_to(4, 5, 280)
+
+  grid.block(Area { x: 3, y: 6 })
+  expect check_route(grid, route, 2) == stops_at(1, 5, 70)
+  expect check_route(grid, route, 1) == clear_to(4, 5, 280)
+}
+
+test "a route may start partway, repeat a waypoint, make a detour or go nowhere" {
+  grid = Grid.parse(village, 2)
+  expect check_route(grid, [at(3, 4), at(4, 4), at(5, 3), at(8, 3)]) == clear_to(8, 3, 379)
+  expect check_route(grid, [at(4, 4), at(4, 4), at(5, 3), at(7, 3), at(8, 3)])
+    == clear_to(8, 3, 309)
+  expect check_route(grid, [at(0, 0), at(5, 0), at(5, 1), at(0, 1)]) == clear_to(0, 1, 770)
+  expect check_route(grid, [at(0, 0)]) == clear_to(0, 0, 0)
+}
+
+test "a route that's cut short isn't clear, even if it would have ended there" {
+  grid = Grid.parse(village, 2)
+  expect check_route(grid, [at(5, 0), at(8, 0), at(5, 0)]) == stops_at(5, 0, 0)
+}
+
+test "a route that leaves the map stops at its edge" {
+  grid = Grid.parse(village, 2)
+  route = [at(9, 0), at(each(1_000_000, Int.max_value()), 0)]
+  expect check_route(grid, route) == stops_at(11, 0, 140)
+  expect check_route(grid, route, 2) == stops_at(10, 0, 70)
+}
+
+test "waypoints at the ends of an Int's range are judged exactly" {
+  grid = Grid.new(5, 5)
+  (low, high) = (Int.min_value(), Int.max_value())
+  expect check_route(grid, [at(2, 2), at(2, low), at(2, high)]) == stops_at(2, 0, 140)
+  expect check_route(grid, [at(2, 2), at(low, low), at(high, high)]) == stops_at(0, 0, 198)
+  expect check_route(grid, [at(2, 2), at(high, low + 5)]) == stops_at(4, 0, 198)
+  expect check_route(grid, [at(low, high), at(high, low)]) fails NoRoute.start_blocked
+
+  // With sums that wrapped, this would look like one diagonal step.
+  expect check_route(grid, [at(0, 0), at(high, 0), at(low, 1)]) fails BadWaypoints.out_of_line(2)
+}
+
+test "bad waypoints come before a wall or a blocked start, and the first is blamed" {
+  grid = Grid.parse(village, 2)
+  expect check_route(grid, []) fails BadWaypoints.no_waypoints
+  expect check_route(grid, [at(0, 0), at(2, 1)]) fails BadWaypoints.out_of_line(1)
+  expect check_route(grid, [at(0, 0), at(2, 1), at(0, 0)]) fails BadWaypoints.out_of_line(1)
+  expect check_route(grid, [at(5, 0), at(8, 0), at(9, 5)]) fails BadWaypoints.out_of_line(2)
+  expect check_route(grid, [at(2, 2), at(4, 3)]) fails BadWaypoints.out_of_line(1)
+  expect check_route(grid, [at(2, 2), at(2, 0)]) fails NoRoute.start_blocked
+  expect check_route(grid, [at(1, 1)], 2) fails NoRoute.start_blocked
+}
+
+test "too wide a unit panics, even if its waypoints are bad too" {
+  sim.allow_panics(1)
+  waypoints: List<Point> = each([], [at(0, 0), at(2, 1)], [at(-1, 0)], [at(0, 0)])
+  expect tasks.isolated(() => {
+    check_route(Grid.new(4, 4, 2), waypoints, 3).cost catch _ { 0 }
+  }) fails tasks.StopReport { .. }
+
+  stop = try runtime.last_stop()
+  expect stop.kind == "Panic"
+}
