@@ -1,6 +1,7 @@
 // Checks the package's answers against the plain searches.
-import bitpaths { Area, Finder, Grid, Point }
+import bitpaths { Area, BadWaypoints, Finder, Grid, NoRoute, Point, check_route }
 import ./plain { PlainMap }
+import ./plain_check { Stop, Verdict }
 import ./plain_jumps
 import ./plain_near { Target }
 
@@ -26,6 +27,11 @@ pub fn compare(edit finder: Finder, grid: Grid, start: Point, goals: [Point], si
     cells = waypoints.map(cell => (cell.x, cell.y))
     if plain.walk(cells, size) != expected {
       panic("{request}: the waypoints can't be walked for that cost")
+    }
+
+    if verdict_on(grid, waypoints, size)
+        != :clear(Stop { x: goal.x, y: goal.y, cost: route.cost }) {
+      panic("{request}: a check doesn't find the route clear, at its cost")
     }
 
     // The plain jump point search takes a search for each goal, so it only gets the first few.
@@ -72,6 +78,9 @@ pub fn compare_near(
       "an end is wrong"
     } else if plain.walk(cells, size) != best.cost {
       "the waypoints can't be walked for that cost"
+    } else if verdict_on(grid, answer.route.waypoints(), size)
+        != :clear(Stop { x: end.0, y: end.1, cost: best.cost }) {
+      "a check doesn't find the route clear, at its cost"
     } else if (Int(answer.target), answer.distance)
         != plain_near.nearest(end.0, end.1, size, targets) {
       "the nearest target or its distance is wrong"
@@ -84,4 +93,31 @@ pub fn compare_near(
   }
 
   arrivals
+}
+
+// Returns what both checks say about a kept route. `plain` has to be the same map as `grid`.
+pub fn compare_check(grid: Grid, plain: PlainMap, waypoints: [Point], size: Int) -> Verdict {
+  expected = plain_check.check(plain, waypoints.map(point => (point.x, point.y)), size)
+  found = verdict_on(grid, waypoints, size)
+  if found != expected {
+    panic("size {size} along {waypoints}: {found}, and not {expected}")
+  }
+
+  found
+}
+
+fn verdict_on(grid: Grid, waypoints: [Point], size: Int) -> Verdict {
+  progress = check_route(grid, waypoints, size) catch e {
+    match e {
+      BadWaypoints(_) => return :bad_waypoints
+      NoRoute(reason) => if reason is :start_blocked {
+        return :start_blocked
+      } else {
+        panic("{reason}")
+      }
+    }
+  }
+
+  stop = Stop { x: progress.end.x, y: progress.end.y, cost: progress.cost }
+  if progress.is_clear { :clear(stop) } else { :cut_short(stop) }
 }

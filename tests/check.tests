@@ -1,7 +1,11 @@
-import bitpaths { Area, BadWaypoints, Grid, NoRoute, Point, Progress, check_route }
+import bitpaths { Area, BadWaypoints, Finder, Grid, NoRoute, Point, Progress, check_route }
+import parallel
+import random
 import runtime
 import sim
 import tasks
+import ./answers { compare_check }
+import ./plain { PlainMap }
 
 const village = """
   ......#.....
@@ -126,4 +130,90 @@ test "too wide a unit panics, even if its waypoints are bad too" {
 
   stop = try runtime.last_stop()
   expect stop.kind == "Panic"
+}
+
+fn plain_copy(grid: Grid) -> PlainMap {
+  PlainMap.filled_by(grid.width, grid.height, (x, y) => grid.is_blocked(Point { x, y }))
+}
+
+test "every pair of waypoints in and around every map of nine cells" {
+  points = List.filled_by(25, i => at(i % 5 - 1, i / 5 - 1))
+  (size, expected) = each((1, 6_672), (2, 196))  // The clear routes, counted by hand.
+  var clear = 0
+  for walls in 0..1 << 9 {
+    grid = Grid.filled_by(3, 3, cell => (walls >> (cell.y * 3 + cell.x)) & 1 == 1, 2)
+    plain = plain_copy(grid)
+    for start in points {
+      for end in points {
+        clear += Int(compare_check(grid, plain, [start, end], size) is :clear(_))
+      }
+    }
+  }
+
+  expect clear == expected
+}
+
+fn any_cell(edit rng: random.Rng, grid: Grid) -> Point {
+  at(rng.below(grid.width), rng.below(grid.height))
+}
+
+// Legs of any length and direction. Most end on the map, and a few are out of line.
+fn any_route(edit rng: random.Rng, grid: Grid) -> List<Point> {
+  var here = any_cell(edit rng, grid)
+  var route: List<Point> = [here]
+  for _ in 0..rng.below(20) {
+    (dx, dy, steps) = (rng.between(-1, 1), rng.between(-1, 1), rng.below(2 << rng.below(14)))
+    next = at(here.x + dx * steps + Int(rng.chance(0.01)), here.y + dy * steps)
+    if 0 <= next.x < grid.width and 0 <= next.y < grid.height or rng.chance(0.05) {
+      route.push(next)
+      here = next
+    }
+  }
+
+  route
+}
+
+test "any route gets the plain answer for every size, as an open map fills up" {
+  (width, height) = each((20, 20), (64, 64), (130, 200), (9_000, 5), (5, 9_000), (4_096, 3))
+  var rng = random.new(width + height), clear = 0, cut_short = 0
+  var grid = Grid.new(width, height, 3), plain = PlainMap.new(width, height)
+  for round in 0..12 {
+    for i in 0..150 {
+      verdict = compare_check(grid, plain, any_route(edit rng, grid), 1 + i % 3)
+      clear += Int(verdict is :clear(_))
+      cut_short += Int(verdict is :cut_short(_))
+    }
+
+    for _ in 0..=round {
+      (cell, is_blocked) = (any_cell(edit rng, grid), rng.chance(0.8))
+      area = Area { x: cell.x, y: cell.y, width: 1 + rng.below(min(3, width - cell.x)) }
+      if is_blocked { grid.block(area) } else { grid.open(area) }
+      plain.fill(area.x, area.y, area.width, area.height, is_blocked)
+    }
+  }
+
+  expect clear > 200 and cut_short > 200
+}
+
+test "threads that check routes on one grid get the same answers, and leave it as it was" {
+  var rng = random.new(5)
+  var grid = Grid.new(70, 70)
+  var finder = Finder.new(grid)
+  routes = List.filled_by(200, _ => {
+    copy finder.find(grid, at(0, 0), any_cell(edit rng, grid)).waypoints()
+  })
+
+  grid.block(Area { x: 20, y: 20, width: 10, height: 10 })
+  before = plain_copy(grid)
+  var answers = List<Progress?>.filled(200, none)
+  parallel.each_index(4, k => {
+    for i, route in routes[k * 50..(k + 1) * 50] {
+      answers.chunk(k, 50)[i] = check_route(grid, route) catch _ { none }
+    }
+  })
+
+  for i, route in routes {
+    expect answers[i] == check_route(grid, route)
+    _ = compare_check(grid, before, route, 1)
+  }
 }

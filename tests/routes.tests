@@ -1,4 +1,4 @@
-import bitpaths { Area, Finder, Grid, Point }
+import bitpaths { Area, Finder, Grid, Point, Progress, check_route }
 import parallel
 import random
 import runtime
@@ -31,6 +31,8 @@ fn expect_plain_answers(
       expect route.cost == cost
       expect route.waypoints().first() == start and route.waypoints().last() == goal
       expect plain.walk(route.waypoints().map(cell => (cell.x, cell.y)), size) == cost
+      expect check_route(grid, route.waypoints(), size)
+        == Progress { is_clear: true, end: goal, cost }
     } else {
       expect finder.find(grid, start, goal, size) fails :unreachable
     }
