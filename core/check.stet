@@ -1,10 +1,11 @@
 // Follows a route that a caller has kept, to see how far it still goes.
 import ./fan { Ray, lanes }
 import ./finder { NoRoute, check_unit_size }
-import ./geometry { Point, Side, Step, estimate }
+import ./geometry { Point, Side, estimate, max_side }
 import ./grid { Grid }
 import ./layer { Layer }
 import ./lines { Lines }
+import ./paths { is_open }
 
 // How far a unit can follow some waypoints.
 pub data Progress {
@@ -62,43 +63,46 @@ fn too_costly() -> never { panic("the route's cost doesn't fit in an Int") }
 
 // Returns where the unit stops, on its way to a waypoint that's in line with it.
 inline fn go_toward(layer: Layer, start: Point, goal: Point) -> Point {
-  if start.y == goal.y {
-    Point { x: go_along(layer.rows, start.x, goal.x, start.y), y: start.y }
-  } else if start.x == goal.x {
-    Point { x: start.x, y: go_along(layer.columns, start.y, goal.y, start.x) }
-  } else if goal.x > start.x {
-    if goal.y > start.y {
-      go_diagonally(layer, start, 1, 1, goal.y)
-    } else {
-      go_diagonally(layer, start, 1, -1, goal.y)
-    }
-  } else if goal.y > start.y {
-    go_diagonally(layer, start, -1, 1, goal.y)
-  } else {
-    go_diagonally(layer, start, -1, -1, goal.y)
-  }
-}
+  proved require is_open(layer, start.place())
 
-inline fn go_along(lines: Lines, start: Int, goal: Int, line: Int) -> Int {
-  if goal > start {
-    min(goal, start + lines.distance_to_wall(start, line, 1) - 1)
+  // -1 and max_side are off every map, so the unit stops in the same place as for a further goal.
+  (across, down) = (goal.x.clamp(-1, max_side) - start.x, goal.y.clamp(-1, max_side) - start.y)
+  (dx, dy) = (across.sign(), down.sign())
+  steps = if dy == 0 {
+    if dx == 0 { return start }
+    layer.rows.open_run(start.x, start.y, dx, across.abs())
+  } else if dx == 0 {
+    layer.columns.open_run(start.y, start.x, dy, down.abs())
+  } else if dy > 0 {
+    if dx > 0 {
+      diagonal_run(layer.rows, Ray { x: start.x, y: start.y, dx: 1, dy: 1 }, down)
+    } else {
+      diagonal_run(layer.rows, Ray { x: start.x, y: start.y, dx: -1, dy: 1 }, down)
+    }
+  } else if dx > 0 {
+    diagonal_run(layer.rows, Ray { x: start.x, y: start.y, dx: 1, dy: -1 }, -down)
   } else {
-    max(goal, start - lines.distance_to_wall(start, line, -1) + 1)
+    diagonal_run(layer.rows, Ray { x: start.x, y: start.y, dx: -1, dy: -1 }, -down)
   }
+
+  Point { x: start.x + steps * dx, y: start.y + steps * dy }
 }
 
 // A blocked corner stops the unit too, even if it would fit at the other end of the step.
-inline fn go_diagonally(layer: Layer, start: Point, dx: Step, dy: Step, goal_y: Int) -> Point {
-  var done = 0
-  loop {
-    ray = Ray { x: start.x + done * dx, y: start.y + done * dy, dx, dy }
-    clear = ray.clear_steps(layer.rows)
-    done += clear
-    y = start.y + done * dy
-    if if dy > 0 { y >= goal_y } else { y <= goal_y } {
-      return Point { x: start.x + (goal_y - start.y) * dx * dy, y: goal_y }
-    }
+inline fn diagonal_run(lines: Lines, ray: Ray, limit: Int) -> Int {
+  proved require ray.is_on(lines) and 0 <= limit <= max_side
+  claim 0 <= result <= limit
 
-    if clear < lanes { return Point { x: start.x + done * dx, y } }
+  var done = 0
+  while done < limit {
+    invariant 0 <= done
+      and 0 <= ray.along(done) < lines.length
+      and 0 <= ray.line(done) < lines.count
+
+    clear = Ray { ..ray, x: ray.x + done * ray.dx, y: ray.y + done * ray.dy }.clear_steps(lines)
+    if clear < lanes { return min(done + clear, limit) }
+    done += lanes
   }
+
+  limit
 }

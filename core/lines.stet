@@ -5,7 +5,7 @@
 // same cells of the lines above and below. A scan needs those too, and so does the next step of a
 // diagonal. There are blocked cells all round the map, so every cell has eight neighbors that can
 // be read, and a scan always meets a wall.
-import ./geometry { Area, Side, Step, is_past, moved }
+import ./geometry { Area, Side, Step, is_past, max_side, moved }
 
 part proofs/lines
 
@@ -205,6 +205,27 @@ pub fn Lines.distance_to_wall(self, x: Int, y: Int, step: Step) -> Int {
   }
 
   @scan(x, y, step, none).distance
+}
+
+// How many open cells come after this one, up to `limit`. It skips open ground by the summary, so
+// it reads at most three of the line's words.
+pub inline fn Lines.open_run(self, x: Int, y: Int, step: Step, limit: Int) -> Int {
+  proved require 0 <= x < @length and 0 <= y < @count and 0 <= limit <= max_side
+  claim 0 <= result <= limit
+
+  if_backward = u64(step < 0) * all_blocked
+  var strip = x >> 6
+  var walls = bits_past(@words[@index(strip, y)], x & 63, if_backward)
+  while walls == 0 {
+    if (x + limit * step) >> 6 == strip { return limit }
+
+    // The summary leaves out the wall at the map's edge, which may begin in the last strip.
+    edge = if step > 0 { max((@length - 1) >> 6, strip + 1) } else { -1 }
+    strip = @next_busy_strip(strip + step, step, y, 1) else edge
+    walls = @words[@index(strip, y)]
+  }
+
+  min((strip * 64 + first_bit(walls, if_backward) - x) * step - 1, limit)
 }
 
 // Runs beside a wall in line `y + side`, to the first cell that's blocked or is past the wall's

@@ -98,6 +98,15 @@ test "a route that leaves the map stops at its edge" {
   expect check_route(grid, route, 2) == stops_at(10, 0, 70)
 }
 
+// A scan once skipped to the wall round the map, and missed one in the last word of its line.
+test "a long leg stops at a wall that runs to the map's edge" {
+  (width, wall) = (each(128, 130, 4_096), each(0, 1, 63, 64))
+  var grid = Grid.new(width, 1)
+  grid.block(Area { x: width - wall, y: 0, width: wall })
+  last = width - wall - 1
+  expect check_route(grid, [at(0, 0), at(width + 9, 0)]) == stops_at(last, 0, 70 * last)
+}
+
 test "waypoints at the ends of an Int's range are judged exactly" {
   grid = Grid.new(5, 5)
   (low, high) = (Int.min_value(), Int.max_value())
