@@ -1,8 +1,13 @@
 // This file is only here for its proofs, and the package's users can't import it. A finder lends
 // its answers, so find and find_near can't have claims of their own. They're made here, of a
 // caller.
-import ./bitpaths { Area, BadTargets, Finder, Grid, NoRoute, Point, Reach, Side }
-import ./core/rules { are_good_targets, distance, is_first_nearest, is_walk, walk_cost }
+import ./bitpaths {
+  Area, BadTargets, BadWaypoints, Finder, Grid, NoRoute, Point, Progress, Reach, Side, check_route,
+}
+import ./core/rules {
+  are_good_targets, are_good_waypoints, distance, is_cut_short, is_first_nearest, is_walk,
+  walk_cost,
+}
 
 pub data Answer { cost: Int, waypoints: List<Point> }
 
@@ -221,4 +226,84 @@ spec fn CellPair.cost(self) -> Int {
   (across, down) = (max(@x - @target_x, @target_x - @x), max(@y - @target_y, @target_y - @y))
   diagonal_steps = min(across, down)
   99 * diagonal_steps + 70 * (across + down - 2 * diagonal_steps)
+}
+
+// These hold for any waypoints, wherever they came from.
+pub fn check_kept_route(grid: Grid, waypoints: [Point], size: Side) -> Progress
+    fails BadWaypoints | NoRoute {
+  require size <= grid.max_unit_size
+
+  // The unit fits where it's told that it stops.
+  claim if succeeds { grid.has_room(result.end.x, result.end.y, size, size) }
+
+  // A route is clear exactly when it can be walked.
+  claim if succeeds {
+    result.is_clear == is_walk(grid, size, waypoints, waypoints[0], waypoints[waypoints.size - 1])
+  }
+
+  claim if succeeds and result.is_clear {
+    result.end == waypoints[waypoints.size - 1] and result.cost == walk_cost(waypoints)
+  }
+
+  // Otherwise the unit can walk it as far as it's told, for that cost, and not a step further.
+  claim if succeeds and not result.is_clear {
+    any next in 1..waypoints.size {
+      is_cut_short(grid, size, waypoints, next, result.end, result.cost)
+    }
+  }
+
+  // It only fails for bad waypoints, or else for a blocked start.
+  claim succeeds
+    == (are_good_waypoints(waypoints) and grid.has_room(waypoints[0].x, waypoints[0].y, size, size))
+  claim (fails BadWaypoints) == not are_good_waypoints(waypoints)
+  claim fails BadWaypoints or fails NoRoute.start_blocked or succeeds
+
+  check_route(grid, waypoints, size)
+}
+
+// A check only panics if it's misused, or if there are so many waypoints that their cost overflows.
+pub fn check_cost(grid: Grid, waypoints: [Point], size: Side) -> Int fails BadWaypoints | NoRoute {
+  proved require size <= grid.max_unit_size and waypoints.size <= 1_000_000_000_000
+  claim never panics
+  claim never allocates
+  claim terminates
+
+  check_route(grid, waypoints, size).cost
+}
+
+// A route that has just been found is clear, at the cost that was given.
+pub fn check_new_route(
+  edit finder: Finder,
+  grid: Grid,
+  start: Point,
+  goal: Point,
+  size: Side,
+) -> Bool fails NoRoute {
+  require size <= grid.max_unit_size
+  claim if succeeds { result }
+
+  route = finder.find(grid, start, goal, size)
+  proof rules.walk_has_good_waypoints(grid, size, route.waypoints(), start, goal)
+  progress = check_route(grid, route.waypoints(), size) catch _ { return false }
+  progress == Progress { is_clear: true, end: goal, cost: route.cost }
+}
+
+// So is one that goes near some targets.
+pub fn check_new_approach(
+  edit finder: Finder,
+  grid: Grid,
+  start: Point,
+  targets: [Area],
+  size: Side,
+  reach: Reach,
+) -> Bool fails BadTargets | NoRoute {
+  require size <= grid.max_unit_size
+  claim if succeeds { result }
+
+  answer = finder.find_near(grid, start, targets, size, reach)
+  waypoints = answer.route.waypoints()
+  end = waypoints[waypoints.size - 1]
+  proof rules.walk_has_good_waypoints(grid, size, waypoints, start, end)
+  progress = check_route(grid, waypoints, size) catch _ { return false }
+  progress == Progress { is_clear: true, end, cost: answer.route.cost }
 }

@@ -211,18 +211,45 @@ pub fn Lines.distance_to_wall(self, x: Int, y: Int, step: Step) -> Int {
 // it reads at most three of the line's words.
 pub inline fn Lines.open_run(self, x: Int, y: Int, step: Step, limit: Int) -> Int {
   proved require 0 <= x < @length and 0 <= y < @count and 0 <= limit <= max_side
-  claim 0 <= result <= limit
+  spec end = moved(x, step, result)
+  claim 0 <= result <= limit and (result == limit or @has_wall(end + step, y))
+  claim every cell in min(x, end)..max(x, end) + 1 { cell == x or not @has_wall(cell, y) }
 
   if_backward = u64(step < 0) * all_blocked
   var strip = x >> 6
   var walls = bits_past(@words[@index(strip, y)], x & 63, if_backward)
+  proof word_has_cells(self, strip, y)
   while walls == 0 {
+    invariant -1 <= strip <= @last_strip() + 1 and not is_past(x >> 6, strip, step)
+    invariant every k in 0..64 {
+      has_bit(walls, k) == (is_past(strip * 64 + k, x, step) and @has_wall(strip * 64 + k, y))
+    }
+
+    invariant every cell: Int {
+      if is_past(cell, x, step) and is_past(strip, cell >> 6, step) { not @has_wall(cell, y) }
+    }
+
+    decreases if step > 0 { @last_strip() + 1 - strip } else { strip + 1 }
+
+    prove not has_bit(walls, 0) and not has_bit(walls, 63)
+    prove 0 <= strip <= @last_strip()
     if (x + limit * step) >> 6 == strip { return limit }
 
     // The summary leaves out the wall at the map's edge, which may begin in the last strip.
     edge = if step > 0 { max((@length - 1) >> 6, strip + 1) } else { -1 }
+    spec passed = strip
     strip = @next_busy_strip(strip + step, step, y, 1) else edge
+    prove every cell: Int {
+      if is_past(cell >> 6, passed, step) and is_past(strip, cell >> 6, step) {
+        not @has_wall(cell, y)
+      }
+    } by {
+      prove @is_quiet(cell >> 6, y, y + 1)
+      if @has_wall(cell, y) { quiet_wall_is_edge(self, cell, y, cell) }
+    }
+
     walls = @words[@index(strip, y)]
+    proof word_has_cells(self, strip, y)
   }
 
   min((strip * 64 + first_bit(walls, if_backward) - x) * step - 1, limit)

@@ -25,6 +25,28 @@ pub spec fn can_go(layer: Layer, from: Place, dx: Int, dy: Int, steps: Int) -> B
   every k in 0..steps { can_step(layer, from.moved(dx, dy, k), dx, dy) }
 }
 
+// Whether a unit that tries to take `limit` steps stops after this many.
+pub spec fn stops_after(
+  layer: Layer,
+  from: Place,
+  dx: Int,
+  dy: Int,
+  limit: Int,
+  steps: Int,
+) -> Bool {
+  0 <= steps <= limit
+    and can_go(layer, from, dx, dy, steps)
+    and is_open(layer, from.moved(dx, dy, steps))
+    and (steps == limit or not can_step(layer, from.moved(dx, dy, steps), dx, dy))
+}
+
+// Whether a unit that sets out for `goal`, which is in line with its start, stops at `end`.
+pub spec fn stops_at(layer: Layer, start: Place, goal: Place, end: Place) -> Bool {
+  (dx, dy, steps) = (start.dx_to(goal), start.dy_to(goal), start.steps_to(end))
+  end == start.moved(dx, dy, steps)
+    and stops_after(layer, start, dx, dy, start.steps_to(goal), steps)
+}
+
 // Whether a unit can go straight across, down or diagonally from one cell to the other.
 pub spec fn is_leg(layer: Layer, start: Place, end: Place) -> Bool {
   opaque
@@ -84,6 +106,14 @@ pub proof fn going_goes_on(layer: Layer, from: Place, dx: Int, dy: Int, steps: I
   prove every k in steps..steps + more { can_step(layer, from.moved(dx, dy, k), dx, dy) } by {
     prove can_step(layer, from.moved(dx, dy, steps).moved(dx, dy, k - steps), dx, dy)
   }
+}
+
+pub proof fn going_passes(layer: Layer, from: Place, dx: Int, dy: Int, steps: Int, fewer: Int) {
+  require 0 <= fewer <= steps, is_open(layer, from), can_go(layer, from, dx, dy, steps)
+  require is_direction(dx, dy)
+  claim can_go(layer, from, dx, dy, fewer) and is_open(layer, from.moved(dx, dy, fewer))
+
+  if fewer > 0 { prove can_step(layer, from.moved(dx, dy, fewer - 1), dx, dy) }
 }
 
 pub proof fn leg_goes_both_ways(layer: Layer, start: Place, end: Place) {

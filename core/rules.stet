@@ -2,9 +2,11 @@
 // search.
 //
 // They're written from the spec's words, and mustn't use any of the code that finds a route.
-import ./geometry { Area, Place, Point, Side }
+import ./geometry { Area, Place, Point, Side, open_cost }
 import ./grid { Grid, layer_shows_room }
-import ./paths { can_go, can_reach, can_step, going_reaches, is_leg, is_path, path_cost }
+import ./paths {
+  can_go, can_reach, can_step, going_is_a_leg, going_reaches, is_leg, is_path, path_cost, stops_at,
+}
 
 part proofs/rules
 
@@ -70,6 +72,46 @@ pub spec fn are_good_targets(grid: Grid, targets: [Area]) -> Bool {
     0 <= target.x < target.x + target.width <= grid.width
       and 0 <= target.y < target.y + target.height <= grid.height
   }
+}
+
+pub spec fn are_good_waypoints(waypoints: [Point]) -> Bool {
+  waypoints.size > 0 and every i in 1..waypoints.size { is_in_line(waypoints[i - 1], waypoints[i]) }
+}
+
+pub spec fn is_in_line(start: Point, end: Point) -> Bool {
+  start.x == end.x or start.y == end.y or span(start.x, end.x) == span(start.y, end.y)
+}
+
+// Whether a unit can follow the waypoints as far as `end`, for this cost, and no further. It's then
+// on its way to the one at `next`.
+pub spec fn is_cut_short(
+  grid: Grid,
+  size: Int,
+  waypoints: [Point],
+  next: Int,
+  end: Point,
+  cost: Int,
+) -> Bool {
+  1 <= next < waypoints.size
+    and is_walk(grid, size, waypoints[..next] + [end], waypoints[0], end)
+    and walk_cost(waypoints[..next] + [end]) == cost
+    and is_held_up(grid, size, waypoints[next - 1], waypoints[next], end)
+}
+
+// Whether `end` is part of the way from `start` to `goal`, and the next step isn't allowed.
+spec fn is_held_up(grid: Grid, size: Int, start: Point, goal: Point, end: Point) -> Bool {
+  steps = max(span(start.x, end.x), span(start.y, end.y))
+  steps < max(span(start.x, goal.x), span(start.y, goal.y))
+    and end.x == toward(start.x, goal.x, steps)
+    and end.y == toward(start.y, goal.y, steps)
+    and not is_step_clear(
+      grid,
+      size,
+      end.x,
+      end.y,
+      toward(start.x, goal.x, steps + 1),
+      toward(start.y, goal.y, steps + 1),
+    )
 }
 
 spec fn span(a: Int, b: Int) -> Int { max(a, b) - min(a, b) }

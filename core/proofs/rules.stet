@@ -101,3 +101,58 @@ pub proof fn one_step_is_clear(grid: Grid, size: Side, start: Point, end: Point)
     unfold is_clear(grid, size, start, end)
   }
 }
+
+pub proof fn walk_has_good_waypoints(
+  grid: Grid,
+  size: Side,
+  points: [Point],
+  start: Point,
+  goal: Point,
+) {
+  require is_walk(grid, size, points, start, goal)
+  claim are_good_waypoints(points)
+
+  prove every i in 1..points.size { is_in_line(points[i - 1], points[i]) } by {
+    unfold is_clear(grid, size, points[i - 1], points[i])
+  }
+}
+
+proof fn stop_is_the_same(grid: Grid, size: Side, start: Point, goal: Point, end: Point) {
+  spec layer = grid.layer(size)
+
+  require size <= grid.max_unit_size, is_in_line(start, goal)
+  require stops_at(layer, start.place(), goal.place(), end.place())
+
+  claim is_clear(grid, size, start, end) and is_in_line(start, end)
+  claim end == goal
+    or is_held_up(grid, size, start, goal, end) and not is_clear(grid, size, start, goal)
+
+  (from, to) = (start.place(), goal.place())
+  (dx, dy, steps) = (from.dx_to(to), from.dy_to(to), from.steps_to(end.place()))
+  if from != to { going_is_a_leg(layer, from, dx, dy, steps) }
+  leg_is_the_same(grid, size, start, end)
+  leg_is_the_same(grid, size, start, goal)
+  step_is_the_same(grid, size, end.place(), dx, dy)
+}
+
+// A unit has walked to the waypoint before `next`, and now goes as far toward that one as it can.
+pub proof fn walk_goes_on(grid: Grid, size: Side, points: [Point], next: Int, end: Point) {
+  spec start = points[next - 1]
+  spec cost = walk_cost(points[..next]) + open_cost(start.place(), end.place())
+
+  require size <= grid.max_unit_size, 1 <= next < points.size, is_in_line(start, points[next])
+  require is_walk(grid, size, points[..next], points[0], start)
+  require stops_at(grid.layer(size), start.place(), points[next].place(), end.place())
+
+  claim if end == points[next] {
+    is_walk(grid, size, points[..next + 1], points[0], end)
+      and walk_cost(points[..next + 1]) == cost
+  } else {
+    is_cut_short(grid, size, points, next, end, cost)
+      and not is_walk(grid, size, points, points[0], points[points.size - 1])
+  }
+
+  stop_is_the_same(grid, size, start, points[next], end)
+  prove (points[..next] + [end])[..next] == points[..next]
+  prove points[..next + 1][..next] == points[..next]
+}
