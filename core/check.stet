@@ -1,5 +1,5 @@
 // Follows a route that a caller has kept, to see how far it still goes.
-import ./fan { Ray, lanes, ray_steps_go }
+import ./fan { Ray, lanes }
 import ./finder { NoRoute, check_unit_size }
 import ./geometry { Point, Side, estimate, max_side }
 import ./grid { Grid, layer_shows_room }
@@ -58,8 +58,6 @@ fn check_waypoints(waypoints: [Point]) fails BadWaypoints {
 
   if waypoints.is_empty() { fail :no_waypoints }
   for i in 1..waypoints.size {
-    invariant every j in 1..i { is_in_line(waypoints[j - 1], waypoints[j]) }
-
     (start, end) = (waypoints[i - 1], waypoints[i])
     (across, down) = (gap(start.x, end.x), gap(start.y, end.y))
     if across != 0 and down != 0 and across != down { fail :out_of_line(i) }
@@ -91,7 +89,6 @@ simd fn follow(grid: Grid, waypoints: [Point], size: Side) -> Progress {
     here = end
   }
 
-  proof layer_shows_room(grid, size, here.x, here.y)
   Progress { is_clear: true, end: here, cost }
 }
 
@@ -134,7 +131,6 @@ inline fn go_toward(layer: Layer, start: Point, goal: Point) -> Point {
     if dy == 0 { across.abs() } else { down.abs() },
     steps,
   )
-  proof open_place_is_on_map(layer, start.place().moved(dx, dy, steps))
   Point { x: start.x + steps * dx, y: start.y + steps * dy }
 }
 
@@ -146,12 +142,12 @@ inline fn diagonal_run(layer: Layer, ray: Ray, limit: Int) -> Int {
   var done = 0
   while done < limit {
     invariant 0 <= done and is_open(layer, ray.place().moved(ray.dx, ray.dy, done))
+
+    // Every step so far was allowed.
     invariant can_go(layer, ray.place(), ray.dx, ray.dy, done)
 
-    proof open_place_is_on_map(layer, ray.place().moved(ray.dx, ray.dy, done))
     rest = Ray { ..ray, x: ray.x + done * ray.dx, y: ray.y + done * ray.dy }
     clear = rest.clear_steps(layer.rows)
-    proof ray_steps_go(layer, rest, clear)
     proof going_goes_on(layer, ray.place(), ray.dx, ray.dy, done, clear)
     if clear < lanes {
       proof going_passes(layer, ray.place(), ray.dx, ray.dy, done + clear, min(done + clear, limit))
@@ -161,6 +157,5 @@ inline fn diagonal_run(layer: Layer, ray: Ray, limit: Int) -> Int {
     done += lanes
   }
 
-  proof going_passes(layer, ray.place(), ray.dx, ray.dy, done, limit)
   limit
 }

@@ -237,17 +237,7 @@ pub inline fn Lines.open_run(self, x: Int, y: Int, step: Step, limit: Int) -> In
 
     // The summary leaves out the wall at the map's edge, which may begin in the last strip.
     edge = if step > 0 { max((@length - 1) >> 6, strip + 1) } else { -1 }
-    spec passed = strip
     strip = @next_busy_strip(strip + step, step, y, 1) else edge
-    prove every cell: Int {
-      if is_past(cell >> 6, passed, step) and is_past(strip, cell >> 6, step) {
-        not @has_wall(cell, y)
-      }
-    } by {
-      prove @is_quiet(cell >> 6, y, y + 1)
-      if @has_wall(cell, y) { quiet_wall_is_edge(self, cell, y, cell) }
-    }
-
     walls = @words[@index(strip, y)]
     proof word_has_cells(self, strip, y)
   }

@@ -111,10 +111,6 @@ pub proof fn walk_has_good_waypoints(
 ) {
   require is_walk(grid, size, points, start, goal)
   claim are_good_waypoints(points)
-
-  prove every i in 1..points.size { is_in_line(points[i - 1], points[i]) } by {
-    unfold is_clear(grid, size, points[i - 1], points[i])
-  }
 }
 
 proof fn stop_is_the_same(grid: Grid, size: Side, start: Point, goal: Point, end: Point) {
@@ -128,11 +124,8 @@ proof fn stop_is_the_same(grid: Grid, size: Side, start: Point, goal: Point, end
     or is_held_up(grid, size, start, goal, end) and not is_clear(grid, size, start, goal)
 
   (from, to) = (start.place(), goal.place())
-  (dx, dy, steps) = (from.dx_to(to), from.dy_to(to), from.steps_to(end.place()))
-  if from != to { going_is_a_leg(layer, from, dx, dy, steps) }
   leg_is_the_same(grid, size, start, end)
-  leg_is_the_same(grid, size, start, goal)
-  step_is_the_same(grid, size, end.place(), dx, dy)
+  step_is_the_same(grid, size, end.place(), from.dx_to(to), from.dy_to(to))
 }
 
 // A unit has walked to the waypoint before `next`, and now goes as far toward that one as it can.
@@ -153,6 +146,4 @@ pub proof fn walk_goes_on(grid: Grid, size: Side, points: [Point], next: Int, en
   }
 
   stop_is_the_same(grid, size, start, points[next], end)
-  prove (points[..next] + [end])[..next] == points[..next]
-  prove points[..next + 1][..next] == points[..next]
 }
