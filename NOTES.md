@@ -40,7 +40,7 @@
   gets no route until it's moved clear.
 - A route from a cell to itself costs 0, and has one waypoint.
 - An edit doesn't touch routes that were found before it. Their owners can check how far they still
-  go. A clear one may no longer be the cheapest.
+  go.
 - An edit whose area has no cells changes nothing, but its corner still has to be on the map or its
   edge.
 - Units don't block each other.

@@ -6,7 +6,7 @@ Add it to a program with `stet add DIR games/bitpaths`, where DIR is this folder
 minute,** and lists some unproved guards and loops, which are [explained below](#what-stet-add-lists).
 
 ```stet
-import games/bitpaths { Area, Finder, Grid, Point }
+import games/bitpaths { Area, Finder, Grid, Point, check_route }
 
 fn main() {
   var grid = Grid.new(100, 60, max_unit_size: 2)
@@ -38,12 +38,13 @@ demo/main.stet draws some routes, and shows how a character follows one. Build i
 | `finder.find(grid, start, goal, unit_size)` | Lends a cheapest route, or fails with `:start_blocked`, `:goal_blocked` or `:unreachable`. |
 | `route.cost`, `route.waypoints()` | Its cost, and its start, turns and goal. |
 | `finder.find_near(grid, start, targets, unit_size, reach)` | Lends an `Approach` to one of several areas, or fails with `BadTargets` or `:start_blocked`. |
+| `check_route(grid, waypoints, unit_size)` | Gives the `Progress` that a unit can make along a kept route, or fails with `BadWaypoints` or `:start_blocked`. |
 
 - A unit is a square, and its position is its top left cell. Both kinds of size default to 1.
 - A straight step costs 70 (`straight_cost`), and a diagonal one 99 (`diagonal_cost`). A diagonal
   step needs room on both sides, so a unit never touches a blocked corner.
 - The finder's next search, of either kind, reuses the route. To keep one, store `copy route.waypoints()`.
-- A search only reads the grid, so threads can share one if each has its own finder.
+- A search or a check only reads the grid, so threads can share one if each has its own finder.
 - It's a panic to ask about a unit that's wider than `max_unit_size`, or to use a finder on a grid
   that's wider or taller than the one it was made for.
 - Your own code panics if it passes a size below 1 or a reach below 0, makes an area whose width or
@@ -83,6 +84,40 @@ overlap a solid building, so give it a reach of 70 or 99 to arrive at one.
 `BadTargets` is `:no_targets`, `:no_cells(index)` or `:outside_map(index)`, and comes before
 `:start_blocked`. Nothing else fails.
 
+## Checking a kept route
+After an edit, `check_route` says how far a route still goes, so only the units whose routes were cut
+have to ask again. It needs no finder. The first waypoint is where the unit stands, so a unit that's
+partway gives its position and then the waypoints that remain.
+
+```stet
+var grid = Grid.new(100, 60), finder = Finder.new(grid)
+kept = copy finder.find(grid, Point { x: 5, y: 5 }, Point { x: 90, y: 30 }).waypoints()
+
+grid.block(Area { x: 50, y: 28, width: 6, height: 4 })  // A building goes up across it.
+progress = check_route(grid, kept) catch e {
+  Console.print("Can't follow it: {e}")
+  return
+}
+
+if not progress.is_clear {
+  Console.print("Stops at {progress.end.x}, {progress.end.y}")  // Stops at 49, 30
+  Console.print("Cost {progress.cost}")  // Cost 3805
+}
+```
+
+| Field | What it holds |
+|-|-|
+| `progress.is_clear` | Whether the unit can follow the route to its end. It needn't be the cheapest. |
+| `progress.end` | The last position that the unit gets to. |
+| `progress.cost` | The cost of going that far. |
+
+The unit stops short of a position where it doesn't fit. It also stops before a diagonal step that
+would touch a blocked corner, which a search wouldn't take either. A waypoint may repeat, lie where
+there's no turn, or be off the map, where nothing fits.
+
+`BadWaypoints` is `:no_waypoints`, or `:out_of_line(index)` for one that isn't across, down or
+diagonal from the one before it. It comes before `:start_blocked`, and nothing else fails.
+
 ## Speed and memory
 bench/frames.stet times a game's frames on a map of 1,024 by 1,024 cells. Each frame moves 20 doors
 and asks for 500 routes, for units of sizes 1 to 3. Four goals in five are within 64 cells, and one
@@ -119,6 +154,18 @@ A click on a wall costs about as much as a shut door. At worst, time goes with t
 and the worst case is a long list that's all cut off. One request for 50 targets inside a walled
 district took 1.4 ms among scattered buildings, and 19 ms in the maze. For 20,000, it took 0.4 and 8 s.
 
+bench/check.stet times checking 500 routes that are still clear, and finding them again. A pair of
+times is for goals within 64 cells, and then anywhere, and each is the best of several runs, with
+AVX-512. On open ground the two are close, since `find` only has to check the direct way.
+
+| Map | `check_route` | `find` |
+|-|-:|-:|
+| Open ground | 0.023 / 0.068 ms | 0.027 / 0.072 ms |
+| Scattered buildings | 0.03 / 0.2 ms | 0.3 / 6.9 ms |
+| 1,024 rooms with doors | 0.1 / 0.8 ms | 1.1 / 33 ms |
+| A maze | 0.5 / 0.9 ms | 15 / 74 ms |
+| One cell in 20 blocked at random | 0.1 / 1.4 ms | 1.8 / 185 ms |
+
 Opening or shutting a door takes about 0.1 µs. A grid takes a little over 2 bits a cell for each
 size of unit. A finder reserves about 41 bytes a cell so that it can't run out, but only touches the
 part that its searches reach. One that's made after another was dropped may touch it all, so keep
@@ -137,6 +184,14 @@ program. With 24 GB of memory, it works for a map of 32,768 cells on a side, but
   target, distance and arrival that it reports are right for the route's end.
 - It fails with `BadTargets` exactly when the list is empty, or a target has no cells or leaves the
   map. Otherwise it fails exactly when the unit doesn't fit at its start.
+- A check says that a route is clear exactly when it can be walked, and then gives its end and cost.
+  Otherwise the unit can follow it as far as it's told, for the cost that it's told, and its next step
+  isn't allowed. Either way, the unit fits where it stops.
+- A route that `find` or `find_near` has just given is clear for the same unit, at the same cost.
+- A check fails with `BadWaypoints` exactly when the list is empty or a waypoint is out of line.
+  Otherwise it fails exactly when the unit doesn't fit at the first.
+- A check of up to a trillion waypoints ends, and only panics if its unit is too wide for the grid.
+  Beyond that, it panics if the cost doesn't fit in an Int. It can't change the grid or the waypoints.
 - An edit changes the cells of its area and no others. It's refused exactly when its area leaves the
   map, and then it changes nothing.
 - `fits` is true exactly when all the cells under the unit are open.
@@ -147,11 +202,11 @@ program. With 24 GB of memory, it works for a map of 32,768 cells on a side, but
 - Every search, of either kind, and every edit ends. An edit never panics, and a search only does if
   its unit is too wide for the grid, or the grid is too large for its finder. A finder never runs out
   of room.
-- A search never allocates, however many targets it has, and nor does an edit. This isn't checked for
-  a JavaScript build.
+- A search never allocates, however many targets it has, and nor does a check or an edit. This
+  isn't checked for a JavaScript build.
 
-proved.stet has the claims about `find` and `find_near`, and core/rules.stet says what they mean by a
-walk, its cost and a distance. The claims about the map are in core/grid.stet.
+proved.stet has the claims about `find`, `find_near` and `check_route`, and core/rules.stet says what
+they mean by a walk, its cost and a distance. The claims about the map are in core/grid.stet.
 
 The proofs say nothing about time, or about running out of memory for a new grid or finder.
 
@@ -160,7 +215,7 @@ The proofs say nothing about time, or about running out of memory for a new grid
   `find_near` the one that its first version gave. Both do so on a used finder as on a new one, and on
   any thread.
 - A route has no waypoint where it doesn't turn.
-- Which case of `BadTargets` is given, and its index.
+- Which case of `BadTargets` or `BadWaypoints` is given, and its index.
 - Which reason `Grid.parse` gives for refusing a drawing, and `Grid.filled_by` with your own function.
 
 The tests also compare costs with Dijkstra's search on a plain map (tests/plain.stet). They try every
@@ -168,15 +223,18 @@ route on every map of 4 by 3 cells, random maps as they're edited, and the bench
 full size.
 `find_near` is compared with trying every position (tests/plain_near.stet), on every map of 3 by 3
 cells, on random and full-size maps, and with 200,000 targets.
+`check_route` is compared with taking a step at a time (tests/plain_check.stet), on every map of 3 by
+3 cells, on random and full-size maps as they're edited, and with two million waypoints.
 
 ## What `stet add` lists
-It says that the package has 1 call of `panic`, 14 unproved guards and 7 loops that may not terminate.
+It says that the package has 2 calls of `panic`, 19 unproved guards and 8 loops that may not terminate.
 It only makes a quick check, which leaves the package's claims unproved, and those rule out all but
-the `panic`.
-- The `panic` is the one for misuse: a unit that's too wide, or a grid that's too large.
+the calls of `panic`.
+- One `panic` is for misuse: a unit that's too wide, or a grid that's too large. The other is for a
+  kept route whose cost doesn't fit in an Int, which takes over a trillion waypoints.
 - A guard is a test at run time, on an index, a sum or a range. These ones rest on facts that only the
   claims know, such as that a scan always meets the wall round the map. They're proved never to fail.
-- The loops are those of the two searches, their queue, a scan, the walk back along a route, and the
+- The loops are those of the two searches, their queue, two scans, the walk back along a route, and the
   survey that finds how near a unit can get. Each is proved to end.
 
 To check the claims for yourself, run `stet prove deps`, which takes a few minutes.
