@@ -173,42 +173,52 @@ your finder from level to level. If the system won't reserve that much, `Finder.
 program. With 24 GB of memory, it works for a map of 32,768 cells on a side, but not for 65,535.
 
 ## What's proved and what's tested
-**Proved,** for every map, size of unit and request, and whatever the finder did before:
+**Proved,** for every map, size of unit and request, and whatever the finder did before.
+
+Of `find`:
 - A route's waypoints can be walked from the start to the goal, for the cost that it gives. No step
   touches a blocked corner, leaves the map or enters a gap that's narrower than the unit.
-- No other way is cheaper, and `find` only fails if there's no way at all. It blames the start or the
-  goal exactly when the unit doesn't fit there. That covers the answers that need no search, too.
-- The waypoints from `find_near` can be walked in the same way, for the cost that it gives. No cheaper
-  walk ends in reach, or as near to a target.
+- No other way is cheaper, and it only fails if there's no way at all.
+- It blames the start exactly when the unit doesn't fit there. Otherwise it blames the goal exactly
+  when the unit doesn't fit there.
+
+Of `find_near`:
+- Its waypoints can be walked in the same way, for the cost that it gives. No cheaper walk ends in
+  reach, or as near to a target.
 - It only says that a unit hasn't arrived if no walk ends in reach, and then no walk ends nearer. The
   target, distance and arrival that it reports are right for the route's end.
 - It fails with `BadTargets` exactly when the list is empty, or a target has no cells or leaves the
   map. Otherwise it fails exactly when the unit doesn't fit at its start.
-- A check says that a route is clear exactly when it can be walked, and then gives its end and cost.
+
+Of `check_route`:
+- It says that a route is clear exactly when it can be walked, and then gives its end and cost.
   Otherwise the unit can follow it as far as it's told, for the cost that it's told, and its next step
   isn't allowed. Either way, the unit fits where it stops.
 - A route that `find` or `find_near` has just given is clear for the same unit, at the same cost.
-- A check fails with `BadWaypoints` exactly when the list is empty or a waypoint is out of line.
-  Otherwise it fails exactly when the unit doesn't fit at the first.
-- A check of up to a trillion waypoints ends, and only panics if its unit is too wide for the grid.
-  Beyond that, it panics if the cost doesn't fit in an Int. It can't change the grid or the waypoints.
+- It fails with `BadWaypoints` exactly when the list is empty or a waypoint is out of line. Otherwise
+  it fails exactly when the unit doesn't fit at the first waypoint.
+- It can't change the grid or the waypoints.
+
+Of the map:
 - An edit changes the cells of its area and no others. It's refused exactly when its area leaves the
   map, and then it changes nothing.
 - `fits` is true exactly when all the cells under the unit are open.
-- The row and column maps always agree, for every size of unit, and so do the summaries that let a
-  long scan skip open ground.
-- `Grid.new` makes an open map. `Grid.parse` accepts just the rectangles of `.` and `#` that are of
-  an allowed size, and gives the map that's drawn.
-- Every search, of either kind, and every edit ends. An edit never panics, and a search only does if
-  its unit is too wide for the grid, or the grid is too large for its finder. A finder never runs out
-  of room.
-- A search never allocates, however many targets it has, and nor does a check or an edit. This
-  isn't checked for a JavaScript build.
+- The row and column maps always agree, for every size of unit, so no search sees a stale map.
+- `Grid.new` makes an open map. `Grid.parse` accepts just the rectangles of `.` and `#` that have 1 to
+  65,535 cells on a side, and gives the map that's drawn.
+
+Of every search, check and edit:
+- It ends, and a finder never runs out of room.
+- An edit never panics. A search or a check only does if its unit is too wide for the grid, or the
+  grid is too large for the finder. For a check, this is proved up to a trillion waypoints.
+- It never allocates, however many targets or waypoints it has. The compiler checks this when it
+  builds the package by itself, but not again in your program, or for JavaScript.
+
+The proofs say nothing about time, and a search that's sure to end can still take minutes, as
+REVIEWS.md shows. Nor do they cover running out of memory for a new grid or finder.
 
 proved.stet has the claims about `find`, `find_near` and `check_route`, and core/rules.stet says what
 they mean by a walk, its cost and a distance. The claims about the map are in core/grid.stet.
-
-The proofs say nothing about time, or about running out of memory for a new grid or finder.
 
 **Only tested:**
 - Where routes tie, `find` gives that of a plain jump point search (tests/plain_jumps.stet), and
