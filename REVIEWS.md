@@ -88,3 +88,71 @@ targets, and 8 s for 20,000.
   guards in `Lines.index`, even with `--thorough`. Proving the whole project proves them.
 - I didn't try a JavaScript build, or `find` in rubble at 16,384 cells on a side, which README.md says
   can take nearly a minute.
+
+## 2027-01-07, a second look, at "Say more exactly what's proved, and group it by call"
+I looked where the review above didn't, and again found no wrong answer and no panic. I found one new
+bug, in the speed of `find`. The code hasn't changed since that review, so its two bugs are still open.
+
+### Bugs
+**3. One `find` round a wall takes minutes among evenly spaced obstacles,** such as an orchard's trees
+or a hall's pillars. Here there's one in every fourth cell of every fourth row, and a wall that's open
+at its far end.
+
+```stet
+import bitpaths { Area, Finder, Grid, Point }
+
+fn main() {
+  n = 4_096
+  var grid = Grid.filled_by(n, n, cell => cell.x % 4 == 1 and cell.y % 4 == 1)
+  grid.block(Area { x: n * 3 / 4, y: 0, height: n - 40 })
+  var finder = Finder.new(grid)
+  route = finder.find(grid, Point { x: 0, y: 0 }, Point { x: n - 2, y: n * 3 / 4 })
+  Console.print("{route.cost}")  // 473125
+}
+```
+
+| n | This request | With trees 8 apart | tests/plain.stet, to every cell |
+|-|-:|-:|-:|
+| 1,024 | 1.1 s | 0.3 s | 0.4 s |
+| 2,048 | 16 s | 4.0 s | 1.7 s |
+| 4,096 | **267 s** | **68 s** | 6.9 s |
+
+The cost is right, but it should take about a second. README.md says that the worst case is a long
+detour through scattered single cells, which "can take a second" at 4,096 cells on a side. The same
+wall and request in the benchmark's rubble do take 0.6 s. Here, even the slow model covers the whole
+map 39 times sooner, and twice the side takes about 15 times as long.
+
+At 2,048, as many trees placed at random took 0.13 s, and the orchard with no wall under 1 ms. The
+way back took 1.6 s. It's still slow with one more cell in 1,000 blocked at random (3.8 s), and for a
+unit of size 2 among trees 8 apart (3.7 s). `find_near` to the same cell is as slow as `find`, at 1,024.
+
+**A smaller map for bug 1,** to try a fix on. With n = 2,048, block each cell where `(x + y) % 4 == 3`
+and `(if (x + y) % 8 == 3 { min(x, n - 1 - y) } else { min(y, n - 1 - x) }) > 3`. That makes one
+corridor that winds between diagonal walls. `find_near` from (0, 0) to the wall at (2038, 2037) took
+**123 s**, and 0.03 s with `reach: 70`, for the same cost and end. At n = 1,024, to (1014, 1013), it
+took 15 s.
+
+### For the owner to decide
+- **Should README.md steer JavaScript users to Wasm?** It mentions a JavaScript build, but not its
+  speed. One run of edits, searches and checks took 0.3 s natively, 0.7 s as Wasm and 34 s as JavaScript.
+- **Should it say that an edit slows down with `max_unit_size`?** It gives 0.1 µs for a door. On a map
+  of 1,024 cells on a side, one cell took 9 µs with a limit of 16, 0.13 ms with 130 and 13 ms with 1,024.
+
+### What else I tried
+- Units of 6 to 130 cells, on 800 maps as they were edited, some of them narrower than the unit. `fits`
+  at every position, 8,996 routes, 6,747 approaches and 22,490 checks all matched the slow models.
+- JavaScript and Wasm builds, under node. They gave the native build's costs, waypoints and checks on
+  400 random maps, up to 65,535 cells long, with reaches and waypoints at the ends of an Int's range.
+- Small maps copied into each corner of one that's 32,768 cells on a side. 10,000 requests gave the
+  same waypoints from `find`, and the same costs from `find_near`, as on the small maps.
+- A winding route whose cost is known to be 9,179,627,380, which is beyond 32 bits. `find`, `find_near`
+  and `check_route` were all right about it.
+- The times of both searches on 17 kinds of map at 2,048 cells on a side, with and without a long wall,
+  including caves, coasts, forests, shelves, rings and fences. Only evenly spaced obstacles and the
+  diagonal corridor took over half a second.
+- The ticket's "same answers as fast". bench/frames.stet and bench/near.stet print what they did before
+  `check_route` was added, and take about the same time. The first also prints what it did before
+  `find_near`.
+- A new finder for each of five levels. At 1,024 cells on a side, the program grew to 43 MB, as
+  README.md warns. At 4,096 and 8,192, a level took at most 21 ms to set up.
+- I didn't try an ARM build.
