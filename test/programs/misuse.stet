@@ -1,0 +1,17 @@
+// Makes the mistake that its argument names, so that test/misuse.stet can read the panic.
+import bitpaths { Area, Finder, Grid, Point, check_route }
+
+fn main() {
+  [mistake] = Env.args() else panic("name one mistake")
+  (grid, wider) = (Grid.new(5, 5), Grid.new(6, 5))
+  (start, goal, targets) = (Point { x: 0, y: 0 }, Point { x: 1, y: 1 }, [Area { x: 1, y: 1 }])
+  var finder = Finder.new(grid)
+  match "{mistake}" {
+    "find_wide_unit" => _ = finder.find(grid, start, goal, 2).cost
+    "near_wide_unit" => _ = finder.find_near(grid, start, targets, 2).distance
+    "check_wide_unit" => _ = check_route(grid, [start], 2)
+    "find_wider_map" => _ = finder.find(wider, start, goal).cost
+    "near_wider_map" => _ = finder.find_near(wider, start, targets).distance
+    else => panic("no such mistake")
+  }
+}
