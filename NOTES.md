@@ -1,10 +1,7 @@
 # Notes
 
 ## Open questions about the spec
-- Should a check on a kept route stop at a blocked corner? Its ticket only says that the unit stops
-  short of a position where it doesn't fit. But a new wall can touch a diagonal step and leave both
-  of its ends open, and a game walks the answer without asking again. So rule 3 wins: the unit stops
-  before that step, and the route isn't clear.
+None.
 
 ## Rules that must always hold
 1. My route costs exactly what a plain shortest-path search would find, and I'm told that there's no
@@ -24,6 +21,7 @@
    that I was told.
 10. My unit fits at the position where a check tells me that it stops.
 11. A check never allocates, and changes nothing.
+12. A panic for misuse tells me which mistake I made, in any build.
 
 ## Other rules
 - A straight step costs 70, and a diagonal one 99. All open ground costs the same.
@@ -50,4 +48,6 @@
   given, even if it's off the map too.
 - A kept route is checked for misuse, then for bad waypoints, and then for a blocked start. The first
   waypoint that's out of line is the one that's blamed, even if it's beyond a wall or off the map.
+- A check on a kept route stops before a diagonal step that would touch a blocked corner, even if the
+  unit fits at both of its ends. The route then isn't clear.
 - A route that's cut short isn't clear, even if the unit stops where the route would have ended.

@@ -133,16 +133,22 @@ fn Finder.answer(edit self, grid: Grid, start: Point, goal: Point, size: Side) f
 
 inline fn Finder.check_use(self, grid: Grid, size: Side) {
   check_unit_size(grid, size)
-  if grid.width > @search.nodes.width or grid.height > @search.nodes.height {
-    misused("the grid is larger than the one that this finder was made for")
-  }
+  if grid.width > @search.nodes.width or grid.height > @search.nodes.height { misused(:large_map) }
 }
 
 internal inline fn check_unit_size(grid: Grid, size: Side) {
-  if size > grid.max_unit_size { misused("the unit is wider than the grid's max_unit_size") }
+  if size > grid.max_unit_size { misused(:wide_unit) }
 }
 
-fn misused(reason: Str) -> never { panic("{reason}") }
+type Misuse = wide_unit | large_map
+
+// Each has a panic of its own, since an ordinary build doesn't fill in a message's values.
+fn misused(mistake: Misuse) -> never {
+  match mistake {
+    :wide_unit => panic("the unit is wider than the map allows, which is its max_unit_size")
+    :large_map => panic("the map is larger than the finder was made for")
+  }
+}
 
 // Returns whether it found a route.
 fn Finder.join(edit self, layer: Layer, start: Point, goal: Point) -> Bool {
