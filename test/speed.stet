@@ -5,7 +5,7 @@ import io
 fn main() -> u8 {
   io.make_folders("tmp")
   var failures = 0
-  for name in ["freezes"] {
+  for name in ["freezes", "hard_requests"] {
     (source, program) = ("test/programs/{name}.stet", "tmp/{name}")
     _ = exec.output("stet build {exec.any_argument(source)} -o {exec.any_argument(program)}")
     run = exec.run("{exec.any_program(program)}")
