@@ -5,13 +5,16 @@
 // the nodes of an A* search. A node is reached from its parent by some diagonal steps and then some
 // straight ones, and the cell where they meet needs no node of its own.
 import cpu/simd512
+import ./bounds { Distance }
+import ./chart { Chart, is_past_wall_end }
 import ./cheapest {
   Costs, Trip, enough_turns_miss_none, falls_add_up, followed_stays, has_cost, have_fallen,
   leads_to, swept_stays,
 }
-import ./fan { Ray, from_column, lanes, turns_of }
+import ./fan { Ray, Turns, from_column, lanes, turns_of }
 import ./geometry {
-  Cell, Coordinate, Place, Point, Side, diagonal_cost, open_cost, place_of, x_of, y_of,
+  Cell, Coordinate, Place, Point, Side, Step, diagonal_cost, open_cost, place_of, straight_cost,
+  x_of, y_of,
 }
 import ./goal { Goal, Zone }
 import ./jumps { are_enough, is_diagonal, run_end, run_is_clear }
@@ -21,20 +24,30 @@ import ./paths {
   can_go, can_step, going_goes_on, going_is_a_leg, going_reaches, is_open, is_way,
   open_place_is_on_map,
 }
-import ./sweep { Cost, Jumps, Swept, ends_at, jump_dx, jump_dy }
+import ./sweep { Cost, Jumps, Swept, ends_at, jump_dx, jump_dy, max_detour }
+import ./table { Table }
 
-part proofs/search
+part charted, proofs/search
 
 // What stays the same throughout one search.
 pub data Query { layer: read Layer, goal: Goal }
 
 // The memory for one search at a time.
-pub type Search { pub readonly nodes: Nodes, jumps: Jumps = Jumps {} }
+pub type Search {
+  pub readonly nodes: Nodes,
+  jumps: Jumps = Jumps {},
+  chart: Chart,
+  trails: Table<Trail>,
+}
 
 pub fn Search.new(width: Side, height: Side) -> Search {
   claim result.nodes.width == width and result.nodes.height == height
 
-  Search { nodes: Nodes.new(width, height) }
+  Search {
+    nodes: Nodes.new(width, height),
+    chart: Chart.new(width, height),
+    trails: Table.new(width.ceil_div(trail_spacing), height, Trail {}),
+  }
 }
 
 // Whether it's ready for its next node.

@@ -1,8 +1,11 @@
 import random
+import ../bench/hazards { Hazard }
 import ../tests/plain { PlainMap }
 import ../tests/plain_near { Target }
 import ./geometry { Area }
 import ./grid { Grid }
+import ./room { room_for }
+import ./route { Route }
 import ./targets { Targets }
 
 test "a search finds the cheapest way into reach of any target, if there is one" (seed: u32) {
@@ -32,5 +35,49 @@ test "a search finds the cheapest way into reach of any target, if there is one"
       expect search.nodes.priority_of(id) == best.cost
     }
     else => expect not best.has_arrived
+  }
+}
+
+// Every node that a search has made, in order, with its priority.
+fn Search.nodes_made(self, count: Int) -> List<(Cell, Int)> {
+  List.filled_by(count, i => (@nodes.cell_of(u32(i + 1)), @nodes.priority_of(u32(i + 1))))
+}
+
+fn Search.way_to(self, layer: Layer, last: u32) -> List<Point> {
+  var way = Route.new(room_for(@nodes.width, @nodes.height))
+  @nodes.trace(layer, last, edit way)
+  copy way.waypoints()
+}
+
+test "a search by a chart makes the same nodes as one by scans, and takes the same way" (
+  seed: u32,
+) {
+  var rng = random.new(seed)
+  (width, height) = (rng.between(10, 110), rng.between(10, 110))
+  var grid = hazards.draw(Hazard.all[rng.below(Hazard.all.size)], width, height, edit rng)
+  hazards.add_wall(edit grid, rng.below(width), rng.below(9))
+  var scanned = Search.new(width, height), charted = Search.new(width + rng.below(9), height + 1)
+  for _ in 0..4 {
+    areas =
+      List.filled_by(rng.between(2, 5), _ => Area { x: rng.below(width), y: rng.below(height) })
+    (start, end) = (Point { x: areas[0].x, y: areas[0].y }, Point { x: areas[1].x, y: areas[1].y })
+    grid.open(areas[0])
+    grid.open(areas[1])
+    goal: Goal = if rng.chance(0.5) {
+      :at(end.cell())
+    } else {
+      :near(Targets { areas: areas[1..], unit_size: 1, reach: rng.below(300) })
+    }
+
+    if goal.has(start.cell()) { continue }
+    query = Query { layer: grid.layer(1), goal }
+    scanned.begin(query, start.cell())
+    found = charted.run_by_chart(query, start.cell(), Int.max_value())
+    if scanned.advance(query, width * height) is :found(id) {
+      expect found == id and charted.nodes_made(id) == scanned.nodes_made(id)
+      expect charted.way_to(query.layer, id) == scanned.way_to(query.layer, id)
+    } else {
+      expect found is none
+    }
   }
 }

@@ -19,7 +19,7 @@ part proofs/sweep
 
 // How much a diagonal may add to a route's estimate before it's put off. Without it, every search
 // on open ground would scan the whole map. Changing it changes how ties are broken.
-const max_detour = 14 * straight_cost
+pub const max_detour = 14 * straight_cost
 
 const max_jumps = 2 * lanes
 
