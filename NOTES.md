@@ -22,6 +22,7 @@ None.
 10. My unit fits at the position where a check tells me that it stops.
 11. A check never allocates, and changes nothing.
 12. A panic for misuse tells me which mistake I made, in any build.
+13. No request takes much longer than a plain search of the whole map, plus a look at each target.
 
 ## Other rules
 - A straight step costs 70, and a diagonal one 99. All open ground costs the same.

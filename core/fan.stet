@@ -3,6 +3,7 @@
 // Lane k is the line `y + k * dy`, and its scan starts at `x + k * dx`. Each loop over the lanes
 // becomes a vector instruction or two, as long as the caller is a `simd fn` that passes constants
 // for dx and dy.
+import ./allowance { Allowance, window_work }
 import ./geometry { Coordinate, Place, Step, is_past, moved }
 import ./layer { Layer }
 import ./lines { Lines, quiet_wall_is_edge }
@@ -177,12 +178,13 @@ pub inline fn Ray.scan(
   count: Int,
   goal_x: Coordinate,
   goal_y: Coordinate,
+  edit allowance: Allowance,
 ) -> Stops {
   proved require @is_on(lines) and count <= lanes and not lines.has_wall(goal_x, goal_y)
   proved require every k in 0..count { 0 <= @line(k) < lines.count }
   claim every k in 0..count { @is_jump(lines, k, result[k], goal_x, goal_y) }
 
-  var stops = @scan_for_walls(lines, count)
+  var stops = @scan_for_walls(lines, count, edit allowance)
   spec without_goal = stops
   (distance, lane) = ((goal_x - @x) * @dx, (goal_y - @y) * @dy)
   prove @along(distance) == goal_x and @line(lane) == goal_y
@@ -218,12 +220,18 @@ type Entry = Int where 0 <= it <= no_entry
 pub const no_entry = 1 << 16
 
 // Scans the first `count` lanes, each as far as its entry.
-pub inline fn Ray.scan_to(self, lines: Lines, count: Int, entries: Entries) -> Stops {
+pub inline fn Ray.scan_to(
+  self,
+  lines: Lines,
+  count: Int,
+  entries: Entries,
+  edit allowance: Allowance,
+) -> Stops {
   proved require @is_on(lines) and count <= lanes
   proved require every k in 0..count { 0 <= @line(k) < lines.count and k < entries[k] }
   claim every k in 0..count { @is_jump(lines, k, result[k], @along(entries[k]), @line(k)) }
 
-  var stops = @scan_for_walls(lines, count)
+  var stops = @scan_for_walls(lines, count, edit allowance)
   prove every k in 0..count {
     if lines.has_wall(@along(entries[k]), @line(k)) {
       @is_jump(lines, k, stops[k], @along(entries[k]), @line(k))
@@ -256,7 +264,7 @@ pub inline fn Ray.scan_to(self, lines: Lines, count: Int, entries: Entries) -> S
 }
 
 // A lane gets 0 if all that's ahead of it is the map's edge.
-inline fn Ray.scan_for_walls(self, lines: Lines, count: Int) -> Stops {
+inline fn Ray.scan_for_walls(self, lines: Lines, count: Int, edit allowance: Allowance) -> Stops {
   proved require @is_on(lines) and count <= lanes
   proved require every k in 0..count { 0 <= @line(k) < lines.count }
   claim every k in 0..count { @is_first_stop(lines, k, result[k]) }
@@ -268,6 +276,7 @@ inline fn Ray.scan_for_walls(self, lines: Lines, count: Int) -> Stops {
     decreases lines.length - scanned
 
     proof unfinished_lane_is_on_map(self, lines, first_unfinished(stops), scanned + 63)
+    allowance.spend(window_work)
     scanned += 63  // Windows overlap by a cell, so that each wall's end is inside one.
     spec overlap = scanned
     strip = lines.next_busy_strip((@x + scanned * @dx) >> 6, @dx, @top_line(), lanes + 2) else {

@@ -36,7 +36,8 @@ fn expect_same_fan(lines: Lines, plain: PlainMap, ray: Ray) {
   expect ray.clear_steps(lines) == clear
 
   count = min(clear + 1, lanes)
-  stops = ray.scan(lines, count, x, y)
+  var allowance = Allowance { left: 0 }
+  stops = ray.scan(lines, count, x, y, edit allowance)
   for k in 0..count {
     expected = scan_by_cells(plain, x + k * dx, y + k * dy, dx)
     if stops[k] == 0 {

@@ -1,4 +1,5 @@
 // Answers one request for a route at a time, in memory that it has set aside beforehand.
+import ./allowance { Allowance }
 import ./bounds { Bounds, Distance, max_distance }
 import ./cheapest { Budget, Trip, hopeless_trip_fails }
 import ./direct
@@ -167,7 +168,8 @@ fn Finder.join(edit self, layer: Layer, start: Point, goal: Point) -> Bool {
     proof direct_way_fits(layer, start, goal, @search.nodes.width, @search.nodes.height)
     go_directly(edit @approach.route, layer, start, goal)
   } else {
-    last = run(edit @search, layer, start, goal) else return false
+    var allowance = Allowance.new(layer)
+    last = run(edit @search, layer, start, goal, edit allowance) else return false
     @search.nodes.trace(layer, last, edit @approach.route)
   }
 
@@ -206,8 +208,15 @@ inline fn go_directly(edit route: Route, _layer: Layer, start: Point, goal: Poin
 const nodes_per_turn = 32
 const corners_per_turn = 48
 
-// Returns the goal's node. A scout takes turns with the search, in case there's no route.
-fn run(edit search: Search, layer: Layer, start: Point, goal: Point) -> u32? {
+// Returns the goal's node. A scout takes turns with the search, in case there's no route. If they
+// spend the allowance, it starts again by a chart.
+fn run(
+  edit search: Search,
+  layer: Layer,
+  start: Point,
+  goal: Point,
+  edit allowance: Allowance,
+) -> u32? {
   proved require layer.rows.length <= search.nodes.width and layer.rows.count <= search.nodes.height
   proved require is_open(layer, start.place()) and is_open(layer, goal.place()) and start != goal
   claim search.nodes.width == old search.nodes.width
@@ -222,22 +231,26 @@ fn run(edit search: Search, layer: Layer, start: Point, goal: Point) -> u32? {
   claim result is not none or search.nodes.trip(layer).is_hopeless()
 
   query = Query { layer, goal: :at(goal.cell()) }
-  search.begin(query, start.cell())
   var scout: Scout? = none
-  loop {
-    invariant search.is_under_way(query) and search.nodes.log.start == start.place()
+  is_begun = search.begin(query, start.cell(), edit allowance)
+  while is_begun {
+    invariant not is_begun or search.is_under_way(query) and search.nodes.log.start == start.place()
     invariant if scout is some(walker) { walker.is_between(layer, goal.place(), Bounds.of(start)) }
     decreases search.nodes.log.unexpanded()
 
-    match search.advance(query, nodes_per_turn) {
+    match search.advance(query, nodes_per_turn, edit allowance) {
       :found(last) => return last
       :exhausted => return none
       :unfinished => {}
+      :abandoned => break
     }
 
-    if scout is none { scout = Scout.new(layer, goal, Bounds.of(start)) }
+    if scout is none {
+      scout = Scout.new(layer, goal, Bounds.of(start), edit allowance)
+    }
+
     if edit scout is some(walker) {
-      walker.advance(layer, corners_per_turn)
+      walker.advance(layer, corners_per_turn, edit allowance)
       if walker.verdict is :cut_off {
         // The goal is parted from all that's near the start, and so from the start itself.
         prove Bounds.of(start).distance(start.place()) == 0
@@ -250,4 +263,6 @@ fn run(edit search: Search, layer: Layer, start: Point, goal: Point) -> u32? {
       }
     }
   }
+
+  search.run_by_chart(query, start.cell(), Int.max_value())
 }

@@ -79,7 +79,8 @@ fn Finder.answer_near(edit self, grid: Grid, start: Point, areas: [Area], size: 
   // A longer reach would take in no more, since this one covers any map.
   targets = Targets { areas, unit_size: size, reach: min(reach, max_distance - 1) }
   layer = grid.layer(size)
-  used = go_near(edit @search, edit @approach.route, layer, start, targets)
+  var allowance = Allowance.new(layer)
+  used = go_near(edit @search, edit @approach.route, layer, start, targets, edit allowance)
 
   waypoints = @approach.route.waypoints()
   end = waypoints[waypoints.size - 1]
@@ -125,6 +126,7 @@ fn go_near(
   layer: Layer,
   start: Point,
   targets: Targets,
+  edit allowance: Allowance,
 ) -> ProofOnly<Distance> {
   proved require has_room(search, route, layer)
     and is_open(layer, start.place())
@@ -142,18 +144,18 @@ fn go_near(
       and is_nearest(layer, start.place(), targets.areas, targets.unit_size, result)
 
   var survey = Survey.new(layer, start, targets)
-  if go_in_reach(edit search, edit route, edit survey, layer, start, targets) {
+  if go_in_reach(edit search, edit route, edit survey, layer, start, targets, edit allowance) {
     return proof_only(targets.reach)
   }
 
-  survey.finish(layer, targets)
+  survey.finish(layer, targets, edit allowance)
   spec best = survey.best
   proof if survey.least <= targets.reach {
     hopeless_trip_fails(trip_near(layer, start, targets), best.place, best.cost)
   }
 
   widened = Targets { ..targets, reach: survey.least }
-  _ = go_in_reach(edit search, edit route, edit survey, layer, start, widened)
+  _ = go_in_reach(edit search, edit route, edit survey, layer, start, widened, edit allowance)
   proof if trip_near(layer, start, widened).is_hopeless() {
     hopeless_trip_fails(trip_near(layer, start, widened), best.place, best.cost)
   }
@@ -169,6 +171,7 @@ fn go_in_reach(
   layer: Layer,
   start: Point,
   targets: Targets,
+  edit allowance: Allowance,
 ) -> Bool {
   spec trip = trip_near(layer, start, targets)
   proved require has_room(search, route, layer) and survey.is_true_to(layer, trip.start, targets)
@@ -189,19 +192,36 @@ fn go_in_reach(
   prove end != start and not trip.goal.has(trip.start)
 
   // The survey goes first, since one turn is often enough for a wall or a shut door.
-  survey.advance(layer, targets, corners_per_turn + targets.areas.size)
+  survey.advance(layer, targets, corners_per_turn + targets.areas.size, edit allowance)
   if targets.areas.size > shortlist_size {
     shortlist = Shortlist.new(targets, start)
     few = Targets { ..targets, areas: shortlist.areas }
-    if run_near(edit search, edit survey, layer, start, targets, few, shortlist.horizon)
-        is some(last) {
+    if run_near(
+      edit search,
+      edit survey,
+      layer,
+      start,
+      targets,
+      few,
+      shortlist.horizon,
+      edit allowance,
+    ) is some(last) {
       search.nodes.trace(layer, last, edit route)
       proof shortlist_is_enough(layer, start, targets, few, route.waypoints(), route.cost)
       return true
     }
   }
 
-  last = run_near(edit search, edit survey, layer, start, targets, targets, Int.max_value()) else {
+  last = run_near(
+    edit search,
+    edit survey,
+    layer,
+    start,
+    targets,
+    targets,
+    Int.max_value(),
+    edit allowance,
+  ) else {
     proof if survey.rules_out(targets) { nothing_is_in_reach(layer, start, targets, survey.least) }
 
     return false
@@ -221,6 +241,7 @@ fn run_near(
   targets: Targets,
   chosen: Targets,
   limit: Int,
+  edit allowance: Allowance,
 ) -> u32? {
   proved require layer.rows.length <= search.nodes.width and layer.rows.count <= search.nodes.height
   proved require survey.is_true_to(layer, start.place(), targets) and chosen.are_valid()
@@ -244,21 +265,24 @@ fn run_near(
   proof open_place_is_on_map(layer, start.place())
   if survey.rules_out(targets) { return none }
   query = Query { layer, goal: :near(chosen) }
-  search.begin(query, start.cell())
-  loop {
+  is_begun = search.begin(query, start.cell(), edit allowance)
+  while is_begun {
     decreases search.nodes.log.unexpanded()
 
-    match search.advance(query, nodes_per_turn) {
+    match search.advance(query, nodes_per_turn, edit allowance) {
       :found(last) => {
         proof expanded_node_is_known(search.nodes, layer)
         return if search.nodes.lowest() <= limit { last } else { none }
       }
       :exhausted => return none
       :unfinished => if search.nodes.lowest() > limit { return none }
+      :abandoned => break
     }
 
     // A search slows down with each target that it has to look at, so the survey gets longer turns.
-    survey.advance(layer, targets, corners_per_turn + 16 * chosen.areas.size)
+    survey.advance(layer, targets, corners_per_turn + 16 * chosen.areas.size, edit allowance)
     if survey.rules_out(targets) { return none }
   }
+
+  search.run_by_chart(query, start.cell(), limit)
 }

@@ -8,6 +8,7 @@
 // with no nearer cell shows that there's none, and that the unit can get no nearer.
 //
 // It only takes straight steps, since a diagonal step needs room for those too.
+import ./allowance { Allowance, corner_work, word_work }
 import ./bounds { Bounds }
 import ./cheapest { Budget }
 import ./geometry { Place, Point, moved }
@@ -88,17 +89,17 @@ pub spec fn is_parted(layer: Layer, start: Place, target: Bounds, distance: Int)
   }
 }
 
-pub fn Scout.new(layer: Layer, start: Point, target: Bounds) -> Scout {
+pub fn Scout.new(layer: Layer, start: Point, target: Bounds, edit allowance: Allowance) -> Scout {
   proved require is_open(layer, start.place()) and target.has_cells()
   claim result.is_between(layer, start.place(), target)
 
   var scout = Scout { target, trail: proof_only(Trail.new(start.place())) }
-  scout.head_for_target(layer, start)
+  scout.head_for_target(layer, start, edit allowance)
   scout
 }
 
 // Goes along a row and then a column, as far as the first wall.
-fn Scout.head_for_target(edit self, layer: Layer, start: Point) {
+fn Scout.head_for_target(edit self, layer: Layer, start: Point, edit allowance: Allowance) {
   proved require is_open(layer, start.place()) and @target.has_cells() and @verdict is :unknown
   proved require can_reach(layer, @trail.origin, start.place(), @trail.spent)
   proved require @target.distance(start.place()) <= @target.distance(@trail.origin)
@@ -110,14 +111,21 @@ fn Scout.head_for_target(edit self, layer: Layer, start: Point) {
   row = Stance { is_on_column: false, along: start.x, line: start.y, step: across.sign(), side: 1 }
   column = Stance { is_on_column: true, along: start.y, line: end.x, step: down.sign(), side: 1 }
 
-  if @goes_all_along(layer, row, across.abs()) and @goes_all_along(layer, column, down.abs()) {
+  if @goes_all_along(layer, row, across.abs(), edit allowance)
+      and @goes_all_along(layer, column, down.abs(), edit allowance) {
     (@verdict, @nearest) = (:joined, 0)
     @trail = proof_only(Trail { ..@trail, best: end.place(), best_cost: @trail.spent })
   }
 }
 
 // Returns false if it meets a wall, which it then starts to follow.
-inline fn Scout.goes_all_along(edit self, layer: Layer, leg: Stance, length: Int) -> Bool {
+inline fn Scout.goes_all_along(
+  edit self,
+  layer: Layer,
+  leg: Stance,
+  length: Int,
+  edit allowance: Allowance,
+) -> Bool {
   proved require is_open(layer, leg.cell(0))
     and can_reach(layer, @trail.origin, leg.cell(0), @trail.spent)
   proved require leg.side == 1
@@ -140,6 +148,7 @@ inline fn Scout.goes_all_along(edit self, layer: Layer, leg: Stance, length: Int
   if leg.step == 0 { return true }
   proof stance_sees_the_layer(layer, leg)
   distance = leg.lines(layer).distance_to_wall(leg.along, leg.line, leg.step)
+  allowance.spend(scan_work(distance))
   steps = min(length, distance - 1)
   prove every k in 0..distance { is_open(layer, leg.cell(k)) }
   prove not is_open(layer, leg.cell(distance))
@@ -163,8 +172,10 @@ inline fn Scout.goes_all_along(edit self, layer: Layer, leg: Stance, length: Int
   false
 }
 
+inline fn scan_work(distance: Int) -> Int { corner_work + (distance >> 6) * word_work }
+
 // Turns up to `count` more corners.
-pub fn Scout.advance(edit self, layer: Layer, count: Size) {
+pub fn Scout.advance(edit self, layer: Layer, count: Size, edit allowance: Allowance) {
   spec start = old @trail.origin
   spec target = old @target
   proved require @is_between(layer, start, target)
@@ -179,11 +190,11 @@ pub fn Scout.advance(edit self, layer: Layer, count: Size) {
     }
 
     if @verdict is not :unknown { return }
-    @turn_corner(layer)
+    @turn_corner(layer, edit allowance)
   }
 }
 
-inline fn Scout.turn_corner(edit self, layer: Layer) {
+inline fn Scout.turn_corner(edit self, layer: Layer, edit allowance: Allowance) {
   proved require @verdict is :unknown and @is_between(layer, @trail.origin, @target)
   claim @is_between(layer, old @trail.origin, old @target) and @fuel() < (old self).fuel()
 
@@ -192,6 +203,7 @@ inline fn Scout.turn_corner(edit self, layer: Layer) {
   prove here.is_beside_wall(layer) and can_reach(layer, @trail.origin, here.cell(0), @trail.spent)
   proof stance_sees_the_layer(layer, here)
   corner = here.lines(layer).follow_wall(here.along, here.line, here.step, here.side)
+  allowance.spend(scan_work(corner.distance))
   @stance = here.turned(corner.distance, corner.is_wall)
   spec run = Run { start: here, length: corner.distance }
   prove run.is_along_wall(layer)
@@ -203,7 +215,7 @@ inline fn Scout.turn_corner(edit self, layer: Layer) {
     spec steps = (closest - here.along).abs()
     proof open_cells_are_reached(layer, @trail.origin, @trail.spent, here, steps)
     @trail = proof_only(Trail { ..@trail, spent: @trail.spent + 70 * steps })
-    @head_for_target(layer, here.view(Point { x: closest, y: here.line }))
+    @head_for_target(layer, here.view(Point { x: closest, y: here.line }), edit allowance)
     return
   }
 

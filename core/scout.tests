@@ -3,6 +3,13 @@ import ../tests/plain { PlainMap }
 import ../tests/plain_near { Target }
 import ./grid { Grid }
 
+fn send_scout(grid: Grid, start: Point, target: Bounds) -> Scout {
+  var allowance = Allowance.new(grid.layer(1))
+  var scout = Scout.new(grid.layer(1), start, target, edit allowance)
+  while scout.verdict is :unknown { scout.advance(grid.layer(1), 3, edit allowance) }
+  scout
+}
+
 fn expect_plain_verdicts(width: Int, height: Int, walls: [Bool], starts: [Int]) {
   plain = PlainMap.filled_by(width, height, (x, y) => walls[y * width + x])
   grid = Grid.filled_by(width, height, cell => plain.is_blocked(cell.x, cell.y))
@@ -12,8 +19,7 @@ fn expect_plain_verdicts(width: Int, height: Int, walls: [Bool], starts: [Int]) 
     for last, cost in plain.costs_from(start.x, start.y, 1) {
       if walls[last] { continue }
       target = Bounds.of(Point { x: last % width, y: last / width })
-      var scout = Scout.new(grid.layer(1), start, target)
-      while scout.verdict is :unknown { scout.advance(grid.layer(1), 3) }
+      scout = send_scout(grid, start, target)
       expect scout.verdict == if cost is none { Verdict.cut_off } else { Verdict.joined }
     }
   }
@@ -48,8 +54,7 @@ test "a scout gets as near to a rectangle as any walk does" (seed: u32) {
     (x, y) = (rng.below(66), rng.below(10))
     target = Target { x, y, width: rng.between(1, 5), height: rng.between(1, 5) }
     bounds = Bounds { left: x, top: y, right: x + target.width - 1, bottom: y + target.height - 1 }
-    var scout = Scout.new(grid.layer(1), start, bounds)
-    while scout.verdict is :unknown { scout.advance(grid.layer(1), 3) }
+    scout = send_scout(grid, start, bounds)
     (end_x, end_y) = plain_near.best(plain, costs, 1, [target], 0).ends[0]
     expect scout.nearest == plain_near.distance(end_x, end_y, 1, target)
   }

@@ -5,6 +5,7 @@
 // the nodes of an A* search. A node is reached from its parent by some diagonal steps and then some
 // straight ones, and the cell where they meet needs no node of its own.
 import cpu/simd512
+import ./allowance { Allowance }
 import ./bounds { Distance }
 import ./chart { Chart, is_past_wall_end }
 import ./cheapest {
@@ -56,35 +57,40 @@ pub spec fn Search.is_under_way(self, query: Query) -> Bool {
   is_busy(@nodes, query) and @nodes.trip(query.layer).is_expanded(log.costs, log.from, log.cost)
 }
 
-// Forgets the last search, and starts another.
-pub simd fn Search.begin(edit self, query: Query, start: Cell) {
+// Forgets the last search, and starts another. Returns false if the allowance runs out.
+pub simd fn Search.begin(edit self, query: Query, start: Cell, edit allowance: Allowance) -> Bool {
   proved require query.layer.rows.length <= @nodes.width and query.layer.rows.count <= @nodes.height
   proved require is_open(query.layer, place_of(start))
     and query.goal.suits(query.layer)
     and not query.goal.zone().has(place_of(start))
   claim @nodes.width == old @nodes.width and @nodes.height == old @nodes.height
-  claim @is_under_way(query) and @nodes.log.start == place_of(start)
+  claim if result { @is_under_way(query) and @nodes.log.start == place_of(start) }
 
   match query.goal {
-    :at(cell) => @expand_start(Query { ..query, goal: :at(cell) }, start)
-    :near(targets) => @expand_start(Query { ..query, goal: :near(targets) }, start)
+    :at(cell) => @expand_start(Query { ..query, goal: :at(cell) }, start, edit allowance)
+    :near(targets) => @expand_start(Query { ..query, goal: :near(targets) }, start, edit allowance)
   }
 }
 
-inline fn Search.expand_start(edit self, query: Query, start: Cell) {
+inline fn Search.expand_start(
+  edit self,
+  query: Query,
+  start: Cell,
+  edit allowance: Allowance,
+) -> Bool {
   proved require query.layer.rows.length <= @nodes.width and query.layer.rows.count <= @nodes.height
   proved require is_open(query.layer, place_of(start))
     and query.goal.suits(query.layer)
     and not query.goal.zone().has(place_of(start))
   claim @nodes.width == old @nodes.width and @nodes.height == old @nodes.height
-  claim @is_under_way(query) and @nodes.log.start == place_of(start)
+  claim if result { @is_under_way(query) and @nodes.log.start == place_of(start) }
 
   @nodes.restart(query.layer, start, query.goal)
 
   // The start jumps in all eight directions. Their order decides between routes that tie.
   for i, (diagonal, wanted) in first_sweeps {
     spec was = @nodes
-    @follow_diagonal(query, start_node, diagonal, wanted)
+    if not @follow_diagonal(query, start_node, diagonal, wanted, edit allowance) { return false }
     prove every done in 0..i {
       has_fanned(@nodes, query.layer, first_sweeps[done].0, first_sweeps[done].1)
     } by {
@@ -93,6 +99,7 @@ inline fn Search.expand_start(edit self, query: Query, start: Cell) {
   }
 
   proof start_is_expanded(@nodes, query.layer)
+  true
 }
 
 const first_sweeps: [(Diagonal, u32); 5] = [
@@ -110,11 +117,16 @@ type Diagonal = Int where 0 <= it <= 3
 const all_jumps: u32 = 0xffff
 const straight_jumps: u32 = 3
 
-// `found` holds the node where a cheapest route ends.
-pub type Progress = found(u32) | exhausted | unfinished
+// `found` holds the node where a cheapest route ends. `abandoned` means that the allowance ran out.
+pub type Progress = found(u32) | exhausted | unfinished | abandoned
 
 // Expands up to `count` more nodes.
-pub simd fn Search.advance(edit self, query: Query, count: Size) -> Progress {
+pub simd fn Search.advance(
+  edit self,
+  query: Query,
+  count: Size,
+  edit allowance: Allowance,
+) -> Progress {
   proved require @is_under_way(query)
   claim @nodes.has_same_task(old @nodes)
   claim match result {
@@ -124,16 +136,22 @@ pub simd fn Search.advance(edit self, query: Query, count: Size) -> Progress {
     :exhausted => @nodes.trip(query.layer).is_hopeless()
     :unfinished =>
       @is_under_way(query) and @nodes.log.unexpanded() <= old @nodes.log.unexpanded() - count
+    :abandoned => true
   }
 
   // Each kind of goal gets its own copy of the search, so that neither slows the other down.
   match query.goal {
-    :at(cell) => @expand_nodes(Query { ..query, goal: :at(cell) }, count)
-    :near(targets) => @expand_nodes(Query { ..query, goal: :near(targets) }, count)
+    :at(cell) => @expand_nodes(Query { ..query, goal: :at(cell) }, count, edit allowance)
+    :near(targets) => @expand_nodes(Query { ..query, goal: :near(targets) }, count, edit allowance)
   }
 }
 
-inline fn Search.expand_nodes(edit self, query: Query, count: Size) -> Progress {
+inline fn Search.expand_nodes(
+  edit self,
+  query: Query,
+  count: Size,
+  edit allowance: Allowance,
+) -> Progress {
   proved require @is_under_way(query)
   claim @nodes.has_same_task(old @nodes)
   claim match result {
@@ -143,6 +161,7 @@ inline fn Search.expand_nodes(edit self, query: Query, count: Size) -> Progress 
     :exhausted => @nodes.trip(query.layer).is_hopeless()
     :unfinished =>
       @is_under_way(query) and @nodes.log.unexpanded() <= old @nodes.log.unexpanded() - count
+    :abandoned => true
   }
 
   for i in 0..count {
@@ -152,18 +171,18 @@ inline fn Search.expand_nodes(edit self, query: Query, count: Size) -> Progress 
     id = @nodes.pop(query.layer) else return :exhausted
     proof expanded_node_is_known(@nodes, query.layer)
     if query.goal.has(@nodes.cell_of(id)) { return :found(id) }
-    @expand(query, id)
+    if not @expand(query, id, edit allowance) { return :abandoned }
   }
 
   :unfinished
 }
 
-inline fn Search.expand(edit self, query: Query, id: u32) {
+inline fn Search.expand(edit self, query: Query, id: u32, edit allowance: Allowance) -> Bool {
   spec log = old @nodes.log
   spec turns = (old @nodes).turns_of(id)
   proved require is_busy(@nodes, query) and id == log.id and @nodes.has(id)
   proved require turns < 32 and @nodes.trip(query.layer).misses_no_turn(turns, log.from, log.cost)
-  claim @is_under_way(query) and @nodes.follows(old @nodes)
+  claim @nodes.follows(old @nodes) and (not result or @is_under_way(query))
 
   var diagonals = @nodes.turns_of(id) & ~from_column
   while diagonals != 0 {
@@ -178,8 +197,9 @@ inline fn Search.expand(edit self, query: Query, id: u32) {
 
     spec was = @nodes
     proof takes_lowest_bit(diagonals)
-    @follow_diagonal(query, id, diagonals.trailing_zeros(), all_jumps)
+    is_followed = @follow_diagonal(query, id, diagonals.trailing_zeros(), all_jumps, edit allowance)
     proof falls_add_up(log.costs, was.log.costs, @nodes.log.costs)
+    if not is_followed { return false }
     prove every diagonal in 0..4 {
       if has_fanned(was, query.layer, diagonal, all_jumps) {
         has_fanned(@nodes, query.layer, diagonal, all_jumps)
@@ -192,19 +212,22 @@ inline fn Search.expand(edit self, query: Query, id: u32) {
   }
 
   proof node_is_expanded(@nodes, query.layer, turns)
+  true
 }
 
-// Offers all that a node can jump to from one of its diagonals.
+// Offers all that a node can jump to from one of its diagonals. Returns false if the allowance runs
+// out.
 inline fn Search.follow_diagonal(
   edit self,
   query: Query,
   parent: u32,
   diagonal: Diagonal,
   first_jumps: u32,
-) {
+  edit allowance: Allowance,
+) -> Bool {
   proved require is_busy(@nodes, query) and parent == @nodes.log.id and is_choice(first_jumps)
   claim is_busy(@nodes, query) and @nodes.follows(old @nodes)
-  claim has_fanned(@nodes, query.layer, diagonal, first_jumps)
+  claim if result { has_fanned(@nodes, query.layer, diagonal, first_jumps) }
 
   proof expanded_node_is_known(@nodes, query.layer)
   priority = @nodes.priority_of(parent)
@@ -227,8 +250,9 @@ inline fn Search.follow_diagonal(
       and walk.has_swept(@nodes.log.costs, walk.steps)
     decreases geometry.max_side - walk.steps
 
+    if allowance.is_spent() { return false }
     proof walk_is_on_map(walk, x, y, cost)
-    swept = sweep_toward(edit @jumps, query, x, y, diagonal, cost)
+    swept = sweep_toward(edit @jumps, query, x, y, diagonal, cost, edit allowance)
     spec (was, ray) = (@nodes, ray_toward(x, y, diagonal))
     proof sweep_makes_offers(walk, ray, cost, swept, @jumps)
     offer_jumps(
@@ -242,7 +266,7 @@ inline fn Search.follow_diagonal(
     )
     proof falls_add_up(old @nodes.log.costs, was.log.costs, @nodes.log.costs)
     proof sweep_moves_walk_on(walk, ray, cost, swept, @jumps, was.log.costs, @nodes.log.costs)
-    if not swept.goes_on or wanted == straight_jumps { return }
+    if not swept.goes_on or wanted == straight_jumps { return true }
     spec walk = Walk { ..walk, steps: walk.steps + lanes }
     (x, y) = (x + lanes * ((diagonal & 2) - 1), y + lanes * ((diagonal & 1) * 2 - 1))
     (cost, wanted, is_swapped) = (cost + lanes * diagonal_cost, all_jumps, false)
@@ -315,6 +339,7 @@ inline fn sweep_toward(
   y: Coordinate,
   diagonal: Diagonal,
   cost: Cost,
+  edit allowance: Allowance,
 ) -> Swept {
   proved require is_open(query.layer, Place { x, y }) and query.goal.suits(query.layer)
   claim result.tells_of(jumps, query.layer, query.goal.zone(), ray_toward(x, y, diagonal), cost)
@@ -322,9 +347,9 @@ inline fn sweep_toward(
   simd512.enable()
   Query { layer, goal } = query
   match diagonal {
-    0 => jumps.sweep(layer, goal, Ray { x, y, dx: -1, dy: -1 }, cost)
-    1 => jumps.sweep(layer, goal, Ray { x, y, dx: -1, dy: 1 }, cost)
-    2 => jumps.sweep(layer, goal, Ray { x, y, dx: 1, dy: -1 }, cost)
-    else => jumps.sweep(layer, goal, Ray { x, y, dx: 1, dy: 1 }, cost)
+    0 => jumps.sweep(layer, goal, Ray { x, y, dx: -1, dy: -1 }, cost, edit allowance)
+    1 => jumps.sweep(layer, goal, Ray { x, y, dx: -1, dy: 1 }, cost, edit allowance)
+    2 => jumps.sweep(layer, goal, Ray { x, y, dx: 1, dy: -1 }, cost, edit allowance)
+    else => jumps.sweep(layer, goal, Ray { x, y, dx: 1, dy: 1 }, cost, edit allowance)
   }
 }

@@ -8,6 +8,12 @@ import ./room { room_for }
 import ./route { Route }
 import ./targets { Targets }
 
+fn Search.run_by_scans(edit self, query: Query, start: Point) -> Progress {
+  var allowance = Allowance { left: 1 << 56 }
+  expect @begin(query, start.cell(), edit allowance)
+  @advance(query, @nodes.width * @nodes.height, edit allowance)
+}
+
 test "a search finds the cheapest way into reach of any target, if there is one" (seed: u32) {
   var rng = random.new(seed)
   (width, height) = if rng.chance(0.5) { (90, 16) } else { (16, 90) }
@@ -27,8 +33,7 @@ test "a search finds the cheapest way into reach of any target, if there is one"
 
   query = Query { layer: grid.layer(1), goal: :near(Targets { areas, unit_size: 1, reach }) }
   var search = Search.new(width, height)
-  search.begin(query, start.cell())
-  match search.advance(query, width * height) {
+  match search.run_by_scans(query, start) {
     :found(id) => {
       end = search.nodes.cell_of(id)
       expect best.has_arrived and best.ends.has((x_of(end), y_of(end)))
@@ -71,9 +76,8 @@ test "a search by a chart makes the same nodes as one by scans, and takes the sa
 
     if goal.has(start.cell()) { continue }
     query = Query { layer: grid.layer(1), goal }
-    scanned.begin(query, start.cell())
     found = charted.run_by_chart(query, start.cell(), Int.max_value())
-    if scanned.advance(query, width * height) is :found(id) {
+    if scanned.run_by_scans(query, start) is :found(id) {
       expect found == id and charted.nodes_made(id) == scanned.nodes_made(id)
       expect charted.way_to(query.layer, id) == scanned.way_to(query.layer, id)
     } else {

@@ -1,4 +1,5 @@
 // Finds out how near a unit can get to any of its targets, by sending a scout to each in turn.
+import ./allowance { Allowance }
 import ./bounds { max_distance }
 import ./cheapest { Budget }
 import ./geometry { Area, Place, Point, straight_cost }
@@ -37,18 +38,24 @@ pub fn Survey.rules_out(self, targets: Targets) -> Bool {
 }
 
 // Takes up to `count` more steps.
-pub fn Survey.advance(edit self, layer: Layer, targets: Targets, count: Size) {
+pub fn Survey.advance(
+  edit self,
+  layer: Layer,
+  targets: Targets,
+  count: Size,
+  edit allowance: Allowance,
+) {
   spec start = old @start.place()
   proved require @is_true_to(layer, start, targets)
   claim @is_true_to(layer, start, targets) and @least <= old @least
 
   for _ in 0..count {
     if @is_over(targets) { return }
-    @step(layer, targets)
+    @step(layer, targets, edit allowance)
   }
 }
 
-pub fn Survey.finish(edit self, layer: Layer, targets: Targets) {
+pub fn Survey.finish(edit self, layer: Layer, targets: Targets, edit allowance: Allowance) {
   spec start = old @start.place()
   proved require @is_true_to(layer, start, targets)
   claim @is_true_to(layer, start, targets) and (@least <= targets.reach or @rules_out(targets))
@@ -56,12 +63,12 @@ pub fn Survey.finish(edit self, layer: Layer, targets: Targets) {
   while not @is_over(targets) {
     decreases (targets.areas.size - @finished, @fuel())
 
-    @step(layer, targets)
+    @step(layer, targets, edit allowance)
   }
 }
 
 // Turns one corner, or moves on to the next target.
-fn Survey.step(edit self, layer: Layer, targets: Targets) {
+fn Survey.step(edit self, layer: Layer, targets: Targets, edit allowance: Allowance) {
   spec start = old @start.place()
   proved require @is_true_to(layer, start, targets) and not @is_over(targets)
   claim @is_true_to(layer, start, targets) and @least <= old @least
@@ -69,7 +76,7 @@ fn Survey.step(edit self, layer: Layer, targets: Targets) {
 
   if edit @scout is some(scout) {
     if scout.verdict is :unknown and scout.nearest > targets.reach {
-      scout.advance(layer, 1)
+      scout.advance(layer, 1, edit allowance)
       return
     }
 
@@ -96,7 +103,7 @@ fn Survey.step(edit self, layer: Layer, targets: Targets) {
     )
     @finished += 1
   } else {
-    @scout = Scout.new(layer, @start, targets.bounds_of(area))
+    @scout = Scout.new(layer, @start, targets.bounds_of(area), edit allowance)
   }
 }
 

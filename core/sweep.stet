@@ -4,6 +4,7 @@
 // The ranges on its numbers let the compiler show that no sum overflows, which it has to know to
 // vectorize them well.
 import masks
+import ./allowance { Allowance, sweep_work }
 import ./fan {
   Ray, Stops, distance_of, jump_end, lanes, ray_steps_go, turns_at, turns_of, turns_width,
 }
@@ -41,11 +42,19 @@ pub data Swept { found: u32, goes_on: Bool, length: ProofOnly<Int> }
 
 // `cost` is what the diagonal has cost up to the ray's cell, less the estimate from where it began.
 // If the diagonal meets the goal or strays far from it, that cell is the last jump.
-pub inline fn Jumps.sweep(edit self, layer: Layer, goal: Goal, ray: Ray, cost: Cost) -> Swept {
+pub inline fn Jumps.sweep(
+  edit self,
+  layer: Layer,
+  goal: Goal,
+  ray: Ray,
+  cost: Cost,
+  edit allowance: Allowance,
+) -> Swept {
   proved require is_open(layer, ray.place()) and goal.suits(layer) and not ray.is_transposed
   claim result.tells_of(self, layer, goal.zone(), ray, cost)
 
   proof open_place_is_on_map(layer, ray.place())
+  allowance.spend(sweep_work)
   var xs: [Spot; max_jumps] = [0; max_jumps], ys: [Spot; max_jumps] = [0; max_jumps]
   for j in 0..max_jumps {
     xs[j] = i32(ray.x) + i32(j >> 1) * i32(ray.dx)
@@ -72,8 +81,8 @@ pub inline fn Jumps.sweep(edit self, layer: Layer, goal: Goal, ray: Ray, cost: C
   clear = ray.clear_steps(layer.rows)
   count = min(clear + 1, ends.trailing_zeros() >> 1)
   proof clear_cells_are_on_map(layer, ray, clear)
-  rows = scan_lines(layer, goal, ray, count)
-  columns = scan_lines(layer, goal, ray.transposed(), count)
+  rows = scan_lines(layer, goal, ray, count, edit allowance)
+  columns = scan_lines(layer, goal, ray.transposed(), count, edit allowance)
 
   var stops = [u32(0); max_jumps]
   for k in 0..lanes {
@@ -114,7 +123,13 @@ pub inline fn Jumps.sweep(edit self, layer: Layer, goal: Goal, ray: Ray, cost: C
 }
 
 // Jumps from each of the ray's first `count` cells along its row, or its column if it's transposed.
-inline fn scan_lines(layer: Layer, goal: Goal, ray: Ray, count: Int) -> Stops {
+inline fn scan_lines(
+  layer: Layer,
+  goal: Goal,
+  ray: Ray,
+  count: Int,
+  edit allowance: Allowance,
+) -> Stops {
   proved require goal.suits(layer) and ray.is_on(lines_of(layer, ray)) and 0 <= count <= lanes
   proved require every k in 0..count {
     0 <= ray.line(k) < lines_of(layer, ray).count and not goal.zone().has(ray.on_map(k, k))
@@ -126,7 +141,7 @@ inline fn scan_lines(layer: Layer, goal: Goal, ray: Ray, count: Int) -> Stops {
   match goal {
     :at(cell) => {
       (x, y) = if ray.is_transposed { (y_of(cell), x_of(cell)) } else { (x_of(cell), y_of(cell)) }
-      stops = ray.scan(lines, count, x, y)
+      stops = ray.scan(lines, count, x, y, edit allowance)
       prove every k in 0..count { is_lane_jump(layer, goal.zone(), ray, k, stops[k]) } by {
         jump_to_cell_is_right(layer, goal.zone(), ray, k, stops[k], x, y)
       }
@@ -135,7 +150,7 @@ inline fn scan_lines(layer: Layer, goal: Goal, ray: Ray, count: Int) -> Stops {
     }
     :near(targets) => {
       entries = targets.entries(ray, count)
-      stops = ray.scan_to(lines, count, entries)
+      stops = ray.scan_to(lines, count, entries, edit allowance)
       prove every k in 0..count { is_lane_jump(layer, goal.zone(), ray, k, stops[k]) } by {
         jump_to_entry_is_right(layer, targets.vicinity(), ray, k, stops[k], entries[k])
       }

@@ -1,0 +1,46 @@
+// A small map never spends a request's real allowance, so these run out of one at any point.
+import random
+import ../bench/hazards { Hazard }
+
+const plenty = 1 << 56
+
+fn any_map(edit rng: random.Rng) -> Grid {
+  (width, height) = (rng.between(10, 90), rng.between(10, 90))
+  var grid = hazards.draw(Hazard.all[rng.below(Hazard.all.size)], width, height, edit rng)
+  hazards.add_wall(edit grid, rng.below(width), rng.below(3) * 4)
+  grid
+}
+
+fn open_any_position(edit grid: Grid, edit rng: random.Rng, size: Side) -> Point {
+  (x, y) = (rng.below(grid.width - 1), rng.below(grid.height - 1))
+  grid.open(Area { x, y, width: size, height: size })
+  Point { x, y }
+}
+
+fn any_allowance(edit rng: random.Rng) -> Size { rng.below(1 << rng.below(17)) }
+
+fn Finder.way_within(
+  edit self,
+  left: Size,
+  layer: Layer,
+  start: Point,
+  goal: Point,
+) -> List<Point> {
+  var allowance = Allowance { left }
+  last = run(edit @search, layer, start, goal, edit allowance) else return []
+  @search.nodes.trace(layer, last, edit @approach.route)
+  copy @approach.route.waypoints()
+}
+
+test "a route is the same whenever the allowance runs out" (seed: u32) {
+  var rng = random.new(seed), finder = Finder.new(Grid.new(90, 90))
+  for _ in 0..4 {
+    var grid = any_map(edit rng)
+    size = rng.between(1, 2)
+    start = open_any_position(edit grid, edit rng, size)
+    goal = open_any_position(edit grid, edit rng, size)
+    if start == goal { continue }
+    found = finder.way_within(any_allowance(edit rng), grid.layer(size), start, goal)
+    expect found == finder.way_within(plenty, grid.layer(size), start, goal)
+  }
+}
