@@ -1,5 +1,6 @@
 // Requests that once froze a game, with the answers that they gave.
 import bitpaths { Area, Finder, Grid, Point }
+import random
 import ../../bench/hazards
 import ./pace { Pace }
 
@@ -24,8 +25,75 @@ fn go_round_a_wall(edit pace: Pace) {
   }
 }
 
+// Where the route ends, its cost, whether it has arrived, the nearest target and its distance.
+type Outcome = (Point, Int, Bool, Int, Int)
+
+fn go_near(
+  edit pace: Pace,
+  name: Str,
+  grid: Grid,
+  start: Point,
+  targets: [Area],
+  reach: Int,
+) -> Outcome {
+  var finder = Finder.new(grid), outcome: Outcome = (start, 0, false, 0, 0)
+  pace.time(name, grid, targets.size, () => {
+    answer = finder.find_near(grid, start, targets, reach: reach)
+    end = answer.route.waypoints().last() else panic("a route has no waypoints")
+    outcome = (end, answer.route.cost, answer.has_arrived, answer.target, answer.distance)
+  })
+
+  outcome
+}
+
+fn confirm(found: Outcome, expected: Outcome) {
+  if found == expected { return }
+  Console.print("{found}, and not {expected}")
+  panic("the answer is wrong")
+}
+
+fn click_on_a_wall(edit pace: Pace) {
+  grid = hazards.winding(1_024, 1_024)
+  for reach in [0, 70] {
+    name = "a click on a winding corridor's wall, with a reach of {reach}"
+    found = go_near(edit pace, name, grid, at(0, 0), [Area { x: 1_014, y: 1_013 }], reach)
+    confirm(found, (at(1_014, 1_012), 25_637_563, reach == 70, 0, 70))
+  }
+
+  var rng = random.new(1)
+  maze = hazards.narrow_maze(2_049, 2_049, edit rng)
+  found =
+    go_near(edit pace, "a click on a maze's wall", maze, at(1, 1), [Area { x: 2_046, y: 2_046 }], 0)
+  confirm(found, (at(2_047, 2_046), 20_106_170, false, 0, 70))
+}
+
+fn go_to_a_list_that_is_cut_off(edit pace: Pace) {
+  var grid = hazards.winding(1_024, 1_024)
+  for x in 0..1_024 { grid.block(Area { x, y: 1_023 - x }) }
+  for (count, spacing) in [(50, 20), (1_000, 1)] {
+    targets = List.filled_by(count, i => Area { x: 10 + i * spacing, y: 1_015 - i * spacing })
+    found = go_near(edit pace, "{count} targets that are cut off", grid, at(0, 0), targets, 0)
+    confirm(found, (at(8, 1_014), 12_720_350, false, 0, 169))
+  }
+}
+
+fn go_round_to_a_long_list(edit pace: Pace) {
+  var grid = Grid.filled_by(1_024, 1_024, cell => {
+    (x, y) = (cell.x, cell.y)
+    (x * x + 3 * y * y + x * y + 7 * x) % 1_009 < 50
+  })
+
+  hazards.add_wall(edit grid, 700, 24)
+  targets = List.filled_by(20_000, i => Area { x: 720 + i % 100 * 3, y: i / 100 * 2 })
+  found = go_near(edit pace, "20,000 targets beyond a wall", grid, at(650, 100), targets, 70)
+  confirm(found, (at(723, 399), 107_484, true, 19_901, 70))
+}
+
 fn main() -> u8 {
   var pace = Pace.new()
   go_round_a_wall(edit pace)
+  click_on_a_wall(edit pace)
+  go_to_a_list_that_is_cut_off(edit pace)
+  go_round_to_a_long_list(edit pace)
   u8(pace.failures > 0)
 }
