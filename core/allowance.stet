@@ -10,7 +10,7 @@ const per_request = 1_000_000
 const per_cell = 40
 
 pub const sweep_work = 80
-pub const target_work = 20  // A sweep looks at every target.
+pub const target_work = 16  // A sweep looks at every target.
 pub const window_work = 30  // That's 64 more cells of a fan's lanes.
 pub const corner_work = 15
 pub const word_work = 2

@@ -1,9 +1,9 @@
 // The same search, by a chart, for a request that would otherwise take too long.
 //
-// Scans can cross the same ground again and again, as they do among evenly spaced pillars. This
-// looks each straight jump up, and skips any long diagonal that it has already followed as cheaply.
-// What it skips would have changed nothing, so it queues the same nodes in the same order, and
-// breaks ties in the same way.
+// Scans can cross the same ground again and again, as they do among evenly spaced pillars, and
+// each looks at every target. This looks up each straight jump and estimate, and skips any long
+// diagonal that it has already followed as cheaply. What it skips would have changed nothing, so it
+// queues the same nodes in the same order, and breaks ties in the same way.
 part of search
 
 // What stays the same throughout a search by a chart.
@@ -47,7 +47,9 @@ pub fn Search.run_by_chart(edit self, query: Query, start: Cell, limit: Int) -> 
   }
 }
 
-inline fn Course.estimate(self, cell: Cell) -> Distance { @goal.estimate(cell) }
+inline fn Course.estimate(self, cell: Cell) -> Distance {
+  @chart.estimate(@goal, x_of(cell), y_of(cell))
+}
 
 // This makes the offers that follow_diagonal does.
 fn Course.follow(

@@ -4,7 +4,7 @@
 // The ranges on its numbers let the compiler show that no sum overflows, which it has to know to
 // vectorize them well.
 import masks
-import ./allowance { Allowance, sweep_work }
+import ./allowance { Allowance, sweep_work, target_work }
 import ./fan {
   Ray, Stops, distance_of, jump_end, lanes, ray_steps_go, turns_at, turns_of, turns_width,
 }
@@ -55,6 +55,7 @@ pub inline fn Jumps.sweep(
 
   proof open_place_is_on_map(layer, ray.place())
   allowance.spend(sweep_work)
+  if goal is :near(targets) { allowance.spend(targets.areas.size * target_work) }
   var xs: [Spot; max_jumps] = [0; max_jumps], ys: [Spot; max_jumps] = [0; max_jumps]
   for j in 0..max_jumps {
     xs[j] = i32(ray.x) + i32(j >> 1) * i32(ray.dx)
