@@ -6,9 +6,10 @@ import ./geometry { Point, Side }
 import ./goal { Goal }
 import ./layer { Layer }
 import ./table { Table }
+import ./targets { Targets }
 
 pub type Chart {
-  distances: Distances,  // A goal that's one cell doesn't need these.
+  pub readonly distances: Distances,  // A goal that's one cell doesn't need these.
   // The length of the jump from each cell, in each direction. It's 0 if that ends in a wall.
   left: Table<u16>,
   right: Table<u16>,
@@ -26,11 +27,12 @@ pub fn Chart.new(width: Side, height: Side) -> Chart {
   }
 }
 
-pub fn Chart.draw(edit self, layer: Layer, goal: Goal) {
-  if goal is :near(targets) {
-    @distances.measure(layer.rows.length, layer.rows.count, targets)
-  }
+pub fn Chart.measure(edit self, layer: Layer, targets: Targets) {
+  @distances.measure(layer.rows.length, layer.rows.count, targets)
+}
 
+pub fn Chart.draw(edit self, layer: Layer, goal: Goal) {
+  if goal is :near(targets) { @measure(layer, targets) }
   measure_runs(edit @left, layer, goal, @distances, -1, 0)
   measure_runs(edit @right, layer, goal, @distances, 1, 0)
   measure_runs(edit @up, layer, goal, @distances, 0, -1)

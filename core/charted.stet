@@ -47,6 +47,12 @@ pub fn Search.run_by_chart(edit self, query: Query, start: Cell, limit: Int) -> 
   }
 }
 
+// How near the unit can get to any of the targets.
+pub fn Search.flood_toward(edit self, layer: Layer, start: Point, targets: Targets) -> Distance {
+  @chart.measure(layer, targets)
+  @flood.least_distance(layer, start, @chart.distances)
+}
+
 inline fn Course.estimate(self, cell: Cell) -> Distance {
   @chart.estimate(@goal, x_of(cell), y_of(cell))
 }

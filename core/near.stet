@@ -148,7 +148,7 @@ fn go_near(
     return proof_only(targets.reach)
   }
 
-  survey.finish(layer, targets, edit allowance)
+  survey.finish(edit search, layer, targets, edit allowance)
   spec best = survey.best
   proof if survey.least <= targets.reach {
     hopeless_trip_fails(trip_near(layer, start, targets), best.place, best.cost)
@@ -284,5 +284,8 @@ fn run_near(
     if survey.rules_out(targets) { return none }
   }
 
+  // A flood is quicker than a search that has to try everywhere.
+  survey.finish(edit search, layer, targets, edit allowance)
+  if survey.rules_out(targets) { return none }
   search.run_by_chart(query, start.cell(), limit)
 }

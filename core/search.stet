@@ -13,6 +13,7 @@ import ./cheapest {
   leads_to, swept_stays,
 }
 import ./fan { Ray, Turns, from_column, lanes, turns_of }
+import ./flood { Flood }
 import ./geometry {
   Cell, Coordinate, Place, Point, Side, Step, diagonal_cost, open_cost, place_of, straight_cost,
   x_of, y_of,
@@ -27,6 +28,7 @@ import ./paths {
 }
 import ./sweep { Cost, Jumps, Swept, ends_at, jump_dx, jump_dy, max_detour }
 import ./table { Table }
+import ./targets { Targets }
 
 part charted, proofs/search
 
@@ -39,6 +41,7 @@ pub type Search {
   jumps: Jumps = Jumps {},
   chart: Chart,
   trails: Table<Trail>,
+  flood: Flood,
 }
 
 pub fn Search.new(width: Side, height: Side) -> Search {
@@ -48,6 +51,7 @@ pub fn Search.new(width: Side, height: Side) -> Search {
     nodes: Nodes.new(width, height),
     chart: Chart.new(width, height),
     trails: Table.new(width.ceil_div(trail_spacing), height, Trail {}),
+    flood: Flood.new(width, height),
   }
 }
 

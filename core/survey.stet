@@ -1,11 +1,13 @@
-// Finds out how near a unit can get to any of its targets, by sending a scout to each in turn.
-import ./allowance { Allowance }
+// Finds out how near a unit can get to any of its targets, by sending a scout to each in turn. If
+// the scouts spend the request's allowance, a flood finds out instead.
+import ./allowance { Allowance, word_work }
 import ./bounds { max_distance }
 import ./cheapest { Budget }
 import ./geometry { Area, Place, Point, straight_cost }
 import ./layer { Layer }
 import ./paths { can_reach, is_open, open_place_is_on_map }
 import ./scout { Scout, Visit }
+import ./search { Search }
 import ./targets { Targets, distance_to, least_distance }
 
 part proofs/survey
@@ -50,18 +52,30 @@ pub fn Survey.advance(
   claim @is_true_to(layer, start, targets) and @least <= old @least
 
   for _ in 0..count {
-    if @is_over(targets) { return }
+    if @is_over(targets) or allowance.is_spent() { return }
     @step(layer, targets, edit allowance)
   }
 }
 
-pub fn Survey.finish(edit self, layer: Layer, targets: Targets, edit allowance: Allowance) {
+pub fn Survey.finish(
+  edit self,
+  edit search: Search,
+  layer: Layer,
+  targets: Targets,
+  edit allowance: Allowance,
+) {
   spec start = old @start.place()
   proved require @is_true_to(layer, start, targets)
   claim @is_true_to(layer, start, targets) and (@least <= targets.reach or @rules_out(targets))
 
   while not @is_over(targets) {
     decreases (targets.areas.size - @finished, @fuel())
+
+    if allowance.is_spent() {
+      @least = search.flood_toward(layer, @start, targets)
+      (@scout, @finished) = (none, targets.areas.size)
+      return
+    }
 
     @step(layer, targets, edit allowance)
   }
@@ -97,7 +111,8 @@ fn Survey.step(edit self, layer: Layer, targets: Targets, edit allowance: Allowa
   area = targets.areas[in_turn(@first, @finished)]
 
   // Once the unit can get beside one target, a solid building needs no visit.
-  if @least <= straight_cost and layer.rows.is_solid(area.reached_by(targets.unit_size)) {
+  if @least <= straight_cost
+      and is_solid(layer, area.reached_by(targets.unit_size), edit allowance) {
     proof one_more_is_scouted(
       layer, start, targets.areas, targets.unit_size, @first, @finished, @least, straight_cost,
     )
@@ -105,6 +120,11 @@ fn Survey.step(edit self, layer: Layer, targets: Targets, edit allowance: Allowa
   } else {
     @scout = Scout.new(layer, @start, targets.bounds_of(area), edit allowance)
   }
+}
+
+inline fn is_solid(layer: Layer, area: Area, edit allowance: Allowance) -> Bool {
+  allowance.spend(((area.width >> 6) + 2) * area.height * word_work)
+  layer.rows.is_solid(area)
 }
 
 fn in_turn(first: Size, turn: Size) -> Size {
