@@ -102,7 +102,7 @@ pub fn Targets.cheapest_end(self, layer: Layer, start: Point) -> Point {
   end
 }
 
-// It tries each row that's in reach of one target, and stops as far short in that row as it may.
+// It tries rows that are in reach of one target, and stops as far short in that row as it may.
 inline fn Targets.cheapest_end_near(self, _layer: Layer, area: Area, start: Point) -> (Point, Int) {
   proved require is_target(area) and is_on_map(_layer, start)
   proved require area.x + area.width <= _layer.rows.length
@@ -115,7 +115,9 @@ inline fn Targets.cheapest_end_near(self, _layer: Layer, area: Area, start: Poin
   edge = bounds.nearest_to(start)
   (across, down) = ((start.x - edge.x).abs(), (start.y - edge.y).abs())
   var end = edge, least = Int.max_value()
-  for aside in 0..min(down, @reach / straight_cost) + 1 {
+  (first, last) = @rows_worth_trying(across, down)
+  ideal = max(cost_across(across, down) - @reach, 0)
+  for aside in first..last + 1 {
     invariant is_on_map(_layer, end) and bounds.distance(end.place()) <= @reach
     invariant every place: Place {
       bounds.distance(place) > @reach
@@ -140,9 +142,31 @@ inline fn Targets.cheapest_end_near(self, _layer: Layer, area: Area, start: Poin
         y: if start.y < edge.y { edge.y - aside } else { edge.y + aside },
       }
     }
+
+    // Rounding to whole steps repeats every 70 rows, so a long run of rows soon has one that's
+    // ideal.
+    if least == ideal { break }
   }
 
   (end, least)
+}
+
+// The first and last rows, counted from a target's edge, in which the cheapest way into reach may
+// end. They're those that a direct way to the target could be in as it comes into reach, and a few
+// more for rounding.
+inline fn Targets.rows_worth_trying(self, across: Coordinate, down: Coordinate) -> (Int, Int) {
+  // The part of such a way that's in reach has between this many diagonal steps.
+  most = min(min(across, down), @reach / diagonal_cost)
+  fewest = min(max(@reach - (across - down).abs() * straight_cost, 0) / diagonal_cost, most)
+
+  extra = diagonal_cost - straight_cost
+  (first, last) = if across >= down {
+    (fewest, most)
+  } else {
+    ((@reach - most * extra) / straight_cost, (@reach - fewest * extra) / straight_cost)
+  }
+
+  (max(min(first, down) - 5, 0), min(last + 5, min(down, @reach / straight_cost)))
 }
 
 // How far along the ray each of its first `count` lanes comes into reach, if no wall stops it.

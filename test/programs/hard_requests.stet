@@ -39,7 +39,7 @@ fn order_for(errand: Errand, grid: Grid, edit rng: random.Rng) -> Order {
     }
     // Each target is a little nearer than the last, or as near.
     :long_reach => {
-      (far, count) = (max(grid.width, grid.height) / 8, 1_000_000)
+      (far, count) = (max(grid.width, grid.height) / 8, cells.size)
       targets = List.filled_by(count, i => {
         less = i * far / count
         if grid.width > grid.height {
