@@ -9,7 +9,7 @@ import ./layer { Layer }
 const per_request = 1_000_000
 const per_cell = 40
 
-pub const sweep_work = 80
+pub const sweep_work = 80   // A diagonal's first sweep is free, since a node is only expanded once.
 pub const target_work = 16  // A sweep looks at every target.
 pub const window_work = 30  // That's 64 more cells of a fan's lanes.
 pub const corner_work = 15
@@ -24,7 +24,7 @@ pub fn Allowance.new(layer: Layer) -> Allowance {
 pub inline fn Allowance.spend(edit self, work: Int) {
   proved require work >= 0
 
-  @left -= min(work, @left)
+  @left = max(@left - work, 0)
 }
 
 pub inline fn Allowance.is_spent(self) -> Bool { @left == 0 }

@@ -5,7 +5,7 @@
 // the nodes of an A* search. A node is reached from its parent by some diagonal steps and then some
 // straight ones, and the cell where they meet needs no node of its own.
 import cpu/simd512
-import ./allowance { Allowance }
+import ./allowance { Allowance, sweep_work }
 import ./bounds { Distance }
 import ./chart { Chart, is_past_wall_end }
 import ./cheapest {
@@ -175,7 +175,7 @@ inline fn Search.expand_nodes(
     id = @nodes.pop(query.layer) else return :exhausted
     proof expanded_node_is_known(@nodes, query.layer)
     if query.goal.has(@nodes.cell_of(id)) { return :found(id) }
-    if not @expand(query, id, edit allowance) { return :abandoned }
+    if allowance.is_spent() or not @expand(query, id, edit allowance) { return :abandoned }
   }
 
   :unfinished
@@ -254,7 +254,6 @@ inline fn Search.follow_diagonal(
       and walk.has_swept(@nodes.log.costs, walk.steps)
     decreases geometry.max_side - walk.steps
 
-    if allowance.is_spent() { return false }
     proof walk_is_on_map(walk, x, y, cost)
     swept = sweep_toward(edit @jumps, query, x, y, diagonal, cost, edit allowance)
     spec (was, ray) = (@nodes, ray_toward(x, y, diagonal))
@@ -271,6 +270,8 @@ inline fn Search.follow_diagonal(
     proof falls_add_up(old @nodes.log.costs, was.log.costs, @nodes.log.costs)
     proof sweep_moves_walk_on(walk, ray, cost, swept, @jumps, was.log.costs, @nodes.log.costs)
     if not swept.goes_on or wanted == straight_jumps { return true }
+    allowance.spend(sweep_work)
+    if allowance.is_spent() { return false }
     spec walk = Walk { ..walk, steps: walk.steps + lanes }
     (x, y) = (x + lanes * ((diagonal & 2) - 1), y + lanes * ((diagonal & 1) * 2 - 1))
     (cost, wanted, is_swapped) = (cost + lanes * diagonal_cost, all_jumps, false)

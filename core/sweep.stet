@@ -4,7 +4,7 @@
 // The ranges on its numbers let the compiler show that no sum overflows, which it has to know to
 // vectorize them well.
 import masks
-import ./allowance { Allowance, sweep_work, target_work }
+import ./allowance { Allowance, target_work }
 import ./fan {
   Ray, Stops, distance_of, jump_end, lanes, ray_steps_go, turns_at, turns_of, turns_width,
 }
@@ -54,7 +54,6 @@ pub inline fn Jumps.sweep(
   claim result.tells_of(self, layer, goal.zone(), ray, cost)
 
   proof open_place_is_on_map(layer, ray.place())
-  allowance.spend(sweep_work)
   if goal is :near(targets) { allowance.spend(targets.areas.size * target_work) }
   var xs: [Spot; max_jumps] = [0; max_jumps], ys: [Spot; max_jumps] = [0; max_jumps]
   for j in 0..max_jumps {
