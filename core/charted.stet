@@ -1,9 +1,9 @@
 // The same search, by a chart, for a request that would otherwise take too long.
 //
-// Scans can cross the same ground again and again, as they do among evenly spaced pillars, and
-// each looks at every target. This looks up each straight jump and estimate, and skips any long
-// diagonal that it has already followed as cheaply. What it skips would have changed nothing, so it
-// queues the same nodes in the same order, and breaks ties in the same way.
+// Scans can cross the same ground again and again, as they do among evenly spaced pillars, and each
+// looks at every target. This looks up each straight jump and estimate, and skips any long diagonal
+// that it has already followed as cheaply. What it skips would have changed nothing, so it queues
+// the same nodes in the same order, and breaks ties in the same way.
 part of search
 
 // What stays the same throughout a search by a chart.
@@ -13,12 +13,18 @@ data Course { layer: read Layer, goal: Goal, chart: read Chart }
 data Stride { x: Int, y: Int, dx: Step, dy: Step, cost: Int }
 
 inline fn Stride.after(self, steps: Int) -> Stride {
+  proved require @is_in_range() and 0 <= steps <= geometry.max_side
+  claim result.place() == @place().moved(@dx, @dy, steps) and result.cost == @cost + 99 * steps
+  claim result.dx == @dx and result.dy == @dy
+
   Stride { ..self, x: @x + steps * @dx, y: @y + steps * @dy, cost: @cost + steps * diagonal_cost }
 }
 
-inline fn Stride.cell(self) -> Cell { Point { x: @x, y: @y }.cell() }
-
 inline fn Stride.can_go_on(self, layer: Layer) -> Bool {
+  proved require is_open(layer, @place())
+  claim result == can_step(layer, @place(), @dx, @dy)
+
+  proof open_place_is_on_map(layer, @place())
   not (layer.rows.is_blocked(@x + @dx, @y)
     | layer.rows.is_blocked(@x, @y + @dy)
     | layer.rows.is_blocked(@x + @dx, @y + @dy))
@@ -26,35 +32,126 @@ inline fn Stride.can_go_on(self, layer: Layer) -> Bool {
 
 // Returns the last node of a cheapest route, if there's one that costs no more than `limit`.
 pub fn Search.run_by_chart(edit self, query: Query, start: Cell, limit: Int) -> u32? {
+  proved require query.layer.rows.length <= @nodes.width and query.layer.rows.count <= @nodes.height
+  proved require is_open(query.layer, place_of(start))
+    and query.goal.is_on(query.layer)
+    and not query.goal.zone().has(place_of(start))
+  claim @nodes.width == old @nodes.width and @nodes.height == old @nodes.height
+  claim @nodes.log.start == place_of(start) and @nodes.log.goal == query.goal.zone()
+  claim if result is some(id) {
+    @nodes.is_expanding(query.layer)
+      and id == @nodes.log.id
+      and @nodes.log.goal.has(@nodes.log.from)
+      and is_open(query.layer, @nodes.log.from)
+      and @nodes.lowest() <= limit
+  } else {
+    limit < Int.max_value() or @nodes.trip(query.layer).is_hopeless()
+  }
+
   @chart.draw(query.layer, query.goal)
   @trails.fill(query.layer.rows.length.ceil_div(trail_spacing), query.layer.rows.count, Trail {})
   @nodes.restart(query.layer, start, query.goal)
   course = Course { layer: query.layer, goal: query.goal, chart: @chart }
-  for (diagonal, wanted) in first_sweeps {
-    course.follow(edit @nodes, edit @trails, start_node, diagonal, wanted)
-  }
-
-  loop {
-    id = try @nodes.pop(query.layer)
-    if @nodes.lowest() > limit { return none }
-    if course.estimate(@nodes.cell_of(id)) == 0 { return id }
-    turns = @nodes.turns_of(id)
-    for diagonal in 0..4 {
-      if (turns >> diagonal) & 1 == 1 {
-        course.follow(edit @nodes, edit @trails, id, diagonal, all_jumps)
-      }
-    }
-  }
+  course.expand_start(edit @nodes, edit @trails)
+  course.run(edit @nodes, edit @trails, limit)
 }
 
 // How near the unit can get to any of the targets.
-pub fn Search.flood_toward(edit self, layer: Layer, start: Point, targets: Targets) -> Distance {
+pub fn Search.flood_toward(edit self, layer: Layer, start: Point, targets: Targets) -> Nearest {
+  proved require layer.rows.length <= @nodes.width and layer.rows.count <= @nodes.height
+  proved require is_open(layer, start.place()) and targets.suit(layer)
+  claim @nodes.width == old @nodes.width and @nodes.height == old @nodes.height
+  claim result.is_right(layer, start.place(), targets.vicinity())
+
   @chart.measure(layer, targets)
-  @flood.least_distance(layer, start, @chart.distances)
+  @flood.find_nearest(layer, start, @chart.distances, proof_only(targets.vicinity()))
 }
 
-inline fn Course.estimate(self, cell: Cell) -> Distance {
-  @chart.estimate(@goal, x_of(cell), y_of(cell))
+fn Course.expand_start(self, edit nodes: Nodes, edit trails: Table<Trail>) {
+  proved require @is_busy(nodes) and @are_true(trails, nodes) and nodes.log.id == start_node
+  claim @is_busy(nodes) and @are_true(trails, nodes) and trails.is_like(old trails)
+  claim nodes.has_same_task(old nodes) and @has_expanded(nodes)
+
+  for i, (diagonal, wanted) in first_sweeps {
+    invariant @is_busy(nodes) and @are_true(trails, nodes) and trails.is_like(old trails)
+    invariant nodes.has_same_task(old nodes) and nodes.log.id == start_node
+    invariant every done in 0..i {
+      has_fanned(nodes, @layer, first_sweeps[done].0, first_sweeps[done].1)
+    }
+
+    spec was = nodes
+    @follow(edit nodes, edit trails, start_node, diagonal, wanted)
+    prove every done in 0..i {
+      has_fanned(nodes, @layer, first_sweeps[done].0, first_sweeps[done].1)
+    } by {
+      fanned_stays(was, nodes, @layer, first_sweeps[done].0, first_sweeps[done].1)
+    }
+  }
+
+  proof start_is_expanded(nodes, @layer)
+}
+
+fn Course.run(self, edit nodes: Nodes, edit trails: Table<Trail>, limit: Int) -> u32? {
+  proved require @is_busy(nodes) and @are_true(trails, nodes) and @has_expanded(nodes)
+  claim nodes.has_same_task(old nodes) and trails.is_like(old trails)
+  claim if result is some(id) {
+    nodes.is_expanding(@layer)
+      and id == nodes.log.id
+      and nodes.log.goal.has(nodes.log.from)
+      and is_open(@layer, nodes.log.from)
+      and nodes.lowest() <= limit
+  } else {
+    limit < Int.max_value() or nodes.trip(@layer).is_hopeless()
+  }
+
+  loop {
+    invariant @is_busy(nodes) and @are_true(trails, nodes) and @has_expanded(nodes)
+    invariant nodes.has_same_task(old nodes) and trails.is_like(old trails)
+    decreases nodes.log.unexpanded()
+
+    id = try nodes.pop(@layer)
+    proof expanded_node_is_known(nodes, @layer)
+    if nodes.lowest() > limit { return none }
+    cell = nodes.cell_of(id)
+    if @estimate(x_of(cell), y_of(cell)) == 0 { return id }
+    @expand(edit nodes, edit trails, id)
+  }
+}
+
+inline fn Course.expand(self, edit nodes: Nodes, edit trails: Table<Trail>, id: u32) {
+  spec log = old nodes.log
+  proved require @is_busy(nodes) and @are_true(trails, nodes) and id == log.id and nodes.has(id)
+  proved require nodes.trip(@layer).misses_no_turn(nodes.turns_of(id), log.from, log.cost)
+  claim @is_busy(nodes) and @are_true(trails, nodes) and trails.is_like(old trails)
+  claim nodes.follows(old nodes) and @has_expanded(nodes)
+
+  turns = nodes.turns_of(id)
+  for diagonal in 0..4 {
+    invariant @is_busy(nodes) and @are_true(trails, nodes) and trails.is_like(old trails)
+    invariant nodes.follows(old nodes)
+    invariant every done in 0..diagonal {
+      not has_bit(turns, done) or has_fanned(nodes, @layer, done, all_jumps)
+    }
+
+    if (turns >> diagonal) & 1 == 0 { continue }
+    spec was = nodes
+    @follow(edit nodes, edit trails, id, diagonal, all_jumps)
+    proof falls_add_up(log.costs, was.log.costs, nodes.log.costs)
+    prove every done in 0..4 {
+      if has_fanned(was, @layer, done, all_jumps) { has_fanned(nodes, @layer, done, all_jumps) }
+    } by {
+      fanned_stays(was, nodes, @layer, done, all_jumps)
+    }
+  }
+
+  proof node_is_expanded(nodes, @layer, turns)
+}
+
+inline fn Course.estimate(self, x: Int, y: Int) -> Distance {
+  proved require @chart.is_drawn(@layer, @goal) and is_open(@layer, Place { x, y })
+  claim result == @goal.zone().estimate(Place { x, y })
+
+  @chart.estimate(@layer, @goal, x, y)
 }
 
 // This makes the offers that follow_diagonal does.
@@ -66,32 +163,103 @@ fn Course.follow(
   diagonal: Diagonal,
   first_jumps: u32,
 ) {
-  (origin, priority) = (nodes.cell_of(parent), nodes.priority_of(parent))
-  var stride = Stride {
-    x: x_of(origin),
-    y: y_of(origin),
-    dx: if diagonal >= 2 { 1 } else { -1 },
-    dy: if diagonal & 1 == 1 { 1 } else { -1 },
-    cost: priority - @estimate(origin),
-  }
+  spec walk = Walk.new(old nodes, @layer, diagonal, first_jumps)
+  proved require @is_busy(nodes)
+    and @are_true(trails, nodes)
+    and parent == nodes.log.id
+    and is_choice(first_jumps)
+  claim @is_busy(nodes) and @are_true(trails, nodes) and trails.is_like(old trails)
+  claim nodes.follows(old nodes) and walk.is_done(nodes.log.costs)
 
+  proof expanded_node_is_known(nodes, @layer)
+  (Point { x, y }, priority) = (point_at(nodes.cell_of(parent)), nodes.priority_of(parent))
+  (dx, dy) = (if diagonal >= 2 { 1 } else { -1 }, if diagonal & 1 == 1 { 1 } else { -1 })
+  var stride = Stride { x, y, dx, dy, cost: priority - @estimate(x, y) }
+  prove stride.is_on(walk.trip, walk.from, walk.cost) and dx == walk.dx and dy == walk.dy
   if first_jumps != ~straight_jumps {
     is_swapped = nodes.turns_of(parent) & from_column != 0
-    @jump(edit nodes, parent, stride, is_swapped)
-    @jump(edit nodes, parent, stride, not is_swapped)
+    @jump_both_ways(edit nodes, parent, stride, is_swapped)
+    proof trails_stay(self, trails, old nodes, nodes)
   }
 
   if first_jumps == straight_jumps { return }
+  spec var steps = 0
   while stride.can_go_on(@layer) {
+    invariant @is_busy(nodes)
+      and @are_true(trails, nodes)
+      and trails.is_like(old trails)
+      and nodes.follows(old nodes)
+    invariant stride.is_on(walk.trip, walk.from, walk.cost) and stride.dx == dx and stride.dy == dy
+    invariant steps == walk.from.steps_to(stride.place())
+      and walk.has_swept(nodes.log.costs, steps + 1)
+    invariant is_open(@layer, stride.place()) and 0 <= steps < 65_535
+    decreases 65_535 - steps
+
+    spec was = nodes
+    proof stride_goes_on(walk.trip, walk.from, walk.cost, stride, 1)
     stride = stride.after(1)
-    rest = @estimate(stride.cell())
+    rest = @estimate(stride.x, stride.y)
     if rest == 0 or stride.cost + rest > priority + max_detour {
-      nodes.offer(@layer, stride.cell(), stride.cost + rest, parent, turn_to(stride.dx, stride.dy))
+      proof stride_is_an_offer(
+        walk.trip,
+        walk.from,
+        walk.cost,
+        stride,
+        dx,
+        0,
+        0,
+        u64(turn_to(dx, dy)),
+      )
+      cell = Point { x: stride.x, y: stride.y }.cell()
+      nodes.offer(@layer, cell, stride.cost + rest, parent, turn_to(dx, dy))
+      proof falls_add_up(old nodes.log.costs, was.log.costs, nodes.log.costs)
+      proof trails_stay(self, trails, was, nodes)
+      proof swept_stays(
+        walk.trip,
+        was.log.costs,
+        nodes.log.costs,
+        walk.from,
+        dx,
+        dy,
+        walk.cost,
+        walk.first(),
+        steps + 1,
+      )
+      proof walk_is_done(walk, nodes.log.costs, steps + 1)
       return
     }
 
-    stride = stride.after(@slide(edit nodes, edit trails, parent, stride))
+    slid = @slide(edit nodes, edit trails, parent, stride)
+    proof falls_add_up(old nodes.log.costs, was.log.costs, nodes.log.costs)
+    proof swept_stays(
+      walk.trip,
+      was.log.costs,
+      nodes.log.costs,
+      walk.from,
+      dx,
+      dy,
+      walk.cost,
+      walk.first(),
+      steps + 1,
+    )
+    proof sweeps_join(
+      walk.trip,
+      nodes.log.costs,
+      walk.from,
+      dx,
+      dy,
+      walk.cost,
+      walk.first(),
+      steps + 1,
+      stride.cost,
+      slid + 1,
+    )
+    proof stride_goes_on(walk.trip, walk.from, walk.cost, stride, slid)
+    stride = stride.after(slid)
+    spec steps = steps + 1 + slid
   }
+
+  proof walk_is_done(walk, nodes.log.costs, steps + 1)
 }
 
 // Jumps from this cell, and from each one after it for as long as the steps add nothing to a
@@ -104,61 +272,205 @@ inline fn Course.slide(
   parent: u32,
   first: Stride,
 ) -> Int {
-  var steps = 0, skipped = 0, rest = @estimate(first.cell())
+  spec log = old nodes.log
+  spec trip = (old nodes).trip(@layer)
+  proved require @is_busy(nodes) and @are_true(trails, nodes) and parent == log.id
+  proved require first.is_on(trip, log.from, log.cost) and not log.goal.has(first.place())
+  claim @is_busy(nodes) and @are_true(trails, nodes) and trails.is_like(old trails)
+  claim nodes.follows(old nodes) and first.has_slid(trip, nodes.log.costs, result)
+
+  proof stride_goes_on(trip, log.from, log.cost, first, 0)
+  var steps = 0, skipped = 0, rest: Int = @estimate(first.x, first.y)
   loop {
+    invariant @is_busy(nodes) and @are_true(trails, nodes) and nodes.follows(old nodes)
+    invariant 0 <= steps < 65_535 and can_go(@layer, first.place(), first.dx, first.dy, steps)
+    invariant trip.has_swept(
+      nodes.log.costs,
+      first.place(),
+      first.dx,
+      first.dy,
+      first.cost,
+      0,
+      steps,
+    )
+    invariant rest > 0 and rest == log.goal.estimate(first.place().moved(first.dx, first.dy, steps))
+    decreases rest
+
+    proof stride_goes_on(trip, log.from, log.cost, first, steps)
     stride = first.after(steps)
-    skipped = stride.steps_on_trail(trails)
-    if skipped > 0 { break }
-    @jump(edit nodes, parent, stride, false)
-    @jump(edit nodes, parent, stride, true)
-    rest -= diagonal_cost
-    if rest <= 0 or not stride.can_go_on(@layer) or @estimate(stride.after(1).cell()) != rest {
+    skipped = @steps_on_trail(trails, nodes, stride)
+    if skipped > 0 {
+      proof slide_goes_on(trip, nodes.log.costs, first, steps, stride, skipped)
       break
     }
 
+    spec was = nodes
+    @jump_both_ways(edit nodes, parent, stride, false)
+    proof falls_add_up(log.costs, was.log.costs, nodes.log.costs)
+    proof trails_stay(self, trails, was, nodes)
+    proof swept_stays(
+      trip,
+      was.log.costs,
+      nodes.log.costs,
+      first.place(),
+      first.dx,
+      first.dy,
+      first.cost,
+      0,
+      steps,
+    )
+    proof slide_goes_on(trip, nodes.log.costs, first, steps, stride, 0)
+    rest -= diagonal_cost
+    if rest <= 0
+        or not stride.can_go_on(@layer)
+        or @estimate(stride.x + stride.dx, stride.y + stride.dy) != rest {
+      break
+    }
+
+    proof going_goes_on(@layer, first.place(), first.dx, first.dy, steps, 1)
+    proof stride_goes_on(trip, log.from, log.cost, first, steps + 1)
     steps += 1
   }
 
-  for k in 0..steps { first.after(k).leave_trail(edit trails, steps + skipped - k) }
+  prove first.has_slid(trip, nodes.log.costs, steps + skipped) and 0 <= steps and 0 <= skipped
+  proof stride_goes_on(trip, log.from, log.cost, first, steps + skipped)
+  for k in 0..steps {
+    invariant @are_true(trails, nodes) and trails.is_like(old trails)
+
+    proof rest_of_slide(trip, nodes.log.costs, first, steps + skipped, k)
+    @leave_trail(edit trails, nodes, first.after(k), steps + skipped - k)
+  }
 
   steps + skipped
 }
 
+// Jumps along the stride's row and then its column, unless they're swapped.
+inline fn Course.jump_both_ways(
+  self,
+  edit nodes: Nodes,
+  parent: u32,
+  stride: Stride,
+  is_swapped: Bool,
+) {
+  spec log = old nodes.log
+  spec trip = (old nodes).trip(@layer)
+  proved require @is_busy(nodes) and parent == log.id and stride.is_on(trip, log.from, log.cost)
+  proved require not log.goal.has(stride.place())
+  claim @is_busy(nodes) and nodes.follows(old nodes)
+  claim trip.has_passed(nodes.log.costs, stride.place(), stride.dx, stride.dy, stride.cost)
+
+  @jump(edit nodes, parent, stride, is_swapped)
+  spec between = nodes.log.costs
+  @jump(edit nodes, parent, stride, not is_swapped)
+  proof falls_add_up(log.costs, between, nodes.log.costs)
+}
+
 // Offers the end of the jump along the stride's row or column, unless that's a wall.
 inline fn Course.jump(self, edit nodes: Nodes, parent: u32, stride: Stride, is_column: Bool) {
+  spec log = old nodes.log
+  spec trip = (old nodes).trip(@layer)
+  proved require @is_busy(nodes) and parent == log.id and stride.is_on(trip, log.from, log.cost)
+  claim @is_busy(nodes) and nodes.follows(old nodes)
+  claim if is_column {
+    trip.has_run(nodes.log.costs, stride.place(), 0, stride.dy, stride.cost)
+  } else {
+    trip.has_run(nodes.log.costs, stride.place(), stride.dx, 0, stride.cost)
+  }
+
+  proof stride_goes_on(trip, log.from, log.cost, stride, 0)
   (dx, dy) = if is_column { (0, Int(stride.dy)) } else { (Int(stride.dx), 0) }
-  length = Int(@chart.run_from(stride.x, stride.y, dx, dy))
+  length = Int(@chart.run_from(@layer, @goal, stride.x, stride.y, dx, dy))
+  proof run_is_clear(@layer, log.goal, stride.place(), dx, dy)
   if length == 0 { return }
 
   end = Point { x: stride.x + length * dx, y: stride.y + length * dy }
-  var turns: Turns = if is_column { from_column } else { 0 }
-  if is_past_wall_end(@layer, end.x, end.y, dx, dy, -1) { turns |= turn_to(dx, dy) }
-  if is_past_wall_end(@layer, end.x, end.y, dx, dy, 1) {
-    turns |= if is_column { turn_to(1, dy) } else { turn_to(dx, 1) }
+  prove end.place() == stride.place().moved(dx, dy, length)
+  prove end.place() == run_end(@layer, log.goal, stride.place(), dx, dy)
+    and is_open(@layer, end.place())
+  proof open_place_is_on_map(@layer, end.place())
+  turns = turns_after_jump(@layer, end, dx, dy)
+  proof stride_is_an_offer(trip, log.from, log.cost, stride, dx, dy, length, u64(turns))
+  priority = stride.cost + length * straight_cost + @estimate(end.x, end.y)
+  nodes.offer(@layer, end.cell(), priority, parent, turns)
+}
+
+// A route may have to turn toward each wall that has just ended.
+inline fn turns_after_jump(layer: Layer, end: Point, dx: Int, dy: Int) -> Turns {
+  proved require is_open(layer, end.place()) and is_straight(dx, dy)
+  claim result < 32
+  claim if has_wall_ended(layer, end.place(), dx, dy, -1)
+      or has_wall_ended(layer, end.place(), dx, dy, 1) {
+    are_enough(layer, u64(result), end.place(), dx, dy)
   }
 
-  priority = stride.cost + length * straight_cost + @estimate(end.cell())
-  nodes.offer(@layer, end.cell(), priority, parent, turns)
+  var turns: Turns = if dx == 0 { from_column } else { 0 }
+  if is_past_wall_end(layer, end.x, end.y, dx, dy, -1) { turns |= turn_to(dx, dy) }
+  if is_past_wall_end(layer, end.x, end.y, dx, dy, 1) {
+    turns |= if dx == 0 { turn_to(1, dy) } else { turn_to(dx, 1) }
+  }
+
+  turns
 }
 
 // The turn into this diagonal. A step of 0 counts as one of -1.
 inline fn turn_to(dx: Int, dy: Int) -> Turns { u8(1) << (2 * Int(dx > 0) + Int(dy > 0)) }
 
 // Says that a slide came to a cell for this cost, and jumped from there and the next `steps` cells.
-data Trail { cost: Int = 0, steps: u16 = 0, turn: Turns = 0 }
+data Trail { cost: Int = 0, steps: u16 = 0, dx: i8 = 0, dy: i8 = 0 }
 
 // To save memory, trails are only left in every eighth column.
 const trail_spacing = 8
 
-inline fn Stride.leave_trail(self, edit trails: Table<Trail>, steps: Int) {
-  if @x % trail_spacing != 0 { return }
-  trail = Trail { cost: @cost, steps: u16(steps), turn: turn_to(@dx, @dy) }
-  trails.set(@x / trail_spacing, @y, trail)
+inline fn Course.leave_trail(
+  self,
+  edit trails: Table<Trail>,
+  _nodes: Nodes,
+  stride: Stride,
+  steps: Int,
+) {
+  proved require @are_true(trails, _nodes) and is_open(@layer, stride.place()) and steps < 65_535
+  proved require stride.has_slid(_nodes.trip(@layer), _nodes.log.costs, steps)
+  claim @are_true(trails, _nodes) and trails.is_like(old trails)
+
+  proof open_place_is_on_map(@layer, stride.place())
+  if stride.x % trail_spacing != 0 { return }
+  trail = Trail { cost: stride.cost, steps: u16(steps), dx: i8(stride.dx), dy: i8(stride.dy) }
+  prove trail.is_true(_nodes.trip(@layer), _nodes.log.costs, Place {
+    x: stride.x / trail_spacing,
+    y: stride.y,
+  })
+
+  trails.set(stride.x / trail_spacing, stride.y, trail)
 }
 
 // How many steps an earlier slide went on from here, if it came as cheaply, or else 0.
-inline fn Stride.steps_on_trail(self, trails: Table<Trail>) -> Int {
-  if @x % trail_spacing != 0 { return 0 }
-  trail = trails.get(@x / trail_spacing, @y)
-  if trail.turn == turn_to(@dx, @dy) and trail.cost <= @cost { trail.steps } else { 0 }
+inline fn Course.steps_on_trail(self, trails: Table<Trail>, _nodes: Nodes, stride: Stride) -> Int {
+  proved require @are_true(trails, _nodes) and is_open(@layer, stride.place())
+  claim result == 0 or stride.has_slid(_nodes.trip(@layer), _nodes.log.costs, result)
+
+  proof open_place_is_on_map(@layer, stride.place())
+  if stride.x % trail_spacing != 0 { return 0 }
+  trail = trails.get(stride.x / trail_spacing, stride.y)
+  if trail.dx != stride.dx or trail.dy != stride.dy or trail.cost > stride.cost { return 0 }
+  prove trail.is_true(_nodes.trip(@layer), _nodes.log.costs, Place {
+    x: stride.x / trail_spacing,
+    y: stride.y,
+  })
+
+  proof if trail.steps > 0 {
+    sweeps_join(
+      _nodes.trip(@layer),
+      _nodes.log.costs,
+      stride.place(),
+      stride.dx,
+      stride.dy,
+      stride.cost,
+      0,
+      0,
+      trail.cost,
+      trail.steps + 1,
+    )
+  }
+
+  trail.steps
 }

@@ -96,6 +96,13 @@ internal spec data Place { x: Int, y: Int }
 internal spec fn Point.place(self) -> Place { Place { x: @x, y: @y } }
 internal spec fn place_of(cell: Cell) -> Place { Place { x: cell % 65_536, y: cell / 65_536 } }
 
+internal spec fn Place.is_within(self, width: Int, height: Int) -> Bool {
+  0 <= @x < width and 0 <= @y < height
+}
+
+// Whether it comes before (x, y), in reading order.
+internal spec fn Place.comes_before(self, x: Int, y: Int) -> Bool { @y < y or @y == y and @x < x }
+
 internal spec fn Place.moved(self, dx: Int, dy: Int, count: Int) -> Place {
   Place { x: moved(@x, dx, count), y: moved(@y, dy, count) }
 }

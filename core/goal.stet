@@ -27,6 +27,11 @@ pub spec fn Goal.suits(self, layer: Layer) -> Bool {
   }
 }
 
+// A chart also needs its targets to be on the map.
+pub spec fn Goal.is_on(self, layer: Layer) -> Bool {
+  @suits(layer) and if self is :near(targets) { targets.suit(layer) }
+}
+
 pub spec fn Zone.estimate(self, place: Place) -> Int {
   opaque
 

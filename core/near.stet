@@ -244,7 +244,7 @@ fn run_near(
   edit allowance: Allowance,
 ) -> u32? {
   proved require layer.rows.length <= search.nodes.width and layer.rows.count <= search.nodes.height
-  proved require survey.is_true_to(layer, start.place(), targets) and chosen.are_valid()
+  proved require survey.is_true_to(layer, start.place(), targets) and chosen.suit(layer)
   proved require not trip_near(layer, start, chosen).goal.has(start.place())
   claim search.nodes.width == old search.nodes.width
     and search.nodes.height == old search.nodes.height

@@ -109,7 +109,7 @@ pub inline fn Nodes.lowest(self) -> Int { @queue.lowest }
 pub inline fn Nodes.pop(edit self, _layer: Layer) -> u32? {
   proved require @is_expanding(_layer)
     and @trip(_layer).is_expanded(@log.costs, @log.from, @log.cost)
-  claim @has_same_task(old self)
+  claim @has_same_task(old self) and identical(@log.costs, old @log.costs)
   claim if result is some(id) {
     @is_expanding(_layer)
       and @log.id == id

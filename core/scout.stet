@@ -172,7 +172,7 @@ inline fn Scout.goes_all_along(
   false
 }
 
-inline fn scan_work(distance: Int) -> Int { corner_work + (distance >> 6) * word_work }
+inline fn scan_work(distance: Size) -> Int { corner_work + (distance >> 6) * word_work }
 
 // Turns up to `count` more corners.
 pub fn Scout.advance(edit self, layer: Layer, count: Size, edit allowance: Allowance) {

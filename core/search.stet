@@ -13,13 +13,13 @@ import ./cheapest {
   leads_to, swept_stays,
 }
 import ./fan { Ray, Turns, from_column, lanes, turns_of }
-import ./flood { Flood }
+import ./flood { Flood, Nearest }
 import ./geometry {
-  Cell, Coordinate, Place, Point, Side, Step, diagonal_cost, open_cost, place_of, straight_cost,
-  x_of, y_of,
+  Cell, Coordinate, Place, Point, Side, Step, diagonal_cost, open_cost, place_of, point_at,
+  straight_cost, x_of, y_of,
 }
 import ./goal { Goal, Zone }
-import ./jumps { are_enough, is_diagonal, run_end, run_is_clear }
+import ./jumps { are_enough, has_wall_ended, is_diagonal, is_straight, run_end, run_is_clear }
 import ./layer { Layer }
 import ./nodes { Nodes, expanded_node_is_known, is_offer, start_node }
 import ./paths {
@@ -30,7 +30,7 @@ import ./sweep { Cost, Jumps, Swept, ends_at, jump_dx, jump_dy, max_detour }
 import ./table { Table }
 import ./targets { Targets }
 
-part charted, proofs/search
+part charted, proofs/search, proofs/charted
 
 // What stays the same throughout one search.
 pub data Query { layer: read Layer, goal: Goal }
@@ -43,6 +43,9 @@ pub type Search {
   trails: Table<Trail>,
   flood: Flood,
 }
+  claim @chart.width() == @nodes.width and @chart.height() == @nodes.height
+  claim @flood.width() == @nodes.width and @flood.height() == @nodes.height
+  claim @trails.covers(@nodes.width.ceil_div(trail_spacing), @nodes.height)
 
 pub fn Search.new(width: Side, height: Side) -> Search {
   claim result.nodes.width == width and result.nodes.height == height

@@ -3,6 +3,7 @@
 import ./allowance { Allowance, word_work }
 import ./bounds { max_distance }
 import ./cheapest { Budget }
+import ./flood { Nearest }
 import ./geometry { Area, Place, Point, straight_cost }
 import ./layer { Layer }
 import ./paths { can_reach, is_open, open_place_is_on_map }
@@ -66,13 +67,18 @@ pub fn Survey.finish(
 ) {
   spec start = old @start.place()
   proved require @is_true_to(layer, start, targets)
+  proved require layer.rows.length <= search.nodes.width and layer.rows.count <= search.nodes.height
   claim @is_true_to(layer, start, targets) and (@least <= targets.reach or @rules_out(targets))
+  claim search.nodes.width == old search.nodes.width
+    and search.nodes.height == old search.nodes.height
 
   while not @is_over(targets) {
     decreases (targets.areas.size - @finished, @fuel())
 
     if allowance.is_spent() {
-      @least = search.flood_toward(layer, @start, targets)
+      nearest = search.flood_toward(layer, @start, targets)
+      proof flood_scouts_them_all(layer, start, targets, @first, nearest)
+      (@least, @best) = (nearest.distance, nearest.best)
       (@scout, @finished) = (none, targets.areas.size)
       return
     }
@@ -123,6 +129,14 @@ fn Survey.step(edit self, layer: Layer, targets: Targets, edit allowance: Allowa
 }
 
 inline fn is_solid(layer: Layer, area: Area, edit allowance: Allowance) -> Bool {
+  proved require 0 <= area.x <= layer.rows.length - area.width
+    and 0 <= area.y <= layer.rows.count - area.height
+  claim if result {
+    every x: Int {
+      every y: Int { not area.has(x, y) or layer.rows.has_wall(x, y) }
+    }
+  }
+
   allowance.spend(((area.width >> 6) + 2) * area.height * word_work)
   layer.rows.is_solid(area)
 }

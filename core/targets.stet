@@ -119,9 +119,16 @@ inline fn Targets.cheapest_end_near(self, _layer: Layer, area: Area, start: Poin
   ideal = max(cost_across(across, down) - @reach, 0)
   for aside in first..last + 1 {
     invariant is_on_map(_layer, end) and bounds.distance(end.place()) <= @reach
+    invariant if aside == first {
+      least == Int.max_value()
+    } else {
+      least == open_cost(start.place(), end.place())
+    }
+
+    invariant aside <= good_row(across, down, @reach) or least < ideal + diagonal_cost
     invariant every place: Place {
       bounds.distance(place) > @reach
-        or min(bounds.down(place), down) >= aside
+        or not (first <= min(bounds.down(place), down) < aside)
         or open_cost(start.place(), place) >= least
     }
 
@@ -133,6 +140,10 @@ inline fn Targets.cheapest_end_near(self, _layer: Layer, area: Area, start: Poin
       }
     } by {
       prove min(bounds.across(place), across) <= short
+    }
+
+    proof if aside == good_row(across, down, @reach) {
+      good_row_is_nearly_ideal(across, down, @reach, short)
     }
 
     if cost < least {
@@ -148,6 +159,15 @@ inline fn Targets.cheapest_end_near(self, _layer: Layer, area: Area, start: Poin
     if least == ideal { break }
   }
 
+  prove every place: Place {
+    if bounds.distance(place) <= @reach { open_cost(start.place(), place) >= least }
+  } by {
+    (short, aside) = (min(bounds.across(place), across), min(bounds.down(place), down))
+    prove octile(short, aside) <= @reach
+      and open_cost(start.place(), place) >= octile(across - short, down - aside)
+    other_rows_cost_more(self, across, down, short, aside)
+  }
+
   (end, least)
 }
 
@@ -155,6 +175,12 @@ inline fn Targets.cheapest_end_near(self, _layer: Layer, area: Area, start: Poin
 // end. They're those that a direct way to the target could be in as it comes into reach, and a few
 // more for rounding.
 inline fn Targets.rows_worth_trying(self, across: Coordinate, down: Coordinate) -> (Int, Int) {
+  claim 0
+    <= result.0
+    <= good_row(across, down, @reach)
+    <= result.1
+    <= min(down, @reach / straight_cost)
+
   // The part of such a way that's in reach has between this many diagonal steps.
   most = min(min(across, down), @reach / diagonal_cost)
   fewest = min(max(@reach - (across - down).abs() * straight_cost, 0) / diagonal_cost, most)

@@ -325,7 +325,7 @@ proof fn new_node_has_room(nodes: Nodes, cell: Cell) {
   cells_fit_the_map(cells, nodes.width, nodes.height)
 }
 
-proof fn cells_fit_the_map(cells: [Cell], width: Side, height: Side) {
+pub proof fn cells_fit_the_map(cells: [Cell], width: Side, height: Side) {
   require every cell in cells { x_of(cell) < width and y_of(cell) < height }
   require every j in 0..cells.size {
     every i in 0..j { cells[i] != cells[j] }

@@ -79,3 +79,22 @@ proof fn one_more_is_scouted(
   require is_beyond(layer, start, areas[in_turn(first, count)], size, distance)
   claim have_been_scouted(layer, start, areas, size, first, count + 1, min(least, distance))
 }
+
+proof fn flood_scouts_them_all(
+  layer: Layer,
+  start: Place,
+  targets: Targets,
+  first: Size,
+  nearest: Nearest,
+) {
+  spec (areas, size) = (targets.areas, targets.unit_size)
+
+  require targets.suit(layer), nearest.is_right(layer, start, targets.vicinity())
+
+  claim have_been_scouted(layer, start, areas, size, first, areas.size, nearest.distance)
+  claim nearest.distance < max_distance
+
+  open_place_is_on_map(layer, nearest.best.place)
+  prove distance_to(areas[0], size, nearest.best.place) < max_distance
+  prove every area in areas { is_beyond(layer, start, area, size, nearest.distance) }
+}

@@ -67,6 +67,45 @@ spec fn costs_at_least(area: Area, size: Int, reach: Int, start: Place, cost: In
   }
 }
 
+// The row in which a direct way comes into reach, if it takes its diagonal steps last.
+spec fn good_row(across: Int, down: Int, reach: Int) -> Int {
+  diagonal_steps = min(min(across, down), reach / 99)
+  if across >= down { diagonal_steps } else { min((reach - 29 * diagonal_steps) / 70, down) }
+}
+
+proof fn good_row_is_nearly_ideal(
+  across: Coordinate,
+  down: Coordinate,
+  reach: Distance,
+  short: Int,
+) {
+  spec aside = good_row(across, down, reach)
+
+  require 0 <= short <= across, octile(short, aside) <= reach
+  require short == across or reach < octile(short + 1, aside)
+
+  claim octile(across - short, down - aside) < max(octile(across, down) - reach, 0) + 99
+}
+
+proof fn other_rows_cost_more(
+  targets: Targets,
+  across: Coordinate,
+  down: Coordinate,
+  short: Int,
+  aside: Int,
+) {
+  spec ideal = max(octile(across, down) - targets.reach, 0)
+  spec cost = octile(across - short, down - aside)
+
+  require 0 <= short <= across, 0 <= aside <= down, octile(short, aside) <= targets.reach
+
+  claim cost >= ideal
+  claim cost >= ideal + 99
+    or targets.rows_worth_trying(across, down).0
+      <= aside
+      <= targets.rows_worth_trying(across, down).1
+}
+
 // How far along the ray a target begins, and how many lines it is from the kth lane.
 spec fn front_of(area: Area, size: Int, ray: Ray) -> Int {
   (low, high) = if ray.is_transposed {
