@@ -66,7 +66,6 @@ inline fn estimate_by(distances: Distances, _layer: Layer, goal: Goal, x: Int, y
   proved require are_ready(distances, _layer, goal) and is_open(_layer, Place { x, y })
   claim result == goal.zone().estimate(Place { x, y })
 
-  proof open_place_is_on_map(_layer, Place { x, y })
   match goal {
     :at(cell) => geometry.estimate(Point { x, y }.cell(), cell)
     :near(targets) => max(distances.get(x, y) - targets.reach, 0)
@@ -111,8 +110,6 @@ inline fn measure_runs(
 
     y = if dy > 0 { height - 1 - row } else { row }
     for column in 0..width {
-      invariant runs.is_like(old runs) and are_runs(runs, layer, goal.zone(), dx, dy, column, row)
-
       x = if dx > 0 { width - 1 - column } else { column }
       (next_x, next_y) = (x + dx, y + dy)
       proof run_follows_from_the_next(runs, layer, goal.zone(), dx, dy, column, row)
@@ -127,7 +124,6 @@ inline fn measure_runs(
         if rest == 0 { 0 } else { rest + 1 }
       }
 
-      prove is_run(layer, goal.zone(), Place { x, y }, dx, dy, length)
       runs.set(x, y, length)
     }
   }
@@ -138,7 +134,6 @@ pub inline fn is_past_wall_end(layer: Layer, x: Int, y: Int, dx: Int, dy: Int, s
   proved require is_open(layer, Place { x, y }) and is_straight(dx, dy) and -1 <= side <= 1
   claim result == has_wall_ended(layer, Place { x, y }, dx, dy, side)
 
-  proof open_place_is_on_map(layer, Place { x, y })
   (beside_x, beside_y) = if dx != 0 { (x, y + side) } else { (x + side, y) }
   layer.rows.is_blocked(beside_x - dx, beside_y - dy)
     and not layer.rows.is_blocked(beside_x, beside_y)

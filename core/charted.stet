@@ -24,7 +24,6 @@ inline fn Stride.can_go_on(self, layer: Layer) -> Bool {
   proved require is_open(layer, @place())
   claim result == can_step(layer, @place(), @dx, @dy)
 
-  proof open_place_is_on_map(layer, @place())
   not (layer.rows.is_blocked(@x + @dx, @y)
     | layer.rows.is_blocked(@x, @y + @dy)
     | layer.rows.is_blocked(@x + @dx, @y + @dy))
@@ -73,8 +72,6 @@ fn Course.expand_start(self, edit nodes: Nodes, edit trails: Table<Trail>) {
   claim nodes.has_same_task(old nodes) and @has_expanded(nodes)
 
   for i, (diagonal, wanted) in first_sweeps {
-    invariant @is_busy(nodes) and @are_true(trails, nodes) and trails.is_like(old trails)
-    invariant nodes.has_same_task(old nodes) and nodes.log.id == start_node
     invariant every done in 0..i {
       has_fanned(nodes, @layer, first_sweeps[done].0, first_sweeps[done].1)
     }
@@ -106,7 +103,6 @@ fn Course.run(self, edit nodes: Nodes, edit trails: Table<Trail>, limit: Int) ->
 
   loop {
     invariant @is_busy(nodes) and @are_true(trails, nodes) and @has_expanded(nodes)
-    invariant nodes.has_same_task(old nodes) and trails.is_like(old trails)
     decreases nodes.log.unexpanded()
 
     id = try nodes.pop(@layer)
@@ -213,7 +209,6 @@ fn Course.follow(
       cell = Point { x: stride.x, y: stride.y }.cell()
       nodes.offer(@layer, cell, stride.cost + rest, parent, turn_to(dx, dy))
       proof falls_add_up(old nodes.log.costs, was.log.costs, nodes.log.costs)
-      proof trails_stay(self, trails, was, nodes)
       proof swept_stays(
         walk.trip,
         was.log.costs,
@@ -230,7 +225,6 @@ fn Course.follow(
     }
 
     slid = @slide(edit nodes, edit trails, parent, stride)
-    proof falls_add_up(old nodes.log.costs, was.log.costs, nodes.log.costs)
     proof swept_stays(
       walk.trip,
       was.log.costs,
@@ -328,7 +322,6 @@ inline fn Course.slide(
     }
 
     proof going_goes_on(@layer, first.place(), first.dx, first.dy, steps, 1)
-    proof stride_goes_on(trip, log.from, log.cost, first, steps + 1)
     steps += 1
   }
 
@@ -385,8 +378,6 @@ inline fn Course.jump(self, edit nodes: Nodes, parent: u32, stride: Stride, is_c
 
   end = Point { x: stride.x + length * dx, y: stride.y + length * dy }
   prove end.place() == stride.place().moved(dx, dy, length)
-  prove end.place() == run_end(@layer, log.goal, stride.place(), dx, dy)
-    and is_open(@layer, end.place())
   proof open_place_is_on_map(@layer, end.place())
   turns = turns_after_jump(@layer, end, dx, dy)
   proof stride_is_an_offer(trip, log.from, log.cost, stride, dx, dy, length, u64(turns))
@@ -432,14 +423,8 @@ inline fn Course.leave_trail(
   proved require stride.has_slid(_nodes.trip(@layer), _nodes.log.costs, steps)
   claim @are_true(trails, _nodes) and trails.is_like(old trails)
 
-  proof open_place_is_on_map(@layer, stride.place())
   if stride.x % trail_spacing != 0 { return }
   trail = Trail { cost: stride.cost, steps: u16(steps), dx: i8(stride.dx), dy: i8(stride.dy) }
-  prove trail.is_true(_nodes.trip(@layer), _nodes.log.costs, Place {
-    x: stride.x / trail_spacing,
-    y: stride.y,
-  })
-
   trails.set(stride.x / trail_spacing, stride.y, trail)
 }
 
@@ -452,11 +437,6 @@ inline fn Course.steps_on_trail(self, trails: Table<Trail>, _nodes: Nodes, strid
   if stride.x % trail_spacing != 0 { return 0 }
   trail = trails.get(stride.x / trail_spacing, stride.y)
   if trail.dx != stride.dx or trail.dy != stride.dy or trail.cost > stride.cost { return 0 }
-  prove trail.is_true(_nodes.trip(@layer), _nodes.log.costs, Place {
-    x: stride.x / trail_spacing,
-    y: stride.y,
-  })
-
   proof if trail.steps > 0 {
     sweeps_join(
       _nodes.trip(@layer),

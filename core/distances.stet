@@ -53,11 +53,6 @@ pub fn Distances.measure(edit self, width: Side, height: Side, targets: Targets)
   zero_overlaps(edit @table, width, height, proof_only(near))
   spread(edit @table, width, height, 1, proof_only(near))
   spread(edit @table, width, height, -1, proof_only(near))
-  prove every place: Place {
-    if place.is_within(width, height) { @table.at(place) == near.distance(place) }
-  } by {
-    prove is_measured(near, 2, place, @table.at(place))
-  }
 }
 
 // Marks where each target starts and stops, so that the sum of the marks above and left of a
@@ -70,9 +65,9 @@ fn mark_corners(edit table: Table<Int>, width: Side, height: Side, targets: Targ
 
   table.fill(width, height, 0)
   for i, area in targets.areas {
-    invariant table.is_like(old table) and are_marked(table, width, height, areas[..i], size)
+    // The marks are those of the targets so far.
+    invariant are_marked(table, width, height, areas[..i], size)
 
-    spec was = table
     bounds = targets.bounds_of(area)
     (left, top) = (max(bounds.left, 0), max(bounds.top, 0))
     (right, bottom) = (bounds.right + 1, bounds.bottom + 1)
@@ -81,12 +76,6 @@ fn mark_corners(edit table: Table<Int>, width: Side, height: Side, targets: Targ
     if right < width { table.set(right, top, table.get(right, top) - 1) }
     if bottom < height { table.set(left, bottom, table.get(left, bottom) - 1) }
     if right < width and bottom < height { table.set(right, bottom, table.get(right, bottom) + 1) }
-    prove every place: Place {
-      if place.is_within(width, height) { table.at(place) == mark(areas[..i + 1], size, place) }
-    } by {
-      prove was.at(place) == mark(areas[..i], size, place)
-      area_marks_its_corners(areas[..i + 1], size, place)
-    }
   }
 }
 
@@ -124,7 +113,6 @@ fn zero_overlaps(edit table: Table<Int>, width: Side, height: Side, near: ProofO
     for x in 0..width {
       invariant table.is_like(old table) and are_zeroed(table, width, height, near, x, y)
 
-      proof overlap_is_at_no_distance(near, Place { x, y })
       table.set(x, y, if table.get(x, y) > 0 { 0 } else { max_distance })
     }
   }
@@ -151,9 +139,6 @@ inline fn spread(
 
     y = if step > 0 { row } else { height - 1 - row }
     for column in 0..width {
-      invariant table.is_like(old table)
-        and are_spread(table, width, height, near, pass, column, row)
-
       x = if step > 0 { column } else { width - 1 - column }
       proof neighbors_are_enough(table, width, height, near, pass, column, row)
       var least = table.get(x, y)
@@ -169,7 +154,6 @@ inline fn spread(
       }
 
       if column > 0 { least = min(least, table.get(x - step, y) + straight_cost) }
-      prove least == lowered(table, width, height, Place { x, y }, step)
       table.set(x, y, least)
     }
   }

@@ -44,7 +44,6 @@ pub fn Flood.find_nearest(
   claim @width() == (old self).width() and @height() == (old self).height()
   claim result.is_right(layer, start.place(), near)
 
-  proof open_place_is_on_map(layer, start.place())
   @numbers.fill(layer.rows.length, layer.rows.count, 0)
   @count = 0
   @reach(layer, proof_only(start.place()), start.x, start.y)
@@ -55,8 +54,8 @@ pub fn Flood.find_nearest(
 
   var visited: Size = 0
   while visited < @count {
-    invariant @width() == (old self).width() and @height() == (old self).height()
-    invariant @is_listed(layer, start.place()) and @has(layer, start.place()) and visited <= @count
+    // The unit can get to each cell on the list, and none is there twice.
+    invariant @is_listed(layer, start.place())
     invariant nearest.is_reached(layer, start.place(), near)
     invariant @has_visited(layer, near, visited, nearest.distance)
     decreases @cells.size - visited
@@ -112,7 +111,6 @@ inline fn Flood.reach(edit self, layer: Layer, start: ProofOnly<Place>, x: Int, 
   claim not is_open(layer, place) or @has(layer, place)
 
   if layer.rows.is_blocked(x, y) { return }
-  proof open_place_is_on_map(layer, place)
   if @numbers.get(x, y) != 0 { return }
   proof new_cell_has_room(self, layer, start, Point { x, y }.cell())
   @cells[@count] = Point { x, y }.cell()

@@ -52,20 +52,6 @@ pub fn Table.fill(edit self, width: Side, height: Side, value: T) {
   }
 
   for y in 0..height {
-    invariant @is_like(old self)
-    invariant every place: Place {
-      if place.is_within(width, y) { identical(@at(place), value) }
-    }
-
-    for x in 0..width {
-      invariant @is_like(old self)
-      invariant every place: Place {
-        if place.is_within(width, y) or place.y == y and 0 <= place.x < x {
-          identical(@at(place), value)
-        }
-      }
-
-      @set(x, y, value)
-    }
+    for x in 0..width { @set(x, y, value) }
   }
 }

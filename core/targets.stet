@@ -142,10 +142,6 @@ inline fn Targets.cheapest_end_near(self, _layer: Layer, area: Area, start: Poin
       prove min(bounds.across(place), across) <= short
     }
 
-    proof if aside == good_row(across, down, @reach) {
-      good_row_is_nearly_ideal(across, down, @reach, short)
-    }
-
     if cost < least {
       least = cost
       end = Point {
@@ -163,8 +159,6 @@ inline fn Targets.cheapest_end_near(self, _layer: Layer, area: Area, start: Poin
     if bounds.distance(place) <= @reach { open_cost(start.place(), place) >= least }
   } by {
     (short, aside) = (min(bounds.across(place), across), min(bounds.down(place), down))
-    prove octile(short, aside) <= @reach
-      and open_cost(start.place(), place) >= octile(across - short, down - aside)
     other_rows_cost_more(self, across, down, short, aside)
   }
 

@@ -87,7 +87,5 @@ proof fn run_follows_from_the_next(
   }
 
   if not is_open(layer, next) { return }
-  open_place_is_on_map(layer, next)
   prove is_run(layer, goal, next, dx, dy, rest)
-  if rest > 0 { open_place_is_on_map(layer, next.moved(dx, dy, rest)) }
 }

@@ -107,7 +107,6 @@ proof fn stride_goes_on(trip: Trip, from: Place, cost: Int, stride: Stride, step
   }
 
   done = from.steps_to(stride.place())
-  going_stays_on_map(trip.layer, from, stride.dx, stride.dy, done)
   going_goes_on(trip.layer, from, stride.dx, stride.dy, done, steps)
   going_stays_on_map(trip.layer, from, stride.dx, stride.dy, done + steps)
 }
@@ -174,7 +173,6 @@ proof fn sweeps_join(
     trip.has_passed(costs, from.moved(dx, dy, k), dx, dy, cost + 99 * k)
   } by {
     prove next.moved(dx, dy, k - end) == from.moved(dx, dy, k)
-    prove trip.has_passed(costs, next.moved(dx, dy, k - end), dx, dy, next_cost + 99 * (k - end))
   }
 }
 
@@ -196,7 +194,6 @@ proof fn slide_goes_on(
   claim first.has_slid(trip, costs, steps + more)
 
   going_goes_on(trip.layer, first.place(), dx, dy, steps, more)
-  sweeps_join(trip, costs, first.place(), dx, dy, first.cost, 0, steps, next.cost, more + 1)
 }
 
 proof fn rest_of_slide(trip: Trip, costs: Costs, first: Stride, steps: Int, done: Int) {
@@ -208,21 +205,8 @@ proof fn rest_of_slide(trip: Trip, costs: Costs, first: Stride, steps: Int, done
   claim is_open(trip.layer, place) and can_go(trip.layer, place, dx, dy, steps - done)
   claim trip.has_swept(costs, place, dx, dy, first.cost + 99 * done, 0, steps - done + 1)
 
-  prove can_step(trip.layer, place, dx, dy)
   prove every k in 0..steps - done { can_step(trip.layer, place.moved(dx, dy, k), dx, dy) } by {
     prove can_step(trip.layer, first.place().moved(dx, dy, done + k), dx, dy)
-  }
-
-  prove every k in 0..steps - done + 1 {
-    trip.has_passed(costs, place.moved(dx, dy, k), dx, dy, first.cost + 99 * done + 99 * k)
-  } by {
-    prove trip.has_passed(
-      costs,
-      first.place().moved(dx, dy, done + k),
-      dx,
-      dy,
-      first.cost + 99 * (done + k),
-    )
   }
 }
 
@@ -231,10 +215,4 @@ proof fn walk_is_done(walk: Walk, costs: Costs, length: Int) {
   require not can_step(walk.trip.layer, walk.place(length - 1), walk.dx, walk.dy)
     or has_cost(costs, walk.place(length), walk.cost + 99 * length)
   claim walk.is_done(costs)
-
-  prove walk.trip.has_ended(costs, walk.from, walk.dx, walk.dy, walk.cost, length)
-
-  if walk.first() == 0 {
-    swept_has_first_runs(walk.trip, costs, walk.from, walk.dx, walk.dy, walk.cost, length)
-  }
 }

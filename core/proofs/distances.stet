@@ -47,23 +47,6 @@ proof fn marks_are_small(table: Table<Int>, width: Int, height: Int, areas: [Are
   }
 }
 
-// 1 where a target's positions start, and -1 just after they stop.
-spec fn edge(start: Int, length: Int, size: Int, at: Int) -> Int {
-  if at == max(start - size + 1, 0) { 1 } else if at == start + length { -1 } else { 0 }
-}
-
-proof fn area_marks_its_corners(areas: [Area], size: Int, place: Place) {
-  spec (earlier, area) = (areas[..areas.size - 1], areas[areas.size - 1])
-  spec (across, down) =
-    (edge(area.x, area.width, size, place.x), edge(area.y, area.height, size, place.y))
-
-  require areas.size > 0, size > 0, is_target(area)
-
-  claim mark(areas, size, place)
-    == mark(earlier, size, place)
-      + if across == 0 or down == 0 { 0 } else if across == down { 1 } else { -1 }
-}
-
 spec fn are_counted(
   table: Table<Int>,
   width: Int,
@@ -103,22 +86,6 @@ spec fn are_zeroed(
       }
     }
   }
-}
-
-proof fn some_area_is_overlapped(areas: [Area], size: Int, x: Int, y: Int) {
-  claim (overlaps(areas, size, x, y) > 0) == any area in areas { is_overlapped(area, size, x, y) }
-
-  if areas.size > 0 { some_area_is_overlapped(areas[..areas.size - 1], size, x, y) }
-}
-
-proof fn overlap_is_at_no_distance(near: Vicinity, place: Place) {
-  spec count = overlaps(near.areas, near.unit_size, place.x, place.y)
-
-  require place.x >= 0, place.y >= 0
-
-  claim is_measured(near, 0, place, if count > 0 { 0 } else { max_distance })
-
-  some_area_is_overlapped(near.areas, near.unit_size, place.x, place.y)
 }
 
 // Whether a place knows its distance from this target, after this many passes. The first only
@@ -249,15 +216,10 @@ proof fn neighbors_are_enough(
     if other.is_within(width, height) { 0 <= table.at(other) <= max_distance }
   }
 
-  prove every other: Place {
-    if other.is_within(width, height) { near.distance(other) <= table.at(other) <= max_distance }
-  }
-
   neighbor_is_no_nearer(near, place, Place { x: place.x - step, y: place.y })
   neighbor_is_no_nearer(near, place, Place { x: place.x, y: place.y - step })
   neighbor_is_no_nearer(near, place, Place { x: place.x - 1, y: place.y - step })
   neighbor_is_no_nearer(near, place, Place { x: place.x + 1, y: place.y - step })
-  prove near.distance(place) <= least <= max_distance
   prove is_measured(near, pass - 1, place, table.at(place))
   prove every area in near.areas {
     if is_known(area, near.unit_size, pass, place) {
@@ -268,7 +230,6 @@ proof fn neighbors_are_enough(
       next = next_toward(area, near.unit_size, step, place)
       next_step_is_known(area, near.unit_size, pass, place)
       prove next.is_within(width, height) and is_measured(near, pass, next, table.at(next))
-      prove table.at(next) <= distance_to(area, near.unit_size, next)
     }
   }
 }

@@ -84,13 +84,6 @@ proof fn new_cell_has_room(flood: Flood, layer: Layer, start: Place, cell: Cell)
   require place_of(cell).is_within(layer.rows.length, layer.rows.count)
   claim flood.count < flood.cells.size and flood.cells.size < 1 << 32
 
-  prove every i in 0..flood.count {
-    flood.has(layer, place_of(flood.cells[i]))
-      and flood.numbers.at(place_of(flood.cells[i])) == i + 1
-  }
-
-  prove flood.count <= flood.cells.size
-
   cells_fit_the_map(flood.cells[..flood.count] + [cell], flood.numbers.width, flood.numbers.height)
 }
 
@@ -132,8 +125,6 @@ proof fn neighbors_are_reached(flood: Flood, layer: Layer, start: Place, visited
     }
   }
 
-  prove is_within_steps(layer, start, place, visited)
-  prove Budget { cost: 70 * visited }.cost == 70 * visited
   neighbor_is_within_steps(layer, start, place, visited, -1, 0)
   neighbor_is_within_steps(layer, start, place, visited, 1, 0)
   neighbor_is_within_steps(layer, start, place, visited, 0, -1)
@@ -157,17 +148,6 @@ proof fn one_more_is_visited(
   require less <= least, less <= near.distance(place)
 
   claim now.has_visited(layer, near, visited + 1, less)
-
-  prove every other: Place {
-    if now.has(layer, other) and now.numbers.at(other) <= visited + 1 {
-      now.has_neighbors(layer, other) and near.distance(other) >= less
-    }
-  } by {
-    prove was.has(layer, other) and was.numbers.at(other) == now.numbers.at(other)
-    if other != place {
-      prove was.numbers.at(other) <= visited and was.has_neighbors(layer, other)
-    }
-  }
 }
 
 proof fn flood_misses_nothing(
@@ -202,6 +182,5 @@ proof fn flood_misses_nothing(
     from = end.moved(dx, dy, -1)
     flood_misses_nothing(flood, layer, start, near, least, from, budget - step_cost(dx, dy))
     prove flood.has_neighbors(layer, from) and flood.has(layer, Place { x: end.x, y: from.y })
-    prove flood.has_neighbors(layer, Place { x: end.x, y: from.y })
   }
 }

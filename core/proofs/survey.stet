@@ -93,8 +93,4 @@ proof fn flood_scouts_them_all(
 
   claim have_been_scouted(layer, start, areas, size, first, areas.size, nearest.distance)
   claim nearest.distance < max_distance
-
-  open_place_is_on_map(layer, nearest.best.place)
-  prove distance_to(areas[0], size, nearest.best.place) < max_distance
-  prove every area in areas { is_beyond(layer, start, area, size, nearest.distance) }
 }

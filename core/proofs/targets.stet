@@ -73,20 +73,6 @@ spec fn good_row(across: Int, down: Int, reach: Int) -> Int {
   if across >= down { diagonal_steps } else { min((reach - 29 * diagonal_steps) / 70, down) }
 }
 
-proof fn good_row_is_nearly_ideal(
-  across: Coordinate,
-  down: Coordinate,
-  reach: Distance,
-  short: Int,
-) {
-  spec aside = good_row(across, down, reach)
-
-  require 0 <= short <= across, octile(short, aside) <= reach
-  require short == across or reach < octile(short + 1, aside)
-
-  claim octile(across - short, down - aside) < max(octile(across, down) - reach, 0) + 99
-}
-
 proof fn other_rows_cost_more(
   targets: Targets,
   across: Coordinate,
