@@ -232,9 +232,12 @@ fn run(
 
   query = Query { layer, goal: :at(goal.cell()) }
   var scout: Scout? = none
-  is_begun = search.begin(query, start.cell(), edit allowance)
-  while is_begun {
-    invariant not is_begun or search.is_under_way(query) and search.nodes.log.start == start.place()
+  if not search.begin(query, start.cell(), edit allowance) {
+    return search.run_by_chart(query, start.cell(), Int.max_value())
+  }
+
+  loop {
+    invariant search.is_under_way(query) and search.nodes.log.start == start.place()
     invariant if scout is some(walker) { walker.is_between(layer, goal.place(), Bounds.of(start)) }
     decreases search.nodes.log.unexpanded()
 
@@ -242,7 +245,7 @@ fn run(
       :found(last) => return last
       :exhausted => return none
       :unfinished => {}
-      :abandoned => break
+      :abandoned => return search.run_by_chart(query, start.cell(), Int.max_value())
     }
 
     if scout is none {
@@ -263,6 +266,4 @@ fn run(
       }
     }
   }
-
-  search.run_by_chart(query, start.cell(), Int.max_value())
 }

@@ -265,26 +265,28 @@ fn run_near(
   proof open_place_is_on_map(layer, start.place())
   if survey.rules_out(targets) { return none }
   query = Query { layer, goal: :near(chosen) }
-  is_begun = search.begin(query, start.cell(), edit allowance)
-  while is_begun {
-    decreases search.nodes.log.unexpanded()
+  if search.begin(query, start.cell(), edit allowance) {
+    loop {
+      decreases search.nodes.log.unexpanded()
 
-    match search.advance(query, nodes_per_turn, edit allowance) {
-      :found(last) => {
-        proof expanded_node_is_known(search.nodes, layer)
-        return if search.nodes.lowest() <= limit { last } else { none }
+      match search.advance(query, nodes_per_turn, edit allowance) {
+        :found(last) => {
+          proof expanded_node_is_known(search.nodes, layer)
+          return if search.nodes.lowest() <= limit { last } else { none }
+        }
+        :exhausted => return none
+        :unfinished => if search.nodes.lowest() > limit { return none }
+        :abandoned => break
       }
-      :exhausted => return none
-      :unfinished => if search.nodes.lowest() > limit { return none }
-      :abandoned => break
-    }
 
-    // A search slows down with each target that it has to look at, so the survey gets longer turns.
-    survey.advance(layer, targets, corners_per_turn + 16 * chosen.areas.size, edit allowance)
-    if survey.rules_out(targets) { return none }
+      // A search slows down with each target that it has to look at, so the survey gets longer
+      // turns.
+      survey.advance(layer, targets, corners_per_turn + 16 * chosen.areas.size, edit allowance)
+      if survey.rules_out(targets) { return none }
+    }
   }
 
-  // A flood is quicker than a search that has to try everywhere.
+  // The allowance is spent. If there's no route, a flood finds that out sooner than a search would.
   survey.finish(edit search, layer, targets, edit allowance)
   if survey.rules_out(targets) { return none }
   search.run_by_chart(query, start.cell(), limit)
