@@ -1,32 +1,45 @@
-// Requests that once froze a game, with the answers that they gave.
-import bitpaths { Area, Finder, Grid, Point }
+// Requests that once froze a game, with the answers that they gave. A game may replay its requests,
+// so those include a checksum of the waypoints.
+import bitpaths { Area, Finder, Grid, Point, Route }
 import random
 import ../../bench/hazards
 import ./pace { Pace }
 
 fn at(x: Int, y: Int) -> Point { Point { x, y } }
 
+fn checksum(route: Route) -> Int {
+  var sum = 0
+  for point in route.waypoints() { sum = (sum * 31 + point.y * 4_096 + point.x) % 1_000_003 }
+  sum
+}
+
+fn confirm<T: Equal + Shown>(found: T, expected: T) {
+  if found == expected { return }
+  Console.print("{found}, and not {expected}")
+  panic("the answer is wrong")
+}
+
 fn go_round_a_wall(edit pace: Pace) {
-  for (spacing, start, size) in [(4, at(0, 0), 1), (8, at(2, 2), 2)] {
+  for (spacing, start, size, waypoints) in [(4, at(0, 0), 1, 673_945), (8, at(2, 2), 2, 803_231)] {
     var grid = hazards.orchard(2_048, 2_048, spacing), finder = Finder.new(grid)
     hazards.add_wall(edit grid, 1_536, 40)
     pace.time("a route among trees {spacing} apart", grid, 1, () => {
       route = finder.find(grid, start, at(2_046, 1_536), size)
-      if route.cost != 234_533 { panic("the cost is wrong") }
+      confirm((route.cost, checksum(route)), (234_533, waypoints))
     })
 
     if size > 1 { continue }
     pace.time("going near the same cell", grid, 1, () => {
       answer = finder.find_near(grid, start, [Area { x: 2_046, y: 1_536 }], size)
-      if (answer.has_arrived, answer.distance, answer.route.cost) != (true, 0, 234_533) {
-        panic("the answer is wrong")
-      }
+      confirm((answer.has_arrived, answer.distance), (true, 0))
+      confirm((answer.route.cost, checksum(answer.route)), (234_533, waypoints))
     })
   }
 }
 
-// Where the route ends, its cost, whether it has arrived, the nearest target and its distance.
-type Outcome = (Point, Int, Bool, Int, Int)
+// Where the route ends, its cost, whether it has arrived, the nearest target, its distance and the
+// checksum.
+type Outcome = (Point, Int, Bool, Int, Int, Int)
 
 fn go_near(
   edit pace: Pace,
@@ -36,20 +49,21 @@ fn go_near(
   targets: [Area],
   reach: Int,
 ) -> Outcome {
-  var finder = Finder.new(grid), outcome: Outcome = (start, 0, false, 0, 0)
+  var finder = Finder.new(grid), outcome: Outcome = (start, 0, false, 0, 0, 0)
   pace.time(name, grid, targets.size, () => {
     answer = finder.find_near(grid, start, targets, reach: reach)
     end = answer.route.waypoints().last() else panic("a route has no waypoints")
-    outcome = (end, answer.route.cost, answer.has_arrived, answer.target, answer.distance)
+    outcome = (
+      end,
+      answer.route.cost,
+      answer.has_arrived,
+      answer.target,
+      answer.distance,
+      checksum(answer.route),
+    )
   })
 
   outcome
-}
-
-fn confirm(found: Outcome, expected: Outcome) {
-  if found == expected { return }
-  Console.print("{found}, and not {expected}")
-  panic("the answer is wrong")
 }
 
 fn click_on_a_wall(edit pace: Pace) {
@@ -57,14 +71,14 @@ fn click_on_a_wall(edit pace: Pace) {
   for reach in [0, 70] {
     name = "a click on a winding corridor's wall, with a reach of {reach}"
     found = go_near(edit pace, name, grid, at(0, 0), [Area { x: 1_014, y: 1_013 }], reach)
-    confirm(found, (at(1_014, 1_012), 25_637_563, reach == 70, 0, 70))
+    confirm(found, (at(1_014, 1_012), 25_637_563, reach == 70, 0, 70, 326_068))
   }
 
   var rng = random.new(1)
   maze = hazards.narrow_maze(2_049, 2_049, edit rng)
   found =
     go_near(edit pace, "a click on a maze's wall", maze, at(1, 1), [Area { x: 2_046, y: 2_046 }], 0)
-  confirm(found, (at(2_047, 2_046), 20_106_170, false, 0, 70))
+  confirm(found, (at(2_047, 2_046), 20_106_170, false, 0, 70, 48_086))
 }
 
 fn go_to_a_list_that_is_cut_off(edit pace: Pace) {
@@ -73,7 +87,7 @@ fn go_to_a_list_that_is_cut_off(edit pace: Pace) {
   for (count, spacing) in [(50, 20), (1_000, 1)] {
     targets = List.filled_by(count, i => Area { x: 10 + i * spacing, y: 1_015 - i * spacing })
     found = go_near(edit pace, "{count} targets that are cut off", grid, at(0, 0), targets, 0)
-    confirm(found, (at(8, 1_014), 12_720_350, false, 0, 169))
+    confirm(found, (at(8, 1_014), 12_720_350, false, 0, 169, 583_636))
   }
 }
 
@@ -86,7 +100,7 @@ fn go_round_to_a_long_list(edit pace: Pace) {
   hazards.add_wall(edit grid, 700, 24)
   targets = List.filled_by(20_000, i => Area { x: 720 + i % 100 * 3, y: i / 100 * 2 })
   found = go_near(edit pace, "20,000 targets beyond a wall", grid, at(650, 100), targets, 70)
-  confirm(found, (at(723, 399), 107_484, true, 19_901, 70))
+  confirm(found, (at(723, 399), 107_484, true, 19_901, 70, 653_063))
 }
 
 fn main() -> u8 {

@@ -5,18 +5,22 @@ import ../../tests/plain { PlainMap }
 
 pub type Pace { per_million_cells: Duration, pub readonly failures: Int = 0 }
 
-pub fn Pace.new() -> Pace {
+pub fn Pace.new() -> Pace { Pace { per_million_cells: time_plain_search() } }
+
+fn time_plain_search() -> Duration {
   map = PlainMap.new(1_000, 1_000)
   began = Clock.monotonic()
   _ = map.costs_from(0, 0, 1)
-  Pace { per_million_cells: Clock.monotonic() - began }
+  Clock.monotonic() - began
 }
 
-// Prints how long a request takes. A slow one gets three tries, in case the machine was busy.
+// Prints how long a request takes. A slow one gets three tries, in case the machine has become
+// busy.
 pub fn Pace.time<E>(edit self, name: Str, grid: Grid, targets: Int, request: fn() fails E) fails E {
-  plain = @per_million_cells * (grid.width * grid.height + targets) / 1_000_000
-  var best = 24h
-  for _ in 0..3 {
+  var best = 24h, plain = 0s
+  for attempt in 0..3 {
+    if attempt > 0 { @per_million_cells = time_plain_search() }
+    plain = @per_million_cells * (grid.width * grid.height + targets) / 1_000_000
     began = Clock.monotonic()
     request()
     best = min(best, Clock.monotonic() - began)
