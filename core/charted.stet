@@ -1,9 +1,9 @@
 // The same search, by a chart, for a request that would otherwise take too long.
 //
 // Scans can cross the same ground again and again, as they do among evenly spaced pillars, and each
-// looks at every target. This looks up each straight jump and estimate, and skips any long diagonal
-// that it has already followed as cheaply. What it skips would have changed nothing, so it queues
-// the same nodes in the same order, and breaks ties in the same way.
+// looks at every target. This looks up each straight jump and estimate, and skips any part of a
+// diagonal that it has already followed as cheaply. What it skips would have changed nothing, so it
+// queues the same nodes in the same order, and breaks ties in the same way.
 part of search
 
 // What stays the same throughout a search by a chart.
@@ -170,21 +170,18 @@ fn Course.follow(
   proof expanded_node_is_known(nodes, @layer)
   (Point { x, y }, priority) = (point_at(nodes.cell_of(parent)), nodes.priority_of(parent))
   (dx, dy) = (if diagonal >= 2 { 1 } else { -1 }, if diagonal & 1 == 1 { 1 } else { -1 })
-  var stride = Stride { x, y, dx, dy, cost: priority - @estimate(x, y) }
-  prove stride.is_on(walk.trip, walk.from, walk.cost) and dx == walk.dx and dy == walk.dy
+  origin = Stride { x, y, dx, dy, cost: priority - @estimate(x, y) }
+  prove origin.is_on(walk.trip, walk.from, walk.cost) and dx == walk.dx and dy == walk.dy
   if first_jumps != ~straight_jumps {
     is_swapped = nodes.turns_of(parent) & from_column != 0
-    @jump_both_ways(edit nodes, parent, stride, is_swapped)
+    @jump_both_ways(edit nodes, parent, origin, is_swapped)
     proof trails_stay(self, trails, old nodes, nodes)
   }
 
   if first_jumps == straight_jumps { return }
-  spec var steps = 0
+  var stride = origin, steps = 0
   while stride.can_go_on(@layer) {
-    invariant @is_busy(nodes)
-      and @are_true(trails, nodes)
-      and trails.is_like(old trails)
-      and nodes.follows(old nodes)
+    invariant @is_busy(nodes) and @are_true(trails, nodes) and nodes.follows(old nodes)
     invariant stride.is_on(walk.trip, walk.from, walk.cost) and stride.dx == dx and stride.dy == dy
     invariant steps == walk.from.steps_to(stride.place())
       and walk.has_swept(nodes.log.costs, steps + 1)
@@ -193,49 +190,32 @@ fn Course.follow(
 
     spec was = nodes
     proof stride_goes_on(walk.trip, walk.from, walk.cost, stride, 1)
-    stride = stride.after(1)
-    rest = @estimate(stride.x, stride.y)
-    if rest == 0 or stride.cost + rest > priority + max_detour {
+    next = stride.after(1)
+    rest = @estimate(next.x, next.y)
+    if rest == 0 or next.cost + rest > priority + max_detour {
       proof stride_is_an_offer(
         walk.trip,
         walk.from,
         walk.cost,
-        stride,
+        next,
         dx,
         0,
         0,
         u64(turn_to(dx, dy)),
       )
-      cell = Point { x: stride.x, y: stride.y }.cell()
-      nodes.offer(@layer, cell, stride.cost + rest, parent, turn_to(dx, dy))
-      proof falls_add_up(old nodes.log.costs, was.log.costs, nodes.log.costs)
-      proof swept_stays(
-        walk.trip,
-        was.log.costs,
-        nodes.log.costs,
-        walk.from,
-        dx,
-        dy,
-        walk.cost,
-        walk.first(),
-        steps + 1,
-      )
-      proof walk_is_done(walk, nodes.log.costs, steps + 1)
-      return
+      cell = Point { x: next.x, y: next.y }.cell()
+      nodes.offer(@layer, cell, next.cost + rest, parent, turn_to(dx, dy))
+      proof walk_stays(self, walk, steps + 1, trails, old nodes, was, nodes)
+      break
     }
 
-    slid = @slide(edit nodes, edit trails, parent, stride)
-    proof swept_stays(
-      walk.trip,
-      was.log.costs,
-      nodes.log.costs,
-      walk.from,
-      dx,
-      dy,
-      walk.cost,
-      walk.first(),
-      steps + 1,
-    )
+    skipped = @steps_to_skip(trails, nodes, next, priority + max_detour)
+    if skipped == 0 {
+      @jump_both_ways(edit nodes, parent, next, false)
+      proof walk_stays(self, walk, steps + 1, trails, old nodes, was, nodes)
+    }
+
+    prove next.has_swept(walk.trip, nodes.log.costs, skipped)
     proof sweeps_join(
       walk.trip,
       nodes.log.costs,
@@ -245,96 +225,17 @@ fn Course.follow(
       walk.cost,
       walk.first(),
       steps + 1,
-      stride.cost,
-      slid + 1,
+      next.cost,
+      skipped + 1,
     )
-    proof stride_goes_on(walk.trip, walk.from, walk.cost, stride, slid)
-    stride = stride.after(slid)
-    spec steps = steps + 1 + slid
+    proof stride_goes_on(walk.trip, walk.from, walk.cost, next, skipped)
+    (stride, steps) = (next.after(skipped), steps + 1 + skipped)
   }
 
   proof walk_is_done(walk, nodes.log.costs, steps + 1)
-}
-
-// Jumps from this cell, and from each one after it for as long as the steps add nothing to a
-// route's estimate. Only such a stretch can be long, since a detour is put off. Returns how many
-// steps it took.
-inline fn Course.slide(
-  self,
-  edit nodes: Nodes,
-  edit trails: Table<Trail>,
-  parent: u32,
-  first: Stride,
-) -> Int {
-  spec log = old nodes.log
-  spec trip = (old nodes).trip(@layer)
-  proved require @is_busy(nodes) and @are_true(trails, nodes) and parent == log.id
-  proved require first.is_on(trip, log.from, log.cost) and not log.goal.has(first.place())
-  claim @is_busy(nodes) and @are_true(trails, nodes) and trails.is_like(old trails)
-  claim nodes.follows(old nodes) and first.has_slid(trip, nodes.log.costs, result)
-
-  proof stride_goes_on(trip, log.from, log.cost, first, 0)
-  var steps = 0, skipped = 0, rest: Int = @estimate(first.x, first.y)
-  loop {
-    invariant @is_busy(nodes) and @are_true(trails, nodes) and nodes.follows(old nodes)
-    invariant 0 <= steps < 65_535 and can_go(@layer, first.place(), first.dx, first.dy, steps)
-    invariant trip.has_swept(
-      nodes.log.costs,
-      first.place(),
-      first.dx,
-      first.dy,
-      first.cost,
-      0,
-      steps,
-    )
-    invariant rest > 0 and rest == log.goal.estimate(first.place().moved(first.dx, first.dy, steps))
-    decreases rest
-
-    proof stride_goes_on(trip, log.from, log.cost, first, steps)
-    stride = first.after(steps)
-    skipped = @steps_on_trail(trails, nodes, stride)
-    if skipped > 0 {
-      proof slide_goes_on(trip, nodes.log.costs, first, steps, stride, skipped)
-      break
-    }
-
-    spec was = nodes
-    @jump_both_ways(edit nodes, parent, stride, false)
-    proof falls_add_up(log.costs, was.log.costs, nodes.log.costs)
-    proof trails_stay(self, trails, was, nodes)
-    proof swept_stays(
-      trip,
-      was.log.costs,
-      nodes.log.costs,
-      first.place(),
-      first.dx,
-      first.dy,
-      first.cost,
-      0,
-      steps,
-    )
-    proof slide_goes_on(trip, nodes.log.costs, first, steps, stride, 0)
-    rest -= diagonal_cost
-    if rest <= 0
-        or not stride.can_go_on(@layer)
-        or @estimate(stride.x + stride.dx, stride.y + stride.dy) != rest {
-      break
-    }
-
-    proof going_goes_on(@layer, first.place(), first.dx, first.dy, steps, 1)
-    steps += 1
-  }
-
-  prove first.has_slid(trip, nodes.log.costs, steps + skipped) and 0 <= steps and 0 <= skipped
-  proof stride_goes_on(trip, log.from, log.cost, first, steps + skipped)
-  for k in 0..steps {
-    invariant @are_true(trails, nodes) and trails.is_like(old trails)
-
-    proof rest_of_slide(trip, nodes.log.costs, first, steps + skipped, k)
-    @leave_trail(edit trails, nodes, first.after(k), steps + skipped - k)
-  }
-
-  steps + skipped
+  prove can_go(@layer, walk.from, dx, dy, steps)
+    and walk.trip.has_swept(nodes.log.costs, walk.from, dx, dy, walk.cost, 1, steps + 1)
+  @leave_trails(edit trails, nodes, origin, steps)
 }
 
 // Jumps along the stride's row and then its column, unless they're swapped.
@@ -406,11 +307,48 @@ inline fn turns_after_jump(layer: Layer, end: Point, dx: Int, dy: Int) -> Turns 
 // The turn into this diagonal. A step of 0 counts as one of -1.
 inline fn turn_to(dx: Int, dy: Int) -> Turns { u8(1) << (2 * Int(dx > 0) + Int(dy > 0)) }
 
-// Says that a slide came to a cell for this cost, and jumped from there and the next `steps` cells.
+// Says that a diagonal came to a cell for this cost, and jumped from there and the next `steps`
+// cells.
 data Trail { cost: Int = 0, steps: u16 = 0, dx: i8 = 0, dy: i8 = 0 }
 
 // To save memory, trails are only left in every eighth column.
 const trail_spacing = 8
+
+// Notes how far a diagonal went from each cell that it didn't skip, so the next can skip it all at
+// once.
+inline fn Course.leave_trails(
+  self,
+  edit trails: Table<Trail>,
+  nodes: Nodes,
+  origin: Stride,
+  steps: Int,
+) {
+  spec trip = nodes.trip(@layer)
+  proved require @are_true(trails, nodes) and origin.is_in_range() and 0 <= steps < 65_535
+  proved require can_go(@layer, origin.place(), origin.dx, origin.dy, steps)
+  proved require trip.has_swept(
+    nodes.log.costs,
+    origin.place(),
+    origin.dx,
+    origin.dy,
+    origin.cost,
+    1,
+    steps + 1,
+  )
+  claim @are_true(trails, nodes) and trails.is_like(old trails)
+
+  var done = 1
+  while done < steps {
+    invariant done > 0 and @are_true(trails, nodes) and trails.is_like(old trails)
+    decreases steps - done
+
+    proof rest_is_swept(trip, nodes.log.costs, origin, steps, done)
+    stride = origin.after(done)
+    skipped = @steps_on_trail(trails, nodes, stride)
+    @leave_trail(edit trails, nodes, stride, steps - done)
+    done += 1 + skipped
+  }
+}
 
 inline fn Course.leave_trail(
   self,
@@ -420,7 +358,7 @@ inline fn Course.leave_trail(
   steps: Int,
 ) {
   proved require @are_true(trails, _nodes) and is_open(@layer, stride.place()) and steps < 65_535
-  proved require stride.has_slid(_nodes.trip(@layer), _nodes.log.costs, steps)
+  proved require stride.has_swept(_nodes.trip(@layer), _nodes.log.costs, steps)
   claim @are_true(trails, _nodes) and trails.is_like(old trails)
 
   if stride.x % trail_spacing != 0 { return }
@@ -428,10 +366,44 @@ inline fn Course.leave_trail(
   trails.set(stride.x / trail_spacing, stride.y, trail)
 }
 
-// How many steps an earlier slide went on from here, if it came as cheaply, or else 0.
+// How far it can go along a trail before its priority would pass `limit`.
+inline fn Course.steps_to_skip(
+  self,
+  trails: Table<Trail>,
+  nodes: Nodes,
+  stride: Stride,
+  limit: Int,
+) -> Int {
+  proved require @are_true(trails, nodes) and @chart.is_drawn(@layer, @goal)
+  proved require is_open(@layer, stride.place()) and stride.is_in_range()
+  claim result == 0 or stride.has_swept(nodes.trip(@layer), nodes.log.costs, result)
+
+  // The priority never falls along a diagonal, so this is a binary search. It tries the end first.
+  var least = 0, most = @steps_on_trail(trails, nodes, stride)
+  spec length = most
+  var guess = most
+  while least < most {
+    invariant 0 <= least <= most <= length and (least == most or least < guess <= most)
+    decreases most - least
+
+    proof paths.going_passes(@layer, stride.place(), stride.dx, stride.dy, length, guess)
+    end = stride.after(guess)
+    if end.cost + @estimate(end.x, end.y) <= limit { least = guess } else { most = guess - 1 }
+    guess = (least + most + 1) / 2
+  }
+
+  proof if least > 0 {
+    paths.going_passes(@layer, stride.place(), stride.dx, stride.dy, length, least)
+  }
+
+  least
+}
+
+// How many steps an earlier diagonal went on from here, if it came as cheaply, or else 0.
 inline fn Course.steps_on_trail(self, trails: Table<Trail>, _nodes: Nodes, stride: Stride) -> Int {
   proved require @are_true(trails, _nodes) and is_open(@layer, stride.place())
-  claim result == 0 or stride.has_slid(_nodes.trip(@layer), _nodes.log.costs, result)
+  claim 0 <= result <= 65_535
+  claim result == 0 or stride.has_swept(_nodes.trip(@layer), _nodes.log.costs, result)
 
   proof open_place_is_on_map(@layer, stride.place())
   if stride.x % trail_spacing != 0 { return 0 }

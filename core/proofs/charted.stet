@@ -31,7 +31,7 @@ spec fn Stride.is_on(self, trip: Trip, from: Place, cost: Int) -> Bool {
 }
 
 // Whether both jumps have been made from here, and from each of the next `steps` cells.
-spec fn Stride.has_slid(self, trip: Trip, costs: Costs, steps: Int) -> Bool {
+spec fn Stride.has_swept(self, trip: Trip, costs: Costs, steps: Int) -> Bool {
   steps >= 0
     and can_go(trip.layer, @place(), @dx, @dy, steps)
     and trip.has_swept(costs, @place(), @dx, @dy, @cost, 0, steps + 1)
@@ -176,31 +176,42 @@ proof fn sweeps_join(
   }
 }
 
-proof fn slide_goes_on(
-  trip: Trip,
-  costs: Costs,
-  first: Stride,
+proof fn walk_stays(
+  course: Course,
+  walk: Walk,
   steps: Int,
-  next: Stride,
-  more: Int,
+  trails: Table<Trail>,
+  first: Nodes,
+  was: Nodes,
+  now: Nodes,
 ) {
-  spec (dx, dy) = (first.dx, first.dy)
+  require was.follows(first),
+    now.follows(was),
+    course.are_true(trails, was),
+    walk.has_swept(was.log.costs, steps)
+  claim now.follows(first) and course.are_true(trails, now) and walk.has_swept(now.log.costs, steps)
 
-  require steps >= 0, can_go(trip.layer, first.place(), dx, dy, steps)
-  require trip.has_swept(costs, first.place(), dx, dy, first.cost, 0, steps)
-  require next.place() == first.place().moved(dx, dy, steps), next.cost == first.cost + 99 * steps
-  require next.dx == dx, next.dy == dy, next.has_slid(trip, costs, more)
-
-  claim first.has_slid(trip, costs, steps + more)
-
-  going_goes_on(trip.layer, first.place(), dx, dy, steps, more)
+  falls_add_up(first.log.costs, was.log.costs, now.log.costs)
+  trails_stay(course, trails, was, now)
+  swept_stays(
+    walk.trip,
+    was.log.costs,
+    now.log.costs,
+    walk.from,
+    walk.dx,
+    walk.dy,
+    walk.cost,
+    walk.first(),
+    steps,
+  )
 }
 
-proof fn rest_of_slide(trip: Trip, costs: Costs, first: Stride, steps: Int, done: Int) {
+proof fn rest_is_swept(trip: Trip, costs: Costs, first: Stride, steps: Int, done: Int) {
   spec (dx, dy) = (first.dx, first.dy)
   spec place = first.place().moved(dx, dy, done)
 
-  require first.has_slid(trip, costs, steps), 0 <= done < steps
+  require 0 < done < steps, can_go(trip.layer, first.place(), dx, dy, steps)
+  require trip.has_swept(costs, first.place(), dx, dy, first.cost, 1, steps + 1)
 
   claim is_open(trip.layer, place) and can_go(trip.layer, place, dx, dy, steps - done)
   claim trip.has_swept(costs, place, dx, dy, first.cost + 99 * done, 0, steps - done + 1)

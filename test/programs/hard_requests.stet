@@ -17,7 +17,14 @@ fn open_near(grid: Grid, x: Int, y: Int) -> Point {
   position
 }
 
-type Errand = click_on_a_wall | few_cells | many_cells | many_walls | large_areas | long_reach
+type Errand =
+  | click_on_a_wall
+  | few_cells
+  | many_cells
+  | many_walls
+  | large_areas
+  | slanted_row
+  | long_reach
 
 // They're all in the last quarter of the map, beyond any wall. Only the long reach crosses that.
 fn order_for(errand: Errand, grid: Grid, edit rng: random.Rng) -> Order {
@@ -36,6 +43,15 @@ fn order_for(errand: Errand, grid: Grid, edit rng: random.Rng) -> Order {
       targets =
         cells.map(cell => Area { ..cell, width: grid.width - cell.x, height: grid.height - cell.y })
       Order { targets, reach: 0 }
+    }
+    // A diagonal gets nearer to these at almost the rate that it costs, so it's followed a long
+    // way.
+    :slanted_row => {
+      count = min(grid.height, (grid.width - left) * 5 / 2)
+      Order {
+        targets: List.filled_by(count, y => Area { x: grid.width - 1 - y * 2 / 5, y }),
+        reach: 0,
+      }
     }
     // Each target is a little nearer than the last, or as near.
     :long_reach => {
