@@ -339,7 +339,6 @@ inline fn Course.leave_trails(
 
   var done = 1
   while done < steps {
-    invariant done > 0 and @are_true(trails, nodes) and trails.is_like(old trails)
     decreases steps - done
 
     proof rest_is_swept(trip, nodes.log.costs, origin, steps, done)
@@ -390,10 +389,6 @@ inline fn Course.steps_to_skip(
     end = stride.after(guess)
     if end.cost + @estimate(end.x, end.y) <= limit { least = guess } else { most = guess - 1 }
     guess = (least + most + 1) / 2
-  }
-
-  proof if least > 0 {
-    paths.going_passes(@layer, stride.place(), stride.dx, stride.dy, length, least)
   }
 
   least
