@@ -35,7 +35,7 @@ fn order_for(errand: Errand, grid: Grid, edit rng: random.Rng) -> Order {
 
   walls = cells.filter(cell => grid.is_blocked(Point { x: cell.x, y: cell.y }))
   match errand {
-    :click_on_a_wall => Order { targets: [walls[0]], reach: 0 }
+    :click_on_a_wall => Order { targets: copy walls.first_items(1), reach: 0 }
     :few_cells => Order { targets: copy cells[..50], reach: 0 }
     :many_cells => Order { targets: cells, reach: 70 }
     :many_walls => Order { targets: walls, reach: 0 }
@@ -82,6 +82,7 @@ fn time_map(edit pace: Pace, name: Str, grid: Grid, edit rng: random.Rng) {
 
   for errand in Errand.all {
     Order { targets, reach } = order_for(errand, grid, edit rng)
+    if targets.is_empty() { continue }  // A narrow map may have no walls beyond the barrier.
     pace.time("{name}, {errand.name}", grid, targets.size, () => {
       _ = finder.find_near(grid, start, targets, reach: reach).distance
     })
