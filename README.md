@@ -46,9 +46,10 @@ demo/main.stet draws some routes, and shows how a character follows one. Build i
 - The finder's next search, of either kind, reuses the route. To keep one, store `copy route.waypoints()`.
 - A search or a check only reads the grid, so threads can share one if each has its own finder.
 - It's a panic to ask about a unit that's wider than `max_unit_size`, or to use a finder on a grid
-  that's wider or taller than the one it was made for.
+  that's wider or taller than the one it was made for. The panic says which, in any build.
 - Your own code panics if it passes a size below 1 or a reach below 0, makes an area whose width or
   height is negative, or swaps the answers of two finders that reserved different amounts of room.
+  The panic gives your line, and names the `Side`, `Reach`, `Size` or `Finder` that isn't valid.
 
 ## Going near a target
 `find_near` is for orders that name no exact open position: the nearest depot, an enemy's range, or a
@@ -131,11 +132,10 @@ in 50 is behind a shut door. These are means, on one core of a shared 2 GHz Xeon
 | A maze | 34 ms | 48 ms | 5 MB |
 | One cell in 20 blocked at random | 63 ms | 84 ms | 8 MB |
 
-Nearly all of that goes on long routes, and bench/main.stet times near and far goals apart. Time
-goes with the number of corners that a search meets, so the worst case is a long detour through
-scattered single cells. A frame in rubble takes 250 ms if a dozen routes go round by a distant gate.
-On a map of 4,096 cells on a side, one such route can take a second, and at 16,384 nearly a minute.
-A goal that's cut off is usually found out early, by following the wall around it.
+Nearly all of that goes on long routes, and bench/main.stet times near and far goals apart. Time goes
+with the number of corners that a search meets, so a frame in rubble takes 250 ms if a dozen routes go
+round by a distant gate. A goal that's cut off is usually found out early, by following the wall
+around it.
 
 bench/near.stet times 500 calls of `find_near` on the same maps, for units of sizes 1 to 3. The
 buildings are huts of 12 by 12 cells, and the reach is 70, or 0 behind a door. A pair of times is for
@@ -150,9 +150,8 @@ several runs, with AVX-512.
 | A maze | 8.2 / 100 ms | 6.4 / 79 ms | 30 ms | 15 / 141 ms |
 | One cell in 20 blocked at random | 2.4 / 156 ms | 1.4 / 131 ms | 11 ms | 8.9 / 339 ms |
 
-A click on a wall costs about as much as a shut door. At worst, time goes with the number of targets,
-and the worst case is a long list that's all cut off. One request for 50 targets inside a walled
-district took 1.4 ms among scattered buildings, and 19 ms in the maze. For 20,000, it took 0.4 and 8 s.
+A click on a wall costs about as much as a shut door. One request for 50 targets inside a walled
+district took 2 ms among scattered buildings, and 21 ms in the maze. For 20,000, both took 0.1 s.
 
 bench/check.stet times checking 500 routes that are still clear, and finding them again. A pair of
 times is for goals within 64 cells, and then anywhere, and each is the best of several runs, with
@@ -166,11 +165,34 @@ AVX-512. On open ground the two are close, since `find` only has to check the di
 | A maze | 0.5 / 0.9 ms | 15 / 74 ms |
 | One cell in 20 blocked at random | 0.1 / 1.4 ms | 1.8 / 185 ms |
 
-Opening or shutting a door takes about 0.1 µs. A grid takes a little over 2 bits a cell for each
-size of unit. A finder reserves about 41 bytes a cell so that it can't run out, but only touches the
-part that its searches reach. One that's made after another was dropped may touch it all, so keep
-your finder from level to level. If the system won't reserve that much, `Finder.new` ends the
-program. With 24 GB of memory, it works for a map of 32,768 cells on a side, but not for 65,535.
+Opening or shutting a door takes about 0.1 µs. A grid takes a little over 2 bits a cell for each size
+of unit. A finder reserves about 67 bytes a cell so that it can't run out, but only touches the part
+that its searches reach, and up to 26 bytes for every cell once one needs a chart (below). One that's
+made after another was dropped may touch it all, so keep your finder from level to level. If the
+system won't reserve that much, `Finder.new` ends the program. With 24 GB of memory, it works for a
+map of 32,768 cells on a side, but not for 65,535.
+
+### The worst cases
+No request takes much longer than a plain search of the whole map, plus a look at each target. One
+that has run for about 40 ns a cell starts again with a chart of the whole map, and gives the same
+answer without repeating its work. So a request that only just needs a chart can take two or
+three times as long as it would have without.
+
+test/programs/hard_requests.stet times hard requests on seven kinds of hard map, with and without a
+long wall. These are the slowest of each kind that it and freezes.stet showed, with AVX-512.
+
+| One request | Where it was slowest | 1,024 on a side | 2,048 |
+|-|-|-:|-:|
+| A route | Round a wall, among evenly spaced trees | 0.13 s | 0.6 s |
+| A click on a wall | In a maze whose corridors are one cell wide | 0.13 s | 0.7 s |
+| 50 targets | Beyond a wall, among trees | 0.15 s | 1.0 s |
+| 200,000 targets | Beyond a wall, in that maze | 0.16 s | 0.8 s |
+| A plain search of an open map | | 0.35 s | 1.2 s |
+
+The slowest of all took 1.1 times as long as the plain search. That was 1.4 s, for targets that were
+cut off in rubble, on a map of 65,535 by 64. Time still goes with the map's area, so the route among
+trees takes 2.6 s at 4,096 cells on a side, and 55 s and 4.5 GB at 16,384. The same detour in rubble
+takes 0.6 s and 14 s.
 
 ## What's proved and what's tested
 **Proved,** for every map, size of unit and request, and whatever the finder did before.
@@ -214,8 +236,8 @@ Of every search, check and edit:
 - It never allocates, however many targets or waypoints it has. The compiler checks this when it
   builds the package by itself, but not again in your program, or for JavaScript.
 
-The proofs say nothing about time, and a search that's sure to end can still take minutes, as
-REVIEWS.md shows. Nor do they cover running out of memory for a new grid or finder.
+All of that holds whether or not a request needs a chart. The proofs say nothing about time, or about
+running out of memory.
 
 proved.stet has the claims about `find`, `find_near` and `check_route`, and core/rules.stet says what
 they mean by a walk, its cost and a distance. The claims about the map are in core/grid.stet.
@@ -223,7 +245,10 @@ they mean by a walk, its cost and a distance. The claims about the map are in co
 **Only tested:**
 - Where routes tie, `find` gives that of a plain jump point search (tests/plain_jumps.stet), and
   `find_near` the one that its first version gave. Both do so on a used finder as on a new one, and on
-  any thread.
+  any thread, and with a chart as without one.
+- No request takes much longer than a plain search, plus a look at each target. test/speed.stet fails
+  if any of its requests takes twice as long.
+- What a panic for misuse says, in an ordinary build (test/misuse.stet).
 - A route has no waypoint where it doesn't turn.
 - Which case of `BadTargets` or `BadWaypoints` is given, and its index.
 - Which reason `Grid.parse` gives for refusing a drawing, and `Grid.filled_by` with your own function.
@@ -237,14 +262,14 @@ cells, on random and full-size maps, and with 200,000 targets.
 3 cells, on random and full-size maps as they're edited, and with two million waypoints.
 
 ## What `stet add` lists
-It says that the package has 2 calls of `panic`, 19 unproved guards and 8 loops that may not terminate.
+It says that the package has 3 calls of `panic`, 28 unproved guards and 11 loops that may not terminate.
 It only makes a quick check, which leaves the package's claims unproved, and those rule out all but
 the calls of `panic`.
-- One `panic` is for misuse: a unit that's too wide, or a grid that's too large. The other is for a
-  kept route whose cost doesn't fit in an Int, which takes over a trillion waypoints.
+- Two calls of `panic` are for misuse: a unit that's too wide, and a grid that's too large. The other
+  is for a kept route whose cost doesn't fit in an Int, which takes over a trillion waypoints.
 - A guard is a test at run time, on an index, a sum or a range. These ones rest on facts that only the
   claims know, such as that a scan always meets the wall round the map. They're proved never to fail.
-- The loops are those of the two searches, their queue, two scans, the walk back along a route, and the
-  survey that finds how near a unit can get. Each is proved to end.
+- The loops are those of the searches, their queue, their scans, the walk back along a route, and the
+  survey and flood that find how near a unit can get. Each is proved to end.
 
 To check the claims for yourself, run `stet prove deps`, which takes a few minutes.

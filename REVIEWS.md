@@ -1,4 +1,6 @@
 # Reviews
+Bugs 1 to 3 below have been fixed, and README.md has today's times. NOTES.md has the owner's answers
+about limiting a search, a finder that's too large, and reach through walls.
 
 ## 2027-01-07, at "Describe check_route, its times and what's proved of it"
 I found no wrong answer and no panic. I found two kinds of request for which `find_near` takes a
