@@ -41,8 +41,9 @@ demo/main.stet draws some routes, and shows how a character follows one. Build i
 | `check_route(grid, waypoints, unit_size)` | Gives the `Progress` that a unit can make along a kept route, or fails with `BadWaypoints` or `:start_blocked`. |
 
 - A unit is a square, and its position is its top left cell. Both kinds of size default to 1.
-- A straight step costs 70 (`straight_cost`), and a diagonal one 99 (`diagonal_cost`). A diagonal
-  step needs room on both sides, so a unit never touches a blocked corner.
+  Units don't block each other, and one that a door has shut on gets no route until it's moved clear.
+- A straight step costs 70 (`straight_cost`), and a diagonal one 99 (`diagonal_cost`), on any open
+  ground. A diagonal step needs room on both sides, so a unit never touches a blocked corner.
 - The finder's next search, of either kind, reuses the route. To keep one, store `copy route.waypoints()`.
 - A search or a check only reads the grid, so threads can share one if each has its own finder.
 - It's a panic to ask about a unit that's wider than `max_unit_size`, or to use a finder on a grid
@@ -73,7 +74,8 @@ Console.print("Cost {approach.route.cost}, distance {approach.distance}")  // Co
 The distance to a target is the least cost from any cell under the unit to any of the target's, as if
 nothing were blocked. So overlapping is 0, side by side is 70, and corner to corner is 99. A position
 is in reach if its distance to some target is at most `reach`, which defaults to 0. A unit can't
-overlap a solid building, so give it a reach of 70 or 99 to arrive at one.
+overlap a solid building, so give it a reach of 70 or 99 to arrive at one. It can arrive with a wall
+between it and its target.
 
 | Field | What it holds |
 |-|-|
@@ -86,7 +88,8 @@ overlap a solid building, so give it a reach of 70 or 99 to arrive at one.
 `:start_blocked`. Nothing else fails.
 
 ## Checking a kept route
-After an edit, `check_route` says how far a route still goes, so only the units whose routes were cut
+An edit doesn't touch the routes that were found before it.
+`check_route` says how far a route still goes, so only the units whose routes were cut
 have to ask again. It needs no finder. The first waypoint is where the unit stands, so a unit that's
 partway gives its position and then the waypoints that remain.
 
@@ -173,7 +176,8 @@ system won't reserve that much, `Finder.new` ends the program. With 24 GB of mem
 map of 32,768 cells on a side, but not for 65,535.
 
 ### The worst cases
-No request takes much longer than a plain search of the whole map, plus a look at each target. One
+A search never gives up, but
+no request takes much longer than a plain search of the whole map, plus a look at each target. One
 that has run for about 40 ns a cell starts again with a chart of the whole map, and gives the same
 answer without repeating its work. So a request that only just needs a chart can take two or
 three times as long as it would have without.
