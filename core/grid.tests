@@ -55,6 +55,20 @@ test "an edit that leaves the map is refused, and changes nothing" {
   expect_same(grid, PlainMap.new(4, 3))
 }
 
+test "an edit that has no cells changes nothing, but its corner has to be on the map or its edge" {
+  var grid = Grid.new(4, 3)
+  grid.block(Area { x: 4, y: 3, width: 0, height: 0 })
+  grid.block(Area { x: 0, y: 1, width: 4, height: 0 })
+  expect_same(grid, PlainMap.new(4, 3))
+
+  beyond = Area { x: 5, y: 0, width: 0, height: 0 }
+  expect grid.block(beyond) fails OutsideMap { .. }
+  expect grid.open(Area { x: 0, y: -1, width: 0, height: 0 }) fails OutsideMap { .. }
+  grid.block(beyond) catch e {
+    expect "{e}" == "the 0 by 0 area at (5, 0) isn't all on the map"
+  }
+}
+
 test "a cell far outside the map is blocked" {
   far = each(Int.min_value(), -2, 5, Int.max_value())
   grid = Grid.new(4, 3)
@@ -83,4 +97,13 @@ test "a bad drawing is refused" {
   expect Grid.parse(each("", "\n", ".".repeat(65_536))) fails :bad_size
   expect Grid.parse("..\n..\n.") fails :uneven_row(2)
   expect Grid.parse("..\n.é") fails :unknown_cell(Point { x: 1, y: 1 })
+}
+
+test "a refused drawing says what's wrong with it" {
+  (drawing, reason) = each(
+    ("", "a map needs 1 to 65535 rows and columns"),
+    ("..\n.", "row 1 isn't as long as row 0"),
+    ("..\n.x", "the cell at (1, 1) isn't '.' or '#'"),
+  )
+  expect ("{Grid.parse(drawing).width}" catch e { "{e}" }) == reason
 }

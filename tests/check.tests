@@ -130,6 +130,15 @@ test "bad waypoints come before a wall or a blocked start, and the first is blam
   expect check_route(grid, [at(1, 1)], 2) fails NoRoute.start_blocked
 }
 
+test "a failure says what's wrong with the waypoints" {
+  grid = Grid.parse("#...\n....\n....")
+  (waypoints, reason): (List<Point>, Str) = each(
+    ([], "the list of waypoints is empty"),
+    ([at(1, 0), at(3, 1)], "waypoint 1 isn't in line with the one before it"),
+  )
+  expect ("{check_route(grid, waypoints).cost}" catch e { "{e}" }) == reason
+}
+
 test "too wide a unit panics, even if its waypoints are bad too" {
   sim.allow_panics(1)
   waypoints: List<Point> = each([], [at(0, 0), at(2, 1)], [at(-1, 0)], [at(0, 0)])

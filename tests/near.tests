@@ -1,4 +1,4 @@
-import bitpaths { Area, BadTargets, Finder, Grid, NoRoute, Point }
+import bitpaths { Area, BadTargets, Finder, Grid, NoRoute, Point, Progress, check_route }
 import parallel
 import random
 import runtime
@@ -145,6 +145,45 @@ test "a unit overlaps the last of several buildings, if one position in it is op
     == 1
 }
 
+test "a unit that's wider than a word is stopped, by every call, once its gap is a cell narrower" {
+  var grid = Grid.new(300, 200, 70), finder = Finder.new(grid)
+  grid.block(Area { x: 150, y: 0, height: 200 })
+  grid.open(Area { x: 150, y: 60, height: 70 })
+  route = finder.find(grid, at(0, 0), at(230, 0), 70)
+  kept = copy route.waypoints()
+  expect route.cost == 19_580
+    and kept == [at(0, 0), at(60, 60), at(151, 60), at(211, 0), at(230, 0)]
+
+  grid.block(Area { x: 150, y: 129 })
+  expect check_route(grid, kept, 70) == Progress { is_clear: false, end: at(80, 60), cost: 7_340 }
+  expect finder.find(grid, at(0, 0), at(230, 0), 70) fails :unreachable
+  expect outcome(edit finder, grid, at(0, 0), [Area { x: 299, y: 0 }], 70)
+    == (at(80, 0), 5_600, false, 0, 10_500)
+}
+
+// These requests spend their allowance, so each finds the last one's chart in the finder.
+test "one finder goes round a wall to a long list, and is right again as the gap shuts and opens" {
+  var grid = Grid.filled_by(512, 512, cell => cell.x % 8 == 1 and cell.y % 8 == 1, 3)
+  grid.block(Area { x: 384, y: 0, height: 472 })
+  var finder = Finder.new(grid)
+  targets = List.filled_by(1_000, i => Area { x: 400 + i % 100, y: 2 * (i / 100) })
+  waypoints = copy finder.find_near(grid, at(2, 2), targets, 3, 70).route.waypoints()
+  arrival = (at(398, 19), 76_538, true, 900, 70)
+  expect outcome(edit finder, grid, at(2, 2), targets, 3, 70) == arrival
+
+  short = finder.find(grid, at(2, 2), at(2, 10), 3)
+  expect short.cost == 560 and short.waypoints() == [at(2, 2), at(2, 10)]
+
+  gap = Area { x: 384, y: 472, height: 40 }
+  grid.block(gap)
+  expect outcome(edit finder, grid, at(2, 2), targets, 3, 70)
+    == (at(381, 2), 26_530, false, 100, 1_190)
+
+  grid.open(gap)
+  expect outcome(edit finder, grid, at(2, 2), targets, 3, 70) == arrival
+  expect finder.find_near(grid, at(2, 2), targets, 3, 70).route.waypoints() == waypoints
+}
+
 test "bad targets are refused, and then a blocked start" {
   grid = Grid.parse(village, 2)
   var finder = Finder.new(grid)
@@ -173,6 +212,17 @@ test "bad targets are refused, and then a blocked start" {
   expect finder.find_near(grid, start, [
     Area { x: 0, y: far, height: 1 << 56 },
   ]) fails BadTargets.outside_map(0)
+}
+
+test "a failure says what's wrong with the targets" {
+  grid = Grid.parse("#...\n....\n....")
+  var finder = Finder.new(grid)
+  (targets, reason): (List<Area>, Str) = each(
+    ([], "the list of targets is empty"),
+    ([Area { x: 1, y: 1 }, Area { x: 2, y: 2, width: 0 }], "target 1 has no cells"),
+    ([Area { x: 3, y: 0, width: 2 }], "target 0 isn't all on the map"),
+  )
+  expect ("{finder.find_near(grid, at(1, 1), targets).distance}" catch e { "{e}" }) == reason
 }
 
 test "misuse panics, even if the targets are bad too" {

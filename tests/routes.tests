@@ -140,6 +140,16 @@ test "a start or a goal that's off the map is blocked" {
   expect finder.find(grid, Point { x: 0, y: 0 }, outside) fails :goal_blocked
 }
 
+test "a failure says at which end the unit doesn't fit" {
+  grid = Grid.parse("#...\n....\n....")
+  var finder = Finder.new(grid)
+  (start, goal, reason) = each(
+    (at(0, 0), at(1, 1), "the unit doesn't fit at its start"),
+    (at(1, 1), at(0, 0), "the unit doesn't fit at its goal"),
+  )
+  expect ("{finder.find(grid, start, goal).cost}" catch e { "{e}" }) == reason
+}
+
 fn at(x: Int, y: Int) -> Point { Point { x, y } }
 
 test "a route has a waypoint at each end and each turn" {
