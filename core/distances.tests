@@ -1,5 +1,6 @@
 import random
-import ../tests/plain_near { Target }
+import ../tests/helpers { plain_targets }
+import ../tests/plain_near
 import ./geometry { Area }
 
 test "each cell's distance is that of its nearest target, on a table that's reused" (seed: u32) {
@@ -16,8 +17,7 @@ test "each cell's distance is that of its nearest target, on a table that's reus
       }
     })
 
-    plain =
-      areas.map(area => Target { x: area.x, y: area.y, width: area.width, height: area.height })
+    plain = plain_targets(areas)
     distances.measure(width, height, Targets { areas, unit_size: size, reach: 0 })
     for y in 0..height {
       for x in 0..width {

@@ -1,7 +1,8 @@
 import random
 import ../bench/hazards { Hazard }
+import ../tests/helpers { plain_targets }
 import ../tests/plain { PlainMap }
-import ../tests/plain_near { Target }
+import ../tests/plain_near
 import ./geometry { Area }
 import ./grid { Grid }
 import ./room { room_for }
@@ -26,7 +27,7 @@ test "a search finds the cheapest way into reach of any target, if there is one"
     Area { x: rng.below(width - 2), y: rng.below(height - 1), width: 3, height: 2 }
   })
 
-  targets = areas.map(area => Target { x: area.x, y: area.y, width: 3, height: 2 })
+  targets = plain_targets(areas)
   reach = rng.below(500)
   best = plain_near.best(plain, plain.costs_from(start.x, start.y, 1), 1, targets, reach)
   if best.has_arrived and best.cost == 0 { return }  // That needs no search.

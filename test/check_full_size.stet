@@ -4,6 +4,7 @@ import bitpaths { Area, Finder, Grid, Point }
 import random
 import ../bench/worlds { Terrain }
 import ../tests/answers { compare_check }
+import ../tests/helpers { plain_copy }
 import ../tests/plain { PlainMap }
 import ../tests/plain_check { Stop }
 
@@ -21,7 +22,7 @@ fn compare_kept(terrain: Terrain) {
     grid.block(Area { x: rng.below(1_012), y: rng.below(1_012), width: 12, height: 12 })
   }
 
-  plain = PlainMap.filled_by(grid.width, grid.height, (x, y) => grid.is_blocked(Point { x, y }))
+  plain = plain_copy(grid)
   var clear = 0
   for (waypoints, size) in routes {
     clear += Int(compare_check(grid, plain, waypoints, size) is :clear(_))

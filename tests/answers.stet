@@ -1,13 +1,14 @@
 // Checks the package's answers against the plain searches.
 import bitpaths { Area, BadWaypoints, Finder, Grid, NoRoute, Point, check_route }
+import ./helpers { plain_copy, plain_targets }
 import ./plain { PlainMap }
 import ./plain_check { Stop, Verdict }
 import ./plain_jumps
-import ./plain_near { Target }
+import ./plain_near
 
 // Returns how many of the goals have a route.
 pub fn compare(edit finder: Finder, grid: Grid, start: Point, goals: [Point], size: Int) -> Int {
-  plain = PlainMap.filled_by(grid.width, grid.height, (x, y) => grid.is_blocked(Point { x, y }))
+  plain = plain_copy(grid)
   costs = plain.costs_from(start.x, start.y, size)
   var found = 0
   for goal in goals {
@@ -55,17 +56,11 @@ pub fn compare_near(
   orders: [Order],
   size: Int,
 ) -> Int {
-  plain = PlainMap.filled_by(grid.width, grid.height, (x, y) => grid.is_blocked(Point { x, y }))
+  plain = plain_copy(grid)
   costs = plain.costs_from(start.x, start.y, size)
   var arrivals = 0
   for order in orders {
-    targets = order.targets.map(area => Target {
-      x: area.x,
-      y: area.y,
-      width: area.width,
-      height: area.height,
-    })
-
+    targets = plain_targets(order.targets)
     best = plain_near.best(plain, costs, size, targets, order.reach)
     answer = finder.find_near(grid, start, order.targets, size, order.reach)
     cells = answer.route.waypoints().map(cell => (cell.x, cell.y))

@@ -5,22 +5,10 @@ import runtime
 import sim
 import tasks
 import ./answers { compare_check }
+import ./helpers { any_cell, at, plain_copy, village, village_door }
 import ./plain { PlainMap }
 
-const village = """
-  ......#.....
-  ......#.....
-  ..##..#..##.
-  ..##.....##.
-  ......#.....
-  ......#.....
-  ......#.....
-  """
-
-const door = Area { x: 6, y: 3 }
 const route_a: List<Point> = [at(0, 6), at(2, 4), at(4, 4), at(5, 3), at(8, 3)]
-
-fn at(x: Int, y: Int) -> Point { Point { x, y } }
 
 fn clear_to(x: Int, y: Int, cost: Int) -> Progress {
   Progress { is_clear: true, end: at(x, y), cost }
@@ -40,10 +28,10 @@ test "a route stays clear after an edit somewhere else" {
 
 test "a unit stops short of a shut door or a blocked goal" {
   var grid = Grid.parse(village, 2)
-  grid.block(door)
+  grid.block(village_door)
   expect check_route(grid, route_a) == stops_at(5, 3, 437)
 
-  grid.open(door)
+  grid.open(village_door)
   expect check_route(grid, route_a) == clear_to(8, 3, 647)
 
   grid.block(Area { x: 8, y: 3 })
@@ -53,7 +41,7 @@ test "a unit stops short of a shut door or a blocked goal" {
 test "it stops at the first thing in its way, which may leave it at its start" {
   var grid = Grid.parse(village, 2)
   grid.block(Area { x: 2, y: 4 })
-  grid.block(door)
+  grid.block(village_door)
   expect check_route(grid, route_a) == stops_at(1, 5, 99)
 
   grid.block(Area { x: 1, y: 5 })
@@ -150,10 +138,6 @@ test "too wide a unit panics, even if its waypoints are bad too" {
   expect stop.kind == "Panic"
 }
 
-fn plain_copy(grid: Grid) -> PlainMap {
-  PlainMap.filled_by(grid.width, grid.height, (x, y) => grid.is_blocked(Point { x, y }))
-}
-
 test "every pair of waypoints in and around every map of nine cells" {
   points = List.filled_by(25, i => at(i % 5 - 1, i / 5 - 1))
   (size, expected) = each((1, 6_672), (2, 196))  // The clear routes, counted by hand.
@@ -169,10 +153,6 @@ test "every pair of waypoints in and around every map of nine cells" {
   }
 
   expect clear == expected
-}
-
-fn any_cell(edit rng: random.Rng, grid: Grid) -> Point {
-  at(rng.below(grid.width), rng.below(grid.height))
 }
 
 // Legs of any length and direction. Most end on the map, and a few are out of line.

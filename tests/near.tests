@@ -5,6 +5,7 @@ import runtime
 import sim
 import tasks
 import ./answers { Order, compare_near }
+import ./helpers { Outcome, any_cell, arrives, at, falls_short, village, village_door }
 import ./plain { PlainMap }
 import ./plain_near { Best, Target }
 
@@ -17,24 +18,8 @@ test "the plain version stops in reach, or else as near as it can get" {
     == Best { cost: 140, has_arrived: false, ends: [(2, 0)] }
 }
 
-const village = """
-  ......#.....
-  ......#.....
-  ..##..#..##.
-  ..##.....##.
-  ......#.....
-  ......#.....
-  ......#.....
-  """
-
 const west = Area { x: 2, y: 2, width: 2, height: 2 }
 const east = Area { x: 9, y: 2, width: 2, height: 2 }
-const door = Area { x: 6, y: 3 }
-
-fn at(x: Int, y: Int) -> Point { Point { x, y } }
-
-// Where the route ends, its cost, whether it has arrived, the nearest target and its distance.
-type Outcome = (Point, Int, Bool, Int, Int)
 
 fn outcome(
   edit finder: Finder,
@@ -44,49 +29,58 @@ fn outcome(
   size: Int = 1,
   reach: Int = 0,
 ) -> Outcome {
-  answer = finder.find_near(grid, start, targets, size, reach)
-  end = answer.route.waypoints().last() else panic("a route has no waypoints")
-  (end, answer.route.cost, answer.has_arrived, answer.target, answer.distance)
+  Outcome.of(finder.find_near(grid, start, targets, size, reach))
 }
 
 test "a unit stops beside a building, and has arrived if that's in reach" {
   grid = Grid.parse(village, 2)
   var finder = Finder.new(grid)
-  expect outcome(edit finder, grid, at(0, 6), [west], reach: 70) == (at(2, 4), 198, true, 0, 70)
-  expect outcome(edit finder, grid, at(0, 6), [west]) == (at(2, 4), 198, false, 0, 70)
+  expect outcome(edit finder, grid, at(0, 6), [west], reach: 70)
+    == arrives(at(2, 4), cost: 198, distance: 70)
+  expect outcome(edit finder, grid, at(0, 6), [west])
+    == falls_short(at(2, 4), cost: 198, distance: 70)
 }
 
 test "a longer reach stops it sooner, or at its start" {
   grid = Grid.parse(village, 2)
   var finder = Finder.new(grid)
-  expect outcome(edit finder, grid, at(0, 6), [west], reach: 99) == (at(1, 4), 169, true, 0, 99)
-  expect outcome(edit finder, grid, at(0, 6), [west], reach: 210) == (at(0, 5), 70, true, 0, 198)
+  expect outcome(edit finder, grid, at(0, 6), [west], reach: 99)
+    == arrives(at(1, 4), cost: 169, distance: 99)
+  expect outcome(edit finder, grid, at(0, 6), [west], reach: 210)
+    == arrives(at(0, 5), cost: 70, distance: 198)
 
   reach = each(268, 1_000, Int.max_value())
-  expect outcome(edit finder, grid, at(0, 6), [west], reach: reach) == (at(0, 6), 0, true, 0, 268)
+  expect outcome(edit finder, grid, at(0, 6), [west], reach: reach)
+    == arrives(at(0, 6), cost: 0, distance: 268)
   expect finder.find_near(grid, at(0, 6), [west], reach: reach).route.waypoints() == [at(0, 6)]
 }
 
 test "a unit waits at a shut door, and goes through once it's open" {
   var grid = Grid.parse(village, 2)
   var finder = Finder.new(grid)
-  expect outcome(edit finder, grid, at(0, 6), [east], reach: 70) == (at(8, 3), 647, true, 0, 70)
+  expect outcome(edit finder, grid, at(0, 6), [east], reach: 70)
+    == arrives(at(8, 3), cost: 647, distance: 70)
 
-  grid.block(door)
-  expect outcome(edit finder, grid, at(0, 6), [east], reach: 70) == (at(5, 3), 437, false, 0, 280)
-  expect outcome(edit finder, grid, at(0, 6), [east], reach: 280) == (at(5, 3), 437, true, 0, 280)
+  grid.block(village_door)
+  expect outcome(edit finder, grid, at(0, 6), [east], reach: 70)
+    == falls_short(at(5, 3), cost: 437, distance: 280)
+  expect outcome(edit finder, grid, at(0, 6), [east], reach: 280)
+    == arrives(at(5, 3), cost: 437, distance: 280)
 
-  grid.open(door)
-  expect outcome(edit finder, grid, at(0, 6), [east], reach: 70) == (at(8, 3), 647, true, 0, 70)
+  grid.open(village_door)
+  expect outcome(edit finder, grid, at(0, 6), [east], reach: 70)
+    == arrives(at(8, 3), cost: 647, distance: 70)
 }
 
 test "a wide unit stops at a narrow door, and is measured from its nearest cell" {
   grid = Grid.parse(village, 2)
   var finder = Finder.new(grid)
-  expect outcome(edit finder, grid, at(0, 5), [east], 2, 70) == (at(4, 3), 379, false, 0, 280)
-  expect outcome(edit finder, grid, at(0, 0), [Area { x: 5, y: 0 }]) == (at(5, 0), 350, true, 0, 0)
+  expect outcome(edit finder, grid, at(0, 5), [east], 2, 70)
+    == falls_short(at(4, 3), cost: 379, distance: 280)
+  expect outcome(edit finder, grid, at(0, 0), [Area { x: 5, y: 0 }])
+    == arrives(at(5, 0), cost: 350, distance: 0)
   expect outcome(edit finder, grid, at(0, 0), [Area { x: 5, y: 0 }], 2)
-    == (at(4, 0), 280, true, 0, 0)
+    == arrives(at(4, 0), cost: 280, distance: 0)
 }
 
 test "the shortest walk wins, and the first of the targets that tie is named" {
@@ -94,14 +88,15 @@ test "the shortest walk wins, and the first of the targets that tie is named" {
   var finder = Finder.new(grid)
   beyond = Area { x: 7, y: 0 }
   expect outcome(edit finder, grid, at(5, 0), [beyond, Area { x: 0, y: 0 }])
-    == (at(0, 0), 350, true, 1, 0)
+    == arrives(at(0, 0), cost: 350, distance: 0, target: 1)
 
   tied = [beyond, Area { x: 1, y: 0 }, Area { x: 0, y: 0, width: 2 }]
-  expect outcome(edit finder, grid, at(5, 0), tied) == (at(1, 0), 280, true, 1, 0)
+  expect outcome(edit finder, grid, at(5, 0), tied)
+    == arrives(at(1, 0), cost: 280, distance: 0, target: 1)
 
-  grid.block(door)
+  grid.block(village_door)
   expect outcome(edit finder, grid, at(5, 0), [beyond, Area { x: 0, y: 6 }])
-    == (at(0, 6), 647, true, 1, 0)
+    == arrives(at(0, 6), cost: 647, distance: 0, target: 1)
 }
 
 test "on open ground, every reach gets the cheapest way into it" {
@@ -132,7 +127,7 @@ test "a unit overlaps the last of several buildings, if one position in it is op
   buildings = [Area { x: 3, y: 2, width: 4, height: 4 }, Area { x: 60, y: 2, width: 70, height: 4 }]
   for building in buildings { grid.block(building) }
   size = each(1, 2)
-  expect outcome(edit finder, grid, at(0, 0), buildings, size).2 == false
+  expect not outcome(edit finder, grid, at(0, 0), buildings, size).has_arrived
 
   grid.open(Area {
     x: each(61, 63, 64, 128, 130) - size,
@@ -158,7 +153,7 @@ test "a unit that's wider than a word is stopped, by every call, once its gap is
   expect check_route(grid, kept, 70) == Progress { is_clear: false, end: at(80, 60), cost: 7_340 }
   expect finder.find(grid, at(0, 0), at(230, 0), 70) fails :unreachable
   expect outcome(edit finder, grid, at(0, 0), [Area { x: 299, y: 0 }], 70)
-    == (at(80, 0), 5_600, false, 0, 10_500)
+    == falls_short(at(80, 0), cost: 5_600, distance: 10_500)
 }
 
 // These requests spend their allowance, so each finds the last one's chart in the finder.
@@ -168,7 +163,7 @@ test "one finder goes round a wall to a long list, and is right again as the gap
   var finder = Finder.new(grid)
   targets = List.filled_by(1_000, i => Area { x: 400 + i % 100, y: 2 * (i / 100) })
   waypoints = copy finder.find_near(grid, at(2, 2), targets, 3, 70).route.waypoints()
-  arrival = (at(398, 19), 76_538, true, 900, 70)
+  arrival = arrives(at(398, 19), cost: 76_538, distance: 70, target: 900)
   expect outcome(edit finder, grid, at(2, 2), targets, 3, 70) == arrival
 
   short = finder.find(grid, at(2, 2), at(2, 10), 3)
@@ -177,7 +172,7 @@ test "one finder goes round a wall to a long list, and is right again as the gap
   gap = Area { x: 384, y: 472, height: 40 }
   grid.block(gap)
   expect outcome(edit finder, grid, at(2, 2), targets, 3, 70)
-    == (at(381, 2), 26_530, false, 100, 1_190)
+    == falls_short(at(381, 2), cost: 26_530, distance: 1_190, target: 100)
 
   grid.open(gap)
   expect outcome(edit finder, grid, at(2, 2), targets, 3, 70) == arrival
@@ -288,7 +283,7 @@ test "one finder gives the plain answers on random maps, between edits and other
     grid.open(Area { x: start.x, y: start.y, width: size, height: size })
     orders = List.filled_by(3, _ => any_order(edit rng, grid))
     _ = compare_near(edit finder, grid, start, orders, size)
-    _ = answers.compare(edit finder, grid, start, [at(rng.below(width), rng.below(height))], size)
+    _ = answers.compare(edit finder, grid, start, [any_cell(edit rng, grid)], size)
   }
 }
 
@@ -301,7 +296,7 @@ fn whole_answer(edit finder: Finder, grid: Grid, start: Point, order: Order) -> 
 test "used finders on several threads break ties as a new one does" {
   var rng = random.new(5)
   grid = Grid.filled_by(50, 50, cell => cell.x == 30 or (cell.x * 7 + cell.y * cell.y) % 13 == 0)
-  requests = List.filled_by(200, _ => (at(rng.below(50), rng.below(50)), any_order(edit rng, grid)))
+  requests = List.filled_by(200, _ => (any_cell(edit rng, grid), any_order(edit rng, grid)))
 
   var finders = List.filled_by(4, _ => Finder.new(grid))
   var found = List.filled(200, Text())
@@ -327,8 +322,7 @@ test "ties are broken as they always have been" {
     grid = any_map(edit rng, 60, 60)
     var finder = Finder.new(grid)
     for _ in 0..20 {
-      answer =
-        whole_answer(edit finder, grid, at(rng.below(60), rng.below(60)), any_order(edit rng, grid))
+      answer = whole_answer(edit finder, grid, any_cell(edit rng, grid), any_order(edit rng, grid))
       for byte in answer.bytes { checksum = checksum *% 31 +% Int(byte) }
     }
   }

@@ -4,12 +4,9 @@ import random
 import runtime
 import sim
 import tasks
+import ./helpers { any_cell, at, plain_copy }
 import ./plain { PlainMap }
 import ./plain_jumps
-
-fn plain_copy(grid: Grid) -> PlainMap {
-  PlainMap.filled_by(grid.width, grid.height, (x, y) => grid.is_blocked(Point { x, y }))
-}
 
 // Compares the route to each goal with what the plain search finds, and walks it.
 fn expect_plain_answers(
@@ -54,10 +51,6 @@ test "every route on every map of twelve cells" {
       expect_plain_answers(edit finder, grid, plain, start, cells, 1)
     }
   }
-}
-
-fn any_cell(edit rng: random.Rng, grid: Grid) -> Point {
-  Point { x: rng.below(grid.width), y: rng.below(grid.height) }
 }
 
 // A pillar, or a wall that runs across or down.
@@ -149,8 +142,6 @@ test "a failure says at which end the unit doesn't fit" {
   )
   expect ("{finder.find(grid, start, goal).cost}" catch e { "{e}" }) == reason
 }
-
-fn at(x: Int, y: Int) -> Point { Point { x, y } }
 
 test "a route has a waypoint at each end and each turn" {
   grid = Grid.new(200, 9)

@@ -3,9 +3,8 @@
 import bitpaths { Area, Finder, Grid, Point, Route }
 import random
 import ../../bench/hazards
+import ../../tests/helpers { Outcome, arrives, at, falls_short }
 import ./pace { Pace }
-
-fn at(x: Int, y: Int) -> Point { Point { x, y } }
 
 fn checksum(route: Route) -> Int {
   var sum = 0
@@ -37,10 +36,7 @@ fn go_round_a_wall(edit pace: Pace) {
   }
 }
 
-// Where the route ends, its cost, whether it has arrived, the nearest target, its distance and the
-// checksum.
-type Outcome = (Point, Int, Bool, Int, Int, Int)
-
+// Returns the outcome, and the checksum of its route.
 fn go_near(
   edit pace: Pace,
   name: Str,
@@ -48,22 +44,14 @@ fn go_near(
   start: Point,
   targets: [Area],
   reach: Int,
-) -> Outcome {
-  var finder = Finder.new(grid), outcome: Outcome = (start, 0, false, 0, 0, 0)
+) -> (Outcome, Int) {
+  var finder = Finder.new(grid), found: (Outcome, Int)? = none
   pace.time(name, grid, targets.size, () => {
     answer = finder.find_near(grid, start, targets, reach: reach)
-    end = answer.route.waypoints().last() else panic("a route has no waypoints")
-    outcome = (
-      end,
-      answer.route.cost,
-      answer.has_arrived,
-      answer.target,
-      answer.distance,
-      checksum(answer.route),
-    )
+    found = (Outcome.of(answer), checksum(answer.route))
   })
 
-  outcome
+  found else panic("the request wasn't made")
 }
 
 fn click_on_a_wall(edit pace: Pace) {
@@ -71,14 +59,15 @@ fn click_on_a_wall(edit pace: Pace) {
   for reach in [0, 70] {
     name = "a click on a winding corridor's wall, with a reach of {reach}"
     found = go_near(edit pace, name, grid, at(0, 0), [Area { x: 1_014, y: 1_013 }], reach)
-    confirm(found, (at(1_014, 1_012), 25_637_563, reach == 70, 0, 70, 326_068))
+    outcome = arrives(at(1_014, 1_012), cost: 25_637_563, distance: 70)
+    confirm(found, (Outcome { ..outcome, has_arrived: reach == 70 }, 326_068))
   }
 
   var rng = random.new(1)
   maze = hazards.narrow_maze(2_049, 2_049, edit rng)
   found =
     go_near(edit pace, "a click on a maze's wall", maze, at(1, 1), [Area { x: 2_046, y: 2_046 }], 0)
-  confirm(found, (at(2_047, 2_046), 20_106_170, false, 0, 70, 48_086))
+  confirm(found, (falls_short(at(2_047, 2_046), cost: 20_106_170, distance: 70), 48_086))
 }
 
 fn go_to_a_list_that_is_cut_off(edit pace: Pace) {
@@ -87,7 +76,7 @@ fn go_to_a_list_that_is_cut_off(edit pace: Pace) {
   for (count, spacing) in [(50, 20), (1_000, 1)] {
     targets = List.filled_by(count, i => Area { x: 10 + i * spacing, y: 1_015 - i * spacing })
     found = go_near(edit pace, "{count} targets that are cut off", grid, at(0, 0), targets, 0)
-    confirm(found, (at(8, 1_014), 12_720_350, false, 0, 169, 583_636))
+    confirm(found, (falls_short(at(8, 1_014), cost: 12_720_350, distance: 169), 583_636))
   }
 }
 
@@ -100,7 +89,7 @@ fn go_round_to_a_long_list(edit pace: Pace) {
   hazards.add_wall(edit grid, 700, 24)
   targets = List.filled_by(20_000, i => Area { x: 720 + i % 100 * 3, y: i / 100 * 2 })
   found = go_near(edit pace, "20,000 targets beyond a wall", grid, at(650, 100), targets, 70)
-  confirm(found, (at(723, 399), 107_484, true, 19_901, 70, 653_063))
+  confirm(found, (arrives(at(723, 399), cost: 107_484, distance: 70, target: 19_901), 653_063))
 }
 
 fn main() -> u8 {
