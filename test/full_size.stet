@@ -3,6 +3,7 @@ import bitpaths { Area, Finder, Grid, Point }
 import random
 import ../bench/worlds { Terrain }
 import ../tests/answers { compare }
+import ../tests/helpers { plain_copy }
 
 // Each size of unit gets a frame of 500 routes, and the map changes between frames.
 fn compare_frames(terrain: Terrain) {
@@ -19,7 +20,8 @@ fn compare_frames(terrain: Terrain) {
 
     // The plain search is slow, so many goals share a start. A start may be in a sealed room.
     for group in requests.chunks(250) {
-      found += compare(edit finder, grid, group[0].start, group.map(each => each.goal), size)
+      goals = group.map(each => each.goal)
+      found += compare(edit finder, grid, plain_copy(grid), group[0].start, goals, size)
     }
   }
 
@@ -39,7 +41,9 @@ fn compare_longest(width: Int, height: Int) {
   ends = [Point { x: 0, y: 0 }, Point { x: width - 1, y: height - 1 }]
   for grid in [open, slalom] {
     for start in ends {
-      if compare(edit finder, grid, start, ends, 1) != 2 { panic("an end wasn't reached") }
+      if compare(edit finder, grid, plain_copy(grid), start, ends, 1) != 2 {
+        panic("an end wasn't reached")
+      }
     }
   }
 }

@@ -3,6 +3,7 @@ import bitpaths { Finder }
 import ../bench/game { Game }
 import ../bench/worlds { Terrain }
 import ../tests/answers { compare }
+import ../tests/helpers { plain_copy }
 
 // Checks a frame in which the district's gate is open, and the next, in which it's shut again.
 fn compare_game(terrain: Terrain) {
@@ -16,7 +17,8 @@ fn compare_game(terrain: Terrain) {
     if frame < 7 { continue }
     requests = world.requests()
     goals = List.filled_by(20, i => requests[25 * i].goal)
-    _ = compare(edit finder, world.grid, requests[frame].start, goals, requests[frame].unit_size)
+    (start, size) = (requests[frame].start, requests[frame].unit_size)
+    _ = compare(edit finder, world.grid, plain_copy(world.grid), start, goals, size)
   }
 }
 

@@ -6,16 +6,25 @@ import ./plain_check { Stop, Verdict }
 import ./plain_jumps
 import ./plain_near
 
-// Returns how many of the goals have a route.
-pub fn compare(edit finder: Finder, grid: Grid, start: Point, goals: [Point], size: Int) -> Int {
-  plain = plain_copy(grid)
+// Returns how many of the goals have a route. `plain` has to be the same map as `grid`.
+pub fn compare(
+  edit finder: Finder,
+  grid: Grid,
+  plain: PlainMap,
+  start: Point,
+  goals: [Point],
+  size: Int,
+) -> Int {
   costs = plain.costs_from(start.x, start.y, size)
   var found = 0
   for goal in goals {
     expected = costs[goal.y * grid.width + goal.x]
     request = "size {size} from {start} to {goal}"
     route = finder.find(grid, start, goal, size) catch e {
-      if expected is not none { panic("{request}: {e}") }
+      if expected is not none or e != plain_failure(plain, start, goal, size) {
+        panic("{request}: {e}")
+      }
+
       continue
     }
 
@@ -44,6 +53,12 @@ pub fn compare(edit finder: Finder, grid: Grid, start: Point, goals: [Point], si
   }
 
   found
+}
+
+// The reason to give, if there's no route.
+fn plain_failure(plain: PlainMap, start: Point, goal: Point, size: Int) -> NoRoute {
+  if not plain.fits(start.x, start.y, size) { return :start_blocked }
+  if plain.fits(goal.x, goal.y, size) { :unreachable } else { :goal_blocked }
 }
 
 pub data Order { targets: List<Area>, reach: Int }

@@ -4,8 +4,8 @@ import random
 import runtime
 import sim
 import tasks
-import ./answers { Order, compare_near }
-import ./helpers { Outcome, any_cell, arrives, at, falls_short, village, village_door }
+import ./answers { Order, compare, compare_near }
+import ./helpers { Outcome, any_cell, arrives, at, falls_short, plain_copy, village, village_door }
 import ./plain { PlainMap }
 import ./plain_near { Best, Target }
 
@@ -283,7 +283,7 @@ test "one finder gives the plain answers on random maps, between edits and other
     grid.open(Area { x: start.x, y: start.y, width: size, height: size })
     orders = List.filled_by(3, _ => any_order(edit rng, grid))
     _ = compare_near(edit finder, grid, start, orders, size)
-    _ = answers.compare(edit finder, grid, start, [any_cell(edit rng, grid)], size)
+    _ = compare(edit finder, grid, plain_copy(grid), start, [any_cell(edit rng, grid)], size)
   }
 }
 

@@ -1,40 +1,13 @@
-import bitpaths { Area, Finder, Grid, Point, Progress, check_route }
+import bitpaths { Area, Finder, Grid, Point }
 import parallel
 import random
 import runtime
 import sim
 import tasks
+import ./answers { compare }
 import ./helpers { any_cell, at, plain_copy }
 import ./plain { PlainMap }
 import ./plain_jumps
-
-// Compares the route to each goal with what the plain search finds, and walks it.
-fn expect_plain_answers(
-  edit finder: Finder,
-  grid: Grid,
-  plain: PlainMap,
-  start: Point,
-  goals: [Point],
-  size: Int,
-) {
-  costs = plain.costs_from(start.x, start.y, size)
-  for goal in goals {
-    if not plain.fits(start.x, start.y, size) {
-      expect finder.find(grid, start, goal, size) fails :start_blocked
-    } else if not plain.fits(goal.x, goal.y, size) {
-      expect finder.find(grid, start, goal, size) fails :goal_blocked
-    } else if costs[goal.y * grid.width + goal.x] is some(cost) {
-      route = finder.find(grid, start, goal, size)
-      expect route.cost == cost
-      expect route.waypoints().first() == start and route.waypoints().last() == goal
-      expect plain.walk(route.waypoints().map(cell => (cell.x, cell.y)), size) == cost
-      expect check_route(grid, route.waypoints(), size)
-        == Progress { is_clear: true, end: goal, cost }
-    } else {
-      expect finder.find(grid, start, goal, size) fails :unreachable
-    }
-  }
-}
 
 fn all_cells(grid: Grid) -> List<Point> {
   List.filled_by(grid.width * grid.height, i => Point { x: i % grid.width, y: i / grid.width })
@@ -48,7 +21,7 @@ test "every route on every map of twelve cells" {
     plain = plain_copy(grid)
     cells = all_cells(grid).filter(cell => not grid.is_blocked(cell))
     for start in cells {
-      expect_plain_answers(edit finder, grid, plain, start, cells, 1)
+      expect compare(edit finder, grid, plain, start, cells, 1) > 0
     }
   }
 }
@@ -70,7 +43,7 @@ test "one finder gives the plain answers for every size, as an open map fills up
   (width, height) = each((24, 24), (64, 20), (20, 64), (140, 12), (12, 140), (70, 70))
   var rng = random.new(width * 1_000 + height)
   var grid = Grid.new(width, height, 3), plain = PlainMap.new(width, height)
-  var finder = Finder.new(grid)
+  var finder = Finder.new(grid), found = 0
   for _ in 0..20 {
     for _ in 0..width * height / 150 {
       area = any_obstacle(edit rng, grid)
@@ -81,9 +54,11 @@ test "one finder gives the plain answers for every size, as an open map fills up
 
     for size in 1..=3 {
       goals = List.filled_by(60, _ => any_cell(edit rng, grid))
-      expect_plain_answers(edit finder, grid, plain, any_cell(edit rng, grid), goals, size)
+      found += compare(edit finder, grid, plain, any_cell(edit rng, grid), goals, size)
     }
   }
+
+  expect found > 500
 }
 
 fn expect_plain_waypoints(edit rng: random.Rng, width: Int, height: Int, obstacles: Int) {
@@ -159,7 +134,7 @@ test "a route along a map that's thinner than a sweep, and longer than a word of
   grid.block(Area { x: 2_000, y: 1 })
   grid.block(Area { x: 4_100, y: 0 })
   var finder = Finder.new(grid)
-  expect_plain_answers(edit finder, grid, plain_copy(grid), at(4_110, 0), [at(0, 1)], 1)
+  expect compare(edit finder, grid, plain_copy(grid), at(4_110, 0), [at(0, 1)], 1) == 1
 }
 
 test "a unit goes round a corner, and can't slip between two" {
@@ -190,7 +165,8 @@ test "a finder also works on a smaller map" {
   grid = Grid.parse(each("...\n.#.\n...", ".#...\n...#."))
   cells = all_cells(grid)
   for start in cells {
-    expect_plain_answers(edit finder, grid, plain_copy(grid), start, cells, 1)
+    expect compare(edit finder, grid, plain_copy(grid), start, cells, 1)
+      == if grid.is_blocked(start) { 0 } else { 8 }
   }
 }
 
@@ -227,7 +203,7 @@ test "finders of one size can swap routes" {
   grid = Grid.parse(zigzag)
   var finder = Finder.new(grid), twin = Finder.new(grid)
   swap_routes(edit finder, edit twin)
-  expect_plain_answers(edit finder, grid, plain_copy(grid), at(0, 0), all_cells(grid), 1)
+  expect compare(edit finder, grid, plain_copy(grid), at(0, 0), all_cells(grid), 1) == 11
 }
 
 test "the plain walk refuses a cut corner, a narrow gap, a crooked leg and a needless waypoint" {
@@ -252,7 +228,7 @@ test "a room in a forest of pillars can be reached exactly when its door is open
     if is_shut { grid.block(door) } else { grid.open(door) }
     plain = plain_copy(grid)
     for start in cells {
-      expect_plain_answers(edit finder, grid, plain, start, cells, 1)
+      expect (compare(edit finder, grid, plain, start, cells, 1) < cells.size) == is_shut
     }
   }
 }
