@@ -4,9 +4,9 @@ import ./bounds { Distance }
 import ./distances { Distances }
 import ./geometry { Place, Point, Side }
 import ./goal { Goal, Zone }
-import ./jumps { has_wall_ended, is_straight, run_end, stops_run }
 import ./layer { Layer }
-import ./paths { is_open, open_place_is_on_map }
+import ./proofs/jumps { has_wall_ended, is_straight, run_end, stops_run }
+import ./proofs/paths { is_open, open_place_is_on_map }
 import ./table { Table }
 import ./targets { Targets }
 

@@ -4,7 +4,7 @@ import ./finder { NoRoute, check_unit_size }
 import ./geometry { Point, Side, estimate, max_side }
 import ./grid { Grid, layer_shows_room }
 import ./layer { Layer, columns_have_the_same_walls }
-import ./paths {
+import ./proofs/paths {
   can_go, going_goes_on, going_passes, is_open, open_place_is_on_map, stops_after, stops_at,
 }
 import ./rules { are_good_waypoints, is_cut_short, is_in_line, is_walk, walk_cost, walk_goes_on }

@@ -7,8 +7,8 @@ import ./fan { Ray, lanes, ray_steps_go }
 import ./geometry { Place, Point, Step, bend_between }
 import ./layer { Layer, columns_have_the_same_walls }
 import ./lines { Lines }
-import ./paths {
-  can_go, can_step, going_goes_on, going_is_a_leg, is_leg, is_open, is_way, leg_goes_both_ways,
+import ./proofs/paths {
+  can_go, can_step, going_goes_on, is_leg, is_open, is_way, leg_goes_both_ways,
   open_place_is_on_map,
 }
 

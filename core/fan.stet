@@ -7,7 +7,7 @@ import ./allowance { Allowance, window_work }
 import ./geometry { Coordinate, Place, Step, is_past, moved }
 import ./layer { Layer }
 import ./lines { Lines, quiet_wall_is_edge }
-import ./paths { can_go, can_step }
+import ./proofs/paths { can_go }
 
 part proofs/fan
 

@@ -1,15 +1,15 @@
 // Answers one request for a route at a time, in memory that it has set aside beforehand.
 import ./allowance { Allowance }
 import ./bounds { Bounds, Distance, max_distance }
-import ./cheapest { Budget, Trip, hopeless_trip_fails }
 import ./direct
 import ./geometry { Area, Place, Point, Side, bend_between, estimate, open_cost }
 import ./goal { Zone }
 import ./grid { Grid, layer_shows_room }
 import ./layer { Layer }
 import ./nodes { expanded_node_is_known }
-import ./paths {
-  can_reach, estimate_is_a_lower_bound, open_place_is_on_map, is_open, is_way, more_budget_reaches,
+import ./proofs/cheapest { Budget, Trip, hopeless_trip_fails }
+import ./proofs/paths {
+  can_reach, estimate_is_a_lower_bound, is_open, is_way, more_budget_reaches, open_place_is_on_map,
 }
 import ./room { direct_way_fits, direct_waypoints, room_for }
 import ./route { Route, leads, leg_extends_path }

@@ -1,15 +1,13 @@
 // Finds out how near a unit can get to its targets, by visiting every position that it can walk to.
 // It only takes straight steps, since a diagonal step needs room for those too.
-import ./bounds { Distance, max_distance }
-import ./cheapest { Budget }
+import ./bounds { Distance }
 import ./distances { Distances }
-import ./geometry { Cell, Place, Point, Side, place_of, point_at, x_of, y_of }
-import ./jumps { is_straight }
+import ./geometry { Cell, Place, Point, Side, place_of, point_at }
 import ./layer { Layer }
 import ./nodes { cells_fit_the_map }
-import ./paths {
-  can_reach, can_step, is_direction, is_open, open_place_is_on_map, step_cost, step_reaches,
-}
+import ./proofs/cheapest { Budget }
+import ./proofs/jumps { is_straight }
+import ./proofs/paths { can_reach, can_step, is_direction, is_open, step_cost, step_reaches }
 import ./scout { Visit }
 import ./table { Table }
 import ./targets { Vicinity }

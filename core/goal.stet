@@ -4,7 +4,7 @@ import ./geometry {
   Cell, Place, diagonal_cost, estimate, open_cost, place_of, straight_cost, x_of, y_of,
 }
 import ./layer { Layer }
-import ./paths { is_open }
+import ./proofs/paths { is_open }
 import ./targets { Targets, Vicinity, least_distance }
 
 pub type Goal = at(Cell) | near(Targets)

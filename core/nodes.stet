@@ -2,14 +2,16 @@
 //
 // A node's priority is the cost of that way, plus an estimate of the rest. It's reached from its
 // parent by some diagonal steps and then some straight ones.
-import ./cheapest { Costs, Trip, expanded_stays, goal_is_beyond_the_limit, has_cost, have_fallen }
 import ./fan { Turns }
 import ./geometry { Cell, Place, Side, bend_between, open_cost, place_of, point_at, x_of, y_of }
 import ./goal { Goal, Zone, estimate_is_consistent }
 import ./layer { Layer }
 import ./pages { Pages }
-import ./paths { can_reach, is_open, is_way, leg_goes_both_ways, open_place_is_on_map }
-import ./queue { Queue, none_is_below_lowest }
+import ./proofs/cheapest {
+  Costs, Trip, expanded_stays, goal_is_beyond_the_limit, has_cost, have_fallen,
+}
+import ./proofs/paths { can_reach, is_open, is_way, leg_goes_both_ways, open_place_is_on_map }
+import ./queue { Queue }
 import ./room { room_for, way_back_fits }
 import ./route { Route, extended, leads, leg_extends_path, path_goes_both_ways }
 

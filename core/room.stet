@@ -4,9 +4,9 @@
 // step would join any two of them.
 import ./geometry { Place, Point, Side, open_cost }
 import ./layer { Layer }
-import ./paths {
+import ./proofs/paths {
   can_reach, is_leg, is_open, is_path, leg_goes_both_ways, leg_reaches, more_budget_reaches,
-  open_place_is_on_map, path_cost, step_reaches,
+  path_cost, step_reaches,
 }
 
 part proofs/room

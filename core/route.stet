@@ -1,9 +1,7 @@
 // The answer to a search, in a buffer that each search reuses.
 import ./geometry { Place, Point, open_cost }
 import ./layer { Layer }
-import ./paths {
-  can_go, going_goes_on, going_is_a_leg, is_leg, is_path, leg_goes_both_ways, path_cost,
-}
+import ./proofs/paths { going_goes_on, is_leg, is_path, leg_goes_both_ways, path_cost }
 
 part proofs/route
 

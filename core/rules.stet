@@ -4,7 +4,7 @@
 // They're written from the spec's words, and mustn't use any of the code that finds a route.
 import ./geometry { Area, Place, Point, Side, open_cost }
 import ./grid { Grid, layer_shows_room }
-import ./paths { can_go, can_reach, can_step, going_reaches, is_leg, is_path, path_cost, stops_at }
+import ./proofs/paths { can_reach, can_step, going_reaches, is_leg, is_path, path_cost, stops_at }
 
 part proofs/rules
 

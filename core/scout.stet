@@ -10,13 +10,11 @@
 // It only takes straight steps, since a diagonal step needs room for those too.
 import ./allowance { Allowance, corner_work, word_work }
 import ./bounds { Bounds }
-import ./cheapest { Budget }
 import ./geometry { Place, Point, moved }
-import ./layer { Layer, columns_have_the_same_walls }
+import ./layer { Layer }
 import ./lines { Lines }
-import ./paths {
-  can_go, can_reach, can_step, going_reaches, is_direction, is_open, step_cost, step_reaches,
-}
+import ./proofs/cheapest { Budget }
+import ./proofs/paths { can_reach, can_step, is_direction, is_open, step_cost }
 
 part proofs/scout
 

@@ -8,10 +8,6 @@ import cpu/simd512
 import ./allowance { Allowance, sweep_work }
 import ./bounds { Distance }
 import ./chart { Chart, is_past_wall_end }
-import ./cheapest {
-  Costs, Trip, enough_turns_miss_none, falls_add_up, followed_stays, has_cost, have_fallen,
-  leads_to, swept_stays,
-}
 import ./fan { Ray, Turns, from_column, lanes, turns_of }
 import ./flood { Flood, Nearest }
 import ./geometry {
@@ -19,14 +15,17 @@ import ./geometry {
   straight_cost, x_of, y_of,
 }
 import ./goal { Goal, Zone }
-import ./jumps { are_enough, has_wall_ended, is_diagonal, is_straight, run_end, run_is_clear }
 import ./layer { Layer }
 import ./nodes { Nodes, expanded_node_is_known, is_offer, start_node }
-import ./paths {
-  can_go, can_step, going_goes_on, going_is_a_leg, going_reaches, is_open, is_way,
-  open_place_is_on_map,
+import ./proofs/cheapest {
+  Costs, Trip, enough_turns_miss_none, falls_add_up, followed_stays, has_cost, have_fallen,
+  leads_to, swept_stays,
 }
-import ./sweep { Cost, Jumps, Swept, ends_at, jump_dx, jump_dy, max_detour }
+import ./proofs/jumps { are_enough, has_wall_ended, is_diagonal, is_straight, run_is_clear }
+import ./proofs/paths {
+  can_go, can_step, going_goes_on, going_is_a_leg, going_reaches, is_open, open_place_is_on_map,
+}
+import ./sweep { Cost, Jumps, Swept, jump_dx, jump_dy, max_detour }
 import ./table { Table }
 import ./targets { Targets }
 

@@ -2,11 +2,11 @@
 // the scouts spend the request's allowance, a flood finds out instead.
 import ./allowance { Allowance, word_work }
 import ./bounds { max_distance }
-import ./cheapest { Budget }
 import ./flood { Nearest }
 import ./geometry { Area, Place, Point, straight_cost }
 import ./layer { Layer }
-import ./paths { can_reach, is_open, open_place_is_on_map }
+import ./proofs/cheapest { Budget }
+import ./proofs/paths { can_reach, is_open, open_place_is_on_map }
 import ./scout { Scout, Visit }
 import ./search { Search }
 import ./targets { Targets, distance_to, least_distance }

@@ -10,10 +10,10 @@ import ./fan {
 }
 import ./geometry { Place, diagonal_cost, max_side, straight_cost, x_of, y_of }
 import ./goal { Goal, Spot, Zone }
-import ./jumps { are_enough, run_end, run_ends_at_first_stop, stops_run }
 import ./layer { Layer, columns_have_the_same_walls }
 import ./lines { Lines }
-import ./paths { can_go, can_step, is_open, open_place_is_on_map }
+import ./proofs/jumps { are_enough, run_end, run_ends_at_first_stop, stops_run }
+import ./proofs/paths { can_go, can_step, is_open, open_place_is_on_map }
 import ./targets { Vicinity, is_entry }
 
 part proofs/sweep

@@ -3,12 +3,12 @@
 // A search skips a step if some other way to that cell is cheaper, or is as cheap and ends in a
 // straight step. So for each cell there's a cheapest way, with its diagonal steps first, of which
 // no step is skipped.
-import ./geometry { Place }
-import ./goal { Zone, estimate_is_consistent }
+import ../geometry { Place }
+import ../goal { Zone, estimate_is_consistent }
+import ../layer { Layer }
 import ./jumps {
   are_enough, has_turn, has_wall_ended, is_diagonal, is_straight, run_end, run_goes_on,
 }
-import ./layer { Layer }
 import ./paths {
   can_reach, can_step, is_direction, is_open, more_budget_reaches, step_cost, step_reaches,
 }

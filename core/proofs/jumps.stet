@@ -1,7 +1,7 @@
 // The rules of jump point search, a cell at a time. This is only for proofs.
-import ./geometry { Place }
-import ./goal { Zone }
-import ./layer { Layer }
+import ../geometry { Place }
+import ../goal { Zone }
+import ../layer { Layer }
 import ./paths { can_go, can_step, is_direction, is_open }
 
 pub spec fn is_straight(dx: Int, dy: Int) -> Bool { is_direction(dx, dy) and (dx == 0 or dy == 0) }

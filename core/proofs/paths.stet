@@ -1,6 +1,6 @@
 // What it means to get from one cell of a layer to another. This is only for proofs.
-import ./geometry { Place, Point, open_cost }
-import ./layer { Layer }
+import ../geometry { Place, Point, open_cost }
+import ../layer { Layer }
 
 pub spec fn is_open(layer: Layer, place: Place) -> Bool { not layer.has_wall(place.x, place.y) }
 
