@@ -21,7 +21,7 @@ pub type BadDrawing = grid.BadDrawing
 
 pub type Finder = finder.Finder
 pub type Route = route.Route
-pub type NoRoute = finder.NoRoute
+pub type NoRoute = route.NoRoute
 
 pub type Approach = finder.Approach
 pub type Reach = finder.Reach

@@ -1,12 +1,13 @@
 // Follows a route that a caller has kept, to see how far it still goes.
 import ./fan { Ray, lanes }
-import ./finder { NoRoute, check_unit_size }
 import ./geometry { Point, Side, estimate, max_side }
 import ./grid { Grid, layer_shows_room }
 import ./layer { Layer, columns_have_the_same_walls }
+import ./misuse { check_unit_size }
 import ./proofs/paths {
   can_go, going_goes_on, going_passes, is_open, open_place_is_on_map, stops_after, stops_at,
 }
+import ./route { NoRoute }
 import ./rules { are_good_waypoints, is_cut_short, is_in_line, is_walk, walk_cost, walk_goes_on }
 
 // How far a unit can follow some waypoints.

@@ -6,13 +6,14 @@ import ./geometry { Area, Place, Point, Side, bend_between, estimate, open_cost 
 import ./goal { Zone }
 import ./grid { Grid, layer_shows_room }
 import ./layer { Layer }
+import ./misuse { check_unit_size, misused }
 import ./nodes { expanded_node_is_known }
 import ./proofs/cheapest { Budget, Trip, hopeless_trip_fails }
 import ./proofs/paths {
   can_reach, estimate_is_a_lower_bound, is_open, is_way, more_budget_reaches, open_place_is_on_map,
 }
 import ./room { direct_way_fits, direct_waypoints, room_for }
-import ./route { Route, leads, leg_extends_path }
+import ./route { NoRoute, Route, leads, leg_extends_path }
 import ./rules {
   are_good_targets, is_first_nearest, is_walk, path_is_a_walk, walk_cost, walk_reaches,
 }
@@ -23,19 +24,6 @@ import ./survey { Survey, is_nearest }
 import ./targets { Targets, distance_to }
 
 part near, proofs/near
-
-// Why a search found nothing. A start or a goal is blocked if the unit doesn't fit there.
-pub type NoRoute = start_blocked | goal_blocked | unreachable
-
-NoRoute is Shown {
-  fn text(self) -> Text {
-    match self {
-      :start_blocked => "the unit doesn't fit at its start"
-      :goal_blocked => "the unit doesn't fit at its goal"
-      :unreachable => "the unit can't get from its start to its goal"
-    }
-  }
-}
 
 // It keeps nothing about a map from one search to the next, so edits never make it stale.
 pub type Finder { search: Search, approach: Approach }
@@ -135,20 +123,6 @@ fn Finder.answer(edit self, grid: Grid, start: Point, goal: Point, size: Side) f
 inline fn Finder.check_use(self, grid: Grid, size: Side) {
   check_unit_size(grid, size)
   if grid.width > @search.nodes.width or grid.height > @search.nodes.height { misused(:large_map) }
-}
-
-internal inline fn check_unit_size(grid: Grid, size: Side) {
-  if size > grid.max_unit_size { misused(:wide_unit) }
-}
-
-type Misuse = wide_unit | large_map
-
-// Each has a panic of its own, since an ordinary build doesn't fill in a message's values.
-fn misused(mistake: Misuse) -> never {
-  match mistake {
-    :wide_unit => panic("the unit is wider than the map allows, which is its max_unit_size")
-    :large_map => panic("the map is larger than the finder was made for")
-  }
 }
 
 // Returns whether it found a route.

@@ -1,9 +1,22 @@
-// The answer to a search, in a buffer that each search reuses.
+// The answer to a search, in a buffer that each search reuses, or else the reason why there's none.
 import ./geometry { Place, Point, open_cost }
 import ./layer { Layer }
 import ./proofs/paths { going_goes_on, is_leg, is_path, leg_goes_both_ways, path_cost }
 
 part proofs/route
+
+// Why a search found nothing. A start or a goal is blocked if the unit doesn't fit there.
+pub type NoRoute = start_blocked | goal_blocked | unreachable
+
+NoRoute is Shown {
+  fn text(self) -> Text {
+    match self {
+      :start_blocked => "the unit doesn't fit at its start"
+      :goal_blocked => "the unit doesn't fit at its goal"
+      :unreachable => "the unit can't get from its start to its goal"
+    }
+  }
+}
 
 // This is unique so that nobody copies the whole buffer by accident. To keep a route, copy its
 // waypoints.
