@@ -67,7 +67,7 @@ inline fn estimate_by(distances: Distances, _layer: Layer, goal: Goal, x: Int, y
   claim result == goal.zone().estimate(Place { x, y })
 
   match goal {
-    :at(cell) => geometry.estimate(Point { x, y }.cell(), cell)
+    :at(cell) => geometry.cost_between(Point { x, y }.cell(), cell)
     :near(targets) => max(distances.get(x, y) - targets.reach, 0)
   }
 }

@@ -1,6 +1,6 @@
 // Follows a route that a caller has kept, to see how far it still goes.
 import ./fan { Ray, lanes }
-import ./geometry { Point, Side, estimate, max_side }
+import ./geometry { Point, Side, cost_between, max_side }
 import ./grid { Grid, layer_shows_room }
 import ./layer { Layer, columns_have_the_same_walls }
 import ./misuse { check_unit_size }
@@ -85,7 +85,7 @@ simd fn follow(grid: Grid, waypoints: [Point], size: Side) -> Progress {
     proof open_place_is_on_map(layer, end.place())
     proof layer_shows_room(grid, size, end.x, end.y)
     proof walk_goes_on(grid, size, waypoints, i, end)
-    cost = cost.checked_add(estimate(here.cell(), end.cell())) else too_costly()
+    cost = cost.checked_add(cost_between(here.cell(), end.cell())) else too_costly()
     if end != waypoints[i] { return Progress { is_clear: false, end, cost } }
     here = end
   }

@@ -2,7 +2,7 @@
 import ./allowance { Allowance }
 import ./bounds { Bounds, Distance, max_distance }
 import ./direct
-import ./geometry { Area, Place, Point, Side, bend_between, estimate, open_cost }
+import ./geometry { Area, Place, Point, Side, bend_between, cost_between, open_cost }
 import ./goal { Zone }
 import ./grid { Grid, layer_shows_room }
 import ./layer { Layer }
@@ -161,7 +161,7 @@ inline fn go_directly(edit route: Route, _layer: Layer, start: Point, goal: Poin
   claim route.cost == open_cost(trip.start, goal.place()) and trip.needs(route.cost)
 
   bend = bend_between(start, goal)
-  route.begin(start, estimate(start.cell(), goal.cell()))
+  route.begin(start, cost_between(start.cell(), goal.cell()))
   proof leg_extends_path(_layer, route.waypoints(), trip.start, trip.start, 0, bend)
   route.extend_to(bend)
   proof leg_extends_path(

@@ -44,8 +44,8 @@ internal inline fn point_at(cell: Cell) -> Point { Point { x: x_of(cell), y: y_o
 pub const straight_cost = 70
 pub const diagonal_cost = 99
 
-// What a route would cost if nothing were in its way.
-internal inline fn estimate(start: Cell, end: Cell) -> Int {
+// The exact cost of going from one cell to the other, if nothing is in the way.
+internal inline fn cost_between(start: Cell, end: Cell) -> Int {
   claim result == open_cost(place_of(start), place_of(end))
 
   cost_across((x_of(end) - x_of(start)).abs(), (y_of(end) - y_of(start)).abs())

@@ -1,7 +1,7 @@
 // Where a search may end: at one cell, or anywhere in reach of some targets.
 import ./bounds { Distance, max_distance }
 import ./geometry {
-  Cell, Place, diagonal_cost, estimate, open_cost, place_of, straight_cost, x_of, y_of,
+  Cell, Place, cost_between, diagonal_cost, open_cost, place_of, straight_cost, x_of, y_of,
 }
 import ./layer { Layer }
 import ./proofs/paths { is_open }
@@ -56,7 +56,7 @@ pub inline fn Goal.estimate(self, cell: Cell) -> Distance {
   claim result == @zone().estimate(place_of(cell))
 
   match self {
-    :at(goal) => estimate(cell, goal)
+    :at(goal) => cost_between(cell, goal)
     :near(targets) => max(targets.distance_from(x_of(cell), y_of(cell)) - targets.reach, 0)
   }
 }
@@ -70,12 +70,16 @@ pub inline fn Goal.has(self, cell: Cell) -> Bool {
 
 // The ranges on these let the compiler show that no sum overflows, which it has to know to
 // vectorize them well.
-pub type Spot = i32 where -(1 << 18) <= it <= 1 << 18
+pub type LaneCoordinate = i32 where -(1 << 18) <= it <= 1 << 18
 type Offset = i32 where 0 <= it <= 1 << 19
 pub type Rest = i32 where 0 <= it <= diagonal_cost << 19
 
 // The estimates of 16 cells at once, which needn't be on the map.
-pub inline fn Goal.estimates(self, xs: [Spot; 16], ys: [Spot; 16]) -> [Rest; 16] {
+pub inline fn Goal.estimates(
+  self,
+  xs: [LaneCoordinate; 16],
+  ys: [LaneCoordinate; 16],
+) -> [Rest; 16] {
   proved require if self is :near(targets) { targets.are_valid() }
   claim every j in 0..16 { result[j] == @zone().estimate(Place { x: xs[j], y: ys[j] }) }
 

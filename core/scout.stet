@@ -52,16 +52,16 @@ pub type Scout {
   stance: Stance = Stance { is_on_column: false, along: 0, line: 0, step: 0, side: 0 },
   first_corner: Stance? = none,   // A lap of this wall ends here.
   pub readonly nearest: Int = 0,  // The least distance from the target that it has been at.
-  trail: ProofOnly<Trail>,
+  journal: ProofOnly<Journal>,
 }
 
 // Whether it has been true to this layer, on its way from this cell.
 pub spec fn Scout.is_between(self, layer: Layer, start: Place, target: Bounds) -> Bool {
-  @trail.origin == start
+  @journal.origin == start
     and @target == target
     and target.has_cells()
-    and can_reach(layer, start, @trail.best, @trail.best_cost)
-    and target.distance(@trail.best) == @nearest
+    and can_reach(layer, start, @journal.best, @journal.best_cost)
+    and target.distance(@journal.best) == @nearest
     and @nearest <= target.distance(start)
     and match @verdict {
       :joined => @nearest == 0
@@ -73,7 +73,7 @@ pub spec fn Scout.is_between(self, layer: Layer, start: Place, target: Bounds) -
 // A place that a unit can get to, and a budget that's enough.
 pub spec data Visit { place: Place, cost: Int }
 
-pub spec fn Scout.best(self) -> Visit { Visit { place: @trail.best, cost: @trail.best_cost } }
+pub spec fn Scout.best(self) -> Visit { Visit { place: @journal.best, cost: @journal.best_cost } }
 
 // Whether there's no way to or from any cell that's nearer to the target than this.
 pub spec fn is_parted(layer: Layer, start: Place, target: Bounds, distance: Int) -> Bool {
@@ -91,7 +91,7 @@ pub fn Scout.new(layer: Layer, start: Point, target: Bounds, edit allowance: All
   proved require is_open(layer, start.place()) and target.has_cells()
   claim result.is_between(layer, start.place(), target)
 
-  var scout = Scout { target, trail: proof_only(Trail.new(start.place())) }
+  var scout = Scout { target, journal: proof_only(Journal.new(start.place())) }
   scout.head_for_target(layer, start, edit allowance)
   scout
 }
@@ -99,9 +99,9 @@ pub fn Scout.new(layer: Layer, start: Point, target: Bounds, edit allowance: All
 // Goes along a row and then a column, as far as the first wall.
 fn Scout.head_for_target(edit self, layer: Layer, start: Point, edit allowance: Allowance) {
   proved require is_open(layer, start.place()) and @target.has_cells() and @verdict is :unknown
-  proved require can_reach(layer, @trail.origin, start.place(), @trail.spent)
-  proved require @target.distance(start.place()) <= @target.distance(@trail.origin)
-  claim @is_between(layer, old @trail.origin, old @target)
+  proved require can_reach(layer, @journal.origin, start.place(), @journal.spent)
+  proved require @target.distance(start.place()) <= @target.distance(@journal.origin)
+  claim @is_between(layer, old @journal.origin, old @target)
   claim @nearest <= @target.distance(start.place())
 
   end = @target.nearest_to(start)
@@ -112,7 +112,7 @@ fn Scout.head_for_target(edit self, layer: Layer, start: Point, edit allowance: 
   if @goes_all_along(layer, row, across.abs(), edit allowance)
       and @goes_all_along(layer, column, down.abs(), edit allowance) {
     (@verdict, @nearest) = (:joined, 0)
-    @trail = proof_only(Trail { ..@trail, best: end.place(), best_cost: @trail.spent })
+    @journal = proof_only(Journal { ..@journal, best: end.place(), best_cost: @journal.spent })
   }
 }
 
@@ -125,21 +125,23 @@ inline fn Scout.goes_all_along(
   edit allowance: Allowance,
 ) -> Bool {
   proved require is_open(layer, leg.cell(0))
-    and can_reach(layer, @trail.origin, leg.cell(0), @trail.spent)
+    and can_reach(layer, @journal.origin, leg.cell(0), @journal.spent)
   proved require leg.side == 1
     and length >= 0
     and (if length == 0 { leg.step == 0 } else { leg.step.abs() == 1 })
   proved require @target.has_cells() and leg.heads_for(@target, length)
-  claim @target == old @target and @trail.origin == old @trail.origin and @verdict == old @verdict
+  claim @target == old @target
+    and @journal.origin == old @journal.origin
+    and @verdict == old @verdict
   claim if result {
     is_open(layer, leg.cell(length))
-      and can_reach(layer, @trail.origin, leg.cell(length), @trail.spent)
+      and can_reach(layer, @journal.origin, leg.cell(length), @journal.spent)
   } else {
     @is_on_track(layer)
       and @has_not_lapped(layer)
       and @nearest > 0
-      and can_reach(layer, @trail.origin, @trail.best, @trail.best_cost)
-      and @target.distance(@trail.best) == @nearest
+      and can_reach(layer, @journal.origin, @journal.best, @journal.best_cost)
+      and @target.distance(@journal.best) == @nearest
       and @nearest <= @target.distance(leg.cell(0))
   }
 
@@ -150,19 +152,19 @@ inline fn Scout.goes_all_along(
   steps = min(length, distance - 1)
   prove every k in 0..distance { is_open(layer, leg.cell(k)) }
   prove not is_open(layer, leg.cell(distance))
-  proof open_cells_are_reached(layer, @trail.origin, @trail.spent, leg, steps)
-  @trail = proof_only(Trail { ..@trail, spent: @trail.spent + 70 * steps })
+  proof open_cells_are_reached(layer, @journal.origin, @journal.spent, leg, steps)
+  @journal = proof_only(Journal { ..@journal, spent: @journal.spent + 70 * steps })
   if distance > length { return true }
 
   @stance = leg.turned(distance, true)
   cell = leg.view(Point { x: @stance.line, y: leg.line })
   @nearest = @target.distance_from(cell.x, cell.y)
   @first_corner = none
-  @trail = proof_only(
-    Trail {
-      ..@trail,
+  @journal = proof_only(
+    Journal {
+      ..@journal,
       best: cell.place(),
-      best_cost: @trail.spent,
+      best_cost: @journal.spent,
       hit: Run { start: @stance, length: 0 },
       runs: [],
     }
@@ -174,7 +176,7 @@ inline fn scan_work(distance: Size) -> Int { corner_work + (distance >> 6) * wor
 
 // Turns up to `count` more corners.
 pub fn Scout.advance(edit self, layer: Layer, count: Size, edit allowance: Allowance) {
-  spec start = old @trail.origin
+  spec start = old @journal.origin
   spec target = old @target
   proved require @is_between(layer, start, target)
   claim @is_between(layer, start, target)
@@ -193,12 +195,13 @@ pub fn Scout.advance(edit self, layer: Layer, count: Size, edit allowance: Allow
 }
 
 inline fn Scout.turn_corner(edit self, layer: Layer, edit allowance: Allowance) {
-  proved require @verdict is :unknown and @is_between(layer, @trail.origin, @target)
-  claim @is_between(layer, old @trail.origin, old @target) and @fuel() < (old self).fuel()
+  proved require @verdict is :unknown and @is_between(layer, @journal.origin, @target)
+  claim @is_between(layer, old @journal.origin, old @target) and @fuel() < (old self).fuel()
 
   spec was = old self
   here = @stance
-  prove here.is_beside_wall(layer) and can_reach(layer, @trail.origin, here.cell(0), @trail.spent)
+  prove here.is_beside_wall(layer)
+    and can_reach(layer, @journal.origin, here.cell(0), @journal.spent)
   proof stance_sees_the_layer(layer, here)
   corner = here.lines(layer).follow_wall(here.along, here.line, here.step, here.side)
   allowance.spend(scan_work(corner.distance))
@@ -211,13 +214,13 @@ inline fn Scout.turn_corner(edit self, layer: Layer, edit allowance: Allowance) 
   closest = target.right.clamp(min(here.along, @stance.line), max(here.along, @stance.line))
   if target.distance_from(closest, here.line) < @nearest {
     spec steps = (closest - here.along).abs()
-    proof open_cells_are_reached(layer, @trail.origin, @trail.spent, here, steps)
-    @trail = proof_only(Trail { ..@trail, spent: @trail.spent + 70 * steps })
+    proof open_cells_are_reached(layer, @journal.origin, @journal.spent, here, steps)
+    @journal = proof_only(Journal { ..@journal, spent: @journal.spent + 70 * steps })
     @head_for_target(layer, here.view(Point { x: closest, y: here.line }), edit allowance)
     return
   }
 
-  @trail = proof_only(@trail.after(run, corner.is_wall, @first_corner is none))
+  @journal = proof_only(@journal.after(run, corner.is_wall, @first_corner is none))
   if @first_corner is none {
     @first_corner = @stance
     proof corner_keeps_track(was, self, layer, run, corner.is_wall)
@@ -229,9 +232,9 @@ inline fn Scout.turn_corner(edit self, layer: Layer, edit allowance: Allowance) 
     }
 
     proof if was.first_corner is some(first) {
-      chain_is_short(layer, was.trail.runs, first, here)
+      chain_is_short(layer, was.journal.runs, first, here)
       if first != @stance {
-        chain_grows(layer, was.trail.runs, first, run, @stance, corner.is_wall)
+        chain_grows(layer, was.journal.runs, first, run, @stance, corner.is_wall)
       }
     }
   }

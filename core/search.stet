@@ -124,7 +124,7 @@ const all_jumps: u32 = 0xffff
 const straight_jumps: u32 = 3
 
 // `found` holds the node where a cheapest route ends. `abandoned` means that the allowance ran out.
-pub type Progress = found(u32) | exhausted | unfinished | abandoned
+pub type Status = found(u32) | exhausted | unfinished | abandoned
 
 // Expands up to `count` more nodes.
 pub simd fn Search.advance(
@@ -132,7 +132,7 @@ pub simd fn Search.advance(
   query: Query,
   count: Size,
   edit allowance: Allowance,
-) -> Progress {
+) -> Status {
   proved require @is_under_way(query)
   claim @nodes.has_same_task(old @nodes)
   claim match result {
@@ -157,7 +157,7 @@ inline fn Search.expand_nodes(
   query: Query,
   count: Size,
   edit allowance: Allowance,
-) -> Progress {
+) -> Status {
   proved require @is_under_way(query)
   claim @nodes.has_same_task(old @nodes)
   claim match result {

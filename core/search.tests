@@ -9,7 +9,7 @@ import ./room { room_for }
 import ./route { Route }
 import ./targets { Targets }
 
-fn Search.run_by_scans(edit self, query: Query, start: Point) -> Progress {
+fn Search.run_by_scans(edit self, query: Query, start: Point) -> Status {
   var allowance = Allowance { left: 1 << 56 }
   expect @begin(query, start.cell(), edit allowance)
   @advance(query, @nodes.width * @nodes.height, edit allowance)

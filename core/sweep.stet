@@ -9,7 +9,7 @@ import ./fan {
   Ray, Stops, distance_of, jump_end, lanes, ray_steps_go, turns_at, turns_of, turns_width,
 }
 import ./geometry { Place, diagonal_cost, max_side, straight_cost, x_of, y_of }
-import ./goal { Goal, Spot, Zone }
+import ./goal { Goal, LaneCoordinate, Zone }
 import ./layer { Layer, columns_have_the_same_walls }
 import ./lines { Lines }
 import ./proofs/jumps { are_enough, run_end, run_ends_at_first_stop, stops_run }
@@ -55,7 +55,8 @@ pub inline fn Jumps.sweep(
 
   proof open_place_is_on_map(layer, ray.place())
   if goal is :near(targets) { allowance.spend(targets.areas.size * target_work) }
-  var xs: [Spot; max_jumps] = [0; max_jumps], ys: [Spot; max_jumps] = [0; max_jumps]
+  var xs: [LaneCoordinate; max_jumps] = [0; max_jumps]
+  var ys: [LaneCoordinate; max_jumps] = [0; max_jumps]
   for j in 0..max_jumps {
     xs[j] = i32(ray.x) + i32(j >> 1) * i32(ray.dx)
     ys[j] = i32(ray.y) + i32(j >> 1) * i32(ray.dy)
@@ -176,7 +177,8 @@ inline fn Jumps.describe(edit self, stops: [u32; max_jumps], ray: Ray, goal: Goa
       and is_described(ray, goal.zone(), cost, j, stops[j], @place(j), @rises[j])
   }
 
-  var xs: [Spot; max_jumps] = [0; max_jumps], ys: [Spot; max_jumps] = [0; max_jumps]
+  var xs: [LaneCoordinate; max_jumps] = [0; max_jumps]
+  var ys: [LaneCoordinate; max_jumps] = [0; max_jumps]
   for j in 0..max_jumps {
     (k, distance) = (i32(j >> 1), i32(stops[j] >> turns_width))
     across = if j & 1 == 0 { distance } else { k }

@@ -1,5 +1,5 @@
-// The slow and obvious way to check a kept route. It's written from the ticket's words and the rule
-// about corners, and uses none of the package's code.
+// The slow and obvious way to check a kept route. It follows the rules in README.md and NOTES.md,
+// and uses none of the package's code.
 import ./plain { PlainMap, step_cost }
 
 pub type Verdict = bad_waypoints | start_blocked | clear(Stop) | cut_short(Stop)

@@ -1,4 +1,4 @@
-// The slow and obvious way to go near some targets. It's written from the ticket's words, and uses
+// The slow and obvious way to go near some targets. It follows the rules in README.md, and uses
 // none of the package's code.
 import ./plain { PlainMap, step_cost }
 

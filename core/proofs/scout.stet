@@ -75,7 +75,7 @@ spec fn Run.leads_to(self, layer: Layer, next: Stance, is_wall: Bool) -> Bool {
 
 // `best` is where the scout met this wall, `hit` is the run from there to its first corner, and
 // `runs` are those since.
-spec data Trail {
+spec data Journal {
   origin: Place,
   spent: Int,
   best: Place,
@@ -84,17 +84,17 @@ spec data Trail {
   runs: List<Run>,
 }
 
-spec fn Trail.new(origin: Place) -> Trail {
+spec fn Journal.new(origin: Place) -> Journal {
   start = Stance { is_on_column: false, along: 0, line: 0, step: 0, side: 0 }
-  Trail { origin, spent: 0, best: origin, best_cost: 0, hit: Run { start, length: 0 }, runs: [] }
+  Journal { origin, spent: 0, best: origin, best_cost: 0, hit: Run { start, length: 0 }, runs: [] }
 }
 
-spec fn Trail.after(self, run: Run, is_wall: Bool, is_first: Bool) -> Trail {
+spec fn Journal.after(self, run: Run, is_wall: Bool, is_first: Bool) -> Journal {
   spent = @spent + 70 * (run.length + if is_wall { -1 } else { 1 })
   if is_first {
-    Trail { ..self, spent, hit: run }
+    Journal { ..self, spent, hit: run }
   } else {
-    Trail { ..self, spent, runs: @runs + [run] }
+    Journal { ..self, spent, runs: @runs + [run] }
   }
 }
 
@@ -146,7 +146,7 @@ spec fn may_be_passed(
 
 spec fn Scout.rise_is_right(self, layer: Layer, first: Stance, a: Place, b: Place) -> Bool {
   opaque
-  change = rise(@trail.runs, first, @stance, a, b)
+  change = rise(@journal.runs, first, @stance, a, b)
   gap(a, b) != 1
     or (change <= 0 or may_be_passed(layer, @target, @nearest, a, b))
       and (change >= 0 or may_be_passed(layer, @target, @nearest, b, a))
@@ -154,24 +154,24 @@ spec fn Scout.rise_is_right(self, layer: Layer, first: Stance, a: Place, b: Plac
 
 spec fn Scout.is_on_track(self, layer: Layer) -> Bool {
   opaque
-  hit = @trail.hit
+  hit = @journal.hit
   @stance.is_beside_wall(layer)
-    and can_reach(layer, @trail.origin, @stance.cell(0), @trail.spent)
-    and hit.start.cell(0) == @trail.best
+    and can_reach(layer, @journal.origin, @stance.cell(0), @journal.spent)
+    and hit.start.cell(0) == @journal.best
     and @target.distance(hit.start.wall(0)) < @nearest
     and if @first_corner is some(first) {
       hit.is_along_wall(layer)
         and first.hand() == @stance.hand()
         and first.last_cell(layer) == hit.start.cell(hit.length - 1)
         and first.last_wall(layer) == hit.start.wall(hit.length - 1)
-        and (@trail.runs.size == 0
-          or rise(@trail.runs, first, @stance, @stance.last_cell(layer), @stance.last_wall(layer))
+        and (@journal.runs.size == 0
+          or rise(@journal.runs, first, @stance, @stance.last_cell(layer), @stance.last_wall(layer))
             > 0)
         and every a: Place {
           every b: Place { @rise_is_right(layer, first, a, b) }
         }
     } else {
-      hit.start == @stance and @trail.runs.size == 0
+      hit.start == @stance and @journal.runs.size == 0
     }
 }
 
@@ -260,22 +260,22 @@ proof fn corner_keeps_track(was: Scout, now: Scout, layer: Layer, run: Run, is_w
   require every k in 0..run.length { was.target.distance(run.start.cell(k)) >= was.nearest }
   require now.target == was.target,
     now.nearest == was.nearest,
-    now.trail == was.trail.after(run, is_wall, was.first_corner is none)
+    now.journal == was.journal.after(run, is_wall, was.first_corner is none)
   require now.first_corner == (was.first_corner else now.stance)
   claim now.is_on_track(layer)
 
   open_cells_are_reached(
     layer,
-    was.trail.origin,
-    was.trail.spent,
+    was.journal.origin,
+    was.journal.spent,
     run.start,
     run.length - (if is_wall { 1 } else { 0 }),
   )
   if not is_wall {
     neighbor_is_reached(
       layer,
-      was.trail.origin,
-      was.trail.spent + 70 * run.length,
+      was.journal.origin,
+      was.journal.spent + 70 * run.length,
       run.start.cell(run.length),
       run.start.wall(run.length),
     )
@@ -292,9 +292,9 @@ proof fn corner_keeps_track(was: Scout, now: Scout, layer: Layer, run: Run, is_w
     prove was.rise_is_right(layer, first, cell, wall)
       and is_open(layer, cell)
       and gap(cell, wall) == 1
-    prove rise(was.trail.runs, first, was.stance, cell, wall) >= 0
+    prove rise(was.journal.runs, first, was.stance, cell, wall) >= 0
     prove run.passes(cell, wall) and not run.passes(wall, cell)
-    run_adds_to_rise(was.trail.runs, first, run, now.stance, cell, wall)
+    run_adds_to_rise(was.journal.runs, first, run, now.stance, cell, wall)
   } else {
     prove every a: Place {
       every b: Place { now.rise_is_right(layer, now.stance, a, b) }
@@ -316,11 +316,11 @@ proof fn run_keeps_rise_right(
   require every k in 0..run.length { was.target.distance(run.start.cell(k)) >= was.nearest }
   require now.target == was.target,
     now.nearest == was.nearest,
-    now.trail.runs == was.trail.runs + [run]
+    now.journal.runs == was.journal.runs + [run]
   claim now.rise_is_right(layer, first, a, b)
 
   if gap(a, b) != 1 { return }
-  run_adds_to_rise(was.trail.runs, first, run, now.stance, a, b)
+  run_adds_to_rise(was.journal.runs, first, run, now.stance, a, b)
 }
 
 spec fn Scout.has_lapped(self, layer: Layer) -> Bool {
@@ -337,13 +337,13 @@ proof fn neighbors_are_level(scout: Scout, layer: Layer, a: Place, b: Place) {
   require is_open(layer, a) == is_open(layer, b)
     or max(target.distance(a), target.distance(b)) < scout.nearest
 
-  claim level(scout.trail.runs, a) == level(scout.trail.runs, b)
+  claim level(scout.journal.runs, a) == level(scout.journal.runs, b)
 
   if a == b { return }
 }
 
 proof fn unit_stays_level(scout: Scout, layer: Layer, start: Place, end: Place, budget: Int) {
-  spec runs = scout.trail.runs
+  spec runs = scout.journal.runs
 
   require scout.has_lapped(layer), can_reach(layer, start, end, budget)
 
@@ -376,7 +376,7 @@ proof fn near_cells_are_level(scout: Scout, layer: Layer, cell: Place) {
     scout.target.has_cells(),
     scout.target.distance(cell) < scout.nearest
 
-  claim level(scout.trail.runs, cell) == level(scout.trail.runs, corner)
+  claim level(scout.journal.runs, cell) == level(scout.journal.runs, corner)
 
   decreases gap(cell, corner)
 
@@ -391,7 +391,7 @@ proof fn near_cells_are_level(scout: Scout, layer: Layer, cell: Place) {
 }
 
 proof fn run_is_level(scout: Scout, layer: Layer, run: Run, k: Int) {
-  spec runs = scout.trail.runs
+  spec runs = scout.journal.runs
 
   require scout.has_lapped(layer), run.is_along_wall(layer), 0 <= k < run.length
 
@@ -407,36 +407,36 @@ proof fn run_is_level(scout: Scout, layer: Layer, run: Run, k: Int) {
 }
 
 proof fn lap_cuts_off(scout: Scout, layer: Layer) {
-  spec (trail, target) = (scout.trail, scout.target)
+  spec (journal, target) = (scout.journal, scout.target)
 
   spec corner = Place { x: target.right, y: target.bottom }
 
-  require scout.is_on_track(layer), scout.first_corner == scout.stance, trail.runs.size > 0
-  require target.has_cells(), can_reach(layer, trail.origin, trail.best, trail.best_cost)
+  require scout.is_on_track(layer), scout.first_corner == scout.stance, journal.runs.size > 0
+  require target.has_cells(), can_reach(layer, journal.origin, journal.best, journal.best_cost)
 
-  claim is_parted(layer, trail.origin, target, scout.nearest) and scout.nearest > 0
+  claim is_parted(layer, journal.origin, target, scout.nearest) and scout.nearest > 0
 
-  run_is_level(scout, layer, trail.hit, trail.hit.length - 1)
-  near_cells_are_level(scout, layer, trail.hit.start.wall(0))
-  unit_stays_level(scout, layer, trail.origin, trail.best, trail.best_cost)
+  run_is_level(scout, layer, journal.hit, journal.hit.length - 1)
+  near_cells_are_level(scout, layer, journal.hit.start.wall(0))
+  unit_stays_level(scout, layer, journal.origin, journal.best, journal.best_cost)
 
   // The lap parts the origin from all the nearer cells, so no unit can get from one to the other.
-  prove level(trail.runs, corner) > level(trail.runs, trail.origin)
+  prove level(journal.runs, corner) > level(journal.runs, journal.origin)
   prove every place: Place {
     every budget: Budget {
       if target.distance(place) < scout.nearest {
-        not can_reach(layer, trail.origin, place, budget.cost)
-          and not can_reach(layer, place, trail.origin, budget.cost)
+        not can_reach(layer, journal.origin, place, budget.cost)
+          and not can_reach(layer, place, journal.origin, budget.cost)
       }
     }
   } by {
     near_cells_are_level(scout, layer, place)
-    if can_reach(layer, trail.origin, place, budget.cost) {
-      unit_stays_level(scout, layer, trail.origin, place, budget.cost)
+    if can_reach(layer, journal.origin, place, budget.cost) {
+      unit_stays_level(scout, layer, journal.origin, place, budget.cost)
     }
 
-    if can_reach(layer, place, trail.origin, budget.cost) {
-      unit_stays_level(scout, layer, place, trail.origin, budget.cost)
+    if can_reach(layer, place, journal.origin, budget.cost) {
+      unit_stays_level(scout, layer, place, journal.origin, budget.cost)
     }
   }
 }
@@ -454,7 +454,7 @@ pub spec fn Scout.fuel(self) -> Int {
   claim 0 <= result and (@nearest > 1 << 24 or result < 1 << 64)
 
   if @verdict is not :unknown { return 0 }
-  corners = @trail.runs.size + if @first_corner is none { 0 } else { 1 }
+  corners = @journal.runs.size + if @first_corner is none { 0 } else { 1 }
   max(@nearest, 0) * 2 * max_stances + max(max_stances + 3 - corners, 1)
 }
 
@@ -490,9 +490,9 @@ spec fn is_chain(layer: Layer, runs: [Run], first: Stance, last: Stance) -> Bool
 
 spec fn Scout.has_not_lapped(self, layer: Layer) -> Bool {
   if @first_corner is some(first) {
-    is_chain(layer, @trail.runs, first, @stance)
+    is_chain(layer, @journal.runs, first, @stance)
   } else {
-    @trail.runs.size == 0
+    @journal.runs.size == 0
   }
 }
 
