@@ -1,12 +1,10 @@
 // Follows a route that a caller has kept, to see how far it still goes.
-import ./fan { Ray, lanes }
+import ./fan { Ray }
 import ./geometry { Point, Side, cost_between, max_side }
 import ./grid { Grid, layer_shows_room }
 import ./layer { Layer, columns_have_the_same_walls }
 import ./misuse { check_unit_size }
-import ./proofs/paths {
-  can_go, going_goes_on, going_passes, is_open, open_place_is_on_map, stops_after, stops_at,
-}
+import ./proofs/paths { is_open, open_place_is_on_map, stops_after, stops_at }
 import ./route { NoRoute }
 import ./rules { are_good_waypoints, is_cut_short, is_in_line, is_walk, walk_cost, walk_goes_on }
 
@@ -114,14 +112,14 @@ inline fn go_toward(layer: Layer, start: Point, goal: Point) -> Point {
     layer.columns.open_run(start.y, start.x, dy, down.abs())
   } else if dy > 0 {
     if dx > 0 {
-      diagonal_run(layer, Ray { x: start.x, y: start.y, dx: 1, dy: 1 }, down)
+      Ray { x: start.x, y: start.y, dx: 1, dy: 1 }.open_run(layer, down)
     } else {
-      diagonal_run(layer, Ray { x: start.x, y: start.y, dx: -1, dy: 1 }, down)
+      Ray { x: start.x, y: start.y, dx: -1, dy: 1 }.open_run(layer, down)
     }
   } else if dx > 0 {
-    diagonal_run(layer, Ray { x: start.x, y: start.y, dx: 1, dy: -1 }, -down)
+    Ray { x: start.x, y: start.y, dx: 1, dy: -1 }.open_run(layer, -down)
   } else {
-    diagonal_run(layer, Ray { x: start.x, y: start.y, dx: -1, dy: -1 }, -down)
+    Ray { x: start.x, y: start.y, dx: -1, dy: -1 }.open_run(layer, -down)
   }
 
   prove stops_after(
@@ -133,30 +131,4 @@ inline fn go_toward(layer: Layer, start: Point, goal: Point) -> Point {
     steps,
   )
   Point { x: start.x + steps * dx, y: start.y + steps * dy }
-}
-
-// A blocked corner stops the unit too, even if it would fit at the other end of the step.
-inline fn diagonal_run(layer: Layer, ray: Ray, limit: Int) -> Int {
-  proved require is_open(layer, ray.place()) and 0 <= limit <= max_side
-  claim stops_after(layer, ray.place(), ray.dx, ray.dy, limit, result)
-
-  var done = 0
-  while done < limit {
-    invariant 0 <= done and is_open(layer, ray.place().moved(ray.dx, ray.dy, done))
-
-    // Every step so far was allowed.
-    invariant can_go(layer, ray.place(), ray.dx, ray.dy, done)
-
-    rest = Ray { ..ray, x: ray.x + done * ray.dx, y: ray.y + done * ray.dy }
-    clear = rest.clear_steps(layer.rows)
-    proof going_goes_on(layer, ray.place(), ray.dx, ray.dy, done, clear)
-    if clear < lanes {
-      proof going_passes(layer, ray.place(), ray.dx, ray.dy, done + clear, min(done + clear, limit))
-      return min(done + clear, limit)
-    }
-
-    done += lanes
-  }
-
-  limit
 }

@@ -3,13 +3,12 @@
 //
 // If that way is clear, a search would nearly always choose it too. Of the start's jumps that add
 // nothing to the estimate, the one from the bend is queued last, and so is followed first.
-import ./fan { Ray, lanes, ray_steps_go }
-import ./geometry { Place, Point, Step, bend_between }
+import ./fan { Ray }
+import ./geometry { Place, Point, bend_between }
 import ./layer { Layer, columns_have_the_same_walls }
 import ./lines { Lines }
 import ./proofs/paths {
-  can_go, can_step, going_goes_on, is_leg, is_open, is_way, leg_goes_both_ways,
-  open_place_is_on_map,
+  can_step, going_is_a_leg, is_leg, is_open, is_way, leg_goes_both_ways, open_place_is_on_map,
 }
 
 // Whether a search is sure to go by way of the bend.
@@ -34,13 +33,17 @@ pub simd fn is_chosen(layer: Layer, start: Point, goal: Point) -> Bool {
 
   proof clear_lines_make_a_leg(layer, bend.place(), goal.place())
   (top, bottom) = if start.y < bend.y { (start, bend) } else { (bend, start) }
+  steps = bottom.y - top.y
   is_clear = if top.x < bottom.x {
-    is_diagonal_clear(layer, top, 1, bottom.y - top.y)
+    Ray { x: top.x, y: top.y, dx: 1, dy: 1 }.open_run(layer, steps) == steps
   } else {
-    is_diagonal_clear(layer, top, -1, bottom.y - top.y)
+    Ray { x: top.x, y: top.y, dx: -1, dy: 1 }.open_run(layer, steps) == steps
   }
 
-  proof if is_clear { leg_goes_both_ways(layer, top.place(), bottom.place()) }
+  proof if is_clear {
+    going_is_a_leg(layer, top.place(), if top.x < bottom.x { 1 } else { -1 }, 1, steps)
+    leg_goes_both_ways(layer, top.place(), bottom.place())
+  }
 
   is_clear
 }
@@ -51,26 +54,6 @@ fn is_line_clear(lines: Lines, start: Int, end: Int, line: Int) -> Bool {
   claim if result { has_no_wall_after(lines, start, end, line) } else { start != end }
 
   start == end or lines.distance_to_wall(start, line, (end - start).sign()) > (end - start).abs()
-}
-
-inline fn is_diagonal_clear(layer: Layer, top: Point, dx: Step, steps: Int) -> Bool {
-  spec bottom = top.place().moved(dx, 1, steps)
-  proved require steps >= 0 and 0 <= top.y and bottom.y < layer.rows.count
-  proved require 0 <= top.x < layer.rows.length and 0 <= bottom.x < layer.rows.length
-  claim if result { is_leg(layer, top.place(), bottom) } else { steps > 0 }
-
-  var done = 0
-  while done < steps {
-    invariant 0 <= done and can_go(layer, top.place(), dx, 1, min(done, steps))
-
-    ray = Ray { x: top.x + done * dx, y: top.y + done, dx, dy: 1 }
-    if ray.clear_steps(layer.rows) < min(steps - done, lanes) { return false }
-    proof ray_steps_go(layer, ray, min(steps - done, lanes))
-    proof going_goes_on(layer, top.place(), dx, 1, done, min(steps - done, lanes))
-    done += lanes
-  }
-
-  true
 }
 
 spec fn has_no_wall_after(lines: Lines, start: Int, end: Int, line: Int) -> Bool {

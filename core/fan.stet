@@ -4,10 +4,10 @@
 // becomes a vector instruction or two, as long as the caller is a `simd fn` that passes constants
 // for dx and dy.
 import ./allowance { Allowance, window_work }
-import ./geometry { Coordinate, Place, Step, is_past, moved }
+import ./geometry { Coordinate, Place, Step, is_past, max_side, moved }
 import ./layer { Layer }
 import ./lines { Lines, quiet_wall_is_edge }
-import ./proofs/paths { can_go }
+import ./proofs/paths { can_go, going_goes_on, going_passes, is_open, stops_after }
 
 part proofs/fan
 
@@ -120,6 +120,33 @@ pub inline fn Ray.clear_steps(self, lines: Lines) -> Int {
 
   prove every k in 0..min(blocked.trailing_zeros() + 1, lanes) { 0 <= @line(k) < lines.count }
   blocked.trailing_zeros()
+}
+
+// How many steps a unit can take along the ray, up to `limit`. A blocked corner stops it too, even
+// if it would fit at the other end of the step.
+pub inline fn Ray.open_run(self, layer: Layer, limit: Int) -> Int {
+  proved require is_open(layer, @place()) and 0 <= limit <= max_side
+  claim stops_after(layer, @place(), @dx, @dy, limit, result)
+
+  var done = 0
+  while done < limit {
+    invariant 0 <= done and is_open(layer, @place().moved(@dx, @dy, done))
+
+    // Every step so far was allowed.
+    invariant can_go(layer, @place(), @dx, @dy, done)
+
+    rest = Ray { ..self, x: @x + done * @dx, y: @y + done * @dy }
+    clear = rest.clear_steps(layer.rows)
+    proof going_goes_on(layer, @place(), @dx, @dy, done, clear)
+    if clear < lanes {
+      proof going_passes(layer, @place(), @dx, @dy, done + clear, min(done + clear, limit))
+      return min(done + clear, limit)
+    }
+
+    done += lanes
+  }
+
+  limit
 }
 
 // Where each lane's scan ended: the distance from the ray's x, shifted left by turns_width, and the
