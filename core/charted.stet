@@ -169,7 +169,7 @@ fn Course.follow(
 
   proof expanded_node_is_known(nodes, @layer)
   (Point { x, y }, priority) = (point_at(nodes.cell_of(parent)), nodes.priority_of(parent))
-  (dx, dy) = (if diagonal >= 2 { 1 } else { -1 }, if diagonal & 1 == 1 { 1 } else { -1 })
+  (dx, dy) = steps_of(diagonal)
   origin = Stride { x, y, dx, dy, cost: priority - @estimate(x, y) }
   prove origin.is_on(walk.trip, walk.from, walk.cost) and dx == walk.dx and dy == walk.dy
   if first_jumps != ~straight_jumps {
@@ -303,9 +303,6 @@ inline fn turns_after_jump(layer: Layer, end: Point, dx: Int, dy: Int) -> Turns 
 
   turns
 }
-
-// The turn into this diagonal. A step of 0 counts as one of -1.
-inline fn turn_to(dx: Int, dy: Int) -> Turns { u8(1) << (2 * Int(dx > 0) + Int(dy > 0)) }
 
 // Says that a diagonal came to a cell for this cost, and jumped from there and the next `steps`
 // cells.

@@ -4,6 +4,7 @@
 // becomes a vector instruction or two, as long as the caller is a `simd fn` that passes constants
 // for dx and dy.
 import ./allowance { Allowance, window_work }
+import ./diagonals { Diagonal, from_column, steps_of, turn_to }
 import ./geometry { Coordinate, Place, Step, is_past, max_side, moved }
 import ./layer { Layer }
 import ./lines { Lines, quiet_wall_is_edge }
@@ -18,21 +19,19 @@ const all_bits = u64.max_value()
 // A cell, and a diagonal step from it.
 pub data Ray { x: Coordinate, y: Coordinate, dx: Step, dy: Step, is_transposed: Bool = false }
 
+pub inline fn Ray.toward(x: Coordinate, y: Coordinate, diagonal: Diagonal) -> Ray {
+  (dx, dy) = steps_of(diagonal)
+  Ray { x, y, dx, dy }
+}
+
 // The same ray, as the map of columns sees it.
 pub inline fn Ray.transposed(self) -> Ray {
   Ray { x: @y, y: @x, dx: @dy, dy: @dx, is_transposed: true }
 }
 
-// A set of diagonals that a route may turn into. The low four bits are for up and left, down and
-// left, up and right, and down and right. The next is set if the route arrives along a column.
-pub type Turns = u8
-pub const turns_width = 15
-pub const from_column = 16
-
 // The turn into this ray's direction.
 pub inline fn Ray.turn(self) -> u64 {
-  (right, down) = if @is_transposed { (@dy > 0, @dx > 0) } else { (@dx > 0, @dy > 0) }
-  (u64(1) << (2 * Int(right) + Int(down))) | (u64(@is_transposed) * from_column)
+  u64(if @is_transposed { turn_to(@dy, @dx) | from_column } else { turn_to(@dx, @dy) })
 }
 
 // The first of the lines that a fan reads, which are its lanes and one more on each side.
@@ -154,6 +153,7 @@ pub inline fn Ray.open_run(self, layer: Layer, limit: Int) -> Int {
 // either.
 pub type Stops = [LaneStop; lanes]
 pub type LaneStop = u64 where it < 1 << 32
+pub const turns_width = 15
 
 pub inline fn turns_at(stop: u32) -> u32 { stop & ((1 << turns_width) - 1) }
 

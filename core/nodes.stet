@@ -2,7 +2,7 @@
 //
 // A node's priority is the cost of that way, plus an estimate of the rest. It's reached from its
 // parent by some diagonal steps and then some straight ones.
-import ./fan { Turns }
+import ./diagonals { Turns }
 import ./geometry { Cell, Place, Side, bend_between, open_cost, place_of, point_at, x_of, y_of }
 import ./goal { Goal, Zone, estimate_is_consistent }
 import ./layer { Layer }

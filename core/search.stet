@@ -8,7 +8,10 @@ import cpu/simd512
 import ./allowance { Allowance, sweep_work }
 import ./bounds { Distance }
 import ./chart { Chart, is_past_wall_end }
-import ./fan { Ray, Turns, from_column, lanes, turns_of }
+import ./diagonals {
+  Diagonal, Turns, down_left, down_right, from_column, steps_of, turn_to, up_left, up_right,
+}
+import ./fan { Ray, lanes, turns_of }
 import ./flood { Flood, Nearest }
 import ./geometry {
   Cell, Coordinate, Place, Point, Side, Step, diagonal_cost, open_cost, place_of, point_at,
@@ -109,15 +112,12 @@ inline fn Search.expand_start(
 }
 
 const first_sweeps: [(Diagonal, u32); 5] = [
-  (0, all_jumps),
-  (1, ~straight_jumps),
-  (3, straight_jumps),
-  (2, all_jumps),
-  (3, all_jumps),
+  (up_left, all_jumps),
+  (down_left, ~straight_jumps),
+  (down_right, straight_jumps),
+  (up_right, all_jumps),
+  (down_right, all_jumps),
 ]
-
-// Diagonals are numbered as the bits of Turns are.
-type Diagonal = Int where 0 <= it <= 3
 
 // Which of a sweep's jumps to make. The first two go straight from the cell where it starts.
 const all_jumps: u32 = 0xffff
@@ -275,7 +275,8 @@ inline fn Search.follow_diagonal(
     allowance.spend(sweep_work)
     if allowance.is_spent() { return false }
     spec walk = Walk { ..walk, steps: walk.steps + lanes }
-    (x, y) = (x + lanes * ((diagonal & 2) - 1), y + lanes * ((diagonal & 1) * 2 - 1))
+    (dx, dy) = steps_of(diagonal)
+    (x, y) = (x + lanes * dx, y + lanes * dy)
     (cost, wanted, is_swapped) = (cost + lanes * diagonal_cost, all_jumps, false)
   }
 }
@@ -354,9 +355,10 @@ inline fn sweep_toward(
   simd512.enable()
   Query { layer, goal } = query
   match diagonal {
-    0 => jumps.sweep(layer, goal, Ray { x, y, dx: -1, dy: -1 }, cost, edit allowance)
-    1 => jumps.sweep(layer, goal, Ray { x, y, dx: -1, dy: 1 }, cost, edit allowance)
-    2 => jumps.sweep(layer, goal, Ray { x, y, dx: 1, dy: -1 }, cost, edit allowance)
-    else => jumps.sweep(layer, goal, Ray { x, y, dx: 1, dy: 1 }, cost, edit allowance)
+    diagonals.up_left => jumps.sweep(layer, goal, Ray.toward(x, y, up_left), cost, edit allowance)
+    diagonals.down_left =>
+      jumps.sweep(layer, goal, Ray.toward(x, y, down_left), cost, edit allowance)
+    diagonals.up_right => jumps.sweep(layer, goal, Ray.toward(x, y, up_right), cost, edit allowance)
+    else => jumps.sweep(layer, goal, Ray.toward(x, y, down_right), cost, edit allowance)
   }
 }
