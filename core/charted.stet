@@ -71,13 +71,13 @@ fn Course.expand_start(self, edit nodes: Nodes, edit trails: Table<Trail>) {
   claim @is_busy(nodes) and @are_true(trails, nodes) and trails.is_like(old trails)
   claim nodes.has_same_task(old nodes) and @has_expanded(nodes)
 
-  for i, (diagonal, wanted) in first_sweeps {
+  for i, (diagonal, spread) in first_sweeps {
     invariant every done in 0..i {
       has_fanned(nodes, @layer, first_sweeps[done].0, first_sweeps[done].1)
     }
 
     spec was = nodes
-    @follow(edit nodes, edit trails, start_node, diagonal, wanted)
+    @follow(edit nodes, edit trails, start_node, diagonal, spread)
     prove every done in 0..i {
       has_fanned(nodes, @layer, first_sweeps[done].0, first_sweeps[done].1)
     } by {
@@ -126,17 +126,17 @@ inline fn Course.expand(self, edit nodes: Nodes, edit trails: Table<Trail>, id: 
     invariant @is_busy(nodes) and @are_true(trails, nodes) and trails.is_like(old trails)
     invariant nodes.follows(old nodes)
     invariant every done in 0..diagonal {
-      not has_bit(turns, done) or has_fanned(nodes, @layer, done, all_jumps)
+      not has_bit(turns, done) or has_fanned(nodes, @layer, done, :both)
     }
 
     if (turns >> diagonal) & 1 == 0 { continue }
     spec was = nodes
-    @follow(edit nodes, edit trails, id, diagonal, all_jumps)
+    @follow(edit nodes, edit trails, id, diagonal, :both)
     proof falls_add_up(log.costs, was.log.costs, nodes.log.costs)
     prove every done in 0..4 {
-      if has_fanned(was, @layer, done, all_jumps) { has_fanned(nodes, @layer, done, all_jumps) }
+      if has_fanned(was, @layer, done, :both) { has_fanned(nodes, @layer, done, :both) }
     } by {
-      fanned_stays(was, nodes, @layer, done, all_jumps)
+      fanned_stays(was, nodes, @layer, done, :both)
     }
   }
 
@@ -157,13 +157,10 @@ fn Course.follow(
   edit trails: Table<Trail>,
   parent: u32,
   diagonal: Diagonal,
-  first_jumps: u32,
+  spread: Spread,
 ) {
-  spec walk = Walk.new(old nodes, @layer, diagonal, first_jumps)
-  proved require @is_busy(nodes)
-    and @are_true(trails, nodes)
-    and parent == nodes.log.id
-    and is_choice(first_jumps)
+  spec walk = Walk.new(old nodes, @layer, diagonal, spread)
+  proved require @is_busy(nodes) and @are_true(trails, nodes) and parent == nodes.log.id
   claim @is_busy(nodes) and @are_true(trails, nodes) and trails.is_like(old trails)
   claim nodes.follows(old nodes) and walk.is_done(nodes.log.costs)
 
@@ -172,13 +169,13 @@ fn Course.follow(
   (dx, dy) = steps_of(diagonal)
   origin = Stride { x, y, dx, dy, cost: priority - @estimate(x, y) }
   prove origin.is_on(walk.trip, walk.from, walk.cost) and dx == walk.dx and dy == walk.dy
-  if first_jumps != ~straight_jumps {
+  if spread.goes_straight {
     is_swapped = nodes.turns_of(parent) & from_column != 0
     @jump_both_ways(edit nodes, parent, origin, is_swapped)
     proof trails_stay(self, trails, old nodes, nodes)
   }
 
-  if first_jumps == straight_jumps { return }
+  if not spread.goes_diagonally { return }
   var stride = origin, steps = 0
   while stride.can_go_on(@layer) {
     invariant @is_busy(nodes) and @are_true(trails, nodes) and nodes.follows(old nodes)

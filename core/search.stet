@@ -60,6 +60,25 @@ pub fn Search.new(width: Side, height: Side) -> Search {
   }
 }
 
+// What a node follows in the direction of one diagonal. It may jump straight along its own row and
+// column. It may also go along the diagonal, and jump along the row and column of each cell on
+// that.
+table Spread    | goes_straight: Bool | goes_diagonally: Bool {
+  both          | true                | true
+  straight_only | true                | false
+  diagonal_only | false               | true
+}
+
+// The start jumps in all eight directions, in this order, which decides between routes that tie. A
+// jump that's made again changes nothing.
+const first_sweeps: [(Diagonal, Spread); 5] = [
+  (up_left, :both),              // Left, up, and the diagonal between them.
+  (down_left, :diagonal_only),   // The jump down has to wait until after right.
+  (down_right, :straight_only),  // Right, and then down.
+  (up_right, :both),             // Only the diagonal is new.
+  (down_right, :both),           // The same goes for this one.
+]
+
 // Whether it's ready for its next node.
 pub spec fn Search.is_under_way(self, query: Query) -> Bool {
   log = @nodes.log
@@ -96,10 +115,9 @@ inline fn Search.expand_start(
 
   @nodes.restart(query.layer, start, query.goal)
 
-  // The start jumps in all eight directions. Their order decides between routes that tie.
-  for i, (diagonal, wanted) in first_sweeps {
+  for i, (diagonal, spread) in first_sweeps {
     spec was = @nodes
-    if not @follow_diagonal(query, start_node, diagonal, wanted, edit allowance) { return false }
+    if not @follow_diagonal(query, start_node, diagonal, spread, edit allowance) { return false }
     prove every done in 0..i {
       has_fanned(@nodes, query.layer, first_sweeps[done].0, first_sweeps[done].1)
     } by {
@@ -110,18 +128,6 @@ inline fn Search.expand_start(
   proof start_is_expanded(@nodes, query.layer)
   true
 }
-
-const first_sweeps: [(Diagonal, u32); 5] = [
-  (up_left, all_jumps),
-  (down_left, ~straight_jumps),
-  (down_right, straight_jumps),
-  (up_right, all_jumps),
-  (down_right, all_jumps),
-]
-
-// Which of a sweep's jumps to make. The first two go straight from the cell where it starts.
-const all_jumps: u32 = 0xffff
-const straight_jumps: u32 = 3
 
 // `found` holds the node where a cheapest route ends. `abandoned` means that the allowance ran out.
 pub type Status = found(u32) | exhausted | unfinished | abandoned
@@ -196,22 +202,22 @@ inline fn Search.expand(edit self, query: Query, id: u32, edit allowance: Allowa
     invariant every diagonal in 0..4 {
       not has_bit(turns, diagonal)
         or has_bit(diagonals, diagonal)
-        or has_fanned(@nodes, query.layer, diagonal, all_jumps)
+        or has_fanned(@nodes, query.layer, diagonal, :both)
     }
 
     decreases diagonals
 
     spec was = @nodes
     proof takes_lowest_bit(diagonals)
-    is_followed = @follow_diagonal(query, id, diagonals.trailing_zeros(), all_jumps, edit allowance)
+    is_followed = @follow_diagonal(query, id, diagonals.trailing_zeros(), :both, edit allowance)
     proof falls_add_up(log.costs, was.log.costs, @nodes.log.costs)
     if not is_followed { return false }
     prove every diagonal in 0..4 {
-      if has_fanned(was, query.layer, diagonal, all_jumps) {
-        has_fanned(@nodes, query.layer, diagonal, all_jumps)
+      if has_fanned(was, query.layer, diagonal, :both) {
+        has_fanned(@nodes, query.layer, diagonal, :both)
       }
     } by {
-      fanned_stays(was, @nodes, query.layer, diagonal, all_jumps)
+      fanned_stays(was, @nodes, query.layer, diagonal, :both)
     }
 
     diagonals &= diagonals - 1
@@ -228,26 +234,26 @@ inline fn Search.follow_diagonal(
   query: Query,
   parent: u32,
   diagonal: Diagonal,
-  first_jumps: u32,
+  spread: Spread,
   edit allowance: Allowance,
 ) -> Bool {
-  proved require is_busy(@nodes, query) and parent == @nodes.log.id and is_choice(first_jumps)
+  proved require is_busy(@nodes, query) and parent == @nodes.log.id
   claim is_busy(@nodes, query) and @nodes.follows(old @nodes)
-  claim if result { has_fanned(@nodes, query.layer, diagonal, first_jumps) }
+  claim if result { has_fanned(@nodes, query.layer, diagonal, spread) }
 
   proof expanded_node_is_known(@nodes, query.layer)
   priority = @nodes.priority_of(parent)
   origin = @nodes.cell_of(parent)
-  var wanted = first_jumps, cost = i32(-query.goal.estimate(origin))
+  var wanted = spread, cost = i32(-query.goal.estimate(origin))
   var x = x_of(origin), y = y_of(origin)
 
   // A node that was reached along a column makes its jump along that first.
   var is_swapped = @nodes.turns_of(parent) & from_column != 0
-  spec var walk = Walk.new(@nodes, query.layer, diagonal, first_jumps)
+  spec var walk = Walk.new(@nodes, query.layer, diagonal, spread)
   loop {
     invariant is_busy(@nodes, query) and @nodes.follows(old @nodes)
     invariant identical(walk, Walk {
-      ..Walk.new(old @nodes, query.layer, diagonal, first_jumps),
+      ..Walk.new(old @nodes, query.layer, diagonal, spread),
       steps: walk.steps,
     })
 
@@ -264,21 +270,31 @@ inline fn Search.follow_diagonal(
       edit @nodes,
       query.layer,
       @jumps,
-      swept.found & wanted,
+      swept.found & wanted.jump_bits(),
       is_swapped,
       parent,
       priority,
     )
     proof falls_add_up(old @nodes.log.costs, was.log.costs, @nodes.log.costs)
     proof sweep_moves_walk_on(walk, ray, cost, swept, @jumps, was.log.costs, @nodes.log.costs)
-    if not swept.goes_on or wanted == straight_jumps { return true }
+    if not swept.goes_on or not wanted.goes_diagonally { return true }
     allowance.spend(sweep_work)
     if allowance.is_spent() { return false }
     spec walk = Walk { ..walk, steps: walk.steps + lanes }
     (dx, dy) = steps_of(diagonal)
     (x, y) = (x + lanes * dx, y + lanes * dy)
-    (cost, wanted, is_swapped) = (cost + lanes * diagonal_cost, all_jumps, false)
+    (cost, wanted, is_swapped) = (cost + lanes * diagonal_cost, :both, false)
   }
+}
+
+// A sweep's first two jumps go straight from the cell where it starts.
+const straight_jumps: u32 = 0x0003
+const diagonal_jumps: u32 = 0xfffc
+
+// The bits for those of a sweep's jumps that it includes.
+inline fn Spread.jump_bits(self) -> u32 {
+  (if @goes_straight { straight_jumps } else { 0 })
+    | (if @goes_diagonally { diagonal_jumps } else { 0 })
 }
 
 // Offers the jumps whose bits are set, in order, unless the first two are swapped.

@@ -20,29 +20,17 @@ spec fn ray_toward(x: Coordinate, y: Coordinate, diagonal: Int) -> Ray {
   Ray { x, y, dx: dx_of(diagonal), dy: dy_of(diagonal) }
 }
 
-spec fn is_choice(jumps: u32) -> Bool {
-  jumps == all_jumps or jumps == straight_jumps or jumps == ~straight_jumps
-}
-
 // A node's way along one of its diagonals, of which it has taken `steps`.
-spec data Walk {
-  trip: Trip,
-  from: Place,
-  cost: Int,
-  dx: Int,
-  dy: Int,
-  first_jumps: u32,
-  steps: Int,
-}
+spec data Walk { trip: Trip, from: Place, cost: Int, dx: Int, dy: Int, spread: Spread, steps: Int }
 
-spec fn Walk.new(nodes: Nodes, layer: Layer, diagonal: Int, first_jumps: u32) -> Walk {
+spec fn Walk.new(nodes: Nodes, layer: Layer, diagonal: Int, spread: Spread) -> Walk {
   Walk {
     trip: nodes.trip(layer),
     from: nodes.log.from,
     cost: nodes.log.cost,
     dx: dx_of(diagonal),
     dy: dy_of(diagonal),
-    first_jumps,
+    spread,
     steps: 0,
   }
 }
@@ -50,19 +38,18 @@ spec fn Walk.new(nodes: Nodes, layer: Layer, diagonal: Int, first_jumps: u32) ->
 spec fn Walk.place(self, steps: Int) -> Place { @from.moved(@dx, @dy, steps) }
 spec fn Walk.priority(self) -> Int { @cost + @trip.goal.estimate(@from) }
 
-spec fn Walk.wanted(self) -> u32 {
-  if @steps == 0 { @first_jumps } else { all_jumps }
+spec fn Walk.wanted(self) -> Spread {
+  if @steps == 0 { @spread } else { :both }
 }
 
 spec fn Walk.first(self) -> Int {
-  if @first_jumps == ~straight_jumps { 1 } else { 0 }
+  if @spread == :diagonal_only { 1 } else { 0 }
 }
 
 spec fn Walk.is_valid(self) -> Bool {
   opaque
   is_diagonal(@dx, @dy)
-    and is_choice(@first_jumps)
-    and (@steps == 0 or @steps > 0 and @first_jumps != straight_jumps)
+    and (@steps == 0 or @steps > 0 and @spread != :straight_only)
     and not @trip.goal.has(@from)
     and is_open(@trip.layer, @from)
     and @trip.reaches(@from, @cost)
@@ -80,19 +67,19 @@ spec fn Walk.has_swept(self, costs: Costs, steps: Int) -> Bool {
 }
 
 spec fn Walk.is_done(self, costs: Costs) -> Bool {
-  (@first_jumps == straight_jumps or @trip.has_followed(costs, @from, @dx, @dy, @cost))
-    and (@first_jumps == ~straight_jumps
+  (@spread == :straight_only or @trip.has_followed(costs, @from, @dx, @dy, @cost))
+    and (@spread == :diagonal_only
       or @trip.has_followed(costs, @from, @dx, 0, @cost)
         and @trip.has_followed(costs, @from, 0, @dy, @cost))
 }
 
-spec fn has_fanned(nodes: Nodes, layer: Layer, diagonal: Int, first_jumps: u32) -> Bool {
-  Walk.new(nodes, layer, diagonal, first_jumps).is_done(nodes.log.costs)
+spec fn has_fanned(nodes: Nodes, layer: Layer, diagonal: Int, spread: Spread) -> Bool {
+  Walk.new(nodes, layer, diagonal, spread).is_done(nodes.log.costs)
 }
 
-proof fn fanned_stays(was: Nodes, now: Nodes, layer: Layer, diagonal: Int, first_jumps: u32) {
-  require now.follows(was), has_fanned(was, layer, diagonal, first_jumps)
-  claim has_fanned(now, layer, diagonal, first_jumps)
+proof fn fanned_stays(was: Nodes, now: Nodes, layer: Layer, diagonal: Int, spread: Spread) {
+  require now.follows(was), has_fanned(was, layer, diagonal, spread)
+  claim has_fanned(now, layer, diagonal, spread)
 
   (trip, log) = (was.trip(layer), was.log)
   followed_stays(
@@ -129,7 +116,7 @@ proof fn node_is_expanded(nodes: Nodes, layer: Layer, turns: u8) {
 
   require not log.goal.has(log.from), trip.misses_no_turn(turns, log.from, log.cost)
   require every diagonal in 0..4 {
-    not has_bit(turns, diagonal) or has_fanned(nodes, layer, diagonal, all_jumps)
+    not has_bit(turns, diagonal) or has_fanned(nodes, layer, diagonal, :both)
   }
 
   claim trip.is_expanded(log.costs, log.from, log.cost)
@@ -365,17 +352,17 @@ proof fn diagonal_jump_is_an_offer(walk: Walk, ray: Ray, cost: Int, jumps: Jumps
   )
 }
 
-proof fn choice_has_jumps(found: u32, wanted: u32) {
-  require is_choice(wanted), every j in 16..32 { not has_bit(found, j) }
-  claim found & wanted < 1 << 16
+proof fn spread_has_jumps(found: u32, wanted: Spread) {
+  require every j in 16..32 { not has_bit(found, j) }
+  claim found & wanted.jump_bits() < 1 << 16
   claim every j in 0..16 {
-    has_bit(found & wanted, j)
-      == (has_bit(found, j) and (wanted == all_jumps or (wanted == straight_jumps) == (j < 2)))
+    has_bit(found & wanted.jump_bits(), j)
+      == (has_bit(found, j) and (wanted == :both or (wanted == :straight_only) == (j < 2)))
   }
 }
 
 proof fn sweep_makes_offers(walk: Walk, ray: Ray, cost: Int, swept: Swept, jumps: Jumps) {
-  spec chosen = swept.found & walk.wanted()
+  spec chosen = swept.found & walk.wanted().jump_bits()
 
   require walk.has_sweep(ray, cost, swept, jumps)
 
@@ -386,7 +373,7 @@ proof fn sweep_makes_offers(walk: Walk, ray: Ray, cost: Int, swept: Swept, jumps
     }
   }
 
-  choice_has_jumps(swept.found, walk.wanted())
+  spread_has_jumps(swept.found, walk.wanted())
   prove every j in 0..16 {
     if has_bit(swept.found, j) {
       is_jump_an_offer(walk.trip, walk.from, walk.cost, jumps, j, walk.priority())
@@ -445,23 +432,23 @@ proof fn sweep_moves_walk_on(
     walk.has_swept(was, walk.steps),
     have_fallen(was, costs)
   require every j in 0..16 {
-    if has_bit(swept.found & walk.wanted(), j) {
+    if has_bit(swept.found & walk.wanted().jump_bits(), j) {
       is_jump_known(costs, walk.trip.goal, jumps, j, walk.priority())
     }
   }
 
-  claim if swept.goes_on and walk.wanted() != straight_jumps {
+  claim if swept.goes_on and walk.wanted() != :straight_only {
     next.is_valid() and next.has_swept(costs, next.steps) and next.steps < 65_535
   } else {
     walk.is_done(costs)
   }
 
   (trip, length) = (walk.trip, swept.length)
-  choice_has_jumps(swept.found, walk.wanted())
+  spread_has_jumps(swept.found, walk.wanted())
   sweep.ends_at_goal_but_not_at_once(trip.goal, ray, cost)
   prove walk.steps + length > 0
   swept_stays(trip, was, costs, walk.from, walk.dx, walk.dy, walk.cost, walk.first(), walk.steps)
-  end = if walk.wanted() == straight_jumps { 1 } else { walk.steps + length }
+  end = if walk.wanted() == :straight_only { 1 } else { walk.steps + length }
   prove every k in max(walk.first(), walk.steps)..end {
     trip.has_passed(costs, walk.place(k), walk.dx, walk.dy, walk.cost + 99 * k)
   } by {
@@ -475,7 +462,7 @@ proof fn sweep_moves_walk_on(
     swept_has_first_runs(trip, costs, walk.from, walk.dx, walk.dy, walk.cost, end)
   }
 
-  if walk.wanted() == straight_jumps { return }
+  if walk.wanted() == :straight_only { return }
   if swept.goes_on {
     walk_goes_on(walk, lanes, lanes)
     return
