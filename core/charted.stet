@@ -9,26 +9,6 @@ part of search
 // What stays the same throughout a search by a chart.
 data Course { layer: read Layer, goal: Goal, chart: read Chart }
 
-// A cell on a diagonal from the node that's being expanded, and the cost of the way there.
-data Stride { x: Int, y: Int, dx: Step, dy: Step, cost: Int }
-
-inline fn Stride.after(self, steps: Int) -> Stride {
-  proved require @is_in_range() and 0 <= steps <= geometry.max_side
-  claim result.place() == @place().moved(@dx, @dy, steps) and result.cost == @cost + 99 * steps
-  claim result.dx == @dx and result.dy == @dy
-
-  Stride { ..self, x: @x + steps * @dx, y: @y + steps * @dy, cost: @cost + steps * diagonal_cost }
-}
-
-inline fn Stride.can_go_on(self, layer: Layer) -> Bool {
-  proved require is_open(layer, @place())
-  claim result == can_step(layer, @place(), @dx, @dy)
-
-  not (layer.rows.is_blocked(@x + @dx, @y)
-    | layer.rows.is_blocked(@x, @y + @dy)
-    | layer.rows.is_blocked(@x + @dx, @y + @dy))
-}
-
 // Returns the last node of a cheapest route, if there's one that costs no more than `limit`.
 pub fn Search.run_by_chart(edit self, query: Query, start: Cell, limit: Int) -> u32? {
   proved require query.layer.rows.length <= @nodes.width and query.layer.rows.count <= @nodes.height
@@ -48,8 +28,8 @@ pub fn Search.run_by_chart(edit self, query: Query, start: Cell, limit: Int) -> 
   }
 
   @chart.draw(query.layer, query.goal)
-  @trails.fill(query.layer.rows.length.ceil_div(trail_spacing), query.layer.rows.count, Trail {})
   @nodes.restart(query.layer, start, query.goal)
+  @trails.clear(query.layer, @nodes)
   course = Course { layer: query.layer, goal: query.goal, chart: @chart }
   course.expand_start(edit @nodes, edit @trails)
   course.run(edit @nodes, edit @trails, limit)
@@ -66,9 +46,9 @@ pub fn Search.flood_toward(edit self, layer: Layer, start: Point, targets: Targe
   @flood.find_nearest(layer, start, @chart.distances, proof_only(targets.vicinity()))
 }
 
-fn Course.expand_start(self, edit nodes: Nodes, edit trails: Table<Trail>) {
-  proved require @is_busy(nodes) and @are_true(trails, nodes) and nodes.log.id == start_node
-  claim @is_busy(nodes) and @are_true(trails, nodes) and trails.is_like(old trails)
+fn Course.expand_start(self, edit nodes: Nodes, edit trails: Trails) {
+  proved require @is_busy(nodes) and trails.are_true(@layer, nodes) and nodes.log.id == start_node
+  claim @is_busy(nodes) and trails.are_true(@layer, nodes) and trails.is_like(old trails)
   claim nodes.has_same_task(old nodes) and @has_expanded(nodes)
 
   for i, (diagonal, spread) in first_sweeps {
@@ -88,8 +68,8 @@ fn Course.expand_start(self, edit nodes: Nodes, edit trails: Table<Trail>) {
   proof start_is_expanded(nodes, @layer)
 }
 
-fn Course.run(self, edit nodes: Nodes, edit trails: Table<Trail>, limit: Int) -> u32? {
-  proved require @is_busy(nodes) and @are_true(trails, nodes) and @has_expanded(nodes)
+fn Course.run(self, edit nodes: Nodes, edit trails: Trails, limit: Int) -> u32? {
+  proved require @is_busy(nodes) and trails.are_true(@layer, nodes) and @has_expanded(nodes)
   claim nodes.has_same_task(old nodes) and trails.is_like(old trails)
   claim if result is some(id) {
     nodes.is_expanding(@layer)
@@ -102,7 +82,7 @@ fn Course.run(self, edit nodes: Nodes, edit trails: Table<Trail>, limit: Int) ->
   }
 
   loop {
-    invariant @is_busy(nodes) and @are_true(trails, nodes) and @has_expanded(nodes)
+    invariant @is_busy(nodes) and trails.are_true(@layer, nodes) and @has_expanded(nodes)
     decreases nodes.log.unexpanded()
 
     id = try nodes.pop(@layer)
@@ -114,16 +94,19 @@ fn Course.run(self, edit nodes: Nodes, edit trails: Table<Trail>, limit: Int) ->
   }
 }
 
-inline fn Course.expand(self, edit nodes: Nodes, edit trails: Table<Trail>, id: u32) {
+inline fn Course.expand(self, edit nodes: Nodes, edit trails: Trails, id: u32) {
   spec log = old nodes.log
-  proved require @is_busy(nodes) and @are_true(trails, nodes) and id == log.id and nodes.has(id)
+  proved require @is_busy(nodes)
+    and trails.are_true(@layer, nodes)
+    and id == log.id
+    and nodes.has(id)
   proved require nodes.trip(@layer).misses_no_turn(nodes.turns_of(id), log.from, log.cost)
-  claim @is_busy(nodes) and @are_true(trails, nodes) and trails.is_like(old trails)
+  claim @is_busy(nodes) and trails.are_true(@layer, nodes) and trails.is_like(old trails)
   claim nodes.follows(old nodes) and @has_expanded(nodes)
 
   turns = nodes.turns_of(id)
   for diagonal in 0..4 {
-    invariant @is_busy(nodes) and @are_true(trails, nodes) and trails.is_like(old trails)
+    invariant @is_busy(nodes) and trails.are_true(@layer, nodes) and trails.is_like(old trails)
     invariant nodes.follows(old nodes)
     invariant every done in 0..diagonal {
       not has_bit(turns, done) or has_fanned(nodes, @layer, done, :both)
@@ -154,14 +137,14 @@ inline fn Course.estimate(self, x: Int, y: Int) -> Distance {
 fn Course.follow(
   self,
   edit nodes: Nodes,
-  edit trails: Table<Trail>,
+  edit trails: Trails,
   parent: u32,
   diagonal: Diagonal,
   spread: Spread,
 ) {
   spec walk = Walk.new(old nodes, @layer, diagonal, spread)
-  proved require @is_busy(nodes) and @are_true(trails, nodes) and parent == nodes.log.id
-  claim @is_busy(nodes) and @are_true(trails, nodes) and trails.is_like(old trails)
+  proved require @is_busy(nodes) and trails.are_true(@layer, nodes) and parent == nodes.log.id
+  claim @is_busy(nodes) and trails.are_true(@layer, nodes) and trails.is_like(old trails)
   claim nodes.follows(old nodes) and walk.is_done(nodes.log.costs)
 
   proof expanded_node_is_known(nodes, @layer)
@@ -172,13 +155,13 @@ fn Course.follow(
   if spread.goes_straight {
     is_swapped = nodes.turns_of(parent) & from_column != 0
     @jump_both_ways(edit nodes, parent, origin, is_swapped)
-    proof trails_stay(self, trails, old nodes, nodes)
+    proof trails_stay(trails, @layer, old nodes, nodes)
   }
 
   if not spread.goes_diagonally { return }
   var stride = origin, steps = 0
   while stride.can_go_on(@layer) {
-    invariant @is_busy(nodes) and @are_true(trails, nodes) and nodes.follows(old nodes)
+    invariant @is_busy(nodes) and trails.are_true(@layer, nodes) and nodes.follows(old nodes)
     invariant stride.is_on(walk.trip, walk.from, walk.cost) and stride.dx == dx and stride.dy == dy
     invariant steps == walk.from.steps_to(stride.place())
       and walk.has_swept(nodes.log.costs, steps + 1)
@@ -202,14 +185,14 @@ fn Course.follow(
       )
       cell = Point { x: next.x, y: next.y }.cell()
       nodes.offer(@layer, cell, next.cost + rest, parent, turn_to(dx, dy))
-      proof walk_stays(self, walk, steps + 1, trails, old nodes, was, nodes)
+      proof walk_stays(@layer, walk, steps + 1, trails, old nodes, was, nodes)
       break
     }
 
     skipped = @steps_to_skip(trails, nodes, next, priority + max_detour)
     if skipped == 0 {
       @jump_both_ways(edit nodes, parent, next, false)
-      proof walk_stays(self, walk, steps + 1, trails, old nodes, was, nodes)
+      proof walk_stays(@layer, walk, steps + 1, trails, old nodes, was, nodes)
     }
 
     prove next.has_swept(walk.trip, nodes.log.costs, skipped)
@@ -232,7 +215,7 @@ fn Course.follow(
   proof walk_is_done(walk, nodes.log.costs, steps + 1)
   prove can_go(@layer, walk.from, dx, dy, steps)
     and walk.trip.has_swept(nodes.log.costs, walk.from, dx, dy, walk.cost, 1, steps + 1)
-  @leave_trails(edit trails, nodes, origin, steps)
+  trails.leave(@layer, nodes, origin, steps)
 }
 
 // Jumps along the stride's row and then its column, unless they're swapped.
@@ -301,78 +284,20 @@ inline fn turns_after_jump(layer: Layer, end: Point, dx: Int, dy: Int) -> Turns 
   turns
 }
 
-// Says that a diagonal came to a cell for this cost, and jumped from there and the next `steps`
-// cells.
-data Trail { cost: Int = 0, steps: u16 = 0, dx: i8 = 0, dy: i8 = 0 }
-
-// To save memory, trails are only left in every eighth column.
-const trail_spacing = 8
-
-// Notes how far a diagonal went from each cell that it didn't skip, so the next can skip it all at
-// once.
-inline fn Course.leave_trails(
-  self,
-  edit trails: Table<Trail>,
-  nodes: Nodes,
-  origin: Stride,
-  steps: Int,
-) {
-  spec trip = nodes.trip(@layer)
-  proved require @are_true(trails, nodes) and origin.is_in_range() and 0 <= steps < 65_535
-  proved require can_go(@layer, origin.place(), origin.dx, origin.dy, steps)
-  proved require trip.has_swept(
-    nodes.log.costs,
-    origin.place(),
-    origin.dx,
-    origin.dy,
-    origin.cost,
-    1,
-    steps + 1,
-  )
-  claim @are_true(trails, nodes) and trails.is_like(old trails)
-
-  var done = 1
-  while done < steps {
-    decreases steps - done
-
-    proof rest_is_swept(trip, nodes.log.costs, origin, steps, done)
-    stride = origin.after(done)
-    skipped = @steps_on_trail(trails, nodes, stride)
-    @leave_trail(edit trails, nodes, stride, steps - done)
-    done += 1 + skipped
-  }
-}
-
-inline fn Course.leave_trail(
-  self,
-  edit trails: Table<Trail>,
-  _nodes: Nodes,
-  stride: Stride,
-  steps: Int,
-) {
-  proved require @are_true(trails, _nodes) and is_open(@layer, stride.place()) and steps < 65_535
-  proved require stride.has_swept(_nodes.trip(@layer), _nodes.log.costs, steps)
-  claim @are_true(trails, _nodes) and trails.is_like(old trails)
-
-  if stride.x % trail_spacing != 0 { return }
-  trail = Trail { cost: stride.cost, steps: u16(steps), dx: i8(stride.dx), dy: i8(stride.dy) }
-  trails.set(stride.x / trail_spacing, stride.y, trail)
-}
-
 // How far it can go along a trail before its priority would pass `limit`.
 inline fn Course.steps_to_skip(
   self,
-  trails: Table<Trail>,
+  trails: Trails,
   nodes: Nodes,
   stride: Stride,
   limit: Int,
 ) -> Int {
-  proved require @are_true(trails, nodes) and @chart.is_drawn(@layer, @goal)
+  proved require trails.are_true(@layer, nodes) and @chart.is_drawn(@layer, @goal)
   proved require is_open(@layer, stride.place()) and stride.is_in_range()
   claim result == 0 or stride.has_swept(nodes.trip(@layer), nodes.log.costs, result)
 
   // The priority never falls along a diagonal, so this is a binary search. It tries the end first.
-  var least = 0, most = @steps_on_trail(trails, nodes, stride)
+  var least = 0, most = trails.steps_from(@layer, nodes, stride)
   spec length = most
   var guess = most
   while least < most {
@@ -386,32 +311,4 @@ inline fn Course.steps_to_skip(
   }
 
   least
-}
-
-// How many steps an earlier diagonal went on from here, if it came as cheaply, or else 0.
-inline fn Course.steps_on_trail(self, trails: Table<Trail>, _nodes: Nodes, stride: Stride) -> Int {
-  proved require @are_true(trails, _nodes) and is_open(@layer, stride.place())
-  claim 0 <= result <= 65_535
-  claim result == 0 or stride.has_swept(_nodes.trip(@layer), _nodes.log.costs, result)
-
-  proof open_place_is_on_map(@layer, stride.place())
-  if stride.x % trail_spacing != 0 { return 0 }
-  trail = trails.get(stride.x / trail_spacing, stride.y)
-  if trail.dx != stride.dx or trail.dy != stride.dy or trail.cost > stride.cost { return 0 }
-  proof if trail.steps > 0 {
-    sweeps_join(
-      _nodes.trip(@layer),
-      _nodes.log.costs,
-      stride.place(),
-      stride.dx,
-      stride.dy,
-      stride.cost,
-      0,
-      0,
-      trail.cost,
-      trail.steps + 1,
-    )
-  }
-
-  trail.steps
 }

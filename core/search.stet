@@ -14,8 +14,8 @@ import ./diagonals {
 import ./fan { Ray, lanes, turns_of }
 import ./flood { Flood, Nearest }
 import ./geometry {
-  Cell, Coordinate, Place, Point, Side, Step, diagonal_cost, open_cost, place_of, point_at,
-  straight_cost, x_of, y_of,
+  Cell, Coordinate, Place, Point, Side, diagonal_cost, open_cost, place_of, point_at, straight_cost,
+  x_of, y_of,
 }
 import ./goal { Goal, Zone }
 import ./layer { Layer }
@@ -28,9 +28,10 @@ import ./proofs/jumps { are_enough, has_wall_ended, is_diagonal, is_straight, ru
 import ./proofs/paths {
   can_go, can_step, going_goes_on, going_is_a_leg, going_reaches, is_open, open_place_is_on_map,
 }
+import ./stride { Stride }
 import ./sweep { Cost, Jumps, Swept, jump_dx, jump_dy, max_detour }
-import ./table { Table }
 import ./targets { Targets }
+import ./trails { Trails, sweeps_join, trails_stay }
 
 part charted, proofs/search, proofs/charted
 
@@ -42,12 +43,12 @@ pub type Search {
   pub readonly nodes: Nodes,
   jumps: Jumps = Jumps {},
   chart: Chart,
-  trails: Table<Trail>,
+  trails: Trails,
   flood: Flood,
 }
   claim @chart.width() == @nodes.width and @chart.height() == @nodes.height
   claim @flood.width() == @nodes.width and @flood.height() == @nodes.height
-  claim @trails.covers(@nodes.width.ceil_div(trail_spacing), @nodes.height)
+  claim @trails.covers(@nodes.width, @nodes.height)
 
 pub fn Search.new(width: Side, height: Side) -> Search {
   claim result.nodes.width == width and result.nodes.height == height
@@ -55,7 +56,7 @@ pub fn Search.new(width: Side, height: Side) -> Search {
   Search {
     nodes: Nodes.new(width, height),
     chart: Chart.new(width, height),
-    trails: Table.new(width.ceil_div(trail_spacing), height, Trail {}),
+    trails: Trails.new(width, height),
     flood: Flood.new(width, height),
   }
 }

@@ -12,81 +12,6 @@ spec fn Course.has_expanded(self, nodes: Nodes) -> Bool {
   nodes.trip(@layer).is_expanded(nodes.log.costs, nodes.log.from, nodes.log.cost)
 }
 
-spec fn Stride.place(self) -> Place { Place { x: @x, y: @y } }
-
-spec fn Stride.is_in_range(self) -> Bool {
-  @place().is_within(65_535, 65_535) and 0 <= @cost <= 1 << 57
-}
-
-// Whether a unit can get here along the diagonal from a node that has this cost.
-spec fn Stride.is_on(self, trip: Trip, from: Place, cost: Int) -> Bool {
-  opaque
-  steps = from.steps_to(@place())
-  is_open(trip.layer, from)
-    and trip.reaches(from, cost)
-    and 0 <= cost <= 1 << 56
-    and can_go(trip.layer, from, @dx, @dy, steps)
-    and @place() == from.moved(@dx, @dy, steps)
-    and @cost == cost + 99 * steps
-}
-
-// Whether both jumps have been made from here, and from each of the next `steps` cells.
-spec fn Stride.has_swept(self, trip: Trip, costs: Costs, steps: Int) -> Bool {
-  steps >= 0
-    and can_go(trip.layer, @place(), @dx, @dy, steps)
-    and trip.has_swept(costs, @place(), @dx, @dy, @cost, 0, steps + 1)
-}
-
-// `slot` is where it's kept in the table.
-spec fn Trail.is_true(self, trip: Trip, costs: Costs, slot: Place) -> Bool {
-  opaque
-  place = Place { x: slot.x * trail_spacing, y: slot.y }
-  @steps == 0
-    or can_go(trip.layer, place, @dx, @dy, @steps)
-      and trip.has_swept(costs, place, @dx, @dy, @cost, 0, @steps + 1)
-}
-
-spec fn are_true(trails: Table<Trail>, trip: Trip, costs: Costs) -> Bool {
-  opaque
-  (width, height) = (trip.layer.rows.length.ceil_div(trail_spacing), trip.layer.rows.count)
-  trails.covers(width, height) and every slot: Place {
-    if slot.is_within(width, height) { trails.at(slot).is_true(trip, costs, slot) }
-  }
-}
-
-spec fn Course.are_true(self, trails: Table<Trail>, nodes: Nodes) -> Bool {
-  are_true(trails, nodes.trip(@layer), nodes.log.costs)
-}
-
-proof fn trails_stay(course: Course, trails: Table<Trail>, was: Nodes, now: Nodes) {
-  spec trip = was.trip(course.layer)
-
-  require course.are_true(trails, was), now.follows(was)
-
-  claim course.are_true(trails, now)
-
-  prove every slot: Place {
-    if trails.at(slot).is_true(trip, was.log.costs, slot) {
-      trails.at(slot).is_true(trip, now.log.costs, slot)
-    }
-  } by {
-    (trail, place) = (trails.at(slot), Place { x: slot.x * trail_spacing, y: slot.y })
-    if trail.steps > 0 {
-      swept_stays(
-        trip,
-        was.log.costs,
-        now.log.costs,
-        place,
-        trail.dx,
-        trail.dy,
-        trail.cost,
-        0,
-        trail.steps + 1,
-      )
-    }
-  }
-}
-
 proof fn stride_goes_on(trip: Trip, from: Place, cost: Int, stride: Stride, steps: Int) {
   spec end = stride.place().moved(stride.dx, stride.dy, steps)
 
@@ -149,50 +74,23 @@ proof fn stride_is_an_offer(
   )
 }
 
-// A sweep that begins where another stops, for no more than it costs to get there, carries it on.
-proof fn sweeps_join(
-  trip: Trip,
-  costs: Costs,
-  from: Place,
-  dx: Int,
-  dy: Int,
-  cost: Int,
-  first: Int,
-  end: Int,
-  next_cost: Int,
-  more: Int,
-) {
-  spec next = from.moved(dx, dy, end)
-
-  require trip.has_swept(costs, from, dx, dy, cost, first, end), next_cost <= cost + 99 * end
-  require trip.has_swept(costs, next, dx, dy, next_cost, 0, more)
-
-  claim trip.has_swept(costs, from, dx, dy, cost, first, end + more)
-
-  prove every k in end..end + more {
-    trip.has_passed(costs, from.moved(dx, dy, k), dx, dy, cost + 99 * k)
-  } by {
-    prove next.moved(dx, dy, k - end) == from.moved(dx, dy, k)
-  }
-}
-
 proof fn walk_stays(
-  course: Course,
+  layer: Layer,
   walk: Walk,
   steps: Int,
-  trails: Table<Trail>,
+  trails: Trails,
   first: Nodes,
   was: Nodes,
   now: Nodes,
 ) {
   require was.follows(first),
     now.follows(was),
-    course.are_true(trails, was),
+    trails.are_true(layer, was),
     walk.has_swept(was.log.costs, steps)
-  claim now.follows(first) and course.are_true(trails, now) and walk.has_swept(now.log.costs, steps)
+  claim now.follows(first) and trails.are_true(layer, now) and walk.has_swept(now.log.costs, steps)
 
   falls_add_up(first.log.costs, was.log.costs, now.log.costs)
-  trails_stay(course, trails, was, now)
+  trails_stay(trails, layer, was, now)
   swept_stays(
     walk.trip,
     was.log.costs,
@@ -204,21 +102,6 @@ proof fn walk_stays(
     walk.first(),
     steps,
   )
-}
-
-proof fn rest_is_swept(trip: Trip, costs: Costs, first: Stride, steps: Int, done: Int) {
-  spec (dx, dy) = (first.dx, first.dy)
-  spec place = first.place().moved(dx, dy, done)
-
-  require 0 < done < steps, can_go(trip.layer, first.place(), dx, dy, steps)
-  require trip.has_swept(costs, first.place(), dx, dy, first.cost, 1, steps + 1)
-
-  claim is_open(trip.layer, place) and can_go(trip.layer, place, dx, dy, steps - done)
-  claim trip.has_swept(costs, place, dx, dy, first.cost + 99 * done, 0, steps - done + 1)
-
-  prove every k in 0..steps - done { can_step(trip.layer, place.moved(dx, dy, k), dx, dy) } by {
-    prove can_step(trip.layer, first.place().moved(dx, dy, done + k), dx, dy)
-  }
 }
 
 proof fn walk_is_done(walk: Walk, costs: Costs, length: Int) {
