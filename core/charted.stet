@@ -10,25 +10,17 @@ part of search
 data Course { layer: read Layer, goal: Goal, chart: read Chart }
 
 // Returns the last node of a cheapest route, if there's one that costs no more than `limit`.
-pub fn Search.run_by_chart(edit self, query: Query, start: Cell, limit: Int) -> u32? {
-  proved require query.layer.rows.length <= @nodes.width and query.layer.rows.count <= @nodes.height
-  proved require is_open(query.layer, place_of(start))
-    and query.goal.is_on(query.layer)
-    and not query.goal.zone().has(place_of(start))
-  claim @nodes.width == old @nodes.width and @nodes.height == old @nodes.height
-  claim @nodes.log.start == place_of(start) and @nodes.log.goal == query.goal.zone()
+pub fn Search.run_by_chart(edit self, query: Query, limit: Int? = none) -> u32? {
+  proved require @can_run(query) and query.goal.is_on(query.layer)
+  claim identical(@nodes.trip(query.layer), query.trip())
   claim if result is some(id) {
-    @nodes.is_expanding(query.layer)
-      and id == @nodes.log.id
-      and @nodes.log.goal.has(@nodes.log.from)
-      and is_open(query.layer, @nodes.log.from)
-      and @nodes.lowest() <= limit
+    @has_found(query, id) and is_open(query.layer, @nodes.log.from) and not @nodes.is_over(limit)
   } else {
-    limit < Int.max_value() or @nodes.trip(query.layer).is_hopeless()
+    limit is not none or query.trip().is_hopeless()
   }
 
   @chart.draw(query.layer, query.goal)
-  @nodes.restart(query.layer, start, query.goal)
+  @nodes.restart(query.layer, query.start, query.goal)
   @trails.clear(query.layer, @nodes)
   course = Course { layer: query.layer, goal: query.goal, chart: @chart }
   course.expand_start(edit @nodes, edit @trails)
@@ -37,9 +29,7 @@ pub fn Search.run_by_chart(edit self, query: Query, start: Cell, limit: Int) -> 
 
 // How near the unit can get to any of the targets.
 pub fn Search.flood_toward(edit self, layer: Layer, start: Point, targets: Targets) -> Nearest {
-  proved require layer.rows.length <= @nodes.width and layer.rows.count <= @nodes.height
-  proved require is_open(layer, start.place()) and targets.suit(layer)
-  claim @nodes.width == old @nodes.width and @nodes.height == old @nodes.height
+  proved require @covers(layer) and is_open(layer, start.place()) and targets.suit(layer)
   claim result.is_right(layer, start.place(), targets.vicinity())
 
   @chart.measure(layer, targets)
@@ -68,7 +58,7 @@ fn Course.expand_start(self, edit nodes: Nodes, edit trails: Trails) {
   proof start_is_expanded(nodes, @layer)
 }
 
-fn Course.run(self, edit nodes: Nodes, edit trails: Trails, limit: Int) -> u32? {
+fn Course.run(self, edit nodes: Nodes, edit trails: Trails, limit: Int?) -> u32? {
   proved require @is_busy(nodes) and trails.are_true(@layer, nodes) and @has_expanded(nodes)
   claim nodes.has_same_task(old nodes) and trails.is_like(old trails)
   claim if result is some(id) {
@@ -76,9 +66,9 @@ fn Course.run(self, edit nodes: Nodes, edit trails: Trails, limit: Int) -> u32? 
       and id == nodes.log.id
       and nodes.log.goal.has(nodes.log.from)
       and is_open(@layer, nodes.log.from)
-      and nodes.lowest() <= limit
+      and not nodes.is_over(limit)
   } else {
-    limit < Int.max_value() or nodes.trip(@layer).is_hopeless()
+    limit is not none or nodes.trip(@layer).is_hopeless()
   }
 
   loop {
@@ -87,7 +77,7 @@ fn Course.run(self, edit nodes: Nodes, edit trails: Trails, limit: Int) -> u32? 
 
     id = try nodes.pop(@layer)
     proof expanded_node_is_known(nodes, @layer)
-    if nodes.lowest() > limit { return none }
+    if nodes.is_over(limit) { return none }
     cell = nodes.cell_of(id)
     if @estimate(x_of(cell), y_of(cell)) == 0 { return id }
     @expand(edit nodes, edit trails, id)

@@ -128,8 +128,7 @@ inline fn Finder.check_use(self, grid: Grid, size: Side) {
 // Returns whether it found a route.
 fn Finder.join(edit self, layer: Layer, start: Point, goal: Point) -> Bool {
   spec trip = Trip { layer, start: start.place(), goal: :at(goal.place()) }
-  proved require layer.rows.length <= @search.nodes.width
-    and layer.rows.count <= @search.nodes.height
+  proved require @search.covers(layer)
   proved require is_open(layer, trip.start) and is_open(layer, goal.place())
   claim if result {
     leads(layer, @approach.route.waypoints(), trip.start, goal.place(), @approach.route.cost)
@@ -191,7 +190,7 @@ fn run(
   goal: Point,
   edit allowance: Allowance,
 ) -> u32? {
-  proved require layer.rows.length <= search.nodes.width and layer.rows.count <= search.nodes.height
+  proved require search.covers(layer)
   proved require is_open(layer, start.place()) and is_open(layer, goal.place()) and start != goal
   claim search.nodes.width == old search.nodes.width
     and search.nodes.height == old search.nodes.height
@@ -204,11 +203,9 @@ fn run(
 
   claim result is not none or search.nodes.trip(layer).is_hopeless()
 
-  query = Query { layer, goal: :at(goal.cell()) }
+  query = Query { layer, start: start.cell(), goal: :at(goal.cell()) }
   var scout: Scout? = none
-  if not search.begin(query, start.cell(), edit allowance) {
-    return search.run_by_chart(query, start.cell(), Int.max_value())
-  }
+  if not search.begin(query, edit allowance) { return search.run_by_chart(query) }
 
   loop {
     invariant search.is_under_way(query) and search.nodes.log.start == start.place()
@@ -219,7 +216,7 @@ fn run(
       :found(last) => return last
       :exhausted => return none
       :unfinished => {}
-      :abandoned => return search.run_by_chart(query, start.cell(), Int.max_value())
+      :abandoned => return search.run_by_chart(query)
     }
 
     if scout is none {

@@ -219,7 +219,7 @@ fn go_in_reach(
     start,
     targets,
     targets,
-    Int.max_value(),
+    none,
     edit allowance,
   ) else {
     proof if survey.rules_out(targets) { nothing_is_in_reach(layer, start, targets, survey.least) }
@@ -240,10 +240,10 @@ fn run_near(
   start: Point,
   targets: Targets,
   chosen: Targets,
-  limit: Int,
+  limit: Int?,
   edit allowance: Allowance,
 ) -> u32? {
-  proved require layer.rows.length <= search.nodes.width and layer.rows.count <= search.nodes.height
+  proved require search.covers(layer)
   proved require survey.is_true_to(layer, start.place(), targets) and chosen.suit(layer)
   proved require not trip_near(layer, start, chosen).goal.has(start.place())
   claim search.nodes.width == old search.nodes.width
@@ -255,27 +255,25 @@ fn run_near(
       and id == search.nodes.log.id
       and search.nodes.log.goal.has(search.nodes.log.from)
       and is_open(layer, search.nodes.log.from)
-      and search.nodes.lowest() <= limit
+      and not search.nodes.is_over(limit)
   } else {
-    limit < Int.max_value()
-      or survey.rules_out(targets)
-      or trip_near(layer, start, chosen).is_hopeless()
+    limit is not none or survey.rules_out(targets) or trip_near(layer, start, chosen).is_hopeless()
   }
 
   proof open_place_is_on_map(layer, start.place())
   if survey.rules_out(targets) { return none }
-  query = Query { layer, goal: :near(chosen) }
-  if search.begin(query, start.cell(), edit allowance) {
+  query = Query { layer, start: start.cell(), goal: :near(chosen) }
+  if search.begin(query, edit allowance) {
     loop {
       decreases search.nodes.log.unexpanded()
 
       match search.advance(query, nodes_per_turn, edit allowance) {
         :found(last) => {
           proof expanded_node_is_known(search.nodes, layer)
-          return if search.nodes.lowest() <= limit { last } else { none }
+          return if search.nodes.is_over(limit) { none } else { last }
         }
         :exhausted => return none
-        :unfinished => if search.nodes.lowest() > limit { return none }
+        :unfinished => if search.nodes.is_over(limit) { return none }
         :abandoned => break
       }
 
@@ -289,5 +287,5 @@ fn run_near(
   // The allowance is spent. If there's no route, a flood finds that out sooner than a search would.
   survey.finish(edit search, layer, targets, edit allowance)
   if survey.rules_out(targets) { return none }
-  search.run_by_chart(query, start.cell(), limit)
+  search.run_by_chart(query, limit)
 }

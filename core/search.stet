@@ -36,7 +36,11 @@ import ./trails { Trails, sweeps_join, trails_stay }
 part charted, proofs/search, proofs/charted
 
 // What stays the same throughout one search.
-pub data Query { layer: read Layer, goal: Goal }
+pub data Query { layer: read Layer, start: Cell, goal: Goal }
+
+pub spec fn Query.trip(self) -> Trip {
+  Trip { layer: @layer, start: place_of(@start), goal: @goal.zone() }
+}
 
 // The memory for one search at a time.
 pub type Search {
@@ -46,6 +50,9 @@ pub type Search {
   trails: Trails,
   flood: Flood,
 }
+  claim every method {
+    @nodes.width == old @nodes.width and @nodes.height == old @nodes.height
+  }
   claim @chart.width() == @nodes.width and @chart.height() == @nodes.height
   claim @flood.width() == @nodes.width and @flood.height() == @nodes.height
   claim @trails.covers(@nodes.width, @nodes.height)
@@ -59,6 +66,25 @@ pub fn Search.new(width: Side, height: Side) -> Search {
     trails: Trails.new(width, height),
     flood: Flood.new(width, height),
   }
+}
+
+pub spec fn Search.covers(self, layer: Layer) -> Bool {
+  layer.rows.length <= @nodes.width and layer.rows.count <= @nodes.height
+}
+
+// Whether the map is small enough, and the unit fits at its start and isn't at its goal already.
+pub spec fn Search.can_run(self, query: Query) -> Bool {
+  @covers(query.layer)
+    and is_open(query.layer, place_of(query.start))
+    and query.goal.suits(query.layer)
+    and not query.goal.zone().has(place_of(query.start))
+}
+
+// Whether it has found a cheapest route, which ends at this node.
+pub spec fn Search.has_found(self, query: Query, last: u32) -> Bool {
+  @nodes.is_expanding(query.layer)
+    and last == @nodes.log.id
+    and @nodes.log.goal.has(@nodes.log.from)
 }
 
 // What a node follows in the direction of one diagonal. It may jump straight along its own row and
@@ -87,34 +113,25 @@ pub spec fn Search.is_under_way(self, query: Query) -> Bool {
 }
 
 // Forgets the last search, and starts another. Returns false if the allowance runs out.
-pub simd fn Search.begin(edit self, query: Query, start: Cell, edit allowance: Allowance) -> Bool {
-  proved require query.layer.rows.length <= @nodes.width and query.layer.rows.count <= @nodes.height
-  proved require is_open(query.layer, place_of(start))
-    and query.goal.suits(query.layer)
-    and not query.goal.zone().has(place_of(start))
-  claim @nodes.width == old @nodes.width and @nodes.height == old @nodes.height
-  claim if result { @is_under_way(query) and @nodes.log.start == place_of(start) }
+pub simd fn Search.begin(edit self, query: Query, edit allowance: Allowance) -> Bool {
+  proved require @can_run(query)
+  claim if result {
+    @is_under_way(query) and @nodes.log.start == place_of(query.start)
+  }
 
   match query.goal {
-    :at(cell) => @expand_start(Query { ..query, goal: :at(cell) }, start, edit allowance)
-    :near(targets) => @expand_start(Query { ..query, goal: :near(targets) }, start, edit allowance)
+    :at(cell) => @expand_start(Query { ..query, goal: :at(cell) }, edit allowance)
+    :near(targets) => @expand_start(Query { ..query, goal: :near(targets) }, edit allowance)
   }
 }
 
-inline fn Search.expand_start(
-  edit self,
-  query: Query,
-  start: Cell,
-  edit allowance: Allowance,
-) -> Bool {
-  proved require query.layer.rows.length <= @nodes.width and query.layer.rows.count <= @nodes.height
-  proved require is_open(query.layer, place_of(start))
-    and query.goal.suits(query.layer)
-    and not query.goal.zone().has(place_of(start))
-  claim @nodes.width == old @nodes.width and @nodes.height == old @nodes.height
-  claim if result { @is_under_way(query) and @nodes.log.start == place_of(start) }
+inline fn Search.expand_start(edit self, query: Query, edit allowance: Allowance) -> Bool {
+  proved require @can_run(query)
+  claim if result {
+    @is_under_way(query) and @nodes.log.start == place_of(query.start)
+  }
 
-  @nodes.restart(query.layer, start, query.goal)
+  @nodes.restart(query.layer, query.start, query.goal)
 
   for i, (diagonal, spread) in first_sweeps {
     spec was = @nodes
@@ -143,9 +160,7 @@ pub simd fn Search.advance(
   proved require @is_under_way(query)
   claim @nodes.has_same_task(old @nodes)
   claim match result {
-    :found(id) => @nodes.is_expanding(query.layer)
-      and id == @nodes.log.id
-      and @nodes.log.goal.has(@nodes.log.from)
+    :found(id) => @has_found(query, id)
     :exhausted => @nodes.trip(query.layer).is_hopeless()
     :unfinished =>
       @is_under_way(query) and @nodes.log.unexpanded() <= old @nodes.log.unexpanded() - count
@@ -168,9 +183,7 @@ inline fn Search.expand_nodes(
   proved require @is_under_way(query)
   claim @nodes.has_same_task(old @nodes)
   claim match result {
-    :found(id) => @nodes.is_expanding(query.layer)
-      and id == @nodes.log.id
-      and @nodes.log.goal.has(@nodes.log.from)
+    :found(id) => @has_found(query, id)
     :exhausted => @nodes.trip(query.layer).is_hopeless()
     :unfinished =>
       @is_under_way(query) and @nodes.log.unexpanded() <= old @nodes.log.unexpanded() - count
@@ -370,7 +383,7 @@ inline fn sweep_toward(
   claim result.tells_of(jumps, query.layer, query.goal.zone(), ray_toward(x, y, diagonal), cost)
 
   simd512.enable()
-  Query { layer, goal } = query
+  (layer, goal) = (query.layer, query.goal)
   match diagonal {
     diagonals.up_left => jumps.sweep(layer, goal, Ray.toward(x, y, up_left), cost, edit allowance)
     diagonals.down_left =>

@@ -9,9 +9,9 @@ import ./room { room_for }
 import ./route { Route }
 import ./targets { Targets }
 
-fn Search.run_by_scans(edit self, query: Query, start: Point) -> Status {
+fn Search.run_by_scans(edit self, query: Query) -> Status {
   var allowance = Allowance { left: 1 << 56 }
-  expect @begin(query, start.cell(), edit allowance)
+  expect @begin(query, edit allowance)
   @advance(query, @nodes.width * @nodes.height, edit allowance)
 }
 
@@ -32,9 +32,14 @@ test "a search finds the cheapest way into reach of any target, if there is one"
   best = plain_near.best(plain, plain.costs_from(start.x, start.y, 1), 1, targets, reach)
   if best.has_arrived and best.cost == 0 { return }  // That needs no search.
 
-  query = Query { layer: grid.layer(1), goal: :near(Targets { areas, unit_size: 1, reach }) }
+  query = Query {
+    layer: grid.layer(1),
+    start: start.cell(),
+    goal: :near(Targets { areas, unit_size: 1, reach }),
+  }
+
   var search = Search.new(width, height)
-  match search.run_by_scans(query, start) {
+  match search.run_by_scans(query) {
     :found(id) => {
       end = search.nodes.cell_of(id)
       expect best.has_arrived and best.ends.has((x_of(end), y_of(end)))
@@ -76,9 +81,9 @@ test "a search by a chart makes the same nodes as one by scans, and takes the sa
     }
 
     if goal.has(start.cell()) { continue }
-    query = Query { layer: grid.layer(1), goal }
-    found = charted.run_by_chart(query, start.cell(), Int.max_value())
-    if scanned.run_by_scans(query, start) is :found(id) {
+    query = Query { layer: grid.layer(1), start: start.cell(), goal }
+    found = charted.run_by_chart(query)
+    if scanned.run_by_scans(query) is :found(id) {
       expect found == id and charted.nodes_made(id) == scanned.nodes_made(id)
       expect charted.way_to(query.layer, id) == scanned.way_to(query.layer, id)
     } else {

@@ -67,7 +67,7 @@ pub fn Survey.finish(
 ) {
   spec start = old @start.place()
   proved require @is_true_to(layer, start, targets)
-  proved require layer.rows.length <= search.nodes.width and layer.rows.count <= search.nodes.height
+  proved require search.covers(layer)
   claim @is_true_to(layer, start, targets) and (@least <= targets.reach or @rules_out(targets))
   claim search.nodes.width == old search.nodes.width
     and search.nodes.height == old search.nodes.height
