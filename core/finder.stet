@@ -20,7 +20,7 @@ import ./rules {
 import ./scout { Scout }
 import ./search { Query, Search }
 import ./shortlist { Shortlist, shortlist_size }
-import ./survey { Survey, is_nearest }
+import ./survey { Survey, is_nearest, trip_near }
 import ./targets { Targets, distance_to }
 
 part near, proofs/near

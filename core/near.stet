@@ -144,23 +144,13 @@ fn go_near(
       and is_nearest(layer, start.place(), targets.areas, targets.unit_size, result)
 
   var survey = Survey.new(layer, start, targets)
-  if go_in_reach(edit search, edit route, edit survey, layer, start, targets, edit allowance) {
-    return proof_only(targets.reach)
+  if not go_in_reach(edit search, edit route, edit survey, edit allowance) {
+    survey.finish(edit search, edit allowance)
+    survey.widen_reach()
+    _ = go_in_reach(edit search, edit route, edit survey, edit allowance)
   }
 
-  survey.finish(edit search, layer, targets, edit allowance)
-  spec best = survey.best
-  proof if survey.least <= targets.reach {
-    hopeless_trip_fails(trip_near(layer, start, targets), best.place, best.cost)
-  }
-
-  widened = Targets { ..targets, reach: survey.least }
-  _ = go_in_reach(edit search, edit route, edit survey, layer, start, widened, edit allowance)
-  proof if trip_near(layer, start, widened).is_hopeless() {
-    hopeless_trip_fails(trip_near(layer, start, widened), best.place, best.cost)
-  }
-
-  proof_only(widened.reach)
+  proof_only(survey.targets.reach)
 }
 
 // Returns whether it found a route.
@@ -168,18 +158,16 @@ fn go_in_reach(
   edit search: Search,
   edit route: Route,
   edit survey: Survey,
-  layer: Layer,
-  start: Point,
-  targets: Targets,
   edit allowance: Allowance,
 ) -> Bool {
-  spec trip = trip_near(layer, start, targets)
-  proved require has_room(search, route, layer) and survey.is_true_to(layer, trip.start, targets)
+  spec trip = (old survey).trip()
+  proved require has_room(search, route, survey.layer)
   claim search.nodes.width == old search.nodes.width
     and search.nodes.height == old search.nodes.height
-  claim has_room(search, route, layer) and survey.is_true_to(layer, trip.start, targets)
+  claim has_room(search, route, survey.layer) and identical(survey.trip(), trip)
   claim if result { is_best(trip, route.waypoints(), route.cost) } else { trip.is_hopeless() }
 
+  (layer, start, targets) = (survey.layer, survey.start, survey.targets)
   proof open_place_is_on_map(layer, trip.start)
   end = targets.cheapest_end(layer, start)
   if not layer.rows.is_blocked(end.x, end.y) and direct.is_chosen(layer, start, end) {
@@ -192,41 +180,18 @@ fn go_in_reach(
   prove end != start and not trip.goal.has(trip.start)
 
   // The survey goes first, since one turn is often enough for a wall or a shut door.
-  survey.advance(layer, targets, corners_per_turn + targets.areas.size, edit allowance)
+  survey.advance(corners_per_turn + targets.areas.size, edit allowance)
   if targets.areas.size > shortlist_size {
     shortlist = Shortlist.new(targets, start)
     few = Targets { ..targets, areas: shortlist.areas }
-    if run_near(
-      edit search,
-      edit survey,
-      layer,
-      start,
-      targets,
-      few,
-      shortlist.horizon,
-      edit allowance,
-    ) is some(last) {
+    if run_near(edit search, edit survey, few, shortlist.horizon, edit allowance) is some(last) {
       search.nodes.trace(layer, last, edit route)
       proof shortlist_is_enough(layer, start, targets, few, route.waypoints(), route.cost)
       return true
     }
   }
 
-  last = run_near(
-    edit search,
-    edit survey,
-    layer,
-    start,
-    targets,
-    targets,
-    none,
-    edit allowance,
-  ) else {
-    proof if survey.rules_out(targets) { nothing_is_in_reach(layer, start, targets, survey.least) }
-
-    return false
-  }
-
+  last = run_near(edit search, edit survey, targets, none, edit allowance) else return false
   search.nodes.trace(layer, last, edit route)
   true
 }
@@ -236,32 +201,30 @@ fn go_in_reach(
 fn run_near(
   edit search: Search,
   edit survey: Survey,
-  layer: Layer,
-  start: Point,
-  targets: Targets,
   chosen: Targets,
   limit: Int?,
   edit allowance: Allowance,
 ) -> u32? {
-  proved require search.covers(layer)
-  proved require survey.is_true_to(layer, start.place(), targets) and chosen.suit(layer)
-  proved require not trip_near(layer, start, chosen).goal.has(start.place())
+  spec trip = trip_near(old survey.layer, old survey.start, chosen)
+  proved require search.covers(survey.layer) and chosen.suit(survey.layer)
+  proved require not trip.goal.has(trip.start)
   claim search.nodes.width == old search.nodes.width
     and search.nodes.height == old search.nodes.height
-  claim survey.is_true_to(layer, start.place(), targets)
+  claim identical(survey.trip(), (old survey).trip())
   claim if result is some(id) {
-    search.nodes.is_expanding(layer)
-      and identical(search.nodes.trip(layer), trip_near(layer, start, chosen))
+    search.nodes.is_expanding(trip.layer)
+      and identical(search.nodes.trip(trip.layer), trip)
       and id == search.nodes.log.id
       and search.nodes.log.goal.has(search.nodes.log.from)
-      and is_open(layer, search.nodes.log.from)
+      and is_open(trip.layer, search.nodes.log.from)
       and not search.nodes.is_over(limit)
   } else {
-    limit is not none or survey.rules_out(targets) or trip_near(layer, start, chosen).is_hopeless()
+    limit is not none or survey.rules_out() or trip.is_hopeless()
   }
 
+  (layer, start) = (survey.layer, survey.start)
   proof open_place_is_on_map(layer, start.place())
-  if survey.rules_out(targets) { return none }
+  if survey.rules_out() { return none }
   query = Query { layer, start: start.cell(), goal: :near(chosen) }
   if search.begin(query, edit allowance) {
     loop {
@@ -279,13 +242,13 @@ fn run_near(
 
       // A search slows down with each target that it has to look at, so the survey gets longer
       // turns.
-      survey.advance(layer, targets, corners_per_turn + 16 * chosen.areas.size, edit allowance)
-      if survey.rules_out(targets) { return none }
+      survey.advance(corners_per_turn + 16 * chosen.areas.size, edit allowance)
+      if survey.rules_out() { return none }
     }
   }
 
   // The allowance is spent. If there's no route, a flood finds that out sooner than a search would.
-  survey.finish(edit search, layer, targets, edit allowance)
-  if survey.rules_out(targets) { return none }
+  survey.finish(edit search, edit allowance)
+  if survey.rules_out() { return none }
   search.run_by_chart(query, limit)
 }

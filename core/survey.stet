@@ -5,7 +5,7 @@ import ./bounds { max_distance }
 import ./flood { Nearest }
 import ./geometry { Area, Place, Point, straight_cost }
 import ./layer { Layer }
-import ./proofs/cheapest { Budget }
+import ./proofs/cheapest { Budget, Trip, hopeless_trip_fails }
 import ./proofs/paths { can_reach, is_open, open_place_is_on_map }
 import ./scout { Scout, Visit }
 import ./search { Search }
@@ -14,95 +14,100 @@ import ./targets { Targets, distance_to, least_distance }
 part proofs/survey
 
 pub type Survey {
-  start: Point,
+  pub readonly layer: read Layer,
+  pub readonly start: Point,
+  pub readonly targets: Targets,
   first: Size = 0,  // The target that looks nearest swaps places with the first in the list.
   finished: Size = 0,
   scout: Scout? = none,  // It's on its way to the target after those.
   // The least distance from a target that any scout has come back with.
-  pub readonly least: Int = max_distance,
-  pub readonly best: ProofOnly<Visit>,
+  least: Int = max_distance,
+  best: ProofOnly<Visit>,
 }
+  claim @is_true()
 
-pub fn Survey.new(_layer: Layer, start: Point, _targets: Targets) -> Survey {
-  proved require is_open(_layer, start.place()) and _targets.suit(_layer)
-  claim result.is_true_to(_layer, start.place(), _targets)
+pub fn Survey.new(layer: Layer, start: Point, targets: Targets) -> Survey {
+  proved require is_open(layer, start.place()) and targets.suit(layer)
+  claim identical(result.trip(), trip_near(layer, start, targets))
 
-  Survey { start, best: proof_only(Visit { place: start.place(), cost: 0 }) }
+  Survey { layer, start, targets, best: proof_only(Visit { place: start.place(), cost: 0 }) }
 }
 
 // It stops early if a scout comes into reach.
-fn Survey.is_over(self, targets: Targets) -> Bool {
-  @least <= targets.reach or @finished == targets.areas.size
-}
+pub fn Survey.is_over(self) -> Bool { @least <= @targets.reach or @finished == @targets.areas.size }
 
 // Whether it has shown that the unit can't get in reach.
-pub fn Survey.rules_out(self, targets: Targets) -> Bool {
-  @least > targets.reach and @finished == targets.areas.size
+pub fn Survey.rules_out(self) -> Bool {
+  claim if result { @trip().is_hopeless() }
+
+  is_ruled_out = @least > @targets.reach and @finished == @targets.areas.size
+  proof if is_ruled_out { nothing_is_in_reach(@layer, @start, @targets, @least) }
+  is_ruled_out
 }
 
 // Takes up to `count` more steps.
-pub fn Survey.advance(
-  edit self,
-  layer: Layer,
-  targets: Targets,
-  count: Size,
-  edit allowance: Allowance,
-) {
-  spec start = old @start.place()
-  proved require @is_true_to(layer, start, targets)
-  claim @is_true_to(layer, start, targets) and @least <= old @least
+pub fn Survey.advance(edit self, count: Size, edit allowance: Allowance) {
+  claim identical(@trip(), (old self).trip()) and @least <= old @least
 
   for _ in 0..count {
-    if @is_over(targets) or allowance.is_spent() { return }
-    @step(layer, targets, edit allowance)
+    if @is_over() or allowance.is_spent() { return }
+    @step(edit allowance)
   }
 }
 
-pub fn Survey.finish(
-  edit self,
-  edit search: Search,
-  layer: Layer,
-  targets: Targets,
-  edit allowance: Allowance,
-) {
-  spec start = old @start.place()
-  proved require @is_true_to(layer, start, targets)
-  proved require search.covers(layer)
-  claim @is_true_to(layer, start, targets) and (@least <= targets.reach or @rules_out(targets))
+pub fn Survey.finish(edit self, edit search: Search, edit allowance: Allowance) {
+  proved require search.covers(@layer)
+  claim identical(@trip(), (old self).trip()) and @is_over()
   claim search.nodes.width == old search.nodes.width
     and search.nodes.height == old search.nodes.height
 
-  while not @is_over(targets) {
-    decreases (targets.areas.size - @finished, @fuel())
+  while not @is_over() {
+    decreases (@targets.areas.size - @finished, @fuel())
 
     if allowance.is_spent() {
-      nearest = search.flood_toward(layer, @start, targets)
-      proof flood_scouts_them_all(layer, start, targets, @first, nearest)
+      nearest = search.flood_toward(@layer, @start, @targets)
+      proof flood_scouts_them_all(@layer, @start.place(), @targets, @first, nearest)
       (@least, @best) = (nearest.distance, nearest.best)
-      (@scout, @finished) = (none, targets.areas.size)
+      (@scout, @finished) = (none, @targets.areas.size)
       return
     }
 
-    @step(layer, targets, edit allowance)
+    @step(edit allowance)
   }
 }
 
+// Makes the reach just long enough for the unit to get into it.
+pub fn Survey.widen_reach(edit self) {
+  spec targets = old @targets
+  proved require @is_over() and @trip().is_hopeless()
+  claim identical(
+    @trip(),
+    trip_near(old @layer, old @start, Targets { ..targets, reach: @targets.reach }),
+  )
+  claim targets.reach < @targets.reach < max_distance and not @trip().is_hopeless()
+  claim is_nearest(@layer, @start.place(), targets.areas, targets.unit_size, @targets.reach)
+
+  proof if @least <= @targets.reach { hopeless_trip_fails(@trip(), @best.place, @best.cost) }
+  @targets.reach = @least
+  proof if @trip().is_hopeless() { hopeless_trip_fails(@trip(), @best.place, @best.cost) }
+}
+
 // Turns one corner, or moves on to the next target.
-fn Survey.step(edit self, layer: Layer, targets: Targets, edit allowance: Allowance) {
+fn Survey.step(edit self, edit allowance: Allowance) {
   spec start = old @start.place()
-  proved require @is_true_to(layer, start, targets) and not @is_over(targets)
-  claim @is_true_to(layer, start, targets) and @least <= old @least
+  proved require not @is_over()
+  claim identical(@trip(), (old self).trip()) and @least <= old @least
   claim @finished > old @finished or @finished == old @finished and @fuel() < (old self).fuel()
 
   if edit @scout is some(scout) {
-    if scout.verdict is :unknown and scout.nearest > targets.reach {
-      scout.advance(layer, 1, edit allowance)
+    if scout.verdict is :unknown and scout.nearest > @targets.reach {
+      scout.advance(@layer, 1, edit allowance)
       return
     }
 
-    proof if scout.nearest > targets.reach {
+    proof if scout.nearest > @targets.reach {
       one_more_is_scouted(
-        layer, start, targets.areas, targets.unit_size, @first, @finished, @least, scout.nearest,
+        @layer, start, @targets.areas, @targets.unit_size, @first, @finished, @least, scout.nearest,
       )
     }
 
@@ -112,19 +117,19 @@ fn Survey.step(edit self, layer: Layer, targets: Targets, edit allowance: Allowa
     return
   }
 
-  proof open_place_is_on_map(layer, start)
-  if @finished == 0 { @first = targets.nearest_to(@start).0 }
-  area = targets.areas[in_turn(@first, @finished)]
+  proof open_place_is_on_map(@layer, start)
+  if @finished == 0 { @first = @targets.nearest_to(@start).0 }
+  area = @targets.areas[in_turn(@first, @finished)]
 
   // Once the unit can get beside one target, a solid building needs no visit.
   if @least <= straight_cost
-      and is_solid(layer, area.reached_by(targets.unit_size), edit allowance) {
+      and is_solid(@layer, area.reached_by(@targets.unit_size), edit allowance) {
     proof one_more_is_scouted(
-      layer, start, targets.areas, targets.unit_size, @first, @finished, @least, straight_cost,
+      @layer, start, @targets.areas, @targets.unit_size, @first, @finished, @least, straight_cost,
     )
     @finished += 1
   } else {
-    @scout = Scout.new(layer, @start, targets.bounds_of(area), edit allowance)
+    @scout = Scout.new(@layer, @start, @targets.bounds_of(area), edit allowance)
   }
 }
 

@@ -1,10 +1,6 @@
 // Why a route toward some targets is the best that there is.
 part of finder
 
-spec fn trip_near(layer: Layer, start: Point, targets: Targets) -> Trip {
-  Trip { layer, start: start.place(), goal: :near(targets.vicinity()) }
-}
-
 spec fn has_room(search: Search, route: Route, layer: Layer) -> Bool {
   layer.rows.length <= search.nodes.width
     and layer.rows.count <= search.nodes.height
@@ -38,20 +34,6 @@ proof fn direct_end_is_best(trip: Trip, cost: Int) {
     if trip.reaches(place, cost - 1) { not trip.goal.has(place) }
   } by {
     estimate_is_a_lower_bound(trip.layer, trip.start, place, cost - 1)
-  }
-}
-
-proof fn nothing_is_in_reach(layer: Layer, start: Point, targets: Targets, least: Int) {
-  require targets.are_valid(), least > targets.reach
-  require is_nearest(layer, start.place(), targets.areas, targets.unit_size, least)
-  claim trip_near(layer, start, targets).is_hopeless()
-
-  prove every place: Place {
-    every budget: Budget {
-      if can_reach(layer, start.place(), place, budget.cost) {
-        every area in targets.areas { distance_to(area, targets.unit_size, place) >= least }
-      }
-    }
   }
 }
 

@@ -1,6 +1,12 @@
 // What a survey has found out so far.
 part of survey
 
+pub spec fn trip_near(layer: Layer, start: Point, targets: Targets) -> Trip {
+  Trip { layer, start: start.place(), goal: :near(targets.vicinity()) }
+}
+
+pub spec fn Survey.trip(self) -> Trip { trip_near(@layer, @start, @targets) }
+
 // Whether no place that the unit can get to is nearer than this to any of the targets.
 pub spec fn is_nearest(
   layer: Layer,
@@ -24,10 +30,10 @@ pub spec fn is_beyond(layer: Layer, start: Place, area: Area, size: Int, distanc
 
 // A reach of `least` is enough. Unless the unit's own is too, no less would do for the targets that
 // have been scouted.
-pub spec fn Survey.is_true_to(self, layer: Layer, start: Place, targets: Targets) -> Bool {
+spec fn Survey.is_true(self) -> Bool {
+  (layer, start, targets) = (@layer, @start.place(), @targets)
   (areas, size) = (targets.areas, targets.unit_size)
-  @start.place() == start
-    and is_open(layer, start)
+  is_open(layer, start)
     and targets.suit(layer)
     and @first < areas.size
     and @finished <= areas.size
@@ -93,4 +99,18 @@ proof fn flood_scouts_them_all(
 
   claim have_been_scouted(layer, start, areas, size, first, areas.size, nearest.distance)
   claim nearest.distance < max_distance
+}
+
+proof fn nothing_is_in_reach(layer: Layer, start: Point, targets: Targets, least: Int) {
+  require targets.are_valid(), least > targets.reach
+  require is_nearest(layer, start.place(), targets.areas, targets.unit_size, least)
+  claim trip_near(layer, start, targets).is_hopeless()
+
+  prove every place: Place {
+    every budget: Budget {
+      if can_reach(layer, start.place(), place, budget.cost) {
+        every area in targets.areas { distance_to(area, targets.unit_size, place) >= least }
+      }
+    }
+  }
 }
