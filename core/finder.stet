@@ -29,10 +29,16 @@ part near, proofs/near
 pub type Finder { search: Search, approach: Approach }
   // find can only lend its route as a place, which a caller could swap for another finder's.
   where approach.route.capacity() == room_for(search.nodes.width, search.nodes.height)
+  claim every method except [find, find_near] { @has_size_of(old self) }
 
 // Whether it can search a map of this size.
 pub spec fn Finder.covers(self, width: Int, height: Int) -> Bool {
   width <= @search.nodes.width and height <= @search.nodes.height
+}
+
+spec fn Finder.has_size_of(self, other: Finder) -> Bool {
+  @search.nodes.width == other.search.nodes.width
+    and @search.nodes.height == other.search.nodes.height
 }
 
 // Makes a finder for this grid, which also works on any other that's no wider and no taller.
@@ -61,7 +67,6 @@ pub fn Finder.find(
 fn Finder.answer(edit self, grid: Grid, start: Point, goal: Point, size: Side) fails NoRoute {
   claim terminates
   claim never panics except [misused]
-  claim @covers(old @search.nodes.width, old @search.nodes.height)
   claim size <= grid.max_unit_size
   claim (fails :start_blocked) == not grid.fits(start, size)
   claim (fails :goal_blocked) == (grid.fits(start, size) and not grid.fits(goal, size))
@@ -137,15 +142,29 @@ fn Finder.join(edit self, layer: Layer, start: Point, goal: Point) -> Bool {
 
   claim result or trip.is_hopeless()
 
-  if direct.is_chosen(layer, start, goal) {
-    proof direct_way_fits(layer, start, goal, @search.nodes.width, @search.nodes.height)
-    go_directly(edit @approach.route, layer, start, goal)
+  if @try_direct_way(layer, start, goal) { return true }
+  var allowance = Allowance.new(layer)
+  last = run(edit @search, layer, start, goal, edit allowance) else return false
+  @search.nodes.trace(layer, last, edit @approach.route)
+  true
+}
+
+// Takes the way that needs no search, if a search would choose it. Returns whether it did.
+inline fn Finder.try_direct_way(edit self, layer: Layer, start: Point, goal: Point) -> Bool {
+  proved require @search.covers(layer)
+    and is_open(layer, start.place())
+    and is_open(layer, goal.place())
+  claim if result {
+    leads(layer, @approach.route.waypoints(), start.place(), goal.place(), @approach.route.cost)
+      and @approach.route.cost == open_cost(start.place(), goal.place())
+      and Trip { layer, start: start.place(), goal: :at(goal.place()) }.needs(@approach.route.cost)
   } else {
-    var allowance = Allowance.new(layer)
-    last = run(edit @search, layer, start, goal, edit allowance) else return false
-    @search.nodes.trace(layer, last, edit @approach.route)
+    start != goal
   }
 
+  if not direct.is_chosen(layer, start, goal) { return false }
+  proof direct_way_fits(layer, start, goal, @search.nodes.width, @search.nodes.height)
+  go_directly(edit @approach.route, layer, start, goal)
   true
 }
 

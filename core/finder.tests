@@ -54,7 +54,7 @@ fn Finder.approach_within(
   targets: Targets,
 ) -> (List<Point>, Int) {
   var allowance = Allowance { left }
-  _ = go_near(edit @search, edit @approach.route, layer, start, targets, edit allowance)
+  _ = @go_near(layer, start, targets, edit allowance)
   (copy @approach.route.waypoints(), @approach.route.cost)
 }
 

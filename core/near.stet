@@ -45,7 +45,6 @@ fn Finder.answer_near(edit self, grid: Grid, start: Point, areas: [Area], size: 
     fails BadTargets | NoRoute {
   claim terminates
   claim never panics except [misused]
-  claim @covers(old @search.nodes.width, old @search.nodes.height)
   claim size <= grid.max_unit_size
   claim (fails BadTargets) == not are_good_targets(grid, areas)
   claim (fails NoRoute.start_blocked)
@@ -80,7 +79,7 @@ fn Finder.answer_near(edit self, grid: Grid, start: Point, areas: [Area], size: 
   targets = Targets { areas, unit_size: size, reach: min(reach, max_distance - 1) }
   layer = grid.layer(size)
   var allowance = Allowance.new(layer)
-  used = go_near(edit @search, edit @approach.route, layer, start, targets, edit allowance)
+  used = @go_near(layer, start, targets, edit allowance)
 
   waypoints = @approach.route.waypoints()
   end = waypoints[waypoints.size - 1]
@@ -120,79 +119,83 @@ fn check_targets(grid: Grid, areas: [Area]) fails BadTargets {
 }
 
 // If the unit can't get in reach, the survey says how near it can get, and that becomes its reach.
-fn go_near(
-  edit search: Search,
-  edit route: Route,
+fn Finder.go_near(
+  edit self,
   layer: Layer,
   start: Point,
   targets: Targets,
   edit allowance: Allowance,
 ) -> ProofOnly<Distance> {
-  proved require has_room(search, route, layer)
-    and is_open(layer, start.place())
-    and targets.suit(layer)
-  claim search.nodes.width == old search.nodes.width
-    and search.nodes.height == old search.nodes.height
-  claim has_room(search, route, layer) and result < max_distance
-  claim is_best(
-    trip_near(layer, start, Targets { ..targets, reach: result }),
-    route.waypoints(),
-    route.cost,
-  )
+  proved require @search.covers(layer) and is_open(layer, start.place()) and targets.suit(layer)
+  claim result < max_distance
+  claim @has_best_route(trip_near(layer, start, Targets { ..targets, reach: result }))
   claim result == targets.reach
     or result > targets.reach
       and is_nearest(layer, start.place(), targets.areas, targets.unit_size, result)
 
   var survey = Survey.new(layer, start, targets)
-  if not go_in_reach(edit search, edit route, edit survey, edit allowance) {
-    survey.finish(edit search, edit allowance)
+  if not @go_in_reach(edit survey, edit allowance) {
+    survey.finish(edit @search, edit allowance)
     survey.widen_reach()
-    _ = go_in_reach(edit search, edit route, edit survey, edit allowance)
+    _ = @go_in_reach(edit survey, edit allowance)
   }
 
   proof_only(survey.targets.reach)
 }
 
 // Returns whether it found a route.
-fn go_in_reach(
-  edit search: Search,
-  edit route: Route,
-  edit survey: Survey,
-  edit allowance: Allowance,
-) -> Bool {
+fn Finder.go_in_reach(edit self, edit survey: Survey, edit allowance: Allowance) -> Bool {
   spec trip = (old survey).trip()
-  proved require has_room(search, route, survey.layer)
-  claim search.nodes.width == old search.nodes.width
-    and search.nodes.height == old search.nodes.height
-  claim has_room(search, route, survey.layer) and identical(survey.trip(), trip)
-  claim if result { is_best(trip, route.waypoints(), route.cost) } else { trip.is_hopeless() }
+  proved require @search.covers(survey.layer)
+  claim identical(survey.trip(), trip)
+  claim if result { @has_best_route(trip) } else { trip.is_hopeless() }
 
-  (layer, start, targets) = (survey.layer, survey.start, survey.targets)
-  proof open_place_is_on_map(layer, trip.start)
-  end = targets.cheapest_end(layer, start)
-  if not layer.rows.is_blocked(end.x, end.y) and direct.is_chosen(layer, start, end) {
-    proof direct_way_fits(layer, start, end, search.nodes.width, search.nodes.height)
-    go_directly(edit route, layer, start, end)
-    proof direct_end_is_best(trip, route.cost)
-    return true
-  }
-
-  prove end != start and not trip.goal.has(trip.start)
+  if @try_cheapest_end(survey.layer, survey.start, survey.targets) { return true }
 
   // The survey goes first, since one turn is often enough for a wall or a shut door.
-  survey.advance(corners_per_turn + targets.areas.size, edit allowance)
-  if targets.areas.size > shortlist_size {
-    shortlist = Shortlist.new(targets, start)
-    few = Targets { ..targets, areas: shortlist.areas }
-    if run_near(edit search, edit survey, few, shortlist.horizon, edit allowance) is some(last) {
-      search.nodes.trace(layer, last, edit route)
-      proof shortlist_is_enough(layer, start, targets, few, route.waypoints(), route.cost)
-      return true
-    }
-  }
+  survey.advance(corners_per_turn + survey.targets.areas.size, edit allowance)
+  if @try_shortlist(edit survey, edit allowance) { return true }
+  last = run_near(edit @search, edit survey, survey.targets, none, edit allowance) else return false
+  @search.nodes.trace(survey.layer, last, edit @approach.route)
+  true
+}
 
-  last = run_near(edit search, edit survey, targets, none, edit allowance) else return false
-  search.nodes.trace(layer, last, edit route)
+// Tries the direct way to the position in reach that would be cheapest on open ground.
+inline fn Finder.try_cheapest_end(edit self, layer: Layer, start: Point, targets: Targets) -> Bool {
+  spec trip = trip_near(layer, start, targets)
+  proved require @search.covers(layer) and is_open(layer, trip.start) and targets.suit(layer)
+  claim if result { @has_best_route(trip) } else { not trip.goal.has(trip.start) }
+
+  proof open_place_is_on_map(layer, trip.start)
+  end = targets.cheapest_end(layer, start)
+  if layer.rows.is_blocked(end.x, end.y) or not @try_direct_way(layer, start, end) { return false }
+  proof direct_end_is_best(trip, @approach.route.cost)
+  true
+}
+
+// Searches for the few targets that look nearest, for as long as no other could be cheaper.
+inline fn Finder.try_shortlist(edit self, edit survey: Survey, edit allowance: Allowance) -> Bool {
+  spec trip = (old survey).trip()
+  proved require @search.covers(survey.layer) and not trip.goal.has(trip.start)
+  claim identical(survey.trip(), trip)
+  claim if result { @has_best_route(trip) }
+
+  (start, targets) = (survey.start, survey.targets)
+  if targets.areas.size <= shortlist_size { return false }
+  proof open_place_is_on_map(trip.layer, trip.start)
+  shortlist = Shortlist.new(targets, start)
+  few = Targets { ..targets, areas: shortlist.areas }
+  last =
+    run_near(edit @search, edit survey, few, shortlist.horizon, edit allowance) else return false
+  @search.nodes.trace(survey.layer, last, edit @approach.route)
+  proof shortlist_is_enough(
+    trip.layer,
+    start,
+    targets,
+    few,
+    @approach.route.waypoints(),
+    @approach.route.cost,
+  )
   true
 }
 

@@ -1,12 +1,6 @@
 // Why a route toward some targets is the best that there is.
 part of finder
 
-spec fn has_room(search: Search, route: Route, layer: Layer) -> Bool {
-  layer.rows.length <= search.nodes.width
-    and layer.rows.count <= search.nodes.height
-    and route.capacity() == room_for(search.nodes.width, search.nodes.height)
-}
-
 // Whether there's nothing to gain from a walk that has this cost, and ends this far from a target.
 spec fn Approach.is_as_good_as(self, cost: Int, distance: Int, reach: Int) -> Bool {
   (@has_arrived or distance >= @distance)
@@ -21,6 +15,10 @@ spec fn is_best(trip: Trip, points: [Point], cost: Int) -> Bool {
     and is_open(trip.layer, end_of(points).place())
     and trip.goal.has(end_of(points).place())
     and trip.needs(cost)
+}
+
+spec fn Finder.has_best_route(self, trip: Trip) -> Bool {
+  is_best(trip, @approach.route.waypoints(), @approach.route.cost)
 }
 
 proof fn direct_end_is_best(trip: Trip, cost: Int) {
