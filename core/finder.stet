@@ -1,23 +1,23 @@
 // Answers one request for a route at a time, in memory that it has set aside beforehand.
 import ./allowance { Allowance }
-import ./bounds { Bounds, Distance, max_distance }
+import ./bounds { Distance, max_distance }
 import ./direct
 import ./geometry { Area, Place, Point, Side, bend_between, cost_between, open_cost }
 import ./goal { Zone }
 import ./grid { Grid, layer_shows_room }
 import ./layer { Layer }
+import ./lookout { GoalScout, Lookout }
 import ./misuse { check_unit_size, misused }
 import ./nodes { expanded_node_is_known }
-import ./proofs/cheapest { Budget, Trip, hopeless_trip_fails }
+import ./proofs/cheapest { Trip, hopeless_trip_fails }
 import ./proofs/paths {
-  can_reach, estimate_is_a_lower_bound, is_open, is_way, more_budget_reaches, open_place_is_on_map,
+  estimate_is_a_lower_bound, is_open, is_way, more_budget_reaches, open_place_is_on_map,
 }
 import ./room { direct_way_fits, direct_waypoints, room_for }
 import ./route { NoRoute, Route, leads, leg_extends_path }
 import ./rules {
   are_good_targets, is_first_nearest, is_walk, path_is_a_walk, walk_cost, walk_reaches,
 }
-import ./scout { Scout }
 import ./search { Query, Search }
 import ./shortlist { Shortlist, shortlist_size }
 import ./survey { Survey, is_nearest, trip_near }
@@ -143,10 +143,8 @@ fn Finder.join(edit self, layer: Layer, start: Point, goal: Point) -> Bool {
   claim result or trip.is_hopeless()
 
   if @try_direct_way(layer, start, goal) { return true }
-  var allowance = Allowance.new(layer)
-  last = run(edit @search, layer, start, goal, edit allowance) else return false
-  @search.nodes.trace(layer, last, edit @approach.route)
-  true
+  var scout = GoalScout.new(layer, start, goal), allowance = Allowance.new(layer)
+  @run(Query { layer, start: start.cell(), goal: :at(goal.cell()) }, edit scout, edit allowance)
 }
 
 // Takes the way that needs no search, if a search would choose it. Returns whether it did.
@@ -196,64 +194,60 @@ inline fn go_directly(edit route: Route, _layer: Layer, start: Point, goal: Poin
   }
 }
 
-// These only affect speed. Most searches end in their first turn, before the scout sets out.
+// These only affect speed. Most searches end in their first turn, before a scout sets out. A search
+// slows down with each target that it has to look at, so its lookout then gets longer turns.
 const nodes_per_turn = 32
 const corners_per_turn = 48
+const corners_per_target = 16
 
-// Returns the goal's node. A scout takes turns with the search, in case there's no route. If they
-// spend the allowance, it starts again by a chart.
-fn run(
-  edit search: Search,
-  layer: Layer,
-  start: Point,
-  goal: Point,
+// Every search goes through here. Returns whether it found a route, which may cost up to `limit`.
+fn Finder.run(
+  edit self,
+  query: Query,
+  edit lookout: any Lookout,
   edit allowance: Allowance,
-) -> u32? {
-  proved require search.covers(layer)
-  proved require is_open(layer, start.place()) and is_open(layer, goal.place()) and start != goal
-  claim search.nodes.width == old search.nodes.width
-    and search.nodes.height == old search.nodes.height
-  claim search.nodes.log.start == start.place() and search.nodes.log.goal == :at(goal.place())
-  claim if result is some(id) {
-    search.nodes.is_expanding(layer)
-      and id == search.nodes.log.id
-      and search.nodes.log.from == goal.place()
+  limit: Int? = none,
+) -> Bool {
+  spec watched = (old lookout).trip()
+  proved require @search.can_run(query) and query.goal.is_on(query.layer)
+  proved require identical(watched.layer, query.layer)
+  claim identical(lookout.trip(), watched)
+  claim if result {
+    @has_best_route(query.trip()) and if limit is some(most) { @approach.route.cost <= most }
+  } else {
+    limit is not none or query.trip().is_hopeless() or watched.is_hopeless()
   }
 
-  claim result is not none or search.nodes.trip(layer).is_hopeless()
+  if lookout.rules_out() { return false }
+  if @search.begin(query, edit allowance) {
+    loop {
+      invariant @search.is_under_way(query) and @search.nodes.log.start == query.trip().start
+      invariant @has_size_of(old self) and identical(lookout.trip(), watched)
+      decreases @search.nodes.log.unexpanded()
 
-  query = Query { layer, start: start.cell(), goal: :at(goal.cell()) }
-  var scout: Scout? = none
-  if not search.begin(query, edit allowance) { return search.run_by_chart(query) }
-
-  loop {
-    invariant search.is_under_way(query) and search.nodes.log.start == start.place()
-    invariant if scout is some(walker) { walker.is_between(layer, goal.place(), Bounds.of(start)) }
-    decreases search.nodes.log.unexpanded()
-
-    match search.advance(query, nodes_per_turn, edit allowance) {
-      :found(last) => return last
-      :exhausted => return none
-      :unfinished => {}
-      :abandoned => return search.run_by_chart(query)
-    }
-
-    if scout is none {
-      scout = Scout.new(layer, goal, Bounds.of(start), edit allowance)
-    }
-
-    if edit scout is some(walker) {
-      walker.advance(layer, corners_per_turn, edit allowance)
-      if walker.verdict is :cut_off {
-        // The goal is parted from all that's near the start, and so from the start itself.
-        prove Bounds.of(start).distance(start.place()) == 0
-        prove every budget: Budget {
-          not can_reach(layer, start.place(), goal.place(), budget.cost)
+      status = @search.advance(query, nodes_per_turn, edit allowance)
+      if @search.nodes.is_over(limit) { return false }
+      match status {
+        :found(last) => {
+          proof expanded_node_is_known(@search.nodes, query.layer)
+          @search.nodes.trace(query.layer, last, edit @approach.route)
+          return true
         }
-
-        prove every place: Place { query.goal.zone().has(place) == (place == goal.place()) }
-        return none
+        :exhausted => return false
+        :unfinished => {}
+        :abandoned => break
       }
+
+      corners = corners_per_turn + corners_per_target * query.goal.target_count()
+      lookout.advance(corners, edit allowance)
+      if lookout.rules_out() { return false }
     }
   }
+
+  // The allowance is spent, so the search starts again by a chart.
+  lookout.finish(edit @search, edit allowance)
+  if lookout.rules_out() { return false }
+  last = @search.run_by_chart(query, limit) else return false
+  @search.nodes.trace(query.layer, last, edit @approach.route)
+  true
 }

@@ -26,9 +26,9 @@ fn Finder.way_within(
   start: Point,
   goal: Point,
 ) -> List<Point> {
-  var allowance = Allowance { left }
-  last = run(edit @search, layer, start, goal, edit allowance) else return []
-  @search.nodes.trace(layer, last, edit @approach.route)
+  var scout = GoalScout.new(layer, start, goal), allowance = Allowance { left }
+  query = Query { layer, start: start.cell(), goal: :at(goal.cell()) }
+  if not @run(query, edit scout, edit allowance) { return [] }
   copy @approach.route.waypoints()
 }
 

@@ -9,6 +9,13 @@ import ./targets { Targets, Vicinity, least_distance }
 
 pub type Goal = at(Cell) | near(Targets)
 
+pub inline fn Goal.target_count(self) -> Size {
+  match self {
+    :at(_) => 0
+    :near(targets) => targets.areas.size
+  }
+}
+
 // A goal as proofs see it.
 pub spec type Zone = at(Place) | near(Vicinity)
 

@@ -154,10 +154,7 @@ fn Finder.go_in_reach(edit self, edit survey: Survey, edit allowance: Allowance)
 
   // The survey goes first, since one turn is often enough for a wall or a shut door.
   survey.advance(corners_per_turn + survey.targets.areas.size, edit allowance)
-  if @try_shortlist(edit survey, edit allowance) { return true }
-  last = run_near(edit @search, edit survey, survey.targets, none, edit allowance) else return false
-  @search.nodes.trace(survey.layer, last, edit @approach.route)
-  true
+  @try_shortlist(edit survey, edit allowance) or @run(survey.query(), edit survey, edit allowance)
 }
 
 // Tries the direct way to the position in reach that would be cheapest on open ground.
@@ -185,9 +182,8 @@ inline fn Finder.try_shortlist(edit self, edit survey: Survey, edit allowance: A
   proof open_place_is_on_map(trip.layer, trip.start)
   shortlist = Shortlist.new(targets, start)
   few = Targets { ..targets, areas: shortlist.areas }
-  last =
-    run_near(edit @search, edit survey, few, shortlist.horizon, edit allowance) else return false
-  @search.nodes.trace(survey.layer, last, edit @approach.route)
+  query = Query { ..survey.query(), goal: :near(few) }
+  if not @run(query, edit survey, edit allowance, limit: shortlist.horizon) { return false }
   proof shortlist_is_enough(
     trip.layer,
     start,
@@ -197,61 +193,4 @@ inline fn Finder.try_shortlist(edit self, edit survey: Survey, edit allowance: A
     @approach.route.cost,
   )
   true
-}
-
-// Returns the last node of a cheapest route to the `chosen` targets, if it costs no more than
-// `limit`. The survey of them all takes turns with the search, in case there's no route.
-fn run_near(
-  edit search: Search,
-  edit survey: Survey,
-  chosen: Targets,
-  limit: Int?,
-  edit allowance: Allowance,
-) -> u32? {
-  spec trip = trip_near(old survey.layer, old survey.start, chosen)
-  proved require search.covers(survey.layer) and chosen.suit(survey.layer)
-  proved require not trip.goal.has(trip.start)
-  claim search.nodes.width == old search.nodes.width
-    and search.nodes.height == old search.nodes.height
-  claim identical(survey.trip(), (old survey).trip())
-  claim if result is some(id) {
-    search.nodes.is_expanding(trip.layer)
-      and identical(search.nodes.trip(trip.layer), trip)
-      and id == search.nodes.log.id
-      and search.nodes.log.goal.has(search.nodes.log.from)
-      and is_open(trip.layer, search.nodes.log.from)
-      and not search.nodes.is_over(limit)
-  } else {
-    limit is not none or survey.rules_out() or trip.is_hopeless()
-  }
-
-  (layer, start) = (survey.layer, survey.start)
-  proof open_place_is_on_map(layer, start.place())
-  if survey.rules_out() { return none }
-  query = Query { layer, start: start.cell(), goal: :near(chosen) }
-  if search.begin(query, edit allowance) {
-    loop {
-      decreases search.nodes.log.unexpanded()
-
-      match search.advance(query, nodes_per_turn, edit allowance) {
-        :found(last) => {
-          proof expanded_node_is_known(search.nodes, layer)
-          return if search.nodes.is_over(limit) { none } else { last }
-        }
-        :exhausted => return none
-        :unfinished => if search.nodes.is_over(limit) { return none }
-        :abandoned => break
-      }
-
-      // A search slows down with each target that it has to look at, so the survey gets longer
-      // turns.
-      survey.advance(corners_per_turn + 16 * chosen.areas.size, edit allowance)
-      if survey.rules_out() { return none }
-    }
-  }
-
-  // The allowance is spent. If there's no route, a flood finds that out sooner than a search would.
-  survey.finish(edit search, edit allowance)
-  if survey.rules_out() { return none }
-  search.run_by_chart(query, limit)
 }

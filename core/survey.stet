@@ -5,10 +5,11 @@ import ./bounds { max_distance }
 import ./flood { Nearest }
 import ./geometry { Area, Place, Point, straight_cost }
 import ./layer { Layer }
+import ./lookout { Lookout }
 import ./proofs/cheapest { Budget, Trip, hopeless_trip_fails }
 import ./proofs/paths { can_reach, is_open, open_place_is_on_map }
 import ./scout { Scout, Visit }
-import ./search { Search }
+import ./search { Query, Search }
 import ./targets { Targets, distance_to, least_distance }
 
 part proofs/survey
@@ -33,46 +34,50 @@ pub fn Survey.new(layer: Layer, start: Point, targets: Targets) -> Survey {
   Survey { layer, start, targets, best: proof_only(Visit { place: start.place(), cost: 0 }) }
 }
 
+// The search that it takes turns with.
+pub inline fn Survey.query(self) -> Query {
+  proof open_place_is_on_map(@layer, @start.place())
+  Query { layer: @layer, start: @start.cell(), goal: :near(@targets) }
+}
+
 // It stops early if a scout comes into reach.
 pub fn Survey.is_over(self) -> Bool { @least <= @targets.reach or @finished == @targets.areas.size }
 
-// Whether it has shown that the unit can't get in reach.
-pub fn Survey.rules_out(self) -> Bool {
-  claim if result { @trip().is_hopeless() }
+pub Survey is Lookout {
+  spec fn trip(self) -> Trip { trip_near(@layer, @start, @targets) }
 
-  is_ruled_out = @least > @targets.reach and @finished == @targets.areas.size
-  proof if is_ruled_out { nothing_is_in_reach(@layer, @start, @targets, @least) }
-  is_ruled_out
-}
-
-// Takes up to `count` more steps.
-pub fn Survey.advance(edit self, count: Size, edit allowance: Allowance) {
-  claim identical(@trip(), (old self).trip()) and @least <= old @least
-
-  for _ in 0..count {
-    if @is_over() or allowance.is_spent() { return }
-    @step(edit allowance)
+  fn rules_out(self) -> Bool {
+    is_ruled_out = @least > @targets.reach and @finished == @targets.areas.size
+    proof if is_ruled_out { nothing_is_in_reach(@layer, @start, @targets, @least) }
+    is_ruled_out
   }
-}
 
-pub fn Survey.finish(edit self, edit search: Search, edit allowance: Allowance) {
-  proved require search.covers(@layer)
-  claim identical(@trip(), (old self).trip()) and @is_over()
-  claim search.nodes.width == old search.nodes.width
-    and search.nodes.height == old search.nodes.height
+  fn advance(edit self, corners: Size, edit allowance: Allowance) {
+    claim @least <= old @least
 
-  while not @is_over() {
-    decreases (@targets.areas.size - @finished, @fuel())
-
-    if allowance.is_spent() {
-      nearest = search.flood_toward(@layer, @start, @targets)
-      proof flood_scouts_them_all(@layer, @start.place(), @targets, @first, nearest)
-      (@least, @best) = (nearest.distance, nearest.best)
-      (@scout, @finished) = (none, @targets.areas.size)
-      return
+    for _ in 0..corners {
+      if @is_over() or allowance.is_spent() { return }
+      @step(edit allowance)
     }
+  }
 
-    @step(edit allowance)
+  // If there's no route, a flood finds that out sooner than a search by a chart would.
+  fn finish(edit self, edit search: Search, edit allowance: Allowance) {
+    claim @is_over()
+
+    while not @is_over() {
+      decreases (@targets.areas.size - @finished, @fuel())
+
+      if allowance.is_spent() {
+        nearest = search.flood_toward(@layer, @start, @targets)
+        proof flood_scouts_them_all(@layer, @start.place(), @targets, @first, nearest)
+        (@least, @best) = (nearest.distance, nearest.best)
+        (@scout, @finished) = (none, @targets.areas.size)
+        return
+      }
+
+      @step(edit allowance)
+    }
   }
 }
 

@@ -5,8 +5,6 @@ pub spec fn trip_near(layer: Layer, start: Point, targets: Targets) -> Trip {
   Trip { layer, start: start.place(), goal: :near(targets.vicinity()) }
 }
 
-pub spec fn Survey.trip(self) -> Trip { trip_near(@layer, @start, @targets) }
-
 // Whether no place that the unit can get to is nearer than this to any of the targets.
 pub spec fn is_nearest(
   layer: Layer,
