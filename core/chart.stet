@@ -37,7 +37,7 @@ pub fn Chart.new(width: Side, height: Side) -> Chart {
 
 pub fn Chart.measure(edit self, layer: Layer, targets: Targets) {
   proved require @covers(layer) and targets.suit(layer)
-  claim @width() == (old self).width() and @height() == (old self).height()
+  claim @is_like(old self)
   claim @distances.are_to(targets.vicinity(), layer.rows.length, layer.rows.count)
 
   @distances.measure(layer.rows.length, layer.rows.count, targets)
@@ -45,7 +45,7 @@ pub fn Chart.measure(edit self, layer: Layer, targets: Targets) {
 
 pub fn Chart.draw(edit self, layer: Layer, goal: Goal) {
   proved require @covers(layer) and goal.is_on(layer)
-  claim @width() == (old self).width() and @height() == (old self).height()
+  claim @is_like(old self)
   claim @is_drawn(layer, goal)
 
   if goal is :near(targets) { @measure(layer, targets) }

@@ -10,8 +10,8 @@ part of search
 data Course { layer: read Layer, goal: Goal, chart: read Chart }
 
 // Returns the last node of a cheapest route, if there's one that costs no more than `limit`.
-pub fn Search.run_by_chart(edit self, query: Query, limit: Int? = none) -> u32? {
-  proved require @can_run(query) and query.goal.is_on(query.layer)
+pub fn Search.run_by_chart(edit self, query: Query, chart: Chart, limit: Int? = none) -> u32? {
+  proved require @can_run(query) and chart.is_drawn(query.layer, query.goal)
   claim identical(@nodes.trip(query.layer), query.trip())
   claim if result is some(id) {
     @has_found(query, id) and is_open(query.layer, @nodes.log.from) and not @nodes.is_over(limit)
@@ -19,21 +19,11 @@ pub fn Search.run_by_chart(edit self, query: Query, limit: Int? = none) -> u32? 
     limit is not none or query.trip().is_hopeless()
   }
 
-  @chart.draw(query.layer, query.goal)
   @nodes.restart(query.layer, query.start, query.goal)
   @trails.clear(query.layer, @nodes)
-  course = Course { layer: query.layer, goal: query.goal, chart: @chart }
+  course = Course { layer: query.layer, goal: query.goal, chart }
   course.expand_start(edit @nodes, edit @trails)
   course.run(edit @nodes, edit @trails, limit)
-}
-
-// How near the unit can get to any of the targets.
-pub fn Search.flood_toward(edit self, layer: Layer, start: Point, targets: Targets) -> Nearest {
-  proved require @covers(layer) and is_open(layer, start.place()) and targets.suit(layer)
-  claim result.is_right(layer, start.place(), targets.vicinity())
-
-  @chart.measure(layer, targets)
-  @flood.find_nearest(layer, start, @chart.distances, proof_only(targets.vicinity()))
 }
 
 fn Course.expand_start(self, edit nodes: Nodes, edit trails: Trails) {

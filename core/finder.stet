@@ -1,7 +1,9 @@
 // Answers one request for a route at a time, in memory that it has set aside beforehand.
 import ./allowance { Allowance }
 import ./bounds { Distance, max_distance }
+import ./chart { Chart }
 import ./direct
+import ./flood { Flood }
 import ./geometry { Area, Place, Point, Side, bend_between, cost_between, open_cost }
 import ./goal { Zone }
 import ./grid { Grid, layer_shows_room }
@@ -26,9 +28,11 @@ import ./targets { Targets, distance_to }
 part near, proofs/near
 
 // It keeps nothing about a map from one search to the next, so edits never make it stale.
-pub type Finder { search: Search, approach: Approach }
+pub type Finder { search: Search, chart: Chart, flood: Flood, approach: Approach }
   // find can only lend its route as a place, which a caller could swap for another finder's.
   where approach.route.capacity() == room_for(search.nodes.width, search.nodes.height)
+  claim @chart.width() == @search.nodes.width and @chart.height() == @search.nodes.height
+  claim @flood.width() == @search.nodes.width and @flood.height() == @search.nodes.height
   claim every method except [find, find_near] { @has_size_of(old self) }
 
 // Whether it can search a map of this size.
@@ -47,6 +51,8 @@ pub fn Finder.new(grid: Grid) -> Finder {
 
   Finder {
     search: Search.new(grid.width, grid.height),
+    chart: Chart.new(grid.width, grid.height),
+    flood: Flood.new(grid.width, grid.height),
     approach: Approach { route: Route.new(room_for(grid.width, grid.height)) },
   }
 }
@@ -245,9 +251,10 @@ fn Finder.run(
   }
 
   // The allowance is spent, so the search starts again by a chart.
-  lookout.finish(edit @search, edit allowance)
+  lookout.finish(edit @chart, edit @flood, edit allowance)
   if lookout.rules_out() { return false }
-  last = @search.run_by_chart(query, limit) else return false
+  @chart.draw(query.layer, query.goal)
+  last = @search.run_by_chart(query, @chart, limit) else return false
   @search.nodes.trace(query.layer, last, edit @approach.route)
   true
 }

@@ -39,7 +39,7 @@ pub fn Flood.find_nearest(
 ) -> Nearest {
   proved require @covers(layer) and is_open(layer, start.place())
   proved require distances.are_to(near, layer.rows.length, layer.rows.count)
-  claim @width() == (old self).width() and @height() == (old self).height()
+  claim @is_like(old self)
   claim result.is_right(layer, start.place(), near)
 
   @numbers.fill(layer.rows.length, layer.rows.count, 0)
@@ -104,7 +104,7 @@ inline fn Flood.reach(edit self, layer: Layer, start: ProofOnly<Place>, x: Int, 
     and -1 <= x <= layer.rows.length
     and -1 <= y <= layer.rows.count
   proved require not is_open(layer, place) or is_within_steps(layer, start, place, @count)
-  claim @width() == (old self).width() and @height() == (old self).height()
+  claim @is_like(old self)
   claim @is_listed(layer, start) and @extends(old self, layer)
   claim not is_open(layer, place) or @has(layer, place)
 

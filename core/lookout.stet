@@ -3,12 +3,13 @@
 // have a Survey.
 import ./allowance { Allowance }
 import ./bounds { Bounds }
+import ./chart { Chart }
+import ./flood { Flood }
 import ./geometry { Place, Point }
 import ./layer { Layer }
 import ./proofs/cheapest { Budget, Trip }
 import ./proofs/paths { can_reach, is_open }
 import ./scout { Scout }
-import ./search { Search }
 
 pub trait Lookout {
   spec trip(self) -> Trip
@@ -22,11 +23,11 @@ pub trait Lookout {
     claim identical(@trip(), (old self).trip())
 
   // Takes its last turn, before the search starts again by a chart.
-  finish(edit self, edit search: Search, edit allowance: Allowance)
-    proved require search.covers(@trip().layer)
+  finish(edit self, edit chart: Chart, edit flood: Flood, edit allowance: Allowance)
+    proved require chart.covers(@trip().layer) and flood.covers(@trip().layer)
     claim identical(@trip(), (old self).trip())
-    claim search.nodes.width == old search.nodes.width
-      and search.nodes.height == old search.nodes.height
+      and chart.is_like(old chart)
+      and flood.is_like(old flood)
 }
 
 // Its scout goes from the goal toward the start, and only sets out once it's given a turn.
@@ -70,5 +71,5 @@ pub GoalScout is Lookout {
   }
 
   // It leaves the rest to the search.
-  fn finish(edit self, edit _search: Search, edit _allowance: Allowance) {}
+  fn finish(edit self, edit _chart: Chart, edit _flood: Flood, edit _allowance: Allowance) {}
 }

@@ -135,7 +135,7 @@ fn Finder.go_near(
 
   var survey = Survey.new(layer, start, targets)
   if not @go_in_reach(edit survey, edit allowance) {
-    survey.finish(edit @search, edit allowance)
+    survey.finish(edit @chart, edit @flood, edit allowance)
     survey.widen_reach()
     _ = @go_in_reach(edit survey, edit allowance)
   }

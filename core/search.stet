@@ -12,7 +12,6 @@ import ./diagonals {
   Diagonal, Turns, down_left, down_right, from_column, steps_of, turn_to, up_left, up_right,
 }
 import ./fan { Ray, lanes, turns_of }
-import ./flood { Flood, Nearest }
 import ./geometry {
   Cell, Coordinate, Place, Point, Side, diagonal_cost, open_cost, place_of, point_at, straight_cost,
   x_of, y_of,
@@ -30,7 +29,6 @@ import ./proofs/paths {
 }
 import ./stride { Stride }
 import ./sweep { Cost, Jumps, Swept, jump_dx, jump_dy, max_detour }
-import ./targets { Targets }
 import ./trails { Trails, sweeps_join, trails_stay }
 
 part charted, proofs/search, proofs/charted
@@ -43,29 +41,16 @@ pub spec fn Query.trip(self) -> Trip {
 }
 
 // The memory for one search at a time.
-pub type Search {
-  pub readonly nodes: Nodes,
-  jumps: Jumps = Jumps {},
-  chart: Chart,
-  trails: Trails,
-  flood: Flood,
-}
+pub type Search { pub readonly nodes: Nodes, jumps: Jumps = Jumps {}, trails: Trails }
   claim every method {
     @nodes.width == old @nodes.width and @nodes.height == old @nodes.height
   }
-  claim @chart.width() == @nodes.width and @chart.height() == @nodes.height
-  claim @flood.width() == @nodes.width and @flood.height() == @nodes.height
   claim @trails.covers(@nodes.width, @nodes.height)
 
 pub fn Search.new(width: Side, height: Side) -> Search {
   claim result.nodes.width == width and result.nodes.height == height
 
-  Search {
-    nodes: Nodes.new(width, height),
-    chart: Chart.new(width, height),
-    trails: Trails.new(width, height),
-    flood: Flood.new(width, height),
-  }
+  Search { nodes: Nodes.new(width, height), trails: Trails.new(width, height) }
 }
 
 pub spec fn Search.covers(self, layer: Layer) -> Bool {

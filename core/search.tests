@@ -68,6 +68,7 @@ test "a search by a chart makes the same nodes as one by scans, and takes the sa
   var grid = hazards.draw(Hazard.all[rng.below(Hazard.all.size)], width, height, edit rng)
   hazards.add_wall(edit grid, rng.below(width), rng.below(9))
   var scanned = Search.new(width, height), charted = Search.new(width + rng.below(9), height + 1)
+  var chart = Chart.new(charted.nodes.width, charted.nodes.height)
   for _ in 0..4 {
     areas =
       List.filled_by(rng.between(2, 5), _ => Area { x: rng.below(width), y: rng.below(height) })
@@ -82,7 +83,8 @@ test "a search by a chart makes the same nodes as one by scans, and takes the sa
 
     if goal.has(start.cell()) { continue }
     query = Query { layer: grid.layer(1), start: start.cell(), goal }
-    found = charted.run_by_chart(query)
+    chart.draw(query.layer, goal)
+    found = charted.run_by_chart(query, chart)
     if scanned.run_by_scans(query) is :found(id) {
       expect found == id and charted.nodes_made(id) == scanned.nodes_made(id)
       expect charted.way_to(query.layer, id) == scanned.way_to(query.layer, id)

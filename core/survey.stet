@@ -2,14 +2,15 @@
 // the scouts spend the request's allowance, a flood finds out instead.
 import ./allowance { Allowance, word_work }
 import ./bounds { max_distance }
-import ./flood { Nearest }
+import ./chart { Chart }
+import ./flood { Flood, Nearest }
 import ./geometry { Area, Place, Point, straight_cost }
 import ./layer { Layer }
 import ./lookout { Lookout }
 import ./proofs/cheapest { Budget, Trip, hopeless_trip_fails }
 import ./proofs/paths { can_reach, is_open, open_place_is_on_map }
 import ./scout { Scout, Visit }
-import ./search { Query, Search }
+import ./search { Query }
 import ./targets { Targets, distance_to, least_distance }
 
 part proofs/survey
@@ -62,14 +63,16 @@ pub Survey is Lookout {
   }
 
   // If there's no route, a flood finds that out sooner than a search by a chart would.
-  fn finish(edit self, edit search: Search, edit allowance: Allowance) {
+  fn finish(edit self, edit chart: Chart, edit flood: Flood, edit allowance: Allowance) {
     claim @is_over()
 
     while not @is_over() {
       decreases (@targets.areas.size - @finished, @fuel())
 
       if allowance.is_spent() {
-        nearest = search.flood_toward(@layer, @start, @targets)
+        chart.measure(@layer, @targets)
+        nearest =
+          flood.find_nearest(@layer, @start, chart.distances, proof_only(@targets.vicinity()))
         proof flood_scouts_them_all(@layer, @start.place(), @targets, @first, nearest)
         (@least, @best) = (nearest.distance, nearest.best)
         (@scout, @finished) = (none, @targets.areas.size)

@@ -4,6 +4,10 @@ part of flood
 pub spec fn Flood.width(self) -> Int { @numbers.width }
 pub spec fn Flood.height(self) -> Int { @numbers.height }
 
+pub spec fn Flood.is_like(self, other: Flood) -> Bool {
+  @width() == other.width() and @height() == other.height()
+}
+
 pub spec fn Flood.covers(self, layer: Layer) -> Bool {
   @numbers.covers(layer.rows.length, layer.rows.count)
 }
