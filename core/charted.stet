@@ -132,13 +132,13 @@ fn Course.follow(
   (dx, dy) = steps_of(diagonal)
   origin = Stride { x, y, dx, dy, cost: priority - @estimate(x, y) }
   prove origin.is_on(walk.trip, walk.from, walk.cost) and dx == walk.dx and dy == walk.dy
-  if spread.goes_straight {
+  if spread.goes_straight() {
     is_swapped = nodes.turns_of(parent) & from_column != 0
     @jump_both_ways(edit nodes, parent, origin, is_swapped)
     proof trails_stay(trails, @layer, old nodes, nodes)
   }
 
-  if not spread.goes_diagonally { return }
+  if not spread.goes_diagonally() { return }
   var stride = origin, steps = 0
   while stride.can_go_on(@layer) {
     invariant @is_busy(nodes) and trails.are_true(@layer, nodes) and nodes.follows(old nodes)

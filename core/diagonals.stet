@@ -11,7 +11,7 @@ pub const down_right = 3
 
 // A diagonal's step across, and its step down.
 pub inline fn steps_of(diagonal: Diagonal) -> (Step, Step) {
-  ((diagonal & 2) - 1, (diagonal & 1) * 2 - 1)
+  (if diagonal >= 2 { 1 } else { -1 }, if diagonal & 1 == 1 { 1 } else { -1 })
 }
 
 // A set of diagonals that a route may turn into, with a bit for each. The next bit is set if the

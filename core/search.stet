@@ -75,20 +75,19 @@ pub spec fn Search.has_found(self, query: Query, last: u32) -> Bool {
 // What a node follows in the direction of one diagonal. It may jump straight along its own row and
 // column. It may also go along the diagonal, and jump along the row and column of each cell on
 // that.
-table Spread    | goes_straight: Bool | goes_diagonally: Bool {
-  both          | true                | true
-  straight_only | true                | false
-  diagonal_only | false               | true
-}
+type Spread = both | straight_only | diagonal_only
 
-// The start jumps in all eight directions, in this order, which decides between routes that tie. A
-// jump that's made again changes nothing.
+inline fn Spread.goes_straight(self) -> Bool { self is not :diagonal_only }
+inline fn Spread.goes_diagonally(self) -> Bool { self is not :straight_only }
+
+// The start jumps once in each of the eight directions. Their order decides between routes that
+// tie.
 const first_sweeps: [(Diagonal, Spread); 5] = [
-  (up_left, :both),              // Left, up, and the diagonal between them.
-  (down_left, :diagonal_only),   // The jump down has to wait until after right.
+  (up_left, :both),              // Left, then up, and then the diagonal between them.
+  (down_left, :diagonal_only),   // Left has been done, and down has to wait until after right.
   (down_right, :straight_only),  // Right, and then down.
-  (up_right, :both),             // Only the diagonal is new.
-  (down_right, :both),           // The same goes for this one.
+  (up_right, :diagonal_only),    // Right and up have been done.
+  (down_right, :diagonal_only),  // The rest of the third row.
 ]
 
 // Whether it's ready for its next node.
@@ -243,7 +242,7 @@ inline fn Search.follow_diagonal(
   proof expanded_node_is_known(@nodes, query.layer)
   priority = @nodes.priority_of(parent)
   origin = @nodes.cell_of(parent)
-  var wanted = spread, cost = i32(-query.goal.estimate(origin))
+  var wanted = spread.jump_bits(), cost = i32(-query.goal.estimate(origin))
   var x = x_of(origin), y = y_of(origin)
 
   // A node that was reached along a column makes its jump along that first.
@@ -257,7 +256,7 @@ inline fn Search.follow_diagonal(
     })
 
     invariant walk.is_at(x, y, cost)
-      and wanted == walk.wanted()
+      and wanted == walk.wanted().jump_bits()
       and walk.has_swept(@nodes.log.costs, walk.steps)
     decreases geometry.max_side - walk.steps
 
@@ -269,20 +268,20 @@ inline fn Search.follow_diagonal(
       edit @nodes,
       query.layer,
       @jumps,
-      swept.found & wanted.jump_bits(),
+      swept.found & wanted,
       is_swapped,
       parent,
       priority,
     )
     proof falls_add_up(old @nodes.log.costs, was.log.costs, @nodes.log.costs)
     proof sweep_moves_walk_on(walk, ray, cost, swept, @jumps, was.log.costs, @nodes.log.costs)
-    if not swept.goes_on or not wanted.goes_diagonally { return true }
+    if not swept.goes_on or not spread.goes_diagonally() { return true }
     allowance.spend(sweep_work)
     if allowance.is_spent() { return false }
     spec walk = Walk { ..walk, steps: walk.steps + lanes }
     (dx, dy) = steps_of(diagonal)
     (x, y) = (x + lanes * dx, y + lanes * dy)
-    (cost, wanted, is_swapped) = (cost + lanes * diagonal_cost, :both, false)
+    (cost, wanted, is_swapped) = (cost + lanes * diagonal_cost, Spread.both.jump_bits(), false)
   }
 }
 
@@ -292,8 +291,8 @@ const diagonal_jumps: u32 = 0xfffc
 
 // The bits for those of a sweep's jumps that it includes.
 inline fn Spread.jump_bits(self) -> u32 {
-  (if @goes_straight { straight_jumps } else { 0 })
-    | (if @goes_diagonally { diagonal_jumps } else { 0 })
+  (if @goes_straight() { straight_jumps } else { 0 })
+    | (if @goes_diagonally() { diagonal_jumps } else { 0 })
 }
 
 // Offers the jumps whose bits are set, in order, unless the first two are swapped.

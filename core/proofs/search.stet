@@ -107,6 +107,7 @@ proof fn start_is_expanded(nodes: Nodes, layer: Layer) {
 
   prove has_fanned(nodes, layer, first_sweeps[0].0, first_sweeps[0].1)
     and has_fanned(nodes, layer, first_sweeps[1].0, first_sweeps[1].1)
+  prove has_fanned(nodes, layer, first_sweeps[2].0, first_sweeps[2].1)
   prove has_fanned(nodes, layer, first_sweeps[3].0, first_sweeps[3].1)
     and has_fanned(nodes, layer, first_sweeps[4].0, first_sweeps[4].1)
 }
