@@ -23,8 +23,12 @@ pub type Chart {
   claim @distances.has_size(@left.width, @left.height)
   claim @right.is_like(@left) and @up.is_like(@left) and @down.is_like(@left)
 
+pub fn Chart.has_size(self, width: Int, height: Int) -> Bool {
+  @left.width == width and @left.height == height
+}
+
 pub fn Chart.new(width: Side, height: Side) -> Chart {
-  claim result.width() == width and result.height() == height
+  claim result.has_size(width, height)
 
   Chart {
     distances: Distances.new(width, height),

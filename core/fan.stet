@@ -233,7 +233,11 @@ pub inline fn Ray.scan(
 
   prove every k in 0..count { @is_jump(lines, k, stops[k], goal_x, goal_y) } by {
     if k == lane and lane < distance {
+      prove stops[k] == nearer(without_goal[k], (u64(distance) << turns_width) | @turn())
       goal_may_come_first(self, lines, k, without_goal[k], distance)
+    } else {
+      prove stops[k] == without_goal[k] and @is_first_stop(lines, k, stops[k])
+      stop_is_jump(self, lines, k, stops[k], goal_x, goal_y)
     }
   }
 

@@ -29,10 +29,10 @@ part near, proofs/near
 
 // It keeps nothing about a map from one search to the next, so edits never make it stale.
 pub type Finder { search: Search, chart: Chart, flood: Flood, approach: Approach }
-  // find can only lend its route as a place, which a caller could swap for another finder's.
-  where approach.route.capacity() == room_for(search.nodes.width, search.nodes.height)
-  claim @chart.width() == @search.nodes.width and @chart.height() == @search.nodes.height
-  claim @flood.width() == @search.nodes.width and @flood.height() == @search.nodes.height
+  where chart.has_size(search.nodes.width, search.nodes.height),
+    flood.has_size(search.nodes.width, search.nodes.height),
+    // find can only lend its route as a place, which a caller could swap for another finder's.
+    approach.route.capacity() == room_for(search.nodes.width, search.nodes.height)
   claim every method except [find, find_near] { @has_size_of(old self) }
 
 // Whether it can search a map of this size.

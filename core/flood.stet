@@ -21,8 +21,12 @@ pub type Flood {
 }
   claim @cells.size == @numbers.width * @numbers.height
 
+pub fn Flood.has_size(self, width: Int, height: Int) -> Bool {
+  @numbers.width == width and @numbers.height == height
+}
+
 pub fn Flood.new(width: Side, height: Side) -> Flood {
-  claim result.width() == width and result.height() == height
+  claim result.has_size(width, height)
 
   Flood { cells: List.filled(width * height, u32(0)), numbers: Table.new(width, height, u32(0)) }
 }

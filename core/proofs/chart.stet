@@ -1,12 +1,7 @@
 // What a chart has to say, in terms of single steps.
 part of chart
 
-pub spec fn Chart.width(self) -> Int { @left.width }
-pub spec fn Chart.height(self) -> Int { @left.height }
-
-pub spec fn Chart.is_like(self, other: Chart) -> Bool {
-  @width() == other.width() and @height() == other.height()
-}
+pub spec fn Chart.is_like(self, other: Chart) -> Bool { @left.is_like(other.left) }
 
 pub spec fn Chart.covers(self, layer: Layer) -> Bool {
   @left.covers(layer.rows.length, layer.rows.count)

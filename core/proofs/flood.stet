@@ -1,12 +1,7 @@
 // Why a flood visits just the places that a unit can get to.
 part of flood
 
-pub spec fn Flood.width(self) -> Int { @numbers.width }
-pub spec fn Flood.height(self) -> Int { @numbers.height }
-
-pub spec fn Flood.is_like(self, other: Flood) -> Bool {
-  @width() == other.width() and @height() == other.height()
-}
+pub spec fn Flood.is_like(self, other: Flood) -> Bool { @numbers.is_like(other.numbers) }
 
 pub spec fn Flood.covers(self, layer: Layer) -> Bool {
   @numbers.covers(layer.rows.length, layer.rows.count)
