@@ -27,7 +27,8 @@ import ./targets { Targets, distance_to }
 
 part near, proofs/near
 
-// It keeps nothing about a map from one search to the next, so edits never make it stale.
+// It keeps nothing about a map from one search to the next, so edits never make it stale. Only a
+// request that has spent its allowance uses the chart or the flood.
 pub type Finder { search: Search, chart: Chart, flood: Flood, approach: Approach }
   where chart.has_size(search.nodes.width, search.nodes.height),
     flood.has_size(search.nodes.width, search.nodes.height),
@@ -140,7 +141,8 @@ inline fn Finder.check_use(self, grid: Grid, size: Side) {
 fn Finder.join(edit self, layer: Layer, start: Point, goal: Point) -> Bool {
   spec trip = Trip { layer, start: start.place(), goal: :at(goal.place()) }
   proved require @search.covers(layer)
-  proved require is_open(layer, trip.start) and is_open(layer, goal.place())
+    and is_open(layer, trip.start)
+    and is_open(layer, goal.place())
   claim if result {
     leads(layer, @approach.route.waypoints(), trip.start, goal.place(), @approach.route.cost)
       and trip.needs(@approach.route.cost)
@@ -206,7 +208,8 @@ const nodes_per_turn = 32
 const corners_per_turn = 48
 const corners_per_target = 16
 
-// Every search goes through here. Returns whether it found a route, which may cost up to `limit`.
+// Every search goes through here. Returns whether it found a route, and gives up on any that would
+// cost more than `limit`.
 fn Finder.run(
   edit self,
   query: Query,

@@ -243,6 +243,7 @@ inline fn Search.follow_diagonal(
   priority = @nodes.priority_of(parent)
   origin = @nodes.cell_of(parent)
   var wanted = spread.jump_bits(), cost = i32(-query.goal.estimate(origin))
+  (dx, dy) = steps_of(diagonal)
   var x = x_of(origin), y = y_of(origin)
 
   // A node that was reached along a column makes its jump along that first.
@@ -279,7 +280,6 @@ inline fn Search.follow_diagonal(
     allowance.spend(sweep_work)
     if allowance.is_spent() { return false }
     spec walk = Walk { ..walk, steps: walk.steps + lanes }
-    (dx, dy) = steps_of(diagonal)
     (x, y) = (x + lanes * dx, y + lanes * dy)
     (cost, wanted, is_swapped) = (cost + lanes * diagonal_cost, Spread.both.jump_bits(), false)
   }
@@ -353,7 +353,8 @@ inline fn offer_jumps(
   }
 }
 
-// Each direction gets its own copy of the sweep, with dx and dy as constants.
+// Each direction gets its own copy of the sweep, with dx and dy as constants. Matching on the
+// diagonals' names would be slower.
 inline fn sweep_toward(
   edit jumps: Jumps,
   query: Query,
@@ -369,10 +370,9 @@ inline fn sweep_toward(
   simd512.enable()
   (layer, goal) = (query.layer, query.goal)
   match diagonal {
-    diagonals.up_left => jumps.sweep(layer, goal, Ray.toward(x, y, up_left), cost, edit allowance)
-    diagonals.down_left =>
-      jumps.sweep(layer, goal, Ray.toward(x, y, down_left), cost, edit allowance)
-    diagonals.up_right => jumps.sweep(layer, goal, Ray.toward(x, y, up_right), cost, edit allowance)
-    else => jumps.sweep(layer, goal, Ray.toward(x, y, down_right), cost, edit allowance)
+    0 => jumps.sweep(layer, goal, Ray.toward(x, y, 0), cost, edit allowance)
+    1 => jumps.sweep(layer, goal, Ray.toward(x, y, 1), cost, edit allowance)
+    2 => jumps.sweep(layer, goal, Ray.toward(x, y, 2), cost, edit allowance)
+    else => jumps.sweep(layer, goal, Ray.toward(x, y, 3), cost, edit allowance)
   }
 }
