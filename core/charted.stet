@@ -14,7 +14,7 @@ pub fn Search.run_by_chart(edit self, query: Query, chart: Chart, limit: Int? = 
   proved require @can_run(query) and chart.is_drawn(query.layer, query.goal)
   claim identical(@nodes.trip(query.layer), query.trip())
   claim if result is some(id) {
-    @has_found(query, id) and is_open(query.layer, @nodes.log.from) and not @nodes.is_over(limit)
+    @has_found(query, id) and is_open(query.layer, @nodes.log.from) and not @nodes.exceeds(limit)
   } else {
     limit is not none or query.trip().is_hopeless()
   }
@@ -56,7 +56,7 @@ fn Course.run(self, edit nodes: Nodes, edit trails: Trails, limit: Int?) -> u32?
       and id == nodes.log.id
       and nodes.log.goal.has(nodes.log.from)
       and is_open(@layer, nodes.log.from)
-      and not nodes.is_over(limit)
+      and not nodes.exceeds(limit)
   } else {
     limit is not none or nodes.trip(@layer).is_hopeless()
   }
@@ -67,7 +67,7 @@ fn Course.run(self, edit nodes: Nodes, edit trails: Trails, limit: Int?) -> u32?
 
     id = try nodes.pop(@layer)
     proof expanded_node_is_known(nodes, @layer)
-    if nodes.is_over(limit) { return none }
+    if nodes.exceeds(limit) { return none }
     cell = nodes.cell_of(id)
     if @estimate(x_of(cell), y_of(cell)) == 0 { return id }
     @expand(edit nodes, edit trails, id)

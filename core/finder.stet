@@ -235,7 +235,7 @@ fn Finder.run(
       decreases @search.nodes.log.unexpanded()
 
       status = @search.advance(query, nodes_per_turn, edit allowance)
-      if @search.nodes.is_over(limit) { return false }
+      if @search.nodes.exceeds(limit) { return false }
       match status {
         :found(last) => {
           proof expanded_node_is_known(@search.nodes, query.layer)

@@ -108,7 +108,7 @@ pub inline fn Nodes.priority_of(self, id: u32) -> Int {
 pub inline fn Nodes.lowest(self) -> Int { @queue.lowest }
 
 // Whether each route that it has yet to find costs more than the limit, if there is one.
-pub inline fn Nodes.is_over(self, limit: Int?) -> Bool { limit is some(most) and @lowest() > most }
+pub inline fn Nodes.exceeds(self, limit: Int?) -> Bool { limit is some(most) and @lowest() > most }
 
 // Chooses the next node to expand.
 pub inline fn Nodes.pop(edit self, _layer: Layer) -> u32? {

@@ -72,22 +72,20 @@ pub spec fn Search.has_found(self, query: Query, last: u32) -> Bool {
     and @nodes.log.goal.has(@nodes.log.from)
 }
 
-// What a node follows in the direction of one diagonal. It may jump straight along its own row and
-// column. It may also go along the diagonal, and jump along the row and column of each cell on
-// that.
+// What a node follows in one diagonal's direction. Going straight is the jumps along its own row
+// and column. Going diagonally is the diagonal itself, and the jumps from each cell on that.
 type Spread = both | straight_only | diagonal_only
 
 inline fn Spread.goes_straight(self) -> Bool { self is not :diagonal_only }
 inline fn Spread.goes_diagonally(self) -> Bool { self is not :straight_only }
 
-// The start jumps once in each of the eight directions. Their order decides between routes that
-// tie.
+// The start jumps once in each of the eight directions, in an order that decides ties.
 const first_sweeps: [(Diagonal, Spread); 5] = [
   (up_left, :both),              // Left, then up, and then the diagonal between them.
   (down_left, :diagonal_only),   // Left has been done, and down has to wait until after right.
   (down_right, :straight_only),  // Right, and then down.
   (up_right, :diagonal_only),    // Right and up have been done.
-  (down_right, :diagonal_only),  // The rest of the third row.
+  (down_right, :diagonal_only),  // Right and down have been done.
 ]
 
 // Whether it's ready for its next node.

@@ -42,7 +42,7 @@ pub inline fn Survey.query(self) -> Query {
 }
 
 // It stops early if a scout comes into reach.
-pub fn Survey.is_over(self) -> Bool { @least <= @targets.reach or @finished == @targets.areas.size }
+fn Survey.is_over(self) -> Bool { @least <= @targets.reach or @finished == @targets.areas.size }
 
 pub Survey is Lookout {
   spec fn trip(self) -> Trip { trip_near(@layer, @start, @targets) }
