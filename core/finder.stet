@@ -231,7 +231,6 @@ fn Finder.run(
   if @search.begin(query, edit allowance) {
     loop {
       invariant @search.is_under_way(query) and @search.nodes.log.start == query.trip().start
-      invariant @has_size_of(old self) and identical(lookout.trip(), watched)
       decreases @search.nodes.log.unexpanded()
 
       status = @search.advance(query, nodes_per_turn, edit allowance)

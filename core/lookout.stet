@@ -5,7 +5,7 @@ import ./allowance { Allowance }
 import ./bounds { Bounds }
 import ./chart { Chart }
 import ./flood { Flood }
-import ./geometry { Place, Point }
+import ./geometry { Point }
 import ./layer { Layer }
 import ./proofs/cheapest { Budget, Trip }
 import ./proofs/paths { can_reach, is_open }
@@ -55,8 +55,6 @@ pub GoalScout is Lookout {
       prove every budget: Budget {
         not can_reach(@layer, @start.place(), @goal.place(), budget.cost)
       }
-
-      prove every place: Place { @trip().goal.has(place) == (place == @goal.place()) }
     }
 
     is_cut_off

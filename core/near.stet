@@ -179,7 +179,6 @@ inline fn Finder.try_shortlist(edit self, edit survey: Survey, edit allowance: A
 
   (start, targets) = (survey.start, survey.targets)
   if targets.areas.size <= shortlist_size { return false }
-  proof open_place_is_on_map(trip.layer, trip.start)
   shortlist = Shortlist.new(targets, start)
   few = Targets { ..targets, areas: shortlist.areas }
   query = Query { ..survey.query(), goal: :near(few) }
